@@ -1,0 +1,15 @@
+# Notes
+
+## Open questions about the spec
+- **Is spacing measured between centers or between edges?** Both are kept, so either reading holds.
+- **What is the spacing of a pair of kinds that the sample never shows,** such as a lone boulder and its own copy, or an existing object of a kind that isn't in the sample? They may touch, but not overlap or share a center.
+- **Is an object in the region if only its center is?** Yes, so that two regions that share a border leave no bare strip between them.
+
+## Rules that must always hold
+1. Every new object has the kind, size and payload of one object in my sample, and I'm told which.
+2. Nothing that I placed is moved, changed or removed.
+3. No new object is closer to another object, new or old, than those two kinds ever are in my sample.
+4. Nothing is placed outside my region.
+5. Nothing is placed on a match that's worse than I allowed. That spot stays empty and I'm told about it, so no part of the region is skipped in silence.
+6. The result looks like my sample: it's about as dense, it has about the same mix of kinds, and what I grouped stays grouped.
+7. The same input and the same random numbers give the same result.
