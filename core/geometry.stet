@@ -1,0 +1,109 @@
+// Exact geometry on whole numbers. With floats, a copy of the sample's closest pair could be
+// rounded to just under its own spacing, and be refused.
+
+// This is the largest round number for which a squared distance fits in an Int.
+pub const max_coordinate = 1_000_000_000
+
+pub type Coordinate = Int where -max_coordinate <= it <= max_coordinate
+
+pub data Point { x: Coordinate, y: Coordinate }
+
+// The way from one point to another.
+internal data Shift { x: Int, y: Int }
+
+internal fn Point.squared_distance(self, other: Point) -> Int {
+  claim result == (@x - other.x) * (@x - other.x) + (@y - other.y) * (@y - other.y)
+
+  across = @x - other.x
+  down = @y - other.y
+  across * across + down * down
+}
+
+internal fn Point.distance(self, other: Point) -> F64 { F64(@squared_distance(other)).sqrt() }
+
+internal fn Point.shift_to(self, other: Point) -> Shift {
+  Shift { x: other.x - @x, y: other.y - @y }
+}
+
+// Returns none if the point would leave the range of coordinates.
+internal fn Point.shifted(self, shift: Shift) -> Point? {
+  Point { x: try Coordinate.of(@x + shift.x), y: try Coordinate.of(@y + shift.y) }
+}
+
+internal fn Shift.reversed(self) -> Shift { Shift { x: -@x, y: -@y } }
+
+// Returns twice the signed area of a triangle, which is 0 if its corners are in a line.
+internal fn turn(a: Point, b: Point, c: Point) -> Int {
+  (b.x - a.x) * (c.y - a.y) - (b.y - a.y) * (c.x - a.x)
+}
+
+// A rectangle that includes all four of its edges.
+pub data Rectangle { low: Point, high: Point }
+
+internal fn Rectangle.spanning(a: Point, b: Point) -> Rectangle {
+  Rectangle {
+    low: Point { x: min(a.x, b.x), y: min(a.y, b.y) },
+    high: Point { x: max(a.x, b.x), y: max(a.y, b.y) },
+  }
+}
+
+pub fn Rectangle.has(self, point: Point) -> Bool {
+  @low.x <= point.x <= @high.x and @low.y <= point.y <= @high.y
+}
+
+pub fn Rectangle.center(self) -> Point {
+  Point { x: (@low.x + @high.x).floor_div(2), y: (@low.y + @high.y).floor_div(2) }
+}
+
+internal fn Rectangle.corners(self) -> [Point; 4] {
+  [@low, Point { x: @high.x, y: @low.y }, @high, Point { x: @low.x, y: @high.y }]
+}
+
+fn Rectangle.meets_segment(self, a: Point, b: Point) -> Bool {
+  if max(a.x, b.x) < @low.x or min(a.x, b.x) > @high.x { return false }
+  if max(a.y, b.y) < @low.y or min(a.y, b.y) > @high.y { return false }
+  corners = @corners()
+  corners.any(corner => turn(a, b, corner) >= 0) and corners.any(corner => turn(a, b, corner) <= 0)
+}
+
+// A closed outline, which includes its edges. Where it crosses itself, the even-odd rule applies.
+internal data Polygon { corners: List<Point> }
+
+internal fn Polygon.has(self, point: Point) -> Bool {
+  @touches(Rectangle { low: point, high: point })
+}
+
+// Whether any part of the rectangle is in the polygon.
+internal fn Polygon.touches(self, area: Rectangle) -> Bool {
+  @has_edge_in(area) or @surrounds(area.low)
+}
+
+// Whether the rectangle is in the polygon and clear of its edges.
+internal fn Polygon.encloses(self, area: Rectangle) -> Bool {
+  @surrounds(area.low) and not @has_edge_in(area)
+}
+
+fn Polygon.has_edge_in(self, area: Rectangle) -> Bool {
+  var from = @corners.last() else return false
+  for to in @corners {
+    if area.meets_segment(from, to) { return true }
+    from = to
+  }
+
+  false
+}
+
+// Counts the edges that a ray from the point crosses. A point on an edge can get either answer.
+fn Polygon.surrounds(self, point: Point) -> Bool {
+  var from = @corners.last() else return false
+  var is_inside = false
+  for to in @corners {
+    if (from.y > point.y) != (to.y > point.y) and (turn(from, to, point) > 0) == (to.y > from.y) {
+      is_inside = not is_inside
+    }
+
+    from = to
+  }
+
+  is_inside
+}

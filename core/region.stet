@@ -1,0 +1,30 @@
+import ./geometry { Point, Polygon, Rectangle }
+
+// The area to fill. Its outline's edges are part of it, and its holes' edges aren't.
+pub type Region { internal outline: Polygon, holes: List<Polygon> }
+
+// Takes any two opposite corners.
+pub fn Region.rectangle(a: Point, b: Point) -> Region {
+  Region.polygon(Rectangle.spanning(a, b).corners())
+}
+
+// Takes the corners in order, going either way around. The last is joined to the first.
+pub fn Region.polygon(corners: [Point]) -> Region {
+  Region { outline: Polygon { corners: copy corners }, holes: [] }
+}
+
+// Cuts a polygon out, such as a pond or a path. It may overlap other holes, or cross the outline.
+pub fn Region.without(take self, hole: [Point]) -> Region {
+  var region = self
+  region.holes.push(Polygon { corners: copy hole })
+  region
+}
+
+pub fn Region.has(self, point: Point) -> Bool {
+  @outline.has(point) and not @holes.any(hole => hole.has(point))
+}
+
+// Whether one of the holes covers all of a rectangle.
+internal fn Region.has_hole_around(self, area: Rectangle) -> Bool {
+  @holes.any(hole => hole.encloses(area))
+}

@@ -1,0 +1,20 @@
+import ./geometry { Coordinate }
+
+fn at(x: Coordinate, y: Coordinate) -> Point { Point { x, y } }
+
+test "a rectangle includes its edges, whichever corners are given" {
+  region = Region.rectangle(at(10, 0), at(0, 5))
+  expect region.has(at(0, 0)) and region.has(at(10, 5)) and region.has(at(4, 3))
+  expect not region.has(at(11, 5)) and not region.has(at(4, -1))
+}
+
+test "holes may overlap each other and cross the outline" {
+  region = Region.rectangle(at(0, 0), at(10, 10))
+    .without([at(2, 2), at(6, 2), at(6, 6), at(2, 6)])
+    .without([at(4, 4), at(20, 4), at(20, 8), at(4, 8)])
+
+  expect region.has(at(1, 1)) and region.has(at(7, 3))
+  expect [at(2, 2), at(3, 3), at(5, 5), at(15, 5)].all(point => not region.has(point))
+}
+
+expect not Region.polygon([]).has(at(0, 0))
