@@ -1,0 +1,55 @@
+// Holds everything on the page, and refuses a new disc that would crowd another.
+
+import ./geometry { Point }
+import ./grid { Grid }
+import ./object { Disc, Radius }
+import ./spacing { Spacing }
+
+internal type Canvas {
+  spacing: Spacing,
+  discs: List<Disc>,
+  grid: Grid,
+  side: Radius,
+  // The discs whose radius is more than a cell's side. They're always tested, so that one pond
+  // doesn't widen every search of the grid.
+  oversized: List<Size>,
+}
+
+// The existing discs needn't keep the spacing among themselves. `side` only affects speed, and
+// should be about the distance that's searched.
+internal fn Canvas.new(take spacing: Spacing, existing: [Disc], side: Radius) -> Canvas {
+  require side >= 1
+
+  var canvas = Canvas { spacing, discs: [], grid: Grid(side), side, oversized: [] }
+  for disc in existing { canvas.add(disc) }
+  canvas
+}
+
+fn Canvas.add(edit self, disc: Disc) {
+  @grid.add(@discs.size, disc.position)
+  if disc.radius > @side { @oversized.push(@discs.size) }
+  @discs.push(disc)
+}
+
+internal fn Canvas.has_room(self, disc: Disc) -> Bool {
+  nearby = @grid.near(disc.position, @spacing.reach(disc, @side))
+  nearby.all(id => @spacing.allows(disc, @discs[id]))
+    and @oversized.all(id => @spacing.allows(disc, @discs[id]))
+}
+
+// Adds the disc if there's room for it, and says whether there was.
+internal fn Canvas.place(edit self, disc: Disc) -> Bool {
+  if not @has_room(disc) { return false }
+  @add(disc)
+  true
+}
+
+// Returns the discs whose centers are less than `reach` from a point.
+internal fn Canvas.around(self, center: Point, reach: Int) -> List<Disc> {
+  var found = List<Disc>()
+  for id in @grid.near(center, reach) {
+    if @discs[id].position.distance(center) < F64(reach) { found.push(@discs[id]) }
+  }
+
+  found
+}
