@@ -47,6 +47,18 @@ internal fn Rectangle.spanning(a: Point, b: Point) -> Rectangle {
   }
 }
 
+internal fn Rectangle.around(points: [Point]) -> Rectangle {
+  require not points.is_empty()
+
+  var low = points[0], high = points[0]
+  for point in points {
+    low = Point { x: min(low.x, point.x), y: min(low.y, point.y) }
+    high = Point { x: max(high.x, point.x), y: max(high.y, point.y) }
+  }
+
+  Rectangle { low, high }
+}
+
 pub fn Rectangle.has(self, point: Point) -> Bool {
   @low.x <= point.x <= @high.x and @low.y <= point.y <= @high.y
 }

@@ -1,0 +1,79 @@
+// What's learned from the sample before anything grows: the ground that it covers, and its scale.
+
+import ./geometry { Point, Polygon, Rectangle, max_coordinate, turn }
+import ./object { Disc }
+
+internal type Pitch = Int where 1 <= it <= max_coordinate
+
+internal data Pattern {
+  discs: List<Disc>,
+  // The convex hull. Empty ground inside it was meant to be empty, and nothing is known outside it.
+  outline: Polygon,
+  // The side of a square that holds about one object.
+  pitch: Pitch,
+  // How far around a spot a match looks.
+  reach: Int,
+}
+
+// Returns none unless the discs have two different positions, since one gives no scale.
+internal fn Pattern.of(discs: [Disc]) -> Pattern? {
+  points = discs.map(disc => disc.position)
+  outline = convex_hull(points)
+  if outline.corners.size < 2 { return none }
+  pitch = pitch_of(outline, discs.size)
+
+  // A spot in the middle of the sample's widest clearing still has to see the objects around it.
+  reach = max(pitch * 5 / 2, widest_clearing(points, outline, pitch) + pitch * 3 / 2)
+  Pattern { discs: copy discs, outline, pitch, reach }
+}
+
+// This is Andrew's monotone chain.
+fn convex_hull(points: [Point]) -> Polygon {
+  var sorted = points.sorted_by(point => (point.x, point.y))
+  sorted.dedup()
+  Polygon { corners: half_hull(sorted) + half_hull(sorted.reversed()) }
+}
+
+// Leaves out the last point, which begins the other half.
+fn half_hull(sorted: [Point]) -> List<Point> {
+  var chain = List<Point>()
+  for point in sorted {
+    while chain.size >= 2 and turn(chain[chain.size - 2], chain[chain.size - 1], point) <= 0 {
+      chain.truncate(chain.size - 1)
+    }
+
+    chain.push(point)
+  }
+
+  _ = chain.pop()
+  chain
+}
+
+fn pitch_of(hull: Polygon, count: Size) -> Pitch {
+  first = hull.corners[0]
+  var area = 0.0, length = 0.0
+  for i in 1..hull.corners.size {
+    area += F64(turn(first, hull.corners[i - 1], hull.corners[i])) / 2.0
+    length = max(length, first.distance(hull.corners[i]))
+  }
+
+  // A row of objects has no area, so it goes by its length.
+  max((area / F64(count)).sqrt(), length / F64(count)).to_int_clamped(1, max_coordinate)
+}
+
+// Estimates how far a place inside the hull can be from every point, by trying places a pitch
+// apart.
+fn widest_clearing(points: [Point], hull: Polygon, pitch: Pitch) -> Int {
+  bounds = Rectangle.around(hull.corners)
+  var widest = 0
+  for row in 0..=(bounds.high.y - bounds.low.y) / pitch {
+    for column in 0..=(bounds.high.x - bounds.low.x) / pitch {
+      place = Point { x: bounds.low.x + column * pitch, y: bounds.low.y + row * pitch }
+      if not hull.has(place) { continue }
+      nearest = points.map(point => point.squared_distance(place)).min() else panic("no points")
+      widest = max(widest, nearest.isqrt())
+    }
+  }
+
+  widest
+}

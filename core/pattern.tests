@@ -1,0 +1,41 @@
+import ./geometry { Coordinate }
+
+fn pattern_of(points: [(Coordinate, Coordinate)]) -> Pattern? {
+  Pattern.of(points.map(((x, y)) => Disc { kind: 0, position: Point { x, y }, radius: 0 }))
+}
+
+test "a sample needs two different positions" {
+  expect pattern_of([]) is none and pattern_of([(3, 4)]) is none
+  expect pattern_of([(3, 4), (3, 4)]) is none
+  expect pattern_of([(3, 4), (3, 5)])?.pitch == 1
+}
+
+test "the pitch shares out the hull's area, or a row's length" {
+  expect pattern_of([(0, 0), (200, 0), (0, 200), (200, 200)])?.pitch == 100
+  expect pattern_of([(0, 0), (0, 100), (0, 200), (0, 300)])?.pitch == 75
+}
+
+test "a match in the middle of a ring can see the ring" {
+  var ring = List<(Coordinate, Coordinate)>()
+  for step in 0..100 {
+    angle = (F64(step) * 3.6).to_radians()
+    x = (angle.cos() * 1000.0).to_int(-1000, 1000) else panic("a cosine is at most 1")
+    y = (angle.sin() * 1000.0).to_int(-1000, 1000) else panic("a sine is at most 1")
+    ring.push((x, y))
+  }
+
+  expect pattern_of(ring) is some(pattern) and pattern.reach > 1000
+}
+
+test "the outline is convex, is made of the points and has them all" (
+  points: List<(Coordinate, Coordinate)>,
+) {
+  pattern = pattern_of(points) else return
+  corners = pattern.outline.corners
+  expect pattern.discs.all(disc => pattern.outline.has(disc.position))
+  for i, corner in corners {
+    expect points.has((corner.x, corner.y))
+    next = corners[(i + 1) % corners.size]
+    expect pattern.discs.all(disc => turn(corner, next, disc.position) >= 0)
+  }
+}
