@@ -24,7 +24,7 @@ pub fn Region.has(self, point: Point) -> Bool {
   @outline.has(point) and not @holes.any(hole => hole.has(point))
 }
 
-// Whether one of the holes covers all of a rectangle.
-internal fn Region.has_hole_around(self, area: Rectangle) -> Bool {
-  @holes.any(hole => hole.encloses(area))
+// Whether the rectangle meets the outline, and isn't swallowed by any one hole.
+internal fn Region.touches(self, area: Rectangle) -> Bool {
+  @outline.touches(area) and not @holes.any(hole => hole.encloses(area))
 }
