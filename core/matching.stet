@@ -1,0 +1,131 @@
+// Lays the sample over the page at a spot, and measures how well the two agree around it.
+
+import ./geometry { Point, Rectangle, Shift }
+import ./object { Disc }
+import ./pattern { Pattern }
+
+// The sample says nothing about an object that's beyond its outline, so that's half a mismatch. If
+// it were free, the match that saw the least would always win.
+const unseen_cost = 0.5
+
+// A spot, and the objects within the pattern's reach of its center.
+internal data Surroundings { area: Rectangle, discs: List<Disc> }
+
+// A sample object at the position that a shift gives it on the page.
+internal data Image { source: Size, disc: Disc }
+
+// How well the sample fits in one position.
+internal data Match {
+  // The objects of the sample that have no partner on the page, and belong in the spot.
+  missing: List<Image> = [],
+  // Each object that's compared adds its weight, and up to that much cost.
+  cost: F64 = 0.0,
+  weight: F64 = 0.0,
+}
+
+// This is 0 if everything around the spot has an exact partner, and 1 if nothing has any.
+internal fn Match.error(self) -> F64 {
+  if @weight > 0.0 { @cost / @weight } else { 0.0 }
+}
+
+fn Match.count(edit self, cost: F64, weight: F64) {
+  @cost += cost * weight
+  @weight += weight
+}
+
+// Falls from 1 at the spot's center to 0 at the pattern's reach.
+fn weight_at(point: Point, center: Point, pattern: Pattern) -> F64 {
+  closeness = max(1.0 - point.distance(center) / F64(pattern.reach), 0.0)
+  closeness * closeness
+}
+
+// Compares the page with the sample after it's moved by `shift`. `is_settled` says where the page
+// is finished, so that an object that's absent there will never come.
+internal fn compare(
+  pattern: Pattern,
+  around: Surroundings,
+  shift: Shift,
+  is_settled: fn(Point) -> Bool,
+) -> Match {
+  center = around.area.center()
+  tolerance = F64(pattern.pitch) * 0.75
+  images = images_near(center, F64(pattern.reach) + tolerance, pattern, shift)
+  partners = pair_up(around.discs, images, tolerance)
+
+  var found = Match {}, is_paired = List.filled(images.size, false)
+  for i, disc in around.discs {
+    var cost = 1.0
+    if partners[i] is some(partner) {
+      is_paired[partner] = true
+      cost = difference(disc, images[partner].disc, tolerance)
+    } else if not is_in_outline(disc.position, pattern, shift) {
+      cost = unseen_cost
+    }
+
+    found.count(cost, weight_at(disc.position, center, pattern))
+  }
+
+  for i, image in images {
+    position = image.disc.position
+    if is_paired[i] { continue }
+    if around.area.has(position) {
+      found.missing.push(image)
+    } else if is_settled(position) {
+      found.count(1.0, weight_at(position, center, pattern))
+    }
+  }
+
+  found
+}
+
+// Counts each missing object that can't be placed as a mismatch, and drops it.
+internal fn Match.drop_crowded(edit self, has_room: fn(Disc) -> Bool) {
+  wanted = @missing.size
+  @missing.retain(image => has_room(image.disc))
+  @count(1.0, F64(wanted - @missing.size))
+}
+
+fn is_in_outline(point: Point, pattern: Pattern, shift: Shift) -> Bool {
+  point.shifted(shift.reversed()) is some(in_sample) and pattern.outline.has(in_sample)
+}
+
+fn images_near(center: Point, reach: F64, pattern: Pattern, shift: Shift) -> List<Image> {
+  var images = List<Image>()
+  for source, disc in pattern.discs {
+    position = disc.position.shifted(shift) else continue
+    if F64(position.squared_distance(center)) < reach * reach {
+      images.push(Image { source, disc: Disc { ..disc, position } })
+    }
+  }
+
+  images
+}
+
+// Pairs objects of the same kind that are within the tolerance of each other, the most alike first.
+// Returns each disc's partner, and gives no image two.
+fn pair_up(discs: [Disc], images: [Image], tolerance: F64) -> List<Size?> {
+  var pairs = List<(F64, Size, Size)>()
+  for i, disc in discs {
+    for j, image in images {
+      if image.disc.kind != disc.kind { continue }
+      if F64(disc.position.squared_distance(image.disc.position)) < tolerance * tolerance {
+        pairs.push((difference(disc, image.disc, tolerance), i, j))
+      }
+    }
+  }
+
+  pairs.sort_by(pair => pair.0)
+  var partners = List<Size?>.filled(discs.size, none), is_taken = List.filled(images.size, false)
+  for (_, i, j) in pairs {
+    if partners[i] is not none or is_taken[j] { continue }
+    partners[i] = j
+    is_taken[j] = true
+  }
+
+  partners
+}
+
+// How unlike two partners are, from 0 to 1, by how far an edge of one is from the other's.
+fn difference(a: Disc, b: Disc, tolerance: F64) -> F64 {
+  min((a.position.distance(b.position) + F64((a.radius - b.radius).abs())) / tolerance, 1.0)
+}
