@@ -1,11 +1,67 @@
-// Extends a small hand-placed arrangement of objects across a larger region.
+// Extends a small hand-placed arrangement of objects across a larger region, by copying the parts
+// of it that match what's already there.
+//
+//     var rng = random.new(7)
+//     meadow = arrangement.extend(sample, Region.rectangle(corner, far_corner), edit rng)
+//     for placement in meadow.placements { draw(placement.object) }
 
 pub module
 
+import random
 import ./core/geometry
+import ./core/growth
+import ./core/object as objects { discs_of }
+import ./core/pattern { Pattern }
 import ./core/region as regions
 
 pub type Coordinate = geometry.Coordinate
 pub type Point = geometry.Point
 pub type Rectangle = geometry.Rectangle
 pub type Region = regions.Region
+pub type Radius = objects.Radius
+pub type Object<Payload: Owned> = objects.Object<Payload>
+pub type Gap = growth.Gap
+
+// A new object. It's a copy of `sample[source]`, from a match that had this error.
+pub data Placement<Payload: Owned> { object: Object<Payload>, source: Size, error: F64 }
+
+// What's new. The objects that were already on the page aren't repeated here.
+pub data Extension<Payload: Owned> { placements: List<Placement<Payload>>, gaps: List<Gap> }
+
+pub type Problem = sample_too_small | max_error_out_of_range
+
+Problem is Shown {
+  fn text(self) -> Text {
+    match self {
+      :sample_too_small => "the sample needs objects in at least two different positions"
+      :max_error_out_of_range => "max_error has to be from 0 to 1"
+    }
+  }
+}
+
+pub const default_max_error = 0.6
+
+// Fills the region with more of the sample, which stays where it is, in the region or not.
+//
+// `max_error` goes from 0, which only accepts a perfect match, to 1, which accepts any. `others` is
+// whatever else is on the page. New objects keep clear of those, and carry on from the ones whose
+// kinds are in the sample.
+pub fn extend<Payload: Owned + Copy>(
+  sample: [Object<Payload>],
+  region: Region,
+  edit rng: random.Rng,
+  max_error: F64 = default_max_error,
+  others: [Object<Payload>] = [],
+) -> Extension<Payload> fails Problem {
+  if not (0.0 <= max_error <= 1.0) { fail Problem.max_error_out_of_range }
+  discs = discs_of(sample, sample)
+  pattern = Pattern.of(discs) else fail Problem.sample_too_small
+  grown = growth.grow(pattern, discs + discs_of(others, sample), region, max_error, edit rng)
+  placements = grown.additions.map(addition => Placement {
+    object: Object { ..sample[addition.source], position: addition.position },
+    source: addition.source,
+    error: addition.error,
+  })
+
+  Extension { placements, gaps: grown.gaps }
+}

@@ -71,6 +71,20 @@ internal fn Rectangle.corners(self) -> [Point; 4] {
   [@low, Point { x: @high.x, y: @low.y }, @high, Point { x: @low.x, y: @high.y }]
 }
 
+// Returns the part that's still in the range of coordinates, if any is.
+internal fn Rectangle.shifted(self, shift: Shift) -> Rectangle? {
+  Rectangle.clipped(@low.x + shift.x, @low.y + shift.y, @high.x + shift.x, @high.y + shift.y)
+}
+
+// Returns the part of a rectangle that's in the range of coordinates, if any is.
+internal fn Rectangle.clipped(left: Int, top: Int, right: Int, bottom: Int) -> Rectangle? {
+  if max(left, top) > max_coordinate or min(right, bottom) < -max_coordinate { return none }
+  Rectangle {
+    low: Point { x: max(left, -max_coordinate), y: max(top, -max_coordinate) },
+    high: Point { x: min(right, max_coordinate), y: min(bottom, max_coordinate) },
+  }
+}
+
 fn Rectangle.meets_segment(self, a: Point, b: Point) -> Bool {
   if max(a.x, b.x) < @low.x or min(a.x, b.x) > @high.x { return false }
   if max(a.y, b.y) < @low.y or min(a.y, b.y) > @high.y { return false }

@@ -68,10 +68,10 @@ internal fn compare(
   for i, image in images {
     position = image.disc.position
     if is_paired[i] { continue }
-    if around.area.has(position) {
-      found.missing.push(image)
-    } else if is_settled(position) {
+    if is_settled(position) {
       found.count(1.0, weight_at(position, center, pattern))
+    } else if around.area.has(position) {
+      found.missing.push(image)
     }
   }
 

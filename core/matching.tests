@@ -15,7 +15,7 @@ fn compared(page: [Disc], is_settled: Bool = false) -> Match {
     pattern,
     Surroundings { area, discs: copy page },
     Shift { x: 1000, y: 0 },
-    _ => is_settled,
+    point => is_settled and not area.has(point),
   )
 }
 

@@ -7,14 +7,14 @@ pub type Radius = Int where 0 <= it <= max_coordinate
 pub data Object<Payload: Owned> { kind: Text, position: Point, radius: Radius, payload: Payload }
 
 // What the search needs to know of an object. Its kind is a number from `kind_number`.
-internal data Disc { kind: Size, position: Point, radius: Radius }
+pub data Disc { kind: Size, position: Point, radius: Radius }
 
 // Numbers a kind by its first object in the sample. The kinds that the sample lacks share a number.
 internal fn kind_number<Payload: Owned>(sample: [Object<Payload>], kind: Str) -> Size {
   sample.find_where(object => object.kind == kind) else sample.size
 }
 
-internal fn discs_of<Payload: Owned>(
+pub fn discs_of<Payload: Owned>(
   objects: [Object<Payload>],
   sample: [Object<Payload>],
 ) -> List<Disc> {

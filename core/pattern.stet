@@ -3,9 +3,9 @@
 import ./geometry { Point, Polygon, Rectangle, max_coordinate, turn }
 import ./object { Disc }
 
-internal type Pitch = Int where 1 <= it <= max_coordinate
+pub type Pitch = Int where 1 <= it <= max_coordinate
 
-internal data Pattern {
+pub data Pattern {
   discs: List<Disc>,
   // The convex hull. Empty ground inside it was meant to be empty, and nothing is known outside it.
   outline: Polygon,
@@ -16,7 +16,7 @@ internal data Pattern {
 }
 
 // Returns none unless the discs have two different positions, since one gives no scale.
-internal fn Pattern.of(discs: [Disc]) -> Pattern? {
+pub fn Pattern.of(discs: [Disc]) -> Pattern? {
   points = discs.map(disc => disc.position)
   outline = convex_hull(points)
   if outline.corners.size < 2 { return none }
@@ -26,6 +26,8 @@ internal fn Pattern.of(discs: [Disc]) -> Pattern? {
   reach = max(pitch * 5 / 2, widest_clearing(points, outline, pitch) + pitch * 3 / 2)
   Pattern { discs: copy discs, outline, pitch, reach }
 }
+
+internal fn Pattern.has_kind(self, kind: Size) -> Bool { kind < @discs.size }
 
 // This is Andrew's monotone chain.
 fn convex_hull(points: [Point]) -> Polygon {

@@ -28,3 +28,8 @@ pub fn Region.has(self, point: Point) -> Bool {
 internal fn Region.touches(self, area: Rectangle) -> Bool {
   @outline.touches(area) and not @holes.any(hole => hole.encloses(area))
 }
+
+// Whether the rectangle is in the region and clear of all its edges.
+internal fn Region.encloses(self, area: Rectangle) -> Bool {
+  @outline.encloses(area) and not @holes.any(hole => hole.touches(area))
+}

@@ -1,6 +1,6 @@
 // Divides the plane into square spots, and chooses the order in which a region's spots are grown.
 
-import ./geometry { Point, Polygon, Rectangle, max_coordinate }
+import ./geometry { Point, Polygon, Rectangle }
 import ./pattern { Pitch }
 import ./region { Region }
 
@@ -14,12 +14,7 @@ internal fn Spot.at(point: Point, side: Pitch) -> Spot {
 internal fn Spot.area(self, side: Pitch) -> Rectangle? { @square(side, side - 1) }
 
 fn Spot.square(self, side: Pitch, width: Int) -> Rectangle? {
-  left = max(@column * side, -max_coordinate)
-  right = min(@column * side + width, max_coordinate)
-  top = max(@row * side, -max_coordinate)
-  bottom = min(@row * side + width, max_coordinate)
-  if left > right or top > bottom { return none }
-  Rectangle { low: Point { x: left, y: top }, high: Point { x: right, y: bottom } }
+  Rectangle.clipped(@column * side, @row * side, @column * side + width, @row * side + width)
 }
 
 fn Spot.neighbors(self) -> [Spot; 4] {

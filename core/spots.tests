@@ -1,4 +1,4 @@
-import ./geometry { Coordinate }
+import ./geometry { Coordinate, max_coordinate }
 
 type Small = Int where -12 <= it <= 12
 type Side = Int where 1 <= it <= 7
