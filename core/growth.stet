@@ -29,7 +29,15 @@ type Choice = matched(Match) | unmatched(F64?)
 // How much of a spot is in the region.
 type Coverage = whole | partial
 
-type Growth { pattern: Pattern, region: Region, canvas: Canvas, settled: Map<Spot, Coverage> }
+type Growth {
+  pattern: Pattern,
+  region: Region,
+  canvas: Canvas,
+  settled: Map<Spot, Coverage>,
+  // The spots that have a new object. A group may reach into a spot before its turn.
+  occupied: Set<Spot>,
+  gaps: Set<Spot>,
+}
 
 // `existing` is everything on the page, including the sample.
 pub fn grow(
@@ -42,22 +50,28 @@ pub fn grow(
   side = pattern.pitch
   starts = existing.filter(disc => pattern.has_kind(disc.kind)).map(disc => disc.position)
   canvas = Canvas(Spacing.of(pattern.discs), existing, grid_side(pattern))
-  var growth = Growth { pattern, region, canvas, settled: Map() }, grown = Grown {}
+  var growth = Growth { pattern, region, canvas, settled: Map(), occupied: Set(), gaps: Set() }
+  var grown = Grown {}
   for spot in growth_order(region, side, starts) {
     area = spot.area(side) else panic("a region's spots are in range")
     if growth.pattern.outline.encloses(area) { continue }
     coverage: Coverage = if region.encloses(area) { :whole } else { :partial }
-    match growth.choose(area, coverage, max_error, edit rng) {
+    match growth.choose(area, max_error, edit rng) {
       :matched(found) => {
-        for image in found.missing {
+        for image in found.missing.flat_map(each => each.images) {
           if not growth.canvas.place(image.disc) { panic("a match's objects have room") }
           position = image.disc.position
+          growth.occupied.add(Spot.at(position, side))
           grown.additions.push(Addition { source: image.source, position, error: found.error() })
         }
 
         growth.settled[spot] = coverage
       }
-      :unmatched(best_error) => grown.gaps.push(Gap { area, best_error })
+      :unmatched(_) if growth.occupied.has(spot) => growth.settled[spot] = coverage
+      :unmatched(best_error) => {
+        growth.gaps.add(spot)
+        grown.gaps.push(Gap { area, best_error })
+      }
     }
   }
 
@@ -72,26 +86,18 @@ fn grid_side(pattern: Pattern) -> Int {
 }
 
 // Returns one of the best matches that are within the allowed error, or else the lowest error.
-fn Growth.choose(
-  self,
-  area: Rectangle,
-  coverage: Coverage,
-  max_error: F64,
-  edit rng: random.Rng,
-) -> Choice {
+fn Growth.choose(self, area: Rectangle, max_error: F64, edit rng: random.Rng) -> Choice {
   around = @surroundings(area)
   var best: Match? = none, best_score = F64.infinity(), best_error: F64? = none
   for shift in shifts_to_try(@pattern, around, edit rng) {
     var found = compare(@pattern, around, shift, point => @is_settled(point))
-    if coverage is :partial {
-      found.missing.retain(image => @region.has(image.disc.position))
-    }
+    found.crop(point => @region.has(point))
 
     luck = rng.float() * variety
 
     // Looking for room is slow and can only raise the error, so it's skipped for a sure loser.
     if found.error() + luck >= best_score { continue }
-    found.drop_crowded(disc => @canvas.has_room(disc))
+    found.drop_crowded(disc => @has_room(disc))
     error = found.error()
     best_error = min(best_error else error, error)
     if error <= max_error and error + luck < best_score {
@@ -101,6 +107,13 @@ fn Growth.choose(
   }
 
   if best is some(found) { :matched(found) } else { :unmatched(best_error) }
+}
+
+// Nothing is added to a gap, or among the sample's own objects.
+fn Growth.has_room(self, disc: Disc) -> Bool {
+  not @gaps.has(Spot.at(disc.position, @pattern.pitch))
+    and not @pattern.outline.has(disc.position)
+    and @canvas.has_room(disc)
 }
 
 // Objects of kinds that the sample lacks are only obstacles, and aren't matched.

@@ -14,10 +14,12 @@ internal data Surroundings { area: Rectangle, discs: List<Disc> }
 // A sample object at the position that a shift gives it on the page.
 internal data Image { source: Size, disc: Disc }
 
+// A group of the sample that reaches into the spot, and has no partner on the page.
+internal data Missing { group: Size, images: List<Image> }
+
 // How well the sample fits in one position.
 internal data Match {
-  // The objects of the sample that have no partner on the page, and belong in the spot.
-  missing: List<Image> = [],
+  missing: List<Missing> = [],
   // Each object that's compared adds its weight, and up to that much cost.
   cost: F64 = 0.0,
   weight: F64 = 0.0,
@@ -40,7 +42,7 @@ fn weight_at(point: Point, center: Point, pattern: Pattern) -> F64 {
 }
 
 // Compares the page with the sample after it's moved by `shift`. `is_settled` says where the page
-// is finished, so that an object that's absent there will never come.
+// is finished, so that an object that's absent there was meant to be.
 internal fn compare(
   pattern: Pattern,
   around: Surroundings,
@@ -52,11 +54,11 @@ internal fn compare(
   images = images_near(center, F64(pattern.reach) + tolerance, pattern, shift)
   partners = pair_up(around.discs, images, tolerance)
 
-  var found = Match {}, is_paired = List.filled(images.size, false)
+  var found = Match {}, is_paired = List.filled(pattern.discs.size, false)
   for i, disc in around.discs {
     var cost = 1.0
     if partners[i] is some(partner) {
-      is_paired[partner] = true
+      is_paired[images[partner].source] = true
       cost = difference(disc, images[partner].disc, tolerance)
     } else if not is_in_outline(disc.position, pattern, shift) {
       cost = unseen_cost
@@ -65,24 +67,40 @@ internal fn compare(
     found.count(cost, weight_at(disc.position, center, pattern))
   }
 
-  for i, image in images {
+  for image in images {
+    if is_paired[image.source] { continue }
     position = image.disc.position
-    if is_paired[i] { continue }
-    if is_settled(position) {
+    group = pattern.group_of[image.source]
+    members = pattern.groups[group]
+
+    // The rest of a group that's partly there will never come.
+    if is_settled(position) or members.any(member => is_paired[member]) {
       found.count(1.0, weight_at(position, center, pattern))
-    } else if around.area.has(position) {
-      found.missing.push(image)
+    } else if around.area.has(position) and not found.missing.any(each => each.group == group) {
+      whole = members.filter_map(member => image_of(member, pattern, shift))
+      found.missing.push(Missing { group, images: whole })
     }
   }
 
   found
 }
 
-// Counts each missing object that can't be placed as a mismatch, and drops it.
+// Drops the missing objects that aren't wanted, which is no mismatch.
+internal fn Match.crop(edit self, is_wanted: fn(Point) -> Bool) {
+  for edit each in @missing { each.images.retain(image => is_wanted(image.disc.position)) }
+  @missing.retain(each => not each.images.is_empty())
+}
+
+// Drops each missing group that can't be placed whole, and counts it as a mismatch.
 internal fn Match.drop_crowded(edit self, has_room: fn(Disc) -> Bool) {
-  wanted = @missing.size
-  @missing.retain(image => has_room(image.disc))
-  @count(1.0, F64(wanted - @missing.size))
+  wanted = @missing.sum(each => each.images.size)
+  @missing.retain(each => each.images.all(image => has_room(image.disc)))
+  @count(1.0, F64(wanted - @missing.sum(each => each.images.size)))
+}
+
+fn image_of(source: Size, pattern: Pattern, shift: Shift) -> Image? {
+  disc = pattern.discs[source]
+  Image { source, disc: Disc { ..disc, position: try disc.position.shifted(shift) } }
 }
 
 fn is_in_outline(point: Point, pattern: Pattern, shift: Shift) -> Bool {
@@ -91,11 +109,9 @@ fn is_in_outline(point: Point, pattern: Pattern, shift: Shift) -> Bool {
 
 fn images_near(center: Point, reach: F64, pattern: Pattern, shift: Shift) -> List<Image> {
   var images = List<Image>()
-  for source, disc in pattern.discs {
-    position = disc.position.shifted(shift) else continue
-    if F64(position.squared_distance(center)) < reach * reach {
-      images.push(Image { source, disc: Disc { ..disc, position } })
-    }
+  for source in 0..pattern.discs.size {
+    image = image_of(source, pattern, shift) else continue
+    if F64(image.disc.position.squared_distance(center)) < reach * reach { images.push(image) }
   }
 
   images

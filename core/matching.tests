@@ -22,7 +22,8 @@ fn compared(page: [Disc], is_settled: Bool = false) -> Match {
 test "exact partners have no error, and only what belongs in the spot is missing" {
   found = compared([disc(0, 1000, 0), disc(0, 1000, 200)])
   expect found.error() == 0.0
-  expect found.missing == [Image { source: 4, disc: disc(4, 1100, 100) }]
+  expect found.missing
+    == [Missing { group: 4, images: [Image { source: 4, disc: disc(4, 1100, 100) }] }]
 }
 
 test "an object that's nearly there already isn't missing" {

@@ -1,15 +1,19 @@
 // What's learned from the sample before anything grows: the ground that it covers, and its scale.
 
 import ./geometry { Point, Polygon, Rectangle, max_coordinate, turn }
+import ./groups { find_groups }
 import ./object { Disc }
 
 pub type Pitch = Int where 1 <= it <= max_coordinate
 
 pub data Pattern {
   discs: List<Disc>,
+  // Each group's members, by their indexes in `discs`.
+  groups: List<List<Size>>,
+  group_of: List<Size>,
   // The convex hull. Empty ground inside it was meant to be empty, and nothing is known outside it.
   outline: Polygon,
-  // The side of a square that holds about one object.
+  // The side of a square that holds about one group.
   pitch: Pitch,
   // How far around a spot a match looks.
   reach: Int,
@@ -20,11 +24,17 @@ pub fn Pattern.of(discs: [Disc]) -> Pattern? {
   points = discs.map(disc => disc.position)
   outline = convex_hull(points)
   if outline.corners.size < 2 { return none }
-  pitch = pitch_of(outline, discs.size)
+  groups = find_groups(points)
+  var group_of = List<Size>.filled(discs.size, 0)
+  for group, members in groups {
+    for member in members { group_of[member] = group }
+  }
+
+  pitch = pitch_of(outline, groups.size)
 
   // A spot in the middle of the sample's widest clearing still has to see the objects around it.
   reach = max(pitch * 5 / 2, widest_clearing(points, outline, pitch) + pitch * 3 / 2)
-  Pattern { discs: copy discs, outline, pitch, reach }
+  Pattern { discs: copy discs, groups, group_of, outline, pitch, reach }
 }
 
 internal fn Pattern.has_kind(self, kind: Size) -> Bool { kind < @discs.size }

@@ -1,0 +1,24 @@
+import ./geometry { Coordinate }
+
+fn groups_of(pairs: [(Coordinate, Coordinate)]) -> List<List<Size>> {
+  find_groups(pairs.map(((x, y)) => Point { x, y }))
+}
+
+test "clumps are groups, and a stray is a group by itself" {
+  groups = groups_of([(0, 0), (500, 0), (20, 0), (0, 25), (510, 10), (250, 400)])
+  expect groups == [[0, 2, 3], [1, 4], [5]]
+}
+
+test "a tight pair inside a clump doesn't split it" {
+  expect groups_of([(0, 0), (1, 0), (30, 0), (500, 0), (0, 500)]) == [[0, 1, 2], [3], [4]]
+}
+
+test "a lattice has no clumps, and nor do rows that cross the sample" {
+  row_spacing = each(100, 300)
+  expect groups_of(List.filled_by(21, i => (i % 7 * 100, i / 7 * row_spacing))).size == 21
+}
+
+test "every point is in exactly one group" (pairs: List<(i8, i8)>) {
+  groups = groups_of(pairs.map(((x, y)) => (x, y)))
+  expect groups.flat_map(group => group).sorted() == List<Size>.filled_by(pairs.size, i => i)
+}

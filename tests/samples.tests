@@ -1,0 +1,49 @@
+// Samples like those that people make, each about 2,000 wide and centered near (0, 0).
+
+import arrangement { Coordinate, Object, Point, Region }
+
+pub type Thing = Object<Int>
+
+// Each row has a kind, a position and a radius. The payload is the row's index.
+pub fn things(rows: [(Str, Coordinate, Coordinate, u16)]) -> List<Thing> {
+  var objects = List<Thing>()
+  for payload, (kind, x, y, radius) in rows {
+    objects.push(Object { kind, position: Point { x, y }, radius, payload })
+  }
+
+  objects
+}
+
+pub fn square(half: Coordinate) -> Region {
+  Region.rectangle(Point { x: -half, y: -half }, Point { x: half, y: half })
+}
+
+pub fn distance(a: Thing, b: Thing) -> F64 {
+  F64(a.position.x - b.position.x).hypot(F64(a.position.y - b.position.y))
+}
+
+// Four poppies with two or three daisies each, among pebbles.
+pub fn meadow() -> List<Thing> {
+  things([
+    ("poppy", -800, -400, 115),
+    ("daisy", -570, -470, 75),
+    ("daisy", -640, -210, 70),
+    ("daisy", -1010, -290, 65),
+    ("poppy", 350, -550, 105),
+    ("daisy", 160, -680, 70),
+    ("daisy", 500, -370, 75),
+    ("poppy", -150, 450, 120),
+    ("daisy", -370, 560, 70),
+    ("daisy", 60, 570, 65),
+    ("daisy", -110, 210, 70),
+    ("poppy", 950, 400, 110),
+    ("daisy", 840, 610, 70),
+    ("daisy", 1160, 320, 70),
+    ("pebble", -200, -250, 60),
+    ("pebble", -100, -340, 40),
+    ("pebble", 430, 140, 65),
+    ("pebble", -950, 350, 55),
+    ("pebble", -850, 440, 40),
+    ("pebble", 1000, -300, 50),
+  ])
+}
