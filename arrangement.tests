@@ -23,6 +23,17 @@ test "a checkerboard carries on in every direction, without a flaw" {
   }
 }
 
+test "rows that are far apart stay straight and in step" {
+  var rng = random.new(1)
+  rows = List.filled_by(21, i => thing(checker_kind(0, i / 7), i % 7 * 250, i / 7 * 700))
+  grown = extend(rows, Region.rectangle(at(-4000, -4200), at(5750, 5600)), edit rng)
+  expect grown.placements.size == 40 * 15 - 21
+  for placement in grown.placements {
+    Point { x, y } = placement.object.position
+    expect x % 250 == 0 and y % 700 == 0 and placement.object.kind == checker_kind(0, y / 700)
+  }
+}
+
 test "a row carries on along a strip" {
   var rng = random.new(1)
   row = List.filled_by(4, i => thing("post", i * 100, 0))

@@ -3,7 +3,7 @@
 import random
 import ./canvas { Canvas }
 import ./geometry { Point, Rectangle, Shift, max_coordinate }
-import ./matching { Image, Match, Surroundings, compare }
+import ./matching { Image, Match, Surroundings, compare, unseen_share }
 import ./object { Disc }
 import ./pattern { Pattern }
 import ./region { Region }
@@ -15,6 +15,10 @@ const anchor_count = 4
 
 // Matches whose errors are about this close are chosen between at random.
 const variety = 0.05
+
+// A match may find part of a spot empty just because the sample ends there. This much counts
+// against it if that's the whole spot. A quarter of it has to outweigh `variety`.
+const blindness = 0.25
 
 // A spot that was left empty. `best_error` is none if the sample couldn't be laid over it at all.
 pub data Gap { area: Rectangle, best_error: F64? }
@@ -92,16 +96,15 @@ fn Growth.choose(self, area: Rectangle, max_error: F64, edit rng: random.Rng) ->
   for shift in shifts_to_try(@pattern, around, edit rng) {
     var found = compare(@pattern, around, shift, point => @is_settled(point))
     found.crop(point => @region.has(point))
-
-    luck = rng.float() * variety
+    handicap = rng.float() * variety + blindness * unseen_share(@pattern, area, shift)
 
     // Looking for room is slow and can only raise the error, so it's skipped for a sure loser.
-    if found.error() + luck >= best_score { continue }
+    if found.error() + handicap >= best_score { continue }
     found.drop_crowded(disc => @has_room(disc))
     error = found.error()
     best_error = min(best_error else error, error)
-    if error <= max_error and error + luck < best_score {
-      best_score = error + luck
+    if error <= max_error and error + handicap < best_score {
+      best_score = error + handicap
       best = found
     }
   }

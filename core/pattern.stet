@@ -1,7 +1,7 @@
 // What's learned from the sample before anything grows: the ground that it covers, and its scale.
 
 import ./geometry { Point, Polygon, Rectangle, max_coordinate, turn }
-import ./groups { find_groups }
+import ./groups { find_groups, shortest_links }
 import ./object { Disc }
 
 pub type Pitch = Int where 1 <= it <= max_coordinate
@@ -32,8 +32,7 @@ pub fn Pattern.of(discs: [Disc]) -> Pattern? {
 
   pitch = pitch_of(outline, groups.size)
 
-  // A spot in the middle of the sample's widest clearing still has to see the objects around it.
-  reach = max(pitch * 5 / 2, widest_clearing(points, outline, pitch) + pitch * 3 / 2)
+  reach = reach_of(points, outline, pitch)
   Pattern { discs: copy discs, groups, group_of, outline, pitch, reach }
 }
 
@@ -71,6 +70,14 @@ fn pitch_of(hull: Polygon, count: Size) -> Pitch {
 
   // A row of objects has no area, so it goes by its length.
   max((area / F64(count)).sqrt(), length / F64(count)).to_int_clamped(1, max_coordinate)
+}
+
+// A spot has to see the objects around the sample's widest clearing from its middle, and one row or
+// clump from the next. Otherwise it would find nothing to match, and start a patch of its own.
+fn reach_of(points: [Point], hull: Polygon, pitch: Pitch) -> Int {
+  link = shortest_links(points).last() else panic("a sample has two points")
+  stride = points[link.from].squared_distance(points[link.to]).isqrt()
+  max(pitch * 5 / 2, max(stride + pitch, widest_clearing(points, hull, pitch) + pitch * 3 / 2))
 }
 
 // Estimates how far a place inside the hull can be from every point, by trying places a pitch
