@@ -31,10 +31,6 @@ internal fn shortest_links(points: [Point]) -> List<Link> {
 
 // Returns each group's members, by their indexes. Every point is in one group, perhaps by itself.
 internal fn find_groups(points: [Point]) -> List<List<Size>> {
-  // Anything wider, such as a row that crosses the sample, may be part of something longer. It has
-  // to be copied an object at a time, so that it can carry on.
-  widest = width_of(points) / 2.0
-
   // Clusters are merged along the links, and each is judged when its nearest neighbor arrives. One
   // that passes replaces the groups inside it. Both are known by the index of one member.
   var cluster_of = List<Size>.filled_by(points.size, i => i), group_of = copy cluster_of
@@ -44,7 +40,7 @@ internal fn find_groups(points: [Point]) -> List<List<Size>> {
     for cluster in [kept, merged] {
       if link.length < longest_link[cluster] * isolation { continue }
       members = indexes_of(cluster, cluster_of)
-      if width_of(members.map(i => points[i])) > widest { continue }
+      if runs_across(members.map(i => points[i]), link.length, points) { continue }
       for i in members { group_of[i] = cluster }
     }
 
@@ -66,12 +62,24 @@ fn indexes_of(label: Size, labels: [Size]) -> List<Size> {
   indexes
 }
 
-// The greatest distance between two of the points.
-fn width_of(points: [Point]) -> F64 {
-  var width = 0.0
-  for i, a in points {
-    for b in points[..i] { width = max(width, a.distance(b)) }
+// Whether a cluster is longer than its distance from the rest, and runs across most of the sample,
+// as a row does. It may be part of something longer, so it's copied an object at a time.
+fn runs_across(cluster: [Point], separation: F64, sample: [Point]) -> Bool {
+  var start = cluster[0], end = cluster[0]
+  for i, a in cluster {
+    for b in cluster[..i] {
+      if a.squared_distance(b) > start.squared_distance(end) { (start, end) = (a, b) }
+    }
   }
 
-  width
+  length = start.distance(end)
+  if length <= separation { return false }
+  var low = 0.0, high = 0.0
+  for point in sample {
+    along = F64((point.x - start.x) * (end.x - start.x) + (point.y - start.y) * (end.y - start.y))
+    low = min(low, along / length)
+    high = max(high, along / length)
+  }
+
+  length > (high - low) / 2.0
 }

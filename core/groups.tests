@@ -18,6 +18,10 @@ test "a lattice has no clumps, and nor do rows that cross the sample" {
   expect groups_of(List.filled_by(21, i => (i % 7 * 100, i / 7 * row_spacing))).size == 21
 }
 
+test "short rows in a tall lattice aren't clumps either" {
+  expect groups_of(List.filled_by(25, i => (i % 5 * 68 - i / 5 * 19, i / 5 * 118))).size == 25
+}
+
 test "every point is in exactly one group" (pairs: List<(i8, i8)>) {
   groups = groups_of(pairs.map(((x, y)) => (x, y)))
   expect groups.flat_map(group => group).sorted() == List<Size>.filled_by(pairs.size, i => i)
