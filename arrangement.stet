@@ -39,7 +39,7 @@ Problem is Shown {
   }
 }
 
-pub const default_max_error = 0.6
+pub const default_max_error = 0.75
 
 // Fills the region with more of the sample, which stays where it is, in the region or not.
 //

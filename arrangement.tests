@@ -23,6 +23,34 @@ test "a checkerboard carries on in every direction, without a flaw" {
   }
 }
 
+type Step = Int where 60 <= it <= 140
+type Slant = Int where -30 <= it <= 30
+
+test "a lattice of any proportions and slant carries on without a hole" (
+  across: Step,
+  down: Step,
+  slant: Slant,
+  seed: u8,
+) {
+  var rng = random.new(seed)
+  lattice = List.filled_by(25, i => thing("dot", i % 5 * across + i / 5 * slant, i / 5 * down))
+  region = Region.rectangle(at(-200, -200), at(700, 700))
+  var found = Set.of(lattice.map(object => object.position))
+  for placement in extend(lattice, region, edit rng).placements {
+    found.add(placement.object.position)
+  }
+
+  var expected = Set<Point>()
+  for row in -5..15 {
+    for column in -15..20 {
+      point = at(column * across + row * slant, row * down)
+      if region.has(point) or (0 <= row < 5 and 0 <= column < 5) { expected.add(point) }
+    }
+  }
+
+  expect found == expected
+}
+
 test "rows that are far apart stay straight and in step" {
   var rng = random.new(1)
   rows = List.filled_by(21, i => thing(checker_kind(0, i / 7), i % 7 * 250, i / 7 * 700))

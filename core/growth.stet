@@ -1,6 +1,7 @@
 // Grows the arrangement one spot at a time.
 
 import random
+import ./balance { Balance }
 import ./canvas { Canvas }
 import ./geometry { Point, Rectangle, Shift, max_coordinate }
 import ./matching { Image, Match, Surroundings, compare, unseen_share }
@@ -13,12 +14,15 @@ import ./spots { Spot, growth_order }
 // How many of the objects nearest to a spot are lined up with the sample.
 const anchor_count = 4
 
-// Matches whose errors are about this close are chosen between at random.
+// Matches whose errors are about this close are chosen between by need and by luck.
 const variety = 0.05
 
 // A match may find part of a spot empty just because the sample ends there. This much counts
 // against it if that's the whole spot. A quarter of it has to outweigh `variety`.
 const blindness = 0.25
+
+// How much of its error is forgiven a match that copies the most needed groups.
+const steering = 0.5
 
 // A spot that was left empty. `best_error` is none if the sample couldn't be laid over it at all.
 pub data Gap { area: Rectangle, best_error: F64? }
@@ -37,6 +41,7 @@ type Growth {
   pattern: Pattern,
   region: Region,
   canvas: Canvas,
+  balance: Balance,
   settled: Map<Spot, Coverage>,
   // The spots that have a new object. A group may reach into a spot before its turn.
   occupied: Set<Spot>,
@@ -54,7 +59,17 @@ pub fn grow(
   side = pattern.pitch
   starts = existing.filter(disc => pattern.has_kind(disc.kind)).map(disc => disc.position)
   canvas = Canvas(Spacing.of(pattern.discs), existing, grid_side(pattern))
-  var growth = Growth { pattern, region, canvas, settled: Map(), occupied: Set(), gaps: Set() }
+  balance = Balance(pattern.groups.size)
+  var growth = Growth {
+    pattern,
+    region,
+    canvas,
+    balance,
+    settled: Map(),
+    occupied: Set(),
+    gaps: Set(),
+  }
+
   var grown = Grown {}
   for spot in growth_order(region, side, starts) {
     area = spot.area(side) else panic("a region's spots are in range")
@@ -69,6 +84,7 @@ pub fn grow(
           grown.additions.push(Addition { source: image.source, position, error: found.error() })
         }
 
+        for each in found.missing { growth.balance.record(each.group) }
         growth.settled[spot] = coverage
       }
       :unmatched(_) if growth.occupied.has(spot) => growth.settled[spot] = coverage
@@ -96,20 +112,33 @@ fn Growth.choose(self, area: Rectangle, max_error: F64, edit rng: random.Rng) ->
   for shift in shifts_to_try(@pattern, around, edit rng) {
     var found = compare(@pattern, around, shift, point => @is_settled(point))
     found.crop(point => @region.has(point))
-    handicap = rng.float() * variety + blindness * unseen_share(@pattern, area, shift)
+    handicap = rng.float() * variety / 2.0 + blindness * unseen_share(@pattern, area, shift)
 
     // Looking for room is slow and can only raise the error, so it's skipped for a sure loser.
-    if found.error() + handicap >= best_score { continue }
+    if score(found.error(), 1.0, handicap) >= best_score { continue }
     found.drop_crowded(disc => @has_room(disc))
     error = found.error()
     best_error = min(best_error else error, error)
-    if error <= max_error and error + handicap < best_score {
-      best_score = error + handicap
+    if error <= max_error and score(error, @need(found), handicap) < best_score {
+      best_score = score(error, @need(found), handicap)
       best = found
     }
   }
 
   if best is some(found) { :matched(found) } else { :unmatched(best_error) }
+}
+
+// Ranks a match, lowest first. Between exact matches, need and luck together only span `variety`,
+// so they can't spoil a regular pattern.
+fn score(error: F64, need: F64, handicap: F64) -> F64 {
+  error * (1.0 - steering * need) - variety * need / 4.0 + handicap
+}
+
+fn Growth.need(self, found: Match) -> F64 {
+  if found.missing.is_empty() { return 0.0 }
+  var total = 0.0
+  for each in found.missing { total += @balance.need(each.group) }
+  total / F64(found.missing.size)
 }
 
 // Nothing is added to a gap, or among the sample's own objects.

@@ -98,9 +98,11 @@ internal fn Match.drop_crowded(edit self, has_room: fn(Disc) -> Bool) {
   @count(1.0, F64(wanted - @missing.sum(each => each.images.size)))
 }
 
-// Returns how much of the spot lies beyond the sample's outline, from 0 to 1.
+// Returns how much of the spot the sample says nothing about, from 0 to 1.
 internal fn unseen_share(pattern: Pattern, area: Rectangle, shift: Shift) -> F64 {
-  F64(area.corners().count(corner => not is_in_outline(corner, pattern, shift))) / 4.0
+  seen = area.corners()
+    .count(corner => corner.shifted(shift.reversed()) is some(place) and pattern.sees(place))
+  1.0 - F64(seen) / 4.0
 }
 
 fn image_of(source: Size, pattern: Pattern, shift: Shift) -> Image? {

@@ -1,7 +1,7 @@
 // What's learned from the sample before anything grows: the ground that it covers, and its scale.
 
 import ./geometry { Point, Polygon, Rectangle, max_coordinate, turn }
-import ./groups { find_groups, shortest_links }
+import ./groups { Link, find_groups, shortest_links }
 import ./object { Disc }
 
 pub type Pitch = Int where 1 <= it <= max_coordinate
@@ -17,6 +17,8 @@ pub data Pattern {
   pitch: Pitch,
   // How far around a spot a match looks.
   reach: Int,
+  // The distance between the two closest objects.
+  closest: F64,
 }
 
 // Returns none unless the discs have two different positions, since one gives no scale.
@@ -32,11 +34,18 @@ pub fn Pattern.of(discs: [Disc]) -> Pattern? {
 
   pitch = pitch_of(outline, groups.size)
 
-  reach = reach_of(points, outline, pitch)
-  Pattern { discs: copy discs, groups, group_of, outline, pitch, reach }
+  links = shortest_links(points)
+  reach = reach_of(points, links[links.size - 1], outline, pitch)
+  Pattern { discs: copy discs, groups, group_of, outline, pitch, reach, closest: links[0].length }
 }
 
 internal fn Pattern.has_kind(self, kind: Size) -> Bool { kind < @discs.size }
+
+// Whether the sample shows what belongs at a place. Just beyond its outline, that's still known
+// where there's no room for another object.
+internal fn Pattern.sees(self, place: Point) -> Bool {
+  @outline.has(place) or @discs.any(disc => disc.position.distance(place) < @closest)
+}
 
 // This is Andrew's monotone chain.
 fn convex_hull(points: [Point]) -> Polygon {
@@ -74,9 +83,8 @@ fn pitch_of(hull: Polygon, count: Size) -> Pitch {
 
 // A spot has to see the objects around the sample's widest clearing from its middle, and one row or
 // clump from the next. Otherwise it would find nothing to match, and start a patch of its own.
-fn reach_of(points: [Point], hull: Polygon, pitch: Pitch) -> Int {
-  link = shortest_links(points).last() else panic("a sample has two points")
-  stride = points[link.from].squared_distance(points[link.to]).isqrt()
+fn reach_of(points: [Point], longest: Link, hull: Polygon, pitch: Pitch) -> Int {
+  stride = points[longest.from].squared_distance(points[longest.to]).isqrt()
   max(pitch * 5 / 2, max(stride + pitch, widest_clearing(points, hull, pitch) + pitch * 3 / 2))
 }
 

@@ -47,3 +47,29 @@ pub fn meadow() -> List<Thing> {
     ("pebble", 1000, -300, 50),
   ])
 }
+
+// An even scatter of two kinds, with no order to it.
+pub fn scatter() -> List<Thing> {
+  things([
+    ("tuft", -513, 213, 80),
+    ("tuft", 114, -733, 80),
+    ("tuft", -243, 875, 80),
+    ("tuft", 236, -30, 80),
+    ("tuft", -974, 861, 80),
+    ("tuft", 715, -40, 80),
+    ("tuft", -521, -608, 80),
+    ("tuft", 107, 713, 80),
+    ("stone", 763, -692, 80),
+    ("stone", -969, 375, 80),
+    ("stone", -913, -384, 80),
+    ("tuft", 686, 772, 80),
+    ("tuft", -207, 462, 80),
+    ("tuft", -126, -192, 80),
+    ("stone", 374, 424, 80),
+    ("tuft", -692, -959, 80),
+    ("tuft", 955, 384, 80),
+    ("tuft", 439, -355, 80),
+    ("tuft", -634, 678, 80),
+    ("stone", -311, -986, 80),
+  ])
+}
