@@ -1,5 +1,3 @@
-import arrays
-
 type Small = Int where 0 <= it <= 8
 
 fn at(x: Coordinate, y: Coordinate) -> Point { Point { x, y } }
@@ -15,7 +13,7 @@ test "the farthest points can be measured, and can't be shifted any farther" {
 test "a triangle has the points that are on the inner side of all its edges" (
   corners: [(Small, Small); 3],
 ) {
-  [a, b, c] = arrays.map(corners, ((x, y)) => at(x, y))
+  [a, b, c] = corners.map(((x, y)) => at(x, y)) else panic("there are three")
   if turn(a, b, c) == 0 { return }
   for x in -1..=9 {
     for y in -1..=9 {
