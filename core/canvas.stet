@@ -6,22 +6,32 @@ import ./object { Disc, Radius }
 import ./spacing { Spacing }
 
 internal type Canvas {
-  spacing: Spacing,
-  discs: List<Disc>,
+  internal readonly spacing: Spacing,
+  internal readonly discs: List<Disc>,
   grid: Grid,
   side: Radius,
   // The discs whose radius is more than a cell's side. They're always tested, so that one pond
   // doesn't widen every search of the grid.
   oversized: List<Size>,
 }
+  claim every id, disc in @discs {
+    @grid.holds(id, disc.position) and (disc.radius <= @side or @oversized.has(id))
+  }
 
 // The existing discs needn't keep the spacing among themselves. `side` only affects speed, and
 // should be about the distance that's searched.
 internal fn Canvas.new(take spacing: Spacing, existing: [Disc], side: Radius) -> Canvas {
   require side >= 1
 
+  claim result.discs == existing and identical(result.spacing, old spacing)
+
   var canvas = Canvas { spacing, discs: [], grid: Grid(side), side, oversized: [] }
-  for disc in existing { canvas.add(disc) }
+  for at, disc in existing {
+    invariant canvas.discs == existing[..at] and identical(canvas.spacing, old spacing)
+
+    canvas.add(disc)
+  }
+
   canvas
 }
 
@@ -32,6 +42,8 @@ fn Canvas.add(edit self, disc: Disc) {
 }
 
 internal fn Canvas.has_room(self, disc: Disc) -> Bool {
+  claim result == @discs.all(other => @spacing.allows(disc, other))
+
   nearby = @grid.near(disc.position, @spacing.reach(disc, @side))
   nearby.all(id => @spacing.allows(disc, @discs[id]))
     and @oversized.all(id => @spacing.allows(disc, @discs[id]))
@@ -39,6 +51,10 @@ internal fn Canvas.has_room(self, disc: Disc) -> Bool {
 
 // Adds the disc if there's room for it, and says whether there was.
 internal fn Canvas.place(edit self, disc: Disc) -> Bool {
+  claim result == (old @discs).all(other => @spacing.allows(disc, other))
+  claim @discs == if result { old @discs + [disc] } else { old @discs }
+  claim identical(@spacing, old @spacing)
+
   if not @has_room(disc) { return false }
   @add(disc)
   true

@@ -19,6 +19,11 @@ internal fn Point.squared_distance(self, other: Point) -> Int {
   across * across + down * down
 }
 
+// Whether the points are at most `reach` apart along both axes.
+internal spec fn Point.is_within(self, reach: Int, other: Point) -> Bool {
+  @x - reach <= other.x <= @x + reach and @y - reach <= other.y <= @y + reach
+}
+
 internal fn Point.distance(self, other: Point) -> F64 { F64(@squared_distance(other)).sqrt() }
 
 internal fn Point.shift_to(self, other: Point) -> Shift {
