@@ -11,6 +11,7 @@ import random
 import ./core/geometry
 import ./core/growth
 import ./core/object as objects { discs_of }
+import ./core/page as pages { Request }
 import ./core/pattern { Pattern }
 import ./core/region as regions
 
@@ -20,7 +21,7 @@ pub type Rectangle = geometry.Rectangle
 pub type Region = regions.Region
 pub type Radius = objects.Radius
 pub type Object<Payload: Owned> = objects.Object<Payload>
-pub type Gap = growth.Gap
+pub type Gap = pages.Gap
 
 // A new object. It's a copy of `sample[source]`, from a match that had this error.
 pub data Placement<Payload: Owned> { object: Object<Payload>, source: Size, error: F64 }
@@ -56,12 +57,13 @@ pub fn extend<Payload: Owned + Copy>(
   if not (0.0 <= max_error <= 1.0) { fail Problem.max_error_out_of_range }
   discs = discs_of(sample, sample)
   pattern = Pattern.of(discs) else fail Problem.sample_too_small
-  grown = growth.grow(pattern, discs + discs_of(others, sample), region, max_error, edit rng)
-  placements = grown.additions.map(addition => Placement {
-    object: Object { ..sample[addition.source], position: addition.position },
+  request = Request { sample: discs, existing: discs + discs_of(others, sample), region, max_error }
+  page = growth.grow(request, pattern, edit rng)
+  placements = page.additions.map(addition => Placement {
+    object: Object { ..sample[addition.source], position: addition.disc.position },
     source: addition.source,
     error: addition.error,
   })
 
-  Extension { placements, gaps: grown.gaps }
+  Extension { placements, gaps: page.gaps }
 }

@@ -1,0 +1,75 @@
+// Records what's added and what's left empty. The search only proposes, and the rules are kept
+// here.
+
+import ./canvas { Canvas }
+import ./geometry { Point, Rectangle, max_coordinate }
+import ./object { Disc, Radius }
+import ./pattern { Pattern, Pitch }
+import ./region { Region }
+import ./spacing { Spacing }
+import ./spots { Spot }
+
+// A spot that was left empty. `best_error` is none if the sample couldn't be laid over it at all.
+pub data Gap { area: Rectangle, best_error: F64? }
+
+// A copy of `sample[source]`, and the error of the match that it came from.
+pub data Addition { source: Size, disc: Disc, error: F64 }
+
+// What the caller asked for. `existing` is everything that's on the page, including the sample.
+pub data Request { sample: List<Disc>, existing: List<Disc>, region: Region, max_error: F64 }
+
+pub type Page {
+  pub readonly request: Request,
+  pub readonly additions: List<Addition>,
+  pub readonly gaps: List<Gap>,
+  internal readonly canvas: Canvas,
+  side: Pitch,
+  occupied_spots: Set<Spot>,
+  gap_spots: Set<Spot>,
+}
+
+internal fn Page.new(take request: Request, pattern: Pattern) -> Page {
+  canvas = Canvas(Spacing.of(request.sample), request.existing, grid_side(pattern))
+  Page {
+    request,
+    additions: [],
+    gaps: [],
+    canvas,
+    side: pattern.pitch,
+    occupied_spots: Set(),
+    gap_spots: Set(),
+  }
+}
+
+// Most searches of the canvas are for a spot's surroundings, and no sample object is oversized.
+fn grid_side(pattern: Pattern) -> Radius {
+  var side = min(pattern.reach, max_coordinate)
+  for disc in pattern.discs { side = max(side, disc.radius) }
+  side
+}
+
+internal fn Page.has_room(self, disc: Disc) -> Bool {
+  not @gap_spots.has(Spot.at(disc.position, @side)) and @canvas.has_room(disc)
+}
+
+// Whether a spot has a new object. A group may reach into a spot before that spot's turn.
+internal fn Page.is_occupied(self, spot: Spot) -> Bool { @occupied_spots.has(spot) }
+
+internal fn Page.add(edit self, source: Size, position: Point, error: F64) {
+  require @request.region.has(position), error <= @request.max_error
+
+  disc = Disc { ..@request.sample[source], position }
+  spot = Spot.at(position, @side)
+  if @gap_spots.has(spot) or not @canvas.place(disc) { panic("the search only adds what has room") }
+  @occupied_spots.add(spot)
+  @additions.push(Addition { source, disc, error })
+}
+
+internal fn Page.leave_empty(edit self, spot: Spot, best_error: F64?) {
+  require not @is_occupied(spot)
+  require best_error is not some(error) or error > @request.max_error
+
+  area = spot.area(@side) else panic("a region's spots are in range")
+  @gap_spots.add(spot)
+  @gaps.push(Gap { area, best_error })
+}

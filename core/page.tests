@@ -1,0 +1,13 @@
+fn dot(x: u8) -> Disc { Disc { kind: 0, position: Point { x, y: 0 }, radius: 1 } }
+
+test "a gap has no room, and a spot with a new object is occupied" {
+  sample: List<Disc> = [dot(0), dot(20)]
+  pattern = Pattern.of(sample) else panic("the sample has a scale")
+  region = Region.rectangle(dot(0).position, dot(200).position)
+  var page = Page(Request { sample, existing: sample, region, max_error: 0.5 }, pattern)
+  page.add(1, dot(40).position, 0.5)
+  expect page.is_occupied(Spot.at(dot(40).position, pattern.pitch))
+  expect page.has_room(dot(60)) and not page.has_room(dot(59))
+  page.leave_empty(Spot.at(dot(60).position, pattern.pitch), 0.6)
+  expect not page.has_room(dot(69)) and page.has_room(dot(70))
+}
