@@ -10,10 +10,11 @@ pub module
 import random
 import ./core/geometry
 import ./core/growth
-import ./core/object as objects { discs_of }
+import ./core/object as objects { disc_of, discs_of }
 import ./core/page as pages { Request }
 import ./core/pattern { Pattern }
 import ./core/region as regions
+import ./core/spacing { keeps_spacing }
 
 pub type Coordinate = geometry.Coordinate
 pub type Point = geometry.Point
@@ -54,6 +55,42 @@ pub fn extend<Payload: Owned + Copy>(
   max_error: F64 = default_max_error,
   others: [Object<Payload>] = [],
 ) -> Extension<Payload> fails Problem {
+  claim succeeds
+    == (0.0 <= max_error <= 1.0 and sample.any(object => object.position != sample[0].position))
+
+  // Each new object is a copy of the sample object that it names, is in the region, and comes from
+  // a match that's good enough.
+  claim if succeeds {
+    every placement in result.placements {
+      placement.source < sample.size
+        and identical(placement.object, Object {
+          ..sample[placement.source],
+          position: placement.object.position,
+        })
+        and region.has(placement.object.position)
+        and placement.error <= max_error
+    }
+  }
+
+  // It keeps its distance from every other object, old or new.
+  claim if succeeds {
+    every i, placement in result.placements {
+      (every other in sample { are_spaced(placement.object, other, sample) })
+        and (every other in others { are_spaced(placement.object, other, sample) })
+        and every j in 0..i {
+          are_spaced(placement.object, result.placements[j].object, sample)
+        }
+    }
+  }
+
+  // A gap had no match that was good enough, and has no new object.
+  claim if succeeds {
+    every gap in result.gaps {
+      gap.exceeds(max_error)
+        and every placement in result.placements { not gap.area.has(placement.object.position) }
+    }
+  }
+
   if not (0.0 <= max_error <= 1.0) { fail Problem.max_error_out_of_range }
   discs = discs_of(sample, sample)
   pattern = Pattern.of(discs) else fail Problem.sample_too_small
@@ -66,4 +103,12 @@ pub fn extend<Payload: Owned + Copy>(
   })
 
   Extension { placements, gaps: page.gaps }
+}
+
+spec fn are_spaced<Payload: Owned>(
+  a: Object<Payload>,
+  b: Object<Payload>,
+  sample: [Object<Payload>],
+) -> Bool {
+  keeps_spacing(discs_of(sample, sample), disc_of(a, sample), disc_of(b, sample))
 }

@@ -31,6 +31,8 @@ type Growth { pattern: Pattern, page: Page, balance: Balance, settled: Map<Spot,
 
 // `pattern` is that of the request's sample.
 pub fn grow(request: Request, pattern: Pattern, edit rng: random.Rng) -> Page {
+  claim identical(result.request, request)
+
   page = Page(request, pattern)
   var growth = Growth { pattern, page, balance: Balance(pattern.groups.size), settled: Map() }
   starts = request.existing.filter(disc => pattern.has_kind(disc.kind)).map(disc => disc.position)
@@ -40,10 +42,13 @@ pub fn grow(request: Request, pattern: Pattern, edit rng: random.Rng) -> Page {
 
 // Settles a spot or makes it a gap, unless it's all the sample's own ground.
 fn Growth.visit(edit self, spot: Spot, edit rng: random.Rng) {
+  claim identical(@page.request, old @page.request)
+
   area = spot.area(@pattern.pitch) else panic("a region's spots are in range")
   if @pattern.outline.encloses(area) { return }
   match @choose(area, edit rng) {
     :matched(found) => for each in found.missing {
+      // allow(slow-guard): The region is tested once more for each object, which costs far less than finding it did.
       for image in each.images { @page.add(image.source, image.disc.position, found.error()) }
       @balance.record(each.group)
     }

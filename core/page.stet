@@ -6,7 +6,7 @@ import ./geometry { Point, Rectangle, max_coordinate }
 import ./object { Disc, Radius }
 import ./pattern { Pattern, Pitch }
 import ./region { Region }
-import ./spacing { Spacing }
+import ./spacing { Spacing, keeps_spacing }
 import ./spots { Spot }
 
 // A spot that was left empty. `best_error` is none if the sample couldn't be laid over it at all.
@@ -26,6 +26,45 @@ pub type Page {
   side: Pitch,
   occupied_spots: Set<Spot>,
   gap_spots: Set<Spot>,
+}
+  claim every addition in @additions { @request.accepts(addition) }
+  claim @request.is_spaced(@additions)
+  claim every gap in @gaps { gap.exceeds(@request.max_error) }
+  claim every gap in @gaps {
+    every addition in @additions { not gap.area.has(addition.disc.position) }
+  }
+
+  // The rest tie the indexes to the lists.
+  claim @canvas.discs == @request.existing + @additions.map(addition => addition.disc)
+  claim every a: Disc {
+    every b: Disc {
+      if @canvas.spacing.allows(a, b) { keeps_spacing(@request.sample, a, b) }
+    }
+  }
+  claim every addition in @additions { @occupied_spots.has(Spot.at(addition.disc.position, @side)) }
+  claim every gap in @gaps {
+    every point: Point {
+      if gap.area.has(point) { @gap_spots.has(Spot.at(point, @side)) }
+    }
+  }
+
+pub spec fn Gap.exceeds(self, max_error: F64) -> Bool {
+  @best_error is not some(error) or error > max_error
+}
+
+pub spec fn Request.accepts(self, addition: Addition) -> Bool {
+  addition.source < @sample.size
+    and addition.disc.kind == @sample[addition.source].kind
+    and addition.disc.radius == @sample[addition.source].radius
+    and @region.has(addition.disc.position)
+    and addition.error <= @max_error
+}
+
+pub spec fn Request.is_spaced(self, additions: [Addition]) -> Bool {
+  every i, addition in additions {
+    (every other in @existing { keeps_spacing(@sample, addition.disc, other) })
+      and every j in 0..i { keeps_spacing(@sample, addition.disc, additions[j].disc) }
+  }
 }
 
 internal fn Page.new(take request: Request, pattern: Pattern) -> Page {

@@ -23,9 +23,11 @@ pub data Pattern {
 
 // Returns none unless the discs have two different positions, since one gives no scale.
 pub fn Pattern.of(discs: [Disc]) -> Pattern? {
+  claim (result is none) == discs.all(disc => disc.position == discs[0].position)
+
+  if discs.all(disc => disc.position == discs[0].position) { return none }
   points = discs.map(disc => disc.position)
   outline = convex_hull(points)
-  if outline.corners.size < 2 { return none }
   groups = find_groups(points)
   var group_of = List<Size>.filled(discs.size, 0)
   for group, members in groups {

@@ -23,6 +23,17 @@ pub spec fn keeps_spacing(sample: [Disc], a: Disc, b: Disc) -> Bool {
   }
 }
 
+// The harm that the rule is meant to prevent: if nothing overlaps in the sample, nothing new does.
+pub proof fn spacing_prevents_overlaps(sample: [Disc], a: Disc, b: Disc) {
+  require every i in 0..sample.size {
+    every j in 0..sample.size { i == j or not sample[i].overlaps(sample[j]) }
+  }
+
+  require keeps_spacing(sample, a, b)
+
+  claim not a.overlaps(b)
+}
+
 spec fn is_pair(sample: [Disc], i: Int, j: Int, first: Size, second: Size) -> Bool {
   i != j and sample[i].kind == first and sample[j].kind == second
 }

@@ -11,7 +11,13 @@ internal fn Spot.at(point: Point, side: Pitch) -> Spot {
 }
 
 // Returns the points that belong to this spot, unless they're all out of the range of coordinates.
-internal fn Spot.area(self, side: Pitch) -> Rectangle? { @square(side, side - 1) }
+internal fn Spot.area(self, side: Pitch) -> Rectangle? {
+  claim if result is some(area) {
+    every point: Point { area.has(point) == (Spot.at(point, side) == self) }
+  }
+
+  @square(side, side - 1)
+}
 
 fn Spot.square(self, side: Pitch, width: Int) -> Rectangle? {
   Rectangle.clipped(@column * side, @row * side, @column * side + width, @row * side + width)
