@@ -26,11 +26,7 @@ internal fn Canvas.new(take spacing: Spacing, existing: [Disc], side: Radius) ->
   claim result.discs == existing and identical(result.spacing, old spacing)
 
   var canvas = Canvas { spacing, discs: [], grid: Grid(side), side, oversized: [] }
-  for at, disc in existing {
-    invariant canvas.discs == existing[..at] and identical(canvas.spacing, old spacing)
-
-    canvas.add(disc)
-  }
+  for disc in existing { canvas.add(disc) }
 
   canvas
 }

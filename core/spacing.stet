@@ -1,5 +1,6 @@
 // How close each pair of kinds comes in the sample.
 
+import ./geometry { Point }
 import ./object { Disc, Radius }
 
 type SquaredDistance = Int where it >= 0
@@ -136,7 +137,16 @@ fn Limit.allows(self, a: Disc, b: Disc) -> Bool {
 fn Limit.reach(self, disc: Disc, largest: Radius) -> Int {
   claim @ends_within(result, disc, largest)
 
-  max(@squared_distance.isqrt(), @clearance + disc.radius + largest)
+  reach = max(@squared_distance.isqrt(), @clearance + disc.radius + largest)
+
+  // These two steps settle the squares, which the prover is otherwise slow to do.
+  prove @squared_distance < (reach + 1) * (reach + 1)
+  prove every point: Point {
+    disc.position.is_within(reach, point)
+      or disc.position.squared_distance(point) >= (reach + 1) * (reach + 1)
+  }
+
+  reach
 }
 
 spec fn Limit.ends_within(self, reach: Int, disc: Disc, largest: Radius) -> Bool {

@@ -1,4 +1,4 @@
-import ./geometry { Coordinate, Point }
+import ./geometry { Coordinate }
 
 fn disc(kind: Size, x: Coordinate, y: Coordinate, radius: Radius = 0) -> Disc {
   Disc { kind, position: Point { x, y }, radius }
