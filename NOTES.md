@@ -13,3 +13,13 @@
 5. Nothing is placed on a match that's worse than I allowed. That spot stays empty and I'm told about it, so no part of the region is skipped in silence.
 6. The result looks like my sample: it's about as dense, it has about the same mix of kinds, and what I grouped stays grouped.
 7. The same input and the same random numbers give the same result.
+
+## Other rules that a user would notice
+- Nothing is added within the sample's convex outline, since the empty ground there is taken as meant.
+- The region's edge cuts through a clump, so a daisy at the edge may lack its poppy.
+- A gap is a whole square spot, about the size of the ground that one group has in the sample. At the region's edge it may reach outside, and it may hold an existing object.
+- A spot that a clump has already reached into isn't a gap, even if it has no good match of its own.
+- Where nothing of the sample's kinds is nearby, as in a distant region or beyond a band of gaps, a new patch starts at random, with no error.
+- Existing objects may be closer to each other than the sample's spacing. Only new ones are held to it.
+- A nearly regular sample, such as a grid placed by eye, drifts as it grows. Where that would break the spacing, an object is left out.
+- A sample that's all in a line only says how to carry on along that line, and the spots beside it are gaps.
