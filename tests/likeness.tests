@@ -2,11 +2,13 @@
 
 import arrangement { extend }
 import random
-import ./samples { Thing, distance, meadow, scatter, square }
+import ./plots { square }
+import ./samples { Thing, distance, meadow, scatter }
 
 test "every daisy has its poppy, and every poppy its daisies" {
   var rng = random.new(each(1, 2, 3))
-  grown = extend(meadow(), square(4000), edit rng).placements.map(placement => placement.object)
+  grown =
+    extend(meadow(), square(4000).region(), edit rng).placements.map(placement => placement.object)
 
   // The region's edge cuts through some groups.
   inner = grown.filter(object => square(3700).has(object.position))
@@ -25,7 +27,7 @@ fn share_of(kind: Str, objects: [Thing]) -> F64 {
 test "each kind keeps its share, and each sample object gets copied" {
   var rng = random.new(each(1, 2, 3))
   sample = each(meadow(), scatter())
-  placements = extend(sample, square(5000), edit rng).placements
+  placements = extend(sample, square(5000).region(), edit rng).placements
   grown = placements.map(placement => placement.object)
   for source, object in sample {
     expect (share_of(object.kind, grown) - share_of(object.kind, sample)).abs() < 0.07
@@ -47,7 +49,8 @@ fn mean_distance_to_nearest(objects: [Thing]) -> F64 {
 test "the density and the distance between neighbors are about the sample's" {
   var rng = random.new(each(1, 2, 3))
   sample = each(meadow(), scatter())
-  grown = sample + extend(sample, square(5000), edit rng).placements.map(each => each.object)
+  grown =
+    sample + extend(sample, square(5000).region(), edit rng).placements.map(each => each.object)
   expect 0.8 < F64(grown.size) / F64(20 * sample.size) < 1.2
   expect 0.85 < mean_distance_to_nearest(grown) / mean_distance_to_nearest(sample) < 1.15
 }

@@ -1,61 +1,9 @@
-// Tests the rules in NOTES.md from outside, by slow searches that share nothing with the package.
+// Tests the rules in NOTES.md from outside.
 
-import arrangement { Coordinate, Extension, Point, Region, extend }
-import random
-import ./samples { Thing, meadow, scatter, square, things }
-
-fn squared_distance(a: Thing, b: Thing) -> Int {
-  (a.position.x - b.position.x).pow(2) + (a.position.y - b.position.y).pow(2)
-}
-
-fn clearance(a: Thing, b: Thing) -> Int { squared_distance(a, b).isqrt() - a.radius - b.radius }
-
-// Returns the smallest squared distance and the smallest clearance for each pair of kinds.
-fn smallest_spacings(sample: [Thing]) -> Map<(Text, Text), (Int, Int)> {
-  var smallest = Map<(Text, Text), (Int, Int)>()
-  for i, a in sample {
-    for b in sample[..i] + sample[i + 1..] {
-      (centers, edges) = smallest.get((a.kind, b.kind)) else (Int.max_value(), Int.max_value())
-      smallest[(a.kind, b.kind)] =
-        (min(centers, squared_distance(a, b)), min(edges, clearance(a, b)))
-    }
-  }
-
-  smallest
-}
-
-fn extend_and_check(
-  sample: [Thing],
-  region: Region,
-  seed: Int,
-  max_error: F64,
-  others: [Thing] = [],
-) -> Extension<Int> {
-  var rng = random.new(seed)
-  grown = extend(sample, region, edit rng, max_error, others)
-  smallest = smallest_spacings(sample)
-  var page = sample + others
-  for placement in grown.placements {
-    object = placement.object
-    original = sample[placement.source]
-    expect (object.kind, object.radius, object.payload)
-      == (original.kind, original.radius, original.payload)
-    expect region.has(object.position) and 0.0 <= placement.error <= max_error
-    expect not grown.gaps.any(gap => gap.area.has(object.position))
-    for other in page {
-      (centers, edges) = smallest.get((object.kind, other.kind)) else (1, 0)
-      expect squared_distance(object, other) >= centers and clearance(object, other) >= edges
-    }
-
-    page.push(object)
-  }
-
-  for gap in grown.gaps {
-    if gap.best_error is some(error) { expect max_error < error <= 1.0 }
-  }
-
-  grown
-}
+import arrangement { Coordinate, Point }
+import ./checks { extend_and_check, squared_distance }
+import ./plots { Plot, at, box, square }
+import ./samples { Thing, meadow, scatter, things }
 
 type Kind = ant | bee | cat
 type Place = Int where -10 <= it <= 10
@@ -71,14 +19,19 @@ test "the rules hold for any sample, region and neighbors" (
   rows: List<Row>,
   others: List<Row>,
   corners: List<(Place, Place)>,
+  hole: List<(Place, Place)>,
   allowed: Quarters,
   seed: u8,
 ) {
   set_time_limit(120s)
   sample = things_from(rows)
-  region = Region.polygon(corners.map(((x, y)) => Point { x: x * 15, y: y * 15 }))
+  plot = Plot {
+    outline: corners.map(((x, y)) => at(x * 15, y * 15)),
+    holes: [hole.map(((x, y)) => at(x * 10, y * 10))],
+  }
+
   has_scale = sample.any(object => object.position != sample[0].position)
-  _ = extend_and_check(sample, region, seed, F64(allowed) / 4.0, things_from(others)) catch e {
+  _ = extend_and_check(sample, plot, seed, F64(allowed) / 4.0, things_from(others)) catch e {
     expect e == :sample_too_small and not has_scale
     return
   }
@@ -114,7 +67,7 @@ test "new objects keep off a boulder of a kind that the sample lacks" {
 
 test "a second region carries on from the first" {
   first = extend_and_check(meadow(), square(2500), 1, 0.75).placements.map(each => each.object)
-  beside = Region.rectangle(Point { x: 2501, y: -2500 }, Point { x: 7500, y: 2500 })
+  beside = box(2501, -2500, 7500, 2500)
   expect extend_and_check(meadow(), beside, 2, 0.75, first).placements.size > 70
 }
 
@@ -127,6 +80,39 @@ test "the same seed gives the same result, and another gives another" {
 test "a region among the sample's own objects gets nothing" {
   grown = extend_and_check(meadow(), square(300), 1, 1.0)
   expect grown.placements.is_empty() and grown.gaps.is_empty()
+}
+
+// The spacing rule alone would let the lattice fill these.
+test "a clearing and a notch in the sample stay empty" {
+  var rows = List<(Str, Coordinate, Coordinate, u16)>()
+  for x in 0..7 {
+    for y in 0..7 {
+      is_open = y >= 5 and 2 <= x <= 4 or (x, y) == (1, 1)
+      if not is_open { rows.push(("dot", x * 100, y * 100, 10)) }
+    }
+  }
+
+  grown = extend_and_check(things(rows), square(1000), each(1, 2, 3), 1.0)
+  expect grown.placements.size > 300
+}
+
+// The sample is an L of pairs, whose outline crosses its open side where x + y is 2200. The others
+// come up to that from outside, and their next pairs would have a nut on one side and a bolt on the
+// other.
+test "a clump isn't copied across the sample's outline" {
+  var rows = List<(Str, Coordinate, Coordinate, u16)>(), others = copy rows
+  for x in 0..=1800 by 300 {
+    for y in 0..=1800 by 300 {
+      if min(x, y) <= 300 {
+        rows.extend([("nut", x, y, 10), ("bolt", x + 100, y, 10)])
+      } else if x + y >= 2400 {
+        others.extend([("nut", x + 50, y, 10), ("bolt", x + 150, y, 10)])
+      }
+    }
+  }
+
+  grown = extend_and_check(things(rows), box(600, 600, 4000, 1500), 1, 1.0, things(others))
+  expect not grown.placements.is_empty()
 }
 
 test "the largest coordinates and radii don't overflow" {

@@ -1,6 +1,6 @@
 // Samples like those that people make, each about 2,000 wide and centered near (0, 0).
 
-import arrangement { Coordinate, Object, Point, Region }
+import arrangement { Coordinate, Object, Point }
 
 pub type Thing = Object<Int>
 
@@ -12,10 +12,6 @@ pub fn things(rows: [(Str, Coordinate, Coordinate, u16)]) -> List<Thing> {
   }
 
   objects
-}
-
-pub fn square(half: Coordinate) -> Region {
-  Region.rectangle(Point { x: -half, y: -half }, Point { x: half, y: half })
 }
 
 pub fn distance(a: Thing, b: Thing) -> F64 {

@@ -1,0 +1,61 @@
+// Checks a result against the rules in NOTES.md, by slow searches that share nothing with the
+// package.
+
+import arrangement { Extension, extend }
+import random
+import ./plots { Plot, is_among }
+import ./samples { Thing }
+
+pub fn squared_distance(a: Thing, b: Thing) -> Int {
+  (a.position.x - b.position.x).pow(2) + (a.position.y - b.position.y).pow(2)
+}
+
+fn clearance(a: Thing, b: Thing) -> Int { squared_distance(a, b).isqrt() - a.radius - b.radius }
+
+// Returns the smallest squared distance and the smallest clearance for each pair of kinds.
+fn smallest_spacings(sample: [Thing]) -> Map<(Text, Text), (Int, Int)> {
+  var smallest = Map<(Text, Text), (Int, Int)>()
+  for i, a in sample {
+    for b in sample[..i] + sample[i + 1..] {
+      (centers, edges) = smallest.get((a.kind, b.kind)) else (Int.max_value(), Int.max_value())
+      smallest[(a.kind, b.kind)] =
+        (min(centers, squared_distance(a, b)), min(edges, clearance(a, b)))
+    }
+  }
+
+  smallest
+}
+
+pub fn extend_and_check(
+  sample: [Thing],
+  plot: Plot,
+  seed: Int,
+  max_error: F64,
+  others: [Thing] = [],
+) -> Extension<Int> {
+  var rng = random.new(seed)
+  grown = extend(sample, plot.region(), edit rng, max_error, others)
+  smallest = smallest_spacings(sample)
+  var page = sample + others
+  for placement in grown.placements {
+    object = placement.object
+    original = sample[placement.source]
+    expect (object.kind, object.radius, object.payload)
+      == (original.kind, original.radius, original.payload)
+    expect plot.has(object.position) and 0.0 <= placement.error <= max_error
+    expect not is_among(object.position, sample.map(each => each.position))
+    expect not grown.gaps.any(gap => gap.area.has(object.position))
+    for other in page {
+      (centers, edges) = smallest.get((object.kind, other.kind)) else (1, 0)
+      expect squared_distance(object, other) >= centers and clearance(object, other) >= edges
+    }
+
+    page.push(object)
+  }
+
+  for gap in grown.gaps {
+    if gap.best_error is some(error) { expect max_error < error <= 1.0 }
+  }
+
+  grown
+}

@@ -1,0 +1,74 @@
+// Regions whose corners a test can see, with geometry that shares nothing with the package's.
+
+import arrangement { Coordinate, Point, Region }
+
+pub data Plot { outline: List<Point>, holes: List<List<Point>> = [] }
+
+pub fn at(x: Coordinate, y: Coordinate) -> Point { Point { x, y } }
+
+pub fn box(left: Coordinate, top: Coordinate, right: Coordinate, bottom: Coordinate) -> Plot {
+  Plot { outline: [at(left, top), at(right, top), at(right, bottom), at(left, bottom)] }
+}
+
+pub fn square(half: Coordinate) -> Plot { box(-half, -half, half, half) }
+
+pub fn Plot.region(self) -> Region {
+  var region = Region.polygon(@outline)
+  for hole in @holes { region = region.without(hole) }
+  region
+}
+
+pub fn Plot.has(self, point: Point) -> Bool {
+  is_in_polygon(point, @outline) and not @holes.any(hole => is_in_polygon(point, hole))
+}
+
+fn cross(a: Point, b: Point, origin: Point) -> Int {
+  (a.x - origin.x) * (b.y - origin.y) - (a.y - origin.y) * (b.x - origin.x)
+}
+
+fn is_between(point: Point, a: Point, b: Point) -> Bool {
+  cross(a, b, point) == 0
+    and (a.x - point.x) * (b.x - point.x) + (a.y - point.y) * (b.y - point.y) <= 0
+}
+
+// The package casts its ray along the x axis, so this one goes along y.
+fn is_in_polygon(point: Point, corners: [Point]) -> Bool {
+  var crossings = 0
+  for i, a in corners {
+    b = corners[(i + 1) % corners.size]
+    if is_between(point, a, b) { return true }
+    (left, right) = if a.x < b.x { (a, b) } else { (b, a) }
+    if left.x <= point.x < right.x and cross(left, right, point) < 0 { crossings += 1 }
+  }
+
+  crossings % 2 == 1
+}
+
+// A point is within the convex outline of some corners if it's in a triangle of them, and one
+// corner of that triangle can always be the first.
+pub fn is_among(point: Point, corners: [Point]) -> Bool {
+  corners.any(a => corners.any(b => is_in_polygon(point, [corners[0], a, b])))
+}
+
+type Small = Int where -6 <= it <= 6
+type Corners = List<(Small, Small)>
+
+test "a region has the points that its outline has and its holes don't" (
+  outline: Corners,
+  holes: [Corners; 2],
+  is_huge: Bool,
+) {
+  scale = if is_huge { 125_000_000 } else { 1 }
+  plot = Plot {
+    outline: outline.map(((x, y)) => at(x * scale, y * scale)),
+    holes: holes.map(hole => hole.map(((x, y)) => at(x * scale, y * scale))),
+  }
+
+  region = plot.region()
+  for x in -7..=7 {
+    for y in -7..=7 {
+      point = at(x * scale, y * scale)
+      expect region.has(point) == plot.has(point)
+    }
+  }
+}
