@@ -36,15 +36,59 @@ pub fn grow(request: Request, pattern: Pattern, edit rng: random.Rng) -> Page {
   page = Page(request, pattern)
   var growth = Growth { pattern, page, balance: Balance(pattern.groups.size), settled: Map() }
   starts = request.existing.filter(disc => pattern.has_kind(disc.kind)).map(disc => disc.position)
-  for spot in growth_order(request.region, pattern.pitch, starts) { growth.visit(spot, edit rng) }
+  order = growth_order(request.region, pattern.pitch, starts)
+
+  // A spot with nothing nearby would start a patch that's out of step with the rest. So it waits
+  // for growth to reach it, as around a pond, and only starts one when nothing else is left.
+  var waiting = Set<Spot>()
+  for spot in order {
+    if growth.has_anchor(spot) {
+      growth.spread(spot, edit waiting, edit rng)
+    } else {
+      waiting.add(spot)
+    }
+  }
+
+  for spot in order {
+    if waiting.swap_remove(spot) { growth.spread(spot, edit waiting, edit rng) }
+  }
+
   growth.page
+}
+
+// Visits a spot, and then the waiting spots that growth can reach from there.
+fn Growth.spread(edit self, first: Spot, edit waiting: Set<Spot>, edit rng: random.Rng) {
+  claim identical(@page.request, old @page.request)
+
+  var queue: List<Spot> = [first], done = 0
+  while done < queue.size {
+    @visit(queue[done], edit rng)
+    for spot in queue[done].neighbors() {
+      if waiting.has(spot) and @has_anchor(spot) {
+        waiting.swap_remove(spot)
+        queue.push(spot)
+      }
+    }
+
+    done += 1
+  }
+}
+
+// Whether there's an object near the spot that the sample could be lined up with.
+fn Growth.has_anchor(self, spot: Spot) -> Bool {
+  @page.canvas.around(@area_of(spot).center(), @pattern.reach)
+    .any(disc => @pattern.has_kind(disc.kind))
+}
+
+fn Growth.area_of(self, spot: Spot) -> Rectangle {
+  spot.area(@pattern.pitch) else panic("a region's spots are in range")
 }
 
 // Settles a spot or makes it a gap, unless it's all the sample's own ground.
 fn Growth.visit(edit self, spot: Spot, edit rng: random.Rng) {
   claim identical(@page.request, old @page.request)
 
-  area = spot.area(@pattern.pitch) else panic("a region's spots are in range")
+  area = @area_of(spot)
   if @pattern.outline.encloses(area) { return }
   match @choose(area, edit rng) {
     :matched(found) => for each in found.missing {

@@ -23,7 +23,7 @@ fn Spot.square(self, side: Pitch, width: Int) -> Rectangle? {
   Rectangle.clipped(@column * side, @row * side, @column * side + width, @row * side + width)
 }
 
-fn Spot.neighbors(self) -> [Spot; 4] {
+internal fn Spot.neighbors(self) -> [Spot; 4] {
   [
     Spot { ..self, column: @column + 1 },
     Spot { ..self, row: @row + 1 },

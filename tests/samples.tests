@@ -69,3 +69,13 @@ pub fn scatter() -> List<Thing> {
     ("stone", -311, -986, 80),
   ])
 }
+
+// Five columns and four rows, `step` apart, with a tile at `corner`.
+pub fn checkerboard(corner: Point, step: Int = 100) -> List<Thing> {
+  List.filled_by(20, i => Object {
+    kind: if i % 2 == 0 { "tile" } else { "stud" },
+    position: Point { x: corner.x + i % 5 * step, y: corner.y + i / 5 * step },
+    radius: 10,
+    payload: i,
+  })
+}

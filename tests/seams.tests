@@ -1,0 +1,60 @@
+// Tests that growth carries on from what's on the page. An exact checkerboard shows any seam, since
+// there's only one right answer.
+
+import arrangement { Point }
+import ./checks { extend_and_check }
+import ./plots { Plot, at, box }
+import ./samples { Thing, checkerboard }
+
+// Expects just the objects that a checkerboard through `origin` has in the plot, and no gaps.
+// Returns their positions, in the order that they were placed.
+fn expect_checkerboard(plot: Plot, origin: Point, seed: Int, others: [Thing] = []) -> List<Point> {
+  sample = checkerboard(at(0, 0))
+  grown = extend_and_check(sample, plot, seed, 0.75, others)
+  var expected = Set<(Text, Point)>()
+  for column in -30..30 {
+    for row in -30..30 {
+      point = at(origin.x + column * 100, origin.y + row * 100)
+      if not plot.has(point) or (sample + others).any(old_one => old_one.position == point) {
+        continue
+      }
+
+      expected.add((if (column + row) % 2 == 0 { "tile" } else { "stud" }, point))
+    }
+  }
+
+  expect Set.of(grown.placements.map(each => (each.object.kind, each.object.position))) == expected
+  expect grown.gaps.is_empty()
+  grown.placements.map(each => each.object.position)
+}
+
+// The others are out of step with the sample, and at the far end from the region's first corner.
+test "growth starts beside the others, and keeps in step with them" {
+  origin = at(9037, 9061)
+  placed =
+    expect_checkerboard(box(8000, 9000, 9036, 9400), origin, each(1, 2), checkerboard(origin))
+  expect placed[..4].all(point => point.x == 8937)
+}
+
+// Each of these has the checkerboard's next column. The one after that is too far off to be
+// matched.
+test "a region that's a little way from the sample keeps in step with it" {
+  _ = expect_checkerboard(box(-900, -700, each(-10, -50, -100), 1000), at(0, 0), each(1, 2))
+}
+
+test "the far side of a pond keeps in step with the near side" {
+  pond = box(550, -450, 1250, 750)
+  plot = Plot { ..box(0, -800, 1800, 1100), holes: [pond.outline] }
+  _ = expect_checkerboard(plot, at(0, 0), each(1, 2))
+}
+
+type Margin = Int where 0 <= it <= 700
+
+test "a checkerboard fills any rectangle around it, wherever the edges fall" (
+  margins: [Margin; 4],
+  seed: u8,
+) {
+  set_time_limit(120s)
+  plot = box(-margins[0], -margins[1], 400 + margins[2], 300 + margins[3])
+  _ = expect_checkerboard(plot, at(0, 0), seed)
+}
