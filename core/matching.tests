@@ -55,3 +55,10 @@ test "a missing object that has no room is a mismatch" {
   found.drop_crowded(_ => false)
   expect found.missing.is_empty() and found.error() == 1.0
 }
+
+test "a mismatch counts more the nearer it is to the spot" {
+  partner = disc(0, 1000, 0)
+  near = compared([partner, disc(9, 1100, 120)]).error()
+  far = compared([partner, disc(9, 1100, 190)]).error()
+  expect 0.5 < far < near < 1.0
+}
