@@ -53,8 +53,9 @@ pub fn extend_and_check(
     page.push(object)
   }
 
-  for gap in grown.gaps {
+  for i, gap in grown.gaps {
     if gap.best_error is some(error) { expect max_error < error <= 1.0 }
+    expect not grown.gaps[..i].any(earlier => earlier.area.has(gap.area.center()))
   }
 
   grown

@@ -1,0 +1,73 @@
+// Tests that no part of the region is skipped in silence.
+
+import arrangement { Extension, Point }
+import ./checks { extend_and_check, squared_distance }
+import ./plots { Plot, at, box, square }
+import ./samples { Thing, checkerboard, meadow, scatter, things }
+
+fn is_in_gap(point: Point, grown: Extension<Int>) -> Bool {
+  grown.gaps.any(gap => gap.area.has(point))
+}
+
+// Expects each point of the plot to be in a gap or within `reach` of an object. By an edge it may
+// be twice as far, since the nearest objects would have been outside.
+fn expect_no_bare_ground(sample: [Thing], plot: Plot, grown: Extension<Int>, reach: Int) {
+  page = sample + grown.placements.map(placement => placement.object)
+  for x in -3500..=3500 by 140 {
+    for y in -3500..=3500 by 140 {
+      if not plot.has(at(x, y)) or is_in_gap(at(x, y), grown) { continue }
+      around = box(x - reach / 2, y - reach / 2, x + reach / 2, y + reach / 2)
+      limit = if around.outline.all(corner => plot.has(corner)) { reach } else { 2 * reach }
+      probe = Thing { ..sample[0], position: at(x, y) }
+      expect page.any(object => squared_distance(probe, object) < limit * limit)
+    }
+  }
+}
+
+// The hole cuts one arm off.
+fn crescent() -> Plot {
+  Plot {
+    outline: [at(-3500, -3500), at(3500, -2500), at(500, 0), at(3500, 3000), at(-3000, 3500)],
+    holes: [[at(1000, 500), at(1600, 500), at(1100, 4000), at(400, 4000)]],
+  }
+}
+
+// A spot that matched an empty part of the sample is bare too, so the reach is about two spots. In
+// a checkerboard, it's the middle of a square.
+test "all the ground is near an object or in a gap, whatever the shape and the limit" {
+  set_time_limit(120s)
+  (sample, reach) = each((meadow(), 900), (scatter(), 800), (checkerboard(at(0, 0), 400), 300))
+  plot = each(square(3500), crescent())
+  grown = extend_and_check(sample, plot, 1, each(0.0, 0.2, 0.75, 1.0))
+  expect_no_bare_ground(sample, plot, grown, reach)
+}
+
+// No error can be measured there, so even the loosest limit doesn't help.
+test "the ground beside a row is reported, with no error" {
+  row = things(List.filled_by(4, i => ("post"[..], i * 100, 0, u16(10))))
+  plot = box(-400, -150, 700, 149)
+  grown = extend_and_check(row, plot, each(1, 2), 1.0)
+  expect grown.gaps.all(gap => gap.best_error is none)
+  for x in -400..=700 by 10 {
+    expect is_in_gap(at(x, -100), grown) and is_in_gap(at(x, 100), grown)
+  }
+}
+
+type Place = Int where -500 <= it <= 900
+type Girth = u8 where it <= 60
+
+test "where a boulder takes an object's place, there's a gap" (
+  boulders: [(Place, Place, Girth); 3],
+  seed: u8,
+) {
+  set_time_limit(120s)
+  sample = checkerboard(at(0, 0))
+  others = things(boulders.map(((x, y, radius)) => ("boulder"[..], x, y, u16(radius))))
+  grown = extend_and_check(sample, box(-500, -500, 900, 900), seed, 0.1, others)
+  page = sample + grown.placements.map(placement => placement.object)
+  for x in -500..=900 by 100 {
+    for y in -500..=900 by 100 {
+      expect page.any(object => object.position == at(x, y)) or is_in_gap(at(x, y), grown)
+    }
+  }
+}
