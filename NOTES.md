@@ -1,6 +1,8 @@
 # Notes
 
 ## Open questions about the spec
+- **Which gives way when the sample's spacing leaves no room for its density?** The density does, so rule 6 falls short for a sample with many rare kinds, and along the seams of a grid placed by eye. README.md says how far.
+- **Is a spot a gap if its best match is within the allowed error, but that match's objects have no room?** No, since the spec ties gaps to the error. Having no room raises the error, but seldom past the default limit, so such a spot can stay empty and unreported. A limit of 0.3 reports it, but also leaves many gaps in an irregular sample.
 - **Is spacing measured between centers or between edges?** Both are kept, so either reading holds.
 - **What is the spacing of a pair of kinds that the sample never shows,** such as a lone boulder and its own copy, or an existing object of a kind that isn't in the sample? They may touch, but not overlap or share a center.
 - **Is an object in the region if only its center is?** Yes, so that two regions that share a border leave no bare strip between them.
@@ -21,5 +23,6 @@
 - A spot that a clump has already reached into isn't a gap, even if it has no good match of its own.
 - Where nothing of the sample's kinds is nearby, as in a distant region or beyond a band of gaps, a new patch starts at random, with no error. That only happens once growth can't get there any other way, such as around a pond. Nearby is about two and a half spots, so a region that skips a whole row of a lattice may be out of step with it.
 - Existing objects may be closer to each other than the sample's spacing. Only new ones are held to it.
-- A nearly regular sample, such as a grid placed by eye, drifts as it grows. Where that would break the spacing, an object is left out.
+- A nearly regular sample, such as a grid placed by eye, drifts as it grows. Where that would break the spacing, an object is left out, or a whole run of them.
+- A spot whose match is an empty part of the sample stays empty, and isn't a gap.
 - A sample that's all in a line only says how to carry on along that line, and the spots beside it are gaps.

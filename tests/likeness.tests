@@ -2,8 +2,8 @@
 
 import arrangement { extend }
 import random
-import ./plots { square }
-import ./samples { Thing, distance, meadow, scatter }
+import ./plots { at, box, square }
+import ./samples { Thing, checkerboard_by_eye, distance, meadow, random_scatter, scatter }
 
 test "every daisy has its poppy, and every poppy its daisies" {
   var rng = random.new(each(1, 2, 3))
@@ -53,4 +53,60 @@ test "the density and the distance between neighbors are about the sample's" {
     sample + extend(sample, square(5000).region(), edit rng).placements.map(each => each.object)
   expect 0.8 < F64(grown.size) / F64(20 * sample.size) < 1.2
   expect 0.85 < mean_distance_to_nearest(grown) / mean_distance_to_nearest(sample) < 1.15
+}
+
+// Each row has a number of kinds, the lowest density as a share of the sample's, and how far a
+// kind's share may stray. The rarer a pair of kinds is, the wider its spacing, and the less fits.
+test "scatters keep their density and mix, and less so the more kinds they have" {
+  set_time_limit(120s)
+  (kinds, density, drift) = each((1, 0.85, 0.01), (3, 0.85, 0.05), (5, 0.7, 0.1), (10, 0.4, 0.2))
+  seed = each(0..5)
+  var rng = random.new(seed)
+  sample = random_scatter(kinds, seed)
+  grown =
+    sample + extend(sample, square(5000).region(), edit rng).placements.map(each => each.object)
+  expect density < F64(grown.size) / F64(20 * sample.size) < 1.2
+  expect 0.9 < mean_distance_to_nearest(grown) / mean_distance_to_nearest(sample) < 1.2
+  for object in sample {
+    expect (share_of(object.kind, grown) - share_of(object.kind, sample)).abs() < drift
+  }
+}
+
+test "a checkerboard placed by eye keeps nine tenths of its objects, and their kinds alternate" {
+  set_time_limit(120s)
+  seed = each(0..5)
+  var rng = random.new(seed)
+  sample = checkerboard_by_eye(seed)
+  grown =
+    sample + extend(sample, square(5000).region(), edit rng).placements.map(each => each.object)
+  expect 0.9 < F64(grown.size) / (25.0 * 25.0) < 1.05
+  for i, a in grown {
+    expect grown[..i].all(b => a.kind != b.kind or distance(a, b) > 500.0)
+  }
+}
+
+// Where two parts drift together, a run of objects has no room. One object without room isn't
+// enough to exceed the default limit.
+test "with a limit of 0.3, there's a gap wherever such a checkerboard loses an object" {
+  set_time_limit(120s)
+  var lost = 0
+  for seed in 0..5 {
+    var rng = random.new(seed)
+    sample = checkerboard_by_eye(seed)
+    grown = extend(sample, square(5000).region(), edit rng, 0.3)
+    page = sample + grown.placements.map(placement => placement.object)
+    for object in page {
+      for (across, down) in [(400, 0), (-400, 0), (0, 400), (0, -400)] {
+        (x, y) = (object.position.x + across, object.position.y + down)
+        if max(x.abs(), y.abs()) > 4800 { continue }
+        next = Thing { ..object, position: at(x, y) }
+        if page.any(other => distance(next, other) < 200.0) { continue }
+        lost += 1
+        expect box(x - 100, y - 100, x + 100, y + 100).outline
+          .any(corner => grown.gaps.any(gap => gap.area.has(corner)))
+      }
+    }
+  }
+
+  expect lost > 0
 }

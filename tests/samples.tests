@@ -1,6 +1,7 @@
 // Samples like those that people make, each about 2,000 wide and centered near (0, 0).
 
 import arrangement { Coordinate, Object, Point }
+import random
 
 pub type Thing = Object<Int>
 
@@ -77,5 +78,34 @@ pub fn checkerboard(corner: Point, step: Int = 100) -> List<Thing> {
     position: Point { x: corner.x + i % 5 * step, y: corner.y + i / 5 * step },
     radius: 10,
     payload: i,
+  })
+}
+
+// Twenty objects at least 350 apart in a square 2,000 wide, with the kinds dealt out evenly.
+pub fn random_scatter(kinds: Int, seed: Int) -> List<Thing> {
+  var rng = random.new(seed), objects = List<Thing>()
+  while objects.size < 20 {
+    object = Thing {
+      kind: "kind {objects.size % kinds}",
+      position: Point { x: rng.between(-1000, 1000), y: rng.between(-1000, 1000) },
+      radius: 60,
+      payload: objects.size,
+    }
+
+    if objects.all(other => distance(object, other) >= 350.0) { objects.push(object) }
+  }
+
+  objects
+}
+
+// A checkerboard 400 apart, with each object up to 15 off.
+pub fn checkerboard_by_eye(seed: Int) -> List<Thing> {
+  var rng = random.new(seed)
+  checkerboard(Point { x: -800, y: -600 }, 400).map(object => Thing {
+    ..object,
+    position: Point {
+      x: object.position.x + rng.between(-15, 15),
+      y: object.position.y + rng.between(-15, 15),
+    },
   })
 }
