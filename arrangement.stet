@@ -14,6 +14,7 @@ import ./core/object as objects { disc_of, discs_of }
 import ./core/page as pages { Request }
 import ./core/pattern { Pattern }
 import ./core/region as regions
+import ./core/rules { are_spaced, discs_keep_the_rule }
 import ./core/spacing { keeps_spacing }
 
 pub type Coordinate = geometry.Coordinate
@@ -102,13 +103,15 @@ pub fn extend<Payload: Owned + Copy>(
     error: addition.error,
   })
 
-  Extension { placements, gaps: page.gaps }
-}
+  prove every a: Object<Payload> {
+    every b: Object<Payload> {
+      if keeps_spacing(discs_of(sample, sample), disc_of(a, sample), disc_of(b, sample)) {
+        are_spaced(a, b, sample)
+      }
+    }
+  } by {
+    discs_keep_the_rule(sample, a, b)
+  }
 
-spec fn are_spaced<Payload: Owned>(
-  a: Object<Payload>,
-  b: Object<Payload>,
-  sample: [Object<Payload>],
-) -> Bool {
-  keeps_spacing(discs_of(sample, sample), disc_of(a, sample), disc_of(b, sample))
+  Extension { placements, gaps: page.gaps }
 }

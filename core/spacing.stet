@@ -24,17 +24,6 @@ pub spec fn keeps_spacing(sample: [Disc], a: Disc, b: Disc) -> Bool {
   }
 }
 
-// The harm that the rule is meant to prevent: if nothing overlaps in the sample, nothing new does.
-pub proof fn spacing_prevents_overlaps(sample: [Disc], a: Disc, b: Disc) {
-  require every i in 0..sample.size {
-    every j in 0..sample.size { i == j or not sample[i].overlaps(sample[j]) }
-  }
-
-  require keeps_spacing(sample, a, b)
-
-  claim not a.overlaps(b)
-}
-
 spec fn is_pair(sample: [Disc], i: Int, j: Int, first: Size, second: Size) -> Bool {
   i != j and sample[i].kind == first and sample[j].kind == second
 }
@@ -70,14 +59,16 @@ spec fn come_from(limits: Map<(Size, Size), Limit>, sample: [Disc]) -> Bool {
 }
 
 spec fn covers(limits: Map<(Size, Size), Limit>, sample: [Disc], i: Int, count: Int) -> Bool {
-  every j in 0..count { i == j or limits.has((sample[i].kind, sample[j].kind)) }
+  every j in 0..count {
+    i == j
+      or limits.get((sample[i].kind, sample[j].kind)) is some(limit)
+        and limit.allows(sample[i], sample[j])
+  }
 }
 
 internal fn Spacing.of(sample: [Disc]) -> Spacing {
   claim every a: Disc {
-    every b: Disc {
-      if result.allows(a, b) { keeps_spacing(sample, a, b) }
-    }
+    every b: Disc { result.allows(a, b) == keeps_spacing(sample, a, b) }
   }
 
   var limits = Map<(Size, Size), Limit>()

@@ -1,0 +1,142 @@
+// The spacing rule in the caller's terms. It shares no function with the code that it judges, so a
+// slip in how that numbers a kind or measures a distance can't change both.
+
+import ./object { Object, disc_of, discs_of }
+import ./spacing { keeps_spacing }
+
+// No closer, by centers or by edges, than some pair of those kinds in the sample. If it has no such
+// pair, they may touch, but not overlap or share a center.
+pub spec fn are_spaced<Payload: Owned>(
+  a: Object<Payload>,
+  b: Object<Payload>,
+  sample: [Object<Payload>],
+) -> Bool {
+  if has_pair_like(sample, a, b) {
+    has_closer_centers(sample, a, b) and has_closer_edges(sample, a, b)
+  } else {
+    between_centers(a, b) > 0 and between_edges(a, b) >= 0
+  }
+}
+
+spec fn has_pair_like<Payload: Owned>(
+  sample: [Object<Payload>],
+  a: Object<Payload>,
+  b: Object<Payload>,
+) -> Bool {
+  any i in 0..sample.size {
+    any j in 0..sample.size { is_like(sample, i, j, a, b) }
+  }
+}
+
+spec fn has_closer_centers<Payload: Owned>(
+  sample: [Object<Payload>],
+  a: Object<Payload>,
+  b: Object<Payload>,
+) -> Bool {
+  any i in 0..sample.size {
+    any j in 0..sample.size {
+      is_like(sample, i, j, a, b) and between_centers(sample[i], sample[j]) <= between_centers(a, b)
+    }
+  }
+}
+
+spec fn has_closer_edges<Payload: Owned>(
+  sample: [Object<Payload>],
+  a: Object<Payload>,
+  b: Object<Payload>,
+) -> Bool {
+  any i in 0..sample.size {
+    any j in 0..sample.size {
+      is_like(sample, i, j, a, b) and between_edges(sample[i], sample[j]) <= between_edges(a, b)
+    }
+  }
+}
+
+spec fn is_like<Payload: Owned>(
+  sample: [Object<Payload>],
+  i: Int,
+  j: Int,
+  a: Object<Payload>,
+  b: Object<Payload>,
+) -> Bool {
+  i != j and sample[i].kind == a.kind and sample[j].kind == b.kind
+}
+
+// This is the square of the distance.
+spec fn between_centers<Payload: Owned>(a: Object<Payload>, b: Object<Payload>) -> Int {
+  opaque
+
+  claim result >= 0
+
+  across = a.position.x - b.position.x
+  down = a.position.y - b.position.y
+  across * across + down * down
+}
+
+spec fn between_edges<Payload: Owned>(a: Object<Payload>, b: Object<Payload>) -> Int {
+  opaque
+
+  claim (result < 0) == overlap(a, b)
+
+  between_centers(a, b).isqrt() - a.radius - b.radius
+}
+
+// The harm that the rule is meant to prevent: if nothing overlaps in the sample, nothing new does.
+pub proof fn spacing_prevents_overlaps<Payload: Owned>(
+  sample: [Object<Payload>],
+  a: Object<Payload>,
+  b: Object<Payload>,
+) {
+  require every i in 0..sample.size {
+    every j in 0..sample.size { i == j or not overlap(sample[i], sample[j]) }
+  }
+
+  require are_spaced(a, b, sample)
+
+  claim not overlap(a, b)
+}
+
+spec fn overlap<Payload: Owned>(a: Object<Payload>, b: Object<Payload>) -> Bool {
+  opaque
+
+  between_centers(a, b) < (a.radius + b.radius) * (a.radius + b.radius)
+}
+
+// The search works on discs, and this says that its form of the rule is the same one.
+pub proof fn discs_keep_the_rule<Payload: Owned>(
+  sample: [Object<Payload>],
+  a: Object<Payload>,
+  b: Object<Payload>,
+) {
+  require keeps_spacing(discs_of(sample, sample), disc_of(a, sample), disc_of(b, sample))
+
+  claim are_spaced(a, b, sample)
+
+  discs = discs_of(sample, sample)
+  prove discs.size == sample.size
+  prove every i in 0..sample.size { discs[i] == disc_of(sample[i], sample) }
+  prove every i in 0..sample.size {
+    (discs[i].kind == disc_of(a, sample).kind) == (sample[i].kind == a.kind)
+      and (discs[i].kind == disc_of(b, sample).kind) == (sample[i].kind == b.kind)
+  }
+
+  measures_agree(sample, a, b)
+  prove every i in 0..sample.size {
+    every j in 0..sample.size {
+      discs[i].position.squared_distance(discs[j].position) == between_centers(sample[i], sample[j])
+        and discs[i].clearance(discs[j]) == between_edges(sample[i], sample[j])
+    }
+  } by {
+    measures_agree(sample, sample[i], sample[j])
+  }
+}
+
+proof fn measures_agree<Payload: Owned>(
+  sample: [Object<Payload>],
+  a: Object<Payload>,
+  b: Object<Payload>,
+) {
+  claim disc_of(a, sample).position.squared_distance(disc_of(b, sample).position)
+    == between_centers(a, b)
+  claim disc_of(a, sample).clearance(disc_of(b, sample)) == between_edges(a, b)
+}
