@@ -68,7 +68,7 @@ pub fn extend<Payload: Owned + Copy>(
           ..sample[placement.source],
           position: placement.object.position,
         })
-        and region.has(placement.object.position)
+        and region.contains(placement.object.position)
         and placement.error <= max_error
     }
   }

@@ -1,6 +1,8 @@
 // Exact geometry on whole numbers. With floats, a copy of the sample's closest pair could be
 // rounded to just under its own spacing, and be refused.
 
+import ./containment { before, has_odd_crossings, is_in_polygon, meets, meets_an_edge, side_of }
+
 // This is the largest round number for which a squared distance fits in an Int.
 pub const max_coordinate = 1_000_000_000
 
@@ -39,6 +41,8 @@ internal fn Shift.reversed(self) -> Shift { Shift { x: -@x, y: -@y } }
 
 // Returns twice the signed area of a triangle, which is 0 if its corners are in a line.
 internal fn turn(a: Point, b: Point, c: Point) -> Int {
+  claim result == side_of(c, a, b)
+
   (b.x - a.x) * (c.y - a.y) - (b.y - a.y) * (c.x - a.x)
 }
 
@@ -91,6 +95,8 @@ internal fn Rectangle.clipped(left: Int, top: Int, right: Int, bottom: Int) -> R
 }
 
 fn Rectangle.meets_segment(self, a: Point, b: Point) -> Bool {
+  claim result == meets(self, a, b)
+
   if max(a.x, b.x) < @low.x or min(a.x, b.x) > @high.x { return false }
   if max(a.y, b.y) < @low.y or min(a.y, b.y) > @high.y { return false }
   corners = @corners()
@@ -101,6 +107,8 @@ fn Rectangle.meets_segment(self, a: Point, b: Point) -> Bool {
 internal data Polygon { corners: List<Point> }
 
 internal fn Polygon.has(self, point: Point) -> Bool {
+  claim result == is_in_polygon(point, @corners)
+
   @touches(Rectangle { low: point, high: point })
 }
 
@@ -115,8 +123,13 @@ internal fn Polygon.encloses(self, area: Rectangle) -> Bool {
 }
 
 fn Polygon.has_edge_in(self, area: Rectangle) -> Bool {
+  claim result == meets_an_edge(area, @corners)
+
   var from = @corners.last() else return false
-  for to in @corners {
+  for i, to in @corners {
+    invariant from == before(@corners, i)
+    invariant every done in 0..i { not meets(area, before(@corners, done), @corners[done]) }
+
     if area.meets_segment(from, to) { return true }
     from = to
   }
@@ -126,10 +139,15 @@ fn Polygon.has_edge_in(self, area: Rectangle) -> Bool {
 
 // Counts the edges that a ray from the point crosses. A point on an edge can get either answer.
 fn Polygon.surrounds(self, point: Point) -> Bool {
+  claim result == has_odd_crossings(point, @corners, @corners.size)
+
   var from = @corners.last() else return false
   var is_inside = false
-  for to in @corners {
-    if (from.y > point.y) != (to.y > point.y) and (turn(from, to, point) > 0) == (to.y > from.y) {
+  for i, to in @corners {
+    invariant from == before(@corners, i) and is_inside == has_odd_crossings(point, @corners, i)
+
+    if (from.y > point.y) != (to.y > point.y)
+        and turn(from, to, point).sign() == (to.y - from.y).sign() {
       is_inside = not is_inside
     }
 

@@ -56,7 +56,7 @@ pub spec fn Request.accepts(self, addition: Addition) -> Bool {
   addition.source < @sample.size
     and addition.disc.kind == @sample[addition.source].kind
     and addition.disc.radius == @sample[addition.source].radius
-    and @region.has(addition.disc.position)
+    and @region.contains(addition.disc.position)
     and addition.error <= @max_error
 }
 

@@ -1,26 +1,46 @@
+import ./containment { is_in_polygon }
 import ./geometry { Point, Polygon, Rectangle }
 
 // The area to fill. Its outline's edges are part of it, and its holes' edges aren't.
 pub type Region { internal outline: Polygon, holes: List<Polygon> }
 
+// What `has` means, for claims.
+pub spec fn Region.contains(self, point: Point) -> Bool {
+  is_in_polygon(point, @outline.corners)
+    and every hole in @holes { not is_in_polygon(point, hole.corners) }
+}
+
 // Takes any two opposite corners.
 pub fn Region.rectangle(a: Point, b: Point) -> Region {
+  claim every point: Point {
+    result.contains(point)
+      == (min(a.x, b.x) <= point.x <= max(a.x, b.x) and min(a.y, b.y) <= point.y <= max(a.y, b.y))
+  }
+
   Region.polygon(Rectangle.spanning(a, b).corners())
 }
 
 // Takes the corners in order, going either way around. The last is joined to the first.
 pub fn Region.polygon(corners: [Point]) -> Region {
+  claim every point: Point { result.contains(point) == is_in_polygon(point, corners) }
+
   Region { outline: Polygon { corners: copy corners }, holes: [] }
 }
 
 // Cuts a polygon out, such as a pond or a path. It may overlap other holes, or cross the outline.
 pub fn Region.without(take self, hole: [Point]) -> Region {
+  claim every point: Point {
+    result.contains(point) == ((old self).contains(point) and not is_in_polygon(point, hole))
+  }
+
   var region = self
   region.holes.push(Polygon { corners: copy hole })
   region
 }
 
 pub fn Region.has(self, point: Point) -> Bool {
+  claim result == @contains(point)
+
   @outline.has(point) and not @holes.any(hole => hole.has(point))
 }
 
