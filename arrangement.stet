@@ -14,7 +14,7 @@ import ./core/object as objects { disc_of, discs_of }
 import ./core/page as pages { Request }
 import ./core/pattern { Pattern }
 import ./core/region as regions
-import ./core/rules { are_spaced, discs_keep_the_rule }
+import ./core/rules { are_spaced, discs_keep_the_rule, is_outside_outline }
 import ./core/spacing { keeps_spacing }
 
 pub type Coordinate = geometry.Coordinate
@@ -73,6 +73,11 @@ pub fn extend<Payload: Owned + Copy>(
     }
   }
 
+  // It isn't among the sample's own objects.
+  claim if succeeds {
+    every placement in result.placements { is_outside_outline(placement.object.position, sample) }
+  }
+
   // It keeps its distance from every other object, old or new.
   claim if succeeds {
     every i, placement in result.placements {
@@ -111,6 +116,15 @@ pub fn extend<Payload: Owned + Copy>(
     }
   } by {
     discs_keep_the_rule(sample, a, b)
+  }
+
+  prove every i, placement in placements {
+    disc_of(placement.object, sample) == page.additions[i].disc
+  }
+
+  prove every i, other in sample { page.request.existing[i] == disc_of(other, sample) }
+  prove every i, other in others {
+    page.request.existing[sample.size + i] == disc_of(other, sample)
   }
 
   Extension { placements, gaps: page.gaps }

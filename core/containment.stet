@@ -1,10 +1,12 @@
 // What it means for a point to be in a polygon. Claims use these definitions, which share no
 // function with the code in geometry.stet.
 
-import ./geometry { Point, Rectangle }
+import ./geometry { Point, Rectangle, Shift }
 
 // A point is in a polygon if it's on an edge, or a ray from it crosses an odd number of them.
 pub spec fn is_in_polygon(point: Point, corners: [Point]) -> Bool {
+  opaque
+
   (any i in 0..corners.size { is_on_edge(point, before(corners, i), corners[i]) })
     or has_odd_crossings(point, corners, corners.size)
 }
@@ -56,4 +58,11 @@ pub spec fn meets(area: Rectangle, a: Point, b: Point) -> Bool {
 
 pub spec fn meets_an_edge(area: Rectangle, corners: [Point]) -> Bool {
   any i in 0..corners.size { meets(area, before(corners, i), corners[i]) }
+}
+
+// Whether a point is behind `front`, for someone who's facing this way.
+pub spec fn is_behind(point: Point, front: Point, way: Shift) -> Bool {
+  opaque
+
+  way.x * (point.x - front.x) + way.y * (point.y - front.y) < 0
 }

@@ -11,7 +11,7 @@ pub type Coordinate = Int where -max_coordinate <= it <= max_coordinate
 pub data Point { x: Coordinate, y: Coordinate }
 
 // The way from one point to another.
-internal data Shift { x: Int, y: Int }
+pub data Shift { x: Int, y: Int }
 
 internal fn Point.squared_distance(self, other: Point) -> Int {
   claim result == (@x - other.x) * (@x - other.x) + (@y - other.y) * (@y - other.y)

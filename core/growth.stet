@@ -4,7 +4,6 @@ import random
 import ./balance { Balance }
 import ./geometry { Point, Rectangle, Shift }
 import ./matching { Match, Surroundings, compare, unseen_share }
-import ./object { Disc }
 import ./page { Page, Request }
 import ./pattern { Pattern }
 import ./spots { Spot, growth_order }
@@ -119,7 +118,7 @@ fn Growth.choose(self, area: Rectangle, edit rng: random.Rng) -> Choice {
 
     // Looking for room is slow and can only raise the error, so it's skipped for a sure loser.
     if score(found.error(), 1.0, handicap) >= best_score { continue }
-    found.drop_crowded(disc => @has_room(disc))
+    found.drop_crowded(disc => @page.has_room(disc))
     error = found.error()
     best_error = min(best_error else error, error)
     if error <= @page.request.max_error and score(error, @need(found), handicap) < best_score {
@@ -142,11 +141,6 @@ fn Growth.need(self, found: Match) -> F64 {
   var total = 0.0
   for each in found.missing { total += @balance.need(each.group) }
   total / F64(found.missing.size)
-}
-
-// Nothing is added among the sample's own objects.
-fn Growth.has_room(self, disc: Disc) -> Bool {
-  not @pattern.outline.has(disc.position) and @page.has_room(disc)
 }
 
 // Objects of kinds that the sample lacks are only obstacles, and aren't matched.

@@ -2,7 +2,8 @@
 // here.
 
 import ./canvas { Canvas }
-import ./geometry { Point, Rectangle, max_coordinate }
+import ./fence { clears_outline, is_beyond }
+import ./geometry { Point, Polygon, Rectangle, max_coordinate }
 import ./object { Disc, Radius }
 import ./pattern { Pattern, Pitch }
 import ./region { Region }
@@ -23,6 +24,7 @@ pub type Page {
   pub readonly additions: List<Addition>,
   pub readonly gaps: List<Gap>,
   internal readonly canvas: Canvas,
+  outline: Polygon,
   side: Pitch,
   occupied_spots: Set<Spot>,
   gap_spots: Set<Spot>,
@@ -57,6 +59,7 @@ pub spec fn Request.accepts(self, addition: Addition) -> Bool {
     and addition.disc.kind == @sample[addition.source].kind
     and addition.disc.radius == @sample[addition.source].radius
     and @region.contains(addition.disc.position)
+    and is_beyond(addition.disc.position, @sample)
     and addition.error <= @max_error
 }
 
@@ -74,6 +77,7 @@ internal fn Page.new(take request: Request, pattern: Pattern) -> Page {
     additions: [],
     gaps: [],
     canvas,
+    outline: pattern.outline,
     side: pattern.pitch,
     occupied_spots: Set(),
     gap_spots: Set(),
@@ -87,8 +91,11 @@ fn grid_side(pattern: Pattern) -> Radius {
   side
 }
 
+// Nothing is added in a gap, or among the sample's own objects.
 internal fn Page.has_room(self, disc: Disc) -> Bool {
-  not @gap_spots.has(Spot.at(disc.position, @side)) and @canvas.has_room(disc)
+  not @gap_spots.has(Spot.at(disc.position, @side))
+    and clears_outline(disc.position, @request.sample, @outline)
+    and @canvas.has_room(disc)
 }
 
 // Whether a spot has a new object. A group may reach into a spot before that spot's turn.
@@ -96,6 +103,7 @@ internal fn Page.is_occupied(self, spot: Spot) -> Bool { @occupied_spots.has(spo
 
 internal fn Page.add(edit self, source: Size, position: Point, error: F64) {
   require @request.region.has(position), error <= @request.max_error
+  require clears_outline(position, @request.sample, @outline)
 
   disc = Disc { ..@request.sample[source], position }
   spot = Spot.at(position, @side)

@@ -1,8 +1,18 @@
-// The spacing rule in the caller's terms. It shares no function with the code that it judges, so a
-// slip in how that numbers a kind or measures a distance can't change both.
+// The rules of placement in the caller's terms. They share no function with the code that they
+// judge, so a slip in how that numbers a kind or measures a distance can't change both.
 
+import ./containment { is_behind }
+import ./geometry { Point, Shift }
 import ./object { Object, disc_of, discs_of }
 import ./spacing { keeps_spacing }
+
+// A point is outside the sample's convex outline if some line through it has the whole sample on
+// one side.
+pub spec fn is_outside_outline<Payload: Owned>(point: Point, sample: [Object<Payload>]) -> Bool {
+  any way: Shift {
+    every object in sample { is_behind(object.position, point, way) }
+  }
+}
 
 // No closer, by centers or by edges, than some pair of those kinds in the sample. If it has no such
 // pair, they may touch, but not overlap or share a center.
@@ -11,6 +21,8 @@ pub spec fn are_spaced<Payload: Owned>(
   b: Object<Payload>,
   sample: [Object<Payload>],
 ) -> Bool {
+  opaque
+
   if has_pair_like(sample, a, b) {
     has_closer_centers(sample, a, b) and has_closer_edges(sample, a, b)
   } else {

@@ -15,6 +15,8 @@ internal type Spacing { limits: Map<(Size, Size), Limit> }
 
 // The rule itself: no closer, by centers or by edges, than some pair of those kinds in the sample.
 pub spec fn keeps_spacing(sample: [Disc], a: Disc, b: Disc) -> Bool {
+  opaque
+
   squared_distance = a.position.squared_distance(b.position)
   if shows(sample, a.kind, b.kind) {
     shows_distance(sample, a.kind, b.kind, squared_distance)
