@@ -97,6 +97,18 @@ pub fn extend<Payload: Owned + Copy>(
     }
   }
 
+  // The caller is told all that the search added and left empty, with the errors that it measured.
+  claim if succeeds {
+    last growth.grow returned page
+      and identical(result.gaps, page.gaps)
+      and result.placements.size == page.additions.size
+      and every i, addition in page.additions {
+        result.placements[i].source == addition.source
+          and result.placements[i].object.position == addition.disc.position
+          and identical(result.placements[i].error, addition.error)
+      }
+  }
+
   if not (0.0 <= max_error <= 1.0) { fail Problem.max_error_out_of_range }
   discs = discs_of(sample, sample)
   pattern = Pattern.of(discs) else fail Problem.sample_too_small

@@ -4,7 +4,7 @@ import random
 import ./balance { Balance }
 import ./geometry { Point, Rectangle, Shift }
 import ./matching { Match, Surroundings, compare, unseen_share }
-import ./page { Page, Request }
+import ./page { Gap, Page, Request, are_copies }
 import ./pattern { Pattern }
 import ./spots { Spot, growth_order }
 
@@ -87,13 +87,26 @@ fn Growth.area_of(self, spot: Spot) -> Rectangle {
 fn Growth.visit(edit self, spot: Spot, edit rng: random.Rng) {
   claim identical(@page.request, old @page.request)
 
+  // The page records just what was chosen, with its error.
+  claim if last Growth.choose returned :matched(found) {
+    are_copies(@page.additions, old @page.additions, found)
+      and identical(@page.gaps, old @page.gaps)
+  }
+
+  claim if last Growth.choose returned :unmatched(best_error) {
+    identical(@page.additions, old @page.additions)
+      and ((old @page).is_occupied(spot)
+        or spot.area(@page.side) is some(area)
+          and identical(@page.gaps, old @page.gaps + [Gap { area, best_error }]))
+  }
+
   area = @area_of(spot)
   if @pattern.outline.encloses(area) { return }
-  match @choose(area, edit rng) {
-    :matched(found) => for each in found.missing {
-      // allow(slow-guard): The region is tested once more for each object, which costs far less than finding it did.
-      for image in each.images { @page.add(image.source, image.disc.position, found.error()) }
-      @balance.record(each.group)
+  around = @surroundings(area)
+  match @choose(around, shifts_to_try(@pattern, around, edit rng), edit rng) {
+    :matched(found) => {
+      @page.fill(found)
+      for each in found.missing { @balance.record(each.group) }
     }
 
     // The match that brought a group here was good enough, so this is no gap.
@@ -108,26 +121,73 @@ fn Growth.visit(edit self, spot: Spot, edit rng: random.Rng) {
 }
 
 // Returns one of the best matches that are within the allowed error, or else the lowest error.
-fn Growth.choose(self, area: Rectangle, edit rng: random.Rng) -> Choice {
-  around = @surroundings(area)
+fn Growth.choose(self, around: Surroundings, shifts: [Shift], edit rng: random.Rng) -> Choice {
+  claim if result is :matched(found) {
+    found.error() <= @page.request.max_error
+      and any shift in shifts { identical(found, @with_room(@lay(around, shift))) }
+  }
+
+  claim if result is :unmatched(best_error) {
+    (best_error is none) == shifts.is_empty() and every shift in shifts {
+      is_refused(@with_room(@lay(around, shift)).error(), best_error, @page.request.max_error)
+    }
+  }
+
+  claim if result is :unmatched(some(lowest)) {
+    any shift in shifts { identical(lowest, @with_room(@lay(around, shift)).error()) }
+  }
+
   var best: Match? = none, best_score = F64.infinity(), best_error: F64? = none
-  for shift in shifts_to_try(@pattern, around, edit rng) {
-    var found = compare(@pattern, around, shift, point => @is_settled(point))
-    found.crop(point => @page.request.region.has(point))
-    handicap = rng.float() * variety / 2.0 + blindness * unseen_share(@pattern, area, shift)
+  for i, shift in shifts {
+    invariant if best is some(found) {
+      found.error() <= @page.request.max_error
+        and any done in shifts { identical(found, @with_room(@lay(around, done))) }
+    }
+
+    invariant if best is none {
+      (best_error is none) == (i == 0) and every done in shifts[..i] {
+        is_refused(@with_room(@lay(around, done)).error(), best_error, @page.request.max_error)
+      }
+    }
+
+    invariant if best_error is some(lowest) {
+      any done in shifts { identical(lowest, @with_room(@lay(around, done)).error()) }
+    }
+
+    laid = @lay(around, shift)
+    handicap = rng.float() * variety / 2.0 + blindness * unseen_share(@pattern, around.area, shift)
 
     // Looking for room is slow and can only raise the error, so it's skipped for a sure loser.
-    if score(found.error(), 1.0, handicap) >= best_score { continue }
-    found.drop_crowded(disc => @page.has_room(disc))
+    if best is not none and score(laid.error(), 1.0, handicap) >= best_score { continue }
+    found = @with_room(laid)
     error = found.error()
-    best_error = min(best_error else error, error)
-    if error <= @page.request.max_error and score(error, @need(found), handicap) < best_score {
-      best_score = score(error, @need(found), handicap)
+    if best_error is not some(lowest) or error < lowest { best_error = error }
+    rank = score(error, @need(found), handicap)
+    if error <= @page.request.max_error and (best is none or rank < best_score) {
+      best_score = rank
       best = found
     }
   }
 
   if best is some(found) { :matched(found) } else { :unmatched(best_error) }
+}
+
+// Whether an error is over the limit, and is no lower than the one that's reported.
+spec fn is_refused(error: F64, best_error: F64?, max_error: F64) -> Bool {
+  not (error <= max_error) and best_error is some(lowest) and not (error < lowest)
+}
+
+// Lays the sample over a spot, and finds what it has in the region that the page lacks.
+fn Growth.lay(self, around: Surroundings, shift: Shift) -> Match {
+  var found = compare(@pattern, around, shift, point => @is_settled(point))
+  found.crop(point => @page.request.region.has(point))
+  found
+}
+
+fn Growth.with_room(self, take laid: Match) -> Match {
+  var found = laid
+  found.drop_crowded(disc => @page.has_room(disc))
+  found
 }
 
 // Ranks a match, lowest first. Between exact matches, need and luck together only span `variety`,

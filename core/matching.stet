@@ -30,6 +30,8 @@ internal fn Match.error(self) -> F64 {
   if @weight > 0.0 { @cost / @weight } else { 0.0 }
 }
 
+internal fn Match.images(self) -> List<Image> { @missing.flat_map(each => each.images) }
+
 fn Match.count(edit self, cost: F64, weight: F64) {
   @cost += cost * weight
   @weight += weight

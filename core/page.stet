@@ -4,6 +4,7 @@
 import ./canvas { Canvas }
 import ./fence { clears_outline, is_beyond }
 import ./geometry { Point, Polygon, Rectangle, max_coordinate }
+import ./matching { Image, Match }
 import ./object { Disc, Radius }
 import ./pattern { Pattern, Pitch }
 import ./region { Region }
@@ -25,7 +26,7 @@ pub type Page {
   pub readonly gaps: List<Gap>,
   internal readonly canvas: Canvas,
   outline: Polygon,
-  side: Pitch,
+  internal readonly side: Pitch,
   occupied_spots: Set<Spot>,
   gap_spots: Set<Spot>,
 }
@@ -101,7 +102,43 @@ internal fn Page.has_room(self, disc: Disc) -> Bool {
 // Whether a spot has a new object. A group may reach into a spot before that spot's turn.
 internal fn Page.is_occupied(self, spot: Spot) -> Bool { @occupied_spots.has(spot) }
 
-internal fn Page.add(edit self, source: Size, position: Point, error: F64) {
+// Adds all that a match found missing.
+internal fn Page.fill(edit self, found: Match) {
+  claim are_copies(@additions, old @additions, found)
+  claim identical(@request, old @request) and identical(@gaps, old @gaps) and @side == old @side
+
+  images = found.images()
+  for i, image in images {
+    invariant identical(@request, old @request)
+      and identical(@gaps, old @gaps)
+      and @side == old @side
+    invariant @additions.size == old @additions.size + i
+    invariant identical(@additions[..old @additions.size], old @additions)
+    invariant every done in 0..i {
+      is_copy(@additions[old @additions.size + done], images[done], found.error())
+    }
+
+    // allow(slow-guard): The region is tested once more for each object, which costs far less than finding it did.
+    @add(image.source, image.disc.position, found.error())
+  }
+}
+
+// Whether the additions are the earlier ones, and then the match's objects with its error.
+internal spec fn are_copies(additions: [Addition], earlier: [Addition], found: Match) -> Bool {
+  additions.size == earlier.size + found.images().size
+    and identical(additions[..earlier.size], earlier)
+    and every i, image in found.images() {
+      is_copy(additions[earlier.size + i], image, found.error())
+    }
+}
+
+spec fn is_copy(addition: Addition, image: Image, error: F64) -> Bool {
+  addition.source == image.source
+    and addition.disc.position == image.disc.position
+    and identical(addition.error, error)
+}
+
+fn Page.add(edit self, source: Size, position: Point, error: F64) {
   require @request.region.has(position), error <= @request.max_error
   require clears_outline(position, @request.sample, @outline)
 
