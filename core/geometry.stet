@@ -2,6 +2,7 @@
 // rounded to just under its own spacing, and be refused.
 
 import ./containment { before, has_odd_crossings, is_in_polygon, meets, meets_an_edge, side_of }
+import ./plane { point_touches }
 
 // This is the largest round number for which a squared distance fits in an Int.
 pub const max_coordinate = 1_000_000_000
@@ -114,11 +115,25 @@ internal fn Polygon.has(self, point: Point) -> Bool {
 
 // Whether any part of the rectangle is in the polygon.
 internal fn Polygon.touches(self, area: Rectangle) -> Bool {
+  claim result
+    == (meets_an_edge(area, @corners) or has_odd_crossings(area.low, @corners, @corners.size))
+  claim every point: Point {
+    if area.has(point) and is_in_polygon(point, @corners) { result }
+  } by {
+    point_touches(point, area, @corners)
+  }
+
   @has_edge_in(area) or @surrounds(area.low)
 }
 
 // Whether the rectangle is in the polygon and clear of its edges.
 internal fn Polygon.encloses(self, area: Rectangle) -> Bool {
+  claim every point: Point {
+    if area.has(point) and result { is_in_polygon(point, @corners) }
+  } by {
+    point_touches(point, area, @corners)
+  }
+
   @surrounds(area.low) and not @has_edge_in(area)
 }
 

@@ -46,6 +46,10 @@ pub fn Region.has(self, point: Point) -> Bool {
 
 // Whether the rectangle meets the outline, and isn't swallowed by any one hole.
 internal fn Region.touches(self, area: Rectangle) -> Bool {
+  claim every point: Point {
+    if area.has(point) and @contains(point) { result }
+  }
+
   @outline.touches(area) and not @holes.any(hole => hole.encloses(area))
 }
 
