@@ -18,6 +18,8 @@ pub spec fn before(corners: [Point], i: Int) -> Point {
 
 // This is 0 on the line through a and b, and has a different sign on each side of it.
 pub spec fn side_of(point: Point, a: Point, b: Point) -> Int {
+  opaque
+
   (b.x - a.x) * (point.y - a.y) - (b.y - a.y) * (point.x - a.x)
 }
 

@@ -4,7 +4,7 @@
 import ./containment {
   before, crosses, has_odd_crossings, is_in_polygon, is_on_edge, meets, meets_an_edge, side_of,
 }
-import ./geometry { Point, Rectangle }
+import ./geometry { Point, Rectangle, max_coordinate }
 
 // A rectangle that holds a point of a polygon either meets an edge, or is wholly inside.
 pub proof fn point_touches(point: Point, area: Rectangle, corners: [Point]) {
@@ -92,4 +92,72 @@ proof fn rays_differ_at_ends(area: Rectangle, first: Point, second: Point, a: Po
 pub proof fn crossing_is_to_the_right(point: Point, a: Point, b: Point) {
   claim if point.x >= max(a.x, b.x) { not crosses(point, a, b) }
   claim if point.x < min(a.x, b.x) { crosses(point, a, b) == ((a.y > point.y) != (b.y > point.y)) }
+}
+
+pub proof fn larger_area_meets(inner: Rectangle, outer: Rectangle, a: Point, b: Point) {
+  require outer.has(inner.low), outer.has(inner.high), meets(inner, a, b)
+
+  claim meets(outer, a, b)
+
+  corners_bound(outer, inner.low, a, b)
+  corners_bound(outer, inner.high, a, b)
+  corners_bound(outer, Point { x: inner.low.x, y: inner.high.y }, a, b)
+  corners_bound(outer, Point { x: inner.high.x, y: inner.low.y }, a, b)
+}
+
+// An edge that meets a rectangle comes in through a side that faces its start. `across` and `down`
+// say where the start is, as -1, 0 or 1, and one that's on a side may count as in or out.
+pub proof fn edge_enters(area: Rectangle, a: Point, b: Point, across: Int, down: Int) {
+  require area.has(area.low), meets(area, a, b), across != 0 or down != 0
+  require lies(a.x, across, area.low.x, area.high.x), lies(a.y, down, area.low.y, area.high.y)
+
+  claim across != 0 and meets(upright_side(area, across), a, b)
+    or down != 0 and meets(level_side(area, down), a, b)
+
+  corners_bound(area, area.low, a, b)
+  corners_bound(area, area.high, a, b)
+  corners_bound(area, Point { x: area.low.x, y: area.high.y }, a, b)
+  corners_bound(area, Point { x: area.high.x, y: area.low.y }, a, b)
+  side_by_signs(area.low, a, b)
+  side_by_signs(area.high, a, b)
+  side_by_signs(Point { x: area.low.x, y: area.high.y }, a, b)
+  side_by_signs(Point { x: area.high.x, y: area.low.y }, a, b)
+}
+
+// Where the two products in `side_of` don't work against each other, their signs settle it.
+proof fn side_by_signs(point: Point, a: Point, b: Point) {
+  claim if agree(b.x - a.x, point.y - a.y) and agree(a.y - b.y, point.x - a.x) {
+    side_of(point, a, b) >= 0
+  }
+
+  claim if agree(a.x - b.x, point.y - a.y) and agree(b.y - a.y, point.x - a.x) {
+    side_of(point, a, b) <= 0
+  }
+}
+
+spec fn agree(m: Int, n: Int) -> Bool { m >= 0 and n >= 0 or m <= 0 and n <= 0 }
+
+pub spec fn lies(at: Int, way: Int, low: Int, high: Int) -> Bool {
+  if way < 0 { at <= low } else if way > 0 { at >= high } else { low <= at <= high }
+}
+
+pub spec fn upright_side(area: Rectangle, across: Int) -> Rectangle {
+  x = if across < 0 { area.low.x } else { area.high.x }
+  Rectangle { low: Point { x, y: area.low.y }, high: Point { x, y: area.high.y } }
+}
+
+pub spec fn level_side(area: Rectangle, down: Int) -> Rectangle {
+  y = if down < 0 { area.low.y } else { area.high.y }
+  Rectangle { low: Point { x: area.low.x, y }, high: Point { x: area.high.x, y } }
+}
+
+pub proof fn nothing_is_past_the_last_column(point: Point, corners: [Point], count: Int) {
+  require point.x == max_coordinate
+
+  claim not has_odd_crossings(point, corners, count)
+
+  if 0 < count <= corners.size {
+    nothing_is_past_the_last_column(point, corners, count - 1)
+    crossing_is_to_the_right(point, before(corners, count - 1), corners[count - 1])
+  }
 }
