@@ -1,5 +1,6 @@
 // Divides the plane into square spots, and chooses the order in which a region's spots are grown.
 
+import ./flood { first_corner_touches, is_explored, is_finished, search_reaches, touches }
 import ./geometry { Point, Polygon, Rectangle }
 import ./pattern { Pitch }
 import ./region { Region }
@@ -12,6 +13,10 @@ internal fn Spot.at(point: Point, side: Pitch) -> Spot {
 
 // Returns the points that belong to this spot, unless they're all out of the range of coordinates.
 internal fn Spot.area(self, side: Pitch) -> Rectangle? {
+  claim every point: Point {
+    if Spot.at(point, side) == self { result is not none }
+  }
+
   claim if result is some(area) {
     every point: Point { area.has(point) == (Spot.at(point, side) == self) }
   }
@@ -35,6 +40,10 @@ internal fn Spot.neighbors(self) -> [Spot; 4] {
 // Returns each spot of the region once, breadth first from the spots at or beside `starts`. If none
 // of those is in the region, they spread from its first corner.
 internal fn growth_order(region: Region, side: Pitch, starts: [Point]) -> List<Spot> {
+  claim every point: Point {
+    if region.contains(point) { result.has(Spot.at(point, side)) }
+  }
+
   outline = region.outline
   var found = Set<Spot>()
   for start in starts { discover(edit found, Spot.at(start, side), outline, side) }
@@ -43,22 +52,50 @@ internal fn growth_order(region: Region, side: Pitch, starts: [Point]) -> List<S
   }
 
   if found.is_empty() and outline.corners.first() is some(corner) {
+    proof first_corner_touches(side, outline.corners)
     found.add(Spot.at(corner, side))
   }
+
+  spec seeds = found.keys()
+  prove every spot in found { touches(spot, side, outline.corners) }
 
   // The search goes through holes, since one may cut the region in two.
   var done = 0
   while done < found.size {
-    for spot in found.key_at(done).neighbors() { discover(edit found, spot, outline, side) }
+    invariant every seed in seeds { found.has(seed) }
+    invariant every i in 0..done { is_explored(found.keys()[i], found, side, outline.corners) }
+
+    explore(edit found, found.key_at(done), outline, side)
     done += 1
+  }
+
+  prove is_finished(found, side, outline.corners)
+  prove every point: Point {
+    if region.contains(point) { found.has(Spot.at(point, side)) }
+  } by {
+    search_reaches(point, seeds[0], found, side, outline.corners)
   }
 
   found.keys().filter(spot => spot.area(side) is some(area) and region.touches(area))
 }
 
+fn explore(edit found: Set<Spot>, from: Spot, outline: Polygon, side: Pitch) {
+  claim (old found).keys().is_prefix_of(found.keys())
+  claim every spot in old found { found.has(spot) }
+  claim is_explored(from, found, side, outline.corners)
+
+  for spot in from.neighbors() { discover(edit found, spot, outline, side) }
+}
+
 // These squares share their edges, so that a thin outline can't slip between two spots' areas and
 // cut the search short.
 fn discover(edit found: Set<Spot>, spot: Spot, outline: Polygon, side: Pitch) {
+  claim (old found).keys().is_prefix_of(found.keys())
+  claim every other: Spot {
+    found.has(other)
+      == ((old found).has(other) or other == spot and touches(spot, side, outline.corners))
+  }
+
   if found.has(spot) { return }
   if spot.square(side, side) is some(square) and outline.touches(square) { found.add(spot) }
 }
