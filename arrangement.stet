@@ -97,6 +97,13 @@ pub fn extend<Payload: Owned + Copy>(
     }
   }
 
+  // No part of the region is skipped in silence.
+  claim if succeeds {
+    last growth.grow returned page and every point: Point {
+      if region.contains(point) { page.accounts_for(point) }
+    }
+  }
+
   // The caller is told all that the search added and left empty, with the errors that it measured.
   claim if succeeds {
     last growth.grow returned page

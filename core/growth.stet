@@ -27,10 +27,16 @@ type Choice = matched(Match) | unmatched(F64?)
 type Coverage = whole | partial
 
 type Growth { pattern: Pattern, page: Page, balance: Balance, settled: Map<Spot, Coverage> }
+  claim @page.side == @pattern.pitch and @page.outline == @pattern.outline
 
 // `pattern` is that of the request's sample.
 pub fn grow(request: Request, pattern: Pattern, edit rng: random.Rng) -> Page {
+  proved require pattern.is_outlined_by(request.sample)
+
   claim identical(result.request, request)
+  claim every point: Point {
+    if request.region.contains(point) { result.accounts_for(point) }
+  }
 
   page = Page(request, pattern)
   var growth = Growth { pattern, page, balance: Balance(pattern.groups.size), settled: Map() }
@@ -40,7 +46,10 @@ pub fn grow(request: Request, pattern: Pattern, edit rng: random.Rng) -> Page {
   // A spot with nothing nearby would start a patch that's out of step with the rest. So it waits
   // for growth to reach it, as around a pond, and only starts one when nothing else is left.
   var waiting = Set<Spot>()
-  for spot in order {
+  for i, spot in order {
+    invariant identical(growth.page.request, request) and growth.page.side == pattern.pitch
+    invariant every seen in order[..i] { waiting.has(seen) or growth.page.is_done(seen) }
+
     if growth.has_anchor(spot) {
       growth.spread(spot, edit waiting, edit rng)
     } else {
@@ -48,7 +57,11 @@ pub fn grow(request: Request, pattern: Pattern, edit rng: random.Rng) -> Page {
     }
   }
 
-  for spot in order {
+  for i, spot in order {
+    invariant identical(growth.page.request, request) and growth.page.side == pattern.pitch
+    invariant every seen in order { waiting.has(seen) or growth.page.is_done(seen) }
+    invariant every seen in order[..i] { growth.page.is_done(seen) }
+
     if waiting.swap_remove(spot) { growth.spread(spot, edit waiting, edit rng) }
   }
 
@@ -57,10 +70,15 @@ pub fn grow(request: Request, pattern: Pattern, edit rng: random.Rng) -> Page {
 
 // Visits a spot, and then the waiting spots that growth can reach from there.
 fn Growth.spread(edit self, first: Spot, edit waiting: Set<Spot>, edit rng: random.Rng) {
-  claim identical(@page.request, old @page.request)
+  claim @page.follows(old @page) and @page.is_done(first)
+  claim every spot in old waiting { waiting.has(spot) or @page.is_done(spot) }
 
   var queue: List<Spot> = [first], done = 0
   while done < queue.size {
+    invariant @page.follows(old @page) and queue.has(first)
+    invariant every i in 0..done { @page.is_done(queue[i]) }
+    invariant every spot in old waiting { waiting.has(spot) or queue.has(spot) }
+
     @visit(queue[done], edit rng)
     for spot in queue[done].neighbors() {
       if waiting.has(spot) and @has_anchor(spot) {
@@ -85,7 +103,7 @@ fn Growth.area_of(self, spot: Spot) -> Rectangle {
 
 // Settles a spot or makes it a gap, unless it's all the sample's own ground.
 fn Growth.visit(edit self, spot: Spot, edit rng: random.Rng) {
-  claim identical(@page.request, old @page.request)
+  claim @page.follows(old @page) and @page.is_done(spot)
 
   // The page records just what was chosen, with its error.
   claim if last Growth.choose returned :matched(found) {
@@ -105,7 +123,7 @@ fn Growth.visit(edit self, spot: Spot, edit rng: random.Rng) {
   around = @surroundings(area)
   match @choose(around, shifts_to_try(@pattern, around, edit rng), edit rng) {
     :matched(found) => {
-      @page.fill(found)
+      @page.fill(spot, found)
       for each in found.missing { @balance.record(each.group) }
     }
 

@@ -2,6 +2,7 @@
 // here.
 
 import ./canvas { Canvas }
+import ./containment { is_in_polygon }
 import ./fence { clears_outline, is_beyond }
 import ./geometry { Point, Polygon, Rectangle, max_coordinate }
 import ./matching { Image, Match }
@@ -25,16 +26,21 @@ pub type Page {
   pub readonly additions: List<Addition>,
   pub readonly gaps: List<Gap>,
   internal readonly canvas: Canvas,
-  outline: Polygon,
+  internal readonly outline: Polygon,
   internal readonly side: Pitch,
   occupied_spots: Set<Spot>,
   gap_spots: Set<Spot>,
+  // The spots that were given a match within the allowed error, which may have had nothing to add.
+  matched_spots: ProofOnly<List<Spot>> = proof_only([]),
 }
   claim every addition in @additions { @request.accepts(addition) }
   claim @request.is_spaced(@additions)
   claim every gap in @gaps { gap.exceeds(@request.max_error) }
   claim every gap in @gaps {
     every addition in @additions { not gap.area.has(addition.disc.position) }
+  }
+  claim every corner in @outline.corners {
+    any disc in @request.sample { disc.position == corner }
   }
 
   // The rest tie the indexes to the lists.
@@ -45,11 +51,43 @@ pub type Page {
     }
   }
   claim every addition in @additions { @occupied_spots.has(Spot.at(addition.disc.position, @side)) }
+  claim every spot in @occupied_spots {
+    any addition in @additions { Spot.at(addition.disc.position, @side) == spot }
+  }
   claim every gap in @gaps {
     every point: Point {
       if gap.area.has(point) { @gap_spots.has(Spot.at(point, @side)) }
     }
   }
+
+// Whether a point is in a gap, in a spot that was matched or has a new object, or among the
+// sample's own objects.
+pub spec fn Page.accounts_for(self, point: Point) -> Bool {
+  opaque
+
+  (any gap in @gaps { gap.area.has(point) })
+    or @matched_spots.has(Spot.at(point, @side))
+    or (any addition in @additions {
+      Spot.at(addition.disc.position, @side) == Spot.at(point, @side)
+    })
+    or is_in_polygon(point, @outline.corners)
+}
+
+internal spec fn Page.is_done(self, spot: Spot) -> Bool {
+  every point: Point {
+    if Spot.at(point, @side) == spot { @accounts_for(point) }
+  }
+}
+
+// Whether this is the same page, with nothing that was accounted for forgotten.
+internal spec fn Page.follows(self, earlier: Page) -> Bool {
+  identical(@request, earlier.request)
+    and @side == earlier.side
+    and @outline == earlier.outline
+    and every point: Point {
+      if earlier.accounts_for(point) { @accounts_for(point) }
+    }
+}
 
 pub spec fn Gap.exceeds(self, max_error: F64) -> Bool {
   @best_error is not some(error) or error > max_error
@@ -72,6 +110,8 @@ pub spec fn Request.is_spaced(self, additions: [Addition]) -> Bool {
 }
 
 internal fn Page.new(take request: Request, pattern: Pattern) -> Page {
+  proved require pattern.is_outlined_by(request.sample)
+
   canvas = Canvas(Spacing.of(request.sample), request.existing, grid_side(pattern))
   Page {
     request,
@@ -103,15 +143,15 @@ internal fn Page.has_room(self, disc: Disc) -> Bool {
 internal fn Page.is_occupied(self, spot: Spot) -> Bool { @occupied_spots.has(spot) }
 
 // Adds all that a match found missing.
-internal fn Page.fill(edit self, found: Match) {
+internal fn Page.fill(edit self, spot: Spot, found: Match) {
+  proved require found.error() <= @request.max_error
+
   claim are_copies(@additions, old @additions, found)
-  claim identical(@request, old @request) and identical(@gaps, old @gaps) and @side == old @side
+  claim @is_done(spot) and @follows(old self) and identical(@gaps, old @gaps)
 
   images = found.images()
   for i, image in images {
-    invariant identical(@request, old @request)
-      and identical(@gaps, old @gaps)
-      and @side == old @side
+    invariant @follows(old self) and identical(@gaps, old @gaps)
     invariant @additions.size == old @additions.size + i
     invariant identical(@additions[..old @additions.size], old @additions)
     invariant every done in 0..i {
@@ -121,6 +161,8 @@ internal fn Page.fill(edit self, found: Match) {
     // allow(slow-guard): The region is tested once more for each object, which costs far less than finding it did.
     @add(image.source, image.disc.position, found.error())
   }
+
+  @matched_spots = proof_only(@matched_spots + [spot])
 }
 
 // Whether the additions are the earlier ones, and then the match's objects with its error.
@@ -142,6 +184,8 @@ fn Page.add(edit self, source: Size, position: Point, error: F64) {
   require @request.region.has(position), error <= @request.max_error
   require clears_outline(position, @request.sample, @outline)
 
+  claim @follows(old self)
+
   disc = Disc { ..@request.sample[source], position }
   spot = Spot.at(position, @side)
   if @gap_spots.has(spot) or not @canvas.place(disc) { panic("the search only adds what has room") }
@@ -152,6 +196,8 @@ fn Page.add(edit self, source: Size, position: Point, error: F64) {
 internal fn Page.leave_empty(edit self, spot: Spot, best_error: F64?) {
   require not @is_occupied(spot)
   require best_error is not some(error) or error > @request.max_error
+
+  claim @is_done(spot) and @follows(old self)
 
   area = spot.area(@side) else panic("a region's spots are in range")
   @gap_spots.add(spot)

@@ -24,6 +24,7 @@ pub data Pattern {
 // Returns none unless the discs have two different positions, since one gives no scale.
 pub fn Pattern.of(discs: [Disc]) -> Pattern? {
   claim (result is none) == discs.all(disc => disc.position == discs[0].position)
+  claim if result is some(pattern) { pattern.is_outlined_by(discs) }
 
   if discs.all(disc => disc.position == discs[0].position) { return none }
   points = discs.map(disc => disc.position)
@@ -41,6 +42,13 @@ pub fn Pattern.of(discs: [Disc]) -> Pattern? {
   Pattern { discs: copy discs, groups, group_of, outline, pitch, reach, closest: links[0].length }
 }
 
+// Whether every corner of the outline is one of these discs, so that it takes in no other ground.
+pub spec fn Pattern.is_outlined_by(self, discs: [Disc]) -> Bool {
+  every corner in @outline.corners {
+    any disc in discs { disc.position == corner }
+  }
+}
+
 internal fn Pattern.has_kind(self, kind: Size) -> Bool { kind < @discs.size }
 
 // Whether the sample shows what belongs at a place. Just beyond its outline, that's still known
@@ -51,6 +59,8 @@ internal fn Pattern.sees(self, place: Point) -> Bool {
 
 // This is Andrew's monotone chain.
 fn convex_hull(points: [Point]) -> Polygon {
+  claim every corner in result.corners { points.has(corner) }
+
   var sorted = points.sorted_by(point => (point.x, point.y))
   sorted.dedup()
   Polygon { corners: half_hull(sorted) + half_hull(sorted.reversed()) }
@@ -58,9 +68,15 @@ fn convex_hull(points: [Point]) -> Polygon {
 
 // Leaves out the last point, which begins the other half.
 fn half_hull(sorted: [Point]) -> List<Point> {
+  claim every corner in result { sorted.has(corner) }
+
   var chain = List<Point>()
   for point in sorted {
+    invariant every corner in chain { sorted.has(corner) }
+
     while chain.size >= 2 and turn(chain[chain.size - 2], chain[chain.size - 1], point) <= 0 {
+      invariant every corner in chain { sorted.has(corner) }
+
       chain.truncate(chain.size - 1)
     }
 
