@@ -55,7 +55,7 @@ pub fn extend<Payload: Owned + Copy>(
   edit rng: random.Rng,
   max_error: F64 = default_max_error,
   others: [Object<Payload>] = [],
-) -> Extension<Payload> fails Problem {
+) -> Extension<Payload> fails Problem uses nothing {
   claim succeeds
     == (0.0 <= max_error <= 1.0 and sample.any(object => object.position != sample[0].position))
 

@@ -62,3 +62,8 @@ test "a mismatch counts more the nearer it is to the spot" {
   far = compared([partner, disc(9, 1100, 190)]).error()
   expect 0.5 < far < near < 1.0
 }
+
+test "the more alike of two objects gets the partner, whichever comes first" {
+  (exact, displaced) = (disc(0, 1000, 0), disc(0, 1030, 0))
+  expect (compared([displaced, exact]).error() - compared([exact, displaced]).error()).abs() < 1e-9
+}

@@ -1,8 +1,10 @@
 // Tests the errors that a caller is told.
 
+import arrangement { extend }
+import random
 import ./checks { extend_and_check }
 import ./plots { at, box, square }
-import ./samples { checkerboard, meadow, scatter, things }
+import ./samples { checkerboard, meadow, random_scatter, scatter, things }
 
 // Four studs surround the place for a tile, and each is smaller than the sample's by the same
 // amount. The sample's spots are 77 wide, and a partner is wholly unlike at three quarters of that.
@@ -42,4 +44,12 @@ test "a gap's error is exactly the limit at which it would be filled" {
   }
 
   expect placed >= 10
+}
+
+test "the limit is 0.75 unless the caller gives one" {
+  var rng = random.new(1)
+  sample = random_scatter(10, 1)
+  grown = extend(sample, square(3000).region(), edit rng)
+  expect grown == extend_and_check(sample, square(3000), 1, 0.75)
+  expect grown != extend_and_check(sample, square(3000), 1, 0.8)
 }
