@@ -4,7 +4,7 @@
 import ./containment { is_behind }
 import ./geometry { Point, Shift }
 import ./object { Object, disc_of, discs_of }
-import ./spacing { keeps_spacing }
+import ./spacing { is_pair, keeps_spacing, shows }
 
 // A point is outside the sample's convex outline if some line through it has the whole sample on
 // one side.
@@ -125,22 +125,44 @@ pub proof fn discs_keep_the_rule<Payload: Owned>(
   claim are_spaced(a, b, sample)
 
   discs = discs_of(sample, sample)
-  prove discs.size == sample.size
-  prove every i in 0..sample.size { discs[i] == disc_of(sample[i], sample) }
-  prove every i in 0..sample.size {
-    (discs[i].kind == disc_of(a, sample).kind) == (sample[i].kind == a.kind)
-      and (discs[i].kind == disc_of(b, sample).kind) == (sample[i].kind == b.kind)
-  }
-
+  (first, second) = (disc_of(a, sample), disc_of(b, sample))
   measures_agree(sample, a, b)
+
+  // Each pair of discs stands for the same pair of objects.
   prove every i in 0..sample.size {
     every j in 0..sample.size {
-      discs[i].position.squared_distance(discs[j].position) == between_centers(sample[i], sample[j])
-        and discs[i].clearance(discs[j]) == between_edges(sample[i], sample[j])
+      if is_like(sample, i, j, a, b) { shows(discs, first.kind, second.kind) }
     }
   } by {
+    pairs_agree(sample, i, j, a, b)
+  }
+
+  prove every i in 0..sample.size {
+    every j in 0..sample.size {
+      if is_pair(discs, i, j, first.kind, second.kind) {
+        has_pair_like(sample, a, b)
+          and (discs[i].position.squared_distance(discs[j].position) > between_centers(a, b)
+            or has_closer_centers(sample, a, b))
+          and (discs[i].clearance(discs[j]) > between_edges(a, b) or has_closer_edges(sample, a, b))
+      }
+    }
+  } by {
+    pairs_agree(sample, i, j, a, b)
     measures_agree(sample, sample[i], sample[j])
   }
+}
+
+proof fn pairs_agree<Payload: Owned>(
+  sample: [Object<Payload>],
+  i: Int,
+  j: Int,
+  a: Object<Payload>,
+  b: Object<Payload>,
+) {
+  require 0 <= i < sample.size, 0 <= j < sample.size
+
+  claim is_pair(discs_of(sample, sample), i, j, disc_of(a, sample).kind, disc_of(b, sample).kind)
+    == is_like(sample, i, j, a, b)
 }
 
 proof fn measures_agree<Payload: Owned>(

@@ -26,11 +26,11 @@ pub spec fn keeps_spacing(sample: [Disc], a: Disc, b: Disc) -> Bool {
   }
 }
 
-spec fn is_pair(sample: [Disc], i: Int, j: Int, first: Size, second: Size) -> Bool {
+internal spec fn is_pair(sample: [Disc], i: Int, j: Int, first: Size, second: Size) -> Bool {
   i != j and sample[i].kind == first and sample[j].kind == second
 }
 
-spec fn shows(sample: [Disc], first: Size, second: Size) -> Bool {
+internal spec fn shows(sample: [Disc], first: Size, second: Size) -> Bool {
   any i in 0..sample.size {
     any j in 0..sample.size { is_pair(sample, i, j, first, second) }
   }
