@@ -127,6 +127,7 @@ pub fn extend<Payload: Owned + Copy>(
     error: addition.error,
   })
 
+  // The page keeps the spacing rule among discs, and these steps carry it over to the objects.
   prove every a: Object<Payload> {
     every b: Object<Payload> {
       if keeps_spacing(discs_of(sample, sample), disc_of(a, sample), disc_of(b, sample)) {
@@ -141,7 +142,10 @@ pub fn extend<Payload: Owned + Copy>(
     disc_of(placement.object, sample) == page.additions[i].disc
   }
 
+  // The sample comes first among the existing discs.
   prove every i, other in sample { page.request.existing[i] == disc_of(other, sample) }
+
+  // The others come second.
   prove every i, other in others {
     page.request.existing[sample.size + i] == disc_of(other, sample)
   }

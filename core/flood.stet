@@ -66,7 +66,11 @@ internal proof fn search_reaches(
 
   spot_holds(point, side)
   point_touches(point, square_of(Spot.at(point, side), side), corners)
+
+  // The start is connected to the first corner.
   go_right(start, found, side, corners)
+
+  // So is the point's spot.
   go_right(Spot.at(point, side), found, side, corners)
 }
 
@@ -88,7 +92,6 @@ proof fn end_meets(corners: [Point], i: Int, side: Pitch) {
   claim is_in_range(Spot.at(corners[i], side), side)
   claim meets(square_of(Spot.at(corners[i], side), side), before(corners, i), corners[i])
 
-  spot_holds(corners[i], side)
   corners_bound(
     square_of(Spot.at(corners[i], side), side),
     corners[i],
@@ -127,7 +130,6 @@ proof fn go_right(spot: Spot, found: Set<Spot>, side: Pitch, corners: [Point]) {
       nothing_is_past_the_last_column(right, corners, corners.size)
     } else {
       next = Spot { ..spot, column: spot.column + 1 }
-      prove is_in_range(next, side) and square_of(next, side).low == right
       step(spot, next, found, side, corners)
       go_right(next, found, side, corners)
     }
@@ -192,6 +194,8 @@ proof fn edge_goes_on(spot: Spot, a: Point, b: Point, side: Pitch) {
   across = Spot.at(a, side).column - spot.column
   down = Spot.at(a, side).row - spot.row
   edge_enters(square, a, b, across, down)
+
+  // The side that it comes in by is part of the neighbor's square too.
   if across != 0 and meets(upright_side(square, across), a, b) {
     larger_area_meets(upright_side(square, across), square_of(next, side), a, b)
   } else {

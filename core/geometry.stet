@@ -143,7 +143,6 @@ fn Polygon.has_edge_in(self, area: Rectangle) -> Bool {
   var from = @corners.last() else return false
   for i, to in @corners {
     invariant from == before(@corners, i)
-    invariant every done in 0..i { not meets(area, before(@corners, done), @corners[done]) }
 
     if area.meets_segment(from, to) { return true }
     from = to

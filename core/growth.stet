@@ -75,7 +75,6 @@ fn Growth.spread(edit self, first: Spot, edit waiting: Set<Spot>, edit rng: rand
 
   var queue: List<Spot> = [first], done = 0
   while done < queue.size {
-    invariant @page.follows(old @page) and queue.has(first)
     invariant every i in 0..done { @page.is_done(queue[i]) }
     invariant every spot in old waiting { waiting.has(spot) or queue.has(spot) }
 

@@ -72,11 +72,7 @@ fn half_hull(sorted: [Point]) -> List<Point> {
 
   var chain = List<Point>()
   for point in sorted {
-    invariant every corner in chain { sorted.has(corner) }
-
     while chain.size >= 2 and turn(chain[chain.size - 2], chain[chain.size - 1], point) <= 0 {
-      invariant every corner in chain { sorted.has(corner) }
-
       chain.truncate(chain.size - 1)
     }
 

@@ -89,7 +89,7 @@ proof fn rays_differ_at_ends(area: Rectangle, first: Point, second: Point, a: Po
   }
 }
 
-pub proof fn crossing_is_to_the_right(point: Point, a: Point, b: Point) {
+proof fn crossing_is_to_the_right(point: Point, a: Point, b: Point) {
   claim if point.x >= max(a.x, b.x) { not crosses(point, a, b) }
   claim if point.x < min(a.x, b.x) { crosses(point, a, b) == ((a.y > point.y) != (b.y > point.y)) }
 }
@@ -115,9 +115,7 @@ pub proof fn edge_enters(area: Rectangle, a: Point, b: Point, across: Int, down:
     or down != 0 and meets(level_side(area, down), a, b)
 
   corners_bound(area, area.low, a, b)
-  corners_bound(area, area.high, a, b)
   corners_bound(area, Point { x: area.low.x, y: area.high.y }, a, b)
-  corners_bound(area, Point { x: area.high.x, y: area.low.y }, a, b)
   side_by_signs(area.low, a, b)
   side_by_signs(area.high, a, b)
   side_by_signs(Point { x: area.low.x, y: area.high.y }, a, b)
@@ -156,8 +154,5 @@ pub proof fn nothing_is_past_the_last_column(point: Point, corners: [Point], cou
 
   claim not has_odd_crossings(point, corners, count)
 
-  if 0 < count <= corners.size {
-    nothing_is_past_the_last_column(point, corners, count - 1)
-    crossing_is_to_the_right(point, before(corners, count - 1), corners[count - 1])
-  }
+  if 0 < count <= corners.size { nothing_is_past_the_last_column(point, corners, count - 1) }
 }

@@ -133,8 +133,6 @@ pub proof fn discs_keep_the_rule<Payload: Owned>(
     every j in 0..sample.size {
       if is_like(sample, i, j, a, b) { shows(discs, first.kind, second.kind) }
     }
-  } by {
-    pairs_agree(sample, i, j, a, b)
   }
 
   prove every i in 0..sample.size {
@@ -147,22 +145,8 @@ pub proof fn discs_keep_the_rule<Payload: Owned>(
       }
     }
   } by {
-    pairs_agree(sample, i, j, a, b)
     measures_agree(sample, sample[i], sample[j])
   }
-}
-
-proof fn pairs_agree<Payload: Owned>(
-  sample: [Object<Payload>],
-  i: Int,
-  j: Int,
-  a: Object<Payload>,
-  b: Object<Payload>,
-) {
-  require 0 <= i < sample.size, 0 <= j < sample.size
-
-  claim is_pair(discs_of(sample, sample), i, j, disc_of(a, sample).kind, disc_of(b, sample).kind)
-    == is_like(sample, i, j, a, b)
 }
 
 proof fn measures_agree<Payload: Owned>(
