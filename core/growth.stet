@@ -38,6 +38,15 @@ pub fn grow(request: Request, pattern: Pattern, edit rng: random.Rng) -> Page {
     if request.region.contains(point) { result.accounts_for(point) }
   }
 
+  // Nothing is recorded but what was just chosen.
+  claim before Page.fill(_, _, found) {
+    last Growth.choose returned :matched(chosen) and identical(found, chosen)
+  }
+
+  claim before Page.leave_empty(_, _, best_error) {
+    last Growth.choose returned :unmatched(lowest) and identical(best_error, lowest)
+  }
+
   page = Page(request, pattern)
   var growth = Growth { pattern, page, balance: Balance(pattern.groups.size), settled: Map() }
   starts = request.existing.filter(disc => pattern.has_kind(disc.kind)).map(disc => disc.position)
@@ -103,6 +112,8 @@ fn Growth.area_of(self, spot: Spot) -> Rectangle {
 // Settles a spot or makes it a gap, unless it's all the sample's own ground.
 fn Growth.visit(edit self, spot: Spot, edit rng: random.Rng) {
   claim @page.follows(old @page) and @page.is_done(spot)
+
+  claim before Growth.choose(_, around, _, _) { spot.area(old @page.side) == around.area }
 
   // The page records just what was chosen, with its error.
   claim if last Growth.choose returned :matched(found) {
