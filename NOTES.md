@@ -2,7 +2,7 @@
 
 ## Open questions about the spec
 - **Which gives way when the sample's spacing leaves no room for its density?** The density does, so rule 6 falls short for a sample with many rare kinds, and along the seams of a grid placed by eye. README.md says how far.
-- **Is a spot a gap if its best match is within the allowed error, but that match's objects have no room?** No, since the spec ties gaps to the error. Having no room raises the error, but seldom past the default limit, so such a spot can stay empty and unreported. A limit of 0.3 reports it, but also leaves many gaps in an irregular sample.
+- **Is a spot a gap if its best match is within the allowed error, but that match's objects have no room?** No, since the spec ties gaps to the error. Having no room raises the error, but seldom past the default limit, so such a spot can stay empty and unreported. In a grid placed by eye, a limit of 0.3 reports it, but that also leaves many gaps in an irregular sample.
 - **Is spacing measured between centers or between edges?** Both are kept, so either reading holds.
 - **What is the spacing of a pair of kinds that the sample never shows,** such as a lone boulder and its own copy, or an existing object of a kind that isn't in the sample? They may touch, but not overlap or share a center.
 - **Is an object in the region if only its center is?** Yes, so that two regions that share a border leave no bare strip between them.

@@ -52,27 +52,35 @@ Coordinates are whole numbers, up to a billion either way, so that spacing is ex
 
 **Use few kinds,** with several objects of each, and put colors and other variations in the payload. Two kinds never come closer than they do in the sample, so rare kinds keep each other far apart. A scatter of twenty objects keeps about its density with up to three kinds. With five it can fall to two thirds, and with ten to under a half, with many gaps.
 
-**Make a grid exact.** One that's placed by eye drifts as it grows, and where two parts drift together, a run of objects is left out to keep the spacing. That can be a tenth of them. The default `max_error` reports few of those places as gaps, so pass 0.3 to see them.
+**Make a grid exact.** One that's placed by eye drifts as it grows, and where two parts drift together, a run of objects is left out to keep the spacing. That can be nearly a tenth of them. The default `max_error` reports few of those places as gaps, so pass 0.3 to see them.
 
 ## How it works
-The region is divided into square spots, which are visited from the sample outward. At each, the sample is slid over the page so that one of its objects lies on a nearby object of the same kind, and the objects around the spot are paired with the sample's. The error is a mean over those objects, in which nearer ones count more: 0 for an exact partner, more for one that's displaced or a different size, 1 for no partner or no room, and a half for one beyond the sample's edge. One of the best matches is chosen, favoring the objects that have been copied least, and what it has in the spot that the page lacks is copied. Clumps are copied whole. Nothing is rotated or scaled.
+The region is divided into square spots, which are visited from the sample outward. One with nothing near it waits until growth arrives. At each spot, the sample is slid over the page so that one of its objects lies on a nearby object of the same kind, and the objects around the spot are paired with the sample's. The error is a mean over those objects, in which nearer ones count more: 0 for an exact partner, more for one that's displaced or a different size, 1 for no partner or no room, and a half for one beyond the sample's edge. One of the best matches is chosen, favoring the objects that have been copied least, and what it has in the spot that the page lacks is copied. Clumps are copied whole. Nothing is rotated or scaled.
 
 A sample of twenty objects of three kinds gives about 20,000 objects a second on one core, and a million take a minute and 220 MB. Time and memory grow with the region, and nothing limits them, so check your units. Larger samples are slower: 200 objects give about 1,000 a second. bench/main.stet measures this.
 
 ## What's proved
-These hold for whatever `extend` returns. The proofs are checked with Int as the payload.
+These hold for whatever `extend` returns. The proofs are checked with Int and Text as the payload.
 - Every new object has the kind, radius and payload of the sample object that it names.
-- No new object is closer to another, old or new, than those two kinds come in the sample, by centers or by edges (rounded down to a whole unit). So if nothing overlaps in the sample, no new object overlaps anything. Each object is checked as it's added, and the proof is that the check misses no neighbor.
-- Every new object passes `region.has` and reports an error within `max_error`. Every gap has no new object's center in it, and any error that it reports is above `max_error`. These too are checked on every call, and a slip in the search would panic.
+- No new object is closer to another, old or new, than those two kinds come in the sample, by centers or by edges (rounded down to a whole unit). So if nothing overlaps in the sample, no new object overlaps anything.
+- Every new object's center is in the region: in its outline or on it, and not in a hole or on one, by the even-odd rule. It's also outside the sample's convex outline.
+- No part of the region is skipped. Every point of it is in a gap, in a spot that had a match within `max_error`, in a spot that has a new object, or within an outline whose corners are the sample's objects. A match may have nothing to add, or no room for it, so this doesn't say that the ground gets filled.
+- A spot is only a gap if every alignment that was tried there exceeds `max_error`. It reports the lowest of their errors, or none if there were none to try, and has no new object's center in it.
+- Every new object reports the error of the match that it came from, which is within `max_error`.
 - It fails for just the two reasons above.
 
-Your objects can't be moved or changed, since the call only reads them.
+The proofs stop short of the matching. They take as given how large a spot is, which alignments are tried, and what a match's error and missing objects are. They also don't say that the call ends, or that it doesn't panic.
+
+The spacing, the region, the sample's outline, the limit on the error and that gaps stay empty are checked on every call, as each object or gap is recorded, and a slip in the search would panic. For those, the proof is that the checks mean what's said above and miss nothing.
+
+The compiler sees to two more rules. Your objects can't be moved or changed, since the call only reads them. And it uses no clock, file or random numbers but `rng`, so the result depends on its arguments alone.
 
 ## What's only tested
-- That the region gets filled, with no bare patch that isn't reported, and that the call ends without a panic.
+- That the call ends without a panic, on generated samples and regions and at the largest coordinates.
+- That the region gets filled. With three samples, two shapes and four limits, all the ground is in a gap or within about two spots of an object, and twice that at the region's edge.
+- How a match's error is measured, and that the same seed repeats its result.
 - That the result looks like the sample. That's tried on these samples of about twenty objects, at the default `max_error`, and others may do worse.
   - A meadow of clumps, and scatters of up to three kinds: the density is within 20%, and each kind's share within 7 points. Each daisy keeps its poppy.
   - Scatters of five and of ten equally common kinds: at least 70% and 40% of the density, and shares within 10 and 20 points.
   - Exact lattices and rows carry on without a flaw. An exact checkerboard also does so around a pond, into a region beside it, and from `others`.
   - A checkerboard that's up to 4% off keeps 90% of its objects. With a `max_error` of 0.3, there's a gap at each one that it loses.
-- How a match's error is measured, which points are in a region, and that a seed repeats its result.
