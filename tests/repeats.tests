@@ -1,0 +1,38 @@
+// Tests that an exact pattern carries on as it began, however long its repeat is.
+
+import ./checks { extend_and_check }
+import ./plots { Plot, at, box }
+import ./samples { Thing }
+
+// Returns what a tile of kinds, 100 apart and repeated from `origin`, has in the plot.
+fn tiling(tile: [List<Text>], origin: u8, plot: Plot) -> List<Thing> {
+  var objects = List<Thing>()
+  for row in -20..20 {
+    for column in -20..20 {
+      position = at(origin + column * 100, origin + row * 100)
+      kind = tile[row.floor_mod(tile.size)][column.floor_mod(tile[0].size)]
+      if plot.has(position) {
+        objects.push(Thing { kind, position, radius: 10, payload: 0 })
+      }
+    }
+  }
+
+  objects
+}
+
+// The sample is the part of the tiling that's in `shown`, and the plot has to get all the rest.
+fn expect_tiling(tile: [List<Text>], origin: u8, shown: Plot, plot: Plot, seed: Int) {
+  sample = tiling(tile, origin, shown)
+  grown = extend_and_check(sample, plot, seed, 0.75).placements.map(each => each.object)
+  expect Set.of(sample + grown) == Set.of(tiling(tile, origin, plot))
+}
+
+test "a border of two tulips and a fern keeps its order" {
+  tile: List<List<Text>> = [["tulip", "tulip", "fern"]]
+  expect_tiling(tile, 0, box(0, 0, 600, 0), box(-1500, -20, 1900, 20), each(1, 2))
+}
+
+test "a grid keeps an accent at every other place of every other row" {
+  tile: List<List<Text>> = [["star", "dot"], ["dot", "dot"]]
+  expect_tiling(tile, 0, box(0, 0, 400, 400), box(-600, -600, 1000, 1000), each(1, 2))
+}
