@@ -36,3 +36,32 @@ test "a grid keeps an accent at every other place of every other row" {
   tile: List<List<Text>> = [["star", "dot"], ["dot", "dot"]]
   expect_tiling(tile, 0, box(0, 0, 400, 400), box(-600, -600, 1000, 1000), each(1, 2))
 }
+
+type Kind = tulip | fern | pebble
+type Length = Int where 1 <= it <= 3
+
+// Each sample has two whole repeats, and the start of a third.
+test "any tile that's repeated across and down carries on" (
+  kinds: [[Kind; 3]; 3],
+  width: Length,
+  height: Length,
+  origin: u8,
+  seed: u8,
+) {
+  set_time_limit(120s)
+  tile = kinds[..height].map(row => row[..width].map(kind => "{kind.name}"))
+  shown = box(origin, origin, origin + width * 200, origin + height * 200)
+  expect_tiling(tile, origin, shown, box(-300, -300, 1000, 1000), seed)
+}
+
+test "any run of kinds that's repeated along a row carries on" (
+  kinds: [Kind; 6],
+  origin: u8,
+  seed: u8,
+) {
+  set_time_limit(120s)
+  length = each(2..=6)
+  tile: List<List<Text>> = [kinds[..length].map(kind => "{kind.name}")]
+  shown = box(origin, origin, origin + length * 200, origin)
+  expect_tiling(tile, origin, shown, box(-1500, origin, 1900, origin), seed)
+}
