@@ -24,5 +24,6 @@
 - Where nothing of the sample's kinds is nearby, as in a distant region or beyond a band of gaps, a new patch starts at random, with no error. That only happens once growth can't get there any other way, such as around a pond. Nearby is about two and a half spots, so a region that skips a whole row of a lattice may be out of step with it.
 - Existing objects may be closer to each other than the sample's spacing. Only new ones are held to it.
 - A nearly regular sample, such as a grid placed by eye, drifts as it grows. Where that would break the spacing, an object is left out, or a whole run of them.
+- A pattern of kinds such as tulip, tulip, fern only keeps its order if the positions repeat exactly. Placed by eye, it's matched by the nearest objects alone, and gets shuffled.
 - A spot whose match is an empty part of the sample stays empty, and isn't a gap.
 - A sample that's all in a line only says how to carry on along that line, and the spots beside it are gaps.

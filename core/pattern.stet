@@ -3,6 +3,7 @@
 import ./geometry { Point, Polygon, Rectangle, max_coordinate, turn }
 import ./groups { Link, find_groups, shortest_links }
 import ./object { Disc }
+import ./repeats { repeat_length }
 
 pub type Pitch = Int where 1 <= it <= max_coordinate
 
@@ -38,7 +39,12 @@ pub fn Pattern.of(discs: [Disc]) -> Pattern? {
   pitch = pitch_of(outline, groups.size)
 
   links = shortest_links(points)
-  reach = reach_of(points, links[links.size - 1], outline, pitch)
+  var reach = reach_of(points, links[links.size - 1], outline, pitch)
+
+  // In an exact pattern, what comes next may depend on any part of the last repeat. A wider view is
+  // slower and makes perfect matches rarer, so it's only taken where that would be out of sight.
+  repeat = repeat_length(discs, outline)
+  if repeat + pitch / 2 > reach { reach = repeat + pitch * 3 / 2 }
   Pattern { discs: copy discs, groups, group_of, outline, pitch, reach, closest: links[0].length }
 }
 

@@ -39,3 +39,20 @@ test "the outline is convex, is made of the points and has them all" (
     expect pattern.discs.all(disc => turn(corner, next, disc.position) >= 0)
   }
 }
+
+// The row's spots are 90 wide.
+test "a match sees a whole repeat of an exact pattern, and no farther than usual otherwise" {
+  row = List.filled_by(10, i => Disc {
+    kind: if i % 3 == 2 { 2 } else { 0 },
+    position: Point { x: i * 100, y: 0 },
+    radius: 0,
+  })
+
+  expect Pattern.of(row) is some(exact) and exact.reach > 300 + 90
+  by_eye = row.map(disc => Disc {
+    ..disc,
+    position: Point { ..disc.position, y: disc.position.x.pow(2) % 7 },
+  })
+
+  expect Pattern.of(by_eye)?.reach == 225
+}
