@@ -65,3 +65,9 @@ test "any run of kinds that's repeated along a row carries on" (
   shown = box(origin, origin, origin + length * 200, origin)
   expect_tiling(tile, origin, shown, box(-1500, origin, 1900, origin), seed)
 }
+
+// The corner is almost a whole step from the last column and from the last row.
+test "a lattice gets no stray in the region's corner" {
+  tile: List<List<Text>> = [["dot"]]
+  expect_tiling(tile, 1, box(1, 1, 201, 201), box(-300, -300, 1000, 1000), 28)
+}

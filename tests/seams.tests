@@ -58,3 +58,9 @@ test "a checkerboard fills any rectangle around it, wherever the edges fall" (
   plot = box(-margins[0], -margins[1], 400 + margins[2], 300 + margins[3])
   _ = expect_checkerboard(plot, at(0, 0), seed)
 }
+
+test "the far side of a narrow path keeps in step with the near side" {
+  path = box(580, -2000, 639, 2000)
+  plot = Plot { ..box(0, -300, 1400, 600), holes: [path.outline] }
+  _ = expect_checkerboard(plot, at(0, 0), each(1, 2))
+}
