@@ -64,3 +64,33 @@ test "the far side of a narrow path keeps in step with the near side" {
   plot = Plot { ..box(0, -300, 1400, 600), holes: [path.outline] }
   _ = expect_checkerboard(plot, at(0, 0), each(1, 2))
 }
+
+type Place = Int where 450 <= it <= 800
+type Width = Int where 1 <= it <= 190
+type Lean = Int where -400 <= it <= 400
+
+test "a checkerboard keeps in step across any path that's under two steps wide" (
+  left: Place,
+  width: Width,
+  lean: Lean,
+  seed: u8,
+) {
+  set_time_limit(120s)
+  path: List<Point> = [
+    at(left - lean, -2000),
+    at(left - lean + width, -2000),
+    at(left + lean + width, 2000),
+    at(left + lean, 2000),
+  ]
+
+  _ = expect_checkerboard(Plot { ..box(0, -300, 1400, 600), holes: [path] }, at(0, 0), seed)
+}
+
+test "a checkerboard keeps in step in any region that's under two steps away" (
+  width: Width,
+  margins: [Margin; 2],
+  seed: u8,
+) {
+  set_time_limit(120s)
+  _ = expect_checkerboard(box(-900, -margins[0], -width, 300 + margins[1]), at(0, 0), seed)
+}
