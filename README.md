@@ -77,7 +77,7 @@ The compiler sees to two more rules. Your objects can't be moved or changed, sin
 
 ## What's only tested
 - That the call ends without a panic, on generated samples and regions and at the largest coordinates.
-- That the region gets filled. With three samples, two shapes and four limits, all the ground is in a gap or within about two spots of an object, and twice that at the region's edge.
+- That the region gets filled. With three samples, two shapes and four limits, all the ground is in a gap or within about two spots of an object. That's three beside a gap, and twice as far at the region's edge.
 - How a match's error is measured, and that the same seed repeats its result.
 - That the result looks like the sample. That's tried on these samples of about twenty objects, at the default `max_error`, and others may do worse.
   - A meadow of clumps, and scatters of up to three kinds: the density is within 20%, and each kind's share within 7 points. Each daisy keeps its poppy.

@@ -9,15 +9,24 @@ fn is_in_gap(point: Point, grown: Extension<Int>) -> Bool {
   grown.gaps.any(gap => gap.area.has(point))
 }
 
-// Expects each point of the plot to be in a gap or within `reach` of an object. By an edge it may
-// be twice as far, since the nearest objects would have been outside.
-fn expect_no_bare_ground(sample: [Thing], plot: Plot, grown: Extension<Int>, reach: Int) {
+// Expects each point of the plot to be in a gap or within `reach` of an object, or `gap_reach`
+// beside a gap, where the nearest objects would have been. For the same reason, it may be twice as
+// far by an edge.
+fn expect_no_bare_ground(
+  sample: [Thing],
+  plot: Plot,
+  grown: Extension<Int>,
+  reach: Int,
+  gap_reach: Int,
+) {
   page = sample + grown.placements.map(placement => placement.object)
   for x in -3500..=3500 by 140 {
     for y in -3500..=3500 by 140 {
       if not plot.has(at(x, y)) or is_in_gap(at(x, y), grown) { continue }
       around = box(x - reach / 2, y - reach / 2, x + reach / 2, y + reach / 2)
-      limit = if around.outline.all(corner => plot.has(corner)) { reach } else { 2 * reach }
+      is_by_gap = around.outline.any(corner => is_in_gap(corner, grown))
+      usual = if is_by_gap { gap_reach } else { reach }
+      limit = if around.outline.all(corner => plot.has(corner)) { usual } else { 2 * usual }
       probe = Thing { ..sample[0], position: at(x, y) }
       expect page.any(object => squared_distance(probe, object) < limit * limit)
     }
@@ -32,14 +41,15 @@ fn crescent() -> Plot {
   }
 }
 
-// A spot that matched an empty part of the sample is bare too, so the reach is about two spots. In
-// a checkerboard, it's the middle of a square.
+// A spot that matched an empty part of the sample is bare too, so the reach is about two spots, or
+// as far as a match sees. In a checkerboard, it's the middle of a square.
 test "all the ground is near an object or in a gap, whatever the shape and the limit" {
   set_time_limit(120s)
-  (sample, reach) = each((meadow(), 900), (scatter(), 800), (checkerboard(at(0, 0), 400), 300))
+  (sample, reach, gap_reach) =
+    each((meadow(), 900, 1650), (scatter(), 800, 1250), (checkerboard(at(0, 0), 400), 300, 300))
   plot = each(square(3500), crescent())
-  grown = extend_and_check(sample, plot, 1, each(0.0, 0.2, 0.75, 1.0))
-  expect_no_bare_ground(sample, plot, grown, reach)
+  grown = extend_and_check(sample, plot, each(1..=5), each(0.0, 0.2, 0.75, 1.0))
+  expect_no_bare_ground(sample, plot, grown, reach, gap_reach)
 }
 
 // No error can be measured there, so even the loosest limit doesn't help.
