@@ -21,7 +21,7 @@
 - The region's edge cuts through a clump, so a daisy at the edge may lack its poppy.
 - A gap is a whole square spot, about the size of the ground that one group has in the sample. At the region's edge it may reach outside, and it may hold an existing object.
 - A spot that a clump has already reached into isn't a gap, even if it has no good match of its own.
-- Where nothing of the sample's kinds is nearby, as in a distant region or beyond a band of gaps, a new patch starts at random, with no error. That only happens once growth can't get there any other way, such as around a pond. Nearby is about two and a half spots, so a region that skips a whole row of a lattice may be out of step with it.
+- Growth keeps in step across a path or a band of gaps, if the sample is wide enough to lie over both sides. Beyond that, as in a distant region, a new patch starts at random. Neither has anything nearby to be compared with, so both have no error.
 - Existing objects may be closer to each other than the sample's spacing. Only new ones are held to it.
 - A nearly regular sample, such as a grid placed by eye, drifts as it grows. Where that would break the spacing, an object is left out, or a whole run of them.
 - A pattern of kinds such as tulip, tulip, fern only keeps its order if the positions repeat exactly. Placed by eye, it's matched by the nearest objects alone, and gets shuffled.

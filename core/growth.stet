@@ -4,6 +4,7 @@ import random
 import ./balance { Balance }
 import ./geometry { Point, Rectangle, Shift }
 import ./matching { Match, Surroundings, compare, unseen_share }
+import ./object { Disc }
 import ./page { Gap, Page, Request, are_copies }
 import ./pattern { Pattern }
 import ./spots { Spot, growth_order }
@@ -25,6 +26,10 @@ type Choice = matched(Match) | unmatched(F64?)
 
 // How much of a spot is in the region.
 type Coverage = whole | partial
+
+// What a waiting spot has to go on. It can carry on from something on the page, or it's too remote
+// to be lined up with anything, or it can be lined up but would stay bare.
+type Footing = in_step | remote | bare
 
 type Growth { pattern: Pattern, page: Page, balance: Balance, settled: Map<Spot, Coverage> }
   claim @page.side == @pattern.pitch and @page.outline == @pattern.outline
@@ -53,7 +58,8 @@ pub fn grow(request: Request, pattern: Pattern, edit rng: random.Rng) -> Page {
   order = growth_order(request.region, pattern.pitch, starts)
 
   // A spot with nothing nearby would start a patch that's out of step with the rest. So it waits
-  // for growth to reach it, as around a pond, and only starts one when nothing else is left.
+  // for growth to reach it, as around a pond or over a path, and only starts one when nothing else
+  // is left.
   var waiting = Set<Spot>()
   for i, spot in order {
     invariant identical(growth.page.request, request) and growth.page.side == pattern.pitch
@@ -63,6 +69,24 @@ pub fn grow(request: Request, pattern: Pattern, edit rng: random.Rng) -> Page {
       growth.spread(spot, edit waiting, edit rng)
     } else {
       waiting.add(spot)
+    }
+  }
+
+  // A bare spot comes last, since a new patch may yet have an object for it.
+  for may_start_patch in [false, true] {
+    invariant identical(growth.page.request, request) and growth.page.side == pattern.pitch
+    invariant every seen in order { waiting.has(seen) or growth.page.is_done(seen) }
+
+    for spot in order {
+      invariant identical(growth.page.request, request) and growth.page.side == pattern.pitch
+      invariant every seen in order { waiting.has(seen) or growth.page.is_done(seen) }
+
+      if not waiting.has(spot) { continue }
+      footing = growth.footing(spot)
+      if footing is :in_step or footing is :remote and may_start_patch {
+        waiting.swap_remove(spot)
+        growth.spread(spot, edit waiting, edit rng)
+      }
     }
   }
 
@@ -105,6 +129,18 @@ fn Growth.has_anchor(self, spot: Spot) -> Bool {
     .any(disc => @pattern.has_kind(disc.kind))
 }
 
+fn Growth.footing(self, spot: Spot) -> Footing {
+  if @has_anchor(spot) { return :in_step }
+  around = Surroundings { area: @area_of(spot), discs: [] }
+  shifts = @bridges(around.area)
+  if shifts.is_empty() { return :remote }
+  if shifts.any(shift => @brings_object(around, shift)) { :in_step } else { :bare }
+}
+
+fn Growth.brings_object(self, around: Surroundings, shift: Shift) -> Bool {
+  not @with_room(@lay(around, shift)).missing.is_empty()
+}
+
 fn Growth.area_of(self, spot: Spot) -> Rectangle {
   spot.area(@pattern.pitch) else panic("a region's spots are in range")
 }
@@ -131,7 +167,7 @@ fn Growth.visit(edit self, spot: Spot, edit rng: random.Rng) {
   area = @area_of(spot)
   if @pattern.outline.encloses(area) { return }
   around = @surroundings(area)
-  match @choose(around, shifts_to_try(@pattern, around, edit rng), edit rng) {
+  match @choose(around, @shifts_to_try(around, edit rng), edit rng) {
     :matched(found) => {
       @page.fill(spot, found)
       for each in found.missing { @balance.record(each.group) }
@@ -231,13 +267,17 @@ fn Growth.need(self, found: Match) -> F64 {
   total / F64(found.missing.size)
 }
 
-// Objects of kinds that the sample lacks are only obstacles, and aren't matched.
 fn Growth.surroundings(self, area: Rectangle) -> Surroundings {
-  center = area.center()
-  var discs = @page.canvas.around(center, @pattern.reach)
+  Surroundings { area, discs: @nearest(area.center(), @pattern.reach) }
+}
+
+// Returns the objects within reach, nearest first. Those of kinds that the sample lacks are only
+// obstacles, and aren't matched.
+fn Growth.nearest(self, center: Point, reach: Int) -> List<Disc> {
+  var discs = @page.canvas.around(center, reach)
   discs.retain(disc => @pattern.has_kind(disc.kind))
   discs.sort_by(disc => disc.position.squared_distance(center))
-  Surroundings { area, discs }
+  discs
 }
 
 // The sample's own ground is settled from the start. Gaps and what's outside the region never are.
@@ -249,21 +289,35 @@ fn Growth.is_settled(self, point: Point) -> Bool {
   @pattern.outline.has(point)
 }
 
-// Returns each way to lay the sample over the spot with one of its objects on a nearby one of the
-// same kind. If there's nothing nearby, any of its objects may start a new patch in the spot.
-fn shifts_to_try(pattern: Pattern, around: Surroundings, edit rng: random.Rng) -> List<Shift> {
+// The sample is lined up with what's near the spot, or else with what's farther off. If there's
+// nothing at all, any of its objects may start a new patch in the spot.
+fn Growth.shifts_to_try(self, around: Surroundings, edit rng: random.Rng) -> List<Shift> {
   area = around.area
-  if around.discs.is_empty() {
-    start = Point {
-      x: rng.between(area.low.x, area.high.x),
-      y: rng.between(area.low.y, area.high.y),
-    }
+  if not around.discs.is_empty() { return alignments(@pattern, area, around.discs) }
 
-    return pattern.discs.map(disc => disc.position.shift_to(start))
-  }
+  // Nothing nearby says that the spot should be empty, so it gets an object if it can.
+  bridges = @bridges(area)
+  fruitful = bridges.filter(shift => @brings_object(around, shift))
+  if not fruitful.is_empty() { return fruitful }
+  if not bridges.is_empty() { return bridges }
 
+  start = Point { x: rng.between(area.low.x, area.high.x), y: rng.between(area.low.y, area.high.y) }
+
+  @pattern.discs.map(disc => disc.position.shift_to(start))
+}
+
+// Returns the ways to lay the sample from a distant object to the spot. There's nothing to compare
+// them by, so each has to show the whole spot.
+fn Growth.bridges(self, area: Rectangle) -> List<Shift> {
+  alignments(@pattern, area, @nearest(area.center(), @pattern.span))
+    .filter(shift => unseen_share(@pattern, area, shift) == 0.0)
+}
+
+// Returns each way to lay the sample over the spot with one of its objects on one of the nearest of
+// the same kind.
+fn alignments(pattern: Pattern, area: Rectangle, nearest: [Disc]) -> List<Shift> {
   var shifts = Set<Shift>()
-  for anchor in around.discs.first_items(anchor_count) {
+  for anchor in nearest.first_items(anchor_count) {
     for disc in pattern.discs {
       if disc.kind != anchor.kind { continue }
       shift = disc.position.shift_to(anchor.position)

@@ -1,5 +1,4 @@
 import ./geometry { Coordinate }
-import ./object { Disc }
 import ./region { Region }
 
 fn at(x: Coordinate, y: Coordinate) -> Point { Point { x, y } }

@@ -18,6 +18,8 @@ pub data Pattern {
   pitch: Pitch,
   // How far around a spot a match looks.
   reach: Int,
+  // No two of the objects are this far apart.
+  span: Int,
   // The distance between the two closest objects.
   closest: F64,
 }
@@ -45,7 +47,11 @@ pub fn Pattern.of(discs: [Disc]) -> Pattern? {
   // slower and makes perfect matches rarer, so it's only taken where that would be out of sight.
   repeat = repeat_length(discs, outline)
   if repeat + pitch / 2 > reach { reach = repeat + pitch * 3 / 2 }
-  Pattern { discs: copy discs, groups, group_of, outline, pitch, reach, closest: links[0].length }
+
+  bounds = Rectangle.around(points)
+  span = bounds.low.squared_distance(bounds.high).isqrt() + 1
+  closest = links[0].length
+  Pattern { discs: copy discs, groups, group_of, outline, pitch, reach, span, closest }
 }
 
 // Whether every corner of the outline is one of these discs, so that it takes in no other ground.

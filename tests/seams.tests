@@ -36,8 +36,6 @@ test "growth starts beside the others, and keeps in step with them" {
   expect placed[..4].all(point => point.x == 8937)
 }
 
-// Each of these has the checkerboard's next column. The one after that is too far off to be
-// matched.
 test "a region that's a little way from the sample keeps in step with it" {
   _ = expect_checkerboard(box(-900, -700, each(-10, -50, -100), 1000), at(0, 0), each(1, 2))
 }
