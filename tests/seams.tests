@@ -8,7 +8,12 @@ import ./samples { Thing, checkerboard }
 
 // Expects just the objects that a checkerboard through `origin` has in the plot, and no gaps.
 // Returns their positions, in the order that they were placed.
-fn expect_checkerboard(plot: Plot, origin: Point, seed: Int, others: [Thing] = []) -> List<Point> {
+pub fn expect_checkerboard(
+  plot: Plot,
+  origin: Point,
+  seed: Int,
+  others: [Thing] = [],
+) -> List<Point> {
   sample = checkerboard(at(0, 0))
   grown = extend_and_check(sample, plot, seed, 0.75, others)
   var expected = Set<(Text, Point)>()

@@ -1,0 +1,29 @@
+// Tests regions that are too far from the sample to carry on from it, and start a patch of their
+// own.
+
+import ./checks { extend_and_check }
+import ./plots { Plot, at, box }
+import ./samples { checkerboard, things }
+import ./seams { expect_checkerboard }
+
+// The patch may start anywhere, but one tile says where all the rest belong.
+fn expect_whole_patch(plot: Plot, seed: Int) {
+  grown = extend_and_check(checkerboard(at(0, 0)), plot, seed, 0.75)
+  tile =
+    grown.placements.first_where(each => each.object.kind == "tile") else panic("the plot is empty")
+  _ = expect_checkerboard(plot, tile.object.position, seed)
+}
+
+// Expects posts 100 apart, with no room for another at either end.
+fn expect_whole_fence(top: u16, width: u8, seed: Int) {
+  row = things(List.filled_by(4, i => ("post"[..], i * 100, 0, u16(10))))
+  grown = extend_and_check(row, box(5000, top, 6999, Int(top) + width), seed, 0.75)
+  across = grown.placements.map(each => each.object.position.x).sorted()
+  expect across.size == 20 and across == List.filled_by(20, i => across[0] + i * 100)
+}
+
+test "a distant checkerboard has its corner" {
+  expect_whole_patch(box(6457, 6061, 6944, 6915), each(0..20))
+}
+
+test "a row is copied along a distant line" { expect_whole_fence(5000, 0, each(0..5)) }
