@@ -81,6 +81,24 @@ internal fn Rectangle.corners(self) -> [Point; 4] {
   [@low, Point { x: @high.x, y: @low.y }, @high, Point { x: @low.x, y: @high.y }]
 }
 
+// Cuts across the longer side.
+internal fn Rectangle.halves(self) -> [Rectangle; 2] {
+  require @low != @high
+
+  middle = @center()
+  if @high.x - @low.x >= @high.y - @low.y {
+    [
+      Rectangle { ..self, high: Point { ..@high, x: middle.x } },
+      Rectangle { ..self, low: Point { ..@low, x: middle.x + 1 } },
+    ]
+  } else {
+    [
+      Rectangle { ..self, high: Point { ..@high, y: middle.y } },
+      Rectangle { ..self, low: Point { ..@low, y: middle.y + 1 } },
+    ]
+  }
+}
+
 // Returns the part that's still in the range of coordinates, if any is.
 internal fn Rectangle.shifted(self, shift: Shift) -> Rectangle? {
   Rectangle.clipped(@low.x + shift.x, @low.y + shift.y, @high.x + shift.x, @high.y + shift.y)

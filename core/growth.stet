@@ -301,8 +301,9 @@ fn Growth.shifts_to_try(self, around: Surroundings, edit rng: random.Rng) -> Lis
   if not fruitful.is_empty() { return fruitful }
   if not bridges.is_empty() { return bridges }
 
-  start = Point { x: rng.between(area.low.x, area.high.x), y: rng.between(area.low.y, area.high.y) }
-
+  // A start outside the region would be dropped, and the spot settled before there was a patch to
+  // say what belongs in it. That does no harm in a spot that only grazes the region.
+  start = @page.request.region.random_point(area, edit rng) else area.center()
   @pattern.discs.map(disc => disc.position.shift_to(start))
 }
 

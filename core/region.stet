@@ -1,5 +1,9 @@
+import random
 import ./containment { is_in_polygon }
 import ./geometry { Point, Polygon, Rectangle }
+
+// A search for a point can follow an edge that has none on it, such as one shared with a hole.
+const point_searches = 16
 
 // The area to fill. Its outline's edges are part of it, and its holes' edges aren't.
 pub type Region { internal outline: Polygon, holes: List<Polygon> }
@@ -56,4 +60,21 @@ internal fn Region.touches(self, area: Rectangle) -> Bool {
 // Whether the rectangle is in the region and clear of all its edges.
 internal fn Region.encloses(self, area: Rectangle) -> Bool {
   @outline.encloses(area) and not @holes.any(hole => hole.touches(area))
+}
+
+// Looks for a point of the region in a rectangle. It keeps halving that, so it finds even a line.
+internal fn Region.random_point(self, area: Rectangle, edit rng: random.Rng) -> Point? {
+  claim if result is some(point) { @contains(point) }
+
+  for _ in 0..point_searches {
+    var part = area
+    while part.low != part.high {
+      halves = part.halves().filter(half => @touches(half))
+      part = rng.choice(halves) else break
+    }
+
+    if @has(part.low) { return part.low }
+  }
+
+  none
 }

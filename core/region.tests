@@ -1,4 +1,4 @@
-import ./geometry { Coordinate }
+import ./geometry { Coordinate, max_coordinate }
 
 fn at(x: Coordinate, y: Coordinate) -> Point { Point { x, y } }
 
@@ -15,6 +15,14 @@ test "holes may overlap each other and cross the outline" {
 
   expect region.has(at(1, 1)) and region.has(at(7, 3))
   expect [at(2, 2), at(3, 3), at(5, 5), at(15, 5)].all(point => not region.has(point))
+}
+
+test "a random point is found on a line, and not where a hole leaves only an edge" (seed: u8) {
+  var rng = random.new(seed)
+  area = Rectangle.spanning(at(-max_coordinate, 0), at(max_coordinate, max_coordinate))
+  line = Region.rectangle(at(7, -50), at(7, 90))
+  expect line.random_point(area, edit rng) is some(point) and point.x == 7 and 0 <= point.y <= 90
+  expect line.without(line.outline.corners).random_point(area, edit rng) is none
 }
 
 expect not Region.polygon([]).has(at(0, 0))
