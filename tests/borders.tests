@@ -1,0 +1,39 @@
+// Tests that a region which is filled in two calls has no seam where they meet.
+
+import ./checks { extend_and_check }
+import ./plots { Plot, at, box }
+import ./samples { Thing }
+
+// Returns the plot's part of a lattice of clumps, 400 apart. Each has a bolt and some nuts.
+fn clumps(nuts: [(Int, Int)], plot: Plot) -> List<Thing> {
+  var objects = List<Thing>()
+  for x in -400..=2400 by 400 {
+    for y in -400..=2400 by 400 {
+      objects.push(Thing { kind: "bolt", position: at(x, y), radius: 10, payload: 0 })
+      for (across, down) in nuts {
+        objects.push(Thing {
+          kind: "nut",
+          position: at(x + across, y + down),
+          radius: 5,
+          payload: 0,
+        })
+      }
+    }
+  }
+
+  objects.filter(object => plot.has(object.position))
+}
+
+const whole = box(-100, -100, 2100, 1300)
+
+// Fills the first plot, and then the second with that on the page. Together they make `whole`.
+fn expect_no_seam(nuts: [(Int, Int)], first: Plot, second: Plot, seed: Int) {
+  sample = clumps(nuts, box(-100, -100, 900, 900))
+  earlier = extend_and_check(sample, first, seed, 0.75).placements.map(each => each.object)
+  later = extend_and_check(sample, second, seed, 0.75, earlier).placements.map(each => each.object)
+  expect Set.of(sample + earlier + later) == Set.of(clumps(nuts, whole))
+}
+
+test "a bolt at the edge of one region gets its nut from the next" {
+  expect_no_seam([(80, 0)], box(-100, -100, 1240, 1300), box(1241, -100, 2100, 1300), each(1, 2))
+}
