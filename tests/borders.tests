@@ -37,3 +37,24 @@ fn expect_no_seam(nuts: [(Int, Int)], first: Plot, second: Plot, seed: Int) {
 test "a bolt at the edge of one region gets its nut from the next" {
   expect_no_seam([(80, 0)], box(-100, -100, 1240, 1300), box(1241, -100, 2100, 1300), each(1, 2))
 }
+
+type Offset = Int where 20 <= it <= 70
+type Border = Int where 1130 <= it <= 1270
+type Lean = Int where -150 <= it <= 150
+
+// The second region is either the rest of the ground, or all of it again.
+test "any lattice of clumps is the same in two calls as in one" (
+  offsets: [Offset; 3],
+  border: Border,
+  lean: Lean,
+  seed: u8,
+) {
+  set_time_limit(120s)
+  nuts = [(Int(offsets[0]), 0), (-offsets[1], Int(offsets[2]))]
+  first = Plot {
+    outline: [at(-100, -100), at(border - lean, -100), at(border + lean, 1300), at(-100, 1300)],
+  }
+
+  second = each(Plot { ..whole, holes: [first.outline] }, whole)
+  expect_no_seam(nuts.first_items(each(1, 2)), first, second, seed)
+}
