@@ -18,7 +18,7 @@
 
 ## Other rules that a user would notice
 - Nothing is added within the sample's convex outline, since the empty ground there is taken as meant.
-- The region's edge cuts through a clump, so a daisy at the edge may lack its poppy.
+- The region's edge cuts through a clump, so a daisy at the edge may lack its poppy. A later call that has it among its `others` adds the rest, if the match that it chooses there is that very clump.
 - A gap is a whole square spot, about the size of the ground that one group has in the sample. At the region's edge it may reach outside, and it may hold an existing object.
 - A spot that a clump has already reached into isn't a gap, even if it has no good match of its own.
 - Growth keeps in step across a path or a band of gaps, if the sample is wide enough to lie over both sides. Beyond that, as in a distant region, a new patch starts at random. Neither has anything nearby to be compared with, so both have no error.

@@ -83,5 +83,6 @@ The compiler sees to two more rules. Your objects can't be moved or changed, sin
   - A meadow of clumps, and scatters of up to three kinds: the density is within 20%, and each kind's share within 7 points. Each daisy keeps its poppy.
   - Scatters of five and of ten equally common kinds: at least 70% and 40% of the density, and shares within 10 and 20 points.
   - Exact lattices and rows carry on without a flaw, and so do their kinds, in any tile of up to three by three or run of up to six. An exact checkerboard also does so around a pond, across a space of up to two steps, and from `others`.
+  - An exact lattice of clumps is the same in two calls as in one, wherever the border cuts it.
   - In a distant region, a checkerboard starts anywhere but is whole, and so is a row along a thin strip.
   - A checkerboard that's up to 4% off keeps 90% of its objects. With a `max_error` of 0.3, there's a gap at each one that it loses.

@@ -31,7 +31,14 @@ type Coverage = whole | partial
 // to be lined up with anything, or it can be lined up but would stay bare.
 type Footing = in_step | remote | bare
 
-type Growth { pattern: Pattern, page: Page, balance: Balance, settled: Map<Spot, Coverage> }
+type Growth {
+  pattern: Pattern,
+  page: Page,
+  balance: Balance,
+  settled: Map<Spot, Coverage>,
+  // What was on the page to begin with, apart from the sample.
+  others: Set<Disc>,
+}
   claim @page.side == @pattern.pitch and @page.outline == @pattern.outline
 
 // `pattern` is that of the request's sample.
@@ -53,7 +60,15 @@ pub fn grow(request: Request, pattern: Pattern, edit rng: random.Rng) -> Page {
   }
 
   page = Page(request, pattern)
-  var growth = Growth { pattern, page, balance: Balance(pattern.groups.size), settled: Map() }
+  others = Set.of(request.existing).difference(Set.of(request.sample))
+  var growth = Growth {
+    pattern,
+    page,
+    balance: Balance(pattern.groups.size),
+    settled: Map(),
+    others,
+  }
+
   starts = request.existing.filter(disc => pattern.has_kind(disc.kind)).map(disc => disc.position)
   order = growth_order(request.region, pattern.pitch, starts)
 
@@ -243,7 +258,8 @@ spec fn is_refused(error: F64, best_error: F64?, max_error: F64) -> Bool {
 
 // Lays the sample over a spot, and finds what it has in the region that the page lacks.
 fn Growth.lay(self, around: Surroundings, shift: Shift) -> Match {
-  var found = compare(@pattern, around, shift, point => @is_settled(point))
+  var found =
+    compare(@pattern, around, shift, point => @is_settled(point), disc => @others.has(disc))
   found.crop(point => @page.request.region.has(point))
   found
 }

@@ -14,7 +14,13 @@ fn start(max_error: F64, others: [Disc] = []) -> Growth {
   pattern = Pattern.of(sample) else panic("the sample has a scale")
   region = Region.rectangle(at(0, 0), at(5000, 250))
   page = Page(Request { sample, existing: sample + others, region, max_error }, pattern)
-  Growth { pattern, page, balance: Balance(pattern.groups.size), settled: Map() }
+  Growth {
+    pattern,
+    page,
+    balance: Balance(pattern.groups.size),
+    settled: Map(),
+    others: Set.of(others),
+  }
 }
 
 test "the sample's ground is settled, and so is the part of a matched spot that's in the region" {

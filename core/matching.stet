@@ -14,7 +14,7 @@ internal data Surroundings { area: Rectangle, discs: List<Disc> }
 // A sample object at the position that a shift gives it on the page.
 internal data Image { source: Size, disc: Disc }
 
-// A group of the sample that reaches into the spot, and has no partner on the page.
+// What the page lacks of a group that reaches into the spot. That's all of it, unless it was cut.
 internal data Missing { group: Size, images: List<Image> }
 
 // How well the sample fits in one position.
@@ -44,12 +44,14 @@ fn weight_at(point: Point, center: Point, pattern: Pattern) -> F64 {
 }
 
 // Compares the page with the sample after it's moved by `shift`. `is_settled` says where the page
-// is finished, so that an object that's absent there was meant to be.
+// is finished, so that an object that's absent there was meant to be. `may_be_cut` says which
+// objects may have lost the rest of their group to the edge of an earlier region.
 internal fn compare(
   pattern: Pattern,
   around: Surroundings,
   shift: Shift,
   is_settled: fn(Point) -> Bool,
+  may_be_cut: fn(Disc) -> Bool,
 ) -> Match {
   center = around.area.center()
   tolerance = F64(pattern.pitch) * 0.75
@@ -57,11 +59,18 @@ internal fn compare(
   partners = pair_up(around.discs, images, tolerance)
 
   var found = Match {}, is_paired = List.filled(pattern.discs.size, false)
+  var is_finished = List.filled(pattern.groups.size, false)
   for i, disc in around.discs {
     var cost = 1.0
     if partners[i] is some(partner) {
-      is_paired[images[partner].source] = true
-      cost = difference(disc, images[partner].disc, tolerance)
+      image = images[partner]
+      is_paired[image.source] = true
+      cost = difference(disc, image.disc, tolerance)
+
+      // The rest of a group that's partly there will never come, unless it's this very group, cut.
+      if disc != image.disc or not may_be_cut(disc) {
+        is_finished[pattern.group_of[image.source]] = true
+      }
     } else if not is_in_outline(disc.position, pattern, shift) {
       cost = unseen_cost
     }
@@ -73,14 +82,14 @@ internal fn compare(
     if is_paired[image.source] { continue }
     position = image.disc.position
     group = pattern.group_of[image.source]
-    members = pattern.groups[group]
-
-    // The rest of a group that's partly there will never come.
-    if is_settled(position) or members.any(member => is_paired[member]) {
+    if is_settled(position) or is_finished[group] {
       found.count(1.0, weight_at(position, center, pattern))
     } else if around.area.has(position) and not found.missing.any(each => each.group == group) {
-      whole = members.filter_map(member => image_of(member, pattern, shift))
-      found.missing.push(Missing { group, images: whole })
+      absent = pattern.groups[group].filter(member => not is_paired[member])
+      found.missing.push(Missing {
+        group,
+        images: absent.filter_map(member => image_of(member, pattern, shift)),
+      })
     }
   }
 

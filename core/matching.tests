@@ -16,6 +16,7 @@ fn compared(page: [Disc], is_settled: Bool = false) -> Match {
     Surroundings { area, discs: copy page },
     Shift { x: 1000, y: 0 },
     point => is_settled and not area.has(point),
+    _ => false,
   )
 }
 
