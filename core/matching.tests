@@ -68,3 +68,20 @@ test "the more alike of two objects gets the partner, whichever comes first" {
   (exact, displaced) = (disc(0, 1000, 0), disc(0, 1030, 0))
   expect (compared([displaced, exact]).error() - compared([exact, displaced]).error()).abs() < 1e-9
 }
+
+// The sample is four pairs, and the spot is where the first pair's nut belongs.
+test "only an exact partner that may have been cut off gets the rest of its group" {
+  sample = [(0, 0), (400, 0), (0, 400), (400, 400)].flat_map(
+    ((x, y)) => List.filled_by(2, i => disc(i, x + i * 50, y))
+  )
+  pattern = Pattern.of(sample) else panic("the sample has a scale")
+  area = Rectangle { low: Point { x: 1030, y: -20 }, high: Point { x: 1070, y: 20 } }
+  (x, may_be_cut) = (each(1000, 1001), each(false, true))
+  around = Surroundings { area, discs: [disc(0, x, 0)] }
+  found = compare(pattern, around, Shift { x: 1000, y: 0 }, _ => false, _ => may_be_cut)
+  if x == 1000 and may_be_cut {
+    expect found.images() == [Image { source: 1, disc: disc(1, 1050, 0) }] and found.error() == 0.0
+  } else {
+    expect found.missing.is_empty() and found.error() > 0.0
+  }
+}

@@ -55,3 +55,15 @@ test "a row is whole along any distant strip" (top: Place, width: Thin, seed: u8
   set_time_limit(120s)
   expect_whole_fence(top, width, seed)
 }
+
+type Distance = Int where 200 <= it <= 800
+
+// The sample can be laid over the near edge of some of these, and only just.
+test "a checkerboard is whole at any distance, whether or not it's in step" (
+  distance: Distance,
+  y: Length,
+  seed: u8,
+) {
+  set_time_limit(120s)
+  expect_whole_patch(box(-distance - 500, y - 700, -distance, y - 100), seed)
+}
