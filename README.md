@@ -54,10 +54,14 @@ Coordinates are whole numbers, up to a billion either way, so that spacing is ex
 
 **Make a grid exact,** and show a little more than two repeats of any pattern of kinds in it. A grid that's placed by eye drifts as it grows, and where two parts drift together, a run of objects is left out to keep the spacing. That can be nearly a tenth of them. The default `max_error` reports few of those places as gaps, so pass 0.3 to see them.
 
+**Show the arrangement in both directions.** A sample of just two clumps, or of clumps in a line, only grows in lines with gaps between them. A row counts as a clump unless it's longer than its distance from the next row. One far-off object makes all the rest a single clump, so pass it in `others`.
+
+**Fill a meadow in one call if you can.** Where two regions meet, about a quarter of the flowers in an irregular sample lack part of their clump.
+
 ## How it works
 The region is divided into square spots, which are visited from the sample outward. One with nothing near it waits until growth arrives, and failing that is lined up with something farther off, or starts a new patch. At each spot, the sample is slid over the page so that one of its objects lies on a nearby object of the same kind, and the objects around the spot are paired with the sample's. The error is a mean over those objects, in which nearer ones count more: 0 for an exact partner, more for one that's displaced or a different size, 1 for no partner or no room, and a half for one beyond the sample's edge. One of the best matches is chosen, favoring the objects that have been copied least, and what it has in the spot that the page lacks is copied. Clumps are copied whole. Nothing is rotated or scaled.
 
-A sample of twenty objects of three kinds gives about 20,000 objects a second on one core, and a million take a minute and 220 MB. Time and memory grow with the region, and nothing limits them, so check your units. Larger samples are slower: 200 objects give about 1,000 a second. bench/main.stet measures this.
+A sample of twenty objects of three kinds gives about 20,000 objects a second on one core, and a million take a minute and 220 MB. Time and memory grow with the region's outline, holes included, and nothing limits them, so check your units. Larger samples are slower: 200 objects give about 1,000 a second. bench/main.stet measures this. It's slower still if a match has to look far, so a ring of 200 gives about 20 a second, and an exact grid that repeats every six steps about 350. A region with 10,000 corners or 500 holes is ten to fifteen times slower than a plain one.
 
 ## What's proved
 These hold for whatever `extend` returns. The proofs are checked with Int and Text as the payload.
@@ -69,7 +73,7 @@ These hold for whatever `extend` returns. The proofs are checked with Int and Te
 - Every new object reports the error of the match that it came from, which is within `max_error`.
 - It fails for just the two reasons above.
 
-The proofs stop short of the matching. They take as given how large a spot is, which alignments are tried, and what a match's error and missing objects are. They also don't say that the call ends, or that it doesn't panic.
+The proofs stop short of the matching. They take as given how large a spot is, which alignments are tried, and what a match's error and missing objects are. A spot with nothing near it has nothing to be compared with, so its objects have an error of 0, whatever the limit. They also don't say that the call ends, or that it doesn't panic.
 
 The spacing, the region, the sample's outline, the limit on the error and that gaps stay empty are checked on every call, as each object or gap is recorded, and a slip in the search would panic. For those, the proof is that the checks mean what's said above and miss nothing.
 
@@ -82,7 +86,7 @@ The compiler sees to two more rules. Your objects can't be moved or changed, sin
 - That the result looks like the sample. That's tried on these samples of about twenty objects, at the default `max_error`, and others may do worse.
   - A meadow of clumps, and scatters of up to three kinds: the density is within 20%, and each kind's share within 7 points. Each daisy keeps its poppy.
   - Scatters of five and of ten equally common kinds: at least 70% and 40% of the density, and shares within 10 and 20 points.
-  - Exact lattices and rows carry on without a flaw, and so do their kinds, in any tile of up to three by three or run of up to six. An exact checkerboard also does so around a pond, across a space of up to two steps, and from `others`.
+  - Exact rows, and lattices whose steps are up to about three times as long one way as the other, carry on without a flaw, unless their rows are short enough to be clumps. So do their kinds, in any tile of up to three by three or run of up to six. An exact checkerboard also does so around a pond, across a space of up to two steps, and from `others`.
   - An exact lattice of clumps is the same in two calls as in one, wherever the border cuts it.
   - In a distant region, a checkerboard starts anywhere but is whole, and so is a row along a thin strip.
   - A checkerboard that's up to 4% off keeps 90% of its objects. With a `max_error` of 0.3, there's a gap at each one that it loses.
