@@ -64,7 +64,6 @@ internal proof fn search_reaches(
 
   claim found.has(Spot.at(point, side))
 
-  spot_holds(point, side)
   point_touches(point, square_of(Spot.at(point, side), side), corners)
 
   // The start is connected to the first corner.
@@ -80,10 +79,6 @@ internal proof fn first_corner_touches(side: Pitch, corners: [Point]) {
   claim touches(Spot.at(corners[0], side), side, corners)
 
   end_meets(corners, 0, side)
-}
-
-proof fn spot_holds(point: Point, side: Pitch) {
-  claim is_in_range(Spot.at(point, side), side) and square_of(Spot.at(point, side), side).has(point)
 }
 
 proof fn end_meets(corners: [Point], i: Int, side: Pitch) {
@@ -130,6 +125,8 @@ proof fn go_right(spot: Spot, found: Set<Spot>, side: Pitch, corners: [Point]) {
       nothing_is_past_the_last_column(right, corners, corners.size)
     } else {
       next = Spot { ..spot, column: spot.column + 1 }
+
+      // The next spot is in the polygon too, so the search has both or neither.
       step(spot, next, found, side, corners)
       go_right(next, found, side, corners)
     }
