@@ -1,0 +1,67 @@
+// Tests that a grid or a row that's placed by hand keeps its order of kinds.
+
+import ./beds { Tile, bed, by_hand, right_kind, with_one_moved }
+import ./checks { extend_and_check }
+import ./plots { box }
+import ./samples { Thing, things }
+
+const two_tulips_and_a_fern: Tile = [["tulip", "tulip", "fern"]]
+
+fn share_of_wrong_kinds(sample: [Thing], tile: Tile) -> F64 {
+  var grown = List<Thing>()
+  for seed in 1..=20 {
+    grown += extend_and_check(sample, bed(), seed, 0.75).placements.map(each => each.object)
+  }
+
+  F64(grown.count(object => object.kind != right_kind(tile, object.position))) / F64(grown.size)
+}
+
+// Whether a row reads as the run over and over, from one end of the strip to the other.
+fn is_in_order(sample: [Thing], run: [Text], seed: Int) -> Bool {
+  grown = extend_and_check(sample, box(-1550, -40, 1950, 40), seed, 0.75)
+  row = (sample + grown.placements.map(each => each.object)).sorted_by(object => object.position.x)
+  kinds = row.map(object => object.kind)
+  row[0].position.x < -1430
+    and row[row.size - 1].position.x > 1830
+    and List
+      .filled_by(run.size, start => start)
+      .any(start => kinds == List.filled_by(kinds.size, i => run[(start + i) % run.size]))
+}
+
+test "stripes keep their order when one tulip is a hundredth of a step off" {
+  set_time_limit(120s)
+  sample = with_one_moved(two_tulips_and_a_fern, 7, 3, 1)
+  expect share_of_wrong_kinds(sample, two_tulips_and_a_fern) <= 0.02
+}
+
+test "stripes with no tulip moved are flawless" {
+  set_time_limit(120s)
+  sample = with_one_moved(two_tulips_and_a_fern, 7, 3, 0)
+  grown = extend_and_check(sample, bed(), each(1..=20), 0.75)
+  expect grown.placements.size == 600 and grown.gaps.is_empty()
+  for placement in grown.placements {
+    expect placement.object.kind == right_kind(two_tulips_and_a_fern, placement.object.position)
+  }
+}
+
+test "accents keep their order when every object is a little off" {
+  set_time_limit(120s)
+  tile: Tile = [["fern", "tulip"], ["tulip", "tulip"]]
+  sample = by_hand(tile, 5, 5, (i, k) => ((i * i + 2 * k) % 5 - 2, (i + 2 * k * k) % 5 - 2))
+  expect share_of_wrong_kinds(sample, tile) <= 0.02
+}
+
+test "a border of two tulips and a fern that's placed by hand keeps its order" {
+  sample = things([
+    ("tulip", 0, 0, 15),
+    ("tulip", 101, 1, 15),
+    ("fern", 199, -1, 15),
+    ("tulip", 302, 0, 15),
+    ("tulip", 400, 2, 15),
+    ("fern", 499, 0, 15),
+    ("tulip", 601, -1, 15),
+  ])
+
+  seeds = List.filled_by(20, i => i + 1)
+  expect seeds.count(seed => is_in_order(sample, two_tulips_and_a_fern[0], seed)) >= 18
+}
