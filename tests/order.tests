@@ -1,6 +1,6 @@
 // Tests that a grid or a row that's placed by hand keeps its order of kinds.
 
-import ./beds { Tile, bed, by_hand, right_kind, with_one_moved }
+import ./beds { Tile, Wobble, bed, by_hand, right_kind, with_one_moved }
 import ./checks { extend_and_check }
 import ./plots { box }
 import ./samples { Thing, things }
@@ -64,4 +64,35 @@ test "a border of two tulips and a fern that's placed by hand keeps its order" {
 
   seeds = List.filled_by(20, i => i + 1)
   expect seeds.count(seed => is_in_order(sample, two_tulips_and_a_fern[0], seed)) >= 18
+}
+
+type Kind = tulip | fern | pebble
+type Length = Int where 1 <= it <= 3
+
+// Each sample has two whole repeats, and the start of a third.
+test "any tile of kinds keeps its order, however its objects wobble" (
+  kinds: [[Kind; 3]; 3],
+  width: Length,
+  height: Length,
+  wobbles: [[(Wobble, Wobble); 7]; 7],
+  seed: u8,
+) {
+  set_time_limit(120s)
+  tile = kinds[..height].map(row => row[..width].map(kind => "{kind.name}"))
+  sample = by_hand(tile, 2 * width + 1, 2 * height + 1, (i, k) => wobbles[i][k])
+  grown = extend_and_check(sample, box(-450, -450, 1050, 1050), seed, 0.75)
+  expect sample.size + grown.placements.size >= 15 * 15 * 9 / 10
+  for placement in grown.placements {
+    expect placement.object.kind == right_kind(tile, placement.object.position)
+  }
+}
+
+test "any run of kinds keeps its order along a row, however its objects wobble" (
+  kinds: [Kind; 6],
+  wobbles: [(Wobble, Wobble); 13],
+  seed: u8,
+) {
+  set_time_limit(120s)
+  run = kinds[..each(2..=6)].map(kind => "{kind.name}")
+  expect is_in_order(by_hand([run], 2 * run.size + 1, 1, (i, _) => wobbles[i]), run, seed)
 }
