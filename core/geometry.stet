@@ -40,6 +40,17 @@ internal fn Point.shifted(self, shift: Shift) -> Point? {
 
 internal fn Shift.reversed(self) -> Shift { Shift { x: -@x, y: -@y } }
 
+internal fn Shift.plus(self, other: Shift) -> Shift { Shift { x: @x + other.x, y: @y + other.y } }
+
+internal fn Shift.minus(self, other: Shift) -> Shift { @plus(other.reversed()) }
+
+internal fn Shift.times(self, count: Int) -> Shift { Shift { x: @x * count, y: @y * count } }
+
+internal fn Shift.length(self) -> F64 { (F64(@x) * F64(@x) + F64(@y) * F64(@y)).sqrt() }
+
+// The longer of how far it goes across and how far down.
+internal fn Shift.extent(self) -> Int { max(@x.abs(), @y.abs()) }
+
 // Returns twice the signed area of a triangle, which is 0 if its corners are in a line.
 internal fn turn(a: Point, b: Point, c: Point) -> Int {
   claim result == side_of(c, a, b)

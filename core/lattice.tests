@@ -1,0 +1,51 @@
+import ./geometry { Coordinate }
+
+fn lattice_of(pairs: [(Coordinate, Coordinate)]) -> Lattice? {
+  Lattice.of(pairs.map(((x, y)) => Disc { kind: 0, position: Point { x, y }, radius: 0 }))
+}
+
+test "an exact grid is its own places, and has no margin" {
+  pairs = List<(Coordinate, Coordinate)>.filled_by(6, i => (i % 3 * 80 + i / 3 * 30, i / 3 * 110))
+  expect lattice_of(pairs) is some(lattice)
+    and lattice.places == pairs.map(((x, y)) => Point { x, y })
+    and lattice.margin == 0
+}
+
+test "a scatter is no lattice, and nor are points too few to show one" {
+  expect lattice_of([(0, 0), (100, 10), (230, -20), (40, 120), (170, 90)]) is none
+  expect lattice_of([(0, 0), (100, 0), (240, 0), (340, 0)]) is none
+  expect lattice_of([(0, 0), (100, 0)]) is none
+  expect lattice_of([(0, 0), (100, 0), (0, 100)]) is none
+}
+
+type Wobble = Int where -2 <= it <= 2
+type Count = Int where 2 <= it <= 7
+
+// The grid is upright, tall, turned or made of triangles.
+test "any grid whose objects are within 2% of a step has their places" (
+  columns: Count,
+  rows: Count,
+  wobbles: [[(Wobble, Wobble); 7]; 7],
+) {
+  (right, up, left, down) =
+    each((100, 0, 0, 100), (100, 0, 0, 300), (71, 71, -71, 71), (100, 0, 50, 87))
+  var pairs = List<(Coordinate, Coordinate)>()
+  for i in 0..columns {
+    for k in 0..rows {
+      (x, y) = wobbles[i][k]
+      pairs.push((i * right + k * left + x, i * up + k * down + y * max(down / 100, 1)))
+    }
+  }
+
+  lattice = lattice_of(pairs) else panic("it's a grid")
+  for i, (x, y) in pairs {
+    expect lattice.places[i].shift_to(Point { x, y }).extent() <= lattice.margin
+  }
+}
+
+test "whatever is read as a lattice has a different place for each object" (pairs: List<(i8, i8)>) {
+  scale = each(1, 7_000_000)
+  if pairs.all(pair => pair == pairs[0]) or Set.of(pairs).size < pairs.size { return }
+  lattice = lattice_of(pairs.map(((x, y)) => (Int(x) * scale, Int(y) * scale))) else return
+  expect Set.of(lattice.places).size == pairs.size
+}
