@@ -2,15 +2,23 @@
 // exact lattice, and is only a little way off it.
 
 import ./geometry { Point, Shift }
+import ./hull { convex_hull }
 import ./object { Disc }
+import ./repeats { repeat_length, repeating_steps }
 import ./steps { Steps, mean }
 
 pub type Lattice {
   steps: Steps,
+  // The steps between objects that can stand in for each other. If the kinds have no order that the
+  // sample shows, any object can.
+  repeats: Steps,
+  has_blanks: Bool,
   // Each sample object's place.
   internal readonly places: List<Point>,
   // How far an object may be from its place, across or down. That's 0 if the sample is exact.
   internal readonly margin: Int,
+  // How far apart the kinds repeat, as it would be if each object were on its place.
+  internal readonly repeat_length: Int,
 }
 
 // Returns none if the sample is no grid or row. Some of its positions must differ.
@@ -26,8 +34,34 @@ internal fn Lattice.of(discs: [Disc]) -> Lattice? {
   (short, long) = (steps.first.length(), (steps.second else steps.first).length())
   if F64(wobble) > min(long / 10.0, short / 4.0) { return none }
 
-  margin = if wobble == 0 { 0 } else { max(wobble, steps.first.extent() / 8) }
-  Lattice { steps, places, margin }
+  exact = List.filled_by(discs.size, i => Disc { ..discs[i], position: places[i] })
+  outline = convex_hull(places)
+  taken = Set.of(places)
+  blanks = places
+    .flat_map(place => steps.around().filter_map(way => place.shifted(way)))
+    .filter(place => not taken.has(place) and outline.has(place))
+  repeats = repeating_steps(exact, blanks, outline)
+
+  // Nothing would say which places are meant to stay empty.
+  if repeats is none and not blanks.is_empty() { return none }
+  Lattice {
+    steps,
+    repeats: repeats else steps,
+    has_blanks: not blanks.is_empty(),
+    places,
+    margin: if wobble == 0 { 0 } else { max(wobble, steps.first.extent() / 8) },
+    repeat_length: repeat_length(exact, outline),
+  }
+}
+
+// Returns the sample objects that could go at a place, or none of them if it's meant to be blank.
+// `phase` is how far the places on that part of the page are from the sample's own.
+internal fn Lattice.sources(self, place: Point, phase: Shift) -> List<Size> {
+  all = List<Size>.filled_by(@places.size, i => i)
+  in_order = all.filter(i => @repeats.lead_to(@places[i].shift_to(place).minus(phase)))
+
+  // A triangle may show a repeat, and still not the whole of one.
+  if in_order.is_empty() and not @has_blanks { all } else { in_order }
 }
 
 // Returns none if a place is out of the range of coordinates.

@@ -49,3 +49,45 @@ test "whatever is read as a lattice has a different place for each object" (pair
   lattice = lattice_of(pairs.map(((x, y)) => (Int(x) * scale, Int(y) * scale))) else return
   expect Set.of(lattice.places).size == pairs.size
 }
+
+// Each letter is a kind, and each dot a blank. One object is a little off its place.
+fn drawn(rows: [Str]) -> List<Disc> {
+  var discs = List<Disc>()
+  for k, row in rows {
+    for i, letter in row.bytes {
+      if letter == '.' { continue }
+      position = Point { x: i * 100 + if discs.size == 1 { 1 } else { 0 }, y: k * 100 }
+      discs.push(Disc { kind: letter, position, radius: 0 })
+    }
+  }
+
+  discs
+}
+
+// Returns the kinds that could go at each of the first few places of a row.
+fn read_on(rows: [Str], row: u8, phase: Shift = Shift { x: 0, y: 0 }) -> Text {
+  discs = drawn(rows)
+  lattice = Lattice.of(discs) else return "no lattice"
+  List
+    .filled_by(5, i => {
+      sources = lattice.sources(Point { x: 1200 + i * 100, y: Int(row) * 100 }, phase)
+      Set.of(sources.map(source => "{Char(u8(discs[source].kind))}")).keys().sorted().join("")
+    })
+    .join(" ")
+}
+
+test "kinds and blanks that repeat say what goes at each place" {
+  expect read_on(["aabaaba"], 0) == "a a b a a"
+  expect read_on(["aabaaba"], 0, Shift { x: 100, y: 0 }) == "b a a b a"
+  expect read_on(["aba", "bbb", "aba"], 10) == "a b a b a"
+  expect read_on(["ababa", "b.b.b", "ababa", "b.b.b", "ababa"], 11) == "b  b  b"
+}
+
+test "any object can go anywhere if the kinds have no order, or an accent is only shown once" {
+  expect read_on(["abba", "aaab", "babb"], 10) == "ab ab ab ab ab"
+  expect read_on(["aaaaa", "aaaaa", "aabaa", "aaaaa", "aaaaa"], 10) == "ab ab ab ab ab"
+}
+
+test "a grid with a blank that doesn't repeat is no lattice" {
+  expect read_on(["aaaaa", "aaaaa", "aa.aa", "aaaaa", "aaaaa"], 10) == "no lattice"
+}

@@ -2,6 +2,7 @@
 
 import ./geometry { Point, Polygon, Rectangle, max_coordinate, turn }
 import ./groups { Link, find_groups, shortest_links }
+import ./hull { convex_hull }
 import ./object { Disc }
 import ./repeats { repeat_length }
 
@@ -67,32 +68,6 @@ internal fn Pattern.has_kind(self, kind: Size) -> Bool { kind < @discs.size }
 // where there's no room for another object.
 internal fn Pattern.sees(self, place: Point) -> Bool {
   @outline.has(place) or @discs.any(disc => disc.position.distance(place) < @closest)
-}
-
-// This is Andrew's monotone chain.
-fn convex_hull(points: [Point]) -> Polygon {
-  claim every corner in result.corners { points.has(corner) }
-
-  var sorted = points.sorted_by(point => (point.x, point.y))
-  sorted.dedup()
-  Polygon { corners: half_hull(sorted) + half_hull(sorted.reversed()) }
-}
-
-// Leaves out the last point, which begins the other half.
-fn half_hull(sorted: [Point]) -> List<Point> {
-  claim every corner in result { sorted.has(corner) }
-
-  var chain = List<Point>()
-  for point in sorted {
-    while chain.size >= 2 and turn(chain[chain.size - 2], chain[chain.size - 1], point) <= 0 {
-      chain.truncate(chain.size - 1)
-    }
-
-    chain.push(point)
-  }
-
-  _ = chain.pop()
-  chain
 }
 
 fn pitch_of(hull: Polygon, count: Size) -> Pitch {

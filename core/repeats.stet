@@ -1,7 +1,8 @@
-// Finds how far apart an exact pattern repeats itself.
+// Finds how an exact pattern repeats itself.
 
 import ./geometry { Point, Polygon, Rectangle, Shift, turn }
 import ./object { Disc }
+import ./steps { Steps, cross }
 
 // Returns the distance within which the sample repeats both across and down, or in the one way that
 // it does. That's 0 if it has no exact repeat that can be seen from its middle.
@@ -17,6 +18,47 @@ internal fn repeat_length(discs: [Disc], outline: Polygon) -> Int {
   first = repeats.first() else return 0
   second = repeats.first_where(to => turn(from, first, to) != 0) else first
   from.squared_distance(second).isqrt()
+}
+
+// Returns the steps by which a grid or a row repeats its kinds, if it shows that in each direction
+// that it has. `blanks` are the empty places among its objects.
+internal fn repeating_steps(discs: [Disc], blanks: [Point], outline: Polygon) -> Steps? {
+  places = Set.of(discs.map(disc => (disc.kind, disc.position)))
+  points = discs.map(disc => disc.position)
+  var ways = Set<Shift>()
+  for from in points {
+    ways.extend(points.filter(to => to != from).map(to => from.shift_to(to)))
+  }
+
+  // A few objects in a corner would agree by chance, so a quarter of them have to.
+  taken = Set.of(points)
+  var repeats = ways.into_list().filter(way => {
+    is_repeat(way, places, outline) and count_pairs(way, taken) * 4 >= points.size
+  })
+
+  repeats.sort_by(way => way.length())
+  first = try repeats.first()
+  second = repeats.first_where(way => cross(first, way) != 0.0)
+  if second is none and outline.corners.size > 2 { return none }
+
+  // A lone accent or blank isn't repeated just because the objects around it are alike.
+  steps = Steps { first, second }
+  if not blanks.is_empty() and not recurs(blanks, steps) { return none }
+  for _, alike in discs.group_by(disc => disc.kind) {
+    if not recurs(alike.map(disc => disc.position), steps) { return none }
+  }
+
+  steps
+}
+
+// Whether two of the points are one of these steps apart.
+fn recurs(points: [Point], steps: Steps) -> Bool {
+  set = Set.of(points)
+  count_pairs(steps.first, set) > 0 or steps.second is some(way) and count_pairs(way, set) > 0
+}
+
+fn count_pairs(way: Shift, points: Set<Point>) -> Int {
+  points.count(point => point.shifted(way) is some(moved) and points.has(moved))
 }
 
 // Whether each object that a shift keeps within the outline, either way, lands on one of its own

@@ -26,6 +26,9 @@ internal fn Steps.round(self, shift: Shift) -> Shift {
     .plus(second.times(whole(cross(@first, shift) / area)))
 }
 
+// Whether a shift is a whole number of each step.
+internal fn Steps.lead_to(self, shift: Shift) -> Bool { @round(shift) == shift }
+
 // Returns the ways from a place to itself and to the places around it.
 internal fn Steps.around(self) -> List<Shift> {
   along = [0, -1, 1].map(count => @first.times(count))
