@@ -115,6 +115,12 @@ internal fn Rectangle.shifted(self, shift: Shift) -> Rectangle? {
   Rectangle.clipped(@low.x + shift.x, @low.y + shift.y, @high.x + shift.x, @high.y + shift.y)
 }
 
+// Moves each edge outward, as far as the range of coordinates lets it.
+internal fn Rectangle.widened(self, margin: Size) -> Rectangle {
+  Rectangle.clipped(@low.x - margin, @low.y - margin, @high.x + margin, @high.y + margin)
+    else panic("it still has the rectangle")
+}
+
 // Returns the part of a rectangle that's in the range of coordinates, if any is.
 internal fn Rectangle.clipped(left: Int, top: Int, right: Int, bottom: Int) -> Rectangle? {
   if max(left, top) > max_coordinate or min(right, bottom) < -max_coordinate { return none }

@@ -1,8 +1,11 @@
 // Grows the arrangement one spot at a time.
 
+part places
+
 import random
 import ./balance { Balance }
 import ./geometry { Point, Rectangle, Shift }
+import ./lattice { Lattice }
 import ./matching { Match, Surroundings, compare, unseen_share }
 import ./object { Disc }
 import ./page { Gap, Page, Request, are_copies }
@@ -38,6 +41,8 @@ type Growth {
   settled: Map<Spot, Coverage>,
   // What was on the page to begin with, apart from the sample.
   others: Set<Disc>,
+  // In a grid or a row, the phase of the object in each spot.
+  phases: Map<Spot, Shift> = Map(),
 }
   claim @page.side == @pattern.pitch and @page.outline == @pattern.outline
 
@@ -67,6 +72,10 @@ pub fn grow(request: Request, pattern: Pattern, edit rng: random.Rng) -> Page {
     balance: Balance(pattern.groups.size),
     settled: Map(),
     others,
+    phases: Map.of(
+      request.sample,
+      disc => (Spot.at(disc.position, pattern.pitch), Shift { x: 0, y: 0 }),
+    ),
   }
 
   starts = request.existing.filter(disc => pattern.has_kind(disc.kind)).map(disc => disc.position)
@@ -181,10 +190,11 @@ fn Growth.visit(edit self, spot: Spot, edit rng: random.Rng) {
 
   area = @area_of(spot)
   if @pattern.outline.encloses(area) { return }
-  around = @surroundings(area)
-  match @choose(around, @shifts_to_try(around, edit rng), edit rng) {
+  plan = @plan(area, edit rng)
+  match @choose(plan.around, plan.shifts, edit rng) {
     :matched(found) => {
       @page.fill(spot, found)
+      @pass_on(plan.phase, found)
       for each in found.missing { @balance.record(each.group) }
     }
 

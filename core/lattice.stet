@@ -1,7 +1,7 @@
 // Reads a sample as a grid or a row, even if it was placed by hand: each object has a place on an
 // exact lattice, and is only a little way off it.
 
-import ./geometry { Point, Shift }
+import ./geometry { Point, Rectangle, Shift }
 import ./hull { convex_hull }
 import ./object { Disc }
 import ./repeats { repeat_length, repeating_steps }
@@ -16,7 +16,10 @@ pub type Lattice {
   // Each sample object's place.
   internal readonly places: List<Point>,
   // How far an object may be from its place, across or down. That's 0 if the sample is exact.
-  internal readonly margin: Int,
+  internal readonly margin: Size,
+  // A spot this wide is never within the margin of two places. So it has one object at most, and
+  // can be a gap if it lacks that.
+  internal readonly widest_spot: Size,
   // How far apart the kinds repeat, as it would be if each object were on its place.
   internal readonly repeat_length: Int,
 }
@@ -34,6 +37,10 @@ internal fn Lattice.of(discs: [Disc]) -> Lattice? {
   (short, long) = (steps.first.length(), (steps.second else steps.first).length())
   if F64(wobble) > min(long / 10.0, short / 4.0) { return none }
 
+  margin = if wobble == 0 { 0 } else { max(wobble, steps.first.extent() / 8) }
+  widest_spot = steps.narrowest() - 2 * margin
+  if widest_spot < 1 { return none }
+
   exact = List.filled_by(discs.size, i => Disc { ..discs[i], position: places[i] })
   outline = convex_hull(places)
   taken = Set.of(places)
@@ -49,13 +56,28 @@ internal fn Lattice.of(discs: [Disc]) -> Lattice? {
     repeats: repeats else steps,
     has_blanks: not blanks.is_empty(),
     places,
-    margin: if wobble == 0 { 0 } else { max(wobble, steps.first.extent() / 8) },
+    margin,
+    widest_spot,
     repeat_length: repeat_length(exact, outline),
   }
 }
 
+// Returns the place that's in a spot, or within the margin of it. `phase` is how far the places on
+// that part of the page are from the sample's own.
+internal fn Lattice.place_in(self, area: Rectangle, phase: Shift) -> Point? {
+  near = @steps.round(@places[0].shift_to(area.center()).minus(phase)).plus(phase)
+  within = area.widened(@margin)
+  @steps.around()
+    .filter_map(way => @places[0].shifted(near.plus(way)))
+    .first_where(place => within.has(place))
+}
+
+// Where a place's object may be.
+internal fn Lattice.ground_of(self, place: Point) -> Rectangle {
+  Rectangle { low: place, high: place }.widened(@margin)
+}
+
 // Returns the sample objects that could go at a place, or none of them if it's meant to be blank.
-// `phase` is how far the places on that part of the page are from the sample's own.
 internal fn Lattice.sources(self, place: Point, phase: Shift) -> List<Size> {
   all = List<Size>.filled_by(@places.size, i => i)
   in_order = all.filter(i => @repeats.lead_to(@places[i].shift_to(place).minus(phase)))

@@ -9,7 +9,11 @@ import ./pattern { Pattern }
 const unseen_cost = 0.5
 
 // A spot, and the objects within the pattern's reach of its center.
-internal data Surroundings { area: Rectangle, discs: List<Disc> }
+internal data Surroundings { area: Rectangle, discs: List<Disc>, wanted: Wanted = :all_in_spot }
+
+// What a match is to copy. In a grid or a row, that's the object for one place, if there is one. It
+// may be just over the spot's edge, even on settled ground.
+internal type Wanted = all_in_spot | one_in(Rectangle) | nothing
 
 // A sample object at the position that a shift gives it on the page.
 internal data Image { source: Size, disc: Disc }
@@ -82,9 +86,11 @@ internal fn compare(
     if is_paired[image.source] { continue }
     position = image.disc.position
     group = pattern.group_of[image.source]
-    if is_settled(position) or is_finished[group] {
+    is_at_place = around.wanted is :one_in(ground) and ground.has(position)
+    is_wanted = is_at_place or around.wanted is :all_in_spot and around.area.has(position)
+    if is_settled(position) and not is_at_place or is_finished[group] {
       found.count(1.0, weight_at(position, center, pattern))
-    } else if around.area.has(position) and not found.missing.any(each => each.group == group) {
+    } else if is_wanted and not found.missing.any(each => each.group == group) {
       absent = pattern.groups[group].filter(member => not is_paired[member])
       found.missing.push(Missing {
         group,

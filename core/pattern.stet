@@ -3,6 +3,7 @@
 import ./geometry { Point, Polygon, Rectangle, max_coordinate, turn }
 import ./groups { Link, find_groups, shortest_links }
 import ./hull { convex_hull }
+import ./lattice { Lattice }
 import ./object { Disc }
 import ./repeats { repeat_length }
 
@@ -23,6 +24,8 @@ pub data Pattern {
   span: Int,
   // The distance between the two closest objects.
   closest: F64,
+  // None unless the sample is a grid or a row of single objects.
+  lattice: Lattice?,
 }
 
 // Returns none unless the discs have two different positions, since one gives no scale.
@@ -39,20 +42,24 @@ pub fn Pattern.of(discs: [Disc]) -> Pattern? {
     for member in members { group_of[member] = group }
   }
 
-  pitch = pitch_of(outline, groups.size)
+  var pitch = pitch_of(outline, groups.size)
 
   links = shortest_links(points)
   var reach = reach_of(points, links[links.size - 1], outline, pitch)
 
-  // In an exact pattern, what comes next may depend on any part of the last repeat. A wider view is
-  // slower and makes perfect matches rarer, so it's only taken where that would be out of sight.
-  repeat = repeat_length(discs, outline)
+  lattice = if groups.size == discs.size { Lattice.of(discs) } else { none }
+
+  // In a pattern that repeats, what comes next may depend on any part of the last repeat. A wider
+  // view is slower and makes perfect matches rarer, so it's only taken where that's out of sight.
+  repeat = lattice?.repeat_length else repeat_length(discs, outline)
   if repeat + pitch / 2 > reach { reach = repeat + pitch * 3 / 2 }
+
+  if lattice is some(known) { pitch = min(pitch, known.widest_spot) }
 
   bounds = Rectangle.around(points)
   span = bounds.low.squared_distance(bounds.high).isqrt() + 1
   closest = links[0].length
-  Pattern { discs: copy discs, groups, group_of, outline, pitch, reach, span, closest }
+  Pattern { discs: copy discs, groups, group_of, outline, pitch, reach, span, closest, lattice }
 }
 
 // Whether every corner of the outline is one of these discs, so that it takes in no other ground.

@@ -41,7 +41,7 @@ test "the outline is convex, is made of the points and has them all" (
 }
 
 // The row's spots are 90 wide.
-test "a match sees a whole repeat of an exact pattern, and no farther than usual otherwise" {
+test "a match sees a whole repeat of a regular pattern, and no farther than usual otherwise" {
   row = List.filled_by(10, i => Disc {
     kind: if i % 3 == 2 { 2 } else { 0 },
     position: Point { x: i * 100, y: 0 },
@@ -54,5 +54,11 @@ test "a match sees a whole repeat of an exact pattern, and no farther than usual
     position: Point { ..disc.position, y: disc.position.x.pow(2) % 7 },
   })
 
-  expect Pattern.of(by_eye)?.reach == 225
+  expect Pattern.of(by_eye) is some(regular) and regular.reach > 300 + 90
+  uneven = row.map(disc => Disc {
+    ..disc,
+    position: Point { ..disc.position, y: disc.position.x.pow(2) % 7 * 8 },
+  })
+
+  expect Pattern.of(uneven)?.reach == 225
 }

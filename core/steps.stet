@@ -29,11 +29,16 @@ internal fn Steps.round(self, shift: Shift) -> Shift {
 // Whether a shift is a whole number of each step.
 internal fn Steps.lead_to(self, shift: Shift) -> Bool { @round(shift) == shift }
 
-// Returns the ways from a place to itself and to the places around it.
+// Returns the ways from a place to itself, and then to the places around it.
 internal fn Steps.around(self) -> List<Shift> {
   along = [0, -1, 1].map(count => @first.times(count))
   second = @second else return along
   [0, -1, 1].flat_map(count => along.map(way => way.plus(second.times(count))))
+}
+
+// Any two places are at least this far apart, either across or down.
+internal fn Steps.narrowest(self) -> Int {
+  @around()[1..].map(way => way.extent()).min() else panic("there's a step")
 }
 
 internal fn mean(shifts: [Shift]) -> Shift {

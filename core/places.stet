@@ -1,0 +1,85 @@
+// Grows a grid or a row by its places. Lining the sample up with objects that are each a little off
+// would add up their wobbles, and those would outweigh the few objects that show the order of
+// kinds.
+//
+// A phase is how far the places on some part of the page are from the sample's own. Each new object
+// passes its phase on, so that the lattice can't drift or lose its order.
+
+part of growth
+
+// What to try at a spot, and the phase that it's in if that's known.
+data Plan { around: Surroundings, shifts: List<Shift>, phase: Shift? = none }
+
+fn Growth.plan(self, area: Rectangle, edit rng: random.Rng) -> Plan {
+  claim result.around.area == area
+
+  around = @surroundings(area)
+  shifts = @shifts_to_try(around, edit rng)
+  lattice = @pattern.lattice else return Plan { around, shifts }
+  phases = @phases_near(around, shifts)
+  if phases.is_empty() { return Plan { around, shifts } }
+  for phase in phases {
+    place = lattice.place_in(area, phase) else continue
+    ground = lattice.ground_of(place)
+    if around.discs.any(disc => ground.has(disc.position)) { continue }
+    sources = lattice.sources(place, phase)
+    if sources.is_empty() { continue }
+    return Plan {
+      around: Surroundings { ..around, wanted: :one_in(ground) },
+      shifts: @shifts_onto(place, sources, lattice),
+      phase,
+    }
+  }
+
+  // There's no place to fill, so one good match will do as well as the best.
+  between = Surroundings { ..around, wanted: :nothing }
+  good = shifts.first_where(shift => @lay(between, shift).error() <= @page.request.max_error)
+  Plan {
+    around: between,
+    shifts: if good is some(shift) { [shift] } else { shifts },
+    phase: phases[0],
+  }
+}
+
+// Returns the phases that a spot could carry on, nearest first, or none if it starts a new patch.
+fn Growth.phases_near(self, around: Surroundings, shifts: [Shift]) -> List<Shift> {
+  if around.discs.is_empty() and @bridges(around.area).is_empty() { return [] }
+  anchors = if around.discs.is_empty() {
+    @nearest(around.area.center(), @pattern.span)
+  } else {
+    around.discs
+  }
+
+  known = anchors.first_items(anchor_count)
+    .filter_map(disc => copy @phases.get(Spot.at(disc.position, @pattern.pitch)))
+  if not known.is_empty() { return known }
+
+  // The others came with no phase, so it's that of the best match with them.
+  [shifts.min_by(shift => @lay(around, shift).error()) else return []]
+}
+
+// Returns a way to bring each source to the place. One that has no room is left out unless they all
+// are, since it could still make the best match.
+fn Growth.shifts_onto(self, place: Point, sources: [Size], lattice: Lattice) -> List<Shift> {
+  shifts = sources.map(source => lattice.places[source].shift_to(place))
+  var roomy = List<Shift>()
+  for i, source in sources {
+    disc = @pattern.discs[source]
+    position = disc.position.shifted(shifts[i]) else continue
+    if @page.request.region.has(position) and @page.has_room(Disc { ..disc, position }) {
+      roomy.push(shifts[i])
+    }
+  }
+
+  if roomy.is_empty() { shifts } else { roomy }
+}
+
+// The first object of a new patch is taken to be on its place.
+fn Growth.pass_on(edit self, phase: Shift?, found: Match) {
+  lattice = @pattern.lattice else return
+  for image in found.images() {
+    position = image.disc.position
+    @phases[Spot.at(position, @pattern.pitch)] =
+      phase else lattice.places[image.source].shift_to(position)
+  }
+}
