@@ -8,7 +8,7 @@ import ./repeats { repeat_length, repeating_steps }
 import ./steps { Steps, mean }
 
 pub type Lattice {
-  steps: Steps,
+  internal readonly steps: Steps,
   // The steps between objects that can stand in for each other. If the kinds have no order that the
   // sample shows, any object can.
   repeats: Steps,
@@ -62,6 +62,8 @@ internal fn Lattice.of(discs: [Disc]) -> Lattice? {
   }
 }
 
+internal fn Lattice.is_row(self) -> Bool { @steps.second is none }
+
 // Returns the place that's in a spot, or within the margin of it. `phase` is how far the places on
 // that part of the page are from the sample's own.
 internal fn Lattice.place_in(self, area: Rectangle, phase: Shift) -> Point? {
@@ -75,6 +77,18 @@ internal fn Lattice.place_in(self, area: Rectangle, phase: Shift) -> Point? {
 // Where a place's object may be.
 internal fn Lattice.ground_of(self, place: Point) -> Rectangle {
   Rectangle { low: place, high: place }.widened(@margin)
+}
+
+// Returns the place, and then other points to try for its object, out as far as the margin.
+internal fn Lattice.nudges(self, place: Point) -> List<Point> {
+  var points = Set.of([place])
+  for distance in [@margin / 8, @margin / 4, @margin / 2, @margin] {
+    for (x, y) in [(1, 0), (-1, 0), (0, 1), (0, -1), (1, 1), (1, -1), (-1, 1), (-1, -1)] {
+      points.add(place.shifted(Shift { x, y }.times(distance)) else continue)
+    }
+  }
+
+  points.into_list()
 }
 
 // Returns the sample objects that could go at a place, or none of them if it's meant to be blank.

@@ -58,28 +58,41 @@ fn Growth.phases_near(self, around: Surroundings, shifts: [Shift]) -> List<Shift
   [shifts.min_by(shift => @lay(around, shift).error()) else return []]
 }
 
-// Returns a way to bring each source to the place. One that has no room is left out unless they all
-// are, since it could still make the best match.
+// Returns a way to bring each source to the place: as far off it as in the sample, or else nudged
+// to where there's room. One with no room is left out unless they all are, since it could still
+// make the best match.
 fn Growth.shifts_onto(self, place: Point, sources: [Size], lattice: Lattice) -> List<Shift> {
   shifts = sources.map(source => lattice.places[source].shift_to(place))
+  nudges = lattice.nudges(place)
   var roomy = List<Shift>()
   for i, source in sources {
     disc = @pattern.discs[source]
-    position = disc.position.shifted(shifts[i]) else continue
-    if @page.request.region.has(position) and @page.has_room(Disc { ..disc, position }) {
+    if disc.position.shifted(shifts[i]) is some(usual) and @fits(disc, usual) {
       roomy.push(shifts[i])
+    } else if nudges.first_where(nudged => @fits(disc, nudged)) is some(nudged) {
+      roomy.push(disc.position.shift_to(nudged))
     }
   }
 
   if roomy.is_empty() { shifts } else { roomy }
 }
 
-// The first object of a new patch is taken to be on its place.
+fn Growth.fits(self, disc: Disc, position: Point) -> Bool {
+  @page.request.region.has(position) and @page.has_room(Disc { ..disc, position })
+}
+
+// The first object of a new patch is taken to be on its place. So is one that was nudged in a row,
+// which has nothing beside it to keep in step with, and so can stretch if its spacing needs that.
 fn Growth.pass_on(edit self, phase: Shift?, found: Match) {
   lattice = @pattern.lattice else return
   for image in found.images() {
     position = image.disc.position
-    @phases[Spot.at(position, @pattern.pitch)] =
-      phase else lattice.places[image.source].shift_to(position)
+    var passed = lattice.places[image.source].shift_to(position)
+    if phase is some(known) {
+      moved = @pattern.discs[image.source].position.shift_to(position).minus(known)
+      if not lattice.is_row() or lattice.steps.lead_to(moved) { passed = known }
+    }
+
+    @phases[Spot.at(position, @pattern.pitch)] = passed
   }
 }

@@ -2,7 +2,7 @@
 
 import arrangement { extend }
 import random
-import ./plots { at, box, square }
+import ./plots { at, square }
 import ./samples { Thing, checkerboard_by_eye, distance, meadow, random_scatter, scatter }
 
 test "every daisy has its poppy, and every poppy its daisies" {
@@ -85,28 +85,19 @@ test "a checkerboard placed by eye keeps nine tenths of its objects, and their k
   }
 }
 
-// Where two parts drift together, a run of objects has no room. One object without room isn't
-// enough to exceed the default limit.
-test "with a limit of 0.3, there's a gap wherever such a checkerboard loses an object" {
+test "such a checkerboard loses no object, even with a limit of 0.3" {
   set_time_limit(120s)
-  var lost = 0
-  for seed in 0..5 {
-    var rng = random.new(seed)
-    sample = checkerboard_by_eye(seed)
-    grown = extend(sample, square(5000).region(), edit rng, 0.3)
-    page = sample + grown.placements.map(placement => placement.object)
-    for object in page {
-      for (across, down) in [(400, 0), (-400, 0), (0, 400), (0, -400)] {
-        (x, y) = (object.position.x + across, object.position.y + down)
-        if max(x.abs(), y.abs()) > 4800 { continue }
-        next = Thing { ..object, position: at(x, y) }
-        if page.any(other => distance(next, other) < 200.0) { continue }
-        lost += 1
-        expect box(x - 100, y - 100, x + 100, y + 100).outline
-          .any(corner => grown.gaps.any(gap => gap.area.has(corner)))
-      }
+  seed = each(0..5)
+  var rng = random.new(seed)
+  sample = checkerboard_by_eye(seed)
+  grown = extend(sample, square(5000).region(), edit rng, 0.3)
+  page = sample + grown.placements.map(placement => placement.object)
+  for object in page {
+    for (across, down) in [(400, 0), (-400, 0), (0, 400), (0, -400)] {
+      (x, y) = (object.position.x + across, object.position.y + down)
+      if max(x.abs(), y.abs()) > 4800 { continue }
+      next = Thing { ..object, position: at(x, y) }
+      expect page.any(other => distance(next, other) < 200.0)
     }
   }
-
-  expect lost > 0
 }

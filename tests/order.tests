@@ -2,7 +2,7 @@
 
 import ./beds { Tile, Wobble, bed, by_hand, right_kind, with_one_moved }
 import ./checks { extend_and_check }
-import ./plots { box }
+import ./plots { Plot, box }
 import ./samples { Thing, things }
 
 const two_tulips_and_a_fern: Tile = [["tulip", "tulip", "fern"]]
@@ -64,6 +64,33 @@ test "a border of two tulips and a fern that's placed by hand keeps its order" {
 
   seeds = List.filled_by(20, i => i + 1)
   expect seeds.count(seed => is_in_order(sample, two_tulips_and_a_fern[0], seed)) >= 18
+}
+
+// The only two ferns are 304 apart, though the tulips repeat at 300.
+test "a row stretches if its spacing needs that" {
+  sample = by_hand(two_tulips_and_a_fern, 7, 1, (i, _) => ([0, 0, -2, 0, 0, 2, 0][i], 0))
+  expect is_in_order(sample, two_tulips_and_a_fern[0], each(1..=5))
+}
+
+test "new objects are as far off their places as the ones they copy, where there's room" {
+  sample = with_one_moved(two_tulips_and_a_fern, 7, 3, 2)
+  grown = extend_and_check(sample, bed(), 1, 0.75).placements
+  expect grown.any(each => each.source == 10 and each.object.position.x.floor_mod(100) == 2)
+  expect grown.count(each => each.object.position.x % 100 != 0) < grown.size / 5
+}
+
+test "the order carries on from an earlier call's objects, and across a path" {
+  set_time_limit(120s)
+  sample =
+    by_hand(two_tulips_and_a_fern, 7, 3, (i, k) => ((i * i + k) % 5 - 2, (i + k * k) % 5 - 2))
+  seed = each(1, 2)
+  first = extend_and_check(sample, box(-50, -250, 1450, 450), seed, 0.75)
+  later = Plot { ..box(1451, -250, 3050, 450), holes: [box(2050, -900, 2250, 900).outline] }
+  grown = extend_and_check(sample, later, seed, 0.75, first.placements.map(each => each.object))
+  expect grown.placements.size == 14 * 7
+  for placement in grown.placements {
+    expect placement.object.kind == right_kind(two_tulips_and_a_fern, placement.object.position)
+  }
 }
 
 type Kind = tulip | fern | pebble
