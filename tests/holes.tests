@@ -1,0 +1,83 @@
+// Tests that a grid never loses an object without a gap to say where.
+
+import arrangement { Extension, Point }
+import ./beds { Tile, bed, by_hand, right_kind, with_one_moved }
+import ./checks { extend_and_check }
+import ./plots { Plot, at, box }
+import ./samples { Thing, things }
+
+const checkers: Tile = [["tulip", "fern"], ["fern", "tulip"]]
+
+// Returns the plot's places that lack an object of the right kind within 50 across and down.
+fn holes(sample: [Thing], tile: Tile, plot: Plot, grown: Extension<Int>) -> List<Point> {
+  page = sample + grown.placements.map(each => each.object)
+  var lacking = List<Point>()
+  for x in -2000..=2000 by 100 {
+    for y in -2000..=2000 by 100 {
+      if not plot.has(at(x, y)) { continue }
+      ground = box(x - 50, y - 50, x + 50, y + 50)
+      kind = right_kind(tile, at(x, y))
+      if not page.any(object => object.kind == kind and ground.has(object.position)) {
+        lacking.push(at(x, y))
+      }
+    }
+  }
+
+  lacking
+}
+
+fn is_within_a_step(a: Point, b: Point) -> Bool {
+  (a.x - b.x).pow(2) + (a.y - b.y).pow(2) <= 10_000
+}
+
+// Expects a gap within a step of each hole, and returns the holes.
+fn expect_holes_shown(
+  sample: [Thing],
+  tile: Tile,
+  plot: Plot,
+  grown: Extension<Int>,
+) -> List<Point> {
+  lacking = holes(sample, tile, plot, grown)
+  for place in lacking {
+    expect grown.gaps.any(gap => is_within_a_step(gap.area.center(), place))
+  }
+
+  lacking
+}
+
+test "a checkerboard with one tulip moved has an object or a gap at each place" {
+  set_time_limit(120s)
+  sample = with_one_moved(checkers, 5, 4, 1)
+  grown = extend_and_check(sample, bed(), each(1..=20), each(0.3, 0.75, 1.0))
+  _ = expect_holes_shown(sample, checkers, bed(), grown)
+}
+
+test "a gap shows where a boulder takes an object's place, at any limit" {
+  sample = with_one_moved(checkers, 5, 4, each(0, 1))
+  plot = box(-50, -50, 950, 350)
+  boulder = things([("boulder", 700, 100, 30)])
+  grown = extend_and_check(sample, plot, 1, each(0.3, 0.75, 1.0), boulder)
+  expect expect_holes_shown(sample, checkers, plot, grown) == [at(700, 100)]
+}
+
+// The sample's ferns are never under 204 apart, though the grid repeats at 200.
+test "a gap shows where the sample's own spacing leaves no room" {
+  tile: Tile = [["tulip", "tulip"], ["tulip", "fern"]]
+  sample =
+    by_hand(tile, 5, 5, (i, k) => if i * k % 2 == 1 { (2 * i - 4, 2 * k - 4) } else { (0, 0) })
+  grown = extend_and_check(sample, bed(), 1, 0.75)
+  expect not expect_holes_shown(sample, tile, bed(), grown).is_empty()
+}
+
+// Every object is off to the right or down, so the places seem to be too.
+test "a place on the region's very edge has its object or a gap" {
+  sample = by_hand(checkers, 5, 4, (i, k) => (1 + (i + k) % 2, 1 + i % 2))
+  plot = box(0, 0, 1000, 600)
+  _ = expect_holes_shown(sample, checkers, plot, extend_and_check(sample, plot, each(1, 2), 0.75))
+}
+
+test "what grows beyond the gaps of a strict limit is in its place" {
+  tile: Tile = [["tulip", "tulip", "fern"]]
+  sample = by_hand(tile, 7, 3, (i, k) => ((i * i + k) % 5 - 2, (i + k * k) % 5 - 2))
+  _ = expect_holes_shown(sample, tile, bed(), extend_and_check(sample, bed(), each(1, 2), 0.0))
+}
