@@ -1,7 +1,7 @@
 // Tests that a grid never loses an object without a gap to say where.
 
 import arrangement { Extension, Point }
-import ./beds { Tile, bed, by_hand, right_kind, with_one_moved }
+import ./beds { Tile, Wobble, bed, by_hand, right_kind, with_one_moved }
 import ./checks { extend_and_check }
 import ./plots { Plot, at, box }
 import ./samples { Thing, things }
@@ -80,4 +80,31 @@ test "what grows beyond the gaps of a strict limit is in its place" {
   tile: Tile = [["tulip", "tulip", "fern"]]
   sample = by_hand(tile, 7, 3, (i, k) => ((i * i + k) % 5 - 2, (i + k * k) % 5 - 2))
   _ = expect_holes_shown(sample, tile, bed(), extend_and_check(sample, bed(), each(1, 2), 0.0))
+}
+
+type Kind = tulip | fern | pebble
+type Length = Int where 1 <= it <= 3
+type Margin = Int where 0 <= it <= 300
+type Place = Int where -300 <= it <= 900
+type Girth = u8 where it <= 120
+
+// An edge is on a column of places as often as it's between two.
+test "any square grid within 2% has an object or a gap at each place, at any limit" (
+  kinds: [[Kind; 3]; 3],
+  size: (Length, Length),
+  wobbles: [[(Wobble, Wobble); 7]; 7],
+  margins: [(Margin, Bool); 4],
+  boulders: [(Place, Place, Girth); 2],
+  seed: u8,
+) {
+  set_time_limit(120s)
+  (width, height) = size
+  tile = kinds[..height].map(row => row[..width].map(kind => "{kind.name}"))
+  sample = by_hand(tile, 2 * width + 1, 2 * height + 1, (i, k) => wobbles[i][k])
+  beyond =
+    margins.map(((margin, is_on_places)) => if is_on_places { margin / 100 * 100 } else { margin })
+  plot = box(-beyond[0], -beyond[1], width * 200 + beyond[2], height * 200 + beyond[3])
+  others = things(boulders.map(((x, y, radius)) => ("boulder"[..], x, y, u16(radius))))
+  grown = extend_and_check(sample, plot, seed, each(0.0, 0.1, 0.3, 0.75, 1.0), others)
+  _ = expect_holes_shown(sample, tile, plot, grown)
 }
