@@ -24,6 +24,7 @@ pub type Region = regions.Region
 pub type Radius = objects.Radius
 pub type Object<Payload: Owned> = objects.Object<Payload>
 pub type Gap = pages.Gap
+pub type GapReason = pages.GapReason
 
 // A new object. It's a copy of `sample[source]`, from a match that had this error.
 pub data Placement<Payload: Owned> { object: Object<Payload>, source: Size, error: F64 }
@@ -89,7 +90,7 @@ pub fn extend<Payload: Owned + Copy>(
     }
   }
 
-  // A gap had no match that was good enough, and has no new object.
+  // A gap's error is over the limit, and a gap of either sort has no new object.
   claim if succeeds {
     every gap in result.gaps {
       gap.exceeds(max_error)
@@ -97,9 +98,9 @@ pub fn extend<Payload: Owned + Copy>(
     }
   }
 
-  // No part of the region is skipped in silence.
+  // No part of the region is skipped in silence, even for lack of room.
   claim if succeeds {
-    last growth.grow returned page and every point: Point {
+    last growth.grow returned page and page.crowded_spots.is_empty() and every point: Point {
       if region.contains(point) { page.accounts_for(point) }
     }
   }

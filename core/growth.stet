@@ -8,7 +8,7 @@ import ./geometry { Point, Rectangle, Shift }
 import ./lattice { Lattice }
 import ./matching { Match, Surroundings, compare, unseen_share }
 import ./object { Disc }
-import ./page { Gap, Page, Request, are_copies }
+import ./page { Gap, GapReason, Page, Request, are_copies }
 import ./pattern { Pattern }
 import ./spots { Spot, growth_order }
 
@@ -25,7 +25,9 @@ const blindness = 0.25
 // How much of its error is forgiven a match that copies the most needed groups.
 const steering = 0.5
 
-type Choice = matched(Match) | unmatched(F64?)
+// A match comes with whether the spot lacked room, either for what that match had to add or for
+// what a clearly better one did.
+type Choice = matched(Match, Bool) | unmatched(F64?)
 
 // How much of a spot is in the region.
 type Coverage = whole | partial
@@ -50,18 +52,21 @@ type Growth {
 pub fn grow(request: Request, pattern: Pattern, edit rng: random.Rng) -> Page {
   proved require pattern.is_outlined_by(request.sample)
 
-  claim identical(result.request, request)
+  claim identical(result.request, request) and result.crowded_spots.is_empty()
   claim every point: Point {
     if request.region.contains(point) { result.accounts_for(point) }
   }
 
   // Nothing is recorded but what was just chosen.
-  claim before Page.fill(_, _, found) {
-    last Growth.choose returned :matched(chosen) and identical(found, chosen)
+  claim before Page.fill(_, _, found, lacks_room) {
+    last Growth.choose returned :matched(chosen, lacked_room)
+      and identical(found, chosen)
+      and lacks_room == lacked_room
   }
 
-  claim before Page.leave_empty(_, _, best_error) {
+  claim before Page.leave_empty(_, _, best_error, reason) {
     last Growth.choose returned :unmatched(lowest) and identical(best_error, lowest)
+      or reason is :no_room and best_error is none and Page.report_crowded called
   }
 
   page = Page(request, pattern)
@@ -122,6 +127,7 @@ pub fn grow(request: Request, pattern: Pattern, edit rng: random.Rng) -> Page {
     if waiting.swap_remove(spot) { growth.spread(spot, edit waiting, edit rng) }
   }
 
+  growth.page.report_crowded()
   growth.page
 }
 
@@ -176,7 +182,7 @@ fn Growth.visit(edit self, spot: Spot, edit rng: random.Rng) {
   claim before Growth.choose(_, around, _, _) { spot.area(old @page.side) == around.area }
 
   // The page records just what was chosen, with its error.
-  claim if last Growth.choose returned :matched(found) {
+  claim if last Growth.choose returned :matched(found, _) {
     are_copies(@page.additions, old @page.additions, found)
       and identical(@page.gaps, old @page.gaps)
   }
@@ -184,16 +190,17 @@ fn Growth.visit(edit self, spot: Spot, edit rng: random.Rng) {
   claim if last Growth.choose returned :unmatched(best_error) {
     identical(@page.additions, old @page.additions)
       and ((old @page).is_occupied(spot)
-        or spot.area(@page.side) is some(area)
-          and identical(@page.gaps, old @page.gaps + [Gap { area, best_error }]))
+        or spot.area(@page.side) is some(area) and any reason: GapReason {
+          identical(@page.gaps, old @page.gaps + [Gap { area, best_error, reason }])
+        })
   }
 
   area = @area_of(spot)
   if @pattern.outline.encloses(area) { return }
   plan = @plan(area, edit rng)
   match @choose(plan.around, plan.shifts, edit rng) {
-    :matched(found) => {
-      @page.fill(spot, found)
+    :matched(found, lacks_room) => {
+      @page.fill(spot, found, lacks_room)
       @pass_on(plan.phase, found)
       for each in found.missing { @balance.record(each.group) }
     }
@@ -201,7 +208,7 @@ fn Growth.visit(edit self, spot: Spot, edit rng: random.Rng) {
     // The match that brought a group here was good enough, so this is no gap.
     :unmatched(_) if @page.is_occupied(spot) => {}
     :unmatched(best_error) => {
-      @page.leave_empty(spot, best_error)
+      @page.leave_empty(spot, best_error, @reason_for_gap(plan))
       return
     }
   }
@@ -209,10 +216,21 @@ fn Growth.visit(edit self, spot: Spot, edit rng: random.Rng) {
   @settled[spot] = if @page.request.region.encloses(area) { :whole } else { :partial }
 }
 
+// Lack of room raises the error, so it may be why every match was refused.
+fn Growth.reason_for_gap(self, plan: Plan) -> GapReason {
+  is_blocked = plan.shifts.all(shift => {
+    found = @with_room(@lay(plan.around, shift))
+    found.is_crowded and found.missing.is_empty()
+  })
+
+  if is_blocked and not plan.shifts.is_empty() { :no_room } else { :no_match }
+}
+
 // Returns one of the best matches that are within the allowed error, or else the lowest error.
 fn Growth.choose(self, around: Surroundings, shifts: [Shift], edit rng: random.Rng) -> Choice {
-  claim if result is :matched(found) {
+  claim if result is :matched(found, lacks_room) {
     found.error() <= @page.request.max_error
+      and (lacks_room or not found.is_crowded)
       and any shift in shifts { identical(found, @with_room(@lay(around, shift))) }
   }
 
@@ -227,6 +245,7 @@ fn Growth.choose(self, around: Surroundings, shifts: [Shift], edit rng: random.R
   }
 
   var best: Match? = none, best_score = F64.infinity(), best_error: F64? = none
+  var crowded_error = F64.infinity()
   for i, shift in shifts {
     invariant if best is some(found) {
       found.error() <= @page.request.max_error
@@ -248,8 +267,15 @@ fn Growth.choose(self, around: Surroundings, shifts: [Shift], edit rng: random.R
 
     // Looking for room is slow and can only raise the error, so it's skipped for a sure loser.
     if best is not none and score(laid.error(), 1.0, handicap) >= best_score { continue }
+    laid_error = laid.error()
     found = @with_room(laid)
     error = found.error()
+
+    // A match that's good enough, or perfect but for room, says what belongs here even if it loses.
+    if found.is_crowded and (error <= @page.request.max_error or laid_error == 0.0) {
+      crowded_error = min(crowded_error, laid_error)
+    }
+
     if best_error is not some(lowest) or error < lowest { best_error = error }
     rank = score(error, @need(found), handicap)
     if error <= @page.request.max_error and (best is none or rank < best_score) {
@@ -258,7 +284,8 @@ fn Growth.choose(self, around: Surroundings, shifts: [Shift], edit rng: random.R
     }
   }
 
-  if best is some(found) { :matched(found) } else { :unmatched(best_error) }
+  found = best else return :unmatched(best_error)
+  :matched(found, found.is_crowded or crowded_error + variety < found.error())
 }
 
 // Whether an error is over the limit, and is no lower than the one that's reported.

@@ -27,6 +27,8 @@ internal data Match {
   // Each object that's compared adds its weight, and up to that much cost.
   cost: F64 = 0.0,
   weight: F64 = 0.0,
+  // Whether something that was missing had no room.
+  is_crowded: Bool = false,
 }
 
 // This is 0 if everything around the spot has an exact partner, and 1 if nothing has any.
@@ -110,8 +112,11 @@ internal fn Match.crop(edit self, is_wanted: fn(Point) -> Bool) {
 
 // Drops each missing group that can't be placed whole, and counts it as a mismatch.
 internal fn Match.drop_crowded(edit self, has_room: fn(Disc) -> Bool) {
-  wanted = @missing.sum(each => each.images.size)
+  claim @is_crowded == (old @is_crowded or @missing.size < old @missing.size)
+
+  (groups, wanted) = (@missing.size, @missing.sum(each => each.images.size))
   @missing.retain(each => each.images.all(image => has_room(image.disc)))
+  if @missing.size < groups { @is_crowded = true }
   @count(1.0, F64(wanted - @missing.sum(each => each.images.size)))
 }
 

@@ -12,8 +12,12 @@ import ./region { Region }
 import ./spacing { Spacing, keeps_spacing }
 import ./spots { Spot }
 
-// A spot that was left empty. `best_error` is none if the sample couldn't be laid over it at all.
-pub data Gap { area: Rectangle, best_error: F64? }
+// A spot that was left empty. If every match there was over the limit, `best_error` is the lowest
+// of their errors. It's none if one was good enough, or the sample couldn't be laid over it at all.
+pub data Gap { area: Rectangle, best_error: F64?, reason: GapReason }
+
+// Either nothing in the sample was like the spot's surroundings, or what belongs there had no room.
+pub type GapReason = no_match | no_room
 
 // A copy of `sample[source]`, and the error of the match that it came from.
 pub data Addition { source: Size, disc: Disc, error: F64 }
@@ -30,7 +34,11 @@ pub type Page {
   internal readonly side: Pitch,
   occupied_spots: Set<Spot>,
   gap_spots: Set<Spot>,
-  // The spots that were given a match within the allowed error, which may have had nothing to add.
+  // The spots whose match was good enough but lacked room, and that are yet to be reported. A group
+  // from another spot may still reach into one, which it couldn't if that were a gap already.
+  pub readonly crowded_spots: List<Spot> = [],
+  // The spots that were given a match within the allowed error, and room for all that it had to
+  // add.
   matched_spots: ProofOnly<List<Spot>> = proof_only([]),
 }
   claim every addition in @additions { @request.accepts(addition) }
@@ -60,13 +68,14 @@ pub type Page {
     }
   }
 
-// Whether a point is in a gap, in a spot that was matched or has a new object, or among the
-// sample's own objects.
+// Whether a point is in a gap, in a spot that was matched, is yet to be reported or has a new
+// object, or among the sample's own objects.
 pub spec fn Page.accounts_for(self, point: Point) -> Bool {
   opaque
 
   (any gap in @gaps { gap.area.has(point) })
     or @matched_spots.has(Spot.at(point, @side))
+    or @crowded_spots.has(Spot.at(point, @side))
     or (any addition in @additions {
       Spot.at(addition.disc.position, @side) == Spot.at(point, @side)
     })
@@ -143,11 +152,16 @@ internal fn Page.has_room(self, disc: Disc) -> Bool {
 internal fn Page.is_occupied(self, spot: Spot) -> Bool { @occupied_spots.has(spot) }
 
 // Adds all that a match found missing.
-internal fn Page.fill(edit self, spot: Spot, found: Match) {
+internal fn Page.fill(edit self, spot: Spot, found: Match, lacks_room: Bool) {
   proved require found.error() <= @request.max_error
 
   claim are_copies(@additions, old @additions, found)
   claim @is_done(spot) and @follows(old self) and identical(@gaps, old @gaps)
+  claim if lacks_room {
+    @crowded_spots == old @crowded_spots + [spot] and identical(@matched_spots, old @matched_spots)
+  } else {
+    @crowded_spots == old @crowded_spots
+  }
 
   images = found.images()
   for i, image in images {
@@ -162,7 +176,11 @@ internal fn Page.fill(edit self, spot: Spot, found: Match) {
     @add(image.source, image.disc.position, found.error())
   }
 
-  @matched_spots = proof_only(@matched_spots + [spot])
+  if lacks_room {
+    @crowded_spots.push(spot)
+  } else {
+    @matched_spots = proof_only(@matched_spots + [spot])
+  }
 }
 
 // Whether the additions are the earlier ones, and then the match's objects with its error.
@@ -193,7 +211,7 @@ fn Page.add(edit self, source: Size, position: Point, error: F64) {
   @additions.push(Addition { source, disc, error })
 }
 
-internal fn Page.leave_empty(edit self, spot: Spot, best_error: F64?) {
+internal fn Page.leave_empty(edit self, spot: Spot, best_error: F64?, reason: GapReason) {
   require not @is_occupied(spot)
   require best_error is not some(error) or error > @request.max_error
 
@@ -201,5 +219,20 @@ internal fn Page.leave_empty(edit self, spot: Spot, best_error: F64?) {
 
   area = spot.area(@side) else panic("a region's spots are in range")
   @gap_spots.add(spot)
-  @gaps.push(Gap { area, best_error })
+  @gaps.push(Gap { area, best_error, reason })
+}
+
+// Makes a gap of each spot that lacked room and is still empty, now that nothing more will be
+// added.
+internal fn Page.report_crowded(edit self) {
+  claim @crowded_spots.is_empty() and @follows(old self) and identical(@additions, old @additions)
+  claim identical(@matched_spots, old @matched_spots)
+  claim identical(@gaps[..old @gaps.size], old @gaps)
+    and every gap in @gaps[old @gaps.size..] { gap.reason is :no_room and gap.best_error is none }
+
+  for spot in copy @crowded_spots {
+    if not @is_occupied(spot) { @leave_empty(spot, none, :no_room) }
+  }
+
+  @crowded_spots = []
 }

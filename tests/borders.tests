@@ -29,13 +29,23 @@ const whole = box(-100, -100, 2100, 1300)
 // Fills the first plot, and then the second with that on the page. Together they make `whole`.
 fn expect_no_seam(nuts: [(Int, Int)], first: Plot, second: Plot, seed: Int) {
   sample = clumps(nuts, box(-100, -100, 900, 900))
-  earlier = extend_and_check(sample, first, seed, 0.75).placements.map(each => each.object)
-  later = extend_and_check(sample, second, seed, 0.75, earlier).placements.map(each => each.object)
-  expect Set.of(sample + earlier + later) == Set.of(clumps(nuts, whole))
+  earlier = extend_and_check(sample, first, seed, 0.75)
+  others = earlier.placements.map(each => each.object)
+  later = extend_and_check(sample, second, seed, 0.75, others)
+  expect Set.of(sample + others + later.placements.map(each => each.object))
+    == Set.of(clumps(nuts, whole))
+  expect (earlier.gaps + later.gaps).all(gap => gap.reason is :no_match)
 }
 
 test "a bolt at the edge of one region gets its nut from the next" {
   expect_no_seam([(80, 0)], box(-100, -100, 1240, 1300), box(1241, -100, 2100, 1300), each(1, 2))
+}
+
+test "a gap shows where a clump has no room" {
+  sample = clumps([(80, 0)], box(-100, -100, 900, 900))
+  boulder = Thing { kind: "boulder", position: at(1600, 400), radius: 30, payload: 0 }
+  grown = extend_and_check(sample, whole, each(1..=5), each(0.1, 0.3, 0.75, 1.0), [boulder])
+  expect grown.gaps.any(gap => gap.reason is :no_room and gap.area.has(boulder.position))
 }
 
 type Offset = Int where 20 <= it <= 70

@@ -22,6 +22,7 @@ test "an object and a gap both report an error that can be worked out by hand" {
   expect filled.placements is [tile] and (tile.error - expected).abs() < 1e-9
   if radius == 10 { return }
   refused = extend_and_check(checkerboard(at(0, 0)), plot, 1, expected - 0.01, studs)
+  expect refused.gaps.all(gap => gap.reason is :no_match)
   expect refused.gaps is [gap] and gap.best_error is some(error) and (error - expected).abs() < 1e-9
 }
 

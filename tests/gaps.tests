@@ -57,10 +57,18 @@ test "the ground beside a row is reported, with no error" {
   row = things(List.filled_by(4, i => ("post"[..], i * 100, 0, u16(10))))
   plot = box(-400, -150, 700, 149)
   grown = extend_and_check(row, plot, each(1, 2), 1.0)
-  expect grown.gaps.all(gap => gap.best_error is none)
+  expect grown.gaps.all(gap => gap.best_error is none and gap.reason is :no_match)
   for x in -400..=700 by 10 {
     expect is_in_gap(at(x, -100), grown) and is_in_gap(at(x, 100), grown)
   }
+}
+
+// About thirty spots are counted, and some of them match empty ground.
+test "a scatter has gaps for lack of room under a boulder, even at the loosest limit" {
+  boulder = things([("boulder", 3000, 0, 1500)])
+  grown = extend_and_check(scatter(), square(5000), each(1..=5), 1.0, boulder)
+  under = grown.gaps.filter(gap => box(2000, -1000, 4000, 1000).has(gap.area.center()))
+  expect under.count(gap => gap.reason is :no_room) >= 10
 }
 
 type Place = Int where -500 <= it <= 900

@@ -58,6 +58,9 @@ test "a gap shows where a boulder takes an object's place, at any limit" {
   boulder = things([("boulder", 700, 100, 30)])
   grown = extend_and_check(sample, plot, 1, each(0.3, 0.75, 1.0), boulder)
   expect expect_holes_shown(sample, checkers, plot, grown) == [at(700, 100)]
+  expect grown.gaps.all(
+    gap => gap.reason is :no_room and is_within_a_step(gap.area.center(), at(700, 100))
+  )
 }
 
 // The sample's ferns are never under 204 apart, though the grid repeats at 200.
@@ -66,7 +69,12 @@ test "a gap shows where the sample's own spacing leaves no room" {
   sample =
     by_hand(tile, 5, 5, (i, k) => if i * k % 2 == 1 { (2 * i - 4, 2 * k - 4) } else { (0, 0) })
   grown = extend_and_check(sample, bed(), 1, 0.75)
-  expect not expect_holes_shown(sample, tile, bed(), grown).is_empty()
+  lacking = expect_holes_shown(sample, tile, bed(), grown)
+  expect not lacking.is_empty()
+  for gap in grown.gaps {
+    expect gap.reason is :no_room
+      and lacking.any(place => is_within_a_step(gap.area.center(), place))
+  }
 }
 
 // Every object is off to the right or down, so the places seem to be too.

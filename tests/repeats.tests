@@ -23,8 +23,10 @@ fn tiling(tile: [List<Text>], origin: u8, plot: Plot) -> List<Thing> {
 // The sample is the part of the tiling that's in `shown`, and the plot has to get all the rest.
 fn expect_tiling(tile: [List<Text>], origin: u8, shown: Plot, plot: Plot, seed: Int) {
   sample = tiling(tile, origin, shown)
-  grown = extend_and_check(sample, plot, seed, 0.75).placements.map(each => each.object)
-  expect Set.of(sample + grown) == Set.of(tiling(tile, origin, plot))
+  grown = extend_and_check(sample, plot, seed, 0.75)
+  expect Set.of(sample + grown.placements.map(each => each.object))
+    == Set.of(tiling(tile, origin, plot))
+  expect grown.gaps.all(gap => gap.reason is :no_match)
 }
 
 test "a border of two tulips and a fern keeps its order" {
