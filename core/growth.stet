@@ -297,7 +297,14 @@ spec fn is_refused(error: F64, best_error: F64?, max_error: F64) -> Bool {
 fn Growth.lay(self, around: Surroundings, shift: Shift) -> Match {
   var found =
     compare(@pattern, around, shift, point => @is_settled(point), disc => @others.has(disc))
-  found.crop(point => @page.request.region.has(point))
+
+  // A place that the region wants can't lose its object in silence by being a little off.
+  if around.wanted is :one_in(_) {
+    found.drop_crowded(disc => @page.request.region.has(disc.position))
+  } else {
+    found.crop(point => @page.request.region.has(point))
+  }
+
   found
 }
 

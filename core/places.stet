@@ -22,6 +22,11 @@ fn Growth.plan(self, area: Rectangle, edit rng: random.Rng) -> Plan {
     place = lattice.place_in(area, phase) else continue
     ground = lattice.ground_of(place)
     if around.discs.any(disc => ground.has(disc.position)) { continue }
+
+    // A hand-placed lattice's places are estimates, so one that's just outside may be meant as
+    // inside.
+    region = @page.request.region
+    if not (region.has(place) or lattice.margin > 0 and region.touches(ground)) { continue }
     sources = lattice.sources(place, phase)
     if sources.is_empty() { continue }
     return Plan {

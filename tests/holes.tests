@@ -77,9 +77,9 @@ test "a gap shows where the sample's own spacing leaves no room" {
   }
 }
 
-// Every object is off to the right or down, so the places seem to be too.
+// Most objects are off to the right and down, so the places seem to be too.
 test "a place on the region's very edge has its object or a gap" {
-  sample = by_hand(checkers, 5, 4, (i, k) => (1 + (i + k) % 2, 1 + i % 2))
+  sample = by_hand(checkers, 5, 4, (i, k) => ((i * i + k) % 3, (i + k * k) % 3))
   plot = box(0, 0, 1000, 600)
   _ = expect_holes_shown(sample, checkers, plot, extend_and_check(sample, plot, each(1, 2), 0.75))
 }
