@@ -43,7 +43,7 @@ type Growth {
   settled: Map<Spot, Coverage>,
   // What was on the page to begin with, apart from the sample.
   others: Set<Disc>,
-  // In a grid or a row, the phase of the object in each spot.
+  // In a grid or a row, the phase of each spot that has an object or is a gap.
   phases: Map<Spot, Shift> = Map(),
 }
   claim @page.side == @pattern.pitch and @page.outline == @pattern.outline
@@ -160,7 +160,7 @@ fn Growth.has_anchor(self, spot: Spot) -> Bool {
 }
 
 fn Growth.footing(self, spot: Spot) -> Footing {
-  if @has_anchor(spot) { return :in_step }
+  if @has_anchor(spot) or @phase_beside(spot) is not none { return :in_step }
   around = Surroundings { area: @area_of(spot), discs: [] }
   shifts = @bridges(around.area)
   if shifts.is_empty() { return :remote }
@@ -209,6 +209,7 @@ fn Growth.visit(edit self, spot: Spot, edit rng: random.Rng) {
     :unmatched(_) if @page.is_occupied(spot) => {}
     :unmatched(best_error) => {
       @page.leave_empty(spot, best_error, @reason_for_gap(plan))
+      @pass_through(spot, plan)
       return
     }
   }

@@ -48,11 +48,11 @@ fn Growth.plan(self, area: Rectangle, edit rng: random.Rng) -> Plan {
 
 // Returns the phases that a spot could carry on, nearest first, or none if it starts a new patch.
 fn Growth.phases_near(self, around: Surroundings, shifts: [Shift]) -> List<Shift> {
-  if around.discs.is_empty() and @bridges(around.area).is_empty() { return [] }
-  anchors = if around.discs.is_empty() {
-    @nearest(around.area.center(), @pattern.span)
-  } else {
-    around.discs
+  var anchors = around.discs
+  if anchors.is_empty() {
+    if @phase_beside(Spot.at(around.area.low, @pattern.pitch)) is some(phase) { return [phase] }
+    if @bridges(around.area).is_empty() { return [] }
+    anchors = @nearest(around.area.center(), @pattern.span)
   }
 
   known = anchors.first_items(anchor_count)
@@ -61,6 +61,18 @@ fn Growth.phases_near(self, around: Surroundings, shifts: [Shift]) -> List<Shift
 
   // The others came with no phase, so it's that of the best match with them.
   [shifts.min_by(shift => @lay(around, shift).error()) else return []]
+}
+
+// A grid keeps in step through its own gaps, though beyond those beside a row, another may start.
+// This looks two spots away, since one that's between places has no object and needn't be a gap.
+fn Growth.phase_beside(self, spot: Spot) -> Shift? {
+  if @pattern.lattice is not some(lattice) or lattice.is_row() { return none }
+  beside = spot.neighbors()
+  for near in beside[..] + beside.flat_map(next => copy next.neighbors()[..]) {
+    if @phases.get(near) is some(phase) { return phase }
+  }
+
+  none
 }
 
 // Returns a way to bring each source to the place: as far off it as in the sample, or else nudged
@@ -100,4 +112,10 @@ fn Growth.pass_on(edit self, phase: Shift?, found: Match) {
 
     @phases[Spot.at(position, @pattern.pitch)] = passed
   }
+}
+
+// A gap passes its phase on too, unless that would give it to one of the others.
+fn Growth.pass_through(edit self, gap: Spot, plan: Plan) {
+  if plan.around.discs.any(disc => plan.around.area.has(disc.position)) { return }
+  if plan.phase is some(phase) { @phases[gap] = phase }
 }

@@ -90,13 +90,22 @@ test "what grows beyond the gaps of a strict limit is in its place" {
   _ = expect_holes_shown(sample, tile, bed(), extend_and_check(sample, bed(), each(1, 2), 0.0))
 }
 
+// The spots of one column are all between places, and the last column is beyond them.
+test "a small grid keeps in step to the region's far corner at a limit of 0" {
+  tile: Tile = [["tulip"]]
+  sample = by_hand(tile, 3, 3, (i, k) => ([0, -1, 1][i], if (i, k) == (0, 2) { -2 } else { 0 }))
+  plot = box(-200, 0, 200, 351)
+  _ = expect_holes_shown(sample, tile, plot, extend_and_check(sample, plot, 89, 0.0))
+}
+
 type Kind = tulip | fern | pebble
 type Length = Int where 1 <= it <= 3
 type Margin = Int where 0 <= it <= 300
 type Place = Int where -300 <= it <= 900
 type Girth = u8 where it <= 120
 
-// An edge is on a column of places as often as it's between two.
+// An edge is on a column of places as often as it's between two. The first object stays on its
+// place, since if they all moved alike, the sample would be an exact grid with other places.
 test "any square grid within 2% has an object or a gap at each place, at any limit" (
   kinds: [[Kind; 3]; 3],
   size: (Length, Length),
@@ -108,7 +117,12 @@ test "any square grid within 2% has an object or a gap at each place, at any lim
   set_time_limit(120s)
   (width, height) = size
   tile = kinds[..height].map(row => row[..width].map(kind => "{kind.name}"))
-  sample = by_hand(tile, 2 * width + 1, 2 * height + 1, (i, k) => wobbles[i][k])
+  sample = by_hand(tile, 2 * width + 1, 2 * height + 1, (i, k) => if i + k == 0 {
+    (0, 0)
+  } else {
+    wobbles[i][k]
+  })
+
   beyond =
     margins.map(((margin, is_on_places)) => if is_on_places { margin / 100 * 100 } else { margin })
   plot = box(-beyond[0], -beyond[1], width * 200 + beyond[2], height * 200 + beyond[3])
