@@ -4,7 +4,7 @@
 import ./geometry { Point, Rectangle, Shift }
 import ./hull { convex_hull }
 import ./object { Disc }
-import ./repeats { repeat_length, repeating_steps }
+import ./repeats { exact_repeats, repeat_length, repeating_steps }
 import ./steps { Steps, mean }
 
 pub type Lattice {
@@ -27,17 +27,29 @@ pub type Lattice {
 // Returns none if the sample is no grid or row. Some of its positions must differ.
 internal fn Lattice.of(discs: [Disc]) -> Lattice? {
   points = discs.map(disc => disc.position)
-  steps = Steps.of(points)
+  var found = try fit(points, Steps.of(points))
 
-  // Any two points make a row, and any three a grid.
-  if points.size < if steps.second is none { 3 } else { 4 } { return none }
-  places = try places_of(points, steps)
-  var wobble = 0
-  for i, place in places { wobble = max(wobble, place.shift_to(points[i]).extent()) }
-  (short, long) = (steps.first.length(), (steps.second else steps.first).length())
-  if F64(wobble) > min(long / 10.0, short / 4.0) { return none }
+  // Wobbles that repeat exactly are meant. Plain matching keeps those that are large enough for it
+  // to see, and smaller ones are kept in order like kinds.
+  meant = if found.wobble > 0 {
+    exact_repeats(discs, convex_hull(points), found.steps)
+  } else {
+    none
+  }
 
-  margin = if wobble == 0 { 0 } else { max(wobble, steps.first.extent() / 8) }
+  if meant is some(ways) {
+    found = try fit(points, try found.steps.dividing(ways))
+    if F64(found.wobble) > found.steps.first.length() * 0.04 { return none }
+    if not ways.around().all(way => found.steps.lead_to(way)) { return none }
+  }
+
+  Fit { steps, places, wobble } = found
+  margin = if wobble == 0 or meant is not none {
+    wobble
+  } else {
+    max(wobble, steps.first.extent() / 8)
+  }
+
   widest_spot = steps.narrowest() - 2 * margin
   if widest_spot < 1 { return none }
 
@@ -47,7 +59,7 @@ internal fn Lattice.of(discs: [Disc]) -> Lattice? {
   blanks = places
     .flat_map(place => steps.around().filter_map(way => place.shifted(way)))
     .filter(place => not taken.has(place) and outline.has(place))
-  repeats = repeating_steps(exact, blanks, outline)
+  repeats = meant else repeating_steps(exact, blanks, outline)
 
   // Nothing would say which places are meant to stay empty.
   if repeats is none and not blanks.is_empty() { return none }
@@ -100,14 +112,23 @@ internal fn Lattice.sources(self, place: Point, phase: Shift) -> List<Size> {
   if in_order.is_empty() and not @has_blanks { all } else { in_order }
 }
 
-// Returns none if a place is out of the range of coordinates.
-fn places_of(points: [Point], steps: Steps) -> List<Point>? {
+// `wobble` is the farthest that any point is from its place, across or down.
+data Fit { steps: Steps, places: List<Point>, wobble: Size }
+
+// Gives each point a place, unless one would be too far from it.
+fn fit(points: [Point], steps: Steps) -> Fit? {
+  // Any two points make a row, and any three a grid.
+  if points.size < if steps.second is none { 3 } else { 4 } { return none }
   ways = points.map(point => points[0].shift_to(point))
   centering = mean(ways.map(way => way.minus(steps.round(way))))
-  var places = List<Point>()
-  for way in ways {
-    places.push(try points[0].shifted(steps.round(way).plus(centering)))
+  var places = List<Point>(), wobble = 0
+  for i, way in ways {
+    place = try points[0].shifted(steps.round(way).plus(centering))
+    places.push(place)
+    wobble = max(wobble, place.shift_to(points[i]).extent())
   }
 
-  places
+  (short, long) = (steps.first.length(), (steps.second else steps.first).length())
+  if F64(wobble) > min(long / 10.0, short / 4.0) { return none }
+  Fit { steps, places, wobble }
 }

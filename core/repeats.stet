@@ -7,6 +7,27 @@ import ./steps { Steps, cross }
 // Returns the distance within which the sample repeats both across and down, or in the one way that
 // it does. That's 0 if it has no exact repeat that can be seen from its middle.
 internal fn repeat_length(discs: [Disc], outline: Polygon) -> Int {
+  repeats = repeats_from_middle(discs, outline) else return 0
+  way = repeats.second else repeats.first
+  (way.x * way.x + way.y * way.y).isqrt()
+}
+
+// Returns the steps by which every object is exactly repeated, if there are as many as in `steps`.
+internal fn exact_repeats(discs: [Disc], outline: Polygon, steps: Steps) -> Steps? {
+  // A crooked row's outline is so thin that almost any shift leaves it, and so seems to repeat.
+  if steps.second is none and outline.corners.size > 2 { return none }
+  repeats = try repeats_from_middle(discs, outline)
+  if repeats.second is none and steps.second is not none { return none }
+  taken = Set.of(discs.map(disc => disc.position))
+  ways = repeats.around()[1..]
+  for point in taken {
+    if not ways.any(way => point.shifted(way) is some(moved) and taken.has(moved)) { return none }
+  }
+
+  repeats
+}
+
+fn repeats_from_middle(discs: [Disc], outline: Polygon) -> Steps? {
   center = Rectangle.around(outline.corners).center()
   middle = discs.min_by(disc => disc.position.squared_distance(center)) else panic("no discs")
   from = middle.position
@@ -15,9 +36,9 @@ internal fn repeat_length(discs: [Disc], outline: Polygon) -> Int {
   repeats.retain(to => to != from and is_repeat(from.shift_to(to), places, outline))
   repeats.sort_by(to => from.squared_distance(to))
 
-  first = repeats.first() else return 0
-  second = repeats.first_where(to => turn(from, first, to) != 0) else first
-  from.squared_distance(second).isqrt()
+  first = try repeats.first()
+  second = repeats.first_where(to => turn(from, first, to) != 0)
+  Steps { first: from.shift_to(first), second: second.map(to => from.shift_to(to)) }
 }
 
 // Returns the steps by which a grid or a row repeats its kinds, if it shows that in each direction

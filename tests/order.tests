@@ -72,6 +72,11 @@ test "a row stretches if its spacing needs that" {
   expect is_in_order(sample, two_tulips_and_a_fern[0], each(1..=5))
 }
 
+test "a row that zigzags keeps its order" {
+  sample = by_hand([["tulip", "fern"]], 7, 1, (i, _) => (0, i % 2))
+  expect is_in_order(sample, ["tulip", "fern"], each(1..=5))
+}
+
 test "new objects are as far off their places as the ones they copy, where there's room" {
   sample = with_one_moved(two_tulips_and_a_fern, 7, 3, 2)
   grown = extend_and_check(sample, bed(), 1, 0.75).placements

@@ -68,6 +68,27 @@ test "any run of kinds that's repeated along a row carries on" (
   expect_tiling(tile, origin, shown, box(-1500, origin, 1900, origin), seed)
 }
 
+// These are nearly plain lattices, but their wobbles are part of the pattern.
+test "an exact pattern whose every other column is a little off carries on exactly" {
+  set_time_limit(120s)
+  (across, down) = each((1, 0), (0, -1), (4, 4), (0, 5), (6, 6), (8, 8), (-10, -12))
+  tile: List<List<Text>> = [["dot"]]
+  plot = box(-450, -450, 850, 850)
+  sample = staggered(tiling(tile, 0, box(0, 0, each(400, 500), 400)), across, down)
+  grown = extend_and_check(sample, plot, each(1, 2), 0.75).placements.map(each => each.object)
+  expect Set.of(sample + grown) == Set.of(staggered(tiling(tile, 0, plot), across, down))
+}
+
+fn staggered(objects: [Thing], across: Int, down: Int) -> List<Thing> {
+  objects.map(object => {
+    odd = (object.position.x / 100).floor_mod(2)
+    Thing {
+      ..object,
+      position: at(object.position.x + odd * across, object.position.y + odd * down),
+    }
+  })
+}
+
 // The corner is almost a whole step from the last column and from the last row.
 test "a lattice gets no stray in the region's corner" {
   tile: List<List<Text>> = [["dot"]]
