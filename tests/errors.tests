@@ -1,7 +1,8 @@
 // Tests the errors that a caller is told.
 
-import arrangement { extend }
+import arrangement { Placement, extend }
 import random
+import ./beds { bed, with_one_moved }
 import ./checks { extend_and_check }
 import ./plots { at, box, square }
 import ./samples { checkerboard, meadow, random_scatter, scatter, things }
@@ -53,4 +54,29 @@ test "the limit is 0.75 unless the caller gives one" {
   grown = extend(sample, square(3000).region(), edit rng)
   expect grown == extend_and_check(sample, square(3000), 1, 0.75)
   expect grown != extend_and_check(sample, square(3000), 1, 0.8)
+}
+
+fn error_of(placement: Placement<Int>) -> F64? { placement.error }
+
+test "an exact checkerboard's objects each report a measured error of 0" {
+  sample = with_one_moved([["tulip", "fern"], ["fern", "tulip"]], 5, 4, 0)
+  grown = extend_and_check(sample, bed(), 1, 0.0)
+  expect grown.placements.size == 601 and grown.gaps.is_empty()
+  expect grown.placements.all(each => error_of(each) == 0.0)
+}
+
+test "the first post of a distant fence reports no error, and the rest a measured one" {
+  row = things(List.filled_by(4, i => ("post"[..], i * 100, 0, u16(15))))
+  posts = extend_and_check(row, box(5000, 5000, 6999, 5000), 1, 0.75).placements
+  across = posts.map(each => each.object.position.x).sorted()
+  expect across == List.filled_by(20, i => across[0] + i * 100)
+  expect error_of(posts[0]) is none and posts[1..].all(each => error_of(each) is not none)
+}
+
+// The region is out of a match's sight, but the sample can be laid over both.
+test "an object that's lined up from afar reports no error" {
+  grown = extend_and_check(checkerboard(at(0, 0)), box(690, 90, 710, 110), each(1, 2), 0.75)
+  expect grown.placements is [stud]
+    and stud.object.position == at(700, 100)
+    and error_of(stud) is none
 }
