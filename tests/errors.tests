@@ -5,7 +5,7 @@ import random
 import ./beds { bed, with_one_moved }
 import ./checks { extend_and_check }
 import ./plots { at, box, square }
-import ./samples { checkerboard, meadow, random_scatter, scatter, things }
+import ./samples { Thing, checkerboard, distance, meadow, random_scatter, scatter, things }
 
 // Four studs surround the place for a tile, and each is smaller than the sample's by the same
 // amount. The sample's spots are 77 wide, and a partner is wholly unlike at three quarters of that.
@@ -79,4 +79,40 @@ test "an object that's lined up from afar reports no error" {
   expect grown.placements is [stud]
     and stud.object.position == at(700, 100)
     and error_of(stud) is none
+}
+
+// Whether the page has an object that's just where the sample has a neighbor of the one copied.
+fn has_exact_partner(placement: Placement<Int>, sample: [Thing], page: [Thing]) -> Bool {
+  (copied, original) = (placement.object.position, sample[placement.source].position)
+  sample.any(neighbor => page.any(other => {
+    other.kind == neighbor.kind
+      and other.position.x - copied.x == neighbor.position.x - original.x
+      and other.position.y - copied.y == neighbor.position.y - original.y
+  }))
+}
+
+type Place = Int where -6000 <= it <= 3000
+
+// No match in these samples sees as far as 2,500. One that places an object sees all within 400.
+test "an object reports an error just when it had something to be compared with" (
+  x: Place,
+  y: Place,
+  seed: u8,
+) {
+  set_time_limit(120s)
+  sample = each(meadow(), scatter())
+  grown = extend_and_check(sample, box(x, y, x + 4000, y + 3000), seed, each(0.0, 0.2, 1.0))
+  var page = copy sample, measured = copy sample
+  for placement in grown.placements {
+    object = placement.object
+    if error_of(placement) is some(error) {
+      expect page.any(other => distance(object, other) < 2500.0)
+      expect error > 0.0 or has_exact_partner(placement, sample, page)
+      measured.push(object)
+    } else {
+      expect measured.all(other => distance(object, other) > 400.0)
+    }
+
+    page.push(object)
+  }
 }
