@@ -26,8 +26,9 @@ pub type Object<Payload: Owned> = objects.Object<Payload>
 pub type Gap = pages.Gap
 pub type GapReason = pages.GapReason
 
-// A new object. It's a copy of `sample[source]`, from a match that had this error.
-pub data Placement<Payload: Owned> { object: Object<Payload>, source: Size, error: F64 }
+// A new object. It's a copy of `sample[source]`, from a match that had this error. That's none if
+// there was nothing nearby to compare, as where a new patch starts.
+pub data Placement<Payload: Owned> { object: Object<Payload>, source: Size, error: F64? }
 
 // What's new. The objects that were already on the page aren't repeated here.
 pub data Extension<Payload: Owned> { placements: List<Placement<Payload>>, gaps: List<Gap> }
@@ -60,8 +61,8 @@ pub fn extend<Payload: Owned + Copy>(
   claim succeeds
     == (0.0 <= max_error <= 1.0 and sample.any(object => object.position != sample[0].position))
 
-  // Each new object is a copy of the sample object that it names, is in the region, and comes from
-  // a match that's good enough.
+  // Each new object is a copy of the sample object that it names, is in the region, and reports
+  // no error that's over the limit.
   claim if succeeds {
     every placement in result.placements {
       placement.source < sample.size
@@ -70,7 +71,7 @@ pub fn extend<Payload: Owned + Copy>(
           position: placement.object.position,
         })
         and region.contains(placement.object.position)
-        and placement.error <= max_error
+        and (placement.error is not some(error) or error <= max_error)
     }
   }
 

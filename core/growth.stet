@@ -231,6 +231,7 @@ fn Growth.reason_for_gap(self, plan: Plan) -> GapReason {
 fn Growth.choose(self, around: Surroundings, shifts: [Shift], edit rng: random.Rng) -> Choice {
   claim if result is :matched(found, lacks_room) {
     found.error() <= @page.request.max_error
+      and (found.measured_error() is none) == around.discs.is_empty()
       and (lacks_room or not found.is_crowded)
       and any shift in shifts { identical(found, @with_room(@lay(around, shift))) }
   }

@@ -27,6 +27,8 @@ internal data Match {
   // Each object that's compared adds its weight, and up to that much cost.
   cost: F64 = 0.0,
   weight: F64 = 0.0,
+  // Whether the page had any objects near the spot to compare.
+  has_neighbors: Bool = false,
   // Whether something that was missing had no room.
   is_crowded: Bool = false,
 }
@@ -34,6 +36,11 @@ internal data Match {
 // This is 0 if everything around the spot has an exact partner, and 1 if nothing has any.
 internal fn Match.error(self) -> F64 {
   if @weight > 0.0 { @cost / @weight } else { 0.0 }
+}
+
+// The error that the match's objects report. With no neighbors, there's none to measure.
+internal fn Match.measured_error(self) -> F64? {
+  if @has_neighbors { @error() } else { none }
 }
 
 internal fn Match.images(self) -> List<Image> { @missing.flat_map(each => each.images) }
@@ -59,12 +66,15 @@ internal fn compare(
   is_settled: fn(Point) -> Bool,
   may_be_cut: fn(Disc) -> Bool,
 ) -> Match {
+  claim result.has_neighbors == not around.discs.is_empty()
+
   center = around.area.center()
   tolerance = F64(pattern.pitch) * 0.75
   images = images_near(center, F64(pattern.reach) + tolerance, pattern, shift)
   partners = pair_up(around.discs, images, tolerance)
 
-  var found = Match {}, is_paired = List.filled(pattern.discs.size, false)
+  var found = Match { has_neighbors: not around.discs.is_empty() }
+  var is_paired = List.filled(pattern.discs.size, false)
   var is_finished = List.filled(pattern.groups.size, false)
   for i, disc in around.discs {
     var cost = 1.0

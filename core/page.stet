@@ -19,8 +19,8 @@ pub data Gap { area: Rectangle, best_error: F64?, reason: GapReason }
 // Either nothing in the sample was like the spot's surroundings, or what belongs there had no room.
 pub type GapReason = no_match | no_room
 
-// A copy of `sample[source]`, and the error of the match that it came from.
-pub data Addition { source: Size, disc: Disc, error: F64 }
+// A copy of `sample[source]`, and the error of the match that it came from, if that was measured.
+pub data Addition { source: Size, disc: Disc, error: F64? }
 
 // What the caller asked for. `existing` is everything that's on the page, including the sample.
 pub data Request { sample: List<Disc>, existing: List<Disc>, region: Region, max_error: F64 }
@@ -108,7 +108,7 @@ pub spec fn Request.accepts(self, addition: Addition) -> Bool {
     and addition.disc.radius == @sample[addition.source].radius
     and @region.contains(addition.disc.position)
     and is_beyond(addition.disc.position, @sample)
-    and addition.error <= @max_error
+    and (addition.error is not some(error) or error <= @max_error)
 }
 
 pub spec fn Request.is_spaced(self, additions: [Addition]) -> Bool {
@@ -169,11 +169,11 @@ internal fn Page.fill(edit self, spot: Spot, found: Match, lacks_room: Bool) {
     invariant @additions.size == old @additions.size + i
     invariant identical(@additions[..old @additions.size], old @additions)
     invariant every done in 0..i {
-      is_copy(@additions[old @additions.size + done], images[done], found.error())
+      is_copy(@additions[old @additions.size + done], images[done], found.measured_error())
     }
 
     // allow(slow-guard): The region is tested once more for each object, which costs far less than finding it did.
-    @add(image.source, image.disc.position, found.error())
+    @add(image.source, image.disc.position, found.measured_error())
   }
 
   if lacks_room {
@@ -188,18 +188,19 @@ internal spec fn are_copies(additions: [Addition], earlier: [Addition], found: M
   additions.size == earlier.size + found.images().size
     and identical(additions[..earlier.size], earlier)
     and every i, image in found.images() {
-      is_copy(additions[earlier.size + i], image, found.error())
+      is_copy(additions[earlier.size + i], image, found.measured_error())
     }
 }
 
-spec fn is_copy(addition: Addition, image: Image, error: F64) -> Bool {
+spec fn is_copy(addition: Addition, image: Image, error: F64?) -> Bool {
   addition.source == image.source
     and addition.disc.position == image.disc.position
     and identical(addition.error, error)
 }
 
-fn Page.add(edit self, source: Size, position: Point, error: F64) {
-  require @request.region.has(position), error <= @request.max_error
+fn Page.add(edit self, source: Size, position: Point, error: F64?) {
+  require @request.region.has(position)
+  require error is not some(measured) or measured <= @request.max_error
   require clears_outline(position, @request.sample, @outline)
 
   claim @follows(old self)

@@ -42,7 +42,8 @@ pub fn extend_and_check(
     original = sample[placement.source]
     expect (object.kind, object.radius, object.payload)
       == (original.kind, original.radius, original.payload)
-    expect plot.has(object.position) and 0.0 <= placement.error <= max_error
+    expect plot.has(object.position)
+    if placement.error is some(error) { expect 0.0 <= error <= max_error }
     expect not is_among(object.position, sample.map(each => each.position))
     expect not grown.gaps.any(gap => gap.area.has(object.position))
     for other in page {

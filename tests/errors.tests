@@ -20,7 +20,9 @@ test "an object and a gap both report an error that can be worked out by hand" {
 
   plot = box(9000, 9000, 9000, 9000)
   filled = extend_and_check(checkerboard(at(0, 0)), plot, 1, 0.2, studs)
-  expect filled.placements is [tile] and (tile.error - expected).abs() < 1e-9
+  expect filled.placements is [tile]
+    and tile.error is some(measured)
+    and (measured - expected).abs() < 1e-9
   if radius == 10 { return }
   refused = extend_and_check(checkerboard(at(0, 0)), plot, 1, expected - 0.01, studs)
   expect refused.gaps.all(gap => gap.reason is :no_match)
@@ -56,13 +58,11 @@ test "the limit is 0.75 unless the caller gives one" {
   expect grown != extend_and_check(sample, square(3000), 1, 0.8)
 }
 
-fn error_of(placement: Placement<Int>) -> F64? { placement.error }
-
 test "an exact checkerboard's objects each report a measured error of 0" {
   sample = with_one_moved([["tulip", "fern"], ["fern", "tulip"]], 5, 4, 0)
   grown = extend_and_check(sample, bed(), 1, 0.0)
   expect grown.placements.size == 601 and grown.gaps.is_empty()
-  expect grown.placements.all(each => error_of(each) == 0.0)
+  expect grown.placements.all(each => each.error == 0.0)
 }
 
 test "the first post of a distant fence reports no error, and the rest a measured one" {
@@ -70,15 +70,13 @@ test "the first post of a distant fence reports no error, and the rest a measure
   posts = extend_and_check(row, box(5000, 5000, 6999, 5000), 1, 0.75).placements
   across = posts.map(each => each.object.position.x).sorted()
   expect across == List.filled_by(20, i => across[0] + i * 100)
-  expect error_of(posts[0]) is none and posts[1..].all(each => error_of(each) is not none)
+  expect posts[0].error is none and posts[1..].all(each => each.error is not none)
 }
 
 // The region is out of a match's sight, but the sample can be laid over both.
 test "an object that's lined up from afar reports no error" {
   grown = extend_and_check(checkerboard(at(0, 0)), box(690, 90, 710, 110), each(1, 2), 0.75)
-  expect grown.placements is [stud]
-    and stud.object.position == at(700, 100)
-    and error_of(stud) is none
+  expect grown.placements is [stud] and stud.object.position == at(700, 100) and stud.error is none
 }
 
 // Whether the page has an object that's just where the sample has a neighbor of the one copied.
@@ -105,7 +103,7 @@ test "an object reports an error just when it had something to be compared with"
   var page = copy sample, measured = copy sample
   for placement in grown.placements {
     object = placement.object
-    if error_of(placement) is some(error) {
+    if placement.error is some(error) {
       expect page.any(other => distance(object, other) < 2500.0)
       expect error > 0.0 or has_exact_partner(placement, sample, page)
       measured.push(object)
