@@ -64,9 +64,8 @@ pub fn grow(request: Request, pattern: Pattern, edit rng: random.Rng) -> Page {
       and lacks_room == lacked_room
   }
 
-  claim before Page.leave_empty(_, _, best_error, reason) {
+  claim before Page.leave_empty(_, _, best_error, _) {
     last Growth.choose returned :unmatched(lowest) and identical(best_error, lowest)
-      or reason is :no_room and best_error is none and Page.report_crowded called
   }
 
   page = Page(request, pattern)

@@ -212,9 +212,19 @@ fn Page.add(edit self, source: Size, position: Point, error: F64?) {
   @additions.push(Addition { source, disc, error })
 }
 
+// Makes a gap of a spot where no match was good enough.
 internal fn Page.leave_empty(edit self, spot: Spot, best_error: F64?, reason: GapReason) {
   require not @is_occupied(spot)
   require best_error is not some(error) or error > @request.max_error
+
+  claim @is_done(spot) and @follows(old self)
+
+  @add_gap(spot, best_error, reason)
+}
+
+fn Page.add_gap(edit self, spot: Spot, best_error: F64?, reason: GapReason) {
+  proved require not @is_occupied(spot)
+  proved require best_error is not some(error) or error > @request.max_error
 
   claim @is_done(spot) and @follows(old self)
 
@@ -232,7 +242,7 @@ internal fn Page.report_crowded(edit self) {
     and every gap in @gaps[old @gaps.size..] { gap.reason is :no_room and gap.best_error is none }
 
   for spot in copy @crowded_spots {
-    if not @is_occupied(spot) { @leave_empty(spot, none, :no_room) }
+    if not @is_occupied(spot) { @add_gap(spot, none, :no_room) }
   }
 
   @crowded_spots = []
