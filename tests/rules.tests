@@ -132,3 +132,30 @@ test "the largest coordinates and radii don't overflow" {
     Thing { ..sample[0], kind: "sun", radius: far },
   ])
 }
+
+type Stride = Int where 1 <= it <= 500_000_000
+type Permille = Int where -150 <= it <= 150
+
+// Some of these are too crooked to be read as lattices.
+test "the rules hold for a grid or a row of any scale, at the end of the range of coordinates" (
+  across: Stride,
+  rows: Quarters,
+  objects: [(Kind, Permille, Permille); 12],
+  allowed: Quarters,
+  seed: u8,
+) {
+  set_time_limit(120s)
+  far = 1_000_000_000
+  sample = List.filled_by(3 * max(rows, 1), i => {
+    (kind, x, y) = objects[i]
+    position = at(
+      min(far - i % 3 * across + x * across / 1000, far),
+      min(far - i / 3 * across + y * across / 1000, far),
+    )
+
+    Thing { kind: kind.name, position, radius: across / 10, payload: i }
+  })
+
+  near = max(far - 6 * across, -far)
+  _ = extend_and_check(sample, box(near, near, far, far), seed, F64(allowed) / 4.0)
+}
