@@ -1,9 +1,10 @@
 // Reads a sample as a grid or a row, even if it was placed by hand: each object has a place on an
 // exact lattice, and is only a little way off it.
 
-import ./geometry { Point, Rectangle, Shift }
+import ./geometry { Point, Rectangle, Shift, max_coordinate }
 import ./hull { convex_hull }
 import ./object { Disc }
+import ./pattern { Pitch }
 import ./repeats { exact_repeats, repeat_length, repeating_steps }
 import ./steps { Steps, mean }
 
@@ -12,14 +13,16 @@ pub type Lattice {
   // The steps between objects that can stand in for each other. If the kinds have no order that the
   // sample shows, any object can.
   repeats: Steps,
-  has_blanks: Bool,
+  // Whether each whole number of steps leads to a place. If not, the places are only where the
+  // sample's own repeat, since some are blank or they wobble by design.
+  is_plain: Bool,
   // Each sample object's place.
   internal readonly places: List<Point>,
   // How far an object may be from its place, across or down. That's 0 if the sample is exact.
   internal readonly margin: Size,
   // A spot this wide is never within the margin of two places. So it has one object at most, and
   // can be a gap if it lacks that.
-  internal readonly widest_spot: Size,
+  internal readonly widest_spot: Pitch,
   // How far apart the kinds repeat, as it would be if each object were on its place.
   internal readonly repeat_length: Int,
 }
@@ -27,31 +30,18 @@ pub type Lattice {
 // Returns none if the sample is no grid or row. Some of its positions must differ.
 internal fn Lattice.of(discs: [Disc]) -> Lattice? {
   points = discs.map(disc => disc.position)
-  var found = try fit(points, Steps.of(points))
+  steps = Steps.of(points)
 
-  // Wobbles that repeat exactly are meant. Plain matching keeps those that are large enough for it
-  // to see, and smaller ones are kept in order like kinds.
-  meant = if found.wobble > 0 {
-    exact_repeats(discs, convex_hull(points), found.steps)
-  } else {
-    none
+  // Any two points make a row, and any three a grid.
+  if points.size < if steps.second is none { 3 } else { 4 } { return none }
+  places = try places_of(points, steps)
+  var wobble = 0
+  for i, place in places { wobble = max(wobble, place.shift_to(points[i]).extent()) }
+  (short, long) = (steps.first.length(), (steps.second else steps.first).length())
+  if F64(wobble) > min(long / 10.0, short / 4.0) { return none }
+  if wobble > 0 and exact_repeats(discs, places, steps) is some(repeats) {
+    return with_meant_wobbles(discs, steps, repeats, wobble)
   }
-
-  if meant is some(ways) {
-    found = try fit(points, try found.steps.dividing(ways))
-    if F64(found.wobble) > found.steps.first.length() * 0.04 { return none }
-    if not ways.around().all(way => found.steps.lead_to(way)) { return none }
-  }
-
-  Fit { steps, places, wobble } = found
-  margin = if wobble == 0 or meant is not none {
-    wobble
-  } else {
-    max(wobble, steps.first.extent() / 8)
-  }
-
-  widest_spot = steps.narrowest() - 2 * margin
-  if widest_spot < 1 { return none }
 
   exact = List.filled_by(discs.size, i => Disc { ..discs[i], position: places[i] })
   outline = convex_hull(places)
@@ -59,19 +49,42 @@ internal fn Lattice.of(discs: [Disc]) -> Lattice? {
   blanks = places
     .flat_map(place => steps.around().filter_map(way => place.shifted(way)))
     .filter(place => not taken.has(place) and outline.has(place))
-  repeats = meant else repeating_steps(exact, blanks, outline)
+  repeats = repeating_steps(exact, blanks, outline)
 
   // Nothing would say which places are meant to stay empty.
   if repeats is none and not blanks.is_empty() { return none }
+  margin = if wobble == 0 { 0 } else { max(wobble, steps.first.extent() / 8) }
   Lattice {
     steps,
     repeats: repeats else steps,
-    has_blanks: not blanks.is_empty(),
+    is_plain: blanks.is_empty(),
     places,
     margin,
-    widest_spot,
+    widest_spot: try widest_spot(steps, margin),
     repeat_length: repeat_length(exact, outline),
   }
+}
+
+// Wobbles that repeat exactly are part of the pattern, so each object is on its place.
+fn with_meant_wobbles(discs: [Disc], steps: Steps, repeats: Steps, wobble: Size) -> Lattice? {
+  places = discs.map(disc => disc.position)
+
+  // Very small ones could be a steady hand's, and then the region's edge mustn't cut them off.
+  margin = if F64(wobble) <= steps.first.length() * 0.03 { 2 * wobble } else { 0 }
+  Lattice {
+    steps,
+    repeats,
+    is_plain: false,
+    places,
+    margin,
+    widest_spot: try widest_spot(steps, wobble + margin),
+    repeat_length: repeat_length(discs, convex_hull(places)),
+  }
+}
+
+// `stray` is how far an object may be from a whole number of steps.
+fn widest_spot(steps: Steps, stray: Size) -> Pitch? {
+  Pitch.of(min(steps.narrowest() - 2 * stray, max_coordinate))
 }
 
 internal fn Lattice.is_row(self) -> Bool { @steps.second is none }
@@ -79,11 +92,16 @@ internal fn Lattice.is_row(self) -> Bool { @steps.second is none }
 // Returns the place that's in a spot, or within the margin of it. `phase` is how far the places on
 // that part of the page are from the sample's own.
 internal fn Lattice.place_in(self, area: Rectangle, phase: Shift) -> Point? {
-  near = @steps.round(@places[0].shift_to(area.center()).minus(phase)).plus(phase)
+  (starts, stride) = if @is_plain { (@places[..1], @steps) } else { (@places[..], @repeats) }
   within = area.widened(@margin)
-  @steps.around()
-    .filter_map(way => @places[0].shifted(near.plus(way)))
-    .first_where(place => within.has(place))
+  for start in starts {
+    near = stride.round(start.shift_to(area.center()).minus(phase)).plus(phase)
+    for way in stride.around() {
+      if start.shifted(near.plus(way)) is some(place) and within.has(place) { return place }
+    }
+  }
+
+  none
 }
 
 // Where a place's object may be.
@@ -109,26 +127,17 @@ internal fn Lattice.sources(self, place: Point, phase: Shift) -> List<Size> {
   in_order = all.filter(i => @repeats.lead_to(@places[i].shift_to(place).minus(phase)))
 
   // A triangle may show a repeat, and still not the whole of one.
-  if in_order.is_empty() and not @has_blanks { all } else { in_order }
+  if in_order.is_empty() and @is_plain { all } else { in_order }
 }
 
-// `wobble` is the farthest that any point is from its place, across or down.
-data Fit { steps: Steps, places: List<Point>, wobble: Size }
-
-// Gives each point a place, unless one would be too far from it.
-fn fit(points: [Point], steps: Steps) -> Fit? {
-  // Any two points make a row, and any three a grid.
-  if points.size < if steps.second is none { 3 } else { 4 } { return none }
+// Returns none if a place is out of the range of coordinates.
+fn places_of(points: [Point], steps: Steps) -> List<Point>? {
   ways = points.map(point => points[0].shift_to(point))
   centering = mean(ways.map(way => way.minus(steps.round(way))))
-  var places = List<Point>(), wobble = 0
-  for i, way in ways {
-    place = try points[0].shifted(steps.round(way).plus(centering))
-    places.push(place)
-    wobble = max(wobble, place.shift_to(points[i]).extent())
+  var places = List<Point>()
+  for way in ways {
+    places.push(try points[0].shifted(steps.round(way).plus(centering)))
   }
 
-  (short, long) = (steps.first.length(), (steps.second else steps.first).length())
-  if F64(wobble) > min(long / 10.0, short / 4.0) { return none }
-  Fit { steps, places, wobble }
+  places
 }

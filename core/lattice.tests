@@ -43,6 +43,22 @@ test "any grid whose objects are within 2% of a step has their places" (
   }
 }
 
+// A shift along the columns takes most objects just outside the outline, so it seems to repeat.
+test "two columns that wobble alike are a grid" {
+  wobbles = [(-1, -1), (-1, 0), (1, -1), (0, 1), (2, 2), (2, 1)]
+  pairs = List<(Coordinate, Coordinate)>.filled_by(12, n => {
+    (i, k) = (n / 6, n % 6)
+    (71 * (i - k) + wobbles[k].0, 71 * (i + k) + wobbles[k].1)
+  })
+
+  expect lattice_of(pairs) is not none
+}
+
+test "a grid whose small wobbles repeat at no whole number of steps is still a grid" {
+  across = [1, 102, 200, 301]
+  expect lattice_of(List.filled_by(8, n => (across[n / 2], n % 2 * 100))) is not none
+}
+
 test "whatever is read as a lattice has a different place for each object" (pairs: List<(i8, i8)>) {
   scale = each(1, 7_000_000)
   if pairs.all(pair => pair == pairs[0]) or Set.of(pairs).size < pairs.size { return }

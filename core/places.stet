@@ -27,11 +27,9 @@ fn Growth.plan(self, area: Rectangle, edit rng: random.Rng) -> Plan {
     // inside.
     region = @page.request.region
     if not (region.has(place) or lattice.margin > 0 and region.touches(ground)) { continue }
-    sources = lattice.sources(place, phase)
-    if sources.is_empty() { continue }
     return Plan {
       around: Surroundings { ..around, wanted: :one_in(ground) },
-      shifts: @shifts_onto(place, sources, lattice),
+      shifts: @shifts_onto(place, lattice.sources(place, phase), lattice),
       phase,
     }
   }

@@ -1,6 +1,7 @@
 // Finds how an exact pattern repeats itself.
 
 import ./geometry { Point, Polygon, Rectangle, Shift, turn }
+import ./hull { convex_hull }
 import ./object { Disc }
 import ./steps { Steps, cross }
 
@@ -12,16 +13,24 @@ internal fn repeat_length(discs: [Disc], outline: Polygon) -> Int {
   (way.x * way.x + way.y * way.y).isqrt()
 }
 
-// Returns the steps by which every object is exactly repeated, if there are as many as in `steps`.
-internal fn exact_repeats(discs: [Disc], outline: Polygon, steps: Steps) -> Steps? {
-  // A crooked row's outline is so thin that almost any shift leaves it, and so seems to repeat.
-  if steps.second is none and outline.corners.size > 2 { return none }
-  repeats = try repeats_from_middle(discs, outline)
-  if repeats.second is none and steps.second is not none { return none }
-  taken = Set.of(discs.map(disc => disc.position))
-  ways = repeats.around()[1..]
-  for point in taken {
-    if not ways.any(way => point.shifted(way) is some(moved) and taken.has(moved)) { return none }
+// Returns the steps by which every object of a lattice is exactly repeated, wobble and all, if
+// there are as many as the lattice has.
+internal fn exact_repeats(discs: [Disc], places: [Point], steps: Steps) -> Steps? {
+  repeats = try repeats_from_middle(discs, convex_hull(discs.map(disc => disc.position)))
+  if (repeats.second is none) != (steps.second is none) { return none }
+
+  // A thin outline lets a shift pass that takes objects just beside their partners, so this goes by
+  // their places.
+  by_place = Map.of_pairs(List.filled_by(discs.size, i => (places[i], discs[i].position)))
+  for place, position in by_place {
+    var partners = 0
+    for way in repeats.around()[1..] {
+      partner = by_place.get(place.shifted(steps.round(way)) else continue) else continue
+      if position.shift_to(partner) != way { return none }
+      partners += 1
+    }
+
+    if partners == 0 { return none }
   }
 
   repeats

@@ -18,33 +18,12 @@ internal fn Steps.of(points: [Point]) -> Steps {
   }
 }
 
-// Returns how many of each step come nearest to a shift.
-fn Steps.counts(self, shift: Shift) -> (Int, Int) {
-  second = @second else return (whole(dot(shift, @first) / dot(@first, @first)), 0)
-  area = cross(@first, second)
-  (whole(cross(shift, second) / area), whole(cross(@first, shift) / area))
-}
-
 // Rounds a shift to a whole number of each step.
 internal fn Steps.round(self, shift: Shift) -> Shift {
-  (along, across) = @counts(shift)
-  @first.times(along).plus((@second else @first).times(across))
-}
-
-// Corrects the steps, so that they add up to some longer ones as nearly as whole numbers can.
-internal fn Steps.dividing(self, longer: Steps) -> Steps? {
-  (a, b) = @counts(longer.first)
-  if @second is none {
-    return Steps { first: try share(longer.first, a), second: none }
-  }
-
-  second = try longer.second
-  (c, d) = @counts(second)
-  cells = a * d - b * c
-  Steps {
-    first: try share(longer.first.times(d).minus(second.times(b)), cells),
-    second: try share(second.times(a).minus(longer.first.times(c)), cells),
-  }
+  second = @second else return @first.times(whole(dot(shift, @first) / dot(@first, @first)))
+  area = cross(@first, second)
+  @first.times(whole(cross(shift, second) / area))
+    .plus(second.times(whole(cross(@first, shift) / area)))
 }
 
 // Whether a shift is a whole number of each step.
@@ -65,13 +44,10 @@ internal fn Steps.narrowest(self) -> Int {
 internal fn mean(shifts: [Shift]) -> Shift {
   require not shifts.is_empty()
 
-  total = Shift { x: shifts.sum(shift => shift.x), y: shifts.sum(shift => shift.y) }
-  share(total, shifts.size) else panic("there are some")
-}
-
-fn share(total: Shift, count: Int) -> Shift? {
-  if count == 0 { return none }
-  Shift { x: whole(F64(total.x) / F64(count)), y: whole(F64(total.y) / F64(count)) }
+  Shift {
+    x: whole(F64(shifts.sum(shift => shift.x)) / F64(shifts.size)),
+    y: whole(F64(shifts.sum(shift => shift.y)) / F64(shifts.size)),
+  }
 }
 
 fn shortest_way(points: [Point], is_wanted: fn(Shift) -> Bool) -> Shift? {

@@ -14,13 +14,6 @@ test "a grid's second step is the shortest that leaves the row" {
     == Steps { first: Shift { x: 100, y: 0 }, second: Shift { x: 20, y: 250 } }
 }
 
-test "steps are corrected to add up to longer ones" {
-  rough = Steps { first: Shift { x: 101, y: 1 }, second: Shift { x: 0, y: 99 } }
-  longer = Steps { first: Shift { x: 200, y: 100 }, second: Shift { x: -100, y: 200 } }
-  expect rough.dividing(longer)
-    == Steps { first: Shift { x: 100, y: 0 }, second: Shift { x: 0, y: 100 } }
-}
-
 type Wobble = Int where -25 <= it <= 25
 
 test "a shift is rounded to the steps that it's near" (

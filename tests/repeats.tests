@@ -71,12 +71,25 @@ test "any run of kinds that's repeated along a row carries on" (
 // These are nearly plain lattices, but their wobbles are part of the pattern.
 test "an exact pattern whose every other column is a little off carries on exactly" {
   set_time_limit(120s)
-  (across, down) = each((1, 0), (0, -1), (4, 4), (0, 5), (6, 6), (8, 8), (-10, -12))
+  (across, down) = each((1, 0), (0, -1), (3, 3), (4, 4), (0, 5), (6, 6), (8, 8), (-10, -12))
   tile: List<List<Text>> = [["dot"]]
   plot = box(-450, -450, 850, 850)
   sample = staggered(tiling(tile, 0, box(0, 0, each(400, 500), 400)), across, down)
   grown = extend_and_check(sample, plot, each(1, 2), 0.75).placements.map(each => each.object)
   expect Set.of(sample + grown) == Set.of(staggered(tiling(tile, 0, plot), across, down))
+}
+
+test "an exact pattern carries on exactly when its repeat is no whole number of steps" {
+  sample = List.filled_by(30, n => Thing {
+    kind: "dot",
+    position: at(n % 6 / 2 * 201 + n % 2 * 98, n / 6 * 100),
+    radius: 10,
+    payload: 0,
+  })
+
+  grown = extend_and_check(sample, box(-50, -50, 8190, 450), each(1, 2), 0.75)
+  expect grown.placements.size == 82 * 5 - 30 and grown.gaps.is_empty()
+  expect grown.placements.all(each => each.object.position.x % 201 is 0 | 98)
 }
 
 fn staggered(objects: [Thing], across: Int, down: Int) -> List<Thing> {
