@@ -1,5 +1,10 @@
 # Notes
 
+## Open questions about the spec
+- **Where are a hand-placed grid's places, far from the sample?** On the lattice that best fits the sample, since nothing else says. Two columns at -2 and 102 are within 2% of a step of 100, but are also exact with a step of 104. So a narrow sample can part from the grid that was meant, and a line of places on the region's very edge can then go missing with no gap. The alternative is to let the caller give the steps.
+- **How far off can a grid be, and still come under rule 8?** The ticket's 2% of a step is the promise. A sample that's over a tenth off, or is made of clumps, can't be told from a scatter or a meadow, and may lose objects with no gap.
+- **Is a spot that's over the limit partly for lack of room a `:no_room` gap?** Only if none of its matches had room, so that its reason doesn't depend on the limit. Under a boulder in a scatter, most gaps are `:no_match`.
+
 ## Rules that must always hold
 1. Every new object has the kind, size and payload of one object in my sample, and I'm told which.
 2. Nothing that I placed is moved, changed or removed.
@@ -19,10 +24,10 @@
 - Nothing is added within the sample's convex outline, since the empty ground there is taken as meant.
 - The region's edge cuts through a clump, so a daisy at the edge may lack its poppy. A later call that has it among its `others` adds the rest, if the match that it chooses there is that very clump.
 - A gap is a whole square spot, about the size of the ground that one group has in the sample. At the region's edge it may reach outside, and it may hold an existing object.
-- A spot that a clump has already reached into isn't a gap, even if it has no good match of its own.
-- Growth keeps in step across a path or a band of gaps, if the sample is wide enough to lie over both sides. Beyond that, as in a distant region, a new patch starts at random. Neither has anything nearby to be compared with, so both have no error.
+- A spot that a clump has already reached into isn't a gap, even if it has no good match of its own or no room for more.
+- Growth keeps in step across a path or a band of gaps, if the sample is wide enough to lie over both sides. A grid does so across any band of its own gaps. Beyond that, as in a distant region, a new patch starts at random.
 - Existing objects may be closer to each other than the sample's spacing. Only new ones are held to it.
-- A nearly regular sample, such as a grid placed by eye, drifts as it grows. Where that would break the spacing, an object is left out, or a whole run of them.
-- A pattern of kinds such as tulip, tulip, fern only keeps its order if the positions repeat exactly. Placed by eye, it's matched by the nearest objects alone, and gets shuffled.
-- A spot whose match is an empty part of the sample stays empty, and isn't a gap.
+- A hand-placed row stretches if its spacing needs that, and a grid leaves an object out instead. One lost object may have up to four gaps around its place.
+- In a hand-placed grid or row, a place that's up to an eighth of a step outside the region gets an object inside it, or a gap.
+- A spot whose match is an empty part of the sample stays empty, and isn't a gap, unless a clearly better match had an object with no room. That one has to be within the limit too, or perfect but for the room.
 - A sample that's all in a line only says how to carry on along that line, and the spots beside it are gaps.

@@ -18,7 +18,7 @@ fn main() {
     plant("tulip", 0, 205, "white"), plant("fern", 105, 200, "olive"), plant("tulip", 200, 205, "red"),
   ]
 
-  bed = Region.rectangle(Point { x: 0, y: 0 }, Point { x: 1000, y: 600 })
+  bed = Region.rectangle(Point { x: 0, y: 0 }, Point { x: 1050, y: 650 })
   var rng = random.new(7)
   grown = arrangement.extend(sample, bed, edit rng)
 
@@ -27,7 +27,12 @@ fn main() {
     Console.print("{payload} {kind} at {position.x}, {position.y}, from object {placement.source}")
   }
 
-  for gap in grown.gaps { Console.print("nothing matched near {gap.area.center()}") }
+  for gap in grown.gaps {
+    match gap.reason {
+      :no_match => Console.print("nothing matched near {gap.area.center()}")
+      :no_room => Console.print("there was no room near {gap.area.center()}")
+    }
+  }
 }
 ```
 
@@ -46,13 +51,26 @@ demo/main.stet draws a meadow around a pond:
 | `max_error` | The worst match to accept, from 0 (only perfect ones) to 1 (any). Lower is more faithful, and leaves more gaps. |
 | `others` | Anything else on the page, such as a tree or an earlier result. New objects keep clear of these, and carry on from those whose kinds are in the sample. |
 
-It returns `placements`, each with the new `object`, the index of its `source` in the sample and the `error` of its match, and `gaps`, each with the `area` that was left empty and its `best_error`. That's none if the sample couldn't be lined up there at all. It fails with `:sample_too_small` unless the sample has two different positions, and with `:max_error_out_of_range`.
+It returns `placements`, each with the new `object`, the index of its `source` in the sample and the `error` of its match. That's none if there was nothing nearby to compare, as where a new patch starts or a spot is lined up from afar.
+
+It also returns `gaps`, each with the `area` that was left empty, a `reason` and a `best_error`.
+
+| `reason` | What happened | `best_error` |
+|-|-|-|
+| `:no_match` | Every match was over `max_error`. | The lowest, or none if the sample couldn't be lined up there at all. |
+| `:no_room` | What belongs there would break the spacing, or be in another gap or just over the region's edge. | None if a match was good enough. If they were all over the limit, and none had room, it's the lowest. |
+
+It fails with `:sample_too_small` unless the sample has two different positions, and with `:max_error_out_of_range`.
 
 Coordinates are whole numbers, up to a billion either way, so that spacing is exact. Choose a fine unit, such as a hundredth of a pixel.
 
 **Use few kinds,** with several objects of each, and put colors and other variations in the payload. Two kinds never come closer than they do in the sample, so rare kinds keep each other far apart. A scatter of twenty objects keeps about its density with up to three kinds. With five it can fall to two thirds, and with ten to under a half, with many gaps.
 
-**Make a grid exact,** and show a little more than two repeats of any pattern of kinds in it. A grid that's placed by eye drifts as it grows, and where two parts drift together, a run of objects is left out to keep the spacing. That can be nearly a tenth of them. The default `max_error` reports few of those places as gaps, so pass 0.3 to see them.
+**Keep a grid or a row within 2% of a step,** across and down, and show a little more than two repeats of any pattern of kinds in it. It then keeps its order of kinds as an exact one does. Each new object is as far off its place as the one that it copies, or is nudged by up to an eighth of a step to keep the spacing. If that's not enough it's left out, with a `:no_room` gap within a step. That's rare with two or three kinds, and can be a tenth of the objects with nine.
+
+Beyond 2% nothing is promised. Up to about 4% it works as well, and at 8% about half the time. A sample that's more than a tenth of a step off its best-fitting grid is treated as a scatter: its kinds get shuffled, it drifts, and it can lose a tenth of its objects with few gaps to say so. So is a hand-placed grid of clumps, or one with an empty place that doesn't repeat.
+
+The steps are measured from your sample, so far from it, the grid can part from the one that you had in mind: by up to 2% of the distance for a sample three objects wide, 1% for five, and usually much less. Once that's over an eighth of a step, a line of places on the region's very edge may count as outside it, with no gap. So put the edge between two lines, or show more of the grid.
 
 **Show the arrangement in both directions.** A sample of just two clumps, or of clumps in a line, only grows in lines with gaps between them. A row counts as a clump unless it's longer than its distance from the next row. One far-off object makes all the rest a single clump, so pass it in `others`.
 
@@ -61,19 +79,22 @@ Coordinates are whole numbers, up to a billion either way, so that spacing is ex
 ## How it works
 The region is divided into square spots, which are visited from the sample outward. One with nothing near it waits until growth arrives, and failing that is lined up with something farther off, or starts a new patch. At each spot, the sample is slid over the page so that one of its objects lies on a nearby object of the same kind, and the objects around the spot are paired with the sample's. The error is a mean over those objects, in which nearer ones count more: 0 for an exact partner, more for one that's displaced or a different size, 1 for no partner or no room, and a half for one beyond the sample's edge. One of the best matches is chosen, favoring the objects that have been copied least, and what it has in the spot that the page lacks is copied. Clumps are copied whole. Nothing is rotated or scaled.
 
-A sample of twenty objects of three kinds gives about 20,000 objects a second on one core, and a million take a minute and 220 MB. Time and memory grow with the region's outline, holes included, and nothing limits them, so check your units. Larger samples are slower: 200 objects give about 1,000 a second. bench/main.stet measures this. It's slower still if a match has to look far, so a ring of 200 gives about 20 a second, and an exact grid that repeats every six steps about 350. A region with 10,000 corners or 500 holes is ten to fifteen times slower than a plain one.
+A grid or a row is first fitted with an exact lattice of places. Each spot then takes its place from the objects beside it, and only tries the sample objects that belong there in the order of kinds. Errors are still measured on the objects as they lie.
+
+A sample of twenty objects of three kinds gives about 20,000 objects a second on one core, and a million take a minute and 220 MB. Time and memory grow with the region's outline, holes included, and nothing limits them, so check your units. Larger samples are slower: 200 objects give about 1,000 a second. bench/main.stet measures this. It's slower still if a match has to look far, so a ring of 200 gives about 20 a second, and a grid that repeats every six steps about 3,000. A region with 10,000 corners or 500 holes is ten to fifteen times slower than a plain one.
 
 ## What's proved
 These hold for whatever `extend` returns. The proofs are checked with Int and Text as the payload.
 - Every new object has the kind, radius and payload of the sample object that it names.
 - No new object is closer to another, old or new, than those two kinds come in the sample, by centers or by edges (rounded down to a whole unit). So if nothing overlaps in the sample, no new object overlaps anything.
 - Every new object's center is in the region: in its outline or on it, and not in a hole or on one, by the even-odd rule. It's also outside the sample's convex outline.
-- No part of the region is skipped. Every point of it is in a gap, in a spot that had a match within `max_error`, in a spot that has a new object, or within an outline whose corners are the sample's objects. A match may have nothing to add, or no room for it, so this doesn't say that the ground gets filled.
-- A spot is only a gap if every alignment that was tried there exceeds `max_error`. It reports the lowest of their errors, or none if there were none to try, and has no new object's center in it.
-- Every new object reports the error of the match that it came from, which is within `max_error`.
+- No part of the region is skipped. Every point of it is in a gap, in a spot that had a match within `max_error` and room for all that the match had to add, in a spot that has a new object, or within an outline whose corners are the sample's objects. A match may have nothing to add, so this doesn't say that the ground gets filled.
+- A spot is only a `:no_match` gap if every alignment that was tried there exceeds `max_error`. It reports the lowest of their errors, or none if there were none to try.
+- No gap of either sort has a new object's center in it, or reports an error that's within `max_error`.
+- Every new object comes from a match that's within `max_error`. It reports that match's error, or none just when its spot had no objects nearby to compare.
 - It fails for just the two reasons above.
 
-The proofs stop short of the matching. They take as given how large a spot is, which alignments are tried, and what a match's error and missing objects are. A spot with nothing near it has nothing to be compared with, so its objects have an error of 0, whatever the limit. They also don't say that the call ends, or that it doesn't panic.
+The proofs stop short of the matching. They take as given how large a spot is, which objects are near it, which alignments are tried, and what a match's error and missing objects are. So a grid's order, its holes and a `:no_room` gap's cause are only tested. They also don't say that the call ends, or that it doesn't panic.
 
 The spacing, the region, the sample's outline, the limit on the error and that gaps stay empty are checked on every call, as each object or gap is recorded, and a slip in the search would panic. For those, the proof is that the checks mean what's said above and miss nothing.
 
@@ -82,11 +103,13 @@ The compiler sees to two more rules. Your objects can't be moved or changed, sin
 ## What's only tested
 - That the call ends without a panic, on generated samples and regions and at the largest coordinates.
 - That the region gets filled. With three samples, two shapes and four limits, all the ground is in a gap or within about two spots of an object. That's three beside a gap, and twice as far at the region's edge.
-- How a match's error is measured, and that the same seed repeats its result.
+- How a match's error is measured, that an error of 0 has an exact partner behind it, and that the same seed repeats its result.
 - That the result looks like the sample. That's tried on these samples of about twenty objects, at the default `max_error`, and others may do worse.
   - A meadow of clumps, and scatters of up to three kinds: the density is within 20%, and each kind's share within 7 points. Each daisy keeps its poppy.
   - Scatters of five and of ten equally common kinds: at least 70% and 40% of the density, and shares within 10 and 20 points.
   - Exact rows, and lattices whose steps are up to about three times as long one way as the other, carry on without a flaw, unless their rows are short enough to be clumps. So do their kinds, in any tile of up to three by three or run of up to six. An exact checkerboard also does so around a pond, across a space of up to two steps, and from `others`.
   - An exact lattice of clumps is the same in two calls as in one, wherever the border cuts it.
   - In a distant region, a checkerboard starts anywhere but is whole, and so is a row along a thin strip.
-  - A checkerboard that's up to 4% off keeps 90% of its objects. With a `max_error` of 0.3, there's a gap at each one that it loses.
+  - A checkerboard that's up to 4% off keeps all its objects, and an exact one with every other column a little off stays exact.
+- That a grid or a row within 2% of a step keeps its order of kinds, in any tile of up to three by three or run of up to six.
+- That each place of a square grid within 2% gets its object or has a gap within one step. That's tried at five limits, with boulders in the way and the region's edge up to three steps from the sample, and on a few samples in a bed of 621 places.
