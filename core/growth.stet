@@ -201,6 +201,7 @@ fn Growth.visit(edit self, spot: Spot, edit rng: random.Rng) {
     :matched(found, lacks_room) => {
       @page.fill(spot, found, lacks_room)
       @pass_on(plan.phase, found)
+      if lacks_room { @pass_through(spot, plan) }
       for each in found.missing { @balance.record(each.group) }
     }
 

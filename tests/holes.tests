@@ -90,6 +90,14 @@ test "what grows beyond the gaps of a strict limit is in its place" {
   _ = expect_holes_shown(sample, tile, bed(), extend_and_check(sample, bed(), each(1, 2), 0.0))
 }
 
+test "a grid keeps in step beyond a boulder that blocks the whole bed" {
+  sample = with_one_moved(checkers, 5, 4, each(0, 1))
+  plot = box(-2050, -50, 450, 350)
+  boulder = things([("boulder", -900, 150, 800)])
+  grown = extend_and_check(sample, plot, each(1, 2), each(0.3, 0.75, 1.0), boulder)
+  expect expect_holes_shown(sample, checkers, plot, grown).all(place => -1700 <= place.x <= -100)
+}
+
 // The spots of one column are all between places, and the last column is beyond them.
 test "a small grid keeps in step to the region's far corner at a limit of 0" {
   tile: Tile = [["tulip"]]
