@@ -1,9 +1,7 @@
 # Notes
 
 ## Open questions about the spec
-- **Where are a hand-placed grid's places, far from the sample?** On the lattice that best fits the sample, since nothing else says. Two columns at -2 and 102 are within 2% of a step of 100, but are also exact with a step of 104. So a narrow sample can part from the grid that was meant, and a line of places on the region's very edge can then go missing with no gap. The alternative is to let the caller give the steps.
-- **How far off can a grid be, and still come under rule 8?** The ticket's 2% of a step is the promise. A sample that's over a tenth off, or is made of clumps, can't be told from a scatter or a meadow, and may lose objects with no gap.
-- **Is a spot that's over the limit partly for lack of room a `:no_room` gap?** Only if none of its matches had room, so that its reason doesn't depend on the limit. Under a boulder in a scatter, most gaps are `:no_match`.
+None.
 
 ## Rules that must always hold
 1. Every new object has the kind, size and payload of one object in my sample, and I'm told which.
@@ -15,18 +13,28 @@
 7. The same input and the same random numbers give the same result.
 8. If a grid that I placed by hand loses an object, a gap tells me where.
 9. Every error that I'm shown was measured.
+10. With a margin, no part of a new object is outside my region, or nearer its edge than the margin.
+11. With a margin, no clump is cut: each member of a planting is new, or already stands in its place among the other objects.
+12. Ground that the margin leaves bare isn't skipped in silence if something belonged there.
 
 ## Other rules that a user would notice
 - Spacing holds between centers and between edges. A pair of kinds that the sample never shows, such as a lone boulder and its own copy, may touch, but not overlap or share a center.
 - A row is a clump if it's no longer than its distance from the next. So rows of four, 100 apart and 300 between rows, give columns of dashes with gaps between them.
 - A far-off stray is part of the sample, and makes everything else one clump.
-- An object is in the region if its center is.
+- With no margin, an object is in the region if its center is. With one, even of 0, it also has to be at least its radius plus the margin from every side of the outline and of every hole, exactly. Only new objects are held to that, and the margin doesn't apply to distances between objects.
+- With a margin, a clump is placed whole or not at all, and one that's partly among the `others` is finished only if all the rest fits. Another match within the limit may put a clump that fits in its place.
+- A spot that stays empty because what belongs there doesn't fit, or has a clump-mate that doesn't, is an `:edge` gap, with no error. Not fitting is never a mismatch.
+- With a margin, a grid or a row keeps its places and its order of kinds, and stops short. An exact one is never shifted to fit, and a hand-placed one may use its usual nudge. A place in the region that loses its object to the margin has an `:edge` gap within one step.
+- A planting is one copy of one clump, or what's added to finish one. Plantings are numbered from 0, in the order of their first placements.
 - Nothing is added within the sample's convex outline, since the empty ground there is taken as meant.
-- The region's edge cuts through a clump, so a daisy at the edge may lack its poppy. A later call that has it among its `others` adds the rest, if the match that it chooses there is that very clump.
+- With no margin, the region's edge cuts through a clump, so a daisy at the edge may lack its poppy. A later call that has it among its `others` adds the rest, if the match that it chooses there is that very clump.
 - A gap is a whole square spot, about the size of the ground that one group has in the sample. At the region's edge it may reach outside, and it may hold an existing object.
 - A spot that a clump has already reached into isn't a gap, even if it has no good match of its own or no room for more.
 - Growth keeps in step across a path or a band of gaps, if the sample is wide enough to lie over both sides. A grid does so across any band of its own gaps. Beyond that, as in a distant region, a new patch starts at random.
 - Existing objects may be closer to each other than the sample's spacing. Only new ones are held to it.
+- A hand-placed grid's places are on the lattice that best fits the sample. So a narrow sample can part from the grid that was meant, and a line of places on the region's very edge can then go missing with no gap.
+- Rule 8 is promised for a grid within 2% of a step. A sample that's over a tenth off, or is made of clumps, is taken as a scatter or a meadow, and may lose objects with no gap.
+- A spot that's over the limit is a `:no_room` gap only if none of its matches had room, so that its reason doesn't depend on the limit. Under a boulder in a scatter, most gaps are `:no_match`.
 - A hand-placed row stretches if its spacing needs that, and a grid leaves an object out instead. One lost object may have up to four gaps around its place.
 - In a hand-placed grid or row, a place that's up to an eighth of a step outside the region gets an object inside it, or a gap.
 - A spot whose match is an empty part of the sample stays empty, and isn't a gap, unless a clearly better match had an object with no room. That one has to be within the limit too, or perfect but for the room.
