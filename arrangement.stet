@@ -27,11 +27,23 @@ pub type Gap = pages.Gap
 pub type GapReason = pages.GapReason
 
 // A new object. It's a copy of `sample[source]`, from a match that had this error. That's none if
-// there was nothing nearby to compare, as where a new patch starts.
-pub data Placement<Payload: Owned> { object: Object<Payload>, source: Size, error: F64? }
+// there was nothing nearby to compare, as where a new patch starts. A planting is one copy of one
+// clump, or what was added to finish one. They're numbered from 0, in the order they were placed.
+pub data Placement<Payload: Owned> {
+  object: Object<Payload>,
+  source: Size,
+  error: F64?,
+  planting: Size,
+}
 
 // What's new. The objects that were already on the page aren't repeated here.
-pub data Extension<Payload: Owned> { placements: List<Placement<Payload>>, gaps: List<Gap> }
+pub data Extension<Payload: Owned> {
+  placements: List<Placement<Payload>>,
+  gaps: List<Gap>,
+  // The sample's clumps, each as its members' indexes in rising order, sorted by first member. A
+  // lone object is a clump of one.
+  clumps: List<List<Size>>,
+}
 
 pub type Problem = sample_too_small | max_error_out_of_range
 
@@ -115,6 +127,7 @@ pub fn extend<Payload: Owned + Copy>(
         result.placements[i].source == addition.source
           and result.placements[i].object.position == addition.disc.position
           and identical(result.placements[i].error, addition.error)
+          and result.placements[i].planting == addition.planting
       }
   }
 
@@ -127,6 +140,7 @@ pub fn extend<Payload: Owned + Copy>(
     object: Object { ..sample[addition.source], position: addition.disc.position },
     source: addition.source,
     error: addition.error,
+    planting: addition.planting,
   })
 
   // The page keeps the spacing rule among discs, and these steps carry it over to the objects.
@@ -152,5 +166,5 @@ pub fn extend<Payload: Owned + Copy>(
     page.request.existing[sample.size + i] == disc_of(other, sample)
   }
 
-  Extension { placements, gaps: page.gaps }
+  Extension { placements, gaps: page.gaps, clumps: pattern.groups }
 }

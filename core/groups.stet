@@ -29,7 +29,8 @@ internal fn shortest_links(points: [Point]) -> List<Link> {
   links
 }
 
-// Returns each group's members, by their indexes. Every point is in one group, perhaps by itself.
+// Returns each group's members, by their indexes in rising order, and the groups by first member.
+// Every point is in one group, perhaps by itself.
 internal fn find_groups(points: [Point]) -> List<List<Size>> {
   // Clusters are merged along the links, and each is judged when its nearest neighbor arrives. One
   // that passes replaces the groups inside it. Both are known by the index of one member.

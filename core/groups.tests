@@ -22,7 +22,8 @@ test "short rows in a tall lattice aren't clumps either" {
   expect groups_of(List.filled_by(25, i => (i % 5 * 68 - i / 5 * 19, i / 5 * 118))).size == 25
 }
 
-test "every point is in exactly one group" (pairs: List<(i8, i8)>) {
+test "every point is in exactly one group, and both are in order" (pairs: List<(i8, i8)>) {
   groups = groups_of(pairs.map(((x, y)) => (x, y)))
   expect groups.flat_map(group => group).sorted() == List<Size>.filled_by(pairs.size, i => i)
+  expect groups.all(group => group.is_sorted()) and groups.map(group => group[0]).is_sorted()
 }

@@ -20,7 +20,7 @@ pub data Gap { area: Rectangle, best_error: F64?, reason: GapReason }
 pub type GapReason = no_match | no_room
 
 // A copy of `sample[source]`, and the error of the match that it came from, if that was measured.
-pub data Addition { source: Size, disc: Disc, error: F64? }
+pub data Addition { source: Size, disc: Disc, error: F64?, planting: Size }
 
 // What the caller asked for. `existing` is everything that's on the page, including the sample.
 pub data Request { sample: List<Disc>, existing: List<Disc>, region: Region, max_error: F64 }
@@ -32,6 +32,8 @@ pub type Page {
   internal readonly canvas: Canvas,
   internal readonly outline: Polygon,
   internal readonly side: Pitch,
+  group_of: List<Size>,
+  planting_count: Size = 0,
   occupied_spots: Set<Spot>,
   gap_spots: Set<Spot>,
   // The spots whose match was good enough but lacked room, and that are yet to be reported. A group
@@ -129,6 +131,7 @@ internal fn Page.new(take request: Request, pattern: Pattern) -> Page {
     canvas,
     outline: pattern.outline,
     side: pattern.pitch,
+    group_of: pattern.group_of,
     occupied_spots: Set(),
     gap_spots: Set(),
   }
@@ -172,8 +175,11 @@ internal fn Page.fill(edit self, spot: Spot, found: Match, lacks_room: Bool) {
       is_copy(@additions[old @additions.size + done], images[done], found.measured_error())
     }
 
+    // A match has one copy of a group at most, with its members side by side.
+    if i == 0 or @group_of[image.source] != @group_of[images[i - 1].source] { @planting_count += 1 }
+
     // allow(slow-guard): The region is tested once more for each object, which costs far less than finding it did.
-    @add(image.source, image.disc.position, found.measured_error())
+    @add(image.source, image.disc.position, found.measured_error(), @planting_count - 1)
   }
 
   if lacks_room {
@@ -198,7 +204,7 @@ spec fn is_copy(addition: Addition, image: Image, error: F64?) -> Bool {
     and identical(addition.error, error)
 }
 
-fn Page.add(edit self, source: Size, position: Point, error: F64?) {
+fn Page.add(edit self, source: Size, position: Point, error: F64?, planting: Size) {
   require @request.region.has(position)
   require error is not some(measured) or measured <= @request.max_error
   require clears_outline(position, @request.sample, @outline)
@@ -209,7 +215,7 @@ fn Page.add(edit self, source: Size, position: Point, error: F64?) {
   spot = Spot.at(position, @side)
   if @gap_spots.has(spot) or not @canvas.place(disc) { panic("the search only adds what has room") }
   @occupied_spots.add(spot)
-  @additions.push(Addition { source, disc, error })
+  @additions.push(Addition { source, disc, error, planting })
 }
 
 // Makes a gap of a spot where no match was good enough.

@@ -1,7 +1,7 @@
 // Checks a result against the rules in NOTES.md, by slow searches that share nothing with the
 // package.
 
-import arrangement { Extension, extend }
+import arrangement { Extension, Placement, extend }
 import random
 import ./plots { Plot, is_among }
 import ./samples { Thing }
@@ -24,6 +24,26 @@ fn smallest_spacings(sample: [Thing]) -> Map<(Text, Text), (Int, Int)> {
   }
 
   smallest
+}
+
+// Expects the plantings to be numbered in order, and each to be all or part of one clump, moved.
+fn check_plantings(sample: [Thing], grown: Extension<Int>) {
+  var count = 0
+  for number, planting in grown.placements.group_by(each => each.planting) {
+    expect number == count
+    count += 1
+    first = planting[0]
+    clump = grown.clumps.first_where(each => each.has(first.source)) else panic("it has a clump")
+    expect Set.of(planting.map(each => each.source)).size == planting.size
+    for each in planting {
+      expect clump.has(each.source) and movement(each, sample) == movement(first, sample)
+    }
+  }
+}
+
+fn movement(placement: Placement<Int>, sample: [Thing]) -> (Int, Int) {
+  (from, to) = (sample[placement.source].position, placement.object.position)
+  (to.x - from.x, to.y - from.y)
 }
 
 pub fn extend_and_check(
@@ -59,5 +79,6 @@ pub fn extend_and_check(
     expect not grown.gaps[..i].any(earlier => earlier.area.has(gap.area.center()))
   }
 
+  check_plantings(sample, grown)
   grown
 }
