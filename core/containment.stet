@@ -62,6 +62,36 @@ pub spec fn meets_an_edge(area: Rectangle, corners: [Point]) -> Bool {
   any i in 0..corners.size { meets(area, before(corners, i), corners[i]) }
 }
 
+// Whether no point of an edge is nearer than `distance`. Its points are those that are some
+// fraction of the way from a to b.
+pub spec fn is_far_from_edge(point: Point, distance: Int, a: Point, b: Point) -> Bool {
+  opaque
+
+  every whole: Int {
+    every part: Int {
+      if 0 <= part <= whole {
+        squared_way(point, a, b, part, whole) >= distance * distance * whole * whole
+      }
+    }
+  }
+}
+
+// The squared distance from a point to the one that's `part / whole` of the way from a to b.
+// Lengths are multiplied by `whole`, so that none is rounded.
+pub spec fn squared_way(point: Point, a: Point, b: Point, part: Int, whole: Int) -> Int {
+  opaque
+
+  across = (a.x - point.x) * whole + (b.x - a.x) * part
+  down = (a.y - point.y) * whole + (b.y - a.y) * part
+  across * across + down * down
+}
+
+pub spec fn is_far_from_edges(point: Point, distance: Int, corners: [Point]) -> Bool {
+  every i in 0..corners.size {
+    is_far_from_edge(point, distance, before(corners, i), corners[i])
+  }
+}
+
 // Whether a point is behind `front`, for someone who's facing this way.
 pub spec fn is_behind(point: Point, front: Point, way: Shift) -> Bool {
   opaque

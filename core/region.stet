@@ -1,6 +1,7 @@
 import random
-import ./containment { is_in_polygon }
+import ./containment { is_far_from_edges, is_in_polygon }
 import ./geometry { Point, Polygon, Rectangle }
+import ./sides { Distance, is_far_from_sides }
 
 // A search for a point can follow an edge that has none on it, such as one shared with a hole.
 const point_searches = 16
@@ -12,6 +13,13 @@ pub type Region { internal outline: Polygon, holes: List<Polygon> }
 pub spec fn Region.contains(self, point: Point) -> Bool {
   is_in_polygon(point, @outline.corners)
     and every hole in @holes { not is_in_polygon(point, hole.corners) }
+}
+
+// Whether a point is in the region, and at least this far from every side of its outline and holes.
+pub spec fn Region.contains_disc(self, center: Point, radius: Int) -> Bool {
+  @contains(center)
+    and is_far_from_edges(center, radius, @outline.corners)
+    and every hole in @holes { is_far_from_edges(center, radius, hole.corners) }
 }
 
 // Takes any two opposite corners.
@@ -46,6 +54,14 @@ pub fn Region.has(self, point: Point) -> Bool {
   claim result == @contains(point)
 
   @outline.has(point) and not @holes.any(hole => hole.has(point))
+}
+
+internal fn Region.has_disc(self, center: Point, radius: Distance) -> Bool {
+  claim result == @contains_disc(center, radius)
+
+  is_far_from_sides(center, radius, @outline.corners)
+    and @holes.all(hole => is_far_from_sides(center, radius, hole.corners))
+    and @has(center)
 }
 
 // Whether the rectangle meets the outline, and isn't swallowed by any one hole.

@@ -25,4 +25,27 @@ test "a random point is found on a line, and not where a hole leaves only an edg
   expect line.without(line.outline.corners).random_point(area, edit rng) is none
 }
 
+test "a disc may touch a side or a corner, but not cross it by any amount" {
+  scale = each(1, 500_000)
+  bed = Region.rectangle(at(0, 0), at(2000 * scale, 2000 * scale))
+  hole = [(993, 524), (1025, 500), (1040, 540)].map(((x, y)) => at(x * scale, y * scale))
+  (x, y, distance) = each((1000, 500, 15), (1043, 544, 5), (30, 900, 30))
+  center = at(x * scale, y * scale)
+  expect bed.without(hole).has_disc(center, distance * scale)
+  expect not bed.without(hole).has_disc(center, distance * scale + 1)
+}
+
+test "a disc isn't in the region if it covers a hole, or is in one" {
+  region = Region.rectangle(at(0, 0), at(100, 100)).without([at(40, 40), at(50, 40), at(40, 50)])
+  expect not region.has_disc(at(38, 38), 20) and not region.has_disc(at(42, 42), 1)
+}
+
+test "the largest discs and sides don't overflow" {
+  far: Coordinate = max_coordinate
+  region = Region.polygon([at(-far, -far), at(far, far), at(-far, far)])
+  expect not region.has_disc(at(each(-far, 0, far), each(-far, far)), 2 * far)
+  expect region.has_disc(at(-414_213_562, 414_213_562), 585_786_437)
+  expect not region.has_disc(at(-414_213_562, 414_213_562), 585_786_438)
+}
+
 expect not Region.polygon([]).has(at(0, 0))
