@@ -31,6 +31,7 @@ fn main() {
     match gap.reason {
       :no_match => Console.print("nothing matched near {gap.area.center()}")
       :no_room => Console.print("there was no room near {gap.area.center()}")
+      :edge => {}  // What belongs here would have been too near the edge.
     }
   }
 }

@@ -11,7 +11,7 @@ import random
 import ./core/geometry
 import ./core/growth
 import ./core/object as objects { disc_of, discs_of }
-import ./core/page as pages { Request }
+import ./core/page as pages { Margin, Request }
 import ./core/pattern { Pattern }
 import ./core/region as regions
 import ./core/rules { are_spaced, discs_keep_the_rule, is_outside_outline }
@@ -45,13 +45,14 @@ pub data Extension<Payload: Owned> {
   clumps: List<List<Size>>,
 }
 
-pub type Problem = sample_too_small | max_error_out_of_range
+pub type Problem = sample_too_small | max_error_out_of_range | margin_out_of_range
 
 Problem is Shown {
   fn text(self) -> Text {
     match self {
       :sample_too_small => "the sample needs objects in at least two different positions"
       :max_error_out_of_range => "max_error has to be from 0 to 1"
+      :margin_out_of_range => "margin has to be from 0 to a billion"
     }
   }
 }
@@ -63,15 +64,22 @@ pub const default_max_error = 0.75
 // `max_error` goes from 0, which only accepts a perfect match, to 1, which accepts any. `others` is
 // whatever else is on the page. New objects keep clear of those, and carry on from the ones whose
 // kinds are in the sample.
+//
+// With a `margin`, even of 0, each new object is wholly in the region and at least that far from
+// its edge, and a clump is placed whole or not at all. With none, only an object's center has to be
+// in.
 pub fn extend<Payload: Owned + Copy>(
   sample: [Object<Payload>],
   region: Region,
   edit rng: random.Rng,
   max_error: F64 = default_max_error,
   others: [Object<Payload>] = [],
+  margin: Int? = none,
 ) -> Extension<Payload> fails Problem uses nothing {
   claim succeeds
-    == (0.0 <= max_error <= 1.0 and sample.any(object => object.position != sample[0].position))
+    == (0.0 <= max_error <= 1.0
+      and (margin is not some(width) or 0 <= width <= 1_000_000_000)
+      and sample.any(object => object.position != sample[0].position))
 
   // Each new object is a copy of the sample object that it names, is in the region, and reports
   // no error that's over the limit.
@@ -84,6 +92,13 @@ pub fn extend<Payload: Owned + Copy>(
         })
         and region.contains(placement.object.position)
         and (placement.error is not some(error) or error <= max_error)
+    }
+  }
+
+  // With a margin, all of it is in the region, and that far from the edge.
+  claim if succeeds and margin is some(width) {
+    every placement in result.placements {
+      region.contains_disc(placement.object.position, placement.object.radius + width)
     }
   }
 
@@ -103,7 +118,7 @@ pub fn extend<Payload: Owned + Copy>(
     }
   }
 
-  // A gap's error is over the limit, and a gap of either sort has no new object.
+  // A gap's error is over the limit, and a gap of any sort has no new object.
   claim if succeeds {
     every gap in result.gaps {
       gap.exceeds(max_error)
@@ -111,9 +126,16 @@ pub fn extend<Payload: Owned + Copy>(
     }
   }
 
-  // No part of the region is skipped in silence, even for lack of room.
+  // Only a margin makes an edge gap, and that reports no error.
   claim if succeeds {
-    last growth.grow returned page and page.crowded_spots.is_empty() and every point: Point {
+    every gap in result.gaps {
+      if gap.reason is :edge { margin is not none and gap.best_error is none }
+    }
+  }
+
+  // No part of the region is skipped in silence, even for lack of room or for the margin.
+  claim if succeeds {
+    last growth.grow returned page and page.pending_gaps.is_empty() and every point: Point {
       if region.contains(point) { page.accounts_for(point) }
     }
   }
@@ -132,9 +154,21 @@ pub fn extend<Payload: Owned + Copy>(
   }
 
   if not (0.0 <= max_error <= 1.0) { fail Problem.max_error_out_of_range }
+  var checked_margin: Margin? = none
+  if margin is some(width) {
+    checked_margin = Margin.of(width) else fail Problem.margin_out_of_range
+  }
+
   discs = discs_of(sample, sample)
   pattern = Pattern.of(discs) else fail Problem.sample_too_small
-  request = Request { sample: discs, existing: discs + discs_of(others, sample), region, max_error }
+  request = Request {
+    sample: discs,
+    existing: discs + discs_of(others, sample),
+    region,
+    max_error,
+    margin: checked_margin,
+  }
+
   page = growth.grow(request, pattern, edit rng)
   placements = page.additions.map(addition => Placement {
     object: Object { ..sample[addition.source], position: addition.disc.position },

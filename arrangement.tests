@@ -84,3 +84,11 @@ test "a sample with no scale, or an error that isn't from 0 to 1, is refused" {
   max_error = each(-0.1, 1.1, 0.0 / 0.0)
   expect extend(checkerboard(), region, edit rng, max_error) fails :max_error_out_of_range
 }
+
+test "a margin that isn't from 0 to a billion is refused" {
+  var rng = random.new(1)
+  region = Region.rectangle(at(0, 0), at(500, 500))
+  margin = each(-1, 1_000_000_001, Int.min_value(), Int.max_value())
+  expect extend(checkerboard(), region, edit rng, margin: margin) fails :margin_out_of_range
+  expect extend(checkerboard(), region, edit rng, margin: 1_000_000_000).placements.is_empty()
+}

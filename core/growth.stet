@@ -25,9 +25,9 @@ const blindness = 0.25
 // How much of its error is forgiven a match that copies the most needed groups.
 const steering = 0.5
 
-// A match comes with whether the spot lacked room, either for what that match had to add or for
-// what a clearly better one did.
-type Choice = matched(Match, Bool) | unmatched(F64?)
+// A match comes with why the spot won't get all that belongs there, if it won't. Either that didn't
+// fit, or there was no room for what that match had to add or for what a clearly better one did.
+type Choice = matched(Match, GapReason?) | unmatched(F64?)
 
 // How much of a spot is in the region.
 type Coverage = whole | partial
@@ -52,20 +52,21 @@ type Growth {
 pub fn grow(request: Request, pattern: Pattern, edit rng: random.Rng) -> Page {
   proved require pattern.is_outlined_by(request.sample)
 
-  claim identical(result.request, request) and result.crowded_spots.is_empty()
+  claim identical(result.request, request) and result.pending_gaps.is_empty()
   claim every point: Point {
     if request.region.contains(point) { result.accounts_for(point) }
   }
 
   // Nothing is recorded but what was just chosen.
-  claim before Page.fill(_, _, found, lacks_room) {
-    last Growth.choose returned :matched(chosen, lacked_room)
+  claim before Page.fill(_, _, found, shortfall) {
+    last Growth.choose returned :matched(chosen, chosen_shortfall)
       and identical(found, chosen)
-      and lacks_room == lacked_room
+      and shortfall == chosen_shortfall
   }
 
-  claim before Page.leave_empty(_, _, best_error, _) {
-    last Growth.choose returned :unmatched(lowest) and identical(best_error, lowest)
+  claim before Page.leave_empty(_, _, best_error, reason) {
+    last Growth.choose returned :unmatched(lowest)
+      and (reason is :edge or identical(best_error, lowest))
   }
 
   page = Page(request, pattern)
@@ -126,7 +127,7 @@ pub fn grow(request: Request, pattern: Pattern, edit rng: random.Rng) -> Page {
     if waiting.swap_remove(spot) { growth.spread(spot, edit waiting, edit rng) }
   }
 
-  growth.page.report_crowded()
+  growth.page.report_pending()
   growth.page
 }
 
@@ -166,8 +167,10 @@ fn Growth.footing(self, spot: Spot) -> Footing {
   if shifts.any(shift => @brings_object(around, shift)) { :in_step } else { :bare }
 }
 
+// Whether a shift has an object for the spot, even one that the margin leaves out.
 fn Growth.brings_object(self, around: Surroundings, shift: Shift) -> Bool {
-  not @with_room(@lay(around, shift)).missing.is_empty()
+  found = @with_room(@lay(around, shift))
+  not (found.missing.is_empty() and found.left_out.is_empty())
 }
 
 fn Growth.area_of(self, spot: Spot) -> Rectangle {
@@ -190,7 +193,11 @@ fn Growth.visit(edit self, spot: Spot, edit rng: random.Rng) {
     identical(@page.additions, old @page.additions)
       and ((old @page).is_occupied(spot)
         or spot.area(@page.side) is some(area) and any reason: GapReason {
-          identical(@page.gaps, old @page.gaps + [Gap { area, best_error, reason }])
+          identical(
+            @page.gaps,
+            old @page.gaps
+              + [Gap { area, best_error: if reason is :edge { none } else { best_error }, reason }],
+          )
         })
   }
 
@@ -198,17 +205,21 @@ fn Growth.visit(edit self, spot: Spot, edit rng: random.Rng) {
   if @pattern.outline.encloses(area) { return }
   plan = @plan(area, edit rng)
   match @choose(plan.around, plan.shifts, edit rng) {
-    :matched(found, lacks_room) => {
-      @page.fill(spot, found, lacks_room)
+    :matched(found, shortfall) => {
+      @page.fill(spot, found, shortfall)
       @pass_on(plan.phase, found)
-      if lacks_room { @pass_through(spot, plan) }
+      if shortfall is not none { @pass_through(spot, plan) }
       for each in found.missing { @balance.record(each.group) }
+
+      // What's left out wasn't meant to be absent, so it mustn't count against the spots nearby.
+      if shortfall is :edge { return }
     }
 
     // The match that brought a group here was good enough, so this is no gap.
     :unmatched(_) if @page.is_occupied(spot) => {}
     :unmatched(best_error) => {
-      @page.leave_empty(spot, best_error, @reason_for_gap(plan))
+      reason = @reason_for_gap(plan)
+      @page.leave_empty(spot, if reason is :edge { none } else { best_error }, reason)
       @pass_through(spot, plan)
       return
     }
@@ -217,22 +228,28 @@ fn Growth.visit(edit self, spot: Spot, edit rng: random.Rng) {
   @settled[spot] = if @page.request.region.encloses(area) { :whole } else { :partial }
 }
 
-// Lack of room raises the error, so it may be why every match was refused.
+// Lack of room raises the error, so it may be why every match was refused. And if no match has
+// anything that fits, the spot would be empty at any limit.
 fn Growth.reason_for_gap(self, plan: Plan) -> GapReason {
-  is_blocked = plan.shifts.all(shift => {
+  var reason = GapReason.no_match
+  for shift in plan.shifts {
     found = @with_room(@lay(plan.around, shift))
-    found.is_crowded and found.missing.is_empty()
-  })
+    is_blocked = found.missing.is_empty() and (found.is_crowded or not found.left_out.is_empty())
+    if not is_blocked { return :no_match }
+    reason = if reason is :edge or not found.left_out.is_empty() { :edge } else { :no_room }
+  }
 
-  if is_blocked and not plan.shifts.is_empty() { :no_room } else { :no_match }
+  reason
 }
 
 // Returns one of the best matches that are within the allowed error, or else the lowest error.
 fn Growth.choose(self, around: Surroundings, shifts: [Shift], edit rng: random.Rng) -> Choice {
-  claim if result is :matched(found, lacks_room) {
+  claim if result is :matched(found, shortfall) {
     found.error() <= @page.request.max_error
       and (found.measured_error() is none) == around.discs.is_empty()
-      and (lacks_room or not found.is_crowded)
+      and (shortfall is not none or not found.is_crowded)
+      and (shortfall is :edge) == not found.left_out.is_empty()
+      and shortfall is not :no_match
       and any shift in shifts { identical(found, @with_room(@lay(around, shift))) }
   }
 
@@ -287,7 +304,9 @@ fn Growth.choose(self, around: Surroundings, shifts: [Shift], edit rng: random.R
   }
 
   found = best else return :unmatched(best_error)
-  :matched(found, found.is_crowded or crowded_error + variety < found.error())
+  if not found.left_out.is_empty() { return :matched(found, :edge) }
+  lacks_room = found.is_crowded or crowded_error + variety < found.error()
+  :matched(found, if lacks_room { :no_room } else { none })
 }
 
 // Whether an error is over the limit, and is no lower than the one that's reported.
@@ -301,10 +320,19 @@ fn Growth.lay(self, around: Surroundings, shift: Shift) -> Match {
     compare(@pattern, around, shift, point => @is_settled(point), disc => @others.has(disc))
 
   // A place that the region wants can't lose its object in silence by being a little off.
-  if around.wanted is :one_in(_) {
-    found.drop_crowded(disc => @page.request.region.has(disc.position))
+  is_for_place = around.wanted is :one_in(_)
+  request = @page.request
+  if request.margin is not none {
+    // A member that's out of the spot's sight may be among the others already, and needn't fit.
+    found.crop(disc => not @others.has(disc))
+    found.leave_out(
+      disc => request.fits(disc),
+      point => is_for_place or around.area.has(point) and request.region.has(point),
+    )
+  } else if is_for_place {
+    found.drop_crowded(disc => request.fits(disc))
   } else {
-    found.crop(point => @page.request.region.has(point))
+    found.crop(disc => request.fits(disc))
   }
 
   found

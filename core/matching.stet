@@ -19,11 +19,18 @@ internal type Wanted = all_in_spot | one_in(Rectangle) | nothing
 internal data Image { source: Size, disc: Disc }
 
 // What the page lacks of a group that reaches into the spot. That's all of it, unless it was cut.
-internal data Missing { group: Size, images: List<Image> }
+internal data Missing {
+  group: Size,
+  images: List<Image>,
+  // A member that would be out of the range of coordinates has no image.
+  is_in_range: Bool = true,
+}
 
 // How well the sample fits in one position.
 internal data Match {
   missing: List<Missing> = [],
+  // The members of the groups that belong in the spot, but don't fit within the margin.
+  left_out: List<Image> = [],
   // Each object that's compared adds its weight, and up to that much cost.
   cost: F64 = 0.0,
   weight: F64 = 0.0,
@@ -104,9 +111,11 @@ internal fn compare(
       found.count(1.0, weight_at(position, center, pattern))
     } else if is_wanted and not found.missing.any(each => each.group == group) {
       absent = pattern.groups[group].filter(member => not is_paired[member])
+      members = absent.filter_map(member => image_of(member, pattern, shift))
       found.missing.push(Missing {
         group,
-        images: absent.filter_map(member => image_of(member, pattern, shift)),
+        is_in_range: members.size == absent.size,
+        images: members,
       })
     }
   }
@@ -115,9 +124,21 @@ internal fn compare(
 }
 
 // Drops the missing objects that aren't wanted, which is no mismatch.
-internal fn Match.crop(edit self, is_wanted: fn(Point) -> Bool) {
-  for edit each in @missing { each.images.retain(image => is_wanted(image.disc.position)) }
+internal fn Match.crop(edit self, is_wanted: fn(Disc) -> Bool) {
+  for edit each in @missing { each.images.retain(image => is_wanted(image.disc)) }
   @missing.retain(each => not each.images.is_empty())
+}
+
+// Drops each missing group that doesn't fit whole, which is no mismatch. It's noted as left out if
+// one of its members belongs here.
+internal fn Match.leave_out(edit self, fits: fn(Disc) -> Bool, belongs: fn(Point) -> Bool) {
+  for each in replace(edit @missing, []) {
+    if each.is_in_range and each.images.all(image => fits(image.disc)) {
+      @missing.push(each)
+    } else if each.images.any(image => belongs(image.disc.position)) {
+      @left_out.extend(each.images)
+    }
+  }
 }
 
 // Drops each missing group that can't be placed whole, and counts it as a mismatch.

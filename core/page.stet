@@ -13,17 +13,27 @@ import ./spacing { Spacing, keeps_spacing }
 import ./spots { Spot }
 
 // A spot that was left empty. If every match there was over the limit, `best_error` is the lowest
-// of their errors. It's none if one was good enough, or the sample couldn't be laid over it at all.
+// of their errors. It's none if one was good enough, or the sample couldn't be laid over it at all,
+// and for an edge gap.
 pub data Gap { area: Rectangle, best_error: F64?, reason: GapReason }
 
-// Either nothing in the sample was like the spot's surroundings, or what belongs there had no room.
-pub type GapReason = no_match | no_room
+// Either nothing in the sample was like the spot's surroundings, or what belongs there had no room,
+// or it or a member of its clump doesn't fit within the margin.
+pub type GapReason = no_match | no_room | edge
+
+pub type Margin = Int where 0 <= it <= max_coordinate
 
 // A copy of `sample[source]`, and the error of the match that it came from, if that was measured.
 pub data Addition { source: Size, disc: Disc, error: F64?, planting: Size }
 
 // What the caller asked for. `existing` is everything that's on the page, including the sample.
-pub data Request { sample: List<Disc>, existing: List<Disc>, region: Region, max_error: F64 }
+pub data Request {
+  sample: List<Disc>,
+  existing: List<Disc>,
+  region: Region,
+  max_error: F64,
+  margin: Margin? = none,
+}
 
 pub type Page {
   pub readonly request: Request,
@@ -36,16 +46,18 @@ pub type Page {
   planting_count: Size = 0,
   occupied_spots: Set<Spot>,
   gap_spots: Set<Spot>,
-  // The spots whose match was good enough but lacked room, and that are yet to be reported. A group
-  // from another spot may still reach into one, which it couldn't if that were a gap already.
-  pub readonly crowded_spots: List<Spot> = [],
-  // The spots that were given a match within the allowed error, and room for all that it had to
-  // add.
+  // The spots whose match was good enough but lacked room or didn't fit, and that are yet to be
+  // reported. A group from another spot may still reach into one, which it couldn't if that were a
+  // gap already.
+  pub readonly pending_gaps: Map<Spot, GapReason> = Map(),
+  // The spots that were given a match within the allowed error, and all that it had to add.
   matched_spots: ProofOnly<List<Spot>> = proof_only([]),
 }
   claim every addition in @additions { @request.accepts(addition) }
   claim @request.is_spaced(@additions)
   claim every gap in @gaps { gap.exceeds(@request.max_error) }
+  claim every gap in @gaps { @request.explains(gap.reason, gap.best_error) }
+  claim every _, reason in @pending_gaps { @request.explains(reason, none) }
   claim every gap in @gaps {
     every addition in @additions { not gap.area.has(addition.disc.position) }
   }
@@ -77,7 +89,7 @@ pub spec fn Page.accounts_for(self, point: Point) -> Bool {
 
   (any gap in @gaps { gap.area.has(point) })
     or @matched_spots.has(Spot.at(point, @side))
-    or @crowded_spots.has(Spot.at(point, @side))
+    or @pending_gaps.has(Spot.at(point, @side))
     or (any addition in @additions {
       Spot.at(addition.disc.position, @side) == Spot.at(point, @side)
     })
@@ -109,8 +121,21 @@ pub spec fn Request.accepts(self, addition: Addition) -> Bool {
     and addition.disc.kind == @sample[addition.source].kind
     and addition.disc.radius == @sample[addition.source].radius
     and @region.contains(addition.disc.position)
+    and (@margin is not some(margin)
+      or @region.contains_disc(addition.disc.position, addition.disc.radius + margin))
     and is_beyond(addition.disc.position, @sample)
     and (addition.error is not some(error) or error <= @max_error)
+}
+
+// Only a margin makes an edge gap, and that reports no error.
+pub spec fn Request.explains(self, reason: GapReason, best_error: F64?) -> Bool {
+  reason is not :edge or @margin is not none and best_error is none
+}
+
+// Whether the region takes a disc. With no margin, it takes any whose center it has.
+internal fn Request.fits(self, disc: Disc) -> Bool {
+  margin = @margin else return @region.has(disc.position)
+  @region.has_disc(disc.position, disc.radius + margin)
 }
 
 pub spec fn Request.is_spaced(self, additions: [Addition]) -> Bool {
@@ -154,16 +179,18 @@ internal fn Page.has_room(self, disc: Disc) -> Bool {
 // Whether a spot has a new object. A group may reach into a spot before that spot's turn.
 internal fn Page.is_occupied(self, spot: Spot) -> Bool { @occupied_spots.has(spot) }
 
-// Adds all that a match found missing.
-internal fn Page.fill(edit self, spot: Spot, found: Match, lacks_room: Bool) {
+// Adds all that a match found missing. `shortfall` says why that isn't all that belongs in the
+// spot.
+internal fn Page.fill(edit self, spot: Spot, found: Match, shortfall: GapReason?) {
   proved require found.error() <= @request.max_error
+  require shortfall is not :edge or @request.margin is not none
 
   claim are_copies(@additions, old @additions, found)
   claim @is_done(spot) and @follows(old self) and identical(@gaps, old @gaps)
-  claim if lacks_room {
-    @crowded_spots == old @crowded_spots + [spot] and identical(@matched_spots, old @matched_spots)
+  claim if shortfall is some(reason) {
+    @pending_gaps.get(spot) == reason and identical(@matched_spots, old @matched_spots)
   } else {
-    @crowded_spots == old @crowded_spots
+    identical(@pending_gaps, old @pending_gaps)
   }
 
   images = found.images()
@@ -182,8 +209,8 @@ internal fn Page.fill(edit self, spot: Spot, found: Match, lacks_room: Bool) {
     @add(image.source, image.disc.position, found.measured_error(), @planting_count - 1)
   }
 
-  if lacks_room {
-    @crowded_spots.push(spot)
+  if shortfall is some(reason) {
+    @pending_gaps[spot] = reason
   } else {
     @matched_spots = proof_only(@matched_spots + [spot])
   }
@@ -205,7 +232,7 @@ spec fn is_copy(addition: Addition, image: Image, error: F64?) -> Bool {
 }
 
 fn Page.add(edit self, source: Size, position: Point, error: F64?, planting: Size) {
-  require @request.region.has(position)
+  require @request.fits(Disc { ..@request.sample[source], position })
   require error is not some(measured) or measured <= @request.max_error
   require clears_outline(position, @request.sample, @outline)
 
@@ -222,6 +249,7 @@ fn Page.add(edit self, source: Size, position: Point, error: F64?, planting: Siz
 internal fn Page.leave_empty(edit self, spot: Spot, best_error: F64?, reason: GapReason) {
   require not @is_occupied(spot)
   require best_error is not some(error) or error > @request.max_error
+  require reason is not :edge or @request.margin is not none and best_error is none
 
   claim @is_done(spot) and @follows(old self)
 
@@ -231,6 +259,7 @@ internal fn Page.leave_empty(edit self, spot: Spot, best_error: F64?, reason: Ga
 fn Page.add_gap(edit self, spot: Spot, best_error: F64?, reason: GapReason) {
   proved require not @is_occupied(spot)
   proved require best_error is not some(error) or error > @request.max_error
+  proved require @request.explains(reason, best_error)
 
   claim @is_done(spot) and @follows(old self)
 
@@ -239,17 +268,18 @@ fn Page.add_gap(edit self, spot: Spot, best_error: F64?, reason: GapReason) {
   @gaps.push(Gap { area, best_error, reason })
 }
 
-// Makes a gap of each spot that lacked room and is still empty, now that nothing more will be
+// Makes a gap of each spot that fell short and is still empty, now that nothing more will be
 // added.
-internal fn Page.report_crowded(edit self) {
-  claim @crowded_spots.is_empty() and @follows(old self) and identical(@additions, old @additions)
+internal fn Page.report_pending(edit self) {
+  claim @pending_gaps.is_empty() and @follows(old self) and identical(@additions, old @additions)
   claim identical(@matched_spots, old @matched_spots)
-  claim identical(@gaps[..old @gaps.size], old @gaps)
-    and every gap in @gaps[old @gaps.size..] { gap.reason is :no_room and gap.best_error is none }
-
-  for spot in copy @crowded_spots {
-    if not @is_occupied(spot) { @add_gap(spot, none, :no_room) }
+  claim identical(@gaps[..old @gaps.size], old @gaps) and every gap in @gaps[old @gaps.size..] {
+    (old @pending_gaps).any((_, reason) => reason == gap.reason) and gap.best_error is none
   }
 
-  @crowded_spots = []
+  for spot, reason in copy @pending_gaps {
+    if not @is_occupied(spot) { @add_gap(spot, none, reason) }
+  }
+
+  @pending_gaps = Map()
 }

@@ -18,11 +18,11 @@ test "a spot that lacked room becomes a gap at the end, unless it has got an obj
   region = Region.rectangle(dot(0).position, dot(200).position)
   var page = Page(Request { sample, existing: sample, region, max_error: 0.5 }, pattern)
   for x in [u8(40), 80] {
-    page.fill(Spot.at(dot(x).position, pattern.pitch), Match {}, lacks_room: true)
+    page.fill(Spot.at(dot(x).position, pattern.pitch), Match {}, shortfall: :no_room)
   }
 
-  page.fill(Spot.at(dot(120).position, pattern.pitch), Match {}, lacks_room: false)
+  page.fill(Spot.at(dot(120).position, pattern.pitch), Match {}, shortfall: none)
   page.add(1, dot(40).position, 0.5, planting: 0)
-  page.report_crowded()
+  page.report_pending()
   expect page.gaps is [gap] and gap.area.has(dot(80).position) and gap.reason is :no_room
 }

@@ -11,6 +11,8 @@ pub type Tile = List<List<Text>>
 // How far an object is from its place, across or down. That's up to 2% of a step.
 pub type Wobble = Int where -2 <= it <= 2
 
+pub const checkers: Tile = [["tulip", "fern"], ["fern", "tulip"]]
+
 pub fn bed() -> Plot { box(-1050, -1050, 1650, 1250) }
 
 // Returns the kind that belongs at the nearest place.

@@ -27,7 +27,7 @@ fn smallest_spacings(sample: [Thing]) -> Map<(Text, Text), (Int, Int)> {
 }
 
 // Expects the plantings to be numbered in order, and each to be all or part of one clump, moved.
-fn check_plantings(sample: [Thing], grown: Extension<Int>) {
+fn check_plantings(sample: [Thing], grown: Extension<Int>, others: [Thing], must_be_whole: Bool) {
   var count = 0
   for number, planting in grown.placements.group_by(each => each.planting) {
     expect number == count
@@ -37,6 +37,16 @@ fn check_plantings(sample: [Thing], grown: Extension<Int>) {
     expect Set.of(planting.map(each => each.source)).size == planting.size
     for each in planting {
       expect clump.has(each.source) and movement(each, sample) == movement(first, sample)
+    }
+
+    if not must_be_whole { continue }
+    (across, down) = movement(first, sample)
+    for member in clump {
+      Thing { kind, position, radius, .. } = sample[member]
+      expect planting.any(each => each.source == member) or others.any(other => {
+        (other.kind, other.radius) == (kind, radius)
+          and (other.position.x, other.position.y) == (position.x + across, position.y + down)
+      })
     }
   }
 }
@@ -52,9 +62,10 @@ pub fn extend_and_check(
   seed: Int,
   max_error: F64,
   others: [Thing] = [],
+  margin: Int? = none,
 ) -> Extension<Int> {
   var rng = random.new(seed)
-  grown = extend(sample, plot.region(), edit rng, max_error, others)
+  grown = extend(sample, plot.region(), edit rng, max_error, others, margin)
   smallest = smallest_spacings(sample)
   var page = sample + others
   for placement in grown.placements {
@@ -63,6 +74,7 @@ pub fn extend_and_check(
     expect (object.kind, object.radius, object.payload)
       == (original.kind, original.radius, original.payload)
     expect plot.has(object.position)
+    if margin is some(width) { expect plot.has_disc(object.position, object.radius + width) }
     if placement.error is some(error) { expect 0.0 <= error <= max_error }
     expect not is_among(object.position, sample.map(each => each.position))
     expect not grown.gaps.any(gap => gap.area.has(object.position))
@@ -76,9 +88,10 @@ pub fn extend_and_check(
 
   for i, gap in grown.gaps {
     if gap.best_error is some(error) { expect max_error < error <= 1.0 }
+    if gap.reason is :edge { expect margin is not none and gap.best_error is none }
     expect not grown.gaps[..i].any(earlier => earlier.area.has(gap.area.center()))
   }
 
-  check_plantings(sample, grown)
+  check_plantings(sample, grown, others, must_be_whole: margin is not none)
   grown
 }

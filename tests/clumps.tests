@@ -6,7 +6,7 @@ import ./plots { at, box, square }
 import ./samples { checkerboard, meadow, pairs }
 
 // Returns how many objects each planting has.
-fn planting_sizes(grown: Extension<Int>) -> List<Int> {
+pub fn planting_sizes(grown: Extension<Int>) -> List<Int> {
   grown.placements.group_by(each => each.planting).map((_, planting) => planting.size)
 }
 

@@ -1,12 +1,10 @@
 // Tests that a grid never loses an object without a gap to say where.
 
 import arrangement { Extension, Point }
-import ./beds { Tile, Wobble, bed, by_hand, right_kind, with_one_moved }
+import ./beds { Tile, Wobble, bed, by_hand, checkers, right_kind, with_one_moved }
 import ./checks { extend_and_check }
 import ./plots { Plot, at, box }
 import ./samples { Thing, things }
-
-const checkers: Tile = [["tulip", "fern"], ["fern", "tulip"]]
 
 // Returns the plot's places that lack an object of the right kind within 50 across and down.
 fn holes(sample: [Thing], tile: Tile, plot: Plot, grown: Extension<Int>) -> List<Point> {

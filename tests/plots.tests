@@ -22,6 +22,26 @@ pub fn Plot.has(self, point: Point) -> Bool {
   is_in_polygon(point, @outline) and not @holes.any(hole => is_in_polygon(point, hole))
 }
 
+// Whether a point is in the plot, and at least this far from every side.
+pub fn Plot.has_disc(self, center: Point, radius: Int) -> Bool {
+  @has(center) and ([copy @outline] + @holes).all(corners => {
+    List
+      .filled_by(corners.size, i => i)
+      .all(i => is_far(center, radius, corners[i], corners[(i + 1) % corners.size]))
+  })
+}
+
+// A side is too near if an end is, or if its line is and the point is abreast of it.
+fn is_far(point: Point, radius: Int, a: Point, b: Point) -> Bool {
+  if min(dot(a, a, point), dot(b, b, point)) < radius * radius { return false }
+  if dot(point, b, a) <= 0 or dot(point, a, b) <= 0 { return true }
+  i128(cross(a, b, point)) * cross(a, b, point) >= i128(radius * radius) * dot(a, a, b)
+}
+
+fn dot(a: Point, b: Point, origin: Point) -> Int {
+  (a.x - origin.x) * (b.x - origin.x) + (a.y - origin.y) * (b.y - origin.y)
+}
+
 fn cross(a: Point, b: Point, origin: Point) -> Int {
   (a.x - origin.x) * (b.y - origin.y) - (a.y - origin.y) * (b.x - origin.x)
 }

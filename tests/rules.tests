@@ -21,6 +21,7 @@ test "the rules hold for any sample, region and neighbors" (
   corners: List<(Place, Place)>,
   hole: List<(Place, Place)>,
   allowed: Quarters,
+  margin: Girth,
   seed: u8,
 ) {
   set_time_limit(120s)
@@ -31,7 +32,14 @@ test "the rules hold for any sample, region and neighbors" (
   }
 
   has_scale = sample.any(object => object.position != sample[0].position)
-  _ = extend_and_check(sample, plot, seed, F64(allowed) / 4.0, things_from(others)) catch e {
+  _ = extend_and_check(
+    sample,
+    plot,
+    seed,
+    F64(allowed) / 4.0,
+    things_from(others),
+    each(none, some(Int(margin))),
+  ) catch e {
     expect e == :sample_too_small and not has_scale
     return
   }
@@ -128,9 +136,14 @@ test "the largest coordinates and radii don't overflow" {
     sample.push(Thing { ..sample[0], position: Point { x: far, y: far }, radius: far })
   }
 
-  _ = extend_and_check(sample, square(far), 1, 1.0, [
-    Thing { ..sample[0], kind: "sun", radius: far },
-  ])
+  _ = extend_and_check(
+    sample,
+    square(far),
+    1,
+    1.0,
+    [Thing { ..sample[0], kind: "sun", radius: far }],
+    each(none, some(0), some(Int(far))),
+  )
 }
 
 type Stride = Int where 1 <= it <= 500_000_000
@@ -157,5 +170,11 @@ test "the rules hold for a grid or a row of any scale, at the end of the range o
   })
 
   near = max(far - 6 * across, -far)
-  _ = extend_and_check(sample, box(near, near, far, far), seed, F64(allowed) / 4.0)
+  _ = extend_and_check(
+    sample,
+    box(near, near, far, far),
+    seed,
+    F64(allowed) / 4.0,
+    margin: each(none, some(across / 2)),
+  )
 }
