@@ -8,6 +8,7 @@ import ./geometry { Point, Rectangle, Shift }
 import ./lattice { Lattice }
 import ./matching { Match, Surroundings, compare, unseen_share }
 import ./object { Disc }
+import ./omissions { Omissions }
 import ./page { Gap, GapReason, Page, Request, are_copies }
 import ./pattern { Pattern }
 import ./spots { Spot, growth_order }
@@ -43,6 +44,7 @@ type Growth {
   settled: Map<Spot, Coverage>,
   // What was on the page to begin with, apart from the sample.
   others: Set<Disc>,
+  omissions: Omissions,
   // In a grid or a row, the phase of each spot that has an object or is a gap.
   phases: Map<Spot, Shift> = Map(),
 }
@@ -77,6 +79,7 @@ pub fn grow(request: Request, pattern: Pattern, edit rng: random.Rng) -> Page {
     balance: Balance(pattern.groups.size),
     settled: Map(),
     others,
+    omissions: Omissions(pattern.reach),
     phases: Map.of(
       request.sample,
       disc => (Spot.at(disc.position, pattern.pitch), Shift { x: 0, y: 0 }),
@@ -155,8 +158,9 @@ fn Growth.spread(edit self, first: Spot, edit waiting: Set<Spot>, edit rng: rand
 
 // Whether there's an object near the spot that the sample could be lined up with.
 fn Growth.has_anchor(self, spot: Spot) -> Bool {
-  @page.canvas.around(@area_of(spot).center(), @pattern.reach)
-    .any(disc => @pattern.has_kind(disc.kind))
+  center = @area_of(spot).center()
+  @page.canvas.around(center, @pattern.reach).any(disc => @pattern.has_kind(disc.kind))
+    or not @omissions.around(center, @pattern.reach).is_empty()
 }
 
 fn Growth.footing(self, spot: Spot) -> Footing {
@@ -210,6 +214,9 @@ fn Growth.visit(edit self, spot: Spot, edit rng: random.Rng) {
       @pass_on(plan.phase, found)
       if shortfall is not none { @pass_through(spot, plan) }
       for each in found.missing { @balance.record(each.group) }
+      if @pattern.is_regular {
+        for image in found.left_out { @omissions.add(image.disc) }
+      }
 
       // What's left out wasn't meant to be absent, so it mustn't count against the spots nearby.
       if shortfall is :edge { return }
@@ -325,10 +332,7 @@ fn Growth.lay(self, around: Surroundings, shift: Shift) -> Match {
   if request.margin is not none {
     // A member that's out of the spot's sight may be among the others already, and needn't fit.
     found.crop(disc => not @others.has(disc))
-    found.leave_out(
-      disc => request.fits(disc),
-      point => is_for_place or around.area.has(point) and request.region.has(point),
-    )
+    found.leave_out(disc => request.fits(disc), point => is_for_place or request.region.has(point))
   } else if is_for_place {
     found.drop_crowded(disc => request.fits(disc))
   } else {
@@ -370,6 +374,29 @@ fn Growth.nearest(self, center: Point, reach: Int) -> List<Disc> {
   discs
 }
 
+// Returns what the sample can be lined up with, nearest first. That includes what was left out.
+fn Growth.guides(self, nearest: [Disc], center: Point, reach: Int) -> List<Disc> {
+  omitted = @omissions.around(center, reach)
+  if omitted.is_empty() { return copy nearest }
+  (nearest + omitted).sorted_by(disc => disc.position.squared_distance(center))
+}
+
+fn Growth.distant_guides(self, area: Rectangle) -> List<Disc> {
+  @guides(@nearest(area.center(), @pattern.span), area.center(), @pattern.span)
+}
+
+// Returns the shifts that would match best if what was left out were there.
+fn Growth.best_guided(self, guided: Surroundings, shifts: [Shift]) -> List<Shift> {
+  ranked = shifts.map(shift => {
+    error = @lay(guided, shift).error()
+    refusal = if error <= @page.request.max_error { 0.0 } else { 1.0 }
+    (shift, error + refusal + blindness * unseen_share(@pattern, guided.area, shift))
+  })
+
+  (_, best) = ranked.min_by(((_, rank)) => rank) else return []
+  ranked.filter(((_, rank)) => rank <= best + variety / 2.0).map(((shift, _)) => shift)
+}
+
 // The sample's own ground is settled from the start. Gaps and what's outside the region never are.
 fn Growth.is_settled(self, point: Point) -> Bool {
   if @settled.get(Spot.at(point, @pattern.pitch)) is some(coverage) {
@@ -400,7 +427,7 @@ fn Growth.shifts_to_try(self, around: Surroundings, edit rng: random.Rng) -> Lis
 // Returns the ways to lay the sample from a distant object to the spot. There's nothing to compare
 // them by, so each has to show the whole spot.
 fn Growth.bridges(self, area: Rectangle) -> List<Shift> {
-  alignments(@pattern, area, @nearest(area.center(), @pattern.span))
+  alignments(@pattern, area, @distant_guides(area))
     .filter(shift => unseen_share(@pattern, area, shift) == 0.0)
 }
 

@@ -20,6 +20,7 @@ fn start(max_error: F64, others: [Disc] = []) -> Growth {
     balance: Balance(pattern.groups.size),
     settled: Map(),
     others: Set.of(others),
+    omissions: Omissions(pattern.reach),
   }
 }
 

@@ -130,7 +130,7 @@ internal fn Match.crop(edit self, is_wanted: fn(Disc) -> Bool) {
 }
 
 // Drops each missing group that doesn't fit whole, which is no mismatch. It's noted as left out if
-// one of its members belongs here.
+// one of its members belongs in the region.
 internal fn Match.leave_out(edit self, fits: fn(Disc) -> Bool, belongs: fn(Point) -> Bool) {
   for each in replace(edit @missing, []) {
     if each.is_in_range and each.images.all(image => fits(image.disc)) {

@@ -26,6 +26,8 @@ pub data Pattern {
   closest: F64,
   // None unless the sample is a grid or a row of single objects.
   lattice: Lattice?,
+  // Whether it's a lattice or repeats exactly, so that only one arrangement is right.
+  is_regular: Bool,
 }
 
 // Returns none unless the discs have two different positions, since one gives no scale.
@@ -59,7 +61,19 @@ pub fn Pattern.of(discs: [Disc]) -> Pattern? {
   bounds = Rectangle.around(points)
   span = bounds.low.squared_distance(bounds.high).isqrt() + 1
   closest = links[0].length
-  Pattern { discs: copy discs, groups, group_of, outline, pitch, reach, span, closest, lattice }
+  is_regular = lattice is not none or repeat > 0
+  Pattern {
+    discs: copy discs,
+    groups,
+    group_of,
+    outline,
+    pitch,
+    reach,
+    span,
+    closest,
+    lattice,
+    is_regular,
+  }
 }
 
 // Whether every corner of the outline is one of these discs, so that it takes in no other ground.

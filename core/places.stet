@@ -14,9 +14,14 @@ fn Growth.plan(self, area: Rectangle, edit rng: random.Rng) -> Plan {
   claim result.around.area == area
 
   around = @surroundings(area)
-  shifts = @shifts_to_try(around, edit rng)
-  lattice = @pattern.lattice else return Plan { around, shifts }
-  phases = @phases_near(around, shifts)
+  guided = Surroundings { area, discs: @guides(around.discs, area.center(), @pattern.reach) }
+  shifts = @shifts_to_try(guided, edit rng)
+  lattice = @pattern.lattice else {
+    if guided.discs.size == around.discs.size { return Plan { around, shifts } }
+    return Plan { around, shifts: @best_guided(guided, shifts) }
+  }
+
+  phases = @phases_near(guided, shifts)
   if phases.is_empty() { return Plan { around, shifts } }
   for phase in phases {
     place = lattice.place_in(area, phase) else continue
@@ -50,7 +55,7 @@ fn Growth.phases_near(self, around: Surroundings, shifts: [Shift]) -> List<Shift
   if anchors.is_empty() {
     if @phase_beside(Spot.at(around.area.low, @pattern.pitch)) is some(phase) { return [phase] }
     if @bridges(around.area).is_empty() { return [] }
-    anchors = @nearest(around.area.center(), @pattern.span)
+    anchors = @distant_guides(around.area)
   }
 
   known = anchors.first_items(anchor_count)
@@ -100,7 +105,7 @@ fn Growth.fits(self, disc: Disc, position: Point) -> Bool {
 // which has nothing beside it to keep in step with, and so can stretch if its spacing needs that.
 fn Growth.pass_on(edit self, phase: Shift?, found: Match) {
   lattice = @pattern.lattice else return
-  for image in found.images() {
+  for image in found.images() + found.left_out {
     position = image.disc.position
     var passed = lattice.places[image.source].shift_to(position)
     if phase is some(known) {

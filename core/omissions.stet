@@ -1,0 +1,28 @@
+// Remembers the objects that a margin has left out of a regular pattern. They take up no room and
+// count in no error, but they keep the pattern in step across the bare ground.
+
+import ./geometry { Point }
+import ./grid { Grid, Length }
+import ./object { Disc }
+
+internal type Omissions { discs: Set<Disc>, grid: Grid }
+
+// `side` only affects speed, and should be about the distance that's searched.
+internal fn Omissions.new(side: Length) -> Omissions {
+  Omissions { discs: Set(), grid: Grid(side) }
+}
+
+// Each spot that a clump reaches into leaves it out again.
+internal fn Omissions.add(edit self, disc: Disc) {
+  if @discs.has(disc) { return }
+  @grid.add(@discs.size, disc.position)
+  @discs.add(disc)
+}
+
+// Returns the discs whose centers are less than `reach` from a point.
+internal fn Omissions.around(self, center: Point, reach: Int) -> List<Disc> {
+  if @discs.is_empty() { return [] }
+  @grid.near(center, reach)
+    .map(id => @discs.key_at(id))
+    .filter(disc => disc.position.distance(center) < F64(reach))
+}

@@ -1,0 +1,151 @@
+// Tests that a margin stops an exact pattern short, and otherwise leaves it as it is.
+
+import arrangement { Extension, Point }
+import ./beds { Tile, by_hand, checkers, right_kind }
+import ./checks { extend_and_check }
+import ./margins { has_edge_gap }
+import ./plots { Plot, at, box }
+import ./samples { Thing, things }
+
+type Clump = List<Thing>
+
+// Returns a clump for each column and row from -15 to 25.
+fn everywhere(clump_at: fn(Int, Int) -> Clump) -> List<Clump> {
+  List.filled_by(41 * 41, n => clump_at(n / 41 - 15, n % 41 - 15))
+}
+
+fn tiling(tile: Tile) -> List<Clump> {
+  everywhere((i, k) => [
+    Thing {
+      kind: right_kind(tile, at(i * 100, k * 100)),
+      position: at(i * 100, k * 100),
+      radius: 15,
+      payload: 0,
+    },
+  ])
+}
+
+// A spot that another clump reaches into isn't empty, so it can't be a gap.
+fn shares_a_spot(object: Thing, sample: [Thing], grown: Extension<Int>) -> Bool {
+  Point { x, y } = object.position
+  spot = extend_and_check(sample, box(x, y, x, y), 1, 1.0, margin: 1).gaps[0].area
+  grown.placements.any(each => spot.has(each.object.position))
+}
+
+// The sample is the part of the pattern that's in `shown`. Expects just the other clumps that fit,
+// and an edge gap within a step of each object that's in the plot and was left out.
+fn expect_cut_short(
+  pattern: [Clump],
+  shown: Plot,
+  plot: Plot,
+  margin: Int,
+  max_error: F64,
+  seed: Int,
+) -> Extension<Int> {
+  sample = pattern.filter(clump => shown.has(clump[0].position)).flat_map(clump => clump)
+  grown = extend_and_check(sample, plot, seed, max_error, margin: margin)
+  var expected = Set<Thing>()
+  for clump in pattern.filter(clump => not shown.has(clump[0].position)) {
+    if clump.all(object => plot.has_disc(object.position, object.radius + margin)) {
+      expected.extend(clump)
+    } else {
+      for object in clump {
+        if not plot.has(object.position) { continue }
+        expect has_edge_gap(grown, object.position, 100)
+          or clump.size > 1 and shares_a_spot(object, sample, grown)
+      }
+    }
+  }
+
+  expect Set.of(grown.placements.map(each => each.object)) == expected
+  grown
+}
+
+test "a row fills a strip that's just wide enough, and gives edge gaps in a narrower one" {
+  posts = tiling([["post"]]).filter(clump => clump[0].position.y == 0)
+  (half, count) = each((15, 20), (14, 0))
+  grown = expect_cut_short(posts, box(0, 0, 300, 0), box(-1050, -half, 1350, half), 0, 0.75, 1)
+  expect grown.placements.size == count
+}
+
+test "a row keeps its places and its order beyond a long neck that's too narrow for it" {
+  row = tiling([["tulip", "tulip", "fern"]]).filter(clump => clump[0].position.y == 0)
+  plot = Plot { ..box(-50, -40, 2450, 40), holes: [box(750, 5, 1750, 90).outline] }
+  _ = expect_cut_short(row, box(0, 0, 600, 0), plot, 0, each(0.0, 0.75), each(1, 2))
+}
+
+test "an object that had only what was left out to go by reports no error" {
+  grown =
+    expect_cut_short(tiling(checkers), box(0, 0, 400, 300), box(450, -700, 2450, 900), 700, 0.0, 1)
+  expect grown.placements[0].error is none and grown.gaps.all(gap => gap.reason is :edge)
+}
+
+type Kind = tulip | fern | pebble
+type Length = Int where 1 <= it <= 3
+type Margin = Int where 0 <= it <= 300
+type Place = Int where -300 <= it <= 1100
+
+// A slanting edge, and a post to keep clear of.
+fn field(edges: [Place; 4], post: (Place, Place)) -> Plot {
+  (x, y) = post
+  Plot {
+    outline: [
+      at(-450, -450),
+      at(1200 + edges[0] / 4, edges[1] / 4 - 400),
+      at(1200 + edges[2] / 4, 1200),
+      at(-450, 1000 + edges[3] / 4),
+    ],
+    holes: [[at(x, y), at(x + 3, y), at(x, y + 3)]],
+  }
+}
+
+test "any exact grid stops short of any edge, with edge gaps alone" (
+  kinds: [[Kind; 3]; 3],
+  size: (Length, Length),
+  edges: [Place; 4],
+  post: (Place, Place),
+  margin: Margin,
+  seed: u8,
+) {
+  set_time_limit(120s)
+  (width, height) = size
+  tile = kinds[..height].map(row => row[..width].map(kind => "{kind.name}"))
+  shown = box(0, 0, width * 200, height * 200)
+  grown = expect_cut_short(tiling(tile), shown, field(edges, post), margin, 0.75, seed)
+  expect grown.gaps.all(gap => gap.reason is :edge)
+}
+
+test "a checkerboard stops short of any edge at a limit of 0, with edge gaps alone" (
+  edges: [Place; 4],
+  post: (Place, Place),
+  margin: Margin,
+  seed: u8,
+) {
+  set_time_limit(120s)
+  grown =
+    expect_cut_short(tiling(checkers), box(0, 0, 400, 300), field(edges, post), margin, 0.0, seed)
+  expect grown.gaps.all(gap => gap.reason is :edge)
+}
+
+type Offset = Int where 8 <= it <= 25
+
+// One nut can be lined up with the other, which would shift a clump to where it fits.
+test "any exact lattice of clumps stops short of any edge, with edge gaps alone" (
+  offsets: [Offset; 3],
+  edges: [Place; 4],
+  post: (Place, Place),
+  margin: Margin,
+  seed: u8,
+) {
+  set_time_limit(120s)
+  pattern = everywhere((i, k) => things([
+    ("bolt", i * 140, k * 140, 4),
+    ("nut", i * 140 + offsets[0], k * 140, 2),
+    ("nut", i * 140 - offsets[1], k * 140 + offsets[2], 2),
+  ]))
+
+  (last, max_error) = each((280, 0.75), (560, 0.0))
+  grown =
+    expect_cut_short(pattern, box(0, 0, last, last), field(edges, post), margin, max_error, seed)
+  expect grown.gaps.all(gap => gap.reason is :edge)
+}
