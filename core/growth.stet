@@ -6,7 +6,7 @@ import random
 import ./balance { Balance }
 import ./geometry { Point, Rectangle, Shift }
 import ./lattice { Lattice }
-import ./matching { Match, Surroundings, compare, unseen_share }
+import ./matching { Image, Match, Surroundings, compare, unseen_share }
 import ./object { Disc }
 import ./omissions { Omissions }
 import ./page { Gap, GapReason, Page, Request, are_copies }

@@ -16,6 +16,8 @@ pub type Lattice {
   // Whether each whole number of steps leads to a place. If not, the places are only where the
   // sample's own repeat, since some are blank or they wobble by design.
   is_plain: Bool,
+  // Whether each sample object is on its place.
+  internal readonly is_exact: Bool,
   // Each sample object's place.
   internal readonly places: List<Point>,
   // How far an object may be from its place, across or down. That's 0 if the sample is exact.
@@ -58,6 +60,7 @@ internal fn Lattice.of(discs: [Disc]) -> Lattice? {
     steps,
     repeats: repeats else steps,
     is_plain: blanks.is_empty(),
+    is_exact: wobble == 0,
     places,
     margin,
     widest_spot: try widest_spot(steps, margin),
@@ -75,6 +78,7 @@ fn with_meant_wobbles(discs: [Disc], steps: Steps, repeats: Steps, wobble: Size)
     steps,
     repeats,
     is_plain: false,
+    is_exact: true,
     places,
     margin,
     widest_spot: try widest_spot(steps, wobble + margin),

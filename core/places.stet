@@ -83,22 +83,43 @@ fn Growth.phase_beside(self, spot: Spot) -> Shift? {
 // make the best match.
 fn Growth.shifts_onto(self, place: Point, sources: [Size], lattice: Lattice) -> List<Shift> {
   shifts = sources.map(source => lattice.places[source].shift_to(place))
-  nudges = lattice.nudges(place)
-  var roomy = List<Shift>()
-  for i, source in sources {
-    disc = @pattern.discs[source]
-    if disc.position.shifted(shifts[i]) is some(usual) and @fits(disc, usual) {
-      roomy.push(shifts[i])
-    } else if nudges.first_where(nudged => @fits(disc, nudged)) is some(nudged) {
-      roomy.push(disc.position.shift_to(nudged))
-    }
+  request = @page.request
+  nudges = if request.margin is not none and lattice.is_exact { [] } else { lattice.nudges(place) }
+  var roomy = @with_nudges(sources, shifts, nudges, disc => request.fits(disc))
+
+  // If only the margin is in the way, these are left out, and so give an edge gap.
+  if roomy.is_empty() and request.margin is not none {
+    roomy = @with_nudges(sources, shifts, nudges, disc => request.region.has(disc.position))
   }
 
   if roomy.is_empty() { shifts } else { roomy }
 }
 
-fn Growth.fits(self, disc: Disc, position: Point) -> Bool {
-  @page.request.region.has(position) and @page.has_room(Disc { ..disc, position })
+// Keeps each source's shift if that brings it to where it fits and has room, or else finds a nudge
+// that does.
+fn Growth.with_nudges(
+  self,
+  sources: [Size],
+  shifts: [Shift],
+  nudges: [Point],
+  fits: fn(Disc) -> Bool,
+) -> List<Shift> {
+  var roomy = List<Shift>()
+  for i, source in sources {
+    disc = @pattern.discs[source]
+    if disc.position.shifted(shifts[i]) is some(usual) and @can_go(disc, usual, fits) {
+      roomy.push(shifts[i])
+    } else if nudges.first_where(nudged => @can_go(disc, nudged, fits)) is some(nudged) {
+      roomy.push(disc.position.shift_to(nudged))
+    }
+  }
+
+  roomy
+}
+
+fn Growth.can_go(self, disc: Disc, position: Point, fits: fn(Disc) -> Bool) -> Bool {
+  moved = Disc { ..disc, position }
+  fits(moved) and @page.has_room(moved)
 }
 
 // The first object of a new patch is taken to be on its place. So is one that was nudged in a row,
@@ -109,12 +130,22 @@ fn Growth.pass_on(edit self, phase: Shift?, found: Match) {
     position = image.disc.position
     var passed = lattice.places[image.source].shift_to(position)
     if phase is some(known) {
-      moved = @pattern.discs[image.source].position.shift_to(position).minus(known)
-      if not lattice.is_row() or lattice.steps.lead_to(moved) { passed = known }
+      if not lattice.is_row() or not @stretches(image, known, lattice) { passed = known }
     }
 
     @phases[Spot.at(position, @pattern.pitch)] = passed
   }
+}
+
+// Whether an object was nudged, unless that was for the margin, which would bend a row along the
+// edge.
+fn Growth.stretches(self, image: Image, phase: Shift, lattice: Lattice) -> Bool {
+  original = @pattern.discs[image.source]
+  moved = original.position.shift_to(image.disc.position).minus(phase)
+  if lattice.steps.lead_to(moved) { return false }
+  if @page.request.margin is none { return true }
+  original.position.shifted(lattice.steps.round(moved).plus(phase)) is some(usual)
+    and @page.request.fits(Disc { ..original, position: usual })
 }
 
 // A gap passes its phase on too, unless that would give it to one of the others.

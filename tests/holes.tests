@@ -3,6 +3,7 @@
 import arrangement { Extension, Point }
 import ./beds { Tile, Wobble, bed, by_hand, checkers, right_kind, with_one_moved }
 import ./checks { extend_and_check }
+import ./margins { has_edge_gap }
 import ./plots { Plot, at, box }
 import ./samples { Thing, things }
 
@@ -104,6 +105,30 @@ test "a small grid keeps in step to the region's far corner at a limit of 0" {
   _ = expect_holes_shown(sample, tile, plot, extend_and_check(sample, plot, 89, 0.0))
 }
 
+// The last column is 14 from the edge and needs 15, and the sample's spacing lets it move by 1.
+test "a hand-placed grid is nudged to fit a margin" {
+  sample = with_one_moved(checkers, 5, 4, 1)
+  plot = box(-50, -50, 914, 350)
+  grown = extend_and_check(sample, plot, each(1, 2), 0.75, margin: 0)
+  expect holes(sample, checkers, plot, grown)
+    .all(place => place.x == 900 and has_edge_gap(grown, place, 100))
+  expect grown.placements.any(each => each.object.position.x == 899)
+}
+
+test "an exact grid isn't nudged to fit a margin, even if every other column is a little off" {
+  sample = by_hand([["dot"]], 5, 5, (i, _) => (i % 2 * 3, 0))
+  grown = extend_and_check(sample, box(-50, -50, 917, 450), each(1, 2), 0.75, margin: 0)
+  expect grown.placements.size == 20 and has_edge_gap(grown, at(903, 200), 100)
+}
+
+test "a hand-placed row doesn't bend to follow a slanting edge" {
+  sample = by_hand([["post"]], 5, 1, (i, _) => (0, [0, 1, 0, -1, 0][i]))
+  plot = Plot { outline: [at(-50, -60), at(3450, 10), at(3450, 100), at(-50, 100)] }
+  grown = extend_and_check(sample, plot, each(1, 2), 0.75, margin: 0)
+  expect grown.placements.size >= 18
+  expect grown.placements.all(each => each.object.position.y <= 12)
+}
+
 type Kind = tulip | fern | pebble
 type Length = Int where 1 <= it <= 3
 type Margin = Int where 0 <= it <= 300
@@ -135,4 +160,31 @@ test "any square grid within 2% has an object or a gap at each place, at any lim
   others = things(boulders.map(((x, y, radius)) => ("boulder"[..], x, y, u16(radius))))
   grown = extend_and_check(sample, plot, seed, each(0.0, 0.1, 0.3, 0.75, 1.0), others)
   _ = expect_holes_shown(sample, tile, plot, grown)
+}
+
+test "any square grid within 2% keeps its order under a margin, with an edge gap at each place that's too near the edge" (
+  kinds: [[Kind; 3]; 3],
+  size: (Length, Length),
+  wobbles: [[(Wobble, Wobble); 7]; 7],
+  beyond: [Margin; 4],
+  margin: Girth,
+  seed: u8,
+) {
+  set_time_limit(120s)
+  (width, height) = size
+  tile = kinds[..height].map(row => row[..width].map(kind => "{kind.name}"))
+  sample = by_hand(tile, 2 * width + 1, 2 * height + 1, (i, k) => if i + k == 0 {
+    (0, 0)
+  } else {
+    wobbles[i][k]
+  })
+
+  plot = box(-beyond[0], -beyond[1], width * 200 + beyond[2], height * 200 + beyond[3])
+  grown = extend_and_check(sample, plot, seed, each(0.0, 0.3, 0.75), margin: Int(margin))
+  expect grown.placements.all(each => each.object.kind == right_kind(tile, each.object.position))
+
+  // A nudge and the error in the step can each bring a place in by up to 12.
+  for place in expect_holes_shown(sample, tile, plot, grown) {
+    expect plot.has_disc(place, max(15 + Int(margin) - 24, 0)) or has_edge_gap(grown, place, 100)
+  }
 }
