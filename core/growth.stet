@@ -238,6 +238,7 @@ fn Growth.visit(edit self, spot: Spot, edit rng: random.Rng) {
 // Lack of room raises the error, so it may be why every match was refused. And if no match has
 // anything that fits, the spot would be empty at any limit.
 fn Growth.reason_for_gap(self, plan: Plan) -> GapReason {
+  if @is_shut_out(plan.around.area) { return :edge }
   var reason = GapReason.no_match
   for shift in plan.shifts {
     found = @with_room(@lay(plan.around, shift))
@@ -247,6 +248,14 @@ fn Growth.reason_for_gap(self, plan: Plan) -> GapReason {
   }
 
   reason
+}
+
+// Whether a meadow's spot is so deep in the margin that it's an edge gap whatever matches there.
+// A regular pattern is followed through the margin instead, since it says just what belongs where.
+fn Growth.is_shut_out(self, area: Rectangle) -> Bool {
+  margin = @page.request.margin else return false
+  not @pattern.is_regular
+    and @page.request.region.shuts_out(area, margin + @pattern.smallest_radius())
 }
 
 // Returns one of the best matches that are within the allowed error, or else the lowest error.
@@ -272,6 +281,12 @@ fn Growth.choose(self, around: Surroundings, shifts: [Shift], edit rng: random.R
 
   var best: Match? = none, best_score = F64.infinity(), best_error: F64? = none
   var crowded_error = F64.infinity()
+
+  // If the best match doesn't fit, the best that does may stand in for it, though that would spoil
+  // a regular pattern. Small groups fit most often, so none stands in while it's ahead of its
+  // share.
+  var stand_in: Match? = none, stand_in_score = F64.infinity()
+  may_stand_in = @page.request.margin is not none and not @pattern.is_regular
   for i, shift in shifts {
     invariant if best is some(found) {
       found.error() <= @page.request.max_error
@@ -292,7 +307,9 @@ fn Growth.choose(self, around: Surroundings, shifts: [Shift], edit rng: random.R
     handicap = rng.float() * variety / 2.0 + blindness * unseen_share(@pattern, around.area, shift)
 
     // Looking for room is slow and can only raise the error, so it's skipped for a sure loser.
-    if best is not none and score(laid.error(), 1.0, handicap) >= best_score { continue }
+    is_candidate = may_stand_in and laid.left_out.is_empty() and not laid.missing.is_empty()
+    to_beat = if is_candidate { stand_in_score } else { best_score }
+    if best is not none and score(laid.error(), 1.0, handicap) >= to_beat { continue }
     laid_error = laid.error()
     found = @with_room(laid)
     error = found.error()
@@ -303,15 +320,22 @@ fn Growth.choose(self, around: Surroundings, shifts: [Shift], edit rng: random.R
     }
 
     if best_error is not some(lowest) or error < lowest { best_error = error }
-    rank = score(error, @need(found), handicap)
-    if error <= @page.request.max_error and (best is none or rank < best_score) {
+    need = @need(found)
+    rank = score(error, need, handicap)
+    if not (error <= @page.request.max_error) { continue }
+    if is_candidate and not found.missing.is_empty() and need >= 0.0 and rank < stand_in_score {
+      stand_in_score = rank
+      stand_in = found
+    }
+
+    if best is none or rank < best_score {
       best_score = rank
       best = found
     }
   }
 
-  found = best else return :unmatched(best_error)
-  if not found.left_out.is_empty() { return :matched(found, :edge) }
+  var found = best else return :unmatched(best_error)
+  if not found.left_out.is_empty() { found = stand_in else return :matched(found, :edge) }
   lacks_room = found.is_crowded or crowded_error + variety < found.error()
   :matched(found, if lacks_room { :no_room } else { none })
 }

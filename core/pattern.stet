@@ -4,7 +4,7 @@ import ./geometry { Point, Polygon, Rectangle, max_coordinate, turn }
 import ./groups { Link, find_groups, shortest_links }
 import ./hull { convex_hull }
 import ./lattice { Lattice }
-import ./object { Disc }
+import ./object { Disc, Radius }
 import ./repeats { repeat_length }
 
 pub type Pitch = Int where 1 <= it <= max_coordinate
@@ -84,6 +84,10 @@ pub spec fn Pattern.is_outlined_by(self, discs: [Disc]) -> Bool {
 }
 
 internal fn Pattern.has_kind(self, kind: Size) -> Bool { kind < @discs.size }
+
+internal fn Pattern.smallest_radius(self) -> Radius {
+  @discs.map(disc => disc.radius).min() else panic("no discs")
+}
 
 // Whether the sample shows what belongs at a place. Just beyond its outline, that's still known
 // where there's no room for another object.

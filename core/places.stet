@@ -14,6 +14,7 @@ fn Growth.plan(self, area: Rectangle, edit rng: random.Rng) -> Plan {
   claim result.around.area == area
 
   around = @surroundings(area)
+  if @is_shut_out(area) { return Plan { around, shifts: [] } }
   guided = Surroundings { area, discs: @guides(around.discs, area.center(), @pattern.reach) }
   shifts = @shifts_to_try(guided, edit rng)
   lattice = @pattern.lattice else {

@@ -1,7 +1,7 @@
 import random
 import ./containment { is_far_from_edges, is_in_polygon }
 import ./geometry { Point, Polygon, Rectangle }
-import ./sides { Distance, is_far_from_sides }
+import ./sides { Distance, hugs_a_side, is_far_from_sides }
 
 // A search for a point can follow an edge that has none on it, such as one shared with a hole.
 const point_searches = 16
@@ -62,6 +62,12 @@ internal fn Region.has_disc(self, center: Point, radius: Distance) -> Bool {
   is_far_from_sides(center, radius, @outline.corners)
     and @holes.all(hole => is_far_from_sides(center, radius, hole.corners))
     and @has(center)
+}
+
+// Whether one side is too near all of a rectangle for such a disc to have its center there.
+internal fn Region.shuts_out(self, area: Rectangle, radius: Distance) -> Bool {
+  hugs_a_side(area, radius, @outline.corners)
+    or @holes.any(hole => hugs_a_side(area, radius, hole.corners))
 }
 
 // Whether the rectangle meets the outline, and isn't swallowed by any one hole.

@@ -1,7 +1,7 @@
 // Measures how far a point is from the sides of a polygon, with nothing rounded.
 
 import ./containment { before, is_far_from_edge, is_far_from_edges, side_of, squared_way }
-import ./geometry { Point, max_coordinate, turn }
+import ./geometry { Point, Rectangle, max_coordinate, turn }
 
 // This is as much as a radius and a margin together.
 pub type Distance = Int where 0 <= it <= 2 * max_coordinate
@@ -18,6 +18,20 @@ internal fn is_far_from_sides(point: Point, distance: Distance, corners: [Point]
   }
 
   true
+}
+
+// Whether all of a rectangle is nearer than this to any one side. It is if its corners are.
+internal fn hugs_a_side(area: Rectangle, distance: Distance, corners: [Point]) -> Bool {
+  var from = corners.last() else return false
+  for to in corners {
+    if area.corners().all(corner => not is_far_from_side(corner, distance, from, to)) {
+      return true
+    }
+
+    from = to
+  }
+
+  false
 }
 
 // Whether a point is at least this far from every point of the side from a to b.

@@ -52,6 +52,16 @@ test "all the ground is near an object or in a gap, whatever the shape and the l
   expect_no_bare_ground(sample, plot, grown, reach, gap_reach)
 }
 
+// Nothing belongs between a grid's places, so rims.tests goes by those instead.
+test "all the ground that a margin leaves bare is near an object or in a gap" {
+  set_time_limit(120s)
+  (sample, reach, gap_reach) = each((meadow(), 900, 1650), (scatter(), 800, 1250))
+  plot = each(square(3500), crescent())
+  grown =
+    extend_and_check(sample, plot, each(1..=3), each(0.0, 0.2, 0.75), margin: each(0, 300, 2000))
+  expect_no_bare_ground(sample, plot, grown, reach, gap_reach)
+}
+
 // No error can be measured there, so even the loosest limit doesn't help.
 test "the ground beside a row is reported, with no error" {
   row = things(List.filled_by(4, i => ("post"[..], i * 100, 0, u16(10))))
