@@ -7,7 +7,7 @@ import ./balance { Balance }
 import ./geometry { Point, Rectangle, Shift }
 import ./lattice { Lattice }
 import ./matching { Image, Match, Surroundings, compare, unseen_share }
-import ./object { Disc }
+import ./object { Disc, Radius }
 import ./omissions { Omissions }
 import ./page { Gap, GapReason, Page, Request, are_copies }
 import ./pattern { Pattern }
@@ -115,7 +115,8 @@ pub fn grow(request: Request, pattern: Pattern, edit rng: random.Rng) -> Page {
 
       if not waiting.has(spot) { continue }
       footing = growth.footing(spot)
-      if footing is :in_step or footing is :remote and may_start_patch {
+      if footing is :in_step
+          or footing is :remote and may_start_patch and growth.can_start(spot, edit rng) {
         waiting.swap_remove(spot)
         growth.spread(spot, edit waiting, edit rng)
       }
@@ -169,6 +170,19 @@ fn Growth.footing(self, spot: Spot) -> Footing {
   shifts = @bridges(around.area)
   if shifts.is_empty() { return :remote }
   if shifts.any(shift => @brings_object(around, shift)) { :in_step } else { :bare }
+}
+
+// A regular pattern that started in the margin could miss a narrow region altogether. So it waits
+// for a spot where it fits, if there is one.
+fn Growth.can_start(self, spot: Spot, edit rng: random.Rng) -> Bool {
+  if @page.request.margin is none or not @pattern.is_regular { return true }
+  around = Surroundings { area: @area_of(spot), discs: [] }
+
+  // If this finds a start, the visit has to draw the same numbers to find it again.
+  var trial = copy rng
+  if not @fitting_starts(around, @pattern.largest_radius(), edit trial).is_empty() { return true }
+  rng = trial
+  false
 }
 
 // Whether a shift has an object for the spot, even one that the margin leaves out.
@@ -283,8 +297,7 @@ fn Growth.choose(self, around: Surroundings, shifts: [Shift], edit rng: random.R
   var crowded_error = F64.infinity()
 
   // If the best match doesn't fit, the best that does may stand in for it, though that would spoil
-  // a regular pattern. Small groups fit most often, so none stands in while it's ahead of its
-  // share.
+  // a regular pattern.
   var stand_in: Match? = none, stand_in_score = F64.infinity()
   may_stand_in = @page.request.margin is not none and not @pattern.is_regular
   for i, shift in shifts {
@@ -320,10 +333,9 @@ fn Growth.choose(self, around: Surroundings, shifts: [Shift], edit rng: random.R
     }
 
     if best_error is not some(lowest) or error < lowest { best_error = error }
-    need = @need(found)
-    rank = score(error, need, handicap)
+    rank = score(error, @need(found), handicap)
     if not (error <= @page.request.max_error) { continue }
-    if is_candidate and not found.missing.is_empty() and need >= 0.0 and rank < stand_in_score {
+    if is_candidate and rank < stand_in_score and @adds_what_is_due(found) {
       stand_in_score = rank
       stand_in = found
     }
@@ -385,6 +397,12 @@ fn Growth.need(self, found: Match) -> F64 {
   total / F64(found.missing.size)
 }
 
+// Small groups fit most often. So one that's chosen for fitting mustn't be ahead of its share, or
+// they would take over the edge.
+fn Growth.adds_what_is_due(self, found: Match) -> Bool {
+  not found.missing.is_empty() and @need(found) >= 0.0
+}
+
 fn Growth.surroundings(self, area: Rectangle) -> Surroundings {
   Surroundings { area, discs: @nearest(area.center(), @pattern.reach) }
 }
@@ -442,10 +460,30 @@ fn Growth.shifts_to_try(self, around: Surroundings, edit rng: random.Rng) -> Lis
   if not fruitful.is_empty() { return fruitful }
   if not bridges.is_empty() { return bridges }
 
+  for radius in [@pattern.largest_radius(), @pattern.smallest_radius()] {
+    fitting = @fitting_starts(around, radius, edit rng)
+    if not fitting.is_empty() { return fitting }
+  }
+
   // A start outside the region would be dropped, and the spot settled before there was a patch to
   // say what belongs in it. That does no harm in a spot that only grazes the region.
   start = @page.request.region.random_point(area, edit rng) else area.center()
   @pattern.discs.map(disc => disc.position.shift_to(start))
+}
+
+// With a margin, returns the ways to start a patch with something that fits. They're all at one
+// random point where an object of this radius would.
+fn Growth.fitting_starts(
+  self,
+  around: Surroundings,
+  radius: Radius,
+  edit rng: random.Rng,
+) -> List<Shift> {
+  margin = @page.request.margin else return []
+  start = @page.request.region.random_point(around.area, edit rng, radius + margin) else return []
+  @pattern.discs
+    .map(disc => disc.position.shift_to(start))
+    .filter(shift => @adds_what_is_due(@with_room(@lay(around, shift))))
 }
 
 // Returns the ways to lay the sample from a distant object to the spot. There's nothing to compare

@@ -89,6 +89,10 @@ internal fn Pattern.smallest_radius(self) -> Radius {
   @discs.map(disc => disc.radius).min() else panic("no discs")
 }
 
+internal fn Pattern.largest_radius(self) -> Radius {
+  @discs.map(disc => disc.radius).max() else panic("no discs")
+}
+
 // Whether the sample shows what belongs at a place. Just beyond its outline, that's still known
 // where there's no room for another object.
 internal fn Pattern.sees(self, place: Point) -> Bool {

@@ -84,18 +84,25 @@ internal fn Region.encloses(self, area: Rectangle) -> Bool {
   @outline.encloses(area) and not @holes.any(hole => hole.touches(area))
 }
 
-// Looks for a point of the region in a rectangle. It keeps halving that, so it finds even a line.
-internal fn Region.random_point(self, area: Rectangle, edit rng: random.Rng) -> Point? {
-  claim if result is some(point) { @contains(point) }
+// Looks in a rectangle for a point of the region that's at least `radius` from its sides. It keeps
+// halving the rectangle, so it finds even a line.
+internal fn Region.random_point(
+  self,
+  area: Rectangle,
+  edit rng: random.Rng,
+  radius: Distance = 0,
+) -> Point? {
+  claim if result is some(point) { @contains_disc(point, radius) }
 
   for _ in 0..point_searches {
     var part = area
     while part.low != part.high {
-      halves = part.halves().filter(half => @touches(half))
+      halves = part.halves()
+        .filter(half => @touches(half) and not (radius > 0 and @shuts_out(half, radius)))
       part = rng.choice(halves) else break
     }
 
-    if @has(part.low) { return part.low }
+    if @has_disc(part.low, radius) { return part.low }
   }
 
   none

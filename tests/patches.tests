@@ -3,8 +3,9 @@
 
 import arrangement { Coordinate }
 import ./checks { extend_and_check }
+import ./margins { has_edge_gap }
 import ./plots { Plot, at, box }
-import ./samples { checkerboard, things }
+import ./samples { checkerboard, meadow, things }
 import ./seams { expect_checkerboard }
 
 // The patch may start anywhere, but one tile says where all the rest belong.
@@ -66,4 +67,55 @@ test "a checkerboard is whole at any distance, whether or not it's in step" (
 ) {
   set_time_limit(120s)
   expect_whole_patch(box(-distance - 500, y - 700, -distance, y - 100), seed)
+}
+
+// The posts need 10 and the margin 40, on each side and at each end.
+test "with a margin, a row finds any distant strip that it fits in" (
+  top: Place,
+  spare: Thin,
+  seed: u8,
+) {
+  set_time_limit(120s)
+  row = things(List.filled_by(4, i => ("post"[..], i * 100, 0, u16(10))))
+  plot = box(4950, top, 7049, top + 100 + each(0, spare))
+  grown = extend_and_check(row, plot, seed, 0.75, margin: 40)
+  across = grown.placements.map(each => each.object.position.x).sorted()
+  expect across == List.filled_by(20, i => across[0] + i * 100)
+}
+
+test "with a margin, a distant checkerboard is whole as far as it fits" (
+  x: Place,
+  y: Place,
+  width: Length,
+  margin: Length,
+  seed: u8,
+) {
+  set_time_limit(120s)
+  inset = margin - 190
+  plot = box(x - inset, y - inset, x + width + inset, y + 300 + inset)
+  grown = extend_and_check(checkerboard(at(0, 0)), plot, seed, 0.75, margin: inset - 10)
+  first = grown.placements[0].object.position
+  var fitting = 0
+  for column in -20..20 {
+    for row in -20..20 {
+      place = at(first.x + column * 100, first.y + row * 100)
+      if plot.has_disc(place, inset) {
+        fitting += 1
+      } else if plot.has(place) {
+        expect has_edge_gap(grown, place, 100)
+      }
+    }
+  }
+
+  expect grown.placements.size == fitting and grown.gaps.all(gap => gap.reason is :edge)
+}
+
+// The meadow's smallest clump is a pebble of radius 50.
+test "a distant strip gets a meadow's smallest clumps if they fit, and edge gaps if none does" {
+  seed = each(1..=5)
+  wide = extend_and_check(meadow(), box(9000, 9000, 19000, 9110), seed, 0.75, margin: 0)
+  expect not wide.placements.is_empty()
+  narrow = extend_and_check(meadow(), box(9000, 9000, 19000, 9099), seed, 0.75, margin: 0)
+  expect narrow.placements.is_empty() and narrow.gaps.all(gap => gap.reason is :edge)
+  for x in 9000..=19000 by 100 { expect narrow.gaps.any(gap => gap.area.has(at(x, 9050))) }
 }
