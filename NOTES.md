@@ -28,8 +28,8 @@ None.
 - A planting is one copy of one clump, or what's added to finish one. Plantings are numbered from 0, in the order of their first placements.
 - Nothing is added within the sample's convex outline, since the empty ground there is taken as meant.
 - With no margin, the region's edge cuts through a clump, so a daisy at the edge may lack its poppy. A later call that has it among its `others` adds the rest, if the match that it chooses there is that very clump.
-- A gap is a whole square spot, about the size of the ground that one group has in the sample. At the region's edge it may reach outside, and it may hold an existing object.
-- A spot that a clump has already reached into isn't a gap, even if it has no good match of its own or no room for more.
+- A gap is a whole square spot, about the size of the ground that one group has in the sample. At the region's edge it may reach outside, and it may hold an existing object. But if the margin takes an exact pattern's object from a spot that has another, the `:edge` gap is just the part around that place.
+- A spot that a clump has already reached into is otherwise never a gap, even if it has no good match of its own or no room for more.
 - Growth keeps in step across a path or a band of gaps, if the sample is wide enough to lie over both sides. A grid does so across any band of its own gaps. Beyond that, as in a distant region, a new patch starts at random.
 - Existing objects may be closer to each other than the sample's spacing. Only new ones are held to it.
 - A hand-placed grid's places are on the lattice that best fits the sample. So a narrow sample can part from the grid that was meant, and a line of places on the region's very edge can then go missing with no gap.

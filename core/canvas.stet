@@ -1,6 +1,6 @@
 // Holds everything on the page, and refuses a new disc that would crowd another.
 
-import ./geometry { Point }
+import ./geometry { Point, Rectangle }
 import ./grid { Grid }
 import ./object { Disc, Radius }
 import ./spacing { Spacing }
@@ -54,6 +54,16 @@ internal fn Canvas.place(edit self, disc: Disc) -> Bool {
   if not @has_room(disc) { return false }
   @add(disc)
   true
+}
+
+// Whether no disc has its center in a rectangle.
+internal fn Canvas.is_clear(self, area: Rectangle) -> Bool {
+  claim if result {
+    every disc in @discs { not area.has(disc.position) }
+  }
+
+  reach = max(area.high.x - area.low.x, area.high.y - area.low.y)
+  @grid.near(area.low, reach).all(id => not area.has(@discs[id].position))
 }
 
 // Returns the discs whose centers are less than `reach` from a point.

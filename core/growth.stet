@@ -132,6 +132,9 @@ pub fn grow(request: Request, pattern: Pattern, edit rng: random.Rng) -> Page {
   }
 
   growth.page.report_pending()
+
+  // A lattice's spots have one place each.
+  if pattern.lattice is none { growth.page.report_omitted(growth.omissions.positions()) }
   growth.page
 }
 

@@ -19,6 +19,8 @@ internal fn Omissions.add(edit self, disc: Disc) {
   @discs.add(disc)
 }
 
+internal fn Omissions.positions(self) -> List<Point> { @discs.map(disc => disc.position) }
+
 // Returns the discs whose centers are less than `reach` from a point.
 internal fn Omissions.around(self, center: Point, reach: Int) -> List<Disc> {
   if @discs.is_empty() { return [] }

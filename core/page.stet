@@ -12,7 +12,9 @@ import ./region { Region }
 import ./spacing { Spacing, keeps_spacing }
 import ./spots { Spot }
 
-// A spot that was left empty. If every match there was over the limit, `best_error` is the lowest
+// A spot that was left empty, or for an edge gap, perhaps just part of one.
+//
+// If every match there was over the limit, `best_error` is the lowest
 // of their errors. It's none if one was good enough, or the sample couldn't be laid over it at all,
 // and for an edge gap.
 pub data Gap { area: Rectangle, best_error: F64?, reason: GapReason }
@@ -282,4 +284,42 @@ internal fn Page.report_pending(edit self) {
   }
 
   @pending_gaps = Map()
+}
+
+// A spot that has a new object can't be a gap, though the margin may have taken another from it.
+// This makes an edge gap of the part where that one belonged, now that nothing more will be added.
+internal fn Page.report_omitted(edit self, points: [Point]) {
+  require points.is_empty() or @request.margin is not none
+
+  claim @follows(old self) and identical(@additions, old @additions)
+  claim identical(@pending_gaps, old @pending_gaps)
+
+  var reported = Set<Rectangle>()
+  for point in points {
+    spot = Spot.at(point, @side)
+    if not @is_occupied(spot) or not @request.region.has(point) { continue }
+    area = @clear_part(spot, point) else continue
+    if reported.has(area) { continue }
+    reported.add(area)
+    @gap_spots.add(spot)
+    @gaps.push(Gap { area, best_error: none, reason: :edge })
+  }
+}
+
+// Halves a spot until the part with the point has no object, so that two parts never half overlap.
+fn Page.clear_part(self, spot: Spot, point: Point) -> Rectangle? {
+  claim if result is some(area) {
+    (every disc in @canvas.discs { not area.has(disc.position) }) and every inside: Point {
+      if area.has(inside) { Spot.at(inside, @side) == spot }
+    }
+  }
+
+  var part = spot.area(@side) else panic("a region's spots are in range")
+  while not @canvas.is_clear(part) {
+    if part.low == part.high { return none }
+    [first, second] = part.halves()
+    part = if first.has(point) { first } else { second }
+  }
+
+  part
 }

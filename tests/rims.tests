@@ -1,6 +1,6 @@
 // Tests that a margin stops an exact pattern short, and otherwise leaves it as it is.
 
-import arrangement { Extension, Point }
+import arrangement { Extension }
 import ./beds { Tile, by_hand, checkers, right_kind }
 import ./checks { extend_and_check }
 import ./margins { has_edge_gap }
@@ -25,13 +25,6 @@ fn tiling(tile: Tile) -> List<Clump> {
   ])
 }
 
-// A spot that another clump reaches into isn't empty, so it can't be a gap.
-fn shares_a_spot(object: Thing, sample: [Thing], grown: Extension<Int>) -> Bool {
-  Point { x, y } = object.position
-  spot = extend_and_check(sample, box(x, y, x, y), 1, 1.0, margin: 1).gaps[0].area
-  grown.placements.any(each => spot.has(each.object.position))
-}
-
 // The sample is the part of the pattern that's in `shown`. Expects just the other clumps that fit,
 // and an edge gap within a step of each object that's in the plot and was left out.
 fn expect_cut_short(
@@ -50,9 +43,7 @@ fn expect_cut_short(
       expected.extend(clump)
     } else {
       for object in clump {
-        if not plot.has(object.position) { continue }
-        expect has_edge_gap(grown, object.position, 100)
-          or clump.size > 1 and shares_a_spot(object, sample, grown)
+        expect not plot.has(object.position) or has_edge_gap(grown, object.position, 100)
       }
     }
   }
@@ -80,6 +71,16 @@ test "an object that had only what was left out to go by reports no error" {
   expect grown.placements[0].error is none and grown.gaps.all(gap => gap.reason is :edge)
 }
 
+// The spots are wider than the columns are apart, so some have two places.
+test "a place that loses its object has an edge gap, even if its spot has another object" {
+  set_time_limit(120s)
+  pattern =
+    everywhere((i, k) => things([("bolt", i * 80, k * 150, 4), ("nut", i * 80, k * 150 + 12, 2)]))
+  plot = box(-50, -50, 600 + 20 * each(0..20), 650)
+  grown = expect_cut_short(pattern, box(0, 0, 400, 610), plot, 15, 0.75, 1)
+  expect grown.gaps.all(gap => gap.reason is :edge)
+}
+
 type Kind = tulip | fern | pebble
 type Length = Int where 1 <= it <= 3
 type Margin = Int where 0 <= it <= 300
@@ -90,10 +91,10 @@ fn field(edges: [Place; 4], post: (Place, Place)) -> Plot {
   (x, y) = post
   Plot {
     outline: [
-      at(-450, -450),
-      at(1200 + edges[0] / 4, edges[1] / 4 - 400),
-      at(1200 + edges[2] / 4, 1200),
-      at(-450, 1000 + edges[3] / 4),
+      at(-250, -250),
+      at(900 + edges[0] / 4, edges[1] / 4 - 250),
+      at(900 + edges[2] / 4, 900),
+      at(-250, 700 + edges[3] / 4),
     ],
     holes: [[at(x, y), at(x + 3, y), at(x, y + 3)]],
   }
