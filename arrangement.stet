@@ -13,8 +13,9 @@ import ./core/growth
 import ./core/object as objects { disc_of, discs_of }
 import ./core/page as pages { Margin, Request }
 import ./core/pattern { Pattern }
+import ./core/plantings { are_whole }
 import ./core/region as regions
-import ./core/rules { are_spaced, discs_keep_the_rule, is_outside_outline }
+import ./core/rules { are_spaced, discs_keep_the_rule, is_clump_mate, is_outside_outline }
 import ./core/spacing { keeps_spacing }
 
 pub type Coordinate = geometry.Coordinate
@@ -102,6 +103,26 @@ pub fn extend<Payload: Owned + Copy>(
     }
   }
 
+  // With a margin, each member of its clump is in its place, in its planting or among the others.
+  claim if succeeds and margin is not none {
+    every placement in result.placements {
+      every clump in result.clumps {
+        if clump.has(placement.source) {
+          every member in clump {
+            (any mate in result.placements {
+              mate.planting == placement.planting
+                and mate.source == member
+                and is_clump_mate(mate.object, member, placement.object, placement.source, sample)
+            })
+              or any other in others {
+                is_clump_mate(other, member, placement.object, placement.source, sample)
+              }
+          }
+        }
+      }
+    }
+  }
+
   // It isn't among the sample's own objects.
   claim if succeeds {
     every placement in result.placements { is_outside_outline(placement.object.position, sample) }
@@ -170,6 +191,11 @@ pub fn extend<Payload: Owned + Copy>(
   }
 
   page = growth.grow(request, pattern, edit rng)
+  if margin is not none
+      and not are_whole(page.additions, pattern.groups, discs, discs_of(others, sample)) {
+    panic("the search only adds whole clumps")
+  }
+
   placements = page.additions.map(addition => Placement {
     object: Object { ..sample[addition.source], position: addition.disc.position },
     source: addition.source,

@@ -306,6 +306,14 @@ fn Growth.choose(self, around: Surroundings, shifts: [Shift], edit rng: random.R
   for i, shift in shifts {
     invariant if best is some(found) {
       found.error() <= @page.request.max_error
+        and found.has_neighbors == not around.discs.is_empty()
+        and any done in shifts { identical(found, @with_room(@lay(around, done))) }
+    }
+
+    invariant if stand_in is some(found) {
+      found.error() <= @page.request.max_error
+        and found.left_out.is_empty()
+        and found.has_neighbors == not around.discs.is_empty()
         and any done in shifts { identical(found, @with_room(@lay(around, done))) }
     }
 

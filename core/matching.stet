@@ -132,6 +132,13 @@ internal fn Match.crop(edit self, is_wanted: fn(Disc) -> Bool) {
 // Drops each missing group that doesn't fit whole, which is no mismatch. It's noted as left out if
 // one of its members belongs in the region.
 internal fn Match.leave_out(edit self, fits: fn(Disc) -> Bool, belongs: fn(Point) -> Bool) {
+  claim identical(@error(), (old self).error())
+  claim every each in old @missing {
+    @missing.has(each)
+      or not @left_out.is_empty()
+      or every image in each.images { not belongs(image.disc.position) }
+  }
+
   for each in replace(edit @missing, []) {
     if each.is_in_range and each.images.all(image => fits(image.disc)) {
       @missing.push(each)

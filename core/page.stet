@@ -279,7 +279,17 @@ internal fn Page.report_pending(edit self) {
     (old @pending_gaps).any((_, reason) => reason == gap.reason) and gap.best_error is none
   }
 
-  for spot, reason in copy @pending_gaps {
+  pending = copy @pending_gaps
+  for spot, reason in pending {
+    invariant @follows(old self) and identical(@pending_gaps, old @pending_gaps)
+    invariant every done, _ in pending {
+      _rest.has(done) or @is_occupied(done) or every point: Point {
+        if Spot.at(point, @side) == done {
+          any gap in @gaps { gap.area.has(point) }
+        }
+      }
+    }
+
     if not @is_occupied(spot) { @add_gap(spot, none, reason) }
   }
 

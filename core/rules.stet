@@ -14,6 +14,24 @@ pub spec fn is_outside_outline<Payload: Owned>(point: Point, sample: [Object<Pay
   }
 }
 
+// Whether an object is to `copied` just as `sample[member]` is to `sample[source]`.
+pub spec fn is_clump_mate<Payload: Owned>(
+  object: Object<Payload>,
+  member: Size,
+  copied: Object<Payload>,
+  source: Size,
+  sample: [Object<Payload>],
+) -> Bool {
+  member < sample.size
+    and source < sample.size
+    and object.kind == sample[member].kind
+    and object.radius == sample[member].radius
+    and object.position.x - copied.position.x
+      == sample[member].position.x - sample[source].position.x
+    and object.position.y - copied.position.y
+      == sample[member].position.y - sample[source].position.y
+}
+
 // No closer, by centers or by edges, than some pair of those kinds in the sample. If it has no such
 // pair, they may touch, but not overlap or share a center.
 pub spec fn are_spaced<Payload: Owned>(
