@@ -1,5 +1,6 @@
 // Times the package on a large region, and fails if the result is far from the sample's density.
-// Its arguments are the number of objects in the sample, of kinds, and about how many to place.
+// Its arguments are the number of objects in the sample, of kinds, about how many to place, and
+// optionally a margin.
 
 import arrangement { Object, Point, Region }
 import random
@@ -21,17 +22,20 @@ fn make_sample(size: Size, kinds: Int, edit rng: random.Rng) -> List<Object<Int>
 }
 
 fn main() -> u8 {
-  [size, kinds, wanted] = Env.args().filter_map(word => word.to_int()).filter(n => n >= 1) else {
-    Log.line("usage: bench SAMPLE_SIZE KINDS OBJECTS")
+  numbers = Env.args().filter_map(word => word.to_int())
+  if not (3 <= numbers.size <= 4) or numbers[..3].any(n => n < 1) {
+    Log.line("usage: bench SAMPLE_SIZE KINDS OBJECTS [MARGIN]")
     return 2
   }
+
+  (size, kinds, wanted) = (numbers[0], numbers[1], numbers[2])
 
   var rng = random.new(1)
   sample = make_sample(size, kinds, edit rng)
   half = wanted.isqrt() * stride / 2
   region = Region.rectangle(Point { x: -half, y: -half }, Point { x: half, y: half })
   start = Clock.monotonic()
-  grown = arrangement.extend(sample, region, edit rng)
+  grown = arrangement.extend(sample, region, edit rng, margin: numbers.get(3))
   elapsed = Clock.monotonic() - start
   Console.print("{grown.placements.size} objects and {grown.gaps.size} gaps in {elapsed}")
   if wanted * 3 / 4 <= size + grown.placements.size <= wanted * 5 / 4 { 0 } else { 1 }

@@ -1,5 +1,6 @@
 // Grows twenty flowers and pebbles into a meadow around a pond, and prints it as an SVG picture.
-// The sample is ringed in white, and any gaps are shaded. An argument sets the seed.
+// The sample is ringed in white, and any gaps but those at the edge are shaded. An argument sets
+// the seed.
 
 import arrangement { Coordinate, Gap, Object, Point, Radius, Region }
 import markup
@@ -56,10 +57,11 @@ fn main() -> u8 {
     return 2
   })
 
-  field = Region.rectangle(at(150, 150), at(9850, 6450)).without(pond)
-  meadow = arrangement.extend(sample, field, edit rng)
+  field = Region.rectangle(at(0, 0), at(10000, 6600)).without(pond)
+  meadow = arrangement.extend(sample, field, edit rng, margin: 20)
 
-  var shapes = meadow.gaps.map(gap => draw_gap(gap))
+  gaps = meadow.gaps.filter(gap => gap.reason is not :edge)
+  var shapes = gaps.map(gap => draw_gap(gap))
   for object in sample { shapes.push(draw_ring(object)) }
   for object in sample { shapes.push(draw(object)) }
   for placement in meadow.placements { shapes.push(draw(placement.object)) }
@@ -74,7 +76,9 @@ fn main() -> u8 {
     """
 
   Console.print(picture.text())
-  Log.line("{meadow.placements.size} objects placed, {meadow.gaps.size} gaps")
+  Log.line(
+    "{meadow.placements.size} objects placed, {gaps.size} gaps, {meadow.gaps.size - gaps.size} more at the edge"
+  )
   0
 }
 
