@@ -22,9 +22,12 @@ None.
 - A row is a clump if it's no longer than its distance from the next. So rows of four, 100 apart and 300 between rows, give columns of dashes with gaps between them.
 - A far-off stray is part of the sample, and makes everything else one clump.
 - With no margin, an object is in the region if its center is. With one, even of 0, it also has to be at least its radius plus the margin from every side of the outline and of every hole, exactly. Only new objects are held to that, and the margin doesn't apply to distances between objects.
-- With a margin, a clump is placed whole or not at all, and one that's partly among the `others` is finished only if all the rest fits. Another match within the limit may put a clump that fits in its place.
-- A spot that stays empty because what belongs there doesn't fit, or has a clump-mate that doesn't, is an `:edge` gap, with no error. Not fitting is never a mismatch.
+- With a margin, a clump is placed whole or not at all, and one that's partly among the `others` is finished only if all the rest fits. Another match within the limit may put a clump that fits in its place, unless that clump is ahead of its share or the sample repeats exactly.
+- A spot that stays empty because what belongs there doesn't fit, or has a clump-mate that doesn't, is an `:edge` gap, with no error. Not fitting is never a mismatch, and it outranks lack of room as a gap's reason.
+- A spot that's over the limit is an `:edge` gap if each of its matches lacked room or didn't fit, and one didn't fit. In a meadow or a scatter, so is every spot that's too deep in the margin for any object.
+- The margin is kept from every side, even the part of a hole's side that's outside the outline or in another hole.
 - With a margin, a grid or a row keeps its places and its order of kinds, and stops short. An exact one is never shifted to fit, and a hand-placed one may use its usual nudge. A place in the region that loses its object to the margin has an `:edge` gap within one step.
+- With a margin, a regular pattern keeps in step across any width of it. A distant patch starts where something fits, if it finds such a spot.
 - A planting is one copy of one clump, or what's added to finish one. Plantings are numbered from 0, in the order of their first placements.
 - Nothing is added within the sample's convex outline, since the empty ground there is taken as meant.
 - With no margin, the region's edge cuts through a clump, so a daisy at the edge may lack its poppy. A later call that has it among its `others` adds the rest, if the match that it chooses there is that very clump.
