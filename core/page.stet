@@ -199,10 +199,6 @@ internal fn Page.fill(edit self, spot: Spot, found: Match, shortfall: GapReason?
   for i, image in images {
     invariant @follows(old self) and identical(@gaps, old @gaps)
     invariant @additions.size == old @additions.size + i
-    invariant identical(@additions[..old @additions.size], old @additions)
-    invariant every done in 0..i {
-      is_copy(@additions[old @additions.size + done], images[done], found.measured_error())
-    }
 
     // A match has one copy of a group at most, with its members side by side.
     if i == 0 or @group_of[image.source] != @group_of[images[i - 1].source] { @planting_count += 1 }

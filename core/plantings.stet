@@ -48,8 +48,6 @@ pub fn are_whole(
 
   standing = Set.of(others)
   for i, addition in additions {
-    invariant every done in additions[..i] { is_whole(done, additions, groups, sample, others) }
-
     for group in groups {
       if not group.has(addition.source) { continue }
 

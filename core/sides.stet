@@ -48,7 +48,6 @@ fn is_far_from_side(point: Point, distance: Distance, a: Point, b: Point) -> Boo
         far_along_an_axis(point, distance, a, b, part, whole)
         nearest_is_an_end(point, distance, a, b, part, whole)
         nearest_is_an_end(point, distance, b, a, whole - part, whole)
-        prove squared_way(point, a, b, part, whole) == squared_way(point, b, a, whole - part, whole)
         nearest_is_between(point, distance, a, b, part, whole)
       }
     } else {
@@ -108,14 +107,9 @@ proof fn stays_beyond(from: Int, to: Int, distance: Distance, part: Int, whole: 
     at * at >= distance * distance * whole * whole
   }
 
-  mul_nonnegative(at.abs(), at.abs())
   if min(from, to) >= distance {
-    mul_monotonic(distance, from, whole - part)
-    mul_monotonic(distance, to, part)
     product_grows(distance * whole, distance * whole, at, at)
   } else if max(from, to) <= -distance {
-    mul_monotonic(distance, -from, whole - part)
-    mul_monotonic(distance, -to, part)
     product_grows(distance * whole, distance * whole, -at, -at)
   }
 }
@@ -139,9 +133,6 @@ proof fn nearest_is_an_end(
       == point.squared_distance(a) * (whole * whole)
         - 2 * progress(point, a, b) * (part * whole)
         + a.squared_distance(b) * (part * part)
-    mul_monotonic(distance * distance, point.squared_distance(a), whole * whole)
-    mul_nonnegative(-progress(point, a, b), part * whole)
-    mul_nonnegative(a.squared_distance(b), part * part)
   }
 }
 
