@@ -92,7 +92,7 @@ A grid or a row is first fitted with an exact lattice of places. Each spot then 
 
 With a margin, a match leaves out each clump that doesn't fit, at no cost to its error. A regular pattern remembers those, and lines the sample up with them to stay in step, but no error is measured against them.
 
-A sample of twenty objects of three kinds gives about 20,000 objects a second on one core, and a million take a minute and 220 MB. Time and memory grow with the region's outline, holes included, and nothing limits them, so check your units. Larger samples are slower: 200 objects give about 1,000 a second. bench/main.stet measures this. A margin adds under a tenth to that, or about a quarter in a region with thousands of corners. It's slower still if a match has to look far, so a ring of 200 gives about 20 a second, and a grid that repeats every six steps about 3,000. A region with 10,000 corners or 500 holes is ten to fifteen times slower than a plain one.
+A sample of twenty objects of three kinds gives about 20,000 objects a second on one core, and a million take a minute and 220 MB. Time and memory grow with the region's outline, holes included, and nothing limits them, so check your units. Larger samples are slower: 200 objects give about 1,000 a second. bench/main.stet measures this. A margin adds about a tenth to the time, or a quarter in a region with thousands of corners. It's slower still if a match has to look far, so a ring of 200 gives about 20 a second, and a grid that repeats every six steps about 3,000. A region with 10,000 corners or 500 holes is ten to fifteen times slower than a plain one.
 
 ## What's proved
 These hold for whatever `extend` returns. The proofs are checked with Int and Text as the payload.
