@@ -1,7 +1,8 @@
 # Notes
 
 ## Open questions about the spec
-None.
+- Should a budget cut a clump when there's a margin? The budget asks for exactly that many objects, and rule 11 says that no clump is cut. Rule 11 is kept, so a budget that ends inside a planting holds all of that planting back, and the count is short by less than one clump.
+- Should it cut one when there's no margin? It does, so that the count is exact. Rule 6 is taken to allow that, as it allows the region's edge to cut one.
 
 ## Rules that must always hold
 1. Every new object has the kind, size and payload of one object in my sample, and I'm told which.
@@ -16,6 +17,8 @@ None.
 10. With a margin, no part of a new object is outside my region, or nearer its edge than the margin.
 11. With a margin, no clump is cut: each member of a planting is new, or already stands in its place among the other objects.
 12. Ground that the margin leaves bare isn't skipped in silence if something belonged there.
+13. I never get more new objects than my budget.
+14. Raising the budget only adds objects. Those that I had stay just as they were.
 
 ## Other rules that a user would notice
 - Spacing holds between centers and between edges. A pair of kinds that the sample never shows, such as a lone boulder and its own copy, may touch, but not overlap or share a center.
@@ -32,7 +35,7 @@ None.
 - Nothing is added within the sample's convex outline, since the empty ground there is taken as meant.
 - With no margin, the region's edge cuts through a clump, so a daisy at the edge may lack its poppy. A later call that has it among its `others` adds the rest, if the match that it chooses there is that very clump.
 - A gap is a whole square spot, about the size of the ground that one group has in the sample. At the region's edge it may reach outside, and it may hold an existing object. But if the margin takes an exact pattern's object from a spot that has another, the `:edge` gap is just the part around that place.
-- A spot that a clump has already reached into is otherwise never a gap, even if it has no good match of its own or no room for more.
+- A spot that a clump has already reached into is otherwise never a gap, even if it has no good match of its own or no room for more, unless the budget ran out before its turn.
 - Growth keeps in step across a path or a band of gaps, if the sample is wide enough to lie over both sides. A grid does so across any band of its own gaps. Beyond that, as in a distant region, a new patch starts at random.
 - Existing objects may be closer to each other than the sample's spacing. Only new ones are held to it.
 - A hand-placed grid's places are on the lattice that best fits the sample. So a narrow sample can part from the grid that was meant, and a line of places on the region's very edge can then go missing with no gap.
@@ -42,3 +45,9 @@ None.
 - In a hand-placed grid or row, a place that's up to an eighth of a step outside the region gets an object inside it, or a gap.
 - A spot whose match is an empty part of the sample stays empty, and isn't a gap, unless a clearly better match had an object with no room. That one has to be within the limit too, or perfect but for the room.
 - A sample that's all in a line only says how to carry on along that line, and the spots beside it are gaps.
+- A budget is a whole number from 0 up, and counts new objects only. If the same call with no budget gives no more than that, the result is just the same, gaps included.
+- Otherwise I get that call's first objects, with the same sources, errors and plantings. That's exactly the budget, unless there's a margin and it ends inside a planting. Then it's all those before that planting, and no smaller one takes its place.
+- The budget runs out at the first object that it holds back. The gaps found until then keep their sorts. All the ground that growth hadn't finished comes back as `:budget` gaps, with no error, even where it would have stayed empty or been a gap of another sort, such as an `:edge` gap.
+- A `:budget` gap is a whole spot, unless a new object is in that spot. Then the ground around the objects' centers comes back as several smaller gaps.
+- In a grid or a row, each place that loses its object to the budget has a `:budget` gap within one step. In a meadow, a clump that's held back may have reached out of those gaps.
+- A call whose budget runs out draws fewer random numbers, so a later call that shares them depends on that budget.
