@@ -66,6 +66,22 @@ internal fn Canvas.is_clear(self, area: Rectangle) -> Bool {
   @grid.near(area.low, reach).all(id => not area.has(@discs[id].position))
 }
 
+// Divides a rectangle into parts that have all of it but the discs' centers.
+internal fn Canvas.clear_parts(self, area: Rectangle) -> List<Rectangle> {
+  claim every point: Point {
+    (any part in result { part.has(point) })
+      == (area.has(point) and every disc in @discs { disc.position != point })
+  }
+
+  reach = max(area.high.x - area.low.x, area.high.y - area.low.y)
+  var parts: List<Rectangle> = [area]
+  for id in @grid.near(area.low, reach) {
+    parts = parts.flat_map(part => part.without(@discs[id].position))
+  }
+
+  parts
+}
+
 // Returns the discs whose centers are less than `reach` from a point.
 internal fn Canvas.around(self, center: Point, reach: Int) -> List<Disc> {
   var found = List<Disc>()

@@ -37,3 +37,23 @@ test "a huge disc keeps others off, far from its center" {
   expect not canvas.has_room(Disc { kind: 0, position: Point { x: 1_000_004, y: 0 }, radius: 5 })
   expect canvas.has_room(Disc { kind: 0, position: Point { x: 1_000_005, y: 0 }, radius: 5 })
 }
+
+type Small = Int where -4 <= it <= 4
+
+test "a rectangle's clear parts have each of its points once, but for the centers" (
+  centers: List<(Small, Small)>,
+  corners: [(Small, Small); 2],
+  side: Side,
+) {
+  dots = centers.map(((x, y)) => Disc { kind: 0, position: Point { x, y }, radius: 1 })
+  [from, to] = corners.map(((x, y)) => Point { x, y }) else panic("there are two")
+  area = Rectangle.spanning(from, to)
+  parts = Canvas(Spacing.of([]), dots, side).clear_parts(area)
+  expect parts.all(part => part.has(part.center()))
+  for x in -5..=5 {
+    for y in -5..=5 {
+      is_clear = area.has(Point { x, y }) and not centers.has((x, y))
+      expect parts.count(part => part.has(Point { x, y })) == if is_clear { 1 } else { 0 }
+    }
+  }
+}

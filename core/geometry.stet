@@ -110,6 +110,35 @@ internal fn Rectangle.halves(self) -> [Rectangle; 2] {
   }
 }
 
+// Returns all of the rectangle but one point, as up to four parts that go around it like a
+// pinwheel's blades.
+internal fn Rectangle.without(self, hole: Point) -> List<Rectangle> {
+  claim every point: Point {
+    (any part in result { part.has(point) }) == (@has(point) and point != hole)
+  }
+
+  if not @has(hole) { return [self] }
+  Point { x, y } = hole
+  var parts = List<Rectangle>()
+  if y > @low.y {
+    parts.push(Rectangle { low: @low, high: Point { x, y: y - 1 } })
+  }
+
+  if x < @high.x {
+    parts.push(Rectangle { low: Point { ..@low, x: x + 1 }, high: Point { ..@high, y } })
+  }
+
+  if y < @high.y {
+    parts.push(Rectangle { low: Point { x, y: y + 1 }, high: @high })
+  }
+
+  if x > @low.x {
+    parts.push(Rectangle { low: Point { ..@low, y }, high: Point { ..@high, x: x - 1 } })
+  }
+
+  parts
+}
+
 // Returns the part that's still in the range of coordinates, if any is.
 internal fn Rectangle.shifted(self, shift: Shift) -> Rectangle? {
   Rectangle.clipped(@low.x + shift.x, @low.y + shift.y, @high.x + shift.x, @high.y + shift.y)
