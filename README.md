@@ -32,6 +32,7 @@ fn main() {
       :no_match => Console.print("nothing matched near {gap.area.center()}")
       :no_room => Console.print("there was no room near {gap.area.center()}")
       :edge => {}  // What belongs here would have been too near the edge.
+      :budget => {}  // This only comes with a budget.
     }
   }
 }

@@ -11,7 +11,7 @@ import random
 import ./core/geometry
 import ./core/growth
 import ./core/object as objects { disc_of, discs_of }
-import ./core/page as pages { Margin, Request }
+import ./core/page as pages { Budget, Margin, Request }
 import ./core/pattern { Pattern }
 import ./core/plantings { are_whole }
 import ./core/region as regions
@@ -46,7 +46,11 @@ pub data Extension<Payload: Owned> {
   clumps: List<List<Size>>,
 }
 
-pub type Problem = sample_too_small | max_error_out_of_range | margin_out_of_range
+pub type Problem =
+  | sample_too_small
+  | max_error_out_of_range
+  | margin_out_of_range
+  | budget_out_of_range
 
 Problem is Shown {
   fn text(self) -> Text {
@@ -54,6 +58,7 @@ Problem is Shown {
       :sample_too_small => "the sample needs objects in at least two different positions"
       :max_error_out_of_range => "max_error has to be from 0 to 1"
       :margin_out_of_range => "margin has to be from 0 to a billion"
+      :budget_out_of_range => "budget can't be negative"
     }
   }
 }
@@ -69,6 +74,10 @@ pub const default_max_error = 0.75
 // With a `margin`, even of 0, each new object is wholly in the region and at least that far from
 // its edge, and a clump is placed whole or not at all. With none, only an object's center has to be
 // in.
+//
+// A `budget` is the most new objects to add. They're the first that the call would add without one,
+// and the ground that was still to be planted comes back as gaps. With a margin, a clump that the
+// budget would cut is held back whole.
 pub fn extend<Payload: Owned + Copy>(
   sample: [Object<Payload>],
   region: Region,
@@ -76,10 +85,12 @@ pub fn extend<Payload: Owned + Copy>(
   max_error: F64 = default_max_error,
   others: [Object<Payload>] = [],
   margin: Int? = none,
+  budget: Int? = none,
 ) -> Extension<Payload> fails Problem uses nothing {
   claim succeeds
     == (0.0 <= max_error <= 1.0
       and (margin is not some(width) or 0 <= width <= 1_000_000_000)
+      and (budget is not some(most) or most >= 0)
       and sample.any(object => object.position != sample[0].position))
 
   // Each new object is a copy of the sample object that it names, is in the region, and reports
@@ -180,6 +191,11 @@ pub fn extend<Payload: Owned + Copy>(
     checked_margin = Margin.of(width) else fail Problem.margin_out_of_range
   }
 
+  var checked_budget: Budget? = none
+  if budget is some(most) {
+    checked_budget = Budget.of(most) else fail Problem.budget_out_of_range
+  }
+
   discs = discs_of(sample, sample)
   pattern = Pattern.of(discs) else fail Problem.sample_too_small
   request = Request {
@@ -188,6 +204,7 @@ pub fn extend<Payload: Owned + Copy>(
     region,
     max_error,
     margin: checked_margin,
+    budget: checked_budget,
   }
 
   page = growth.grow(request, pattern, edit rng)

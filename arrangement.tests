@@ -92,3 +92,11 @@ test "a margin that isn't from 0 to a billion is refused" {
   expect extend(checkerboard(), region, edit rng, margin: margin) fails :margin_out_of_range
   expect extend(checkerboard(), region, edit rng, margin: 1_000_000_000).placements.is_empty()
 }
+
+test "a negative budget is refused, and any other is taken" {
+  var rng = random.new(1)
+  region = Region.rectangle(at(0, 0), at(500, 500))
+  budget = each(-1, Int.min_value())
+  expect extend(checkerboard(), region, edit rng, budget: budget) fails :budget_out_of_range
+  expect extend(checkerboard(), region, edit rng, budget: Int.max_value()).placements.size == 16
+}

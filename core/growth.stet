@@ -97,7 +97,7 @@ pub fn grow(request: Request, pattern: Pattern, edit rng: random.Rng) -> Page {
     invariant identical(growth.page.request, request) and growth.page.side == pattern.pitch
     invariant every seen in order[..i] { waiting.has(seen) or growth.page.is_done(seen) }
 
-    if growth.has_anchor(spot) {
+    if growth.page.has_run_out or growth.has_anchor(spot) {
       growth.spread(spot, edit waiting, edit rng)
     } else {
       waiting.add(spot)
@@ -113,7 +113,7 @@ pub fn grow(request: Request, pattern: Pattern, edit rng: random.Rng) -> Page {
       invariant identical(growth.page.request, request) and growth.page.side == pattern.pitch
       invariant every seen in order { waiting.has(seen) or growth.page.is_done(seen) }
 
-      if not waiting.has(spot) { continue }
+      if growth.page.has_run_out or not waiting.has(spot) { continue }
       footing = growth.footing(spot)
       if footing is :in_step
           or footing is :remote and may_start_patch and growth.can_start(spot, edit rng) {
@@ -224,8 +224,19 @@ fn Growth.visit(edit self, spot: Spot, edit rng: random.Rng) {
 
   area = @area_of(spot)
   if @pattern.outline.encloses(area) { return }
+  if @page.has_run_out {
+    @page.leave_unplanted(spot)
+    return
+  }
+
+  // The budget has no say in what's chosen, so a larger one can only add objects.
   plan = @plan(area, edit rng)
   match @choose(plan.around, plan.shifts, edit rng) {
+    :matched(found, _) if not @page.affords(found) => {
+      @page.run_out(spot, found)
+      return
+    }
+
     :matched(found, shortfall) => {
       @page.fill(spot, found, shortfall)
       @pass_on(plan.phase, found)

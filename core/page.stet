@@ -12,18 +12,20 @@ import ./region { Region }
 import ./spacing { Spacing, keeps_spacing }
 import ./spots { Spot }
 
-// A spot that was left empty, or for an edge gap, perhaps just part of one.
+// A spot that was left empty, or for an edge or a budget gap, perhaps just part of one.
 //
-// If every match there was over the limit, `best_error` is the lowest
-// of their errors. It's none if one was good enough, or the sample couldn't be laid over it at all,
-// and for an edge gap.
+// If every match there was over the limit, `best_error` is the lowest of their errors. It's none if
+// one was good enough, or the sample couldn't be laid over it at all, and for an edge or a budget
+// gap.
 pub data Gap { area: Rectangle, best_error: F64?, reason: GapReason }
 
 // Either nothing in the sample was like the spot's surroundings, or what belongs there had no room,
-// or it or a member of its clump doesn't fit within the margin.
-pub type GapReason = no_match | no_room | edge
+// or it or a member of its clump doesn't fit within the margin, or the budget ran out before it was
+// planted.
+pub type GapReason = no_match | no_room | edge | budget
 
 pub type Margin = Int where 0 <= it <= max_coordinate
+pub type Budget = Int where it >= 0
 
 // A copy of `sample[source]`, and the error of the match that it came from, if that was measured.
 pub data Addition { source: Size, disc: Disc, error: F64?, planting: Size }
@@ -35,12 +37,16 @@ pub data Request {
   region: Region,
   max_error: F64,
   margin: Margin? = none,
+  budget: Budget? = none,
 }
 
 pub type Page {
   pub readonly request: Request,
   pub readonly additions: List<Addition>,
   pub readonly gaps: List<Gap>,
+  // Whether the budget has held an object back. Just reaching it isn't enough, since there may be
+  // nothing more to add.
+  pub readonly has_run_out: Bool = false,
   internal readonly canvas: Canvas,
   internal readonly outline: Polygon,
   internal readonly side: Pitch,
@@ -181,6 +187,12 @@ internal fn Page.has_room(self, disc: Disc) -> Bool {
 // Whether a spot has a new object. A group may reach into a spot before that spot's turn.
 internal fn Page.is_occupied(self, spot: Spot) -> Bool { @occupied_spots.has(spot) }
 
+// Whether the budget has enough left for all that a match found missing.
+internal fn Page.affords(self, found: Match) -> Bool {
+  budget = @request.budget else return true
+  @additions.size + found.images().size <= budget
+}
+
 // Adds all that a match found missing. `shortfall` says why that isn't all that belongs in the
 // spot.
 internal fn Page.fill(edit self, spot: Spot, found: Match, shortfall: GapReason?) {
@@ -195,23 +207,44 @@ internal fn Page.fill(edit self, spot: Spot, found: Match, shortfall: GapReason?
     identical(@pending_gaps, old @pending_gaps)
   }
 
-  images = found.images()
-  for i, image in images {
-    invariant @follows(old self) and identical(@gaps, old @gaps)
-    invariant @additions.size == old @additions.size + i
-
-    // A match has one copy of a group at most, with its members side by side.
-    if i == 0 or @group_of[image.source] != @group_of[images[i - 1].source] { @planting_count += 1 }
-
-    // allow(slow-guard): The region is tested once more for each object, which costs far less than finding it did.
-    @add(image.source, image.disc.position, found.measured_error(), @planting_count - 1)
-  }
-
+  @plant(found.images(), found.measured_error())
   if shortfall is some(reason) {
     @pending_gaps[spot] = reason
   } else {
     @matched_spots = proof_only(@matched_spots + [spot])
   }
+}
+
+// Adds the first objects of a match that the budget can't afford, and leaves the rest of its spot.
+internal fn Page.run_out(edit self, spot: Spot, found: Match) {
+  proved require found.error() <= @request.max_error and not @affords(found)
+
+  budget = @request.budget else panic("only a budget runs out")
+  images = found.images()
+  var count = budget - @additions.size
+
+  // With a margin no clump is cut, even if that leaves some of the budget unspent.
+  while @request.margin is not none and not @starts_planting(images, count) { count -= 1 }
+  @plant(images[..count], found.measured_error())
+  @has_run_out = true
+  @leave_unplanted(spot)
+}
+
+fn Page.plant(edit self, images: [Image], error: F64?) {
+  for i, image in images {
+    invariant @follows(old self) and identical(@gaps, old @gaps)
+    invariant @additions.size == old @additions.size + i
+
+    if @starts_planting(images, i) { @planting_count += 1 }
+
+    // allow(slow-guard): The region is tested once more for each object, which costs far less than finding it did.
+    @add(image.source, image.disc.position, error, @planting_count - 1)
+  }
+}
+
+// A match has one copy of a group at most, with its members side by side.
+fn Page.starts_planting(self, images: [Image], i: Size) -> Bool {
+  i == 0 or @group_of[images[i].source] != @group_of[images[i - 1].source]
 }
 
 // Whether the additions are the earlier ones, and then the match's objects with its error.
@@ -252,6 +285,25 @@ internal fn Page.leave_empty(edit self, spot: Spot, best_error: F64?, reason: Ga
   claim @is_done(spot) and @follows(old self)
 
   @add_gap(spot, best_error, reason)
+}
+
+// Makes a budget gap of a spot. If it has a new object already, more may have belonged there, so
+// the ground around that makes several.
+internal fn Page.leave_unplanted(edit self, spot: Spot) {
+  proved require @has_run_out
+
+  if not @is_occupied(spot) {
+    @add_gap(spot, none, :budget)
+    return
+  }
+
+  whole = spot.area(@side) else panic("a region's spots are in range")
+  @gap_spots.add(spot)
+  for area in @canvas.clear_parts(whole) {
+    if @request.region.touches(area) and not @outline.encloses(area) {
+      @gaps.push(Gap { area, best_error: none, reason: :budget })
+    }
+  }
 }
 
 fn Page.add_gap(edit self, spot: Spot, best_error: F64?, reason: GapReason) {
@@ -300,8 +352,10 @@ internal fn Page.report_omitted(edit self, points: [Point]) {
   claim @follows(old self) and identical(@additions, old @additions)
   claim identical(@pending_gaps, old @pending_gaps)
 
+  // The budget may have made gaps of the whole spot.
+  unreported = points.filter(point => not @gap_spots.has(Spot.at(point, @side)))
   var reported = Set<Rectangle>()
-  for point in points {
+  for point in unreported {
     spot = Spot.at(point, @side)
     if not @is_occupied(spot) or not @request.region.has(point) { continue }
     area = @clear_part(spot, point) else continue

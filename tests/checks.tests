@@ -63,9 +63,11 @@ pub fn extend_and_check(
   max_error: F64,
   others: [Thing] = [],
   margin: Int? = none,
+  budget: Int? = none,
 ) -> Extension<Int> {
   var rng = random.new(seed)
-  grown = extend(sample, plot.region(), edit rng, max_error, others, margin)
+  grown = extend(sample, plot.region(), edit rng, max_error, others, margin, budget)
+  if budget is some(most) { expect grown.placements.size <= most }
   smallest = smallest_spacings(sample)
   var page = sample + others
   for placement in grown.placements {
@@ -89,6 +91,7 @@ pub fn extend_and_check(
   for i, gap in grown.gaps {
     if gap.best_error is some(error) { expect max_error < error <= 1.0 }
     if gap.reason is :edge { expect margin is not none and gap.best_error is none }
+    if gap.reason is :budget { expect budget is not none and gap.best_error is none }
     expect not grown.gaps[..i].any(earlier => earlier.area.has(gap.area.center()))
   }
 
