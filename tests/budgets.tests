@@ -8,7 +8,7 @@ import ./samples { Thing, meadow, pairs }
 
 fn board() -> List<Thing> { by_hand(checkers, 5, 4, (_, _) => (0, 0)) }
 
-fn has_budget_gap(grown: Extension<Int>, place: Point) -> Bool {
+pub fn has_budget_gap(grown: Extension<Int>, place: Point) -> Bool {
   grown.gaps.any(gap => {
     center = gap.area.center()
     gap.reason is :budget and (center.x - place.x).pow(2) + (center.y - place.y).pow(2) <= 100 * 100

@@ -1,0 +1,176 @@
+// Tests any budget against the same call with none.
+
+import arrangement { Extension, Gap, Placement, Point, Rectangle }
+import ./beds { Wobble, by_hand, checkers }
+import ./budgets { has_budget_gap }
+import ./checks { extend_and_check }
+import ./plots { Plot, at, box, is_among, square }
+import ./samples { Thing, meadow, scatter, things }
+
+type Percent = Int where 0 <= it <= 110
+type Quarters = Int where 0 <= it <= 4
+type Margin = u8 where it <= 60
+
+// Returns the first objects, but not part of a planting if they have to be whole.
+fn first_of(full: Extension<Int>, budget: Size, must_be_whole: Bool) -> List<Placement<Int>> {
+  next = full.placements.get(budget) else return copy full.placements
+  full.placements[..budget].filter(each => not must_be_whole or each.planting != next.planting)
+}
+
+fn overlap(a: Gap, b: Gap) -> Bool {
+  max(a.area.low.x, b.area.low.x) <= min(a.area.high.x, b.area.high.x)
+    and max(a.area.low.y, b.area.low.y) <= min(a.area.high.y, b.area.high.y)
+}
+
+// The budget is a share of what the call gives with none. Returns the result, and what it lacks.
+fn extend_and_compare(
+  sample: [Thing],
+  plot: Plot,
+  seed: Int,
+  allowed: Quarters,
+  others: [Thing],
+  margin: Margin?,
+  share: Percent,
+) -> (Extension<Int>, List<Thing>) {
+  (max_error, width) = (F64(allowed) / 4.0, margin.map(each => Int(each)))
+  full = extend_and_check(sample, plot, seed, max_error, others, width)
+  budget = full.placements.size * share / 100
+  grown = extend_and_check(sample, plot, seed, max_error, others, width, budget)
+  expect grown.placements == first_of(full, budget, must_be_whole: margin is not none)
+  expect grown.clumps == full.clumps
+  if full.placements.size <= budget { expect grown == full }
+  for i, gap in grown.gaps { expect not grown.gaps[..i].any(other => overlap(gap, other)) }
+
+  // A spot that's over the limit is a gap at once, and nothing that comes later changes it.
+  refused = grown.gaps.filter(gap => gap.best_error is not none)
+  expect refused == full.gaps.filter(gap => gap.best_error is not none).first_items(refused.size)
+
+  (grown, full.placements[grown.placements.size..].map(each => each.object))
+}
+
+type Kind = tulip | fern | pebble
+type Place = Int where -10 <= it <= 10
+type Girth = u8 where it <= 30
+type Rows = List<(Kind, Place, Place, Girth)> where it.size <= 40
+
+fn things_from(rows: Rows) -> List<Thing> {
+  things(rows.map(((kind, x, y, radius)) => (kind.name, x * 10, y * 10, u16(radius))))
+}
+
+test "any budget gives the first objects, for any sample, region and neighbors" (
+  rows: Rows,
+  others: Rows,
+  corners: List<(Place, Place)>,
+  allowed: Quarters,
+  margin: Margin?,
+  share: Percent,
+  seed: u8,
+) {
+  set_time_limit(120s)
+  sample = things_from(rows)
+  if sample.all(object => object.position == sample[0].position) { return }
+  plot = Plot { outline: corners.map(((x, y)) => at(x * 25, y * 25)) }
+  (grown, lost) =
+    extend_and_compare(sample, plot, seed, allowed, things_from(others), margin, share)
+  expect grown.gaps.any(gap => gap.reason is :budget) == not lost.is_empty()
+}
+
+test "any budget gives a meadow's first objects, and a budget gap in each clump that it holds back" (
+  is_scatter: Bool,
+  allowed: Quarters,
+  margin: Margin?,
+  share: Percent,
+  seed: u8,
+) {
+  set_time_limit(120s)
+  sample = if is_scatter { scatter() } else { meadow() }
+  (grown, lost) = extend_and_compare(sample, square(1900), seed, allowed, [], margin, share)
+  areas = grown.gaps.filter(gap => gap.reason is :budget).map(gap => gap.area)
+  expect areas.is_empty() == lost.is_empty()
+
+  // No clump is 500 wide, and in a scatter each is one object.
+  reach = if is_scatter { 0 } else { 500 }
+  for object in lost {
+    Point { x, y } = object.position
+    expect areas.any(area => {
+      area.low.x - reach <= x <= area.high.x + reach
+        and area.low.y - reach <= y <= area.high.y + reach
+    })
+  }
+}
+
+type Length = Int where 1 <= it <= 3
+type Beyond = Int where 0 <= it <= 300
+
+test "in any grid or row within 2%, each object that's held back has a budget gap within a step" (
+  kinds: [[Kind; 3]; 3],
+  size: (Length, Length),
+  wobbles: [[(Wobble, Wobble); 7]; 7]?,
+  is_row: Bool,
+  beyond: [Beyond; 4],
+  boulder: (Place, Place, Girth),
+  allowed: Quarters,
+  margin: Margin?,
+  share: Percent,
+  seed: u8,
+) {
+  set_time_limit(120s)
+  (width, height) = size
+  tile = kinds[..height].map(row => row[..width].map(kind => "{kind.name}"))
+  rows = if is_row { 1 } else { 2 * height + 1 }
+  sample = by_hand(tile, 2 * width + 1, rows, (i, k) => wobbles.map(all => all[i][k]) else (0, 0))
+  plot = box(-beyond[0], -beyond[1], width * 200 + beyond[2], (rows - 1) * 100 + beyond[3])
+  others = things([("boulder", boulder.0 * 50, boulder.1 * 50, u16(boulder.2))])
+  (grown, lost) = extend_and_compare(sample, plot, seed, allowed, others, margin, share)
+  for object in lost { expect has_budget_gap(grown, object.position) }
+}
+
+// The spots are wider than the columns are apart, so some have two places.
+test "in an exact lattice of clumps, each object that's held back is in a budget gap" (
+  beyond: [Beyond; 2],
+  margin: Margin?,
+  share: Percent,
+  seed: u8,
+) {
+  set_time_limit(120s)
+  sample = List
+    .filled_by(30, n => (n / 5 * 80, n % 5 * 150))
+    .flat_map(((x, y)) => things([("bolt", x, y, 4), ("nut", x, y + 12, 2)]))
+  plot = box(-50, -50, 450 + beyond[0], 650 + beyond[1] / 2)
+  (grown, lost) = extend_and_compare(sample, plot, seed, 3, [], margin, share)
+  for object in lost {
+    expect grown.gaps.any(gap => gap.reason is :budget and gap.area.has(object.position))
+  }
+}
+
+// The boulder takes one place beside the sample, and the margin takes the top and bottom rows.
+test "the gaps that were found before the budget ran out keep their sorts" {
+  sample = by_hand(checkers, 5, 4, (_, _) => (0, 0))
+  plot = box(-50, -110, 3050, 410)
+  boulder = things([("boulder", 600, 100, 30)])
+  max_error = each(0.0, 0.75)
+  full = extend_and_check(sample, plot, 1, max_error, boulder, margin: 0)
+  grown = extend_and_check(sample, plot, 1, max_error, boulder, margin: 0, budget: 50)
+  early = full.gaps.filter(gap => gap.area.high.x < 1000)
+  expect early.any(gap => gap.reason is :no_room) and early.any(gap => gap.reason is :edge)
+  expect grown.gaps.filter(gap => gap.area.high.x < 1000) == early
+  expect grown.gaps.all(gap => gap.area.low.x < 2200 or gap.reason is :budget)
+}
+
+test "a budget stops a distant patch too" {
+  sample = by_hand(checkers, 5, 4, (_, _) => (0, 0))
+  plot = box(9000, 9000, 9999, 9999)
+  (grown, lost) = extend_and_compare(sample, plot, 1, 3, [], each(none, some(0)), each(0, 1, 50))
+  expect not lost.is_empty() and lost.all(object => has_budget_gap(grown, object.position))
+}
+
+test "no budget gap is wholly outside the region, or among the sample's own objects" {
+  grown = extend_and_check(meadow(), square(1500), each(1, 2), 0.75, budget: each(0..20))
+  centers = meadow().map(object => object.position)
+  for gap in grown.gaps {
+    Rectangle { low, high } = gap.area
+    expect max(low.x, low.y) <= 1500 and min(high.x, high.y) >= -1500
+    corners = box(low.x, low.y, high.x, high.y).outline
+    expect not corners.all(corner => is_among(corner, centers))
+  }
+}
