@@ -165,7 +165,22 @@ pub fn extend<Payload: Owned + Copy>(
     }
   }
 
-  // No part of the region is skipped in silence, even for lack of room or for the margin.
+  // There are never more new objects than the budget.
+  claim if succeeds and budget is some(most) { result.placements.size <= most }
+
+  // Only a budget makes a budget gap, and that reports no error. With no margin, none of the budget
+  // is then left.
+  claim if succeeds {
+    every gap in result.gaps {
+      if gap.reason is :budget {
+        gap.best_error is none
+          and budget is some(most)
+          and (margin is not none or result.placements.size == most)
+      }
+    }
+  }
+
+  // No part of the region is skipped in silence, even for lack of room, the margin or the budget.
   claim if succeeds {
     last growth.grow returned page and page.pending_gaps.is_empty() and every point: Point {
       if region.contains(point) { page.accounts_for(point) }

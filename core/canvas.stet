@@ -74,9 +74,18 @@ internal fn Canvas.clear_parts(self, area: Rectangle) -> List<Rectangle> {
   }
 
   reach = max(area.high.x - area.low.x, area.high.y - area.low.y)
+  centers = @grid.near(area.low, reach).map(id => @discs[id].position)
+  prove every disc in @discs {
+    if area.has(disc.position) { centers.has(disc.position) }
+  }
+
   var parts: List<Rectangle> = [area]
-  for id in @grid.near(area.low, reach) {
-    parts = parts.flat_map(part => part.without(@discs[id].position))
+  for i, center in centers {
+    invariant every point: Point {
+      (any part in parts { part.has(point) }) == (area.has(point) and not centers[..i].has(point))
+    }
+
+    parts = parts.flat_map(part => part.without(center))
   }
 
   parts

@@ -9,7 +9,7 @@ import ./lattice { Lattice }
 import ./matching { Image, Match, Surroundings, compare, unseen_share }
 import ./object { Disc, Radius }
 import ./omissions { Omissions }
-import ./page { Gap, GapReason, Page, Request, are_copies }
+import ./page { Gap, GapReason, Page, Request, are_copies, are_first_copies }
 import ./pattern { Pattern }
 import ./spots { Spot, growth_order }
 
@@ -64,6 +64,10 @@ pub fn grow(request: Request, pattern: Pattern, edit rng: random.Rng) -> Page {
     last Growth.choose returned :matched(chosen, chosen_shortfall)
       and identical(found, chosen)
       and shortfall == chosen_shortfall
+  }
+
+  claim before Page.run_out(_, _, found) {
+    last Growth.choose returned :matched(chosen, _) and identical(found, chosen)
   }
 
   claim before Page.leave_empty(_, _, best_error, reason) {
@@ -204,10 +208,29 @@ fn Growth.visit(edit self, spot: Spot, edit rng: random.Rng) {
 
   claim before Growth.choose(_, around, _, _) { spot.area(old @page.side) == around.area }
 
-  // The page records just what was chosen, with its error.
+  // The page records just what was chosen, with its error, as far as the budget goes.
   claim if last Growth.choose returned :matched(found, _) {
-    are_copies(@page.additions, old @page.additions, found)
-      and identical(@page.gaps, old @page.gaps)
+    if (old @page).affords(found) {
+      are_copies(@page.additions, old @page.additions, found.images(), found.measured_error())
+        and identical(@page.gaps, old @page.gaps)
+    } else {
+      are_first_copies(@page.additions, old @page.additions, found) and @page.has_run_out
+    }
+  }
+
+  // The budget only runs out by holding an object back.
+  claim if @page.has_run_out and not old @page.has_run_out {
+    last Growth.choose returned :matched(found, _) and not (old @page).affords(found)
+  }
+
+  // After that nothing is added, and the gaps that were found stay as they are.
+  claim if old @page.has_run_out {
+    @page.has_run_out and identical(@page.additions, old @page.additions)
+  }
+
+  claim if @page.has_run_out {
+    (old @page.gaps).is_prefix_of(@page.gaps)
+      and identical(@page.pending_gaps, old @page.pending_gaps)
   }
 
   claim if last Growth.choose returned :unmatched(best_error) {
@@ -266,6 +289,8 @@ fn Growth.visit(edit self, spot: Spot, edit rng: random.Rng) {
 // Lack of room raises the error, so it may be why every match was refused. And if no match has
 // anything that fits, the spot would be empty at any limit.
 fn Growth.reason_for_gap(self, plan: Plan) -> GapReason {
+  claim result is not :budget
+
   if @is_shut_out(plan.around.area) { return :edge }
   var reason = GapReason.no_match
   for shift in plan.shifts {
@@ -293,7 +318,7 @@ fn Growth.choose(self, around: Surroundings, shifts: [Shift], edit rng: random.R
       and (found.measured_error() is none) == around.discs.is_empty()
       and (shortfall is not none or not found.is_crowded)
       and (shortfall is :edge) == not found.left_out.is_empty()
-      and shortfall is not :no_match
+      and shortfall is not :no_match | :budget
       and any shift in shifts { identical(found, @with_room(@lay(around, shift))) }
   }
 

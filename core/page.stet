@@ -65,7 +65,16 @@ pub type Page {
   claim @request.is_spaced(@additions)
   claim every gap in @gaps { gap.exceeds(@request.max_error) }
   claim every gap in @gaps { @request.explains(gap.reason, gap.best_error) }
-  claim every _, reason in @pending_gaps { @request.explains(reason, none) }
+  claim every _, reason in @pending_gaps {
+    @request.explains(reason, none) and reason is not :budget
+  }
+  claim if @request.budget is some(budget) { @additions.size <= budget }
+  claim if @has_run_out {
+    @request.budget is some(budget) and (@request.margin is not none or @additions.size == budget)
+  }
+  claim every gap in @gaps {
+    if gap.reason is :budget { @has_run_out and gap.best_error is none }
+  }
   claim every gap in @gaps {
     every addition in @additions { not gap.area.has(addition.disc.position) }
   }
@@ -189,6 +198,9 @@ internal fn Page.is_occupied(self, spot: Spot) -> Bool { @occupied_spots.has(spo
 
 // Whether the budget has enough left for all that a match found missing.
 internal fn Page.affords(self, found: Match) -> Bool {
+  claim result
+    == (@request.budget is not some(most) or @additions.size + found.images().size <= most)
+
   budget = @request.budget else return true
   @additions.size + found.images().size <= budget
 }
@@ -197,9 +209,11 @@ internal fn Page.affords(self, found: Match) -> Bool {
 // spot.
 internal fn Page.fill(edit self, spot: Spot, found: Match, shortfall: GapReason?) {
   proved require found.error() <= @request.max_error
+  proved require @affords(found) and not @has_run_out and shortfall is not :budget
   require shortfall is not :edge or @request.margin is not none
 
-  claim are_copies(@additions, old @additions, found)
+  claim are_copies(@additions, old @additions, found.images(), found.measured_error())
+  claim not @has_run_out
   claim @is_done(spot) and @follows(old self) and identical(@gaps, old @gaps)
   claim if shortfall is some(reason) {
     @pending_gaps.get(spot) == reason and identical(@matched_spots, old @matched_spots)
@@ -217,22 +231,45 @@ internal fn Page.fill(edit self, spot: Spot, found: Match, shortfall: GapReason?
 
 // Adds the first objects of a match that the budget can't afford, and leaves the rest of its spot.
 internal fn Page.run_out(edit self, spot: Spot, found: Match) {
-  proved require found.error() <= @request.max_error and not @affords(found)
+  proved require found.error() <= @request.max_error and not @affords(found) and not @has_run_out
+
+  claim @has_run_out and @is_done(spot) and @follows(old self)
+  claim are_first_copies(@additions, old @additions, found)
+  claim (old @gaps).is_prefix_of(@gaps) and identical(@pending_gaps, old @pending_gaps)
+
+  // What's left of the budget is too little for the next planting.
+  claim if @request.budget is some(most) {
+    every i in @additions.size + 1..=most {
+      not @starts_planting(found.images(), i - old @additions.size)
+    }
+  }
 
   budget = @request.budget else panic("only a budget runs out")
   images = found.images()
   var count = budget - @additions.size
 
   // With a margin no clump is cut, even if that leaves some of the budget unspent.
-  while @request.margin is not none and not @starts_planting(images, count) { count -= 1 }
+  while @request.margin is not none and not @starts_planting(images, count) {
+    invariant 0 <= count <= budget - @additions.size
+    invariant every i in count + 1..=budget - @additions.size { not @starts_planting(images, i) }
+
+    count -= 1
+  }
+
   @plant(images[..count], found.measured_error())
   @has_run_out = true
   @leave_unplanted(spot)
 }
 
 fn Page.plant(edit self, images: [Image], error: F64?) {
+  proved require not @has_run_out
+  proved require @request.budget is not some(budget) or @additions.size + images.size <= budget
+
+  claim are_copies(@additions, old @additions, images, error)
+  claim @follows(old self) and identical(@gaps, old @gaps) and not @has_run_out
+
   for i, image in images {
-    invariant @follows(old self) and identical(@gaps, old @gaps)
+    invariant @follows(old self) and identical(@gaps, old @gaps) and not @has_run_out
     invariant @additions.size == old @additions.size + i
 
     if @starts_planting(images, i) { @planting_count += 1 }
@@ -247,13 +284,27 @@ fn Page.starts_planting(self, images: [Image], i: Size) -> Bool {
   i == 0 or @group_of[images[i].source] != @group_of[images[i - 1].source]
 }
 
-// Whether the additions are the earlier ones, and then the match's objects with its error.
-internal spec fn are_copies(additions: [Addition], earlier: [Addition], found: Match) -> Bool {
-  additions.size == earlier.size + found.images().size
+// Whether the additions are the earlier ones, and then a match's objects with its error.
+internal spec fn are_copies(
+  additions: [Addition],
+  earlier: [Addition],
+  images: [Image],
+  error: F64?,
+) -> Bool {
+  additions.size == earlier.size + images.size
     and identical(additions[..earlier.size], earlier)
-    and every i, image in found.images() {
-      is_copy(additions[earlier.size + i], image, found.measured_error())
-    }
+    and every i, image in images { is_copy(additions[earlier.size + i], image, error) }
+}
+
+// The same, but with only the first of the match's objects, if any.
+internal spec fn are_first_copies(
+  additions: [Addition],
+  earlier: [Addition],
+  found: Match,
+) -> Bool {
+  count = additions.size - earlier.size
+  0 <= count < found.images().size
+    and are_copies(additions, earlier, found.images()[..count], found.measured_error())
 }
 
 spec fn is_copy(addition: Addition, image: Image, error: F64?) -> Bool {
@@ -263,6 +314,8 @@ spec fn is_copy(addition: Addition, image: Image, error: F64?) -> Bool {
 }
 
 fn Page.add(edit self, source: Size, position: Point, error: F64?, planting: Size) {
+  proved require not @has_run_out
+  proved require @request.budget is not some(budget) or @additions.size < budget
   require @request.fits(Disc { ..@request.sample[source], position })
   require error is not some(measured) or measured <= @request.max_error
   require clears_outline(position, @request.sample, @outline)
@@ -278,6 +331,7 @@ fn Page.add(edit self, source: Size, position: Point, error: F64?, planting: Siz
 
 // Makes a gap of a spot where no match was good enough.
 internal fn Page.leave_empty(edit self, spot: Spot, best_error: F64?, reason: GapReason) {
+  proved require reason is not :budget
   require not @is_occupied(spot)
   require best_error is not some(error) or error > @request.max_error
   require reason is not :edge or @request.margin is not none and best_error is none
@@ -292,6 +346,19 @@ internal fn Page.leave_empty(edit self, spot: Spot, best_error: F64?, reason: Ga
 internal fn Page.leave_unplanted(edit self, spot: Spot) {
   proved require @has_run_out
 
+  claim @is_done(spot) and @follows(old self) and @has_run_out
+  claim identical(@additions, old @additions) and identical(@pending_gaps, old @pending_gaps)
+  claim (old @gaps).is_prefix_of(@gaps)
+
+  // All of the spot that could still be planted is reported.
+  claim every point: Point {
+    if Spot.at(point, @side) == spot and @request.region.contains(point) {
+      (any gap in @gaps { gap.reason is :budget and gap.area.has(point) })
+        or (any disc in @canvas.discs { disc.position == point })
+        or is_in_polygon(point, @outline.corners)
+    }
+  }
+
   if not @is_occupied(spot) {
     @add_gap(spot, none, :budget)
     return
@@ -299,7 +366,15 @@ internal fn Page.leave_unplanted(edit self, spot: Spot) {
 
   whole = spot.area(@side) else panic("a region's spots are in range")
   @gap_spots.add(spot)
-  for area in @canvas.clear_parts(whole) {
+  parts = @canvas.clear_parts(whole)
+  for i, area in parts {
+    invariant every point: Point {
+      if (any part in parts[..i] { part.has(point) }) and @request.region.contains(point) {
+        (any gap in @gaps { gap.reason is :budget and gap.area.has(point) })
+          or is_in_polygon(point, @outline.corners)
+      }
+    }
+
     if @request.region.touches(area) and not @outline.encloses(area) {
       @gaps.push(Gap { area, best_error: none, reason: :budget })
     }
@@ -310,6 +385,7 @@ fn Page.add_gap(edit self, spot: Spot, best_error: F64?, reason: GapReason) {
   proved require not @is_occupied(spot)
   proved require best_error is not some(error) or error > @request.max_error
   proved require @request.explains(reason, best_error)
+  proved require reason is not :budget or @has_run_out and best_error is none
 
   claim @is_done(spot) and @follows(old self)
 
