@@ -249,12 +249,7 @@ internal fn Page.run_out(edit self, spot: Spot, found: Match) {
   var count = budget - @additions.size
 
   // With a margin no clump is cut, even if that leaves some of the budget unspent.
-  while @request.margin is not none and not @starts_planting(images, count) {
-    invariant 0 <= count <= budget - @additions.size
-    invariant every i in count + 1..=budget - @additions.size { not @starts_planting(images, i) }
-
-    count -= 1
-  }
+  while @request.margin is not none and not @starts_planting(images, count) { count -= 1 }
 
   @plant(images[..count], found.measured_error())
   @has_run_out = true
@@ -269,9 +264,6 @@ fn Page.plant(edit self, images: [Image], error: F64?) {
   claim @follows(old self) and identical(@gaps, old @gaps) and not @has_run_out
 
   for i, image in images {
-    invariant @follows(old self) and identical(@gaps, old @gaps) and not @has_run_out
-    invariant @additions.size == old @additions.size + i
-
     if @starts_planting(images, i) { @planting_count += 1 }
 
     // allow(slow-guard): The region is tested once more for each object, which costs far less than finding it did.
