@@ -174,3 +174,12 @@ test "no budget gap is wholly outside the region, or among the sample's own obje
     expect not corners.all(corner => is_among(corner, centers))
   }
 }
+
+// At a budget of 4, a spot that hasn't had its turn has one pair's nut, and lacks another's.
+test "an edge gap isn't laid over a budget gap" {
+  sample = List
+    .filled_by(30, n => (n / 5 * 80, 60 + n % 5 * 150))
+    .flat_map(((x, y)) => things([("bolt", x, y, 4), ("nut", x, y + 30, 2)]))
+  grown = extend_and_check(sample, box(-30, -50, 470, 900), 1, 0.75, margin: 30, budget: each(0..8))
+  for i, gap in grown.gaps { expect not grown.gaps[..i].any(other => overlap(gap, other)) }
+}
