@@ -47,7 +47,7 @@
 - A sample that's all in a line only says how to carry on along that line, and the spots beside it are gaps.
 - A budget is a whole number from 0 up, and counts new objects only. If the same call with no budget gives no more than that, the result is just the same, gaps included.
 - Otherwise I get that call's first objects, with the same sources, errors and plantings. That's exactly the budget, unless there's a margin and it ends inside a planting. Then it's all those before that planting, and no smaller one takes its place.
-- The budget runs out at the first object that it holds back. The gaps found until then keep their sorts. All the ground that growth hadn't finished comes back as `:budget` gaps, with no error, even where it would have stayed empty or been a gap of another sort, such as an `:edge` gap.
+- The budget runs out at the first object that it holds back. The gaps found until then keep their sorts. All the ground that growth hadn't finished comes back as `:budget` gaps, with no error, even where it would have stayed empty or been a gap of another sort. So a place there that doesn't fit the margin has a `:budget` gap, and not an `:edge` gap.
 - A `:budget` gap is a whole spot, unless a new object is in that spot. Then the ground around the objects' centers comes back as several smaller gaps.
-- In a grid or a row, each place that loses its object to the budget has a `:budget` gap within one step. In a meadow, a clump that's held back may have reached out of those gaps.
+- In a grid or a row of single objects, each place that loses its object to the budget has a `:budget` gap within one step. In a meadow, a clump that's held back may have reached out of those gaps.
 - A call whose budget runs out draws fewer random numbers, so a later call that shares them depends on that budget.

@@ -43,7 +43,7 @@ demo/main.stet draws a meadow around a pond:
     stet build demo/main.stet -o tmp/demo && tmp/demo > tmp/meadow.svg
 
 ## The call
-`extend(sample, region, edit rng, max_error = 0.75, others = [], margin = none)`
+`extend(sample, region, edit rng, max_error = 0.75, others = [], margin = none, budget = none)`
 
 | Argument | What it is |
 |-|-|
@@ -53,6 +53,7 @@ demo/main.stet draws a meadow around a pond:
 | `max_error` | The worst match to accept, from 0 (only perfect ones) to 1 (any). Lower is more faithful, and leaves more gaps. |
 | `others` | Anything else on the page, such as a tree or an earlier result. New objects keep clear of these, and carry on from those whose kinds are in the sample. |
 | `margin` | Optional, from 0 to a billion. With one, even 0, objects and clumps are whole, and stay this far from the edge. With none, only an object's center has to be in the region, and the edge cuts through clumps. |
+| `budget` | Optional, from 0 up. The most new objects to add. Your sample and the `others` don't use it up. |
 
 It returns `placements`, each with the new `object`, the index of its `source` in the sample and the `error` of its match. That's none if there was nothing nearby to compare, as where a new patch starts or a spot is lined up from afar.
 
@@ -65,14 +66,19 @@ It also returns `gaps`, each with the `area` that was left empty, a `reason` and
 | `:no_match` | Every match was over `max_error`. | The lowest, or none if the sample couldn't be lined up there at all. |
 | `:no_room` | What belongs there would break the spacing, or be in another gap or just over the region's edge. | None if a match was good enough. If they were all over the limit, and none had room, it's the lowest. |
 | `:edge` | What belongs there doesn't fit the margin, or has a clump-mate that doesn't. | None. |
+| `:budget` | The budget ran out before this ground was planted. | None. |
 
-It fails with `:sample_too_small` unless the sample has two different positions, and with `:max_error_out_of_range` or `:margin_out_of_range`.
+It fails with `:sample_too_small` unless the sample has two different positions, and with `:max_error_out_of_range`, `:margin_out_of_range` or `:budget_out_of_range`.
 
 Coordinates are whole numbers, up to a billion either way, so that spacing is exact. Choose a fine unit, such as a hundredth of a pixel.
 
 **Give a margin for clean edges.** A new object then has to fit: its center is in the region, and at least its radius plus the margin from every side of the outline and of every hole. Exactly that far is allowed. Your sample and the `others` needn't fit, and the margin doesn't apply to distances from them. A clump is placed whole or not at all, and one that's partly among the `others` is finished only if all the rest of it fits.
 
 In a meadow or a scatter, a clump that fits may take the place of one that doesn't, unless it has already had more than its share. A grid, a row or any pattern that repeats exactly just stops short, and keeps in step across the bare ground. Only a hand-placed one is nudged to fit. The margin applies to every side, so it leaves a seam where two regions meet.
+
+**Give a budget to limit the count.** You get the first objects of the same call with no budget, so raising it only adds more. If that call gives no more than the budget, the result is just the same, gaps included. Otherwise you get exactly the budget, and the last clump may be cut. **With a margin you may get a few less,** since no clump is cut then: a planting that the budget can't finish is held back whole, and so is everything after it.
+
+The search stops at the first object that it holds back. The gaps that it had found keep their sorts, and all the ground that it hadn't finished comes back as `:budget` gaps, even where it would have stayed empty or been a gap of another sort. Each is a spot, or a part of one beside a new object. In a grid or a row of single objects, each place that loses its object has one within a step. A later call that shares `rng` gets other numbers if the budget ran out, so give each call its own.
 
 **Use few kinds,** with several objects of each, and put colors and other variations in the payload. Two kinds never come closer than they do in the sample, so rare kinds keep each other far apart. A scatter of twenty objects keeps about its density with up to three kinds. With five it can fall to two thirds, and with ten to under a half, with many gaps.
 
@@ -93,7 +99,7 @@ A grid or a row is first fitted with an exact lattice of places. Each spot then 
 
 With a margin, a match leaves out each clump that doesn't fit, at no cost to its error. A regular pattern remembers those, and lines the sample up with them to stay in step, but no error is measured against them.
 
-A sample of twenty objects of three kinds gives about 20,000 objects a second on one core, and a million take a minute and 220 MB. Time and memory grow with the region's outline, holes included, and nothing limits them, so check your units. Larger samples are slower: 200 objects give about 1,000 a second. bench/main.stet measures this. A margin adds about a tenth to the time, or a quarter in a region with thousands of corners. It's slower still if a match has to look far, so a ring of 200 gives about 20 a second, and a grid that repeats every six steps about 3,000. A region with 10,000 corners or 500 holes is ten to fifteen times slower than a plain one.
+A sample of twenty objects of three kinds gives about 20,000 objects a second on one core, and a million take a minute and 220 MB. Time and memory grow with the region's outline, holes included, and nothing limits them, so check your units. Larger samples are slower: 200 objects give about 1,000 a second. bench/main.stet measures this. A margin adds about a tenth to the time, or a quarter in a region with thousands of corners. It's slower still if a match has to look far, so a ring of 200 gives about 20 a second, and a grid that repeats every six steps about 3,000. A region with 10,000 corners or 500 holes is ten to fifteen times slower than a plain one. A budget saves the time of the objects that it holds back, though every spot that's left still gives a gap: 1,000 objects in a region with room for a million take under a second and 140 MB.
 
 ## What's proved
 These hold for whatever `extend` returns. The proofs are checked with Int and Text as the payload.
@@ -102,11 +108,12 @@ These hold for whatever `extend` returns. The proofs are checked with Int and Te
 - Every new object's center is in the region: in its outline or on it, and not in a hole or on one, by the even-odd rule. It's also outside the sample's convex outline.
 - With a margin, every new object's center is also at least its radius plus the margin from every point of every side of the outline and the holes, with nothing rounded. The test for that is exact, so it refuses nothing that fits.
 - With a margin, no clump in `clumps` is cut. Each member of a new object's clump is in the same planting or among the `others`, and stands to it just as in the sample.
+- There are never more new objects than the budget. It only runs out at a match that has more objects than it has left, and nothing is added after that. With no margin it's then spent exactly. With one, what's left is too little for that match's next planting.
 - No part of the region is skipped. Every point of it is in a gap, in a spot that had a match within `max_error` which lacked no room and left nothing out for the margin, in a spot that has a new object, or within an outline whose corners are the sample's objects. A match may have nothing to add, so this doesn't say that the ground gets filled.
 - A spot is only a `:no_match` gap if every alignment that was tried there exceeds `max_error`. It reports the lowest of their errors, or none if there were none to try.
-- No gap of any sort has a new object's center in it, or reports an error that's within `max_error`. An `:edge` gap reports none, and only comes with a margin.
+- No gap of any sort has a new object's center in it, or reports an error that's within `max_error`. An `:edge` gap reports none, and only comes with a margin. A `:budget` gap reports none, and only comes once a budget has run out.
 - Every new object comes from a match that's within `max_error`. It reports that match's error, or none just when its spot had no objects nearby to compare.
-- It fails for just the three reasons above.
+- It fails for just the four reasons above.
 
 The proofs stop short of the matching. They take as given how large a spot is, which objects are near it, which alignments are tried, what the sample's clumps are, and what a match's error, missing objects and left-out objects are. So a grid's order, its holes and the cause of a `:no_room` or an `:edge` gap are only tested. They also don't say that the call ends, or that it doesn't panic.
 
@@ -129,4 +136,6 @@ The compiler sees to two more rules. Your objects can't be moved or changed, sin
 - That each place of a square grid within 2% gets its object or has a gap within one step. That's tried at five limits, with boulders in the way and the region's edge up to three steps from the sample, and on a few samples in a bed of 621 places.
 - That `clumps` has each object once and in order, that plantings are numbered in order, and that a planting has no member twice and nothing from another clump.
 - That a margin stops a pattern short and does no more. An exact grid, row or lattice of clumps gets just the objects that fit, and each one in the region that it loses has an `:edge` gap within a step. A grid within 2% keeps its order and reports its losses. The margin makes no gap of another sort in an exact grid or lattice of clumps, which is tried at a limit of 0 too. A lattice of clumps needs three each way for that, and five at a limit of 0, since a smaller sample can have such gaps with no margin.
+- That a budget gives the first objects of the same call with none, with their sources, errors and plantings, and so that raising it only adds objects. That one that's enough changes nothing, and that the gaps found before it ran out keep their sorts. The objects are compared on generated samples, regions and budgets.
+- That each object that a budget holds back has a `:budget` gap within a step in a grid or a row within 2%, is in one in a scatter or an exact lattice of clumps, and is within a clump's width of one in a meadow.
 - That a meadow with a margin is fuller than one that's weeded, and nearer the sample's mix. That's tried on the demo's sample in three shapes, over twenty seeds.

@@ -75,7 +75,7 @@ test "any budget gives the first objects, for any sample, region and neighbors" 
   expect grown.gaps.any(gap => gap.reason is :budget) == not lost.is_empty()
 }
 
-test "any budget gives a meadow's first objects, and a budget gap in each clump that it holds back" (
+test "any budget gives a meadow's first objects, and a budget gap near each one that it holds back" (
   is_scatter: Bool,
   allowed: Quarters,
   margin: Margin?,
