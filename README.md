@@ -106,18 +106,18 @@ These hold for whatever `extend` returns. The proofs are checked with Int and Te
 - Every new object has the kind, radius and payload of the sample object that it names.
 - No new object is closer to another, old or new, than those two kinds come in the sample, by centers or by edges (rounded down to a whole unit). So if nothing overlaps in the sample, no new object overlaps anything.
 - Every new object's center is in the region: in its outline or on it, and not in a hole or on one, by the even-odd rule. It's also outside the sample's convex outline.
-- With a margin, every new object's center is also at least its radius plus the margin from every point of every side of the outline and the holes, with nothing rounded. The test for that is exact, so it refuses nothing that fits.
-- With a margin, no clump in `clumps` is cut. Each member of a new object's clump is in the same planting or among the `others`, and stands to it just as in the sample.
-- There are never more new objects than the budget. It only runs out at a match that has more objects than it has left, and nothing is added after that. With no margin it's then spent exactly. With one, what's left is too little for that match's next planting.
-- No part of the region is skipped. Every point of it is in a gap, in a spot that had a match within `max_error` which lacked no room and left nothing out for the margin, in a spot that has a new object, or within an outline whose corners are the sample's objects. A match may have nothing to add, so this doesn't say that the ground gets filled.
-- A spot is only a `:no_match` gap if every alignment that was tried there exceeds `max_error`. It reports the lowest of their errors, or none if there were none to try.
+- With a margin, every new object's center is also at least its radius plus the margin from every point of every side of the outline and the holes, with nothing rounded.
+- With a margin, no clump in `clumps` is cut. Each of a new object's clump-mates is in the same planting or among the `others`, and is placed beside it just as in the sample.
+- There are never more new objects than the budget. The budget only runs out by holding an object back, and nothing is added after that. With no margin, you then have exactly the budget. That a margin leaves you less than one clump short is only tested.
+- Every spot of the region is dealt with, apart from the sample's own ground. It has a new object, or is a gap, or had a match within `max_error` that lost nothing to the spacing or the margin. That match may have had nothing to add.
+- A spot is only a `:no_match` gap if every match that was tried there exceeds `max_error`. It reports the lowest of their errors, or none if there were none to try.
 - No gap of any sort has a new object's center in it, or reports an error that's within `max_error`. An `:edge` gap reports none, and only comes with a margin. A `:budget` gap reports none, and only comes once a budget has run out.
 - Every new object comes from a match that's within `max_error`. It reports that match's error, or none just when its spot had no objects nearby to compare.
 - It fails for just the four reasons above.
 
-The proofs stop short of the matching. They take as given how large a spot is, which objects are near it, which alignments are tried, what the sample's clumps are, and what a match's error, missing objects and left-out objects are. So a grid's order, its holes and the cause of a `:no_room` or an `:edge` gap are only tested. They also don't say that the call ends, or that it doesn't panic.
+**It isn't proved that an object is placed wherever one belongs and fits, or that bare ground always has a gap.** The proofs stop short of the matching. They take as given how large a spot is, which objects are near it, what the sample's clumps are, which matches are tried, and each one's error and objects. So it's only tested that a pattern stays in step, that a lost object has a gap, and that a `:no_room` or an `:edge` gap gives the right cause. The proofs also don't say that the call ends, or that it doesn't panic.
 
-The spacing, the region, the margin, the sample's outline, the limit on the error and that gaps stay empty are checked on every call, as each object or gap is recorded. So is that clumps are whole, at the end, and a slip in the search would panic. For those, the proof is that the checks mean what's said above and miss nothing.
+Some of these rules are checked on every call, so that a slip in the search would panic rather than break them. They're the spacing, the region, the margin, the sample's outline, the limit on the error, empty gaps and whole clumps. For those, the proof is that the checks mean what's said above and miss nothing.
 
 The compiler sees to two more rules. Your objects can't be moved or changed, since the call only reads them. And it uses no clock, file or random numbers but `rng`, so the result depends on its arguments alone.
 
