@@ -35,3 +35,39 @@ These are known or look deliberate, but could hurt a user.
 - **A limit of 0 leaves holes in an exact grid that isn't square.** Those five by four posts give 270 of their 304 objects, and 42 `:no_match` gaps, though a flawless answer exists. A square grid is whole at 0.
 - **Close objects in far rows are slow.** Two rows of 110, 10 apart and 1,000 between rows, took 71 s for 2,786 objects. README.md warns of such rates.
 - **A small budget doesn't make a huge region cheap.** The checkerboard with a budget of 100, in a square 400,000 wide, returns 27 million gaps.
+
+## 2027-01-09, at b438949
+
+### What was tried
+The code is the same as in the review above, so this one looked elsewhere. All of it went through `extend`, from a caller that isn't committed.
+- 8,000 grids and rows with a known answer, exact and up to 2% off: turned, hexagonal and oblong, from round, triangular and shuffled samples, in round, L-shaped and U-shaped regions and in strips. Then grids whose last row is short.
+- 7,000 grids in frames, around ponds and through narrow passages, or with `others` that are part of the pattern: a few lone objects, half a bed, a weeded bed, and what a budget gave.
+- Patterns of sizes, uneven steps, zigzags, waves, honeycombs, stacked and overlapping objects, samples of two to four each way, and steps from 1 to 50 million. Only the sizes went wrong.
+- 5,000 random scatters and meadows, for density, mix and bare ground. The same content twice: the sample among the `others`, and a filled bed filled again.
+- Times for a row of 200 and a hand-placed grid of 900, which took 3 s and 7 s. No call panicked or hung.
+
+### Bugs, worst first
+The seed is 1, the limit is the default and there's no margin, unless they're given. Each sample is listed row by row. In bugs 1 and 2, the place in column i and row k has a tulip if i and k are both even and a fern otherwise, each of radius 15.
+
+**1. A short last row makes a hand-placed grid shuffle its kinds, and lose objects with no gap.**
+- Input: 33 objects in rows of six, so the last row has three. Object n, from 0, has i = n mod 6 and k = n div 6, and is at (100i + n mod 5 - 2, 150k + n mod 3 - 1). The region is the rectangle from (-1050, -1100) to (1650, 1700).
+- Right answer: 480 objects in the sample's order of kinds, or a gap within a step of any that's lost. The grid is within 2% and shows more than two repeats, so README.md promises the order, and rule 8 the gap. The first 30 or 31 of these objects give a flawless bed for each of seeds 1 to 20.
+- It gave 45 objects of the wrong kind and no gap. There's a tulip at (299, -301) and a fern at (198, -302), for instance, where the reverse belongs. 18 of seeds 1 to 20 go wrong, with up to 99 wrong kinds. Seed 9 also leaves (600, -750) and (700, -750) empty, with no gap anywhere.
+- The last row is listed as a clump, as NOTES.md says it will be. But the other thirty objects are single, so this is no "grid of clumps". Samples in the shape of a triangle go wrong too, if their steps are unequal.
+
+**2. One object among the `others`, just where the pattern would put it, throws the kinds out of order.**
+- Input: five columns and five rows at (100i, 100k), in the rectangle from (-1050, -1050) to (1650, 1250). `others` has one fern at (900, 100).
+- Right answer: the flawless 596 objects that the call gives with no `others`, less that fern, which is one of them. Nothing on the page disagrees with the sample, and README.md says that an exact tile of kinds carries on "without a flaw".
+- It gave 595 objects and no gap, and 115 are of the wrong kind. There are tulips at (800, 100) and (1000, 100), in a row that should be all ferns, and they report an error of 0. Seeds 1 to 20 all give 115, with no margin or a margin of 0. Of the 437 places in the bed where that fern belongs, 224 spoil the order.
+
+**3. An exact pattern of sizes is scrambled.**
+- Input: nine beads of one kind at (100i, 0), of radius 30 where i is a multiple of 3 and 10 elsewhere. The region is the rectangle from (-1050, -40) to (2650, 40).
+- Right answer: large, small, small all along, with the large ones at multiples of 300. SPEC.md takes sizes as part of the arrangement, and README.md says that an exact row carries on "without a flaw". It does so if the two sizes are given different kinds.
+- It gave 28 beads, and 17 are the wrong size. The large ones are at x = -1000, -500, -200, 1000, 1300, 1600, 1900 and 2500, so none is in its place. Seeds 1 to 20 all go wrong, even at a limit of 0.
+- Grids do it too. Take bug 2's sample and region with no `others`, and make it all one kind, with radius 30 for the tulips and 10 for the ferns. Then 157 of 596 are the wrong size, with no gap.
+
+### For the owner to decide
+These are known or look deliberate, but could hurt a user.
+- **An ordinary scatter in a long, low patch can be read as two clumps, and then hardly grows.** Twenty random objects at least 50 apart, in a patch 1,000 by 200, gave under half their density in 34 of 516 samples, and under a quarter in 21. One gave 50 objects where about 900 belong, and gaps for most of the rest. In a patch 500 by 400, none of 988 fell below half. README.md warns of a sample of two clumps, but a user wouldn't see these as that.
+- **A grid loses its step in a passage that runs between two of its rows.** Join the rectangles from (-1050, -1050) to (750, 1250) and from (1750, -1050) to (2750, 1250) by a passage from y = 110 to 190. The ticket's checkerboard then has 238 of its 632 objects off the grid. A thin frame can get a stray row in the same way. NOTES.md allows a new patch beyond a wide space, but this region is in one piece, as in bug 3 of the review above.
+- **The sample counts twice if it's also among the `others`,** as when a caller passes the whole page. At a limit of 0.3, the ticket's checkerboard in its bed then gives 575 of its 601 objects, and 70 `:no_match` gaps. It's whole at the default limit.
