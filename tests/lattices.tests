@@ -1,0 +1,54 @@
+// Tests that an exact lattice of clumps stands on its places, and loses no clump without a gap.
+
+import arrangement { Extension, Point }
+import ./checks { extend_and_check }
+import ./plots { Plot, at, box }
+import ./samples { Thing, things }
+
+// A clump at (0, 0), and the steps from it to the next column and the next row.
+data Layout { clump: List<Thing>, across: Point, down: Point, columns: Size, rows: Size }
+
+fn Layout.clump_at(self, i: Int, k: Int) -> List<Thing> {
+  @clump.map(object => Thing {
+    ..object,
+    position: at(
+      object.position.x + i * @across.x + k * @down.x,
+      object.position.y + i * @across.y + k * @down.y,
+    ),
+  })
+}
+
+fn Layout.sample(self) -> List<Thing> {
+  List.filled_by(@columns * @rows, n => @clump_at(n % @columns, n / @columns)).flat_map(all => all)
+}
+
+// Returns each clump that reaches into the plot, apart from the sample's own.
+fn Layout.clumps_in(self, plot: Plot) -> List<List<Thing>> {
+  var clumps = List<List<Thing>>()
+  for i in -30..=30 {
+    for k in -30..=30 {
+      if 0 <= i < @columns and 0 <= k < @rows { continue }
+      clump = @clump_at(i, k)
+      if clump.any(object => plot.has(object.position)) { clumps.push(clump) }
+    }
+  }
+
+  clumps
+}
+
+fn Layout.objects_in(self, plot: Plot) -> Set<Thing> {
+  Set.of(@clumps_in(plot).flat_map(clump => clump).filter(object => plot.has(object.position)))
+}
+
+fn objects_of(grown: Extension<Int>) -> Set<Thing> {
+  Set.of(grown.placements.map(each => each.object))
+}
+
+test "bolts and nuts get the row that's just inside the edge" {
+  set_time_limit(120s)
+  clump = things([("bolt", 0, 0, 10), ("nut", 30, 0, 5)])
+  layout = Layout { clump, across: at(500, 0), down: at(0, 200), columns: 5, rows: 4 }
+  plot = box(-1050, -1250, 2850, 950)
+  grown = extend_and_check(layout.sample(), plot, each(1..=20), 0.75, margin: each(none, some(0)))
+  expect grown.placements.size == 136 and objects_of(grown) == layout.objects_in(plot)
+}
