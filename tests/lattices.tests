@@ -52,3 +52,39 @@ test "bolts and nuts get the row that's just inside the edge" {
   grown = extend_and_check(layout.sample(), plot, each(1..=20), 0.75, margin: each(none, some(0)))
   expect grown.placements.size == 136 and objects_of(grown) == layout.objects_in(plot)
 }
+
+fn has_gap_near(grown: Extension<Int>, place: Point, squared_reach: Int) -> Bool {
+  grown.gaps.any(gap => {
+    center = gap.area.center()
+    (center.x - place.x).pow(2) + (center.y - place.y).pow(2) <= squared_reach
+  })
+}
+
+test "a boulder takes just the clumps that it blocks, and leaves a gap for each" {
+  set_time_limit(120s)
+  clump = things([("poppy", 0, 0, 20), ("daisy", 40, 40, 10), ("daisy", -40, 40, 10)])
+  layout = Layout { clump, across: at(300, 0), down: at(0, 300), columns: 5, rows: 4 }
+  plot = box(-1050, -1350, 2250, 1950)
+  blocked = each(0, 1, 2)
+  boulders = things([("boulder", 0, -350, 50), ("boulder", -50, -450, 150)])
+  grown =
+    extend_and_check(layout.sample(), plot, each(1..=20), 0.75, boulders[..blocked].last_items(1))
+  var expected = layout.objects_in(plot)
+  for k in 1..=blocked {
+    expected = expected.difference(Set.of(layout.clump_at(0, -k)))
+    expect has_gap_near(grown, at(0, -300 * k), 300 * 300)
+  }
+
+  expect objects_of(grown) == expected and grown.placements.size == 303 - 3 * blocked
+  expect grown.gaps.is_empty() == (blocked == 0)
+}
+
+test "a pair of posts doesn't slip by one post at the margin" {
+  set_time_limit(120s)
+  clump = things([("post", 0, 0, 10), ("post", 0, 40, 10)])
+  layout = Layout { clump, across: at(500, 0), down: at(0, 200), columns: 4, rows: 4 }
+  plot = box(-850, -1250, 2350, 1450)
+  grown = extend_and_check(layout.sample(), plot, each(1..=20), 0.75, margin: 0)
+  expect grown.placements.size == 136
+  expect layout.objects_in(plot).has_all(objects_of(grown))
+}
