@@ -88,3 +88,90 @@ test "a pair of posts doesn't slip by one post at the margin" {
   expect grown.placements.size == 136
   expect layout.objects_in(plot).has_all(objects_of(grown))
 }
+
+type Step = Int where 100 <= it <= 160
+type Stretch = Int where 100 <= it <= 300
+type Slant = Int where -50 <= it <= 50
+type Count = Int where 3 <= it <= 5
+type Offset = Int where -20 <= it <= 20
+type Kind = bolt | nut
+type Beyond = Int where 0 <= it <= 700
+type Place = Int where -700 <= it <= 1300
+type Girth = u16 where it <= 400
+type Margin = Int where 0 <= it <= 120
+
+// The long step is `stretch` percent of the short one. Members may overlap, or share a center.
+data Design {
+  step: Step,
+  stretch: Stretch,
+  slant: Slant,
+  is_wide: Bool,
+  size: (Count, Count),
+  mate: (Kind, Offset, Offset),
+  third: (Kind, Offset, Offset)?,
+}
+
+fn Design.layout(self) -> Layout {
+  var clump = things([("bolt", 0, 0, 6), (@mate.0.name, @mate.1, @mate.2, 4)])
+  if @third is some((kind, x, y)) { clump += things([(kind.name, x, y, 3)]) }
+  long = @step * @stretch / 100
+  Layout {
+    clump,
+    across: if @is_wide { at(long, @slant) } else { at(@step, 0) },
+    down: if @is_wide { at(0, @step) } else { at(@slant, long) },
+    columns: @size.0,
+    rows: @size.1,
+  }
+}
+
+fn Layout.plot(self, beyond: [Beyond; 4]) -> Plot {
+  box(-beyond[0], -beyond[1], 2 * @across.x + beyond[2], 2 * @down.y + beyond[3])
+}
+
+// Expects nothing off the lattice, and a gap within the longer step of each object that's lacking.
+fn Layout.expect_on_places(self, plot: Plot, grown: Extension<Int>) {
+  (placed, wanted) = (objects_of(grown), @objects_in(plot))
+  expect wanted.has_all(placed)
+  longer = max(@across.x.pow(2) + @across.y.pow(2), @down.x.pow(2) + @down.y.pow(2))
+  for lost in wanted.difference(placed) { expect has_gap_near(grown, lost.position, longer) }
+}
+
+test "any exact lattice of clumps gets just the clumps that fit" (
+  design: Design,
+  beyond: [Beyond; 4],
+  margin: Margin?,
+  seed: u8,
+) {
+  set_time_limit(120s)
+  layout = design.layout()
+  plot = layout.plot(beyond)
+  grown = extend_and_check(layout.sample(), plot, seed, 0.75, margin: margin.map(each => Int(each)))
+  layout.expect_on_places(plot, grown)
+  expect grown.gaps.all(gap => gap.reason is :edge)
+  width = margin else {
+    expect objects_of(grown) == layout.objects_in(plot)
+    return
+  }
+
+  fitting = layout.clumps_in(plot)
+    .filter(clump => clump.all(object => plot.has_disc(object.position, object.radius + width)))
+  expect objects_of(grown) == Set.of(fitting.flat_map(clump => clump))
+}
+
+test "any exact lattice of clumps has its clump or a gap at each place, whatever is in the way" (
+  design: Design,
+  beyond: [Beyond; 4],
+  boulders: [(Place, Place, Girth); 2],
+  pond: [(Place, Place); 3],
+  margin: Margin?,
+  seed: u8,
+) {
+  set_time_limit(120s)
+  layout = design.layout()
+  plot = Plot { ..layout.plot(beyond), holes: [pond[..].map(((x, y)) => at(x, y))] }
+  others = things(boulders.map(((x, y, radius)) => ("boulder"[..], x, y, radius)))
+  max_error = each(0.0, 0.3, 0.75, 1.0)
+  grown =
+    extend_and_check(layout.sample(), plot, seed, max_error, others, margin.map(each => Int(each)))
+  layout.expect_on_places(plot, grown)
+}
