@@ -9,7 +9,7 @@
 2. Nothing that I placed is moved, changed or removed.
 3. No new object is closer to another object, new or old, than those two kinds ever are in my sample, even to keep a pattern whole.
 4. Nothing is placed outside my region.
-5. Nothing is placed on a match that's worse than I allowed. That spot stays empty and I'm told about it, so no part of the region is skipped in silence.
+5. Nothing is placed on a match that's worse than I allowed. That spot stays empty and I'm told about it, so no part of the region is skipped in silence, even in an exact lattice of clumps.
 6. The result looks like my sample: it's about as dense, it has about the same mix of kinds, and what I grouped stays grouped. Density gives way to spacing.
 7. The same input and the same random numbers give the same result.
 8. If a grid that I placed by hand loses an object, a gap tells me where.
@@ -23,6 +23,8 @@
 ## Other rules that a user would notice
 - Spacing holds between centers and between edges. A pair of kinds that the sample never shows, such as a lone boulder and its own copy, may touch, but not overlap or share a center.
 - A row is a clump if it's no longer than its distance from the next. So rows of four, 100 apart and 300 between rows, give columns of dashes with gaps between them.
+- Clumps that repeat exactly, across and down, stand only on their places. Each place in the region that loses its clump has a gap within the longer step. That's promised for at least three clumps each way, and steps up to three times as long one way as the other. Short rows of them aren't taken as clumps themselves.
+- Such a lattice keeps the sample's places even in a distant region, so a small one may get nothing. It only leaves them to carry on from `others` of its own kinds that are off those places.
 - A far-off stray is part of the sample, and makes everything else one clump.
 - With no margin, an object is in the region if its center is. With one, even of 0, it also has to be at least its radius plus the margin from every side of the outline and of every hole, exactly. Only new objects are held to that, and the margin doesn't apply to distances between objects.
 - With a margin, a clump is placed whole or not at all, and one that's partly among the `others` is finished only if all the rest fits. Another match within the limit may put a clump that fits in its place, unless that clump is ahead of its share or the sample repeats exactly.
@@ -34,12 +36,12 @@
 - A planting is one copy of one clump, or what's added to finish one. Plantings are numbered from 0, in the order of their first placements.
 - Nothing is added within the sample's convex outline, since the empty ground there is taken as meant.
 - With no margin, the region's edge cuts through a clump, so a daisy at the edge may lack its poppy. A later call that has it among its `others` adds the rest, if the match that it chooses there is that very clump.
-- A gap is a whole square spot, about the size of the ground that one group has in the sample. At the region's edge it may reach outside, and it may hold an existing object. But if the margin takes an exact pattern's object from a spot that has another, the `:edge` gap is just the part around that place.
+- A gap is a whole square spot, about the size of the ground that one group has in the sample. In a lattice it's too narrow to reach two clumps, so one lost clump may have several. At the region's edge it may reach outside, and it may hold an existing object. But if the margin takes an exact pattern's object from a spot that has another, the `:edge` gap is just the part around that place.
 - A spot that a clump has already reached into is otherwise never a gap, even if it has no good match of its own or no room for more, unless the budget ran out before its turn.
-- Growth keeps in step across a path or a band of gaps, if the sample is wide enough to lie over both sides. A grid does so across any band of its own gaps. Beyond that, as in a distant region, a new patch starts at random.
+- Growth keeps in step across a path or a band of gaps, if the sample is wide enough to lie over both sides. A grid does so across any band of its own gaps. Beyond that, as in a distant region, a new patch starts at random, unless it's an exact lattice of clumps.
 - Existing objects may be closer to each other than the sample's spacing. Only new ones are held to it.
 - A hand-placed grid's places are on the lattice that best fits the sample. So a narrow sample can part from the grid that was meant, and a line of places on the region's very edge can then go missing with no gap.
-- Rule 8 is promised for a grid within 2% of a step. A sample that's over a tenth off, or is made of clumps, is taken as a scatter or a meadow, and may lose objects with no gap.
+- Rule 8 is promised for a grid within 2% of a step. A sample that's over a tenth off, or is made of clumps that don't repeat exactly, is taken as a scatter or a meadow, and may lose objects with no gap.
 - A spot that's over the limit is a `:no_room` gap only if none of its matches had room, so that its reason doesn't depend on the limit. Under a boulder in a scatter, most gaps are `:no_match`.
 - A hand-placed row stretches if its spacing needs that, and a grid leaves an object out instead. One lost object may have up to four gaps around its place.
 - In a hand-placed grid or row, a place that's up to an eighth of a step outside the region gets an object inside it, or a gap.

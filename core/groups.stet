@@ -32,14 +32,29 @@ internal fn shortest_links(points: [Point]) -> List<Link> {
 // Returns each group's members, by their indexes in rising order, and the groups by first member.
 // Every point is in one group, perhaps by itself.
 internal fn find_groups(points: [Point]) -> List<List<Size>> {
+  groups_within(F64.infinity(), shortest_links(points), points)
+}
+
+// Returns the groups inside those that only the widest spaces set apart, such as the clumps in a
+// short row of clumps.
+internal fn find_inner_groups(points: [Point]) -> List<List<Size>> {
+  links = shortest_links(points)
+  widest = links.last()?.length else 0.0
+  along_row = links.last_where(link => link.length * isolation <= widest)?.length else 0.0
+  groups_within(along_row / isolation, links, points)
+}
+
+// No group has a link that's longer than `limit`.
+fn groups_within(limit: F64, links: [Link], points: [Point]) -> List<List<Size>> {
   // Clusters are merged along the links, and each is judged when its nearest neighbor arrives. One
   // that passes replaces the groups inside it. Both are known by the index of one member.
   var cluster_of = List<Size>.filled_by(points.size, i => i), group_of = copy cluster_of
   var longest_link = List.filled(points.size, 0.0)
-  for link in shortest_links(points) {
+  for link in links {
     (kept, merged) = (cluster_of[link.from], cluster_of[link.to])
     for cluster in [kept, merged] {
-      if link.length < longest_link[cluster] * isolation { continue }
+      longest = longest_link[cluster]
+      if link.length < longest * isolation or longest > limit { continue }
       members = indexes_of(cluster, cluster_of)
       if runs_across(members.map(i => points[i]), link.length, points) { continue }
       for i in members { group_of[i] = cluster }

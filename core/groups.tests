@@ -27,3 +27,12 @@ test "every point is in exactly one group, and both are in order" (pairs: List<(
   expect groups.flat_map(group => group).sorted() == List<Size>.filled_by(pairs.size, i => i)
   expect groups.all(group => group.is_sorted()) and groups.map(group => group[0]).is_sorted()
 }
+
+// The rows are of unequal length, and the last is a single pair.
+test "the pairs in short rows of pairs are inner groups" {
+  points = [(0, 0), (100, 0), (200, 0), (0, 300), (100, 300), (0, 600)].flat_map(
+    ((x, y)) => List.filled_by(2, i => Point { x: x + i * 10, y })
+  )
+  expect find_groups(points).size == 3
+  expect find_inner_groups(points) == List<List<Size>>.filled_by(6, i => [2 * i, 2 * i + 1])
+}

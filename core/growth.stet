@@ -45,7 +45,7 @@ type Growth {
   // What was on the page to begin with, apart from the sample.
   others: Set<Disc>,
   omissions: Omissions,
-  // In a grid or a row, the phase of each spot that has an object or is a gap.
+  // In a lattice, the phase of each spot that has an object or is a gap.
   phases: Map<Spot, Shift> = Map(),
 }
   claim @page.side == @pattern.pitch and @page.outline == @pattern.outline
@@ -137,7 +137,7 @@ pub fn grow(request: Request, pattern: Pattern, edit rng: random.Rng) -> Page {
 
   growth.page.report_pending()
 
-  // A lattice's spots have one place each.
+  // A lattice's spots have a share in one clump at most.
   if pattern.lattice is none { growth.page.report_omitted(growth.omissions.positions()) }
   growth.page
 }
@@ -364,7 +364,7 @@ fn Growth.choose(self, around: Surroundings, shifts: [Shift], edit rng: random.R
     }
 
     laid = @lay(around, shift)
-    handicap = rng.float() * variety / 2.0 + blindness * unseen_share(@pattern, around.area, shift)
+    handicap = rng.float() * variety / 2.0 + @cost_of_blindness(around.area, shift)
 
     // Looking for room is slow and can only raise the error, so it's skipped for a sure loser.
     is_candidate = may_stand_in and laid.left_out.is_empty() and not laid.missing.is_empty()
@@ -399,6 +399,15 @@ fn Growth.choose(self, around: Surroundings, shifts: [Shift], edit rng: random.R
   :matched(found, if lacks_room { :no_room } else { none })
 }
 
+// A spot has nothing of a lattice but one clump, so it's no matter if the sample ends beside that.
+fn Growth.cost_of_blindness(self, area: Rectangle, shift: Shift) -> F64 {
+  if @pattern.is_lattice_of_clumps() {
+    0.0
+  } else {
+    blindness * unseen_share(@pattern, area, shift)
+  }
+}
+
 // Whether an error is over the limit, and is no lower than the one that's reported.
 spec fn is_refused(error: F64, best_error: F64?, max_error: F64) -> Bool {
   not (error <= max_error) and best_error is some(lowest) and not (error < lowest)
@@ -406,17 +415,26 @@ spec fn is_refused(error: F64, best_error: F64?, max_error: F64) -> Bool {
 
 // Lays the sample over a spot, and finds what it has in the region that the page lacks.
 fn Growth.lay(self, around: Surroundings, shift: Shift) -> Match {
-  var found =
-    compare(@pattern, around, shift, point => @is_settled(point), disc => @others.has(disc))
+  // A clump that stands on its place lacks only what the region's edge cut off.
+  is_of_clumps = @pattern.is_lattice_of_clumps()
+  var found = compare(
+    @pattern,
+    around,
+    shift,
+    point => @is_settled(point),
+    disc => is_of_clumps or @others.has(disc),
+  )
 
-  // A place that the region wants can't lose its object in silence by being a little off.
+  // A place that the region wants can't lose its object in silence by being a little off, or its
+  // clump because something nearby was taken for a member.
   is_for_place = around.wanted is :one_in(_)
+  if is_for_place and is_of_clumps and found.missing.is_empty() { found.is_crowded = true }
   request = @page.request
   if request.margin is not none {
     // A member that's out of the spot's sight may be among the others already, and needn't fit.
     found.crop(disc => not @others.has(disc))
     found.leave_out(disc => request.fits(disc), point => is_for_place or request.region.has(point))
-  } else if is_for_place {
+  } else if is_for_place and not is_of_clumps {
     found.drop_crowded(disc => request.fits(disc))
   } else {
     found.crop(disc => request.fits(disc))

@@ -1,11 +1,13 @@
 // Reads a sample as a grid or a row, even if it was placed by hand: each object has a place on an
-// exact lattice, and is only a little way off it.
+// exact lattice, and is only a little way off it. Clumps have places too, if they repeat exactly.
+
+part clumps
 
 import ./geometry { Point, Rectangle, Shift, max_coordinate }
 import ./hull { convex_hull }
 import ./object { Disc }
 import ./pattern { Pitch }
-import ./repeats { exact_repeats, repeat_length, repeating_steps }
+import ./repeats { exact_repeats, repeat_length, repeating_steps, tiling_steps }
 import ./steps { Steps, mean }
 
 pub type Lattice {
@@ -13,17 +15,21 @@ pub type Lattice {
   // The steps between objects that can stand in for each other. If the kinds have no order that the
   // sample shows, any object can.
   repeats: Steps,
-  // Whether each whole number of steps leads to a place. If not, the places are only where the
-  // sample's own repeat, since some are blank or they wobble by design.
-  is_plain: Bool,
+  // Each place is a whole number of strides from just one start. A plain grid has one start, and
+  // its stride is its steps. There are more if some places are blank, wobble by design or make a
+  // clump.
+  starts: List<Point>,
+  stride: Steps,
+  // Whether it was read a clump at a time.
+  internal readonly is_of_clumps: Bool = false,
   // Whether each sample object is on its place.
   internal readonly is_exact: Bool,
   // Each sample object's place.
   internal readonly places: List<Point>,
   // How far an object may be from its place, across or down. That's 0 if the sample is exact.
   internal readonly margin: Size,
-  // A spot this wide is never within the margin of two places. So it has one object at most, and
-  // can be a gap if it lacks that.
+  // A spot this wide is never within the margin of two clumps' places. So it has a share in one at
+  // most, and can be a gap if it lacks that.
   internal readonly widest_spot: Pitch,
   // How far apart the kinds repeat, as it would be if each object were on its place.
   internal readonly repeat_length: Int,
@@ -56,10 +62,12 @@ internal fn Lattice.of(discs: [Disc]) -> Lattice? {
   // Nothing would say which places are meant to stay empty.
   if repeats is none and not blanks.is_empty() { return none }
   margin = if wobble == 0 { 0 } else { max(wobble, steps.first.extent() / 8) }
+  stride = if blanks.is_empty() { steps } else { repeats else steps }
   Lattice {
     steps,
     repeats: repeats else steps,
-    is_plain: blanks.is_empty(),
+    starts: one_of_each(places, stride),
+    stride,
     is_exact: wobble == 0,
     places,
     margin,
@@ -77,13 +85,24 @@ fn with_meant_wobbles(discs: [Disc], steps: Steps, repeats: Steps, wobble: Size)
   Lattice {
     steps,
     repeats,
-    is_plain: false,
+    starts: one_of_each(places, repeats),
+    stride: repeats,
     is_exact: true,
     places,
     margin,
     widest_spot: try widest_spot(steps, wobble + margin),
     repeat_length: repeat_length(discs, convex_hull(places)),
   }
+}
+
+// Keeps the first of the places that are a whole number of strides apart.
+fn one_of_each(places: [Point], stride: Steps) -> List<Point> {
+  var kept = List<Point>()
+  for place in places {
+    if not kept.any(start => stride.lead_to(start.shift_to(place))) { kept.push(place) }
+  }
+
+  kept
 }
 
 // `stray` is how far an object may be from a whole number of steps.
@@ -93,19 +112,26 @@ fn widest_spot(steps: Steps, stray: Size) -> Pitch? {
 
 internal fn Lattice.is_row(self) -> Bool { @steps.second is none }
 
-// Returns the place that's in a spot, or within the margin of it. `phase` is how far the places on
-// that part of the page are from the sample's own.
-internal fn Lattice.place_in(self, area: Rectangle, phase: Shift) -> Point? {
-  (starts, stride) = if @is_plain { (@places[..1], @steps) } else { (@places[..], @repeats) }
+// Returns the places that are in a spot, or within the margin of it. If there are several, they're
+// one clump's. `phase` is how far the places on that part of the page are from the sample's own.
+internal fn Lattice.places_in(self, area: Rectangle, phase: Shift) -> List<Point> {
   within = area.widened(@margin)
-  for start in starts {
-    near = stride.round(start.shift_to(area.center()).minus(phase)).plus(phase)
-    for way in stride.around() {
-      if start.shifted(near.plus(way)) is some(place) and within.has(place) { return place }
+  ways = @stride.around()
+  var found = List<Point>()
+  for start in @starts {
+    near = @stride.round(start.shift_to(area.center()).minus(phase)).plus(phase)
+    for way in ways {
+      if start.shifted(near.plus(way)) is some(place) and within.has(place) { found.push(place) }
     }
   }
 
-  none
+  found
+}
+
+// Returns the ways to lay the sample over a point that keep it in step.
+internal fn Lattice.shifts_over(self, point: Point, phase: Shift) -> List<Shift> {
+  Set.of(@places.map(place => @repeats.round(place.shift_to(point).minus(phase)).plus(phase)))
+    .into_list()
 }
 
 // Where a place's object may be.
@@ -127,11 +153,17 @@ internal fn Lattice.nudges(self, place: Point) -> List<Point> {
 
 // Returns the sample objects that could go at a place, or none of them if it's meant to be blank.
 internal fn Lattice.sources(self, place: Point, phase: Shift) -> List<Size> {
-  all = List<Size>.filled_by(@places.size, i => i)
-  in_order = all.filter(i => @repeats.lead_to(@places[i].shift_to(place).minus(phase)))
+  in_order = @leading_to(place, phase, @repeats)
 
   // A triangle may show a repeat, and still not the whole of one.
-  if in_order.is_empty() and @is_plain { all } else { in_order }
+  if in_order.is_empty() { @leading_to(place, phase, @stride) } else { in_order }
+}
+
+// Returns the sample objects whose places are a whole number of these steps from a place.
+fn Lattice.leading_to(self, place: Point, phase: Shift, steps: Steps) -> List<Size> {
+  List<Size>
+    .filled_by(@places.size, i => i)
+    .filter(i => steps.lead_to(@places[i].shift_to(place).minus(phase)))
 }
 
 // Returns none if a place is out of the range of coordinates.

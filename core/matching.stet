@@ -11,8 +11,8 @@ const unseen_cost = 0.5
 // A spot, and the objects within the pattern's reach of its center.
 internal data Surroundings { area: Rectangle, discs: List<Disc>, wanted: Wanted = :all_in_spot }
 
-// What a match is to copy. In a grid or a row, that's the object for one place, if there is one. It
-// may be just over the spot's edge, even on settled ground.
+// What a match is to copy. In a lattice, that's the group for one place, if there is one. It may be
+// just over the spot's edge, even on settled ground.
 internal type Wanted = all_in_spot | one_in(Rectangle) | nothing
 
 // A sample object at the position that a shift gives it on the page.

@@ -1,7 +1,7 @@
 // What's learned from the sample before anything grows: the ground that it covers, and its scale.
 
 import ./geometry { Point, Polygon, Rectangle, max_coordinate, turn }
-import ./groups { Link, find_groups, shortest_links }
+import ./groups { Link, find_groups, find_inner_groups, shortest_links }
 import ./hull { convex_hull }
 import ./lattice { Lattice }
 import ./object { Disc, Radius }
@@ -24,7 +24,7 @@ pub data Pattern {
   span: Int,
   // The distance between the two closest objects.
   closest: F64,
-  // None unless the sample is a grid or a row of single objects.
+  // None unless the sample is a grid or a row of single objects, or an exact lattice of clumps.
   lattice: Lattice?,
   // Whether it's a lattice or repeats exactly, so that only one arrangement is right.
   is_regular: Bool,
@@ -38,7 +38,7 @@ pub fn Pattern.of(discs: [Disc]) -> Pattern? {
   if discs.all(disc => disc.position == discs[0].position) { return none }
   points = discs.map(disc => disc.position)
   outline = convex_hull(points)
-  groups = find_groups(points)
+  (groups, lattice) = read_layout(discs)
   var group_of = List<Size>.filled(discs.size, 0)
   for group, members in groups {
     for member in members { group_of[member] = group }
@@ -48,8 +48,6 @@ pub fn Pattern.of(discs: [Disc]) -> Pattern? {
 
   links = shortest_links(points)
   var reach = reach_of(points, links[links.size - 1], outline, pitch)
-
-  lattice = if groups.size == discs.size { Lattice.of(discs) } else { none }
 
   // In a pattern that repeats, what comes next may depend on any part of the last repeat. A wider
   // view is slower and makes perfect matches rarer, so it's only taken where that's out of sight.
@@ -76,6 +74,23 @@ pub fn Pattern.of(discs: [Disc]) -> Pattern? {
   }
 }
 
+// Returns the sample's groups, and the lattice that they're on if there is one.
+fn read_layout(discs: [Disc]) -> (List<List<Size>>, Lattice?) {
+  points = discs.map(disc => disc.position)
+  groups = find_groups(points)
+  if groups.size == discs.size and Lattice.of(discs) is some(grid) { return (groups, grid) }
+  if Lattice.of_clumps(discs, groups) is some(lattice) { return (groups, lattice) }
+  if groups.size == discs.size { return (groups, none) }
+
+  // The short rows of an oblong lattice of clumps pass for clumps themselves.
+  inner = find_inner_groups(points)
+  if Lattice.of_clumps(discs, inner) is some(lattice) and lattice.has_rows_among(groups) {
+    return (inner, lattice)
+  }
+
+  (groups, none)
+}
+
 // Whether every corner of the outline is one of these discs, so that it takes in no other ground.
 pub spec fn Pattern.is_outlined_by(self, discs: [Disc]) -> Bool {
   every corner in @outline.corners {
@@ -84,6 +99,8 @@ pub spec fn Pattern.is_outlined_by(self, discs: [Disc]) -> Bool {
 }
 
 internal fn Pattern.has_kind(self, kind: Size) -> Bool { kind < @discs.size }
+
+internal fn Pattern.is_lattice_of_clumps(self) -> Bool { @lattice?.is_of_clumps else false }
 
 internal fn Pattern.smallest_radius(self) -> Radius {
   @discs.map(disc => disc.radius).min() else panic("no discs")

@@ -62,3 +62,28 @@ test "a match sees a whole repeat of a regular pattern, and no farther than usua
 
   expect Pattern.of(uneven)?.reach == 225
 }
+
+fn pairs_at(places: [(Coordinate, Coordinate)]) -> Pattern {
+  pattern_of(places.flat_map(((x, y)) => List.filled_by(2, i => (x + i * 10, y))))
+    else panic("the sample has a scale")
+}
+
+test "no spot of a lattice of clumps can reach two of them" {
+  pattern = pairs_at(List.filled_by(25, n => (n % 5 * 100, n / 5 * 250)))
+  expect pattern.is_lattice_of_clumps() and pattern.pitch == 90
+}
+
+test "a row of clumps that zigzags is no lattice" {
+  expect pairs_at(List.filled_by(9, n => (n * 100, n % 2))).lattice is none
+}
+
+test "two pairs that are set apart stay one clump" {
+  pattern = pairs_at(List.filled_by(8, n => (n / 2 * 500, n % 2 * 50)))
+  expect pattern.groups.size == 4 and pattern.lattice is none
+}
+
+test "pairs stay clumps when the sample's last one is unfinished" {
+  points =
+    List<(Coordinate, Coordinate)>.filled_by(31, n => (n / 2 % 4 * 100 + n % 2 * 10, n / 8 * 100))
+  expect pattern_of(points)?.groups.size == 16
+}

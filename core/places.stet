@@ -1,6 +1,7 @@
-// Grows a grid or a row by its places. Lining the sample up with objects that are each a little off
-// would add up their wobbles, and those would outweigh the few objects that show the order of
-// kinds.
+// Grows a grid, a row or a lattice of clumps by its places. Lining the sample up with objects that
+// are each a little off would add up their wobbles, and those would outweigh the few objects that
+// show the order of kinds. And the best match among clumps may be one that's out of step, or that
+// ends just short of the clump that belongs.
 //
 // A phase is how far the places on some part of the page are from the sample's own. Each new object
 // passes its phase on, so that the lattice can't drift or lose its order.
@@ -22,19 +23,18 @@ fn Growth.plan(self, area: Rectangle, edit rng: random.Rng) -> Plan {
     return Plan { around, shifts: @best_guided(guided, shifts) }
   }
 
-  phases = @phases_near(guided, shifts)
-  if phases.is_empty() { return Plan { around, shifts } }
-  for phase in phases {
-    place = lattice.place_in(area, phase) else continue
-    ground = lattice.ground_of(place)
-    if around.discs.any(disc => ground.has(disc.position)) { continue }
+  var phases = @phases_near(guided, shifts)
+  if phases.is_empty() {
+    if not lattice.is_of_clumps { return Plan { around, shifts } }
 
-    // A hand-placed lattice's places are estimates, so one that's just outside may be meant as
-    // inside.
-    region = @page.request.region
-    if not (region.has(place) or lattice.margin > 0 and region.touches(ground)) { continue }
+    // Clumps never start a patch at random, since a boulder or a pond may be all that's between.
+    phases.push(Shift { x: 0, y: 0 })
+  }
+
+  for phase in phases {
+    place = @open_place(around, phase, lattice) else continue
     return Plan {
-      around: Surroundings { ..around, wanted: :one_in(ground) },
+      around: Surroundings { ..around, wanted: :one_in(lattice.ground_of(place)) },
       shifts: @shifts_onto(place, lattice.sources(place, phase), lattice),
       phase,
     }
@@ -42,12 +42,32 @@ fn Growth.plan(self, area: Rectangle, edit rng: random.Rng) -> Plan {
 
   // There's no place to fill, so one good match will do as well as the best.
   between = Surroundings { ..around, wanted: :nothing }
-  good = shifts.first_where(shift => @lay(between, shift).error() <= @page.request.max_error)
+  tries = if lattice.is_of_clumps { lattice.shifts_over(area.center(), phases[0]) } else { shifts }
+  good = tries.first_where(shift => @lay(between, shift).error() <= @page.request.max_error)
   Plan {
     around: between,
-    shifts: if good is some(shift) { [shift] } else { shifts },
+    shifts: if good is some(shift) { [shift] } else { tries },
     phase: phases[0],
   }
+}
+
+// Returns a place of the spot's that's in the region and lacks an object.
+fn Growth.open_place(self, around: Surroundings, phase: Shift, lattice: Lattice) -> Point? {
+  places = lattice.places_in(around.area, phase)
+  region = @page.request.region
+  for place in places {
+    ground = lattice.ground_of(place)
+
+    // Members of a clump may share a center.
+    standing = around.discs.count(disc => ground.has(disc.position))
+    if standing >= places.count(other => other == place) { continue }
+
+    // A hand-placed lattice's places are estimates, so one that's just outside may be meant as
+    // inside.
+    if region.has(place) or lattice.margin > 0 and region.touches(ground) { return place }
+  }
+
+  none
 }
 
 // Returns the phases that a spot could carry on, nearest first, or none if it starts a new patch.

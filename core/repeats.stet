@@ -9,8 +9,7 @@ import ./steps { Steps, cross }
 // it does. That's 0 if it has no exact repeat that can be seen from its middle.
 internal fn repeat_length(discs: [Disc], outline: Polygon) -> Int {
   repeats = repeats_from_middle(discs, outline) else return 0
-  way = repeats.second else repeats.first
-  (way.x * way.x + way.y * way.y).isqrt()
+  repeats.longest()
 }
 
 // Returns the steps by which every object of a lattice is exactly repeated, wobble and all, if
@@ -39,7 +38,10 @@ internal fn exact_repeats(discs: [Disc], places: [Point], steps: Steps) -> Steps
 fn repeats_from_middle(discs: [Disc], outline: Polygon) -> Steps? {
   center = Rectangle.around(outline.corners).center()
   middle = discs.min_by(disc => disc.position.squared_distance(center)) else panic("no discs")
-  from = middle.position
+  repeats_from(middle.position, discs, outline)
+}
+
+fn repeats_from(from: Point, discs: [Disc], outline: Polygon) -> Steps? {
   places = Set.of(discs.map(disc => (disc.kind, disc.position)))
   var repeats = discs.map(disc => disc.position)
   repeats.retain(to => to != from and is_repeat(from.shift_to(to), places, outline))
@@ -48,6 +50,21 @@ fn repeats_from_middle(discs: [Disc], outline: Polygon) -> Steps? {
   first = try repeats.first()
   second = repeats.first_where(to => turn(from, first, to) != 0)
   Steps { first: from.shift_to(first), second: second.map(to => from.shift_to(to)) }
+}
+
+// Returns the steps by which the discs repeat exactly, if they do so both across and down.
+internal fn tiling_steps(discs: [Disc]) -> Steps? {
+  outline = convex_hull(discs.map(disc => disc.position))
+
+  // This rules out a scatter without trying the way between each two of its objects.
+  if repeats_from(outline.corners[0], discs, outline) is none { return none }
+  Steps { first, second } = try repeating_steps(discs, [], outline)
+  slanting = try second
+  upright = slanting.minus(Steps { first, second: none }.round(slanting))
+
+  // A row that zigzags seems to repeat sideways too, but by less than any of its own steps.
+  if upright.length() < first.length() { return none }
+  Steps { first, second: upright }
 }
 
 // Returns the steps by which a grid or a row repeats its kinds, if it shows that in each direction

@@ -41,6 +41,12 @@ internal fn Steps.narrowest(self) -> Int {
   @around()[1..].map(way => way.extent()).min() else panic("there's a step")
 }
 
+// The length of the second step, or of a row's only one, rounded down.
+internal fn Steps.longest(self) -> Int {
+  way = @second else @first
+  (way.x * way.x + way.y * way.y).isqrt()
+}
+
 internal fn mean(shifts: [Shift]) -> Shift {
   require not shifts.is_empty()
 

@@ -175,3 +175,50 @@ test "any exact lattice of clumps has its clump or a gap at each place, whatever
     extend_and_check(layout.sample(), plot, seed, max_error, others, margin.map(each => Int(each)))
   layout.expect_on_places(plot, grown)
 }
+
+test "the clumps that the edge cuts make no gap in the region's corner" {
+  clump = things([
+    ("bolt", 14, 8, 2),
+    ("bolt", 0, 7, 1),
+    ("bolt", 0, 13, 4),
+    ("nut", -2, -3, 7),
+    ("bolt", 0, 0, 5),
+  ])
+
+  layout = Layout { clump, across: at(93, 0), down: at(38, 93), columns: 6, rows: 4 }
+  plot = box(-50, -50, each(0..10) * 10 + 650, 465)
+  grown = extend_and_check(layout.sample(), plot, 1, 0.1)
+  expect objects_of(grown) == layout.objects_in(plot) and grown.gaps.is_empty()
+}
+
+test "a clump isn't lost in silence to a stray of its own kind" {
+  clump = things([("bolt", 0, 0, 10), ("nut", 30, 0, 5)])
+  layout = Layout { clump, across: at(200, 0), down: at(0, 200), columns: 3, rows: 3 }
+  plot = box(-50, -50, 650, 450)
+  grown = extend_and_check(layout.sample(), plot, 1, 0.75, things([("bolt", 660, 200, 10)]))
+  layout.expect_on_places(plot, grown)
+}
+
+test "a clump is finished even if the member that it lacks shares a center with another" {
+  clump = things([("pot", 0, 0, 20), ("fern", 0, 0, 10)])
+  layout = Layout { clump, across: at(200, 0), down: at(0, 200), columns: 3, rows: 3 }
+  plot = box(-50, -50, 650, 450)
+  pot = layout.clump_at(3, 1)[0]
+  grown = extend_and_check(layout.sample(), plot, 1, 0.75, [pot])
+  expect objects_of(grown) == layout.objects_in(plot).difference(Set.of([pot]))
+}
+
+test "each clump of the sample gets copied, even those at its edge" {
+  clump = things([("bolt", 0, 0, 10), ("nut", 30, 0, 5)])
+  layout = Layout { clump, across: at(500, 0), down: at(0, 200), columns: 5, rows: 4 }
+  grown = extend_and_check(layout.sample(), box(-2050, -1250, 4050, 1850), 1, 0.75)
+  expect Set.of(grown.placements.map(each => each.source)).size == 40
+}
+
+// The clumps are too near each other to be told apart, and each row is short enough to be one.
+test "short rows of crowded clumps carry on as a lattice" {
+  clump = things([("poppy", 0, 0, 20), ("daisy", 40, 40, 10), ("daisy", -40, 40, 10)])
+  layout = Layout { clump, across: at(150, 0), down: at(0, 450), columns: 3, rows: 3 }
+  plot = box(-700, -1000, 1000, 1900)
+  expect objects_of(extend_and_check(layout.sample(), plot, 1, 0.75)) == layout.objects_in(plot)
+}
