@@ -1,7 +1,7 @@
 // Tests that an exact lattice of clumps stands on its places, and loses no clump without a gap.
 
 import arrangement { Extension, Point }
-import ./checks { extend_and_check }
+import ./checks { extend_and_check, has_gap_near }
 import ./plots { Plot, at, box }
 import ./samples { Thing, things }
 
@@ -51,13 +51,6 @@ test "bolts and nuts get the row that's just inside the edge" {
   plot = box(-1050, -1250, 2850, 950)
   grown = extend_and_check(layout.sample(), plot, each(1..=20), 0.75, margin: each(none, some(0)))
   expect grown.placements.size == 136 and objects_of(grown) == layout.objects_in(plot)
-}
-
-fn has_gap_near(grown: Extension<Int>, place: Point, squared_reach: Int) -> Bool {
-  grown.gaps.any(gap => {
-    center = gap.area.center()
-    (center.x - place.x).pow(2) + (center.y - place.y).pow(2) <= squared_reach
-  })
 }
 
 test "a boulder takes just the clumps that it blocks, and leaves a gap for each" {
