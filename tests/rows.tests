@@ -1,7 +1,7 @@
 // Tests that a grid is still one when a row or a column at its edge is unfinished.
 
 import arrangement { Extension, Point }
-import ./beds { Tile, right_kind }
+import ./beds { Tile, Wobble, right_kind }
 import ./checks { extend_and_check, has_gap_near }
 import ./plots { Plot, at, box }
 import ./samples { Thing }
@@ -47,4 +47,48 @@ test "a short last row is no clump, and doesn't shuffle the kinds" {
   bare = bare_places(sample, accents, 150, plot, grown)
   expect grown.clumps.size == count and grown.placements.size + bare.size == 513 - count
   expect bare.all(place => count is 32 | 33 and has_gap_near(grown, place, 150 * 150))
+}
+
+type Kind = tulip | fern | pebble
+type Length = Int where 1 <= it <= 3
+type Down = Int where 100 <= it <= 300
+type Side = top | bottom | left | right
+
+// The full rows have two whole repeats and the start of a third, and are too long to be clumps.
+// `is_placed` says which objects the unfinished one has, wherever they are along it.
+test "any grid keeps its order and reports its losses, with any unfinished row or column" (
+  kinds: [[Kind; 3]; 3],
+  size: (Length, Length),
+  down: Down,
+  wobbles: [[(Wobble, Wobble); 9]; 9]?,
+  side: Side,
+  is_placed: [Bool; 7],
+  seed: u8,
+) {
+  set_time_limit(120s)
+  (width, height) = size
+  tile = kinds[..height].map(row => row[..width].map(kind => "{kind.name}"))
+  (columns, rows) = (max(2 * width + 1, 5), 2 * height + 1)
+  var cells = List.filled_by(columns * rows, n => (n % columns, n / columns))
+  for n in 0..if side is :top | :bottom { columns } else { rows } {
+    if not is_placed[n] { continue }
+    cells.push(match side {
+      :top => (n, -1)
+      :bottom => (n, rows)
+      :left => (-1, n)
+      :right => (columns, n)
+    })
+  }
+
+  sample = cells.map(((i, k)) => {
+    (x, y) = wobbles.map(all => all[i + 1][k + 1]) else (0, 0)
+    kind = kind_at(tile, down, at(i * 100, k * down))
+    Thing { kind, position: at(i * 100 + x, k * down + y), radius: 15, payload: 0 }
+  })
+
+  plot = box(-450, -7 * down / 2, 1050, 19 * down / 2)
+  grown = extend_and_check(sample, plot, seed, 0.75)
+  expect grown.clumps.size == sample.size
+  bare = bare_places(sample, tile, down, plot, grown)
+  expect bare.size <= 20 and bare.all(place => has_gap_near(grown, place, down * down))
 }
