@@ -3,12 +3,13 @@
 
 part clumps
 
+import ./fit { Fit }
 import ./geometry { Point, Rectangle, Shift, max_coordinate }
 import ./hull { convex_hull }
 import ./object { Disc }
 import ./pattern { Pitch }
 import ./repeats { exact_repeats, repeat_length, repeating_steps, tiling_steps }
-import ./steps { Steps, mean }
+import ./steps { Steps }
 
 pub type Lattice {
   internal readonly steps: Steps,
@@ -37,26 +38,12 @@ pub type Lattice {
 
 // Returns none if the sample is no grid or row. Some of its positions must differ.
 internal fn Lattice.of(discs: [Disc]) -> Lattice? {
-  points = discs.map(disc => disc.position)
-  steps = Steps.of(points)
-
-  // Any two points make a row, and any three a grid.
-  if points.size < if steps.second is none { 3 } else { 4 } { return none }
-  places = try places_of(points, steps)
-  var wobble = 0
-  for i, place in places { wobble = max(wobble, place.shift_to(points[i]).extent()) }
-  (short, long) = (steps.first.length(), (steps.second else steps.first).length())
-  if F64(wobble) > min(long / 10.0, short / 4.0) { return none }
+  Fit { steps, places, wobble, outline, blanks } = try Fit.of(discs.map(disc => disc.position))
   if wobble > 0 and exact_repeats(discs, places, steps) is some(repeats) {
     return with_meant_wobbles(discs, steps, repeats, wobble)
   }
 
   exact = List.filled_by(discs.size, i => Disc { ..discs[i], position: places[i] })
-  outline = convex_hull(places)
-  taken = Set.of(places)
-  blanks = places
-    .flat_map(place => steps.around().filter_map(way => place.shifted(way)))
-    .filter(place => not taken.has(place) and outline.has(place))
   repeats = repeating_steps(exact, blanks, outline)
 
   // Nothing would say which places are meant to stay empty.
@@ -164,16 +151,4 @@ fn Lattice.leading_to(self, place: Point, phase: Shift, steps: Steps) -> List<Si
   List<Size>
     .filled_by(@places.size, i => i)
     .filter(i => steps.lead_to(@places[i].shift_to(place).minus(phase)))
-}
-
-// Returns none if a place is out of the range of coordinates.
-fn places_of(points: [Point], steps: Steps) -> List<Point>? {
-  ways = points.map(point => points[0].shift_to(point))
-  centering = mean(ways.map(way => way.minus(steps.round(way))))
-  var places = List<Point>()
-  for way in ways {
-    places.push(try points[0].shifted(steps.round(way).plus(centering)))
-  }
-
-  places
 }

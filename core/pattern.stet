@@ -1,5 +1,6 @@
 // What's learned from the sample before anything grows: the ground that it covers, and its scale.
 
+import ./fit { Fit }
 import ./geometry { Point, Polygon, Rectangle, max_coordinate, turn }
 import ./groups { Link, find_groups, find_inner_groups, shortest_links }
 import ./hull { convex_hull }
@@ -77,7 +78,11 @@ pub fn Pattern.of(discs: [Disc]) -> Pattern? {
 // Returns the sample's groups, and the lattice that they're on if there is one.
 fn read_layout(discs: [Disc]) -> (List<List<Size>>, Lattice?) {
   points = discs.map(disc => disc.position)
-  groups = find_groups(points)
+  var groups = find_groups(points)
+  if groups.size < discs.size and Fit.of(points) is some(fit) and fit.has_short_rows_as(groups) {
+    groups = List.filled_by(discs.size, i => [i])
+  }
+
   if groups.size == discs.size and Lattice.of(discs) is some(grid) { return (groups, grid) }
   if Lattice.of_clumps(discs, groups) is some(lattice) { return (groups, lattice) }
   if groups.size == discs.size { return (groups, none) }

@@ -87,3 +87,18 @@ test "pairs stay clumps when the sample's last one is unfinished" {
     List<(Coordinate, Coordinate)>.filled_by(31, n => (n / 2 % 4 * 100 + n % 2 * 10, n / 8 * 100))
   expect pattern_of(points)?.groups.size == 16
 }
+
+test "short rows stay clumps unless a longer one makes a grid of them" {
+  (longest, count) = each((4, 3), (5, 11))
+  points = List<(Coordinate, Coordinate)>.filled_by(longest, i => (i * 100, 0))
+    + List<(Coordinate, Coordinate)>.filled_by(6, n => (n % 3 * 100, 300 + n / 3 * 300))
+  expect pattern_of(points)?.groups.size == count
+}
+
+test "pairs that were placed by hand stay clumps, though they're nearly a grid" {
+  points = List<(Coordinate, Coordinate)>.filled_by(
+    24,
+    n => (n % 8 / 2 * 200 + n % 2 * 78, n / 8 * 200 + n * n % 5),
+  )
+  expect pattern_of(points)?.groups.size == 12
+}
