@@ -12,6 +12,7 @@ pub type Tile = List<List<Text>>
 pub type Wobble = Int where -2 <= it <= 2
 
 pub const checkers: Tile = [["tulip", "fern"], ["fern", "tulip"]]
+pub const accents: Tile = [["tulip", "fern"], ["fern", "fern"]]
 
 pub fn bed() -> Plot { box(-1050, -1050, 1650, 1250) }
 

@@ -10,6 +10,10 @@ pub fn squared_distance(a: Thing, b: Thing) -> Int {
   (a.position.x - b.position.x).pow(2) + (a.position.y - b.position.y).pow(2)
 }
 
+pub fn objects_of(grown: Extension<Int>) -> Set<Thing> {
+  Set.of(grown.placements.map(each => each.object))
+}
+
 pub fn has_gap_near(grown: Extension<Int>, place: Point, squared_reach: Int) -> Bool {
   grown.gaps.any(gap => {
     center = gap.area.center()

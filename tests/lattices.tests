@@ -1,7 +1,7 @@
 // Tests that an exact lattice of clumps stands on its places, and loses no clump without a gap.
 
 import arrangement { Extension, Point }
-import ./checks { extend_and_check, has_gap_near }
+import ./checks { extend_and_check, has_gap_near, objects_of }
 import ./plots { Plot, at, box }
 import ./samples { Thing, things }
 
@@ -38,10 +38,6 @@ fn Layout.clumps_in(self, plot: Plot) -> List<List<Thing>> {
 
 fn Layout.objects_in(self, plot: Plot) -> Set<Thing> {
   Set.of(@clumps_in(plot).flat_map(clump => clump).filter(object => plot.has(object.position)))
-}
-
-fn objects_of(grown: Extension<Int>) -> Set<Thing> {
-  Set.of(grown.placements.map(each => each.object))
 }
 
 test "bolts and nuts get the row that's just inside the edge" {

@@ -1,12 +1,10 @@
 // Tests that a grid is still one when a row or a column at its edge is unfinished.
 
 import arrangement { Extension, Point }
-import ./beds { Tile, Wobble, right_kind }
+import ./beds { Tile, Wobble, accents, right_kind }
 import ./checks { extend_and_check, has_gap_near }
 import ./plots { Plot, at, box }
 import ./samples { Thing }
-
-const accents: Tile = [["tulip", "fern"], ["fern", "fern"]]
 
 // Column i and row k have their place at (100i, k times `down`).
 fn kind_at(tile: Tile, down: Int, point: Point) -> Text {
