@@ -2,9 +2,9 @@
 
 import arrangement { extend }
 import random
-import ./beds { Tile, accents, bed, by_hand, right_kind }
+import ./beds { Wobble, accents, bed, by_hand, right_kind }
 import ./checks { extend_and_check, objects_of }
-import ./plots { at }
+import ./plots { at, box }
 import ./samples { Thing }
 
 fn accent_grid() -> List<Thing> {
@@ -41,4 +41,74 @@ test "any one object of the bed leaves the rest as they were" {
   var rng = random.new(1)
   grown = extend(accent_grid(), bed().region(), edit rng, others: [other])
   expect objects_of(grown) == Set.of(rest).difference(Set.of([other])) and grown.gaps.is_empty()
+}
+
+type Kind = tulip | fern | pebble
+type Length = Int where 1 <= it <= 3
+type Down = Int where 100 <= it <= 190
+type Quarters = Int where 0 <= it <= 4
+type Margin = Int where 0 <= it <= 80
+type Picks = List<u16> where it.size <= 30
+type Form = row | grid | clumps
+
+// The others are any few of what the call gives without them, or those and its whole right side.
+test "other objects that agree with any exact pattern leave it the same, at any limit" (
+  kinds: [[Kind; 3]; 3],
+  size: (Length, Length),
+  down: Down,
+  form: Form,
+  picks: Picks,
+  has_side: Bool,
+  allowed: Quarters,
+  margin: Margin?,
+  seed: u8,
+) {
+  set_time_limit(120s)
+  (width, height) = size
+  tile = kinds[..height].map(row => row[..width].map(kind => "{kind.name}"))
+  rows = if form is :row { 1 } else { 2 * height + 1 }
+  var sample = by_hand(tile, 2 * width + 1, rows, (_, _) => (0, 0))
+  for edit object in sample { object.position.y = object.position.y / 100 * down }
+  if form is :clumps {
+    sample += sample.map(object => Thing {
+      ..object,
+      position: at(object.position.x + 20, object.position.y),
+    })
+  }
+
+  beyond = if form is :row { 100 } else { 450 }
+  plot = box(-450, -beyond, 1450, (rows - 1) * down + beyond)
+  (max_error, inset) = (F64(allowed) / 4.0, margin.map(each => Int(each)))
+  alone = objects_of(extend_and_check(sample, plot, seed, max_error, margin: inset))
+  if alone.is_empty() { return }
+  var others = Set.of(picks.map(pick => copy alone.key_at(pick % alone.size)))
+  if has_side {
+    others.extend(alone.keys().filter(object => object.position.x > 1000))
+  }
+
+  grown = extend_and_check(sample, plot, seed, max_error, others.keys(), inset)
+  expect objects_of(grown) == alone.difference(others)
+}
+
+type Column = Int where 8 <= it <= 12
+type Row = Int where 0 <= it <= 6
+
+test "one that's in its place leaves any hand-placed grid or row in order" (
+  kinds: [[Kind; 3]; 3],
+  size: (Length, Length),
+  wobbles: [[(Wobble, Wobble); 7]; 7],
+  is_row: Bool,
+  place: (Column, Row),
+  seed: u8,
+) {
+  set_time_limit(120s)
+  (width, height) = size
+  tile = kinds[..height].map(row => row[..width].map(kind => "{kind.name}"))
+  sample = by_hand(tile, 7, if is_row { 1 } else { 7 }, (i, k) => wobbles[i][k])
+  position = at(place.0 * 100, if is_row { 0 } else { place.1 * 100 })
+  other = Thing { kind: right_kind(tile, position), position, radius: 15, payload: 0 }
+  plot = box(-50, -40, 1550, if is_row { 40 } else { 650 })
+  grown = extend_and_check(sample, plot, seed, 0.75, [other])
+  expect grown.placements.size >= if is_row { 6 } else { 50 }
+  expect grown.placements.all(each => each.object.kind == right_kind(tile, each.object.position))
 }
