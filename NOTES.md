@@ -40,6 +40,8 @@
 - A gap is a whole square spot, about the size of the ground that one group has in the sample. In a lattice it's too narrow to reach two clumps, so one lost clump may have several. At the region's edge it may reach outside, and it may hold an existing object. But if the margin takes an exact pattern's object from a spot that has another, the `:edge` gap is just the part around that place.
 - A spot that a clump has already reached into is otherwise never a gap, even if it has no good match of its own or no room for more, unless the budget ran out before its turn.
 - Growth keeps in step across a path or a band of gaps, if the sample is wide enough to lie over both sides. A grid does so across any band of its own gaps. Beyond that, as in a distant region, a new patch starts at random, unless it's an exact lattice of clumps.
+- Other objects that agree with an exact grid or row, in place, kind and size, don't disturb it. I get the same pattern as without them, less those objects. Growth comes from the sample if that's near the region, and they count in no error until it reaches them. They also keep a distant region in step.
+- One that's just beside its place, or on a hand-placed grid's, keeps the order of kinds too. But any that's in sight of an object of the sample's kinds that doesn't agree is taken as part of that object's patch.
 - Existing objects may be closer to each other than the sample's spacing. Only new ones are held to it.
 - A hand-placed grid's places are on the lattice that best fits the sample. So a narrow sample can part from the grid that was meant, and a line of places on the region's very edge can then go missing with no gap.
 - Rule 8 is promised for a grid within 2% of a step. A sample that's over a tenth off, or is made of clumps that don't repeat exactly, is taken as a scatter or a meadow, and may lose objects with no gap.

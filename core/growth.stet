@@ -1,6 +1,6 @@
 // Grows the arrangement one spot at a time.
 
-part places
+part others, places
 
 import random
 import ./balance { Balance }
@@ -37,6 +37,9 @@ type Coverage = whole | partial
 // to be lined up with anything, or it can be lined up but would stay bare.
 type Footing = in_step | remote | bare
 
+// What a pass over the waiting spots may carry on from. Only the last may start a new patch.
+type Sweep = from_sample | in_step | anywhere
+
 type Growth {
   pattern: Pattern,
   page: Page,
@@ -44,6 +47,8 @@ type Growth {
   settled: Map<Spot, Coverage>,
   // What was on the page to begin with, apart from the sample.
   others: Set<Disc>,
+  // The unvisited spots of those that are just what the sample would add.
+  unreached: Set<Spot> = Set(),
   omissions: Omissions,
   // In a lattice, the phase of each spot that has an object or is a gap.
   phases: Map<Spot, Shift> = Map(),
@@ -90,7 +95,8 @@ pub fn grow(request: Request, pattern: Pattern, edit rng: random.Rng) -> Page {
     ),
   }
 
-  starts = request.existing.filter(disc => pattern.has_kind(disc.kind)).map(disc => disc.position)
+  growth.take_in_others()
+  starts = request.existing.filter(disc => growth.heeds(disc)).map(disc => disc.position)
   order = growth_order(request.region, pattern.pitch, starts)
 
   // A spot with nothing nearby would start a patch that's out of step with the rest. So it waits
@@ -108,11 +114,15 @@ pub fn grow(request: Request, pattern: Pattern, edit rng: random.Rng) -> Page {
     }
   }
 
-  // A bare spot comes last, since a new patch may yet have an object for it.
-  for may_start_patch in [false, true] {
+  // A bare spot comes last, since a new patch may yet have an object for it. The sample first gets
+  // both sweeps that it would without the unreached others, but they come before any new patch.
+  var sweeps: List<Sweep> = [:in_step, :anywhere]
+  if not growth.unreached.is_empty() { sweeps = [:from_sample, :from_sample] + sweeps }
+  for sweep in sweeps {
     invariant identical(growth.page.request, request) and growth.page.side == pattern.pitch
     invariant every seen in order { waiting.has(seen) or growth.page.is_done(seen) }
 
+    if sweep is not :from_sample { growth.unreached = Set() }
     for spot in order {
       invariant identical(growth.page.request, request) and growth.page.side == pattern.pitch
       invariant every seen in order { waiting.has(seen) or growth.page.is_done(seen) }
@@ -120,7 +130,7 @@ pub fn grow(request: Request, pattern: Pattern, edit rng: random.Rng) -> Page {
       if growth.page.has_run_out or not waiting.has(spot) { continue }
       footing = growth.footing(spot)
       if footing is :in_step
-          or footing is :remote and may_start_patch and growth.can_start(spot, edit rng) {
+          or footing is :remote and sweep is :anywhere and growth.can_start(spot, edit rng) {
         waiting.swap_remove(spot)
         growth.spread(spot, edit waiting, edit rng)
       }
@@ -167,7 +177,7 @@ fn Growth.spread(edit self, first: Spot, edit waiting: Set<Spot>, edit rng: rand
 // Whether there's an object near the spot that the sample could be lined up with.
 fn Growth.has_anchor(self, spot: Spot) -> Bool {
   center = @area_of(spot).center()
-  @page.canvas.around(center, @pattern.reach).any(disc => @pattern.has_kind(disc.kind))
+  @page.canvas.around(center, @pattern.reach).any(disc => @heeds(disc))
     or not @omissions.around(center, @pattern.reach).is_empty()
 }
 
@@ -254,6 +264,7 @@ fn Growth.visit(edit self, spot: Spot, edit rng: random.Rng) {
 
   // The budget has no say in what's chosen, so a larger one can only add objects.
   plan = @plan(area, edit rng)
+  @unreached.swap_remove(spot)
   match @choose(plan.around, plan.shifts, edit rng) {
     :matched(found, _) if not @page.affords(found) => {
       @page.run_out(spot, found)
@@ -430,9 +441,10 @@ fn Growth.lay(self, around: Surroundings, shift: Shift) -> Match {
   is_for_place = around.wanted is :one_in(_)
   if is_for_place and is_of_clumps and found.missing.is_empty() { found.is_crowded = true }
   request = @page.request
+
+  // A member that's out of the spot's sight may be among the others already, and needn't fit.
+  if request.margin is not none or is_of_clumps { found.crop(disc => not @others.has(disc)) }
   if request.margin is not none {
-    // A member that's out of the spot's sight may be among the others already, and needn't fit.
-    found.crop(disc => not @others.has(disc))
     found.leave_out(disc => request.fits(disc), point => is_for_place or request.region.has(point))
   } else if is_for_place and not is_of_clumps {
     found.drop_crowded(disc => request.fits(disc))
@@ -472,11 +484,10 @@ fn Growth.surroundings(self, area: Rectangle) -> Surroundings {
   Surroundings { area, discs: @nearest(area.center(), @pattern.reach) }
 }
 
-// Returns the objects within reach, nearest first. Those of kinds that the sample lacks are only
-// obstacles, and aren't matched.
+// Returns the objects within reach that a match takes account of, nearest first.
 fn Growth.nearest(self, center: Point, reach: Int) -> List<Disc> {
   var discs = @page.canvas.around(center, reach)
-  discs.retain(disc => @pattern.has_kind(disc.kind))
+  discs.retain(disc => @heeds(disc))
   discs.sort_by(disc => disc.position.squared_distance(center))
   discs
 }

@@ -115,6 +115,15 @@ internal fn Lattice.places_in(self, area: Rectangle, phase: Shift) -> List<Point
   found
 }
 
+// Returns the place that an object is on or beside, in step with the sample, if it's what belongs
+// there. A clump's member has to be right on it, since a mate's place may be just as near.
+internal fn Lattice.place_of(self, disc: Disc, sample: [Disc]) -> Point? {
+  in_step = Shift { x: 0, y: 0 }
+  leeway = if @is_of_clumps { 0 } else { @widest_spot / 8 }
+  place = try @places_in(Rectangle.around([disc.position]).widened(leeway), in_step).first()
+  if @sources(place, in_step).any(i => sample[i].kind == disc.kind) { place } else { none }
+}
+
 // Returns the ways to lay the sample over a point that keep it in step.
 internal fn Lattice.shifts_over(self, point: Point, phase: Shift) -> List<Shift> {
   Set.of(@places.map(place => @repeats.round(place.shift_to(point).minus(phase)).plus(phase)))

@@ -32,7 +32,7 @@ fn Growth.plan(self, area: Rectangle, edit rng: random.Rng) -> Plan {
   }
 
   for phase in phases {
-    place = @open_place(around, phase, lattice) else continue
+    place = @open_place(area, phase, lattice) else continue
     return Plan {
       around: Surroundings { ..around, wanted: :one_in(lattice.ground_of(place)) },
       shifts: @shifts_onto(place, lattice.sources(place, phase), lattice),
@@ -52,14 +52,15 @@ fn Growth.plan(self, area: Rectangle, edit rng: random.Rng) -> Plan {
 }
 
 // Returns a place of the spot's that's in the region and lacks an object.
-fn Growth.open_place(self, around: Surroundings, phase: Shift, lattice: Lattice) -> Point? {
-  places = lattice.places_in(around.area, phase)
+fn Growth.open_place(self, area: Rectangle, phase: Shift, lattice: Lattice) -> Point? {
+  places = lattice.places_in(area, phase)
   region = @page.request.region
   for place in places {
     ground = lattice.ground_of(place)
 
     // Members of a clump may share a center.
-    standing = around.discs.count(disc => ground.has(disc.position))
+    standing = @page.canvas.around(place, 2 * lattice.margin + 1)
+      .count(disc => @pattern.has_kind(disc.kind) and ground.has(disc.position))
     if standing >= places.count(other => other == place) { continue }
 
     // A hand-placed lattice's places are estimates, so one that's just outside may be meant as
@@ -83,7 +84,8 @@ fn Growth.phases_near(self, around: Surroundings, shifts: [Shift]) -> List<Shift
     .filter_map(disc => copy @phases.get(Spot.at(disc.position, @pattern.pitch)))
   if not known.is_empty() { return known }
 
-  // The others came with no phase, so it's that of the best match with them.
+  // Others that don't agree with the sample have no phase, so it's that of the best match with
+  // them.
   [shifts.min_by(shift => @lay(around, shift).error()) else return []]
 }
 
@@ -93,7 +95,7 @@ fn Growth.phase_beside(self, spot: Spot) -> Shift? {
   if @pattern.lattice is not some(lattice) or lattice.is_row() { return none }
   beside = spot.neighbors()
   for near in beside[..] + beside.flat_map(next => copy next.neighbors()[..]) {
-    if @phases.get(near) is some(phase) { return phase }
+    if @phases.get(near) is some(phase) and not @unreached.has(near) { return phase }
   }
 
   none

@@ -30,7 +30,7 @@ fn is_within_a_step(a: Point, b: Point) -> Bool {
 }
 
 // Expects a gap within a step of each hole, and returns the holes.
-fn expect_holes_shown(
+pub fn expect_holes_shown(
   sample: [Thing],
   tile: Tile,
   plot: Plot,

@@ -1,9 +1,10 @@
 // Tests that other objects which agree with a regular pattern don't disturb it.
 
-import arrangement { extend }
+import arrangement { Point, extend }
 import random
 import ./beds { Wobble, accents, bed, by_hand, right_kind }
 import ./checks { extend_and_check, objects_of }
+import ./holes { expect_holes_shown }
 import ./plots { at, box }
 import ./samples { Thing }
 
@@ -78,7 +79,10 @@ test "other objects that agree with any exact pattern leave it the same, at any 
 
   beyond = if form is :row { 100 } else { 450 }
   plot = box(-450, -beyond, 1450, (rows - 1) * down + beyond)
-  (max_error, inset) = (F64(allowed) / 4.0, margin.map(each => Int(each)))
+  inset = margin.map(each => Int(each))
+
+  // Part of a clump changes when the rest is planted, and so what a strict limit refuses.
+  max_error = F64(if form is :clumps { max(allowed, 2) } else { allowed }) / 4.0
   alone = objects_of(extend_and_check(sample, plot, seed, max_error, margin: inset))
   if alone.is_empty() { return }
   var others = Set.of(picks.map(pick => copy alone.key_at(pick % alone.size)))
@@ -109,6 +113,28 @@ test "one that's in its place leaves any hand-placed grid or row in order" (
   other = Thing { kind: right_kind(tile, position), position, radius: 15, payload: 0 }
   plot = box(-50, -40, 1550, if is_row { 40 } else { 650 })
   grown = extend_and_check(sample, plot, seed, 0.75, [other])
-  expect grown.placements.size >= if is_row { 6 } else { 50 }
+
+  // The other can't be nudged, so the spacing may cost some objects that the sample alone wouldn't.
+  lacking = expect_holes_shown(sample + [other], tile, plot, grown)
+  expect lacking.size <= grown.placements.size
   expect grown.placements.all(each => each.object.kind == right_kind(tile, each.object.position))
+}
+
+// Half of its ferns are where the sample's own pattern has them.
+test "a patch that's a column out of step with the sample keeps its own order" {
+  patch = accent_grid()
+    .map(object => Thing { ..object, position: at(object.position.x + 9100, object.position.y) })
+  grown = extend_and_check(accent_grid(), box(8550, -450, 10050, 850), each(1, 2), 0.75, patch)
+  expect grown.placements.size == 15 * 13 - 25
+  for each in grown.placements {
+    Point { x, y } = each.object.position
+    expect each.object.kind == right_kind(accents, at(x - 100, y))
+  }
+}
+
+test "one fern is enough to keep a distant region in step" {
+  fern = Thing { kind: "fern", position: at(9100, 100), radius: 15, payload: 0 }
+  grown = extend_and_check(accent_grid(), box(8550, -450, 10050, 850), each(1, 2), 0.75, [fern])
+  expect grown.placements.size == 15 * 13 - 1
+  expect grown.placements.all(each => each.object.kind == right_kind(accents, each.object.position))
 }
