@@ -1,7 +1,7 @@
 // Tests that a grid or a row keeps the order of radii that repeat exactly.
 
 import arrangement { Extension }
-import ./beds { Tile, accents, bed, right_kind }
+import ./beds { Tile, Wobble, accents, bed, right_kind }
 import ./checks { extend_and_check }
 import ./holes { expect_holes_shown }
 import ./plots { at, box }
@@ -80,4 +80,80 @@ test "radii that don't repeat are mixed, and leave the kinds in order" {
   expect grown.placements.size == 596 and is_on_places(grown) and grown.gaps.is_empty()
   expect grown.placements.all(each => each.object.kind == right_kind(accents, each.object.position))
   expect Set.of(grown.placements.map(each => each.object.radius)).size == 6
+}
+
+type Kind = tulip | fern | pebble
+type Girth = Int where 1 <= it <= 3
+type Length = Int where 1 <= it <= 3
+type Run = Int where 1 <= it <= 6
+
+// Where the two orders call for a kind in a size that the sample lacks, only the kind can be kept.
+fn expect_both_orders(tile: Tile, sizes: Sizes, sample: [Thing], grown: Extension<Int>) {
+  for object in grown.placements.map(each => each.object) {
+    radius = right_size(sizes, object)
+    expect object.kind == right_kind(tile, object.position)
+    expect object.radius == radius
+      or not sample.any(shown => shown.kind == object.kind and shown.radius == radius)
+  }
+}
+
+// Each sample has two whole repeats of each tile, and the start of a third.
+test "any tile of sizes keeps its order beside any tile of kinds, however the objects wobble" (
+  kinds: [[Kind; 3]; 3],
+  girths: [[Girth; 3]; 3],
+  shapes: [(Length, Length); 2],
+  wobbles: [(Wobble, Wobble); 49]?,
+  margin: u8?,
+  seed: u8,
+) {
+  set_time_limit(120s)
+  [(width, height), (across, down)] = shapes
+  tile = kinds[..height].map(row => row[..width].map(kind => "{kind.name}"))
+  sizes = girths[..down].map(row => row[..across].map(girth => u8(girth * 10)))
+  (columns, rows) = (2 * max(width, across) + 1, 2 * max(height, down) + 1)
+  sample = sized(tile, sizes, columns, rows, n => wobbles.map(all => all[n]) else (0, 0))
+  plot = box(-450, -450, 1050, 1050)
+  grown = extend_and_check(sample, plot, seed, 0.75, margin: margin.map(each => Int(each) / 4))
+  expect_both_orders(tile, sizes, sample, grown)
+  lacking = expect_holes_shown(sample, tile, plot, grown)
+  expect lacking.size <= grown.placements.size
+  if wobbles is none and margin is none and shapes[0] == shapes[1] { expect lacking.is_empty() }
+}
+
+test "any run of sizes keeps its order beside any run of kinds, however the objects wobble" (
+  kinds: [Kind; 6],
+  girths: [Girth; 6],
+  lengths: (Run, Run),
+  wobbles: [(Wobble, Wobble); 13]?,
+  seed: u8,
+) {
+  set_time_limit(120s)
+  tile: Tile = [kinds[..lengths.0].map(kind => "{kind.name}")]
+  sizes: Sizes = [girths[..lengths.1].map(girth => u8(girth * 10))]
+  count = 2 * max(lengths.0, lengths.1) + 1
+  sample = sized(tile, sizes, count, 1, n => wobbles.map(all => all[n]) else (0, 0))
+  grown = extend_and_check(sample, box(-550, -40, 1850, 40), seed, 0.75)
+  expect_both_orders(tile, sizes, sample, grown)
+  if lengths.0 == lengths.1 { expect sample.size + grown.placements.size == 24 }
+}
+
+// The tulips are large and small by turns, and the ferns' radii are anything.
+test "any radii leave the kinds in order, and the sizes of another kind that do repeat" (
+  girths: [u8; 45],
+  wobbles: [(Wobble, Wobble); 45]?,
+  seed: u8,
+) {
+  set_time_limit(120s)
+  sizes: Sizes = [[30, 0, 10, 0]]
+  var sample = sized(accents, sizes, 9, 5, n => wobbles.map(all => all[n]) else (0, 0))
+  for n, edit object in sample {
+    if object.kind == "fern" { object.radius = 10 + girths[n] % 11 }
+  }
+
+  grown = extend_and_check(sample, box(-450, -450, 1250, 850), seed, 0.75)
+  expect grown.placements.size >= 88
+  for object in grown.placements.map(each => each.object) {
+    expect object.kind == right_kind(accents, object.position)
+    expect object.kind == "fern" or object.radius == right_size(sizes, object)
+  }
 }
