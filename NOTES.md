@@ -1,8 +1,7 @@
 # Notes
 
 ## Open questions about the spec
-- Should a budget cut a clump when there's a margin? The budget asks for exactly that many objects, and rule 11 says that no clump is cut. Rule 11 is kept, so a budget that ends inside a planting holds all of that planting back, and the count is short by less than one clump.
-- Should it cut one when there's no margin? It does, so that the count is exact. Rule 6 is taken to allow that, as it allows the region's edge to cut one.
+None.
 
 ## Rules that must always hold
 1. Every new object has the kind, size and payload of one object in my sample, and I'm told which.
@@ -19,6 +18,7 @@
 12. Ground that the margin leaves bare isn't skipped in silence if something belonged there.
 13. I never get more new objects than my budget.
 14. Raising the budget only adds objects. Those that I had stay just as they were.
+15. A grid or a row that I placed within 2% keeps the order of its kinds and of its repeating sizes.
 
 ## Other rules that a user would notice
 - Spacing holds between centers and between edges. A pair of kinds that the sample never shows, such as a lone boulder and its own copy, may touch, but not overlap or share a center.
@@ -43,6 +43,8 @@
 - Other objects that agree with an exact grid or row, in place, kind and size, don't disturb it. I get the same pattern as without them, less those objects. Growth comes from the sample if that's near the region, and they count in no error until it reaches them. They also keep a distant region in step.
 - One that's just beside its place, or on a hand-placed grid's, keeps the order of kinds too. But any that's in sight of an object of the sample's kinds that doesn't agree is taken as part of that object's patch.
 - Existing objects may be closer to each other than the sample's spacing. Only new ones are held to it.
+- In a grid or a row, radii that repeat exactly keep their order as kinds do, and needn't repeat as often as the kinds. So do the radii of just one kind, if the kinds have an order. Any other radii are mixed. Spacing still goes by kind.
+- If the two orders call for a kind in a size that the sample lacks, that place is a `:no_match` gap.
 - A hand-placed grid's places are on the lattice that best fits the sample. So a narrow sample can part from the grid that was meant, and a line of places on the region's very edge can then go missing with no gap.
 - Rule 8 is promised for a grid within 2% of a step. A sample that's over a tenth off, or is made of clumps that don't repeat exactly, is taken as a scatter or a meadow, and may lose objects with no gap.
 - A spot that's over the limit is a `:no_room` gap only if none of its matches had room, so that its reason doesn't depend on the limit. Under a boulder in a scatter, most gaps are `:no_match`.
@@ -51,7 +53,7 @@
 - A spot whose match is an empty part of the sample stays empty, and isn't a gap, unless a clearly better match had an object with no room. That one has to be within the limit too, or perfect but for the room.
 - A sample that's all in a line only says how to carry on along that line, and the spots beside it are gaps.
 - A budget is a whole number from 0 up, and counts new objects only. If the same call with no budget gives no more than that, the result is just the same, gaps included.
-- Otherwise I get that call's first objects, with the same sources, errors and plantings. That's exactly the budget, unless there's a margin and it ends inside a planting. Then it's all those before that planting, and no smaller one takes its place.
+- Otherwise I get that call's first objects, with the same sources, errors and plantings. With no margin that's exactly the budget, and the last clump may be cut. With a margin, a budget that ends inside a planting holds all of it back, and no smaller one takes its place.
 - The budget runs out at the first object that it holds back. The gaps found until then keep their sorts. All the ground that growth hadn't finished comes back as `:budget` gaps, with no error, even where it would have stayed empty or been a gap of another sort. So a place there that doesn't fit the margin has a `:budget` gap, and not an `:edge` gap.
 - A `:budget` gap is a whole spot, unless a new object is in that spot. Then the ground around the objects' centers comes back as several smaller gaps.
 - In a grid or a row of single objects, each place that loses its object to the budget has a `:budget` gap within one step. In a meadow, a clump that's held back may have reached out of those gaps.

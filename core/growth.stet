@@ -273,7 +273,7 @@ fn Growth.visit(edit self, spot: Spot, edit rng: random.Rng) {
 
     :matched(found, shortfall) => {
       @page.fill(spot, found, shortfall)
-      @pass_on(plan.phase, found)
+      @pass_on(plan, found)
       if shortfall is not none { @pass_through(spot, plan) }
       for each in found.missing { @balance.record(each.group) }
       if @pattern.is_regular {

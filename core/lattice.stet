@@ -1,12 +1,12 @@
 // Reads a sample as a grid or a row, even if it was placed by hand: each object has a place on an
 // exact lattice, and is only a little way off it. Clumps have places too, if they repeat exactly.
 
-part clumps
+part clumps, sizes
 
 import ./fit { Fit }
-import ./geometry { Point, Rectangle, Shift, max_coordinate }
+import ./geometry { Point, Polygon, Rectangle, Shift, max_coordinate }
 import ./hull { convex_hull }
-import ./object { Disc }
+import ./object { Disc, Radius }
 import ./pattern { Pitch }
 import ./repeats { exact_repeats, repeat_length, repeating_steps, tiling_steps }
 import ./steps { Steps }
@@ -16,6 +16,8 @@ pub type Lattice {
   // The steps between objects that can stand in for each other. If the kinds have no order that the
   // sample shows, any object can.
   repeats: Steps,
+  // For each sample object whose radius has an order, the steps by which that repeats.
+  size_repeats: Map<Size, Steps> = Map(),
   // Each place is a whole number of strides from just one start. A plain grid has one start, and
   // its stride is its steps. There are more if some places are blank, wobble by design or make a
   // clump.
@@ -32,39 +34,54 @@ pub type Lattice {
   // A spot this wide is never within the margin of two clumps' places. So it has a share in one at
   // most, and can be a gap if it lacks that.
   internal readonly widest_spot: Pitch,
-  // How far apart the kinds repeat, as it would be if each object were on its place.
+  // How far apart the kinds and sizes repeat, as it would be if each object were on its place.
   internal readonly repeat_length: Int,
 }
 
 // Returns none if the sample is no grid or row. Some of its positions must differ.
 internal fn Lattice.of(discs: [Disc]) -> Lattice? {
   Fit { steps, places, wobble, outline, blanks } = try Fit.of(discs.map(disc => disc.position))
-  if wobble > 0 and exact_repeats(discs, places, steps) is some(repeats) {
-    return with_meant_wobbles(discs, steps, repeats, wobble)
-  }
-
   exact = List.filled_by(discs.size, i => Disc { ..discs[i], position: places[i] })
   repeats = repeating_steps(exact, blanks, outline)
+  size_repeats = find_size_repeats(exact, blanks, outline, kinds_repeat: repeats is not none)
+  marked = with_sizes_as_kinds(discs, size_repeats)
+  if wobble > 0 and exact_repeats(marked, places, steps) is some(meant) {
+    return with_meant_wobbles(
+      marked,
+      steps,
+      meant,
+      Map.of(size_repeats.keys(), i => (i, meant)),
+      wobble,
+    )
+  }
 
   // Nothing would say which places are meant to stay empty.
   if repeats is none and not blanks.is_empty() { return none }
   margin = if wobble == 0 { 0 } else { max(wobble, steps.first.extent() / 8) }
+  longest_sizes = size_repeats.map((_, each) => each.longest()).max() else 0
   stride = if blanks.is_empty() { steps } else { repeats else steps }
   Lattice {
     steps,
     repeats: repeats else steps,
+    size_repeats,
     starts: one_of_each(places, stride),
     stride,
     is_exact: wobble == 0,
     places,
     margin,
     widest_spot: try widest_spot(steps, margin),
-    repeat_length: repeat_length(exact, outline),
+    repeat_length: max(repeat_length(exact, outline), longest_sizes),
   }
 }
 
 // Wobbles that repeat exactly are part of the pattern, so each object is on its place.
-fn with_meant_wobbles(discs: [Disc], steps: Steps, repeats: Steps, wobble: Size) -> Lattice? {
+fn with_meant_wobbles(
+  discs: [Disc],
+  steps: Steps,
+  repeats: Steps,
+  size_repeats: Map<Size, Steps>,
+  wobble: Size,
+) -> Lattice? {
   places = discs.map(disc => disc.position)
 
   // Very small ones could be a steady hand's, and then the region's edge mustn't cut them off.
@@ -72,6 +89,7 @@ fn with_meant_wobbles(discs: [Disc], steps: Steps, repeats: Steps, wobble: Size)
   Lattice {
     steps,
     repeats,
+    size_repeats,
     starts: one_of_each(places, repeats),
     stride: repeats,
     is_exact: true,
@@ -121,7 +139,9 @@ internal fn Lattice.place_of(self, disc: Disc, sample: [Disc]) -> Point? {
   in_step = Shift { x: 0, y: 0 }
   leeway = if @is_of_clumps { 0 } else { @widest_spot / 8 }
   place = try @places_in(Rectangle.around([disc.position]).widened(leeway), in_step).first()
-  if @sources(place, in_step).any(i => sample[i].kind == disc.kind) { place } else { none }
+  alike = @sources(place, in_step, sample).filter(i => sample[i].kind == disc.kind)
+  has_any_size = @radius_at(place, in_step, sample) is none
+  if alike.any(i => has_any_size or sample[i].radius == disc.radius) { place } else { none }
 }
 
 // Returns the ways to lay the sample over a point that keep it in step.
@@ -147,12 +167,15 @@ internal fn Lattice.nudges(self, place: Point) -> List<Point> {
   points.into_list()
 }
 
-// Returns the sample objects that could go at a place, or none of them if it's meant to be blank.
-internal fn Lattice.sources(self, place: Point, phase: Shift) -> List<Size> {
-  in_order = @leading_to(place, phase, @repeats)
+// Returns the sample objects that could go at a place, or none of them if it's meant to be blank
+// or the sample has nothing that suits it.
+internal fn Lattice.sources(self, place: Point, phase: Shift, sample: [Disc]) -> List<Size> {
+  var in_order = @leading_to(place, phase, @repeats)
 
   // A triangle may show a repeat, and still not the whole of one.
-  if in_order.is_empty() { @leading_to(place, phase, @stride) } else { in_order }
+  if in_order.is_empty() { in_order = @leading_to(place, phase, @stride) }
+  radius = @radius_at(place, phase, sample) else return in_order
+  of_radius(radius, in_order, sample)
 }
 
 // Returns the sample objects whose places are a whole number of these steps from a place.

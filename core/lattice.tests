@@ -86,7 +86,7 @@ fn read_on(rows: [Str], row: u8, phase: Shift = Shift { x: 0, y: 0 }) -> Text {
   lattice = Lattice.of(discs) else return "no lattice"
   List
     .filled_by(5, i => {
-      sources = lattice.sources(Point { x: 1200 + i * 100, y: Int(row) * 100 }, phase)
+      sources = lattice.sources(Point { x: 1200 + i * 100, y: Int(row) * 100 }, phase, discs)
       Set.of(sources.map(source => "{Char(u8(discs[source].kind))}")).keys().sorted().join("")
     })
     .join(" ")

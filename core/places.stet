@@ -8,8 +8,8 @@
 
 part of growth
 
-// What to try at a spot, and the phase that it's in if that's known.
-data Plan { around: Surroundings, shifts: List<Shift>, phase: Shift? = none }
+// What to try at a spot, and the phase that it's in and the place to fill if those are known.
+data Plan { around: Surroundings, shifts: List<Shift>, phase: Shift? = none, place: Point? = none }
 
 fn Growth.plan(self, area: Rectangle, edit rng: random.Rng) -> Plan {
   claim result.around.area == area
@@ -35,8 +35,9 @@ fn Growth.plan(self, area: Rectangle, edit rng: random.Rng) -> Plan {
     place = @open_place(area, phase, lattice) else continue
     return Plan {
       around: Surroundings { ..around, wanted: :one_in(lattice.ground_of(place)) },
-      shifts: @shifts_onto(place, lattice.sources(place, phase), lattice),
+      shifts: @shifts_onto(place, lattice.sources(place, phase, @pattern.discs), lattice),
       phase,
+      place,
     }
   }
 
@@ -147,13 +148,14 @@ fn Growth.can_go(self, disc: Disc, position: Point, fits: fn(Disc) -> Bool) -> B
 
 // The first object of a new patch is taken to be on its place. So is one that was nudged in a row,
 // which has nothing beside it to keep in step with, and so can stretch if its spacing needs that.
-fn Growth.pass_on(edit self, phase: Shift?, found: Match) {
+fn Growth.pass_on(edit self, plan: Plan, found: Match) {
   lattice = @pattern.lattice else return
   for image in found.images() + found.left_out {
     position = image.disc.position
     var passed = lattice.places[image.source].shift_to(position)
-    if phase is some(known) {
-      if not lattice.is_row() or not @stretches(image, known, lattice) { passed = known }
+    if plan.phase is some(known) and plan.place is some(place) {
+      is_stretched = lattice.is_row() and @stretches(image, known, lattice)
+      passed = if is_stretched { known.plus(place.shift_to(position)) } else { known }
     }
 
     @phases[Spot.at(position, @pattern.pitch)] = passed

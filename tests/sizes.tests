@@ -87,16 +87,6 @@ type Girth = Int where 1 <= it <= 3
 type Length = Int where 1 <= it <= 3
 type Run = Int where 1 <= it <= 6
 
-// Where the two orders call for a kind in a size that the sample lacks, only the kind can be kept.
-fn expect_both_orders(tile: Tile, sizes: Sizes, sample: [Thing], grown: Extension<Int>) {
-  for object in grown.placements.map(each => each.object) {
-    radius = right_size(sizes, object)
-    expect object.kind == right_kind(tile, object.position)
-    expect object.radius == radius
-      or not sample.any(shown => shown.kind == object.kind and shown.radius == radius)
-  }
-}
-
 // Each sample has two whole repeats of each tile, and the start of a third.
 test "any tile of sizes keeps its order beside any tile of kinds, however the objects wobble" (
   kinds: [[Kind; 3]; 3],
@@ -114,7 +104,7 @@ test "any tile of sizes keeps its order beside any tile of kinds, however the ob
   sample = sized(tile, sizes, columns, rows, n => wobbles.map(all => all[n]) else (0, 0))
   plot = box(-450, -450, 1050, 1050)
   grown = extend_and_check(sample, plot, seed, 0.75, margin: margin.map(each => Int(each) / 4))
-  expect_both_orders(tile, sizes, sample, grown)
+  expect_in_order(tile, sizes, grown)
   lacking = expect_holes_shown(sample, tile, plot, grown)
   expect lacking.size <= grown.placements.size
   if wobbles is none and margin is none and shapes[0] == shapes[1] { expect lacking.is_empty() }
@@ -132,9 +122,13 @@ test "any run of sizes keeps its order beside any run of kinds, however the obje
   sizes: Sizes = [girths[..lengths.1].map(girth => u8(girth * 10))]
   count = 2 * max(lengths.0, lengths.1) + 1
   sample = sized(tile, sizes, count, 1, n => wobbles.map(all => all[n]) else (0, 0))
-  grown = extend_and_check(sample, box(-550, -40, 1850, 40), seed, 0.75)
-  expect_both_orders(tile, sizes, sample, grown)
-  if lengths.0 == lengths.1 { expect sample.size + grown.placements.size == 24 }
+  plot = box(-550, -40, 1850, 40)
+  grown = extend_and_check(sample, plot, seed, 0.75)
+  expect_in_order(tile, sizes, grown)
+  lacking = expect_holes_shown(sample, tile, plot, grown)
+
+  // Runs of different lengths may call for neighbors that the sample's spacing rules out.
+  if lengths.0 == lengths.1 { expect lacking.is_empty() }
 }
 
 // The tulips are large and small by turns, and the ferns' radii are anything.
@@ -156,4 +150,30 @@ test "any radii leave the kinds in order, and the sizes of another kind that do 
     expect object.kind == right_kind(accents, object.position)
     expect object.kind == "fern" or object.radius == right_size(sizes, object)
   }
+}
+
+// The fern comes every fourth place and the large size every third, but no fern is large.
+test "a place is a gap if the sample has nothing of both its kind and its size" {
+  tile: Tile = [["tulip", "tulip", "tulip", "fern"]]
+  sizes: Sizes = [[10, 10, 30]]
+  sample = sized(tile, sizes, 9, 1, _ => (0, 0))
+  plot = box(-50, -40, 1550, 40)
+  grown = extend_and_check(sample, plot, 1, 0.75)
+  expect_in_order(tile, sizes, grown)
+  expect expect_holes_shown(sample, tile, plot, grown) == [at(1100, 0)]
+}
+
+test "the sizes carry on from a bead in its place, and from a patch that's out of step" {
+  sizes: Sizes = [[30, 10], [10, 10]]
+  sample = sized(beads, sizes, 5, 5, _ => (0, 0))
+  (across, count) = each((9000, 1), (9100, 25))
+  moved = sample.map(object => Thing {
+    ..object,
+    position: at(object.position.x + across, object.position.y),
+  })
+
+  others = if count == 1 { moved[1..2] } else { moved[..] }
+  grown = extend_and_check(sample, box(8550, -450, 10050, 850), 1, 0.75, others)
+  expect grown.placements.size == 15 * 13 - count
+  expect_in_order(beads, if count == 1 { sizes } else { [[10, 30], [10, 10]] }, grown)
 }
