@@ -22,7 +22,7 @@ None.
 
 ## Other rules that a user would notice
 - Spacing holds between centers and between edges. A pair of kinds that the sample never shows, such as a lone boulder and its own copy, may touch, but not overlap or share a center.
-- A row is a clump if it's no longer than its distance from the next. So rows of four, 100 apart and 300 between rows, give columns of dashes with gaps between them. But no row of a grid is a clump if its longest row is too long to be one.
+- A row is a clump if it's no longer than its distance from the next. So rows of four, 100 apart and 300 between rows, give columns of dashes with gaps between them. But no row of a grid is a clump if two of its rows are too long to be one.
 - A grid is still one with an unfinished row or column at its edge, and all that's promised of a grid holds for it. A space between two of that row's objects is within the sample's outline, so it may stay empty, with a gap.
 - Clumps that repeat exactly, across and down, stand only on their places. Each place in the region that loses its clump has a gap within the longer step. That's promised for at least three clumps each way, and steps up to three times as long one way as the other. Short rows of them aren't taken as clumps themselves.
 - Such a lattice keeps the sample's places even in a distant region, so a small one may get nothing. It only leaves them to carry on from `others` of its own kinds that are off those places.

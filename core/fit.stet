@@ -38,7 +38,7 @@ internal fn Fit.of(points: [Point]) -> Fit? {
 }
 
 // Whether it's a grid with one point at each place, so that these groups are just some of its
-// shorter rows. The longest row has to be too long to be a clump itself.
+// shorter rows. Two rows have to be too long to be clumps, since a small scatter may have one.
 internal fn Fit.has_short_rows_as(self, groups: [List<Size>]) -> Bool {
   taken = Set.of(@places)
   second = @steps.second else return false
@@ -52,8 +52,13 @@ internal fn Fit.has_short_rows_as(self, groups: [List<Size>]) -> Bool {
 
   // Wobbles can lengthen a row at both ends, and bring both it and the next one nearer.
   distance = second.length() - 6.0 * F64(@wobble)
-  too_long = along.times((distance / along.length()).to_int_clamped(0, @places.size) + 1)
-  @places.any(place => place.shifted(too_long) is some(end) and taken.has(end))
+  too_long = along.times((distance / along.length()).to_int_clamped(1, @places.size) + 1)
+  long_rows = @places.count(place => {
+    is_first = place.shifted(along.reversed()) is not some(before) or not taken.has(before)
+    is_first and place.shifted(too_long) is some(end) and taken.has(end)
+  })
+
+  long_rows >= 2
 }
 
 // Returns the outline of the other rows, if there are blanks and they're all along one edge.

@@ -88,11 +88,18 @@ test "pairs stay clumps when the sample's last one is unfinished" {
   expect pattern_of(points)?.groups.size == 16
 }
 
-test "short rows stay clumps unless a longer one makes a grid of them" {
-  (longest, count) = each((4, 3), (5, 11))
-  points = List<(Coordinate, Coordinate)>.filled_by(longest, i => (i * 100, 0))
-    + List<(Coordinate, Coordinate)>.filled_by(6, n => (n % 3 * 100, 300 + n / 3 * 300))
+test "short rows stay clumps unless two longer ones make a grid of them" {
+  (lengths, count) = each(([4, 4, 3], 3), ([5, 3, 3], 7), ([5, 5, 3], 13))
+  var points = List<(Coordinate, Coordinate)>()
+  for k, length in lengths {
+    for i in 0..length { points.push((i * 100, k * 300)) }
+  }
+
   expect pattern_of(points)?.groups.size == count
+}
+
+test "a small scatter that happens to fit a grid keeps its pair" {
+  expect pattern_of([(490, 197), (185, 486), (429, 11), (159, 259), (255, 689)])?.groups.size == 4
 }
 
 test "pairs that were placed by hand stay clumps, though they're nearly a grid" {
