@@ -55,11 +55,10 @@ internal fn Lattice.of(discs: [Disc]) -> Lattice? {
     )
   }
 
-  // Nothing would say which places are meant to stay empty.
-  if repeats is none and not blanks.is_empty() { return none }
+  // Without a repeat, nothing would say which places are meant to stay empty.
+  stride = if blanks.is_empty() { steps } else { try repeats }
   margin = if wobble == 0 { 0 } else { max(wobble, steps.first.extent() / 8) }
   longest_sizes = size_repeats.map((_, each) => each.longest()).max() else 0
-  stride = if blanks.is_empty() { steps } else { repeats else steps }
   Lattice {
     steps,
     repeats: repeats else steps,

@@ -104,8 +104,8 @@ test "a small scatter that happens to fit a grid keeps its pair" {
 
 test "pairs that were placed by hand stay clumps, though they're nearly a grid" {
   points = List<(Coordinate, Coordinate)>.filled_by(
-    24,
-    n => (n % 8 / 2 * 200 + n % 2 * 78, n / 8 * 200 + n * n % 5),
+    12,
+    n => (n % 4 / 2 * 196 + n % 2 * 80, n / 4 * 220 + n * n % 5),
   )
-  expect pattern_of(points)?.groups.size == 12
+  expect pattern_of(points)?.groups.size == 6
 }

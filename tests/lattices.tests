@@ -211,3 +211,28 @@ test "short rows of crowded clumps carry on as a lattice" {
   plot = box(-700, -1000, 1000, 1900)
   expect objects_of(extend_and_check(layout.sample(), plot, 1, 0.75)) == layout.objects_in(plot)
 }
+
+// The kinds take turns from column to column, and the nuts' radii either do from row to row or
+// don't repeat.
+test "clumps of one shape keep the order of their kinds and of their repeating sizes" {
+  sizes_repeat = each(false, true)
+  sample = List.filled_by(25, n => n).flat_map(n => {
+    (i, k) = (n % 5, n / 5)
+    radius = u16(if sizes_repeat { 3 + k % 2 } else { 1 + n * n % 11 })
+    things([
+      (if i % 2 == 0 { "bolt" } else { "pin" }, i * 200, k * 200, 10),
+      ("nut", i * 200 + 30, k * 200, radius),
+    ])
+  })
+
+  grown = extend_and_check(sample, box(-700, -700, 1500, 1500), each(1, 2), 0.75)
+  expect grown.placements.size == 2 * (11 * 11 - 25) and grown.gaps.is_empty()
+  for object in objects_of(grown) {
+    Point { x, y } = object.position
+    if object.kind == "nut" {
+      expect not sizes_repeat or object.radius == 3 + (y / 200).floor_mod(2)
+    } else {
+      expect object.kind == if x % 400 == 0 { "bolt" } else { "pin" }
+    }
+  }
+}

@@ -125,7 +125,6 @@ test "in any grid or row within 2%, each object that's held back has a budget ga
   for object in lost { expect has_budget_gap(grown, object.position) }
 }
 
-// The spots are wider than the columns are apart, so some have two places.
 test "in an exact lattice of clumps, each object that's held back is in a budget gap" (
   beyond: [Beyond; 2],
   margin: Margin?,
@@ -175,11 +174,19 @@ test "no budget gap is wholly outside the region, or among the sample's own obje
   }
 }
 
-// At a budget of 4, a spot that hasn't had its turn has one pair's nut, and lacks another's.
+// Without its first bolt the sample is no lattice, and its spots are wide. Then at a budget of 4,
+// one that hasn't had its turn has one pair's nut, and lacks another's.
 test "an edge gap isn't laid over a budget gap" {
   sample = List
     .filled_by(30, n => (n / 5 * 80, 60 + n % 5 * 150))
     .flat_map(((x, y)) => things([("bolt", x, y, 4), ("nut", x, y + 30, 2)]))
-  grown = extend_and_check(sample, box(-30, -50, 470, 900), 1, 0.75, margin: 30, budget: each(0..8))
+  grown = extend_and_check(
+    sample[each(0, 1)..],
+    box(-30, -50, 470, 900),
+    1,
+    0.75,
+    margin: 30,
+    budget: each(0..8),
+  )
   for i, gap in grown.gaps { expect not grown.gaps[..i].any(other => overlap(gap, other)) }
 }

@@ -71,8 +71,22 @@ test "an object that had only what was left out to go by reports no error" {
   expect grown.placements[0].error is none and grown.gaps.all(gap => gap.reason is :edge)
 }
 
-// The spots are wider than the columns are apart, so some have two places.
+// A row of clumps isn't grown by its places, so a spot may have a share in two.
 test "a place that loses its object has an edge gap, even if its spot has another object" {
+  pattern = everywhere((i, k) => things([
+    ("bolt", i * 80, k * 150, 4),
+    ("nut", i * 80 + 30, k * 150, 2),
+  ])).filter(clump => clump[0].position.y == 0)
+  plot = box(-50, -20, 500 + 10 * each(0..50), 20)
+  grown = expect_cut_short(pattern, box(0, 0, 400, 0), plot, 5, 0.75, 1)
+  for i in 6..13 {
+    if plot.has(at(i * 80, 0)) and not plot.has(at(i * 80 + 37, 0)) {
+      expect grown.gaps.any(gap => gap.reason is :edge and gap.area.has(at(i * 80, 0)))
+    }
+  }
+}
+
+test "a lattice of close columns of clumps stops short, wherever the edge is" {
   set_time_limit(120s)
   pattern =
     everywhere((i, k) => things([("bolt", i * 80, k * 150, 4), ("nut", i * 80, k * 150 + 12, 2)]))
