@@ -21,10 +21,11 @@ None.
 15. A grid or a row that I placed within 2% keeps the order of its kinds and of its repeating sizes.
 
 ## Other rules that a user would notice
+- The limits in README.md are accepted, and are exceptions to what's said here about keeping in step, density and gaps.
 - Spacing holds between centers and between edges. A pair of kinds that the sample never shows, such as a lone boulder and its own copy, may touch, but not overlap or share a center.
 - A row is a clump if it's no longer than its distance from the next. So rows of four, 100 apart and 300 between rows, give columns of dashes with gaps between them. But no row of a grid is a clump if two of its rows are too long to be one.
 - A grid is still one with an unfinished row or column at its edge, and all that's promised of a grid holds for it. A space between two of that row's objects is within the sample's outline, so it may stay empty, with a gap.
-- Clumps that repeat exactly, across and down, stand only on their places. Each place in the region that loses its clump has a gap within the longer step. That's promised for at least three clumps each way, and steps up to three times as long one way as the other. Short rows of them aren't taken as clumps themselves.
+- Clumps that repeat exactly, across and down, stand only on their places. Each place in the region that loses its clump has a gap within the longer step. That's promised for at least three clumps each way, and steps up to three times as long one way as the other. Short rows of them aren't taken as clumps themselves. It isn't promised if the clumps sprawl so that those at the sample's edge are grouped differently from the rest.
 - Such a lattice keeps the sample's places even in a distant region, so a small one may get nothing. It only leaves them to carry on from `others` of its own kinds that are off those places.
 - A far-off stray is part of the sample, and makes everything else one clump.
 - With no margin, an object is in the region if its center is. With one, even of 0, it also has to be at least its radius plus the margin from every side of the outline and of every hole, exactly. Only new objects are held to that, and the margin doesn't apply to distances between objects.
@@ -32,12 +33,12 @@ None.
 - A spot that stays empty because what belongs there doesn't fit, or has a clump-mate that doesn't, is an `:edge` gap, with no error. Not fitting is never a mismatch, and it outranks lack of room as a gap's reason.
 - A spot that's over the limit is an `:edge` gap if each of its matches lacked room or didn't fit, and one didn't fit. In a meadow or a scatter, so is every spot that's too deep in the margin for any object.
 - The margin is kept from every side, even the part of a hole's side that's outside the outline or in another hole.
-- With a margin, a grid or a row keeps its places and its order of kinds, and stops short. An exact one is never shifted to fit, and a hand-placed one may use its usual nudge. A place in the region that loses its object to the margin has an `:edge` gap within one step.
+- With a margin, a grid or a row keeps its places and its orders of kinds and sizes, and stops short. An exact one is never shifted to fit, and a hand-placed one may use its usual nudge. A place in the region that loses its object to the margin has an `:edge` gap within one step.
 - With a margin, a regular pattern keeps in step across any width of it. A distant patch starts where something fits, if it finds such a spot.
 - A planting is one copy of one clump, or what's added to finish one. Plantings are numbered from 0, in the order of their first placements.
 - Nothing is added within the sample's convex outline, since the empty ground there is taken as meant.
 - With no margin, the region's edge cuts through a clump, so a daisy at the edge may lack its poppy. A later call that has it among its `others` adds the rest, if the match that it chooses there is that very clump.
-- A gap is a whole square spot, about the size of the ground that one group has in the sample. In a lattice it's too narrow to reach two clumps, so one lost clump may have several. At the region's edge it may reach outside, and it may hold an existing object. But if the margin takes an exact pattern's object from a spot that has another, the `:edge` gap is just the part around that place.
+- A gap is a whole square spot, about the size of the ground that one group has in the sample. In a lattice it's too narrow to reach two clumps, so one lost clump may have several. At the region's edge it may reach outside, and it may hold an existing object. But if the margin takes an object of an exact pattern that's no lattice from a spot that has another, the `:edge` gap is just the part around that place.
 - A spot that a clump has already reached into is otherwise never a gap, even if it has no good match of its own or no room for more, unless the budget ran out before its turn.
 - Growth keeps in step across a path or a band of gaps, if the sample is wide enough to lie over both sides. A grid does so across any band of its own gaps. Beyond that, as in a distant region, a new patch starts at random, unless it's an exact lattice of clumps.
 - Other objects that agree with an exact grid or row, in place, kind and size, don't disturb it. I get the same pattern as without them, less those objects. Growth comes from the sample if that's near the region, and they count in no error until it reaches them. They also keep a distant region in step.

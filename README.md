@@ -51,7 +51,7 @@ demo/main.stet draws a meadow around a pond:
 | `region` | `Region.rectangle(a, b)` or `Region.polygon(corners)`. Cut holes in it with `.without(corners)`. |
 | `rng` | The random numbers. The same seed gives the same result. |
 | `max_error` | The worst match to accept, from 0 (only perfect ones) to 1 (any). Lower is more faithful, and leaves more gaps. |
-| `others` | Anything else on the page, such as a tree or an earlier result. New objects keep clear of these, and carry on from those whose kinds are in the sample. |
+| `others` | Anything else on the page, such as a tree or an earlier result. New objects keep clear of these, and carry on from those whose kinds are in the sample. Leave the sample itself out. |
 | `margin` | Optional, from 0 to a billion. With one, even 0, objects and clumps are whole, and stay this far from the edge. With none, only an object's center has to be in the region, and the edge cuts through clumps. |
 | `budget` | Optional, from 0 up. The most new objects to add. Your sample and the `others` don't use it up. |
 
@@ -74,28 +74,42 @@ Coordinates are whole numbers, up to a billion either way, so that spacing is ex
 
 **Give a margin for clean edges.** A new object then has to fit: its center is in the region, and at least its radius plus the margin from every side of the outline and of every hole. Exactly that far is allowed. Your sample and the `others` needn't fit, and the margin doesn't apply to distances from them. A clump is placed whole or not at all, and one that's partly among the `others` is finished only if all the rest of it fits.
 
-In a meadow or a scatter, a clump that fits may take the place of one that doesn't, unless it has already had more than its share. A grid, a row or any pattern that repeats exactly just stops short, and keeps in step across the bare ground. Only a hand-placed one is nudged to fit. The margin applies to every side, so it leaves a seam where two regions meet.
+In a meadow or a scatter, a clump that fits may take the place of one that doesn't, unless it has already had more than its share. A grid, a row or any pattern that repeats exactly just stops short, and keeps in step across the bare ground, unless the region itself gets too thin for it (see Limits). Only a hand-placed one is nudged to fit. The margin applies to every side, so it leaves a seam where two regions meet.
 
 **Give a budget to limit the count.** You get the first objects of the same call with no budget, so raising it only adds more. If that call gives no more than the budget, the result is just the same, gaps included. Otherwise you get exactly the budget, and the last clump may be cut. **With a margin you may get a few less,** since no clump is cut then: a planting that the budget can't finish is held back whole, and so is everything after it.
 
 The search stops at the first object that it holds back. The gaps that it had found keep their sorts, and all the ground that it hadn't finished comes back as `:budget` gaps, even where it would have stayed empty or been a gap of another sort. Each is a spot, or a part of one beside a new object. In a grid or a row of single objects, each place that loses its object has one within a step. A later call that shares `rng` gets other numbers if the budget ran out, so give each call its own.
 
-**Use few kinds,** with several objects of each, and put colors and other variations in the payload. Two kinds never come closer than they do in the sample, so rare kinds keep each other far apart. A scatter of twenty objects keeps about its density with up to three kinds. With five it can fall to two thirds, and with ten to under a half, with many gaps.
+**Use few kinds,** with several objects of each, and put colors and other variations in the payload. Two kinds never come closer than they do in the sample, so rare kinds keep each other far apart. A scatter of twenty objects keeps about its density with up to three kinds, if its patch is roughly square. With five it can fall to two thirds, and with ten to under a half, with many gaps.
 
-**Keep a grid or a row within 2% of a step,** across and down, and show a little more than two repeats of any pattern of kinds in it. It then keeps its order of kinds as an exact one does. Each new object is as far off its place as the one that it copies, or is nudged by up to an eighth of a step to keep the spacing. If that's not enough it's left out, with a `:no_room` gap within a step. That's rare with two or three kinds, and can be a tenth of the objects with nine.
+**Keep a grid or a row within 2% of a step,** across and down, and show a little more than two repeats of any pattern of kinds or sizes in it. It then keeps those orders as an exact one does, even if a row or a column at its edge is unfinished. Each new object is as far off its place as the one that it copies, or is nudged by up to an eighth of a step to keep the spacing. If that's not enough it's left out, with a `:no_room` gap within a step. That's rare with two or three kinds, and can be a tenth of the objects with nine.
 
-Beyond 2% nothing is promised. Up to about 4% it works as well, and at 8% about half the time. A sample that's more than a tenth of a step off its best-fitting grid is treated as a scatter: its kinds get shuffled, it drifts, and it can lose a tenth of its objects with few gaps to say so. So is a hand-placed grid of clumps, or one with an empty place that doesn't repeat.
+Sizes have an order if the radii repeat exactly, or those of one kind do. Other radii are mixed, and leave the kinds in order. Spacing still goes by kind. If the kinds and the sizes repeat at different lengths, show the stretch in which they both do, or there'll be gaps wherever they call for an object or a pair of neighbors that the sample lacks.
+
+Beyond 2% nothing is promised. Up to about 4% it works as well, and at 8% about half the time. A sample that's more than a tenth of a step off its best-fitting grid is treated as a scatter: its kinds get shuffled, it drifts, and it can lose a tenth of its objects with few gaps to say so. So is a hand-placed grid of clumps, or one with an empty place that doesn't repeat, unless that's in an unfinished row.
 
 The steps are measured from your sample, so far from it, the grid can part from the one that you had in mind: by up to 2% of the distance for a sample three objects wide, 1% for five, and usually much less. Once that's over an eighth of a step, a line of places on the region's very edge may count as outside it, with no gap. So put the edge between two lines, or show more of the grid.
 
-**Show the arrangement in both directions.** A sample of just two clumps, or of clumps in a line, only grows in lines with gaps between them. A row counts as a clump unless it's longer than its distance from the next row. One far-off object makes all the rest a single clump, so pass it in `others`.
+**Make a lattice of clumps exact,** with at least three each way, steps up to three times as long one way as the other, and more space between clumps than within them, so that `clumps` lists them as you meant. They then stand only on their places, even beyond a boulder or in a distant region. Each place in the region that loses its clump has a gap within the longer step.
+
+**Other objects can be part of the pattern.** Those that agree with an exact grid or row, in place, kind and size, don't disturb it: you get the same pattern as without them, less those objects. One of the sample's kinds that doesn't agree starts a patch of its own, which may be out of step.
+
+**Show the arrangement in both directions.** A sample of just two clumps, or of clumps in a line, only grows in lines with gaps between them. Rows of single objects count as clumps unless they're longer than the distance between them. One far-off object makes all the rest a single clump, so pass it in `others`.
 
 **Fill a meadow in one call if you can.** Where two regions meet, about a quarter of the flowers in an irregular sample lack part of their clump.
+
+## Limits
+These are exceptions to what's said elsewhere on this page about keeping in step, density and gaps. None of them breaks what's proved.
+- A pattern can lose its step in or beyond a tip, a passage or a frame that's too thin to hold one of its places. Objects there may be off the grid, with no gap to say so.
+- A scatter in a long, low patch can be read as a few clumps, and hardly grow. Check `clumps`, or make the patch squarer.
+- A small oblong grid, such as three by three with one step twice the other, can be read as clumps, and then leaves places empty with no gap near them. A larger one can have gaps at a `max_error` of 0.
+- A sample that's also among the `others` counts twice. That raises the errors beside it, and so can leave gaps at a strict limit.
+- In a nearly exact grid, one nudge to fit a margin can spread, since the spacing leaves its neighbors no slack.
 
 ## How it works
 The region is divided into square spots, which are visited from the sample outward. One with nothing near it waits until growth arrives, and failing that is lined up with something farther off, or starts a new patch. At each spot, the sample is slid over the page so that one of its objects lies on a nearby object of the same kind, and the objects around the spot are paired with the sample's. The error is a mean over those objects, in which nearer ones count more: 0 for an exact partner, more for one that's displaced or a different size, 1 for no partner or no room, and a half for one beyond the sample's edge. One of the best matches is chosen, favoring the objects that have been copied least, and what it has in the spot that the page lacks is copied. Clumps are copied whole. Nothing is rotated or scaled.
 
-A grid or a row is first fitted with an exact lattice of places. Each spot then takes its place from the objects beside it, and only tries the sample objects that belong there in the order of kinds. Errors are still measured on the objects as they lie.
+A grid or a row is first fitted with an exact lattice of places. Each spot then takes its place from the objects beside it, and only tries the sample objects that belong there in the orders of kinds and sizes. Errors are still measured on the objects as they lie. Clumps that repeat exactly across and down get places too, and spots that are too narrow to reach two of them. Other objects that agree with the places count in no error until growth from the sample reaches them.
 
 With a margin, a match leaves out each clump that doesn't fit, at no cost to its error. A regular pattern remembers those, and lines the sample up with them to stay in step, but no error is measured against them.
 
@@ -132,10 +146,12 @@ The compiler sees to two more rules. Your objects can't be moved or changed, sin
   - An exact lattice of clumps is the same in two calls as in one, wherever the border cuts it.
   - In a distant region, a checkerboard starts anywhere but is whole, and so is a row along a thin strip.
   - A checkerboard that's up to 4% off keeps all its objects, and an exact one with every other column a little off stays exact.
-- That a grid or a row within 2% of a step keeps its order of kinds, in any tile of up to three by three or run of up to six.
+- That a grid or a row within 2% of a step keeps its order of kinds and of repeating sizes, in any tile of up to three by three or run of up to six. That a grid keeps its kinds and reports its losses with any unfinished row or column, and steps up to three times as long one way as the other.
+- That an exact lattice of clumps gets just the clumps that fit a rectangle, and that with boulders, a pond or a stricter limit each place has its clump or a gap within the longer step. That's tried with three to five clumps each way, of two or three objects.
+- That other objects which agree with an exact grid or row leave the pattern the same, at five limits, with a margin or none.
 - That each place of a square grid within 2% gets its object or has a gap within one step. That's tried at five limits, with boulders in the way and the region's edge up to three steps from the sample, and on a few samples in a bed of 621 places.
 - That `clumps` has each object once and in order, that plantings are numbered in order, and that a planting has no member twice and nothing from another clump.
-- That a margin stops a pattern short and does no more. An exact grid, row or lattice of clumps gets just the objects that fit, and each one in the region that it loses has an `:edge` gap within a step. A grid within 2% keeps its order and reports its losses. The margin makes no gap of another sort in an exact grid or lattice of clumps, which is tried at a limit of 0 too. A lattice of clumps needs three each way for that, and five at a limit of 0, since a smaller sample can have such gaps with no margin.
+- That a margin stops a pattern short and does no more. An exact grid, row or lattice of clumps gets just the objects that fit, and each one in the region that it loses has an `:edge` gap within a step. A grid within 2% keeps its order and reports its losses. The margin makes no gap of another sort in an exact grid or lattice of clumps, which for a square one is tried at a limit of 0 too. A lattice of clumps needs three each way for that, and five at a limit of 0, since a smaller sample can have such gaps with no margin.
 - That a budget gives the first objects of the same call with none, with their sources, errors and plantings, and so that raising it only adds objects. That one that's enough changes nothing, and that the gaps found before it ran out keep their sorts. The objects are compared on generated samples, regions and budgets.
 - That each object that a budget holds back has a `:budget` gap within a step in a grid or a row within 2%, is in one in a scatter or an exact lattice of clumps, and is within a clump's width of one in a meadow.
 - That a meadow with a margin is fuller than one that's weeded, and nearer the sample's mix. That's tried on the demo's sample in three shapes, over twenty seeds.
