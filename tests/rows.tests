@@ -1,10 +1,11 @@
-// Tests that a grid is still one when a row or a column at its edge is unfinished.
+// Tests oblong grids, and that a grid is still one when a row or a column at its edge is
+// unfinished.
 
 import arrangement { Extension, Point }
 import ./beds { Tile, Wobble, accents, right_kind }
 import ./checks { extend_and_check, has_gap_near }
 import ./plots { Plot, at, box }
-import ./samples { Thing }
+import ./samples { Thing, things }
 
 // Column i and row k have their place at (100i, k times `down`).
 fn kind_at(tile: Tile, down: Int, point: Point) -> Text {
@@ -89,4 +90,36 @@ test "any grid keeps its order and reports its losses, with any unfinished row o
   expect grown.clumps.size == sample.size
   bare = bare_places(sample, tile, down, plot, grown)
   expect bare.size <= 20 and bare.all(place => has_gap_near(grown, place, down * down))
+}
+
+fn exact_grid(tile: Tile, down: Int) -> List<Thing> {
+  List.filled_by(49, n => {
+    position = at(n % 7 * 100, n / 7 * down)
+    Thing { kind: kind_at(tile, down, position), position, radius: 15, payload: 0 }
+  })
+}
+
+test "an oblong grid keeps its order beyond a boulder that blocks the whole bed" {
+  sample = exact_grid(accents, 300)
+  plot = box(-50, -3750, 650, 1950)
+  grown = extend_and_check(sample, plot, each(1..=5), 0.75, things([("boulder", 300, -1500, 1200)]))
+  expect bare_places(sample, accents, 300, plot, grown).all(place => -2700 <= place.y <= -300)
+}
+
+type Girth = u16 where it <= 1200
+
+test "any oblong grid keeps its order and reports its losses, beyond any boulder" (
+  kinds: [[Kind; 3]; 3],
+  down: Down,
+  girth: Girth,
+  seed: u8,
+) {
+  set_time_limit(120s)
+  tile = kinds[..].map(row => row[..].map(kind => "{kind.name}"))
+  sample = exact_grid(tile, down)
+  plot = box(-50, -39 * down / 2, 650, 13 * down / 2)
+  boulder = things([("boulder", 300, -100 - Int(girth), girth)])
+  grown = extend_and_check(sample, plot, seed, each(0.0, 0.75), boulder)
+  bare = bare_places(sample, tile, down, plot, grown)
+  expect bare.all(place => has_gap_near(grown, place, down * down))
 }
