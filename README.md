@@ -146,7 +146,7 @@ The compiler sees to two more rules. Your objects can't be moved or changed, sin
   - An exact lattice of clumps is the same in two calls as in one, wherever the border cuts it.
   - In a distant region, a checkerboard starts anywhere but is whole, and so is a row along a thin strip.
   - A checkerboard that's up to 4% off keeps all its objects, and an exact one with every other column a little off stays exact.
-- That a grid or a row within 2% of a step keeps its order of kinds and of repeating sizes, in any tile of up to three by three or run of up to six. That a grid keeps its kinds and reports its losses with any unfinished row or column, and steps up to three times as long one way as the other.
+- That a grid or a row within 2% of a step keeps its order of kinds and of repeating sizes, in any tile of up to three by three or run of up to six. That a grid keeps its kinds and reports its losses with any unfinished row or column, and steps up to three times as long one way as the other. That an exact one does so beyond a boulder that blocks the whole region.
 - That an exact lattice of clumps gets just the clumps that fit a rectangle, and that with boulders, a pond or a stricter limit each place has its clump or a gap within the longer step. That's tried with three to five clumps each way, of two or three objects.
 - That other objects which agree with an exact grid or row leave the pattern the same, at five limits, with a margin or none.
 - That each place of a square grid within 2% gets its object or has a gap within one step. That's tried at five limits, with boulders in the way and the region's edge up to three steps from the sample, and on a few samples in a bed of 621 places.

@@ -50,7 +50,7 @@ type Growth {
   // The unvisited spots of those that are just what the sample would add.
   unreached: Set<Spot> = Set(),
   omissions: Omissions,
-  // In a lattice, the phase of each spot that has an object or is a gap.
+  // In a lattice, the phase of each spot that has an object, is a gap or is between places.
   phases: Map<Spot, Shift> = Map(),
 }
   claim @page.side == @pattern.pitch and @page.outline == @pattern.outline
@@ -274,7 +274,7 @@ fn Growth.visit(edit self, spot: Spot, edit rng: random.Rng) {
     :matched(found, shortfall) => {
       @page.fill(spot, found, shortfall)
       @pass_on(plan, found)
-      if shortfall is not none { @pass_through(spot, plan) }
+      if shortfall is not none or plan.place is none { @pass_through(spot, plan) }
       for each in found.missing { @balance.record(each.group) }
       if @pattern.is_regular {
         for image in found.left_out { @omissions.add(image.disc) }

@@ -91,7 +91,7 @@ fn Growth.phases_near(self, around: Surroundings, shifts: [Shift]) -> List<Shift
 }
 
 // A grid keeps in step through its own gaps, though beyond those beside a row, another may start.
-// This looks two spots away, since one that's between places has no object and needn't be a gap.
+// This looks two spots away, since the one between may still be waiting.
 fn Growth.phase_beside(self, spot: Spot) -> Shift? {
   if @pattern.lattice is not some(lattice) or lattice.is_row() { return none }
   beside = spot.neighbors()
@@ -173,8 +173,8 @@ fn Growth.stretches(self, image: Image, phase: Shift, lattice: Lattice) -> Bool 
     and @page.request.fits(Disc { ..original, position: usual })
 }
 
-// A gap passes its phase on too, unless that would give it to one of the others.
-fn Growth.pass_through(edit self, gap: Spot, plan: Plan) {
+// An empty spot passes its phase on too, unless that would give it to one of the others.
+fn Growth.pass_through(edit self, empty: Spot, plan: Plan) {
   if plan.around.discs.any(disc => plan.around.area.has(disc.position)) { return }
-  if plan.phase is some(phase) { @phases[gap] = phase }
+  if plan.phase is some(phase) { @phases[empty] = phase }
 }
