@@ -1,9 +1,10 @@
 // Tests the clumps and plantings that a caller is told.
 
 import arrangement { Extension }
+import ./beds { by_hand, checkers }
 import ./checks { extend_and_check }
 import ./plots { at, box, square }
-import ./samples { checkerboard, meadow, pairs }
+import ./samples { checkerboard, meadow, pairs, things }
 
 // Returns how many objects each planting has.
 pub fn planting_sizes(grown: Extension<Int>) -> List<Int> {
@@ -25,4 +26,11 @@ test "a clump that the edge cuts is one planting, and what finishes it is anothe
 
   finished = extend_and_check(pairs(), box(2031, -1100, 3100, 2100), 1, 0.75, others)
   expect planting_sizes(finished).sorted() == List.filled(7, 1) + List.filled(14, 2)
+}
+
+test "one far-off object makes all the rest a single clump" {
+  board = by_hand(checkers, 5, 4, (_, _) => (0, 0)).sorted_by(object => object.position.y)
+  sample = board + things([("tulip", 3000, 2000, 15)])
+  expect extend_and_check(sample, square(0), each(1..=5), 0.75).clumps
+    == [List<Size>.filled_by(20, i => i), [20]]
 }

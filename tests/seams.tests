@@ -2,6 +2,7 @@
 // there's only one right answer.
 
 import arrangement { Point }
+import ./beds { by_hand, checkers, right_kind }
 import ./checks { extend_and_check }
 import ./plots { Plot, at, box }
 import ./samples { Thing, checkerboard }
@@ -96,4 +97,49 @@ test "a checkerboard keeps in step in any region that's under two steps away" (
 ) {
   set_time_limit(120s)
   _ = expect_checkerboard(box(-900, -margins[0], -width, 300 + margins[1]), at(0, 0), seed)
+}
+
+fn board() -> List<Thing> {
+  by_hand(checkers, 5, 4, (_, _) => (0, 0)).sorted_by(object => object.position.y)
+}
+
+fn is_on_board(object: Thing) -> Bool {
+  Point { x, y } = object.position
+  x % 100 == 0 and y % 100 == 0 and object.kind == right_kind(checkers, object.position)
+}
+
+test "a checkerboard keeps in step to the tip of a long triangle" {
+  plot = Plot { outline: [at(-2000, -100), at(3600, -200), at(-1650, 650)] }
+  seed = each(1..=5)
+  grown = extend_and_check(board(), plot, seed, 0.75)
+  expect grown.placements.size == 194 and grown.gaps.is_empty()
+  expect grown.placements.all(each => is_on_board(each.object))
+
+  fitted = extend_and_check(board(), plot, seed, 0.75, margin: 0)
+  expect fitted.placements.size == 175 and fitted.gaps.all(gap => gap.reason is :edge)
+  expect fitted.placements.all(each => is_on_board(each.object))
+}
+
+test "a checkerboard keeps in step through a passage that has no place in it" {
+  set_time_limit(120s)
+  plot = Plot {
+    outline: [
+      at(-1050, -1050),
+      at(750, -1050),
+      at(750, 110),
+      at(1750, 110),
+      at(1750, -1050),
+      at(2750, -1050),
+      at(2750, 1250),
+      at(1750, 1250),
+      at(1750, 190),
+      at(750, 190),
+      at(750, 1250),
+      at(-1050, 1250),
+    ],
+  }
+
+  grown = extend_and_check(board(), plot, each(1..=5), 0.75)
+  expect grown.placements.size == 624 and grown.gaps.is_empty()
+  expect grown.placements.all(each => is_on_board(each.object))
 }
