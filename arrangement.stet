@@ -224,7 +224,7 @@ pub fn extend<Payload: Owned + Copy>(
 
   page = growth.grow(request, pattern, edit rng)
   if margin is not none
-      and not are_whole(page.additions, pattern.groups, discs, discs_of(others, sample)) {
+      and not are_whole(page.additions, pattern.clumps, discs, discs_of(others, sample)) {
     panic("the search only adds whole clumps")
   }
 
@@ -258,5 +258,5 @@ pub fn extend<Payload: Owned + Copy>(
     page.request.existing[sample.size + i] == disc_of(other, sample)
   }
 
-  Extension { placements, gaps: page.gaps, clumps: pattern.groups }
+  Extension { placements, gaps: page.gaps, clumps: pattern.clumps }
 }

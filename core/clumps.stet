@@ -1,86 +1,101 @@
-// Reads a sample as an exact lattice of clumps, in which a lone object is a clump of one.
+// Finds the clumps in a sample, which are copied whole or not at all.
 
-part of lattice
+import ./geometry { Point }
 
-// Returns none unless the groups repeat exactly, both across and down.
-internal fn Lattice.of_clumps(discs: [Disc], groups: [List<Size>]) -> Lattice? {
-  unsized = discs.map(disc => Disc { ..disc, radius: 0 })
-  shapes = marks_of(unsized.map(disc => Disc { ..disc, kind: 0 }), groups)
-  steps = try tiling_steps(shapes)
+// A clump is at least this many times as far from everything else as its members are from the next.
+const isolation = 1.4
 
-  // Clumps of one shape can stand in for each other, unless their kinds or sizes have an order.
-  repeats =
-    tiling_steps(marks_of(discs, groups)) else tiling_steps(marks_of(unsized, groups)) else steps
-  places = discs.map(disc => disc.position)
-  marks = shapes.map(mark => mark.position)
-  first_marks = one_of_each(marks, steps)
-  tile = List
-    .filled_by(groups.size, i => i)
-    .filter(i => first_marks.has(marks[i]))
-    .map(i => groups[i].map(member => places[member]))
-  Lattice {
-    steps,
-    repeats,
-    starts: tile.flat_map(clump => clump),
-    stride: steps,
-    is_of_clumps: true,
-    is_exact: true,
-    places,
-    margin: 0,
-    widest_spot: try Pitch.of(min(narrowest_between(tile, steps), max_coordinate)),
-    repeat_length: repeats.longest(),
-  }
-}
+// An edge of the shortest tree that joins some points.
+internal data Link { from: Size, to: Size, length: F64 }
 
-// Whether some of these groups are really its rows. A sample of single objects, or of only two
-// clumps one way, may well be meant as dashes.
-internal fn Lattice.has_rows_among(self, groups: [List<Size>]) -> Bool {
-  @starts.size > 1
-    and @shows_three_each_way()
-    and groups.any(group => one_of_each(group.map(i => @places[i]), @steps).size < group.size)
-}
-
-// Whether one of the sample's places has another on every side.
-fn Lattice.shows_three_each_way(self) -> Bool {
-  shown = Set.of(@places)
-  ways = [@steps.first, @steps.second else return false]
-  @places.any(place => ways.all(way => {
-    [way, way.reversed()].all(side => place.shifted(side) is some(next) and shown.has(next))
-  }))
-}
-
-// Returns one disc for each group, on its leftmost member. Two have the same kind just if their
-// groups are alike, in whatever order the members are listed.
-fn marks_of(discs: [Disc], groups: [List<Size>]) -> List<Disc> {
-  var kinds = Map<List<(Shift, Size, Int)>, Size>(), marks = List<Disc>()
-  for group in groups {
-    members = group
-      .map(member => discs[member])
-      .sorted_by(disc => (disc.position.x, disc.position.y, disc.kind, disc.radius))
-    position = members[0].position
-    likeness = members.map(disc => (position.shift_to(disc.position), disc.kind, Int(disc.radius)))
-    kind = kinds.get_or_insert(likeness, marks.size)
-    marks.push(Disc { kind, position, radius: 0 })
+// Returns the links of a minimum spanning tree by Prim's algorithm, shortest first.
+internal fn shortest_links(points: [Point]) -> List<Link> {
+  // Each point that's not yet in the tree waits with its shortest link to it.
+  var waiting = List<Link>(), links = List<Link>()
+  for to in 1..points.size {
+    waiting.push(Link { from: 0, to, length: points[0].distance(points[to]) })
   }
 
-  marks
-}
-
-// Any two clumps are at least this far apart, either across or down, when a tile of them repeats.
-fn narrowest_between(tile: [List<Point>], steps: Steps) -> Int {
-  var narrowest = steps.narrowest()
-  for i, clump in tile {
-    for j, other in tile {
-      for between in clump.flat_map(from => other.map(to => from.shift_to(to))) {
-        for way in steps.around() {
-          moved = steps.round(between).plus(way)
-          if i != j or moved.extent() > 0 {
-            narrowest = min(narrowest, between.minus(moved).extent())
-          }
-        }
-      }
+  while waiting.find_min_by(link => link.length) is some(shortest) {
+    joined = waiting.swap_remove(shortest)
+    links.push(joined)
+    for edit link in waiting {
+      length = points[joined.to].distance(points[link.to])
+      if length < link.length { link = Link { from: joined.to, to: link.to, length } }
     }
   }
 
-  narrowest
+  links.sort_by(link => link.length)
+  links
+}
+
+// Returns each clump's members, by their indexes in rising order, and the clumps by first member.
+// Every point is in one clump, perhaps by itself.
+internal fn find_clumps(points: [Point]) -> List<List<Size>> {
+  clumps_within(F64.infinity(), shortest_links(points), points)
+}
+
+// Returns the clumps inside those that only the widest spaces set apart, such as the clumps in a
+// short row of clumps.
+internal fn find_inner_clumps(points: [Point]) -> List<List<Size>> {
+  links = shortest_links(points)
+  widest = links.last()?.length else 0.0
+  along_row = links.last_where(link => link.length * isolation <= widest)?.length else 0.0
+  clumps_within(along_row / isolation, links, points)
+}
+
+// No clump has a link that's longer than `limit`.
+fn clumps_within(limit: F64, links: [Link], points: [Point]) -> List<List<Size>> {
+  // Clusters are merged along the links, and each is judged when its nearest neighbor arrives. One
+  // that passes replaces the clumps inside it. Both are known by the index of one member.
+  var cluster_of = List<Size>.filled_by(points.size, i => i), clump_of = copy cluster_of
+  var longest_link = List.filled(points.size, 0.0)
+  for link in links {
+    (kept, merged) = (cluster_of[link.from], cluster_of[link.to])
+    for cluster in [kept, merged] {
+      longest = longest_link[cluster]
+      if link.length < longest * isolation or longest > limit { continue }
+      members = indexes_of(cluster, cluster_of)
+      if runs_across(members.map(i => points[i]), link.length, points) { continue }
+      for i in members { clump_of[i] = cluster }
+    }
+
+    for i in indexes_of(merged, cluster_of) { cluster_of[i] = kept }
+    longest_link[kept] = link.length
+  }
+
+  var clumps = Map<Size, List<Size>>()
+  for i, clump in clump_of { clumps.get_or_insert(clump, []).push(i) }
+  clumps.values()
+}
+
+fn indexes_of(label: Size, labels: [Size]) -> List<Size> {
+  var indexes = List<Size>()
+  for i, each in labels {
+    if each == label { indexes.push(i) }
+  }
+
+  indexes
+}
+
+// Whether a cluster is longer than its distance from the rest, and runs across most of the sample,
+// as a row does. It may be part of something longer, so it's copied an object at a time.
+fn runs_across(cluster: [Point], separation: F64, sample: [Point]) -> Bool {
+  var start = cluster[0], end = cluster[0]
+  for i, a in cluster {
+    for b in cluster[..i] {
+      if a.squared_distance(b) > start.squared_distance(end) { (start, end) = (a, b) }
+    }
+  }
+
+  length = start.distance(end)
+  if length <= separation { return false }
+  var low = 0.0, high = 0.0
+  for point in sample {
+    along = F64((point.x - start.x) * (end.x - start.x) + (point.y - start.y) * (end.y - start.y))
+    low = min(low, along / length)
+    high = max(high, along / length)
+  }
+
+  length > (high - low) / 2.0
 }

@@ -37,15 +37,15 @@ internal fn Fit.of(points: [Point]) -> Fit? {
   Fit { steps, places, wobble, outline: finished, blanks: [] }
 }
 
-// Whether it's a grid with one point at each place, so that these groups are just some of its
+// Whether it's a grid with one point at each place, so that these clumps are just some of its
 // shorter rows. Two rows have to be too long to be clumps, since a small scatter may have one.
-internal fn Fit.has_short_rows_as(self, groups: [List<Size>]) -> Bool {
+internal fn Fit.has_short_rows_as(self, clumps: [List<Size>]) -> Bool {
   taken = Set.of(@places)
   second = @steps.second else return false
   if not @blanks.is_empty() or taken.size < @places.size { return false }
   along = @steps.first
-  for group in groups.filter(group => group.size > 1) {
-    row = Set.of(group.map(i => @places[i]))
+  for clump in clumps.filter(clump => clump.size > 1) {
+    row = Set.of(clump.map(i => @places[i]))
     beside = [along, along.reversed()].flat_map(way => row.filter_map(place => place.shifted(way)))
     if beside.any(place => taken.has(place) and not row.has(place)) { return false }
   }

@@ -23,7 +23,7 @@ const variety = 0.05
 // against it if that's the whole spot. A quarter of it has to outweigh `variety`.
 const blindness = 0.25
 
-// How much of its error is forgiven a match that copies the most needed groups.
+// How much of its error is forgiven a match that copies the most needed clumps.
 const steering = 0.5
 
 // A match comes with why the spot won't get all that belongs there, if it won't. Either that didn't
@@ -85,7 +85,7 @@ pub fn grow(request: Request, pattern: Pattern, edit rng: random.Rng) -> Page {
   var growth = Growth {
     pattern,
     page,
-    balance: Balance(pattern.groups.size),
+    balance: Balance(pattern.clumps.size),
     settled: Map(),
     others,
     omissions: Omissions(pattern.reach),
@@ -275,7 +275,7 @@ fn Growth.visit(edit self, spot: Spot, edit rng: random.Rng) {
       @page.fill(spot, found, shortfall)
       @pass_on(plan, found)
       if shortfall is not none or plan.place is none { @pass_through(spot, plan) }
-      for each in found.missing { @balance.record(each.group) }
+      for each in found.missing { @balance.record(each.clump) }
       if @pattern.is_regular {
         for image in found.left_out { @omissions.add(image.disc) }
       }
@@ -284,7 +284,7 @@ fn Growth.visit(edit self, spot: Spot, edit rng: random.Rng) {
       if shortfall is :edge { return }
     }
 
-    // The match that brought a group here was good enough, so this is no gap.
+    // The match that brought a clump here was good enough, so this is no gap.
     :unmatched(_) if @page.is_occupied(spot) => {}
     :unmatched(best_error) => {
       reason = @reason_for_gap(plan)
@@ -470,11 +470,11 @@ fn score(error: F64, need: F64, handicap: F64) -> F64 {
 fn Growth.need(self, found: Match) -> F64 {
   if found.missing.is_empty() { return 0.0 }
   var total = 0.0
-  for each in found.missing { total += @balance.need(each.group) }
+  for each in found.missing { total += @balance.need(each.clump) }
   total / F64(found.missing.size)
 }
 
-// Small groups fit most often. So one that's chosen for fitting mustn't be ahead of its share, or
+// Small clumps fit most often. So one that's chosen for fitting mustn't be ahead of its share, or
 // they would take over the edge.
 fn Growth.adds_what_is_due(self, found: Match) -> Bool {
   not found.missing.is_empty() and @need(found) >= 0.0

@@ -17,7 +17,7 @@ fn start(max_error: F64, others: [Disc] = []) -> Growth {
   Growth {
     pattern,
     page,
-    balance: Balance(pattern.groups.size),
+    balance: Balance(pattern.clumps.size),
     settled: Map(),
     others: Set.of(others),
     omissions: Omissions(pattern.reach),

@@ -1,7 +1,7 @@
 // Reads a sample as a grid or a row, even if it was placed by hand: each object has a place on an
 // exact lattice, and is only a little way off it. Clumps have places too, if they repeat exactly.
 
-part clumps, sizes
+part clump_lattice, sizes
 
 import ./fit { Fit }
 import ./geometry { Point, Polygon, Rectangle, Shift, max_coordinate }

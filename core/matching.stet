@@ -11,16 +11,16 @@ const unseen_cost = 0.5
 // A spot, and the objects within the pattern's reach of its center.
 internal data Surroundings { area: Rectangle, discs: List<Disc>, wanted: Wanted = :all_in_spot }
 
-// What a match is to copy. In a lattice, that's the group for one place, if there is one. It may be
+// What a match is to copy. In a lattice, that's the clump for one place, if there is one. It may be
 // just over the spot's edge, even on settled ground.
 internal type Wanted = all_in_spot | one_in(Rectangle) | nothing
 
 // A sample object at the position that a shift gives it on the page.
 internal data Image { source: Size, disc: Disc }
 
-// What the page lacks of a group that reaches into the spot. That's all of it, unless it was cut.
+// What the page lacks of a clump that reaches into the spot. That's all of it, unless it was cut.
 internal data Missing {
-  group: Size,
+  clump: Size,
   images: List<Image>,
   // A member that would be out of the range of coordinates has no image.
   is_in_range: Bool = true,
@@ -29,7 +29,7 @@ internal data Missing {
 // How well the sample fits in one position.
 internal data Match {
   missing: List<Missing> = [],
-  // The members of the groups that belong in the spot, but don't fit within the margin.
+  // The members of the clumps that belong in the spot, but don't fit within the margin.
   left_out: List<Image> = [],
   // Each object that's compared adds its weight, and up to that much cost.
   cost: F64 = 0.0,
@@ -65,7 +65,7 @@ fn weight_at(point: Point, center: Point, pattern: Pattern) -> F64 {
 
 // Compares the page with the sample after it's moved by `shift`. `is_settled` says where the page
 // is finished, so that an object that's absent there was meant to be. `may_be_cut` says which
-// objects may have lost the rest of their group to the edge of an earlier region.
+// objects may have lost the rest of their clump to the edge of an earlier region.
 internal fn compare(
   pattern: Pattern,
   around: Surroundings,
@@ -82,7 +82,7 @@ internal fn compare(
 
   var found = Match { has_neighbors: not around.discs.is_empty() }
   var is_paired = List.filled(pattern.discs.size, false)
-  var is_finished = List.filled(pattern.groups.size, false)
+  var is_finished = List.filled(pattern.clumps.size, false)
   for i, disc in around.discs {
     var cost = 1.0
     if partners[i] is some(partner) {
@@ -90,9 +90,9 @@ internal fn compare(
       is_paired[image.source] = true
       cost = difference(disc, image.disc, tolerance)
 
-      // The rest of a group that's partly there will never come, unless it's this very group, cut.
+      // The rest of a clump that's partly there will never come, unless it's this very clump, cut.
       if disc != image.disc or not may_be_cut(disc) {
-        is_finished[pattern.group_of[image.source]] = true
+        is_finished[pattern.clump_of[image.source]] = true
       }
     } else if not is_in_outline(disc.position, pattern, shift) {
       cost = unseen_cost
@@ -104,16 +104,16 @@ internal fn compare(
   for image in images {
     if is_paired[image.source] { continue }
     position = image.disc.position
-    group = pattern.group_of[image.source]
+    clump = pattern.clump_of[image.source]
     is_at_place = around.wanted is :one_in(ground) and ground.has(position)
     is_wanted = is_at_place or around.wanted is :all_in_spot and around.area.has(position)
-    if is_settled(position) and not is_at_place or is_finished[group] {
+    if is_settled(position) and not is_at_place or is_finished[clump] {
       found.count(1.0, weight_at(position, center, pattern))
-    } else if is_wanted and not found.missing.any(each => each.group == group) {
-      absent = pattern.groups[group].filter(member => not is_paired[member])
+    } else if is_wanted and not found.missing.any(each => each.clump == clump) {
+      absent = pattern.clumps[clump].filter(member => not is_paired[member])
       members = absent.filter_map(member => image_of(member, pattern, shift))
       found.missing.push(Missing {
-        group,
+        clump,
         is_in_range: members.size == absent.size,
         images: members,
       })
@@ -129,7 +129,7 @@ internal fn Match.crop(edit self, is_wanted: fn(Disc) -> Bool) {
   @missing.retain(each => not each.images.is_empty())
 }
 
-// Drops each missing group that doesn't fit whole, which is no mismatch. It's noted as left out if
+// Drops each missing clump that doesn't fit whole, which is no mismatch. It's noted as left out if
 // one of its members belongs in the region.
 internal fn Match.leave_out(edit self, fits: fn(Disc) -> Bool, belongs: fn(Point) -> Bool) {
   claim identical(@error(), (old self).error())
@@ -148,13 +148,13 @@ internal fn Match.leave_out(edit self, fits: fn(Disc) -> Bool, belongs: fn(Point
   }
 }
 
-// Drops each missing group that can't be placed whole, and counts it as a mismatch.
+// Drops each missing clump that can't be placed whole, and counts it as a mismatch.
 internal fn Match.drop_crowded(edit self, has_room: fn(Disc) -> Bool) {
   claim @is_crowded == (old @is_crowded or @missing.size < old @missing.size)
 
-  (groups, wanted) = (@missing.size, @missing.sum(each => each.images.size))
+  (clumps, wanted) = (@missing.size, @missing.sum(each => each.images.size))
   @missing.retain(each => each.images.all(image => has_room(image.disc)))
-  if @missing.size < groups { @is_crowded = true }
+  if @missing.size < clumps { @is_crowded = true }
   @count(1.0, F64(wanted - @missing.sum(each => each.images.size)))
 }
 

@@ -24,7 +24,7 @@ test "exact partners have no error, and only what belongs in the spot is missing
   found = compared([disc(0, 1000, 0), disc(0, 1000, 200)])
   expect found.error() == 0.0
   expect found.missing
-    == [Missing { group: 4, images: [Image { source: 4, disc: disc(4, 1100, 100) }] }]
+    == [Missing { clump: 4, images: [Image { source: 4, disc: disc(4, 1100, 100) }] }]
 }
 
 test "an object that's nearly there already isn't missing" {
@@ -70,7 +70,7 @@ test "the more alike of two objects gets the partner, whichever comes first" {
 }
 
 // The sample is four pairs, and the spot is where the first pair's nut belongs.
-test "only an exact partner that may have been cut off gets the rest of its group" {
+test "only an exact partner that may have been cut off gets the rest of its clump" {
   sample = [(0, 0), (400, 0), (0, 400), (400, 400)].flat_map(
     ((x, y)) => List.filled_by(2, i => disc(i, x + i * 50, y))
   )

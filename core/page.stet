@@ -50,12 +50,12 @@ pub type Page {
   internal readonly canvas: Canvas,
   internal readonly outline: Polygon,
   internal readonly side: Pitch,
-  group_of: List<Size>,
+  clump_of: List<Size>,
   planting_count: Size = 0,
   occupied_spots: Set<Spot>,
   gap_spots: Set<Spot>,
   // The spots whose match was good enough but lacked room or didn't fit, and that are yet to be
-  // reported. A group from another spot may still reach into one, which it couldn't if that were a
+  // reported. A clump from another spot may still reach into one, which it couldn't if that were a
   // gap already.
   pub readonly pending_gaps: Map<Spot, GapReason> = Map(),
   // The spots that were given a match within the allowed error, and all that it had to add.
@@ -173,7 +173,7 @@ internal fn Page.new(take request: Request, pattern: Pattern) -> Page {
     canvas,
     outline: pattern.outline,
     side: pattern.pitch,
-    group_of: pattern.group_of,
+    clump_of: pattern.clump_of,
     occupied_spots: Set(),
     gap_spots: Set(),
   }
@@ -193,7 +193,7 @@ internal fn Page.has_room(self, disc: Disc) -> Bool {
     and @canvas.has_room(disc)
 }
 
-// Whether a spot has a new object. A group may reach into a spot before that spot's turn.
+// Whether a spot has a new object. A clump may reach into a spot before that spot's turn.
 internal fn Page.is_occupied(self, spot: Spot) -> Bool { @occupied_spots.has(spot) }
 
 // Whether the budget has enough left for all that a match found missing.
@@ -271,9 +271,9 @@ fn Page.plant(edit self, images: [Image], error: F64?) {
   }
 }
 
-// A match has one copy of a group at most, with its members side by side.
+// A match has one copy of a clump at most, with its members side by side.
 fn Page.starts_planting(self, images: [Image], i: Size) -> Bool {
-  i == 0 or @group_of[images[i].source] != @group_of[images[i - 1].source]
+  i == 0 or @clump_of[images[i].source] != @clump_of[images[i - 1].source]
 }
 
 // Whether the additions are the earlier ones, and then a match's objects with its error.

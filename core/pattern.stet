@@ -2,7 +2,7 @@
 
 import ./fit { Fit }
 import ./geometry { Point, Polygon, Rectangle, max_coordinate, turn }
-import ./groups { Link, find_groups, find_inner_groups, shortest_links }
+import ./clumps { Link, find_clumps, find_inner_clumps, shortest_links }
 import ./hull { convex_hull }
 import ./lattice { Lattice }
 import ./object { Disc, Radius }
@@ -12,12 +12,12 @@ pub type Pitch = Int where 1 <= it <= max_coordinate
 
 pub data Pattern {
   discs: List<Disc>,
-  // Each group's members, by their indexes in `discs`.
-  groups: List<List<Size>>,
-  group_of: List<Size>,
+  // Each clump's members, by their indexes in `discs`.
+  clumps: List<List<Size>>,
+  clump_of: List<Size>,
   // The convex hull. Empty ground inside it was meant to be empty, and nothing is known outside it.
   outline: Polygon,
-  // The side of a square that holds about one group.
+  // The side of a square that holds about one clump.
   pitch: Pitch,
   // How far around a spot a match looks.
   reach: Int,
@@ -39,13 +39,13 @@ pub fn Pattern.of(discs: [Disc]) -> Pattern? {
   if discs.all(disc => disc.position == discs[0].position) { return none }
   points = discs.map(disc => disc.position)
   outline = convex_hull(points)
-  (groups, lattice) = read_layout(discs)
-  var group_of = List<Size>.filled(discs.size, 0)
-  for group, members in groups {
-    for member in members { group_of[member] = group }
+  (clumps, lattice) = read_layout(discs)
+  var clump_of = List<Size>.filled(discs.size, 0)
+  for clump, members in clumps {
+    for member in members { clump_of[member] = clump }
   }
 
-  var pitch = pitch_of(outline, groups.size)
+  var pitch = pitch_of(outline, clumps.size)
 
   links = shortest_links(points)
   var reach = reach_of(points, links[links.size - 1], outline, pitch)
@@ -63,8 +63,8 @@ pub fn Pattern.of(discs: [Disc]) -> Pattern? {
   is_regular = lattice is not none or repeat > 0
   Pattern {
     discs: copy discs,
-    groups,
-    group_of,
+    clumps,
+    clump_of,
     outline,
     pitch,
     reach,
@@ -75,25 +75,25 @@ pub fn Pattern.of(discs: [Disc]) -> Pattern? {
   }
 }
 
-// Returns the sample's groups, and the lattice that they're on if there is one.
+// Returns the sample's clumps, and the lattice that they're on if there is one.
 fn read_layout(discs: [Disc]) -> (List<List<Size>>, Lattice?) {
   points = discs.map(disc => disc.position)
-  var groups = find_groups(points)
-  if groups.size < discs.size and Fit.of(points) is some(fit) and fit.has_short_rows_as(groups) {
-    groups = List.filled_by(discs.size, i => [i])
+  var clumps = find_clumps(points)
+  if clumps.size < discs.size and Fit.of(points) is some(fit) and fit.has_short_rows_as(clumps) {
+    clumps = List.filled_by(discs.size, i => [i])
   }
 
-  if groups.size == discs.size and Lattice.of(discs) is some(grid) { return (groups, grid) }
-  if Lattice.of_clumps(discs, groups) is some(lattice) { return (groups, lattice) }
-  if groups.size == discs.size { return (groups, none) }
+  if clumps.size == discs.size and Lattice.of(discs) is some(grid) { return (clumps, grid) }
+  if Lattice.of_clumps(discs, clumps) is some(lattice) { return (clumps, lattice) }
+  if clumps.size == discs.size { return (clumps, none) }
 
   // The short rows of an oblong lattice of clumps pass for clumps themselves.
-  inner = find_inner_groups(points)
-  if Lattice.of_clumps(discs, inner) is some(lattice) and lattice.has_rows_among(groups) {
+  inner = find_inner_clumps(points)
+  if Lattice.of_clumps(discs, inner) is some(lattice) and lattice.has_rows_among(clumps) {
     return (inner, lattice)
   }
 
-  (groups, none)
+  (clumps, none)
 }
 
 // Whether every corner of the outline is one of these discs, so that it takes in no other ground.

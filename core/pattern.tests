@@ -79,13 +79,13 @@ test "a row of clumps that zigzags is no lattice" {
 
 test "two pairs that are set apart stay one clump" {
   pattern = pairs_at(List.filled_by(8, n => (n / 2 * 500, n % 2 * 50)))
-  expect pattern.groups.size == 4 and pattern.lattice is none
+  expect pattern.clumps.size == 4 and pattern.lattice is none
 }
 
 test "pairs stay clumps when the sample's last one is unfinished" {
   points =
     List<(Coordinate, Coordinate)>.filled_by(31, n => (n / 2 % 4 * 100 + n % 2 * 10, n / 8 * 100))
-  expect pattern_of(points)?.groups.size == 16
+  expect pattern_of(points)?.clumps.size == 16
 }
 
 test "short rows stay clumps unless two longer ones make a grid of them" {
@@ -95,11 +95,11 @@ test "short rows stay clumps unless two longer ones make a grid of them" {
     for i in 0..length { points.push((i * 100, k * 300)) }
   }
 
-  expect pattern_of(points)?.groups.size == count
+  expect pattern_of(points)?.clumps.size == count
 }
 
 test "a small scatter that happens to fit a grid keeps its pair" {
-  expect pattern_of([(490, 197), (185, 486), (429, 11), (159, 259), (255, 689)])?.groups.size == 4
+  expect pattern_of([(490, 197), (185, 486), (429, 11), (159, 259), (255, 689)])?.clumps.size == 4
 }
 
 test "pairs that were placed by hand stay clumps, though they're nearly a grid" {
@@ -107,5 +107,5 @@ test "pairs that were placed by hand stay clumps, though they're nearly a grid" 
     12,
     n => (n % 4 / 2 * 196 + n % 2 * 80, n / 4 * 220 + n * n % 5),
   )
-  expect pattern_of(points)?.groups.size == 6
+  expect pattern_of(points)?.clumps.size == 6
 }

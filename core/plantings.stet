@@ -3,18 +3,18 @@
 import ./object { Disc }
 import ./page { Addition }
 
-// Whether each member of an addition's group is in its planting or among the others, and is moved
+// Whether each member of an addition's clump is in its planting or among the others, and is moved
 // from the sample just as it is.
 pub spec fn is_whole(
   addition: Addition,
   additions: [Addition],
-  groups: [List<Size>],
+  clumps: [List<Size>],
   sample: [Disc],
   others: [Disc],
 ) -> Bool {
-  every group in groups {
-    if group.has(addition.source) {
-      every member in group {
+  every clump in clumps {
+    if clump.has(addition.source) {
+      every member in clump {
         (any mate in additions {
           mate.planting == addition.planting
             and mate.source == member
@@ -38,22 +38,22 @@ pub spec fn is_in_place(disc: Disc, member: Size, addition: Addition, sample: [D
 
 pub fn are_whole(
   additions: [Addition],
-  groups: [List<Size>],
+  clumps: [List<Size>],
   sample: [Disc],
   others: [Disc],
 ) -> Bool {
   claim if result {
-    every addition in additions { is_whole(addition, additions, groups, sample, others) }
+    every addition in additions { is_whole(addition, additions, clumps, sample, others) }
   }
 
   standing = Set.of(others)
   for i, addition in additions {
-    for group in groups {
-      if not group.has(addition.source) { continue }
+    for clump in clumps {
+      if not clump.has(addition.source) { continue }
 
       // A planting's members are added one after another.
-      nearby = additions[max(i - group.size, 0)..min(i + group.size, additions.size)]
-      for member in group {
+      nearby = additions[max(i - clump.size, 0)..min(i + clump.size, additions.size)]
+      for member in clump {
         shift = sample[addition.source].position.shift_to(addition.disc.position)
         position = sample[member].position.shifted(shift) else return false
         disc = Disc { ..sample[member], position }

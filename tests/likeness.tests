@@ -10,7 +10,7 @@ test "every daisy has its poppy, and every poppy its daisies" {
   grown =
     extend(meadow(), square(4000).region(), edit rng).placements.map(placement => placement.object)
 
-  // The region's edge cuts through some groups.
+  // The region's edge cuts through some clumps.
   inner = grown.filter(object => square(3700).has(object.position))
   expect inner.count(object => object.kind == "poppy") >= 20
   for object in inner {
