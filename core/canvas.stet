@@ -1,21 +1,21 @@
 // Holds everything on the page, and refuses a new disc that would crowd another.
 
 import ./geometry { Point, Rectangle }
-import ./grid { Grid }
+import ./point_index { PointIndex }
 import ./object { Disc, Radius }
 import ./spacing { Spacing }
 
 internal type Canvas {
   internal readonly spacing: Spacing,
   internal readonly discs: List<Disc>,
-  grid: Grid,
+  index: PointIndex,
   side: Radius,
   // The discs whose radius is more than a cell's side. They're always tested, so that one pond
-  // doesn't widen every search of the grid.
+  // doesn't widen every search of the index.
   oversized: List<Size>,
 }
   claim every id, disc in @discs {
-    @grid.holds(id, disc.position) and (disc.radius <= @side or @oversized.has(id))
+    @index.holds(id, disc.position) and (disc.radius <= @side or @oversized.has(id))
   }
 
 // The existing discs needn't keep the spacing among themselves. `side` only affects speed, and
@@ -25,14 +25,14 @@ internal fn Canvas.new(take spacing: Spacing, existing: [Disc], side: Radius) ->
 
   claim result.discs == existing and identical(result.spacing, old spacing)
 
-  var canvas = Canvas { spacing, discs: [], grid: Grid(side), side, oversized: [] }
+  var canvas = Canvas { spacing, discs: [], index: PointIndex(side), side, oversized: [] }
   for disc in existing { canvas.add(disc) }
 
   canvas
 }
 
 fn Canvas.add(edit self, disc: Disc) {
-  @grid.add(@discs.size, disc.position)
+  @index.add(@discs.size, disc.position)
   if disc.radius > @side { @oversized.push(@discs.size) }
   @discs.push(disc)
 }
@@ -40,7 +40,7 @@ fn Canvas.add(edit self, disc: Disc) {
 internal fn Canvas.has_room(self, disc: Disc) -> Bool {
   claim result == @discs.all(other => @spacing.allows(disc, other))
 
-  nearby = @grid.near(disc.position, @spacing.reach(disc, @side))
+  nearby = @index.near(disc.position, @spacing.reach(disc, @side))
   nearby.all(id => @spacing.allows(disc, @discs[id]))
     and @oversized.all(id => @spacing.allows(disc, @discs[id]))
 }
@@ -63,18 +63,18 @@ internal fn Canvas.is_clear(self, area: Rectangle) -> Bool {
   }
 
   reach = max(area.high.x - area.low.x, area.high.y - area.low.y)
-  @grid.near(area.low, reach).all(id => not area.has(@discs[id].position))
+  @index.near(area.low, reach).all(id => not area.has(@discs[id].position))
 }
 
 // Divides a rectangle into parts that have all of it but the discs' centers.
-internal fn Canvas.clear_parts(self, area: Rectangle) -> List<Rectangle> {
+internal fn Canvas.split_around_centers(self, area: Rectangle) -> List<Rectangle> {
   claim every point: Point {
     (any part in result { part.has(point) })
       == (area.has(point) and every disc in @discs { disc.position != point })
   }
 
   reach = max(area.high.x - area.low.x, area.high.y - area.low.y)
-  centers = @grid.near(area.low, reach).map(id => @discs[id].position)
+  centers = @index.near(area.low, reach).map(id => @discs[id].position)
   prove every disc in @discs {
     if area.has(disc.position) { centers.has(disc.position) }
   }
@@ -94,7 +94,7 @@ internal fn Canvas.clear_parts(self, area: Rectangle) -> List<Rectangle> {
 // Returns the discs whose centers are less than `reach` from a point.
 internal fn Canvas.around(self, center: Point, reach: Int) -> List<Disc> {
   var found = List<Disc>()
-  for id in @grid.near(center, reach) {
+  for id in @index.near(center, reach) {
     if @discs[id].position.distance(center) < F64(reach) { found.push(@discs[id]) }
   }
 

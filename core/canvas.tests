@@ -40,7 +40,7 @@ test "a huge disc keeps others off, far from its center" {
 
 type Small = Int where -4 <= it <= 4
 
-test "a rectangle's clear parts have each of its points once, but for the centers" (
+test "a rectangle that's split around the centers has each of its other points once" (
   centers: List<(Small, Small)>,
   corners: [(Small, Small); 2],
   side: Side,
@@ -48,7 +48,7 @@ test "a rectangle's clear parts have each of its points once, but for the center
   dots = centers.map(((x, y)) => Disc { kind: 0, position: Point { x, y }, radius: 1 })
   [from, to] = corners.map(((x, y)) => Point { x, y }) else panic("there are two")
   area = Rectangle.spanning(from, to)
-  parts = Canvas(Spacing.of([]), dots, side).clear_parts(area)
+  parts = Canvas(Spacing.of([]), dots, side).split_around_centers(area)
   expect parts.all(part => part.has(part.center()))
   for x in -5..=5 {
     for y in -5..=5 {

@@ -26,7 +26,7 @@ internal fn Lattice.of_clumps(discs: [Disc], clumps: [List<Size>]) -> Lattice? {
     is_of_clumps: true,
     is_exact: true,
     places,
-    margin: 0,
+    leeway: 0,
     widest_spot: try Pitch.of(min(narrowest_between(tile, steps), max_coordinate)),
     repeat_length: repeats.longest(),
   }

@@ -145,8 +145,8 @@ internal fn Rectangle.shifted(self, shift: Shift) -> Rectangle? {
 }
 
 // Moves each edge outward, as far as the range of coordinates lets it.
-internal fn Rectangle.widened(self, margin: Size) -> Rectangle {
-  Rectangle.clipped(@low.x - margin, @low.y - margin, @high.x + margin, @high.y + margin)
+internal fn Rectangle.widened(self, extra: Size) -> Rectangle {
+  Rectangle.clipped(@low.x - extra, @low.y - extra, @high.x + extra, @high.y + extra)
     else panic("it still has the rectangle")
 }
 

@@ -30,8 +30,8 @@ pub type Lattice {
   // Each sample object's place.
   internal readonly places: List<Point>,
   // How far an object may be from its place, across or down. That's 0 if the sample is exact.
-  internal readonly margin: Size,
-  // A spot this wide is never within the margin of two clumps' places. So it has a share in one at
+  internal readonly leeway: Size,
+  // A spot this wide is never within the leeway of two clumps' places. So it has a share in one at
   // most, and can be a gap if it lacks that.
   internal readonly widest_spot: Pitch,
   // How far apart the kinds and sizes repeat, as it would be if each object were on its place.
@@ -57,7 +57,7 @@ internal fn Lattice.of(discs: [Disc]) -> Lattice? {
 
   // Without a repeat, nothing would say which places are meant to stay empty.
   stride = if blanks.is_empty() { steps } else { try repeats }
-  margin = if wobble == 0 { 0 } else { max(wobble, steps.first.extent() / 8) }
+  leeway = if wobble == 0 { 0 } else { max(wobble, steps.first.extent() / 8) }
   longest_sizes = size_repeats.map((_, each) => each.longest()).max() else 0
   Lattice {
     steps,
@@ -67,8 +67,8 @@ internal fn Lattice.of(discs: [Disc]) -> Lattice? {
     stride,
     is_exact: wobble == 0,
     places,
-    margin,
-    widest_spot: try widest_spot(steps, margin),
+    leeway,
+    widest_spot: try widest_spot(steps, leeway),
     repeat_length: max(repeat_length(exact, outline), longest_sizes),
   }
 }
@@ -84,7 +84,7 @@ fn with_meant_wobbles(
   places = discs.map(disc => disc.position)
 
   // Very small ones could be a steady hand's, and then the region's edge mustn't cut them off.
-  margin = if F64(wobble) <= steps.first.length() * 0.03 { 2 * wobble } else { 0 }
+  leeway = if F64(wobble) <= steps.first.length() * 0.03 { 2 * wobble } else { 0 }
   Lattice {
     steps,
     repeats,
@@ -93,8 +93,8 @@ fn with_meant_wobbles(
     stride: repeats,
     is_exact: true,
     places,
-    margin,
-    widest_spot: try widest_spot(steps, wobble + margin),
+    leeway,
+    widest_spot: try widest_spot(steps, wobble + leeway),
     repeat_length: repeat_length(discs, convex_hull(places)),
   }
 }
@@ -109,17 +109,17 @@ fn one_of_each(places: [Point], stride: Steps) -> List<Point> {
   kept
 }
 
-// `stray` is how far an object may be from a whole number of steps.
-fn widest_spot(steps: Steps, stray: Size) -> Pitch? {
-  Pitch.of(min(steps.narrowest() - 2 * stray, max_coordinate))
+// `offset` is how far an object may be from a whole number of steps.
+fn widest_spot(steps: Steps, offset: Size) -> Pitch? {
+  Pitch.of(min(steps.narrowest() - 2 * offset, max_coordinate))
 }
 
 internal fn Lattice.is_row(self) -> Bool { @steps.second is none }
 
-// Returns the places that are in a spot, or within the margin of it. If there are several, they're
+// Returns the places that are in a spot, or within the leeway of it. If there are several, they're
 // one clump's. `phase` is how far the places on that part of the page are from the sample's own.
 internal fn Lattice.places_in(self, area: Rectangle, phase: Shift) -> List<Point> {
-  within = area.widened(@margin)
+  within = area.widened(@leeway)
   ways = @stride.around()
   var found = List<Point>()
   for start in @starts {
@@ -136,8 +136,8 @@ internal fn Lattice.places_in(self, area: Rectangle, phase: Shift) -> List<Point
 // there. A clump's member has to be right on it, since a mate's place may be just as near.
 internal fn Lattice.place_of(self, disc: Disc, sample: [Disc]) -> Point? {
   in_step = Shift { x: 0, y: 0 }
-  leeway = if @is_of_clumps { 0 } else { @widest_spot / 8 }
-  place = try @places_in(Rectangle.around([disc.position]).widened(leeway), in_step).first()
+  nearness = if @is_of_clumps { 0 } else { @widest_spot / 8 }
+  place = try @places_in(Rectangle.around([disc.position]).widened(nearness), in_step).first()
   alike = @sources(place, in_step, sample).filter(i => sample[i].kind == disc.kind)
   has_any_size = @radius_at(place, in_step, sample) is none
   if alike.any(i => has_any_size or sample[i].radius == disc.radius) { place } else { none }
@@ -151,13 +151,13 @@ internal fn Lattice.shifts_over(self, point: Point, phase: Shift) -> List<Shift>
 
 // Where a place's object may be.
 internal fn Lattice.ground_of(self, place: Point) -> Rectangle {
-  Rectangle { low: place, high: place }.widened(@margin)
+  Rectangle { low: place, high: place }.widened(@leeway)
 }
 
-// Returns the place, and then other points to try for its object, out as far as the margin.
+// Returns the place, and then other points to try for its object, out as far as the leeway.
 internal fn Lattice.nudges(self, place: Point) -> List<Point> {
   var points = Set.of([place])
-  for distance in [@margin / 8, @margin / 4, @margin / 2, @margin] {
+  for distance in [@leeway / 8, @leeway / 4, @leeway / 2, @leeway] {
     for (x, y) in [(1, 0), (-1, 0), (0, 1), (0, -1), (1, 1), (1, -1), (-1, 1), (-1, -1)] {
       points.add(place.shifted(Shift { x, y }.times(distance)) else continue)
     }

@@ -4,11 +4,11 @@ fn lattice_of(pairs: [(Coordinate, Coordinate)]) -> Lattice? {
   Lattice.of(pairs.map(((x, y)) => Disc { kind: 0, position: Point { x, y }, radius: 0 }))
 }
 
-test "an exact grid is its own places, and has no margin" {
+test "an exact grid is its own places, and has no leeway" {
   pairs = List<(Coordinate, Coordinate)>.filled_by(6, i => (i % 3 * 80 + i / 3 * 30, i / 3 * 110))
   expect lattice_of(pairs) is some(lattice)
     and lattice.places == pairs.map(((x, y)) => Point { x, y })
-    and lattice.margin == 0
+    and lattice.leeway == 0
 }
 
 test "a scatter is no lattice, and nor are points too few to show one" {
@@ -39,7 +39,7 @@ test "any grid whose objects are within 2% of a step has their places" (
 
   lattice = lattice_of(pairs) else panic("it's a grid")
   for i, (x, y) in pairs {
-    expect lattice.places[i].shift_to(Point { x, y }).extent() <= lattice.margin
+    expect lattice.places[i].shift_to(Point { x, y }).extent() <= lattice.leeway
   }
 }
 

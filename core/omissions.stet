@@ -2,20 +2,20 @@
 // count in no error, but they keep the pattern in step across the bare ground.
 
 import ./geometry { Point }
-import ./grid { Grid, Length }
+import ./point_index { PointIndex, Length }
 import ./object { Disc }
 
-internal type Omissions { discs: Set<Disc>, grid: Grid }
+internal type Omissions { discs: Set<Disc>, index: PointIndex }
 
 // `side` only affects speed, and should be about the distance that's searched.
 internal fn Omissions.new(side: Length) -> Omissions {
-  Omissions { discs: Set(), grid: Grid(side) }
+  Omissions { discs: Set(), index: PointIndex(side) }
 }
 
 // Each spot that a clump reaches into leaves it out again.
 internal fn Omissions.add(edit self, disc: Disc) {
   if @discs.has(disc) { return }
-  @grid.add(@discs.size, disc.position)
+  @index.add(@discs.size, disc.position)
   @discs.add(disc)
 }
 
@@ -24,7 +24,7 @@ internal fn Omissions.positions(self) -> List<Point> { @discs.map(disc => disc.p
 // Returns the discs whose centers are less than `reach` from a point.
 internal fn Omissions.around(self, center: Point, reach: Int) -> List<Disc> {
   if @discs.is_empty() { return [] }
-  @grid.near(center, reach)
+  @index.near(center, reach)
     .map(id => @discs.key_at(id))
     .filter(disc => disc.position.distance(center) < F64(reach))
 }

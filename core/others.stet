@@ -17,7 +17,7 @@ fn Growth.take_in_others(edit self) {
     offset = place.shift_to(disc.position)
 
     // A hand-placed grid keeps its places, while a row may have stretched on its way here.
-    is_wobble = not lattice.is_row() and not lattice.is_exact and offset.extent() <= lattice.margin
+    is_wobble = not lattice.is_row() and not lattice.is_exact and offset.extent() <= lattice.leeway
     @phases[spot] = if is_wobble { Shift { x: 0, y: 0 } } else { offset }
     if grows_in and (is_wobble or offset.extent() == 0) { @unreached.add(spot) }
   }

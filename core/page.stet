@@ -165,7 +165,7 @@ pub spec fn Request.is_spaced(self, additions: [Addition]) -> Bool {
 internal fn Page.new(take request: Request, pattern: Pattern) -> Page {
   proved require pattern.is_outlined_by(request.sample)
 
-  canvas = Canvas(Spacing.of(request.sample), request.existing, grid_side(pattern))
+  canvas = Canvas(Spacing.of(request.sample), request.existing, cell_side(pattern))
   Page {
     request,
     additions: [],
@@ -180,7 +180,7 @@ internal fn Page.new(take request: Request, pattern: Pattern) -> Page {
 }
 
 // Most searches of the canvas are for a spot's surroundings, and no sample object is oversized.
-fn grid_side(pattern: Pattern) -> Radius {
+fn cell_side(pattern: Pattern) -> Radius {
   var side = min(pattern.reach, max_coordinate)
   for disc in pattern.discs { side = max(side, disc.radius) }
   side
@@ -358,7 +358,7 @@ internal fn Page.leave_unplanted(edit self, spot: Spot) {
 
   whole = spot.area(@side) else panic("a region's spots are in range")
   @gap_spots.add(spot)
-  parts = @canvas.clear_parts(whole)
+  parts = @canvas.split_around_centers(whole)
   for i, area in parts {
     invariant every point: Point {
       if (any part in parts[..i] { part.has(point) }) and @request.region.contains(point) {
@@ -426,7 +426,7 @@ internal fn Page.report_omitted(edit self, points: [Point]) {
   for point in unreported {
     spot = Spot.at(point, @side)
     if not @is_occupied(spot) or not @request.region.has(point) { continue }
-    area = @clear_part(spot, point) else continue
+    area = @empty_part_at(spot, point) else continue
     if reported.has(area) { continue }
     reported.add(area)
     @gap_spots.add(spot)
@@ -435,7 +435,7 @@ internal fn Page.report_omitted(edit self, points: [Point]) {
 }
 
 // Halves a spot until the part with the point has no object, so that two parts never half overlap.
-fn Page.clear_part(self, spot: Spot, point: Point) -> Rectangle? {
+fn Page.empty_part_at(self, spot: Spot, point: Point) -> Rectangle? {
   claim if result is some(area) {
     (every disc in @canvas.discs { not area.has(disc.position) }) and every inside: Point {
       if area.has(inside) { Spot.at(inside, @side) == spot }

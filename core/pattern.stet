@@ -136,8 +136,8 @@ fn pitch_of(hull: Polygon, count: Size) -> Pitch {
 // A spot has to see the objects around the sample's widest clearing from its middle, and one row or
 // clump from the next. Otherwise it would find nothing to match, and start a patch of its own.
 fn reach_of(points: [Point], longest: Link, hull: Polygon, pitch: Pitch) -> Int {
-  stride = points[longest.from].squared_distance(points[longest.to]).isqrt()
-  max(pitch * 5 / 2, max(stride + pitch, widest_clearing(points, hull, pitch) + pitch * 3 / 2))
+  longest_way = points[longest.from].squared_distance(points[longest.to]).isqrt()
+  max(pitch * 5 / 2, max(longest_way + pitch, widest_clearing(points, hull, pitch) + pitch * 3 / 2))
 }
 
 // Estimates how far a place inside the hull can be from every point, by trying places a pitch

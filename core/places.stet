@@ -60,13 +60,13 @@ fn Growth.open_place(self, area: Rectangle, phase: Shift, lattice: Lattice) -> P
     ground = lattice.ground_of(place)
 
     // Members of a clump may share a center.
-    standing = @page.canvas.around(place, 2 * lattice.margin + 1)
+    standing = @page.canvas.around(place, 2 * lattice.leeway + 1)
       .count(disc => @pattern.has_kind(disc.kind) and ground.has(disc.position))
     if standing >= places.count(other => other == place) { continue }
 
     // A hand-placed lattice's places are estimates, so one that's just outside may be meant as
     // inside.
-    if region.has(place) or lattice.margin > 0 and region.touches(ground) { return place }
+    if region.has(place) or lattice.leeway > 0 and region.touches(ground) { return place }
   }
 
   none

@@ -131,7 +131,7 @@ test "a hand-placed row doesn't bend to follow a slanting edge" {
 
 type Kind = tulip | fern | pebble
 type Length = Int where 1 <= it <= 3
-type Margin = Int where 0 <= it <= 300
+type Beyond = Int where 0 <= it <= 300
 type Place = Int where -300 <= it <= 900
 type Girth = u8 where it <= 120
 
@@ -141,7 +141,7 @@ test "any square grid within 2% has an object or a gap at each place, at any lim
   kinds: [[Kind; 3]; 3],
   size: (Length, Length),
   wobbles: [[(Wobble, Wobble); 7]; 7],
-  margins: [(Margin, Bool); 4],
+  edges: [(Beyond, Bool); 4],
   boulders: [(Place, Place, Girth); 2],
   seed: u8,
 ) {
@@ -154,8 +154,7 @@ test "any square grid within 2% has an object or a gap at each place, at any lim
     wobbles[i][k]
   })
 
-  beyond =
-    margins.map(((margin, is_on_places)) => if is_on_places { margin / 100 * 100 } else { margin })
+  beyond = edges.map(((far, is_on_places)) => if is_on_places { far / 100 * 100 } else { far })
   plot = box(-beyond[0], -beyond[1], width * 200 + beyond[2], height * 200 + beyond[3])
   others = things(boulders.map(((x, y, radius)) => ("boulder"[..], x, y, u16(radius))))
   grown = extend_and_check(sample, plot, seed, each(0.0, 0.1, 0.3, 0.75, 1.0), others)
@@ -166,7 +165,7 @@ test "any square grid within 2% keeps its order under a margin, with an edge gap
   kinds: [[Kind; 3]; 3],
   size: (Length, Length),
   wobbles: [[(Wobble, Wobble); 7]; 7],
-  beyond: [Margin; 4],
+  beyond: [Beyond; 4],
   margin: Girth,
   seed: u8,
 ) {

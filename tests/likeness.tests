@@ -45,7 +45,7 @@ fn mean_distance_to_nearest(objects: [Thing]) -> F64 {
   total / F64(objects.size)
 }
 
-// With half a stride of margin, each sample takes up about a twentieth of the region.
+// With half a stride around it, each sample takes up about a twentieth of the region.
 test "the density and the distance between neighbors are about the sample's" {
   var rng = random.new(each(1, 2, 3))
   sample = each(meadow(), scatter())

@@ -52,14 +52,14 @@ test "the far side of a pond keeps in step with the near side" {
   _ = expect_checkerboard(plot, at(0, 0), each(1, 2))
 }
 
-type Margin = Int where 0 <= it <= 700
+type Beyond = Int where 0 <= it <= 700
 
 test "a checkerboard fills any rectangle around it, wherever the edges fall" (
-  margins: [Margin; 4],
+  beyond: [Beyond; 4],
   seed: u8,
 ) {
   set_time_limit(120s)
-  plot = box(-margins[0], -margins[1], 400 + margins[2], 300 + margins[3])
+  plot = box(-beyond[0], -beyond[1], 400 + beyond[2], 300 + beyond[3])
   _ = expect_checkerboard(plot, at(0, 0), seed)
 }
 
@@ -92,11 +92,11 @@ test "a checkerboard keeps in step across any path that's under two steps wide" 
 
 test "a checkerboard keeps in step in any region that's under two steps away" (
   width: Width,
-  margins: [Margin; 2],
+  beyond: [Beyond; 2],
   seed: u8,
 ) {
   set_time_limit(120s)
-  _ = expect_checkerboard(box(-900, -margins[0], -width, 300 + margins[1]), at(0, 0), seed)
+  _ = expect_checkerboard(box(-900, -beyond[0], -width, 300 + beyond[1]), at(0, 0), seed)
 }
 
 fn board() -> List<Thing> {

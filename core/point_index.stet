@@ -4,17 +4,17 @@ import ./geometry { Point }
 
 internal type Length = Int where it >= 1
 
-internal type Grid { side: Length, cells: Map<(Int, Int), List<Size>> }
+internal type PointIndex { side: Length, cells: Map<(Int, Int), List<Size>> }
 
-internal fn Grid.new(side: Length) -> Grid { Grid { side, cells: Map() } }
+internal fn PointIndex.new(side: Length) -> PointIndex { PointIndex { side, cells: Map() } }
 
 // Whether the id is listed in the cell that the point is in.
-internal spec fn Grid.holds(self, id: Int, point: Point) -> Bool {
+internal spec fn PointIndex.holds(self, id: Int, point: Point) -> Bool {
   @cells.get((point.x.floor_div(@side), point.y.floor_div(@side))) is some(cell)
     and any each in cell { each == id }
 }
 
-internal fn Grid.add(edit self, id: Size, point: Point) {
+internal fn PointIndex.add(edit self, id: Size, point: Point) {
   claim @holds(id, point)
   claim every other: Size {
     every place: Point {
@@ -26,7 +26,7 @@ internal fn Grid.add(edit self, id: Size, point: Point) {
 }
 
 // Returns the id of every point that's within `reach` along both axes, and of some that aren't.
-internal fn Grid.near(self, center: Point, reach: Int) -> List<Size> {
+internal fn PointIndex.near(self, center: Point, reach: Int) -> List<Size> {
   claim every id: Size {
     every point: Point {
       if @holds(id, point) and center.is_within(reach, point) { result.has(id) }
