@@ -4,19 +4,19 @@ part of lattice
 
 // Returns none unless the clumps repeat exactly, both across and down.
 internal fn Lattice.of_clumps(discs: [Disc], clumps: [List<Size>]) -> Lattice? {
-  unsized = discs.map(disc => Disc { ..disc, radius: 0 })
-  shapes = marks_of(unsized.map(disc => Disc { ..disc, kind: 0 }), clumps)
-  steps = try tiling_steps(shapes)
+  shapes = clump_marks(discs, clumps, _ => 0)
+  steps = try tiling_of(shapes)
 
   // Clumps of one shape can stand in for each other, unless their kinds or sizes have an order.
-  repeats =
-    tiling_steps(marks_of(discs, clumps)) else tiling_steps(marks_of(unsized, clumps)) else steps
+  repeats = tiling_of(clump_marks(discs, clumps, disc => (disc.kind, disc.radius)))
+    else tiling_of(clump_marks(discs, clumps, disc => disc.kind))
+    else steps
   places = discs.map(disc => disc.position)
-  marks = shapes.map(mark => mark.position)
-  first_marks = one_of_each(marks, steps)
+  leftmost = shapes.map(mark => mark.position)
+  firsts = one_of_each(leftmost, steps)
   tile = List
     .filled_by(clumps.size, i => i)
-    .filter(i => first_marks.has(marks[i]))
+    .filter(i => firsts.has(leftmost[i]))
     .map(i => clumps[i].map(member => places[member]))
   Lattice {
     steps,
@@ -49,21 +49,36 @@ fn Lattice.shows_three_each_way(self) -> Bool {
   }))
 }
 
-// Returns one disc for each clump, on its leftmost member. Two have the same kind just if their
-// clumps are alike, in whatever order the members are listed.
-fn marks_of(discs: [Disc], clumps: [List<Size>]) -> List<Disc> {
-  var kinds = Map<List<(Shift, Size, Int)>, Size>(), marks = List<Disc>()
-  for clump in clumps {
-    members = clump
-      .map(member => discs[member])
-      .sorted_by(disc => (disc.position.x, disc.position.y, disc.kind, disc.radius))
-    position = members[0].position
-    likeness = members.map(disc => (position.shift_to(disc.position), disc.kind, Int(disc.radius)))
-    kind = kinds.get_or_insert(likeness, marks.size)
-    marks.push(Disc { kind, position, radius: 0 })
-  }
+// Marks each clump on its leftmost member. Two have the same label just if they have the same shape
+// and their members have the same details, in whatever order those are listed.
+fn clump_marks<Detail: Key + Ordered + Plain>(
+  discs: [Disc],
+  clumps: [List<Size>],
+  detail_of: fn(Disc) -> Detail,
+) -> List<Mark> {
+  members = clumps.map(clump => {
+    clump.map(i => (discs[i].position.x, discs[i].position.y, detail_of(discs[i]))).sorted()
+  })
 
-  marks
+  leftmost = members.map(each => Point { x: each[0].0, y: each[0].1 })
+  marks_of(leftmost, i => {
+    members[i].map(((x, y, detail)) => (leftmost[i].shift_to(Point { x, y }), detail))
+  })
+}
+
+// Returns the confirmed repeat of some clumps' marks, if it goes both across and down.
+fn tiling_of(marks: [Mark]) -> Steps? {
+  outline = convex_hull(marks.map(mark => mark.position))
+
+  // This rules out a scatter without trying the way between each two of its clumps.
+  if apparent_repeat(marks, outline, seen_from: outline.corners[0]) is none { return none }
+  Steps { first, second } = try confirmed_repeat(marks, [], outline)
+  slanting = try second
+  upright = slanting.minus(Steps { first, second: none }.round(slanting))
+
+  // A row that zigzags seems to repeat sideways too, but by less than any of its own steps.
+  if upright.length() < first.length() { return none }
+  Steps { first, second: upright }
 }
 
 // Any two clumps are at least this far apart, either across or down, when a tile of them repeats.

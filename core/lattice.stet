@@ -4,11 +4,11 @@
 part clump_lattice, sizes
 
 import ./fit { Fit }
-import ./geometry { Point, Polygon, Rectangle, Shift, max_coordinate }
+import ./geometry { Point, Rectangle, Shift, max_coordinate }
 import ./hull { convex_hull }
 import ./object { Disc, Radius }
 import ./pattern { Pitch }
-import ./repeats { exact_repeats, repeat_length, repeating_steps, tiling_steps }
+import ./repeats { Mark, apparent_repeat, confirmed_repeat, marks_of }
 import ./steps { Steps }
 
 pub type Lattice {
@@ -40,19 +40,14 @@ pub type Lattice {
 
 // Returns none if the sample is no grid or row. Some of its positions must differ.
 internal fn Lattice.of(discs: [Disc]) -> Lattice? {
-  Fit { steps, places, wobble, outline, blanks } = try Fit.of(discs.map(disc => disc.position))
-  exact = List.filled_by(discs.size, i => Disc { ..discs[i], position: places[i] })
-  repeats = repeating_steps(exact, blanks, outline)
-  size_repeats = find_size_repeats(exact, blanks, outline, kinds_repeat: repeats is not none)
-  marked = with_sizes_as_kinds(discs, size_repeats)
-  if wobble > 0 and exact_repeats(marked, places, steps) is some(meant) {
-    return with_meant_wobbles(
-      marked,
-      steps,
-      meant,
-      Map.of(size_repeats.keys(), i => (i, meant)),
-      wobble,
-    )
+  points = discs.map(disc => disc.position)
+  fit = try Fit.of(points)
+  Fit { steps, places, wobble, outline, blanks } = fit
+  kinds = marks_of(places, i => discs[i].kind)
+  repeats = confirmed_repeat(kinds, blanks, outline)
+  size_repeats = find_size_repeats(discs, fit, kinds_repeat: repeats is not none)
+  if wobble > 0 and repeat_of_wobbles(kinds_and_sizes(discs, size_repeats), fit) is some(meant) {
+    return with_meant_wobbles(points, fit, meant, Map.of(size_repeats.keys(), i => (i, meant)))
   }
 
   // Without a repeat, nothing would say which places are meant to stay empty.
@@ -69,19 +64,41 @@ internal fn Lattice.of(discs: [Disc]) -> Lattice? {
     places,
     leeway,
     widest_spot: try widest_spot(steps, leeway),
-    repeat_length: max(repeat_length(exact, outline), longest_sizes),
+    repeat_length: max(apparent_repeat(kinds, outline)?.longest() else 0, longest_sizes),
   }
+}
+
+// Returns the steps by which each object is repeated just as it lies, wobble and all, if there are
+// as many as the lattice has.
+fn repeat_of_wobbles(marks: [Mark], fit: Fit) -> Steps? {
+  repeats = try apparent_repeat(marks, convex_hull(marks.map(mark => mark.position)))
+  if (repeats.second is none) != (fit.steps.second is none) { return none }
+
+  // A thin outline lets a shift pass that takes objects just beside their partners, so each one has
+  // to bear the repeat out, by its place.
+  by_place = Map.of_pairs(List.filled_by(marks.size, i => (fit.places[i], marks[i].position)))
+  for place, position in by_place {
+    var partners = 0
+    for way in repeats.around()[1..] {
+      partner = by_place.get(place.shifted(fit.steps.round(way)) else continue) else continue
+      if position.shift_to(partner) != way { return none }
+      partners += 1
+    }
+
+    if partners == 0 { return none }
+  }
+
+  repeats
 }
 
 // Wobbles that repeat exactly are part of the pattern, so each object is on its place.
 fn with_meant_wobbles(
-  discs: [Disc],
-  steps: Steps,
+  places: [Point],
+  fit: Fit,
   repeats: Steps,
   size_repeats: Map<Size, Steps>,
-  wobble: Size,
 ) -> Lattice? {
-  places = discs.map(disc => disc.position)
+  Fit { steps, wobble, .. } = fit
 
   // Very small ones could be a steady hand's, and then the region's edge mustn't cut them off.
   leeway = if F64(wobble) <= steps.first.length() * 0.03 { 2 * wobble } else { 0 }
@@ -95,7 +112,7 @@ fn with_meant_wobbles(
     places,
     leeway,
     widest_spot: try widest_spot(steps, wobble + leeway),
-    repeat_length: repeat_length(discs, convex_hull(places)),
+    repeat_length: repeats.longest(),
   }
 }
 

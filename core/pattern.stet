@@ -6,7 +6,7 @@ import ./clumps { Link, find_clumps, find_inner_clumps, shortest_links }
 import ./hull { convex_hull }
 import ./lattice { Lattice }
 import ./object { Disc, Radius }
-import ./repeats { repeat_length }
+import ./repeats { apparent_repeat, marks_of }
 
 pub type Pitch = Int where 1 <= it <= max_coordinate
 
@@ -52,7 +52,9 @@ pub fn Pattern.of(discs: [Disc]) -> Pattern? {
 
   // In a pattern that repeats, what comes next may depend on any part of the last repeat. A wider
   // view is slower and makes perfect matches rarer, so it's only taken where that's out of sight.
-  repeat = lattice?.repeat_length else repeat_length(discs, outline)
+  repeat = lattice?.repeat_length
+    else apparent_repeat(marks_of(points, i => discs[i].kind), outline)?.longest()
+    else 0
   if repeat + pitch / 2 > reach { reach = repeat + pitch * 3 / 2 }
 
   if lattice is some(known) { pitch = min(pitch, known.widest_spot) }

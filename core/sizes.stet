@@ -5,12 +5,7 @@ part of lattice
 
 // Returns the steps by which each object's radius repeats, if it does. Either all the radii repeat
 // together, or those of some kinds do. `kinds_repeat` says whether the kinds have an order.
-fn find_size_repeats(
-  discs: [Disc],
-  blanks: [Point],
-  outline: Polygon,
-  kinds_repeat: Bool,
-) -> Map<Size, Steps> {
+fn find_size_repeats(discs: [Disc], fit: Fit, kinds_repeat: Bool) -> Map<Size, Steps> {
   all = List<Size>.filled_by(discs.size, i => i)
   varied = all
     .group_by(i => discs[i].kind)
@@ -19,32 +14,35 @@ fn find_size_repeats(
 
   // Then the kinds say all that there is to say.
   if varied.is_empty() and kinds_repeat { return Map() }
-  by_size = discs.map(disc => Disc { ..disc, kind: disc.radius })
-  if repeating_steps(by_size, blanks, outline) is some(steps) {
+  radii = marks_of(fit.places, i => discs[i].radius)
+  if confirmed_repeat(radii, fit.blanks, fit.outline) is some(steps) {
     return Map.of(all, i => (i, steps))
   }
 
   var found = Map<Size, Steps>()
   if not kinds_repeat { return found }
   for alike in varied {
-    var marked = discs.map(disc => Disc { ..disc, kind: 0 })
-    for i in alike { marked[i].kind = discs[i].radius + 1 }
-    steps = repeating_steps(marked, blanks, outline) else continue
+    // The objects of other kinds all have the label none, whatever their radii.
+    kind = discs[alike[0]].kind
+    own = marks_of(fit.places, i => if discs[i].kind == kind {
+      some(discs[i].radius)
+    } else {
+      none
+    })
+
+    steps = confirmed_repeat(own, fit.blanks, fit.outline) else continue
     for i in alike { found[i] = steps }
   }
 
   found
 }
 
-// Makes a kind of each size whose order has to be kept.
-fn with_sizes_as_kinds(discs: [Disc], size_repeats: Map<Size, Steps>) -> List<Disc> {
-  var kinds = Map<(Size, Radius), Size>(), marked = copy discs
-  for i, edit disc in marked {
-    disc.kind =
-      kinds.get_or_insert((disc.kind, if size_repeats.has(i) { disc.radius } else { 0 }), i)
-  }
-
-  marked
+// Marks each object where it lies, by its kind, and by its radius too if that has an order.
+fn kinds_and_sizes(discs: [Disc], size_repeats: Map<Size, Steps>) -> List<Mark> {
+  marks_of(
+    discs.map(disc => disc.position),
+    i => (discs[i].kind, if size_repeats.has(i) { some(discs[i].radius) } else { none }),
+  )
 }
 
 // Returns the radius that belongs at a place, or none if any may go there.
