@@ -23,11 +23,11 @@ internal fn Lattice.of_clumps(discs: [Disc], clumps: [List<Size>]) -> Lattice? {
     repeats,
     starts: tile.flat_map(clump => clump),
     stride: steps,
-    is_of_clumps: true,
-    is_exact: true,
     places,
     leeway: 0,
     widest_spot: try Pitch.of(min(narrowest_between(tile, steps), max_coordinate)),
+    // A member has to be right on its place, since a mate's may be just as near.
+    catchment: 0,
     repeat_length: repeats.longest(),
   }
 }

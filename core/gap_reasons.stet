@@ -23,6 +23,6 @@ fn Growth.reason_for_gap(self, plan: Plan) -> GapReason {
 // A regular pattern is followed through the margin instead, since it says just what belongs where.
 fn Growth.is_shut_out(self, area: Rectangle) -> Bool {
   margin = @page.request.margin else return false
-  not @pattern.is_regular
+  @pattern.sort.at_margin is :stands_in
     and @page.request.region.shuts_out(area, margin + @pattern.smallest_radius())
 }

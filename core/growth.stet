@@ -1,6 +1,6 @@
 // Grows the arrangement one spot at a time.
 
-part gap_reasons, others, places, ranking, shifts
+part gap_reasons, methods, others, places, ranking, shifts
 
 import random
 import ./balance { Balance }
@@ -131,7 +131,7 @@ pub fn grow(request: Request, pattern: Pattern, edit rng: random.Rng) -> Page {
   growth.page.report_pending()
 
   // A lattice's spots have a share in one clump at most.
-  if pattern.lattice is none { growth.page.report_omitted(growth.omissions.positions()) }
+  if pattern.sort.method is :matching { growth.page.report_omitted(growth.omissions.positions()) }
   growth.page
 }
 
@@ -175,7 +175,7 @@ fn Growth.footing(self, spot: Spot) -> Footing {
 // A regular pattern that started in the margin could miss a narrow region altogether. So it waits
 // for a spot where it fits, if there is one.
 fn Growth.can_start(self, spot: Spot, edit rng: random.Rng) -> Bool {
-  if @page.request.margin is none or not @pattern.is_regular { return true }
+  if @page.request.margin is none or @pattern.sort.at_margin is :stands_in { return true }
   around = Surroundings { area: @area_of(spot), discs: [] }
 
   // If this finds a start, the visit has to draw the same numbers to find it again.
@@ -253,7 +253,7 @@ fn Growth.visit(edit self, spot: Spot, edit rng: random.Rng) {
       @pass_on(plan, found)
       if shortfall is not none or plan.place is none { @pass_through(spot, plan) }
       for each in found.missing { @balance.record(each.clump) }
-      if @pattern.is_regular {
+      if @pattern.sort.at_margin is not :stands_in {
         for image in found.left_out { @omissions.add(image.disc) }
       }
 
@@ -272,37 +272,6 @@ fn Growth.visit(edit self, spot: Spot, edit rng: random.Rng) {
   }
 
   @settled[spot] = if @page.request.region.encloses(area) { :whole } else { :partial }
-}
-
-// Lays the sample over a spot, and finds what it has in the region that the page lacks.
-fn Growth.lay(self, around: Surroundings, shift: Shift) -> Match {
-  // A clump that stands on its place lacks only what the region's edge cut off.
-  is_of_clumps = @pattern.is_lattice_of_clumps()
-  var found = compare(
-    @pattern,
-    around,
-    shift,
-    point => @is_settled(point),
-    disc => is_of_clumps or @others.has(disc),
-  )
-
-  // A place that the region wants can't lose its object in silence by being a little off, or its
-  // clump because something nearby was taken for a member.
-  is_for_place = around.wanted is :one_in(_)
-  if is_for_place and is_of_clumps and found.missing.is_empty() { found.is_crowded = true }
-  request = @page.request
-
-  // A member that's out of the spot's sight may be among the others already, and needn't fit.
-  if request.margin is not none or is_of_clumps { found.crop(disc => not @others.has(disc)) }
-  if request.margin is not none {
-    found.leave_out(disc => request.fits(disc), point => is_for_place or request.region.has(point))
-  } else if is_for_place and not is_of_clumps {
-    found.drop_crowded(disc => request.fits(disc))
-  } else {
-    found.crop(disc => request.fits(disc))
-  }
-
-  found
 }
 
 fn Growth.with_room(self, take laid: Match) -> Match {

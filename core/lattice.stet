@@ -23,10 +23,6 @@ pub type Lattice {
   // clump.
   starts: List<Point>,
   stride: Steps,
-  // Whether it was read a clump at a time.
-  internal readonly is_of_clumps: Bool = false,
-  // Whether each sample object is on its place.
-  internal readonly is_exact: Bool,
   // Each sample object's place.
   internal readonly places: List<Point>,
   // How far an object may be from its place, across or down. That's 0 if the sample is exact.
@@ -34,6 +30,8 @@ pub type Lattice {
   // A spot this wide is never within the leeway of two clumps' places. So it has a share in one at
   // most, and can be a gap if it lacks that.
   internal readonly widest_spot: Pitch,
+  // How far one of the others may be from a place, and still be taken for that place's object.
+  catchment: Size,
   // How far apart the kinds and sizes repeat, as it would be if each object were on its place.
   internal readonly repeat_length: Int,
 }
@@ -53,6 +51,7 @@ internal fn Lattice.of(discs: [Disc]) -> Lattice? {
   // Without a repeat, nothing would say which places are meant to stay empty.
   stride = if blanks.is_empty() { steps } else { try repeats }
   leeway = if wobble == 0 { 0 } else { max(wobble, steps.first.extent() / 8) }
+  widest = try widest_spot(steps, leeway)
   longest_sizes = size_repeats.map((_, each) => each.longest()).max() else 0
   Lattice {
     steps,
@@ -60,10 +59,10 @@ internal fn Lattice.of(discs: [Disc]) -> Lattice? {
     size_repeats,
     starts: one_of_each(places, stride),
     stride,
-    is_exact: wobble == 0,
     places,
     leeway,
-    widest_spot: try widest_spot(steps, leeway),
+    widest_spot: widest,
+    catchment: widest / 8,
     repeat_length: max(apparent_repeat(kinds, outline)?.longest() else 0, longest_sizes),
   }
 }
@@ -102,16 +101,17 @@ fn with_meant_wobbles(
 
   // Very small ones could be a steady hand's, and then the region's edge mustn't cut them off.
   leeway = if F64(wobble) <= steps.first.length() * 0.03 { 2 * wobble } else { 0 }
+  widest = try widest_spot(steps, wobble + leeway)
   Lattice {
     steps,
     repeats,
     size_repeats,
     starts: one_of_each(places, repeats),
     stride: repeats,
-    is_exact: true,
     places,
     leeway,
-    widest_spot: try widest_spot(steps, wobble + leeway),
+    widest_spot: widest,
+    catchment: widest / 8,
     repeat_length: repeats.longest(),
   }
 }
@@ -131,8 +131,6 @@ fn widest_spot(steps: Steps, offset: Size) -> Pitch? {
   Pitch.of(min(steps.narrowest() - 2 * offset, max_coordinate))
 }
 
-internal fn Lattice.is_row(self) -> Bool { @steps.second is none }
-
 // Returns the places that are in a spot, or within the leeway of it. If there are several, they're
 // one clump's. `phase` is how far the places on that part of the page are from the sample's own.
 internal fn Lattice.places_in(self, area: Rectangle, phase: Shift) -> List<Point> {
@@ -150,11 +148,10 @@ internal fn Lattice.places_in(self, area: Rectangle, phase: Shift) -> List<Point
 }
 
 // Returns the place that an object is on or beside, in step with the sample, if it's what belongs
-// there. A clump's member has to be right on it, since a mate's place may be just as near.
+// there.
 internal fn Lattice.place_of(self, disc: Disc, sample: [Disc]) -> Point? {
   in_step = Shift { x: 0, y: 0 }
-  nearness = if @is_of_clumps { 0 } else { @widest_spot / 8 }
-  place = try @places_in(Rectangle.around([disc.position]).widened(nearness), in_step).first()
+  place = try @places_in(Rectangle.around([disc.position]).widened(@catchment), in_step).first()
   alike = @sources(place, in_step, sample).filter(i => sample[i].kind == disc.kind)
   has_any_size = @radius_at(place, in_step, sample) is none
   if alike.any(i => has_any_size or sample[i].radius == disc.radius) { place } else { none }

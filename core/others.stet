@@ -7,7 +7,8 @@ part of growth
 // left for it to reach. Growing from them too would make a seam, where a match has objects on both
 // sides to account for, and wobbles have no room to give.
 fn Growth.take_in_others(edit self) {
-  lattice = @pattern.lattice else return
+  if @pattern.sort.method is :matching { return }
+  lattice = @pattern.lattice()
   grows_in = @pattern.discs.any(disc => {
     @page.request.region.touches(Rectangle.around([disc.position]).widened(@pattern.reach))
   })
@@ -17,7 +18,7 @@ fn Growth.take_in_others(edit self) {
     offset = place.shift_to(disc.position)
 
     // A hand-placed grid keeps its places, while a row may have stretched on its way here.
-    is_wobble = not lattice.is_row() and not lattice.is_exact and offset.extent() <= lattice.leeway
+    is_wobble = @pattern.sort.wobbles_in_place() and offset.extent() <= lattice.leeway
     @phases[spot] = if is_wobble { Shift { x: 0, y: 0 } } else { offset }
     if grows_in and (is_wobble or offset.extent() == 0) { @unreached.add(spot) }
   }

@@ -1,16 +1,17 @@
-// What's learned from the sample before anything grows: the ground that it covers, and its scale.
+// What's learned from the sample before anything grows: its sort, the ground that it covers, and
+// its scale.
 
-import ./fit { Fit }
 import ./geometry { Point, Polygon, Rectangle, max_coordinate, turn }
-import ./clumps { Link, find_clumps, find_inner_clumps, shortest_links }
+import ./clumps { Link, shortest_links }
 import ./hull { convex_hull }
 import ./lattice { Lattice }
 import ./object { Disc, Radius }
-import ./repeats { apparent_repeat, marks_of }
+import ./sorts { Reading, Sort }
 
 pub type Pitch = Int where 1 <= it <= max_coordinate
 
 pub data Pattern {
+  sort: Sort,
   discs: List<Disc>,
   // Each clump's members, by their indexes in `discs`.
   clumps: List<List<Size>>,
@@ -25,11 +26,9 @@ pub data Pattern {
   span: Int,
   // The distance between the two closest objects.
   closest: F64,
-  // None unless the sample is a grid or a row of single objects, or an exact lattice of clumps.
-  lattice: Lattice?,
-  // Whether it's a lattice or repeats exactly, so that only one arrangement is right.
-  is_regular: Bool,
-}
+  // Only a sort that grows by places has one.
+  fitted_lattice: Lattice?,
+} where (fitted_lattice is none) == (sort.method is :matching)
 
 // Returns none unless the discs have two different positions, since one gives no scale.
 pub fn Pattern.of(discs: [Disc]) -> Pattern? {
@@ -39,7 +38,7 @@ pub fn Pattern.of(discs: [Disc]) -> Pattern? {
   if discs.all(disc => disc.position == discs[0].position) { return none }
   points = discs.map(disc => disc.position)
   outline = convex_hull(points)
-  (clumps, lattice) = read_layout(discs)
+  Reading { sort, clumps, lattice, repeat_length } = Reading.of(discs, outline)
   var clump_of = List<Size>.filled(discs.size, 0)
   for clump, members in clumps {
     for member in members { clump_of[member] = clump }
@@ -52,18 +51,15 @@ pub fn Pattern.of(discs: [Disc]) -> Pattern? {
 
   // In a pattern that repeats, what comes next may depend on any part of the last repeat. A wider
   // view is slower and makes perfect matches rarer, so it's only taken where that's out of sight.
-  repeat = lattice?.repeat_length
-    else apparent_repeat(marks_of(points, i => discs[i].kind), outline)?.longest()
-    else 0
-  if repeat + pitch / 2 > reach { reach = repeat + pitch * 3 / 2 }
+  if repeat_length + pitch / 2 > reach { reach = repeat_length + pitch * 3 / 2 }
 
   if lattice is some(known) { pitch = min(pitch, known.widest_spot) }
 
   bounds = Rectangle.around(points)
   span = bounds.low.squared_distance(bounds.high).isqrt() + 1
   closest = links[0].length
-  is_regular = lattice is not none or repeat > 0
   Pattern {
+    sort,
     discs: copy discs,
     clumps,
     clump_of,
@@ -72,30 +68,8 @@ pub fn Pattern.of(discs: [Disc]) -> Pattern? {
     reach,
     span,
     closest,
-    lattice,
-    is_regular,
+    fitted_lattice: lattice,
   }
-}
-
-// Returns the sample's clumps, and the lattice that they're on if there is one.
-fn read_layout(discs: [Disc]) -> (List<List<Size>>, Lattice?) {
-  points = discs.map(disc => disc.position)
-  var clumps = find_clumps(points)
-  if clumps.size < discs.size and Fit.of(points) is some(fit) and fit.has_short_rows_as(clumps) {
-    clumps = List.filled_by(discs.size, i => [i])
-  }
-
-  if clumps.size == discs.size and Lattice.of(discs) is some(grid) { return (clumps, grid) }
-  if Lattice.of_clumps(discs, clumps) is some(lattice) { return (clumps, lattice) }
-  if clumps.size == discs.size { return (clumps, none) }
-
-  // The short rows of an oblong lattice of clumps pass for clumps themselves.
-  inner = find_inner_clumps(points)
-  if Lattice.of_clumps(discs, inner) is some(lattice) and lattice.has_rows_among(clumps) {
-    return (inner, lattice)
-  }
-
-  (clumps, none)
 }
 
 // Whether every corner of the outline is one of these discs, so that it takes in no other ground.
@@ -105,9 +79,11 @@ pub spec fn Pattern.is_outlined_by(self, discs: [Disc]) -> Bool {
   }
 }
 
-internal fn Pattern.has_kind(self, kind: Size) -> Bool { kind < @discs.size }
+internal fn Pattern.lattice(self) -> read Lattice {
+  @fitted_lattice else panic("only a sort that grows by places asks for its lattice")
+}
 
-internal fn Pattern.is_lattice_of_clumps(self) -> Bool { @lattice?.is_of_clumps else false }
+internal fn Pattern.has_kind(self, kind: Size) -> Bool { kind < @discs.size }
 
 internal fn Pattern.smallest_radius(self) -> Radius {
   @discs.map(disc => disc.radius).min() else panic("no discs")

@@ -70,16 +70,16 @@ fn pairs_at(places: [(Coordinate, Coordinate)]) -> Pattern {
 
 test "no spot of a lattice of clumps can reach two of them" {
   pattern = pairs_at(List.filled_by(25, n => (n % 5 * 100, n / 5 * 250)))
-  expect pattern.is_lattice_of_clumps() and pattern.pitch == 90
+  expect pattern.sort is :lattice_of_clumps and pattern.pitch == 90
 }
 
 test "a row of clumps that zigzags is no lattice" {
-  expect pairs_at(List.filled_by(9, n => (n * 100, n % 2))).lattice is none
+  expect pairs_at(List.filled_by(9, n => (n * 100, n % 2))).sort.method is :matching
 }
 
 test "two pairs that are set apart stay one clump" {
   pattern = pairs_at(List.filled_by(8, n => (n / 2 * 500, n % 2 * 50)))
-  expect pattern.clumps.size == 4 and pattern.lattice is none
+  expect pattern.clumps.size == 4 and pattern.sort.method is :matching
 }
 
 test "pairs stay clumps when the sample's last one is unfinished" {

@@ -8,52 +8,39 @@
 
 part of growth
 
-// What to try at a spot, and the phase that it's in and the place to fill if those are known.
-data Plan { around: Surroundings, shifts: List<Shift>, phase: Shift? = none, place: Point? = none }
+// Returns a plan to fill one of the spot's places, in the first phase that has one open.
+fn Growth.plan_for_open_place(self, around: Surroundings, phases: [Shift]) -> Plan? {
+  claim if result is some(plan) { plan.around.area == around.area }
 
-fn Growth.plan(self, area: Rectangle, edit rng: random.Rng) -> Plan {
-  claim result.around.area == area
-
-  around = @surroundings(area)
-  if @is_shut_out(area) { return Plan { around, shifts: [] } }
-  guided = Surroundings { area, discs: @guides(around.discs, area.center(), @pattern.reach) }
-  shifts = @shifts_to_try(guided, edit rng)
-  lattice = @pattern.lattice else {
-    if guided.discs.size == around.discs.size { return Plan { around, shifts } }
-    return Plan { around, shifts: @best_guided(guided, shifts) }
-  }
-
-  var phases = @phases_near(guided, shifts)
-  if phases.is_empty() {
-    if not lattice.is_of_clumps { return Plan { around, shifts } }
-
-    // Clumps never start a patch at random, since a boulder or a pond may be all that's between.
-    phases.push(Shift { x: 0, y: 0 })
-  }
-
+  lattice = @pattern.lattice()
   for phase in phases {
-    place = @open_place(area, phase, lattice) else continue
+    place = @open_place(around.area, phase) else continue
     return Plan {
       around: Surroundings { ..around, wanted: :one_in(lattice.ground_of(place)) },
-      shifts: @shifts_onto(place, lattice.sources(place, phase, @pattern.discs), lattice),
+      shifts: @shifts_onto(place, lattice.sources(place, phase, @pattern.discs)),
       phase,
       place,
     }
   }
 
-  // There's no place to fill, so one good match will do as well as the best.
+  none
+}
+
+// There's no place to fill, so one good match will do as well as the best.
+fn Growth.plan_between_places(
+  self,
+  take around: Surroundings,
+  take shifts: List<Shift>,
+  phase: Shift,
+) -> Plan {
   between = Surroundings { ..around, wanted: :nothing }
-  tries = if lattice.is_of_clumps { lattice.shifts_over(area.center(), phases[0]) } else { shifts }
-  good = tries.first_where(shift => @lay(between, shift).error() <= @page.request.max_error)
-  Plan {
-    around: between,
-    shifts: if good is some(shift) { [shift] } else { tries },
-    phase: phases[0],
-  }
+  good = shifts.first_where(shift => @lay(between, shift).error() <= @page.request.max_error)
+  Plan { around: between, shifts: if good is some(shift) { [shift] } else { shifts }, phase }
 }
 
 // Returns a place of the spot's that's in the region and lacks an object.
-fn Growth.open_place(self, area: Rectangle, phase: Shift, lattice: Lattice) -> Point? {
+fn Growth.open_place(self, area: Rectangle, phase: Shift) -> Point? {
+  lattice = @pattern.lattice()
   places = lattice.places_in(area, phase)
   region = @page.request.region
   for place in places {
@@ -93,7 +80,7 @@ fn Growth.phases_near(self, around: Surroundings, shifts: [Shift]) -> List<Shift
 // A grid keeps in step through its own gaps, though beyond those beside a row, another may start.
 // This looks two spots away, since the one between may still be waiting.
 fn Growth.phase_beside(self, spot: Spot) -> Shift? {
-  if @pattern.lattice is not some(lattice) or lattice.is_row() { return none }
+  if @pattern.sort.step is not :rigid { return none }
   beside = spot.neighbors()
   for near in beside[..] + beside.flat_map(next => copy next.neighbors()[..]) {
     if @phases.get(near) is some(phase) and not @unreached.has(near) { return phase }
@@ -105,10 +92,12 @@ fn Growth.phase_beside(self, spot: Spot) -> Shift? {
 // Returns a way to bring each source to the place: as far off it as in the sample, or else nudged
 // to where there's room. One with no room is left out unless they all are, since it could still
 // make the best match.
-fn Growth.shifts_onto(self, place: Point, sources: [Size], lattice: Lattice) -> List<Shift> {
+fn Growth.shifts_onto(self, place: Point, sources: [Size]) -> List<Shift> {
+  lattice = @pattern.lattice()
   shifts = sources.map(source => lattice.places[source].shift_to(place))
   request = @page.request
-  nudges = if request.margin is not none and lattice.is_exact { [] } else { lattice.nudges(place) }
+  may_nudge = request.margin is none or @pattern.sort.at_margin is :nudges
+  nudges = if may_nudge { lattice.nudges(place) } else { [] }
   var roomy = @with_nudges(sources, shifts, nudges, disc => request.fits(disc))
 
   // If only the margin is in the way, these are left out, and so give an edge gap.
@@ -149,12 +138,13 @@ fn Growth.can_go(self, disc: Disc, position: Point, fits: fn(Disc) -> Bool) -> B
 // The first object of a new patch is taken to be on its place. So is one that was nudged in a row,
 // which has nothing beside it to keep in step with, and so can stretch if its spacing needs that.
 fn Growth.pass_on(edit self, plan: Plan, found: Match) {
-  lattice = @pattern.lattice else return
+  if @pattern.sort.method is :matching { return }
+  lattice = @pattern.lattice()
   for image in found.images() + found.left_out {
     position = image.disc.position
     var passed = lattice.places[image.source].shift_to(position)
     if plan.phase is some(known) and plan.place is some(place) {
-      is_stretched = lattice.is_row() and @stretches(image, known, lattice)
+      is_stretched = @pattern.sort.step is :stretches and @stretches(image, known)
       passed = if is_stretched { known.plus(place.shift_to(position)) } else { known }
     }
 
@@ -164,12 +154,13 @@ fn Growth.pass_on(edit self, plan: Plan, found: Match) {
 
 // Whether an object was nudged, unless that was for the margin, which would bend a row along the
 // edge.
-fn Growth.stretches(self, image: Image, phase: Shift, lattice: Lattice) -> Bool {
+fn Growth.stretches(self, image: Image, phase: Shift) -> Bool {
+  steps = @pattern.lattice().steps
   original = @pattern.discs[image.source]
   moved = original.position.shift_to(image.disc.position).minus(phase)
-  if lattice.steps.lead_to(moved) { return false }
+  if steps.lead_to(moved) { return false }
   if @page.request.margin is none { return true }
-  original.position.shifted(lattice.steps.round(moved).plus(phase)) is some(usual)
+  original.position.shifted(steps.round(moved).plus(phase)) is some(usual)
     and @page.request.fits(Disc { ..original, position: usual })
 }
 

@@ -5,8 +5,8 @@ part of growth
 // Matches whose errors are about this close are chosen between by need and by luck.
 const variety = 0.05
 
-// A match may find part of a spot empty just because the sample ends there. This much counts
-// against it if that's the whole spot. A quarter of it has to outweigh `variety`.
+// This much counts against a match whose sample ends short of the whole spot. A quarter of it has
+// to outweigh `variety`.
 const blindness = 0.25
 
 // How much of its error is forgiven a match that copies the most needed clumps.
@@ -43,7 +43,7 @@ fn Growth.choose(self, around: Surroundings, shifts: [Shift], edit rng: random.R
   // If the best match doesn't fit, the best that does may stand in for it, though that would spoil
   // a regular pattern.
   var stand_in: Match? = none, stand_in_score = F64.infinity()
-  may_stand_in = @page.request.margin is not none and not @pattern.is_regular
+  may_stand_in = @page.request.margin is not none and @pattern.sort.at_margin is :stands_in
   for i, shift in shifts {
     invariant if best is some(found) {
       found.error() <= @page.request.max_error
@@ -113,15 +113,6 @@ spec fn is_refused(error: F64, best_error: F64?, max_error: F64) -> Bool {
 // so they can't spoil a regular pattern.
 fn score(error: F64, need: F64, handicap: F64) -> F64 {
   error * (1.0 - steering * need) - variety * need / 4.0 + handicap
-}
-
-// A spot has nothing of a lattice but one clump, so it's no matter if the sample ends beside that.
-fn Growth.cost_of_blindness(self, area: Rectangle, shift: Shift) -> F64 {
-  if @pattern.is_lattice_of_clumps() {
-    0.0
-  } else {
-    blindness * unseen_share(@pattern, area, shift)
-  }
 }
 
 fn Growth.need(self, found: Match) -> F64 {
