@@ -11,7 +11,8 @@ fn Growth.reason_for_gap(self, plan: Plan) -> GapReason {
   var reason = GapReason.no_match
   for shift in plan.shifts {
     found = @with_room(@lay(plan.around, shift))
-    is_blocked = found.missing.is_empty() and (found.is_crowded or not found.left_out.is_empty())
+    is_blocked =
+      found.missing.is_empty() and (found.is_obstructed() or not found.left_out.is_empty())
     if not is_blocked { return :no_match }
     reason = if reason is :edge or not found.left_out.is_empty() { :edge } else { :no_room }
   }

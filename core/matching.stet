@@ -38,7 +38,12 @@ internal data Match {
   has_neighbors: Bool = false,
   // Whether something that was missing had no room.
   is_crowded: Bool = false,
+  // Whether a clump was wanted for an open place, but something near it was taken for a member.
+  is_place_taken: Bool = false,
 }
+
+// Whether something that's on the page keeps the match from adding all that belongs in the spot.
+internal fn Match.is_obstructed(self) -> Bool { @is_crowded or @is_place_taken }
 
 // This is 0 if everything around the spot has an exact partner, and 1 if nothing has any.
 internal fn Match.error(self) -> F64 {

@@ -118,7 +118,7 @@ fn Growth.lay_for_clump(self, around: Surroundings, shift: Shift) -> Match {
 
   // A place can't lose its clump in silence because something nearby was taken for a member.
   has_open_place = around.wanted is :one_in(_)
-  if has_open_place and found.missing.is_empty() { found.is_crowded = true }
+  found.is_place_taken = has_open_place and found.missing.is_empty()
   @drop_standing(edit found)
   if request.margin is none {
     found.crop(disc => request.fits(disc))

@@ -21,7 +21,7 @@ fn Growth.choose(self, around: Surroundings, shifts: [Shift], edit rng: random.R
   claim if result is :matched(found, shortfall) {
     found.error() <= @page.request.max_error
       and (found.measured_error() is none) == around.discs.is_empty()
-      and (shortfall is not none or not found.is_crowded)
+      and (shortfall is not none or not (found.is_crowded or found.is_place_taken))
       and (shortfall is :edge) == not found.left_out.is_empty()
       and shortfall is not :no_match | :budget
       and any shift in shifts { identical(found, @with_room(@lay(around, shift))) }
@@ -80,7 +80,7 @@ fn Growth.choose(self, around: Surroundings, shifts: [Shift], edit rng: random.R
     error = found.error()
 
     // A match that's good enough, or perfect but for room, says what belongs here even if it loses.
-    if found.is_crowded and (error <= @page.request.max_error or laid_error == 0.0) {
+    if found.is_obstructed() and (error <= @page.request.max_error or laid_error == 0.0) {
       crowded_error = min(crowded_error, laid_error)
     }
 
@@ -100,7 +100,7 @@ fn Growth.choose(self, around: Surroundings, shifts: [Shift], edit rng: random.R
 
   var found = best else return :unmatched(best_error)
   if not found.left_out.is_empty() { found = stand_in else return :matched(found, :edge) }
-  lacks_room = found.is_crowded or crowded_error + variety < found.error()
+  lacks_room = found.is_obstructed() or crowded_error + variety < found.error()
   :matched(found, if lacks_room { :no_room } else { none })
 }
 
