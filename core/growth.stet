@@ -1,6 +1,6 @@
 // Grows the arrangement one spot at a time.
 
-part gap_reasons, methods, others, places, ranking, shifts
+part gap_reasons, methods, others, passes, places, ranking, shifts
 
 import random
 import ./balance { Balance }
@@ -15,13 +15,6 @@ import ./spots { Spot, growth_order }
 
 // How much of a spot is in the region.
 type Coverage = whole | partial
-
-// What a waiting spot has to go on. It can carry on from something on the page, or it's too remote
-// to be lined up with anything, or it can be lined up but would stay bare.
-type Footing = in_step | remote | bare
-
-// What a pass over the waiting spots may carry on from. Only the last may start a new patch.
-type Sweep = from_sample | in_step | anywhere
 
 type Growth {
   pattern: Pattern,
@@ -79,110 +72,12 @@ pub fn grow(request: Request, pattern: Pattern, edit rng: random.Rng) -> Page {
   }
 
   growth.take_in_others()
-  starts = request.existing.filter(disc => growth.heeds(disc)).map(disc => disc.position)
-  order = growth_order(request.region, pattern.pitch, starts)
-
-  // A spot with nothing nearby would start a patch that's out of step with the rest. So it waits
-  // for growth to reach it, as around a pond or over a path, and only starts one when nothing else
-  // is left.
-  var waiting = Set<Spot>()
-  for i, spot in order {
-    invariant identical(growth.page.request, request) and growth.page.side == pattern.pitch
-    invariant every seen in order[..i] { waiting.has(seen) or growth.page.is_done(seen) }
-
-    if growth.page.has_run_out or growth.has_anchor(spot) {
-      growth.spread(spot, edit waiting, edit rng)
-    } else {
-      waiting.add(spot)
-    }
-  }
-
-  // A bare spot comes last, since a new patch may yet have an object for it. The sample first gets
-  // both sweeps that it would without the unreached others, but they come before any new patch.
-  var sweeps: List<Sweep> = [:in_step, :anywhere]
-  if not growth.unreached.is_empty() { sweeps = [:from_sample, :from_sample] + sweeps }
-  for sweep in sweeps {
-    invariant identical(growth.page.request, request) and growth.page.side == pattern.pitch
-    invariant every seen in order { waiting.has(seen) or growth.page.is_done(seen) }
-
-    if sweep is not :from_sample { growth.unreached = Set() }
-    for spot in order {
-      invariant identical(growth.page.request, request) and growth.page.side == pattern.pitch
-      invariant every seen in order { waiting.has(seen) or growth.page.is_done(seen) }
-
-      if growth.page.has_run_out or not waiting.has(spot) { continue }
-      footing = growth.footing(spot)
-      if footing is :in_step
-          or footing is :remote and sweep is :anywhere and growth.can_start(spot, edit rng) {
-        waiting.swap_remove(spot)
-        growth.spread(spot, edit waiting, edit rng)
-      }
-    }
-  }
-
-  for i, spot in order {
-    invariant identical(growth.page.request, request) and growth.page.side == pattern.pitch
-    invariant every seen in order { waiting.has(seen) or growth.page.is_done(seen) }
-    invariant every seen in order[..i] { growth.page.is_done(seen) }
-
-    if waiting.swap_remove(spot) { growth.spread(spot, edit waiting, edit rng) }
-  }
-
+  growth.visit_all(edit rng)
   growth.page.report_pending()
 
   // A lattice's spots have a share in one clump at most.
   if pattern.sort.method is :matching { growth.page.report_omitted(growth.omissions.positions()) }
   growth.page
-}
-
-// Visits a spot, and then the waiting spots that growth can reach from there.
-fn Growth.spread(edit self, first: Spot, edit waiting: Set<Spot>, edit rng: random.Rng) {
-  claim @page.follows(old @page) and @page.is_done(first)
-  claim every spot in old waiting { waiting.has(spot) or @page.is_done(spot) }
-
-  var queue: List<Spot> = [first], done = 0
-  while done < queue.size {
-    invariant every i in 0..done { @page.is_done(queue[i]) }
-    invariant every spot in old waiting { waiting.has(spot) or queue.has(spot) }
-
-    @visit(queue[done], edit rng)
-    for spot in queue[done].neighbors() {
-      if waiting.has(spot) and @has_anchor(spot) {
-        waiting.swap_remove(spot)
-        queue.push(spot)
-      }
-    }
-
-    done += 1
-  }
-}
-
-// Whether there's an object near the spot that the sample could be lined up with.
-fn Growth.has_anchor(self, spot: Spot) -> Bool {
-  center = @area_of(spot).center()
-  @page.canvas.around(center, @pattern.reach).any(disc => @heeds(disc))
-    or not @omissions.around(center, @pattern.reach).is_empty()
-}
-
-fn Growth.footing(self, spot: Spot) -> Footing {
-  if @has_anchor(spot) or @phase_beside(spot) is not none { return :in_step }
-  around = Surroundings { area: @area_of(spot), discs: [] }
-  shifts = @bridges(around.area)
-  if shifts.is_empty() { return :remote }
-  if shifts.any(shift => @brings_object(around, shift)) { :in_step } else { :bare }
-}
-
-// A regular pattern that started in the margin could miss a narrow region altogether. So it waits
-// for a spot where it fits, if there is one.
-fn Growth.can_start(self, spot: Spot, edit rng: random.Rng) -> Bool {
-  if @page.request.margin is none or @pattern.sort.at_margin is :stands_in { return true }
-  around = Surroundings { area: @area_of(spot), discs: [] }
-
-  // If this finds a start, the visit has to draw the same numbers to find it again.
-  var trial = copy rng
-  if not @fitting_starts(around, @pattern.largest_radius(), edit trial).is_empty() { return true }
-  rng = trial
-  false
 }
 
 fn Growth.area_of(self, spot: Spot) -> Rectangle {
