@@ -1,6 +1,13 @@
-// Grows the arrangement one spot at a time.
+// Grows the arrangement one spot at a time. This file has the state, and what one visit does to it.
+// The parts have the rest, in the order that a visit needs them:
+// - passes.stet says which spot is visited next.
+// - shifts.stet proposes ways to lay the sample over it.
+// - methods.stet plans which of them to try and lays them, as the sort of sample calls for. For a
+//   lattice it has the help of places.stet, phases.stet and others.stet.
+// - ranking.stet chooses one of the matches.
+// - gap_reasons.stet says why the spot is a gap, if none was good enough.
 
-part gap_reasons, methods, others, passes, places, ranking, shifts
+part gap_reasons, methods, others, passes, phases, places, ranking, shifts
 
 import random
 import ./balance { Balance }
@@ -11,6 +18,7 @@ import ./object { Disc, Radius }
 import ./omissions { Omissions }
 import ./page { Gap, GapReason, Page, Request, are_copies, are_first_copies }
 import ./pattern { Pattern }
+import ./region { Region }
 import ./spots { Spot, growth_order }
 
 // How much of a spot is in the region.
@@ -24,10 +32,10 @@ type Growth {
   // What was on the page to begin with, apart from the sample.
   others: Set<Disc>,
   // The unvisited spots of those that are just what the sample would add.
-  unreached: Set<Spot> = Set(),
+  unreached: Set<Spot>,
   omissions: Omissions,
   // In a lattice, the phase of each spot that has an object, is a gap or is between places.
-  phases: Map<Spot, Shift> = Map(),
+  phases: Map<Spot, Shift>,
 }
   claim @page.side == @pattern.pitch and @page.outline == @pattern.outline
 
@@ -56,28 +64,31 @@ pub fn grow(request: Request, pattern: Pattern, edit rng: random.Rng) -> Page {
       and (reason is :edge or identical(best_error, lowest))
   }
 
-  page = Page(request, pattern)
-  others = Set.of(request.existing).difference(Set.of(request.sample))
-  var growth = Growth {
-    pattern,
-    page,
-    balance: Balance(pattern.clumps.size),
-    settled: Map(),
-    others,
-    omissions: Omissions(pattern.reach),
-    phases: Map.of(
-      request.sample,
-      disc => (Spot.at(disc.position, pattern.pitch), Shift { x: 0, y: 0 }),
-    ),
-  }
-
-  growth.take_in_others()
+  var growth = Growth(request, pattern)
   growth.visit_all(edit rng)
   growth.page.report_pending()
 
   // A lattice's spots have a share in one clump at most.
   if pattern.sort.method is :matching { growth.page.report_omitted(growth.omissions.positions()) }
   growth.page
+}
+
+fn Growth.new(request: Request, pattern: Pattern) -> Growth {
+  proved require pattern.is_outlined_by(request.sample)
+
+  page = Page(request, pattern)
+  others = Set.of(request.existing).difference(Set.of(request.sample))
+  agreeing = agreeing_others(others, pattern, page)
+  Growth {
+    pattern,
+    page,
+    balance: Balance(pattern.clumps.size),
+    settled: Map(),
+    others,
+    unreached: spots_to_reach(agreeing, pattern, request.region),
+    omissions: Omissions(pattern.reach),
+    phases: first_phases(pattern, agreeing),
+  }
 }
 
 fn Growth.area_of(self, spot: Spot) -> Rectangle {
@@ -145,8 +156,8 @@ fn Growth.visit(edit self, spot: Spot, edit rng: random.Rng) {
 
     :matched(found, shortfall) => {
       @page.fill(spot, found, shortfall)
-      @pass_on(plan, found)
-      if shortfall is not none or plan.place is none { @pass_through(spot, plan) }
+      has_filled_place = plan.place is not none and shortfall is none
+      @pass_on(spot, plan, found, has_filled_place)
       for each in found.missing { @balance.record(each.clump) }
       if @pattern.sort.at_margin is not :stands_in {
         for image in found.left_out { @omissions.add(image.disc) }
@@ -161,7 +172,7 @@ fn Growth.visit(edit self, spot: Spot, edit rng: random.Rng) {
     :unmatched(best_error) => {
       reason = @reason_for_gap(plan)
       @page.leave_empty(spot, if reason is :edge { none } else { best_error }, reason)
-      @pass_through(spot, plan)
+      @pass_on(spot, plan, Match {}, has_filled_place: false)
       return
     }
   }

@@ -1,5 +1,4 @@
 import ./geometry { Coordinate }
-import ./region { Region }
 
 fn at(x: Coordinate, y: Coordinate) -> Point { Point { x, y } }
 
@@ -13,15 +12,7 @@ fn start(max_error: F64, others: [Disc] = []) -> Growth {
   sample: List<Disc> = [dot(0, 0), dot(200, 0), dot(0, 200), dot(200, 200)]
   pattern = Pattern.of(sample) else panic("the sample has a scale")
   region = Region.rectangle(at(0, 0), at(5000, 250))
-  page = Page(Request { sample, existing: sample + others, region, max_error }, pattern)
-  Growth {
-    pattern,
-    page,
-    balance: Balance(pattern.clumps.size),
-    settled: Map(),
-    others: Set.of(others),
-    omissions: Omissions(pattern.reach),
-  }
+  Growth(Request { sample, existing: sample + others, region, max_error }, pattern)
 }
 
 test "the sample's ground is settled, and so is the part of a matched spot that's in the region" {

@@ -104,7 +104,7 @@ fn Growth.plan_for_clump(
 ) -> Plan {
   // Clumps never start a patch at random, since a boulder or a pond may be all that's between.
   var phases = @phases_near(guided, shifts)
-  if phases.is_empty() { phases.push(Shift { x: 0, y: 0 }) }
+  if phases.is_empty() { phases.push(sample_phase) }
   if @plan_for_open_place(around, phases) is some(plan) { return plan }
   in_step = @pattern.lattice().shifts_over(around.area.center(), phases[0])
   @plan_between_places(around, in_step, phases[0])
