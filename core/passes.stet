@@ -27,7 +27,8 @@ fn Growth.visit_all(edit self, edit rng: random.Rng) {
   // the two sweeps below, and the second can reach spots that the first had to pass over. So it has
   // two before those others are heeded, but starts no patch, since they could keep that in step.
   if not @unreached.is_empty() {
-    for _ in 0..2 { @sweep(:in_step, order, edit waiting, edit rng) }
+    @sweep(:in_step, order, edit waiting, edit rng)
+    @sweep(:in_step, order, edit waiting, edit rng)
     @unreached = Set()
   }
 
@@ -65,12 +66,14 @@ fn Growth.sweep(
   edit waiting: Set<Spot>,
   edit rng: random.Rng,
 ) {
+  proved require every spot in order { waiting.has(spot) or @page.is_done(spot) }
+
   claim @page.follows(old @page)
-  claim every spot in old waiting { waiting.has(spot) or @page.is_done(spot) }
+  claim every spot in order { waiting.has(spot) or @page.is_done(spot) }
 
   for spot in order {
     invariant @page.follows(old @page)
-    invariant every seen in old waiting { waiting.has(seen) or @page.is_done(seen) }
+    invariant every seen in order { waiting.has(seen) or @page.is_done(seen) }
 
     if @page.has_run_out or not waiting.has(spot) { continue }
     is_ready = match @footing(spot) {

@@ -54,7 +54,7 @@ fn Growth.choose(self, around: Surroundings, shifts: [Shift], edit rng: random.R
 
   var ranking = Ranking { max_error: @page.request.max_error }
   for i, shift in shifts {
-    invariant ranking.max_error == @page.request.max_error
+    invariant identical(ranking.max_error, @page.request.max_error)
     invariant if ranking.best is some(entry) { @is_acceptable(entry.found, around, shifts) }
     invariant if ranking.stand_in is some(entry) {
       @is_acceptable(entry.found, around, shifts) and entry.found.left_out.is_empty()
