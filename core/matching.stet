@@ -112,7 +112,7 @@ internal fn compare(
     clump = pattern.clump_of[image.source]
     is_at_place = around.wanted is :one_in(ground) and ground.has(position)
     is_wanted = is_at_place or around.wanted is :all_in_spot and around.area.has(position)
-    if is_settled(position) and not is_at_place or is_finished[clump] {
+    if is_finished[clump] or not is_at_place and is_settled(position) {
       found.count(1.0, weight_at(position, center, pattern))
     } else if is_wanted and not found.missing.any(each => each.clump == clump) {
       absent = pattern.clumps[clump].filter(member => not is_paired[member])
@@ -181,6 +181,7 @@ fn is_in_outline(point: Point, pattern: Pattern, shift: Shift) -> Bool {
 
 fn images_near(center: Point, reach: F64, pattern: Pattern, shift: Shift) -> List<Image> {
   var images = List<Image>()
+  images.reserve(pattern.discs.size)
   for source in 0..pattern.discs.size {
     image = image_of(source, pattern, shift) else continue
     if F64(image.disc.position.squared_distance(center)) < reach * reach { images.push(image) }
