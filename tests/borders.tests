@@ -1,8 +1,8 @@
 // Tests that a region which is filled in two calls has no seam where they meet.
 
-import ./checks { extend_and_check }
-import ./plots { Plot, at, box }
-import ./samples { Thing }
+import ./helpers/checks { extend_and_check }
+import ./helpers/plots { Plot, at, box }
+import ./helpers/samples { Thing }
 
 // Returns the plot's part of a lattice of clumps, 400 apart. Each has a bolt and some nuts.
 fn clumps(nuts: [(Int, Int)], plot: Plot) -> List<Thing> {

@@ -1,24 +1,20 @@
 // Tests that a budget stops the growth short, and reports the ground that's left.
 
-import arrangement { Extension, Point }
-import ./beds { bed, by_hand, checkers }
-import ./checks { extend_and_check }
-import ./plots { at, box }
-import ./samples { Thing, meadow, pairs }
+import arrangement { Extension }
+import ./helpers/beds { bed, by_hand, checkers }
+import ./helpers/checks { extend_and_check }
+import ./helpers/plots { at, box }
+import ./helpers/results { has_gap_near }
+import ./helpers/samples { Thing, meadow, pairs }
 
 fn board() -> List<Thing> { by_hand(checkers, 5, 4, (_, _) => (0, 0)) }
-
-pub fn has_budget_gap(grown: Extension<Int>, place: Point) -> Bool {
-  grown.gaps.any(gap => {
-    center = gap.area.center()
-    gap.reason is :budget and (center.x - place.x).pow(2) + (center.y - place.y).pow(2) <= 100 * 100
-  })
-}
 
 // Expects the first objects of the full result, and a budget gap within 100 of each of the rest.
 fn expect_first(count: Size, grown: Extension<Int>, full: Extension<Int>) {
   expect grown.placements == full.placements[..count] and grown.clumps == full.clumps
-  for each in full.placements[count..] { expect has_budget_gap(grown, each.object.position) }
+  for each in full.placements[count..] {
+    expect has_gap_near(grown, each.object.position, 100, :budget)
+  }
 }
 
 test "a checkerboard gets its first objects, and a budget gap at each other place" {

@@ -1,15 +1,10 @@
 // Tests the clumps and plantings that a caller is told.
 
-import arrangement { Extension }
-import ./beds { by_hand, checkers }
-import ./checks { extend_and_check }
-import ./plots { at, box, square }
-import ./samples { checkerboard, meadow, pairs, things }
-
-// Returns how many objects each planting has.
-pub fn planting_sizes(grown: Extension<Int>) -> List<Int> {
-  grown.placements.group_by(each => each.planting).map((_, planting) => planting.size)
-}
+import ./helpers/beds { by_hand, checkers }
+import ./helpers/checks { extend_and_check }
+import ./helpers/plots { at, box, square }
+import ./helpers/results { planting_sizes }
+import ./helpers/samples { checkerboard, meadow, pairs, things }
 
 test "the result lists the sample's clumps, and a lone object is a clump of one" {
   expect extend_and_check(meadow(), square(0), 1, 0.75).clumps

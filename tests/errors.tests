@@ -2,10 +2,10 @@
 
 import arrangement { Placement, extend }
 import random
-import ./beds { bed, with_one_moved }
-import ./checks { extend_and_check }
-import ./plots { at, box, square }
-import ./samples { Thing, checkerboard, distance, meadow, random_scatter, scatter, things }
+import ./helpers/beds { bed, with_one_moved }
+import ./helpers/checks { extend_and_check }
+import ./helpers/plots { at, box, square }
+import ./helpers/samples { Thing, checkerboard, distance, meadow, random_scatter, scatter, things }
 
 // Four studs surround the place for a tile, and each is smaller than the sample's by the same
 // amount. The sample's spots are 77 wide, and a partner is wholly unlike at three quarters of that.

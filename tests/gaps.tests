@@ -1,9 +1,9 @@
 // Tests that no part of the region is skipped in silence.
 
 import arrangement { Extension, Point }
-import ./checks { extend_and_check, squared_distance }
-import ./plots { Plot, at, box, square }
-import ./samples { Thing, checkerboard, meadow, scatter, things }
+import ./helpers/checks { extend_and_check, squared_distance }
+import ./helpers/plots { Plot, at, box, square }
+import ./helpers/samples { Thing, checkerboard, meadow, scatter, things }
 
 fn is_in_gap(point: Point, grown: Extension<Int>) -> Bool {
   grown.gaps.any(gap => gap.area.has(point))

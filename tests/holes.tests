@@ -1,11 +1,12 @@
 // Tests that a grid never loses an object without a gap to say where.
 
 import arrangement { Extension, Point }
-import ./beds { Tile, Wobble, bed, by_hand, checkers, right_kind, with_one_moved }
-import ./checks { extend_and_check }
-import ./margins { has_edge_gap }
-import ./plots { Plot, at, box }
-import ./samples { Thing, things }
+import ./helpers/beds { Tile, Wobble, bed, by_hand, checkers, right_kind, with_one_moved }
+import ./helpers/checks { extend_and_check }
+import ./helpers/generated { AnyTile }
+import ./helpers/plots { Plot, at, box }
+import ./helpers/results { has_gap_near, is_near }
+import ./helpers/samples { Thing, things }
 
 // Returns the plot's places that lack an object of the right kind within 50 across and down.
 fn holes(sample: [Thing], tile: Tile, plot: Plot, grown: Extension<Int>) -> List<Point> {
@@ -25,10 +26,6 @@ fn holes(sample: [Thing], tile: Tile, plot: Plot, grown: Extension<Int>) -> List
   lacking
 }
 
-fn is_within_a_step(a: Point, b: Point) -> Bool {
-  (a.x - b.x).pow(2) + (a.y - b.y).pow(2) <= 10_000
-}
-
 // Expects a gap within a step of each hole, and returns the holes.
 pub fn expect_holes_shown(
   sample: [Thing],
@@ -37,9 +34,7 @@ pub fn expect_holes_shown(
   grown: Extension<Int>,
 ) -> List<Point> {
   lacking = holes(sample, tile, plot, grown)
-  for place in lacking {
-    expect grown.gaps.any(gap => is_within_a_step(gap.area.center(), place))
-  }
+  for place in lacking { expect has_gap_near(grown, place, 100) }
 
   lacking
 }
@@ -57,9 +52,7 @@ test "a gap shows where a boulder takes an object's place, at any limit" {
   boulder = things([("boulder", 700, 100, 30)])
   grown = extend_and_check(sample, plot, 1, each(0.3, 0.75, 1.0), boulder)
   expect expect_holes_shown(sample, checkers, plot, grown) == [at(700, 100)]
-  expect grown.gaps.all(
-    gap => gap.reason is :no_room and is_within_a_step(gap.area.center(), at(700, 100))
-  )
+  expect grown.gaps.all(gap => gap.reason is :no_room and is_near(gap, at(700, 100), 100))
 }
 
 // The sample's ferns are never under 204 apart, though the grid repeats at 200.
@@ -71,8 +64,7 @@ test "a gap shows where the sample's own spacing leaves no room" {
   lacking = expect_holes_shown(sample, tile, bed(), grown)
   expect not lacking.is_empty()
   for gap in grown.gaps {
-    expect gap.reason is :no_room
-      and lacking.any(place => is_within_a_step(gap.area.center(), place))
+    expect gap.reason is :no_room and lacking.any(place => is_near(gap, place, 100))
   }
 }
 
@@ -111,14 +103,14 @@ test "a hand-placed grid is nudged to fit a margin" {
   plot = box(-50, -50, 914, 350)
   grown = extend_and_check(sample, plot, each(1, 2), 0.75, margin: 0)
   expect holes(sample, checkers, plot, grown)
-    .all(place => place.x == 900 and has_edge_gap(grown, place, 100))
+    .all(place => place.x == 900 and has_gap_near(grown, place, 100, :edge))
   expect grown.placements.any(each => each.object.position.x == 899)
 }
 
 test "an exact grid isn't nudged to fit a margin, even if every other column is a little off" {
   sample = by_hand([["dot"]], 5, 5, (i, _) => (i % 2 * 3, 0))
   grown = extend_and_check(sample, box(-50, -50, 917, 450), each(1, 2), 0.75, margin: 0)
-  expect grown.placements.size == 20 and has_edge_gap(grown, at(903, 200), 100)
+  expect grown.placements.size == 20 and has_gap_near(grown, at(903, 200), 100, :edge)
 }
 
 test "a hand-placed row doesn't bend to follow a slanting edge" {
@@ -129,8 +121,6 @@ test "a hand-placed row doesn't bend to follow a slanting edge" {
   expect grown.placements.all(each => each.object.position.y <= 12)
 }
 
-type Kind = tulip | fern | pebble
-type Length = Int where 1 <= it <= 3
 type Beyond = Int where 0 <= it <= 300
 type Place = Int where -300 <= it <= 900
 type Girth = u8 where it <= 120
@@ -138,16 +128,14 @@ type Girth = u8 where it <= 120
 // An edge is on a column of places as often as it's between two. The first object stays on its
 // place, since if they all moved alike, the sample would be an exact grid with other places.
 test "any square grid within 2% has an object or a gap at each place, at any limit" (
-  kinds: [[Kind; 3]; 3],
-  size: (Length, Length),
+  kinds: AnyTile,
   wobbles: [[(Wobble, Wobble); 7]; 7],
   edges: [(Beyond, Bool); 4],
   boulders: [(Place, Place, Girth); 2],
   seed: u8,
 ) {
   set_time_limit(120s)
-  (width, height) = size
-  tile = kinds[..height].map(row => row[..width].map(kind => "{kind.name}"))
+  (tile, width, height) = (kinds.names(), kinds.width, kinds.height)
   sample = by_hand(tile, 2 * width + 1, 2 * height + 1, (i, k) => if i + k == 0 {
     (0, 0)
   } else {
@@ -162,16 +150,14 @@ test "any square grid within 2% has an object or a gap at each place, at any lim
 }
 
 test "any square grid within 2% keeps its order under a margin, with an edge gap at each place that's too near the edge" (
-  kinds: [[Kind; 3]; 3],
-  size: (Length, Length),
+  kinds: AnyTile,
   wobbles: [[(Wobble, Wobble); 7]; 7],
   beyond: [Beyond; 4],
   margin: Girth,
   seed: u8,
 ) {
   set_time_limit(120s)
-  (width, height) = size
-  tile = kinds[..height].map(row => row[..width].map(kind => "{kind.name}"))
+  (tile, width, height) = (kinds.names(), kinds.width, kinds.height)
   sample = by_hand(tile, 2 * width + 1, 2 * height + 1, (i, k) => if i + k == 0 {
     (0, 0)
   } else {
@@ -184,6 +170,7 @@ test "any square grid within 2% keeps its order under a margin, with an edge gap
 
   // A nudge and the error in the step can each bring a place in by up to 12.
   for place in expect_holes_shown(sample, tile, plot, grown) {
-    expect plot.has_disc(place, max(15 + Int(margin) - 24, 0)) or has_edge_gap(grown, place, 100)
+    expect plot.has_disc(place, max(15 + Int(margin) - 24, 0))
+      or has_gap_near(grown, place, 100, :edge)
   }
 }

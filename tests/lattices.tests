@@ -1,9 +1,10 @@
 // Tests that an exact lattice of clumps stands on its places, and loses no clump without a gap.
 
 import arrangement { Extension, Point }
-import ./checks { extend_and_check, has_gap_near, objects_of }
-import ./plots { Plot, at, box }
-import ./samples { Thing, things }
+import ./helpers/checks { extend_and_check }
+import ./helpers/plots { Plot, at, box }
+import ./helpers/results { has_gap_near, objects_of }
+import ./helpers/samples { Thing, things }
 
 // A clump at (0, 0), and the steps from it to the next column and the next row.
 data Layout { clump: List<Thing>, across: Point, down: Point, columns: Size, rows: Size }
@@ -61,7 +62,7 @@ test "a boulder takes just the clumps that it blocks, and leaves a gap for each"
   var expected = layout.objects_in(plot)
   for k in 1..=blocked {
     expected = expected.difference(Set.of(layout.clump_at(0, -k)))
-    expect has_gap_near(grown, at(0, -300 * k), 300 * 300)
+    expect has_gap_near(grown, at(0, -300 * k), 300)
   }
 
   expect objects_of(grown) == expected and grown.placements.size == 303 - 3 * blocked
@@ -83,7 +84,7 @@ type Stretch = Int where 100 <= it <= 300
 type Slant = Int where -50 <= it <= 50
 type Count = Int where 3 <= it <= 5
 type Offset = Int where -20 <= it <= 20
-type Kind = bolt | nut
+type Part = bolt | nut
 type Beyond = Int where 0 <= it <= 700
 type Place = Int where -700 <= it <= 1300
 type Girth = u16 where it <= 400
@@ -96,8 +97,8 @@ data Design {
   slant: Slant,
   is_wide: Bool,
   size: (Count, Count),
-  mate: (Kind, Offset, Offset),
-  third: (Kind, Offset, Offset)?,
+  mate: (Part, Offset, Offset),
+  third: (Part, Offset, Offset)?,
 }
 
 fn Design.layout(self) -> Layout {
@@ -121,7 +122,7 @@ fn Layout.plot(self, beyond: [Beyond; 4]) -> Plot {
 fn Layout.expect_on_places(self, plot: Plot, grown: Extension<Int>) {
   (placed, wanted) = (objects_of(grown), @objects_in(plot))
   expect wanted.has_all(placed)
-  longer = max(@across.x.pow(2) + @across.y.pow(2), @down.x.pow(2) + @down.y.pow(2))
+  longer = max(@across.x.pow(2) + @across.y.pow(2), @down.x.pow(2) + @down.y.pow(2)).isqrt()
   for lost in wanted.difference(placed) { expect has_gap_near(grown, lost.position, longer) }
 }
 
@@ -284,5 +285,5 @@ test "a second call adds just what a budget held back, and reports the boulder" 
   expect objects_of(first).union(objects_of(second))
     == objects_of(extend_and_check(sample, plot, seed, 0.75, boulder, margin))
   expect second.gaps.all(gap => gap.reason is :no_room)
-  expect has_gap_near(second, at(0, -300), 300 * 300)
+  expect has_gap_near(second, at(0, -300), 300)
 }

@@ -2,8 +2,8 @@
 
 import arrangement { extend }
 import random
-import ./plots { at, square }
-import ./samples { Thing, checkerboard_by_eye, distance, meadow, random_scatter, scatter }
+import ./helpers/plots { at, square }
+import ./helpers/samples { Thing, checkerboard_by_eye, distance, meadow, random_scatter, scatter }
 
 test "every daisy has its poppy, and every poppy its daisies" {
   var rng = random.new(each(1, 2, 3))

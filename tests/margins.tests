@@ -1,21 +1,13 @@
 // Tests that a margin keeps objects and clumps whole, and reports what it leaves out.
 
-import arrangement { Extension, Point }
-import ./beds { bed, by_hand, checkers, right_kind }
-import ./checks { extend_and_check }
-import ./clumps { planting_sizes }
-import ./plots { Plot, at, box }
-import ./samples { Thing, pairs, things }
+import arrangement { Point }
+import ./helpers/beds { bed, by_hand, checkers, right_kind }
+import ./helpers/checks { extend_and_check }
+import ./helpers/plots { Plot, at, box }
+import ./helpers/results { has_gap_near, planting_sizes }
+import ./helpers/samples { Thing, pairs, things }
 
 fn board() -> List<Thing> { by_hand(checkers, 5, 4, (_, _) => (0, 0)) }
-
-pub fn has_edge_gap(grown: Extension<Int>, place: Point, reach: Int) -> Bool {
-  grown.gaps.any(gap => {
-    center = gap.area.center()
-    gap.reason is :edge
-      and (center.x - place.x).pow(2) + (center.y - place.y).pow(2) <= reach * reach
-  })
-}
 
 test "a checkerboard's outermost objects stay while they just fit, and then give edge gaps" {
   plot = box(-1020, -1020, 1620, 1220)
@@ -31,7 +23,7 @@ test "a checkerboard's outermost objects stay while they just fit, and then give
 
   for x in -1000..=1600 by 100 {
     for y in -1000..=1200 by 100 {
-      if x is -1000 | 1600 or y is -1000 | 1200 { expect has_edge_gap(short, at(x, y), 100) }
+      if x is -1000 | 1600 or y is -1000 | 1200 { expect has_gap_near(short, at(x, y), 100, :edge) }
     }
   }
 }
@@ -54,21 +46,21 @@ test "an object may touch a hole's slanting side, at any scale" {
   expect touching.placements.size == 601 and touching.gaps.is_empty()
   apart = extend_and_check(sample, plot, 1, 0.75, margin: 1)
   expect apart.placements.size == 600
-  expect has_edge_gap(apart, at(1000 * scale, 500 * scale), 100 * scale)
+  expect has_gap_near(apart, at(1000 * scale, 500 * scale), 100 * scale, :edge)
 }
 
 test "an object that would cover a whole hole is left out" {
   plot = Plot { ..bed(), holes: [[at(1203, 3), at(1206, 3), at(1203, 6)]] }
   expect extend_and_check(board(), plot, 1, 0.75).placements.size == 601
   grown = extend_and_check(board(), plot, 1, 0.75, margin: 0)
-  expect grown.placements.size == 600 and has_edge_gap(grown, at(1200, 0), 100)
+  expect grown.placements.size == 600 and has_gap_near(grown, at(1200, 0), 100, :edge)
   expect grown.placements.all(each => each.object.position != at(1200, 0))
 }
 
 test "a pair that the edge would cut is left out, with an edge gap" {
   grown = extend_and_check(pairs(), box(-1100, -1100, 2030, 2100), 1, 0.75, margin: 0)
   expect planting_sizes(grown) == List.filled(33, 2) and grown.gaps.all(gap => gap.reason is :edge)
-  for y in -1000..=2000 by 500 { expect has_edge_gap(grown, at(2000, y), 500) }
+  for y in -1000..=2000 by 500 { expect has_gap_near(grown, at(2000, y), 500, :edge) }
 }
 
 // Three pairs each way are too few for a perfect match everywhere, even where nothing is cut.
@@ -89,7 +81,7 @@ test "a pair among the others is finished only if the rest of it fits" {
 
   unfinished = extend_and_check(pairs(), plot, 1, 0.75, others, margin: 20)
   expect planting_sizes(unfinished) == List.filled(14, 2)
-  for y in -1000..=2000 by 500 { expect has_edge_gap(unfinished, at(2060, y), 500) }
+  for y in -1000..=2000 by 500 { expect has_gap_near(unfinished, at(2060, y), 500, :edge) }
 }
 
 test "a clump isn't cut by the end of the range of coordinates" {
@@ -100,7 +92,7 @@ test "a clump isn't cut by the end of the range of coordinates" {
   })
 
   grown = extend_and_check(sample, box(far - 1600, -100, far, 1100), 1, 0.75, margin: 0)
-  expect grown.placements.is_empty() and has_edge_gap(grown, at(far - 30, 500), 500)
+  expect grown.placements.is_empty() and has_gap_near(grown, at(far - 30, 500), 500, :edge)
 }
 
 test "the margin doesn't keep new objects from the others, which needn't fit" {

@@ -1,9 +1,10 @@
 // Tests that a grid or a row that's placed by hand keeps its order of kinds.
 
-import ./beds { Tile, Wobble, bed, by_hand, right_kind, with_one_moved }
-import ./checks { extend_and_check }
-import ./plots { Plot, box }
-import ./samples { Thing, things }
+import ./helpers/beds { Tile, Wobble, bed, by_hand, right_kind, with_one_moved }
+import ./helpers/checks { extend_and_check }
+import ./helpers/generated { AnyTile, Kind, names_of }
+import ./helpers/plots { Plot, box }
+import ./helpers/samples { Thing, things }
 
 const two_tulips_and_a_fern: Tile = [["tulip", "tulip", "fern"]]
 
@@ -98,19 +99,14 @@ test "the order carries on from an earlier call's objects, and across a path" {
   }
 }
 
-type Kind = tulip | fern | pebble
-type Length = Int where 1 <= it <= 3
-
 // Each sample has two whole repeats, and the start of a third.
 test "any tile of kinds keeps its order, however its objects wobble" (
-  kinds: [[Kind; 3]; 3],
-  width: Length,
-  height: Length,
+  kinds: AnyTile,
   wobbles: [[(Wobble, Wobble); 7]; 7],
   seed: u8,
 ) {
   set_time_limit(120s)
-  tile = kinds[..height].map(row => row[..width].map(kind => "{kind.name}"))
+  (tile, width, height) = (kinds.names(), kinds.width, kinds.height)
   sample = by_hand(tile, 2 * width + 1, 2 * height + 1, (i, k) => wobbles[i][k])
   grown = extend_and_check(sample, box(-450, -450, 1050, 1050), seed, 0.75)
   expect sample.size + grown.placements.size >= 15 * 15 * 9 / 10
@@ -125,6 +121,6 @@ test "any run of kinds keeps its order along a row, however its objects wobble" 
   seed: u8,
 ) {
   set_time_limit(120s)
-  run = kinds[..each(2..=6)].map(kind => "{kind.name}")
+  run = names_of(kinds[..each(2..=6)])
   expect is_in_order(by_hand([run], 2 * run.size + 1, 1, (i, _) => wobbles[i]), run, seed)
 }

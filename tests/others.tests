@@ -2,11 +2,13 @@
 
 import arrangement { Point, extend }
 import random
-import ./beds { Wobble, accents, bed, by_hand, right_kind }
-import ./checks { extend_and_check, objects_of }
+import ./helpers/beds { Wobble, accents, bed, by_hand, right_kind }
+import ./helpers/checks { extend_and_check }
+import ./helpers/generated { AnyTile, Quarters }
+import ./helpers/plots { at, box }
+import ./helpers/results { objects_of }
+import ./helpers/samples { Thing }
 import ./holes { expect_holes_shown }
-import ./plots { at, box }
-import ./samples { Thing }
 
 fn accent_grid() -> List<Thing> {
   by_hand(accents, 5, 5, (_, _) => (0, 0)).sorted_by(object => object.position.y)
@@ -44,18 +46,14 @@ test "any one object of the bed leaves the rest as they were" {
   expect objects_of(grown) == Set.of(rest).difference(Set.of([other])) and grown.gaps.is_empty()
 }
 
-type Kind = tulip | fern | pebble
-type Length = Int where 1 <= it <= 3
 type Down = Int where 100 <= it <= 190
-type Quarters = Int where 0 <= it <= 4
 type Margin = Int where 0 <= it <= 80
 type Picks = List<u16> where it.size <= 30
 type Form = row | grid | clumps
 
 // The others are any few of what the call gives without them, or those and its whole right side.
 test "other objects that agree with any exact pattern leave it the same, at any limit" (
-  kinds: [[Kind; 3]; 3],
-  size: (Length, Length),
+  kinds: AnyTile,
   down: Down,
   form: Form,
   picks: Picks,
@@ -65,8 +63,7 @@ test "other objects that agree with any exact pattern leave it the same, at any 
   seed: u8,
 ) {
   set_time_limit(120s)
-  (width, height) = size
-  tile = kinds[..height].map(row => row[..width].map(kind => "{kind.name}"))
+  (tile, width, height) = (kinds.names(), kinds.width, kinds.height)
   rows = if form is :row { 1 } else { 2 * height + 1 }
   var sample = by_hand(tile, 2 * width + 1, rows, (_, _) => (0, 0))
   for edit object in sample { object.position.y = object.position.y / 100 * down }
@@ -98,16 +95,14 @@ type Column = Int where 8 <= it <= 12
 type Row = Int where 0 <= it <= 6
 
 test "one that's in its place leaves any hand-placed grid or row in order" (
-  kinds: [[Kind; 3]; 3],
-  size: (Length, Length),
+  kinds: AnyTile,
   wobbles: [[(Wobble, Wobble); 7]; 7],
   is_row: Bool,
   place: (Column, Row),
   seed: u8,
 ) {
   set_time_limit(120s)
-  (width, height) = size
-  tile = kinds[..height].map(row => row[..width].map(kind => "{kind.name}"))
+  (tile, width, height) = (kinds.names(), kinds.width, kinds.height)
   sample = by_hand(tile, 7, if is_row { 1 } else { 7 }, (i, k) => wobbles[i][k])
   position = at(place.0 * 100, if is_row { 0 } else { place.1 * 100 })
   other = Thing { kind: right_kind(tile, position), position, radius: 15, payload: 0 }

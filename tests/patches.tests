@@ -2,10 +2,10 @@
 // own.
 
 import arrangement { Coordinate }
-import ./checks { extend_and_check }
-import ./margins { has_edge_gap }
-import ./plots { Plot, at, box }
-import ./samples { checkerboard, meadow, things }
+import ./helpers/checks { extend_and_check }
+import ./helpers/plots { Plot, at, box }
+import ./helpers/results { has_gap_near }
+import ./helpers/samples { checkerboard, distance, meadow, things }
 import ./seams { expect_checkerboard }
 
 // The patch may start anywhere, but one tile says where all the rest belong.
@@ -31,13 +31,13 @@ test "a distant checkerboard has its corner" {
 test "a row is copied along a distant line" { expect_whole_fence(5000, 0, each(0..5)) }
 
 type Place = Int where 5000 <= it <= 5999
-type Length = Int where 200 <= it <= 700
+type Extent = Int where 200 <= it <= 700
 
 test "a checkerboard is whole in any distant rectangle, diamond or triangle" (
   x: Place,
   y: Place,
-  width: Length,
-  height: Length,
+  width: Extent,
+  height: Extent,
   seed: u8,
 ) {
   set_time_limit(120s)
@@ -62,7 +62,7 @@ type Distance = Int where 200 <= it <= 800
 // The sample can be laid over the near edge of some of these, and only just.
 test "a checkerboard is whole at any distance, whether or not it's in step" (
   distance: Distance,
-  y: Length,
+  y: Extent,
   seed: u8,
 ) {
   set_time_limit(120s)
@@ -86,8 +86,8 @@ test "with a margin, a row finds any distant strip that it fits in" (
 test "with a margin, a distant checkerboard is whole as far as it fits" (
   x: Place,
   y: Place,
-  width: Length,
-  margin: Length,
+  width: Extent,
+  margin: Extent,
   seed: u8,
 ) {
   set_time_limit(120s)
@@ -102,7 +102,7 @@ test "with a margin, a distant checkerboard is whole as far as it fits" (
       if plot.has_disc(place, inset) {
         fitting += 1
       } else if plot.has(place) {
-        expect has_edge_gap(grown, place, 100)
+        expect has_gap_near(grown, place, 100, :edge)
       }
     }
   }

@@ -1,14 +1,14 @@
 // Tests any budget against the same call with none.
 
 import arrangement { Extension, Gap, Placement, Point, Rectangle }
-import ./beds { Wobble, by_hand, checkers }
-import ./budgets { has_budget_gap }
-import ./checks { extend_and_check }
-import ./plots { Plot, at, box, is_among, square }
-import ./samples { Thing, meadow, scatter, things }
+import ./helpers/beds { Wobble, by_hand, checkers }
+import ./helpers/checks { extend_and_check }
+import ./helpers/generated { AnyThing, AnyTile, Quarters, SmallRadius, Tens, things_from }
+import ./helpers/plots { Plot, at, box, is_among, square }
+import ./helpers/results { has_gap_near }
+import ./helpers/samples { Thing, meadow, scatter, things }
 
 type Percent = Int where 0 <= it <= 110
-type Quarters = Int where 0 <= it <= 4
 type Margin = u8 where it <= 60
 
 // Returns the first objects, but not part of a planting if they have to be whole.
@@ -48,19 +48,12 @@ fn extend_and_compare(
   (grown, full.placements[grown.placements.size..].map(each => each.object))
 }
 
-type Kind = tulip | fern | pebble
-type Place = Int where -10 <= it <= 10
-type Girth = u8 where it <= 30
-type Rows = List<(Kind, Place, Place, Girth)> where it.size <= 40
-
-fn things_from(rows: Rows) -> List<Thing> {
-  things(rows.map(((kind, x, y, radius)) => (kind.name, x * 10, y * 10, u16(radius))))
-}
+type Rows = List<AnyThing> where it.size <= 40
 
 test "any budget gives the first objects, for any sample, region and neighbors" (
   rows: Rows,
   others: Rows,
-  corners: List<(Place, Place)>,
+  corners: List<(Tens, Tens)>,
   allowed: Quarters,
   margin: Margin?,
   share: Percent,
@@ -99,30 +92,27 @@ test "any budget gives a meadow's first objects, and a budget gap near each one 
   }
 }
 
-type Length = Int where 1 <= it <= 3
 type Beyond = Int where 0 <= it <= 300
 
 test "in any grid or row within 2%, each object that's held back has a budget gap within a step" (
-  kinds: [[Kind; 3]; 3],
-  size: (Length, Length),
+  kinds: AnyTile,
   wobbles: [[(Wobble, Wobble); 7]; 7]?,
   is_row: Bool,
   beyond: [Beyond; 4],
-  boulder: (Place, Place, Girth),
+  boulder: (Tens, Tens, SmallRadius),
   allowed: Quarters,
   margin: Margin?,
   share: Percent,
   seed: u8,
 ) {
   set_time_limit(120s)
-  (width, height) = size
-  tile = kinds[..height].map(row => row[..width].map(kind => "{kind.name}"))
+  (tile, width, height) = (kinds.names(), kinds.width, kinds.height)
   rows = if is_row { 1 } else { 2 * height + 1 }
   sample = by_hand(tile, 2 * width + 1, rows, (i, k) => wobbles.map(all => all[i][k]) else (0, 0))
   plot = box(-beyond[0], -beyond[1], width * 200 + beyond[2], (rows - 1) * 100 + beyond[3])
   others = things([("boulder", boulder.0 * 50, boulder.1 * 50, u16(boulder.2))])
   (grown, lost) = extend_and_compare(sample, plot, seed, allowed, others, margin, share)
-  for object in lost { expect has_budget_gap(grown, object.position) }
+  for object in lost { expect has_gap_near(grown, object.position, 100, :budget) }
 }
 
 test "in an exact lattice of clumps, each object that's held back is in a budget gap" (
@@ -160,7 +150,8 @@ test "a budget stops a distant patch too" {
   sample = by_hand(checkers, 5, 4, (_, _) => (0, 0))
   plot = box(9000, 9000, 9999, 9999)
   (grown, lost) = extend_and_compare(sample, plot, 1, 3, [], each(none, some(0)), each(0, 1, 50))
-  expect not lost.is_empty() and lost.all(object => has_budget_gap(grown, object.position))
+  expect not lost.is_empty()
+    and lost.all(object => has_gap_near(grown, object.position, 100, :budget))
 }
 
 test "no budget gap is wholly outside the region, or among the sample's own objects" {

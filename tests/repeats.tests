@@ -1,8 +1,9 @@
 // Tests that an exact pattern carries on as it began, however long its repeat is.
 
-import ./checks { extend_and_check }
-import ./plots { Plot, at, box }
-import ./samples { Thing }
+import ./helpers/checks { extend_and_check }
+import ./helpers/generated { AnyTile, Kind, names_of }
+import ./helpers/plots { Plot, at, box }
+import ./helpers/samples { Thing }
 
 // Returns what a tile of kinds, 100 apart and repeated from `origin`, has in the plot.
 fn tiling(tile: [List<Text>], origin: u8, plot: Plot) -> List<Thing> {
@@ -39,19 +40,10 @@ test "a grid keeps an accent at every other place of every other row" {
   expect_tiling(tile, 0, box(0, 0, 400, 400), box(-600, -600, 1000, 1000), each(1, 2))
 }
 
-type Kind = tulip | fern | pebble
-type Length = Int where 1 <= it <= 3
-
 // Each sample has two whole repeats, and the start of a third.
-test "any tile that's repeated across and down carries on" (
-  kinds: [[Kind; 3]; 3],
-  width: Length,
-  height: Length,
-  origin: u8,
-  seed: u8,
-) {
+test "any tile that's repeated across and down carries on" (kinds: AnyTile, origin: u8, seed: u8) {
   set_time_limit(120s)
-  tile = kinds[..height].map(row => row[..width].map(kind => "{kind.name}"))
+  (tile, width, height) = (kinds.names(), kinds.width, kinds.height)
   shown = box(origin, origin, origin + width * 200, origin + height * 200)
   expect_tiling(tile, origin, shown, box(-300, -300, 1000, 1000), seed)
 }
@@ -63,7 +55,7 @@ test "any run of kinds that's repeated along a row carries on" (
 ) {
   set_time_limit(120s)
   length = each(2..=6)
-  tile: List<List<Text>> = [kinds[..length].map(kind => "{kind.name}")]
+  tile: List<List<Text>> = [names_of(kinds[..length])]
   shown = box(origin, origin, origin + length * 200, origin)
   expect_tiling(tile, origin, shown, box(-1500, origin, 1900, origin), seed)
 }

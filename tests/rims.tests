@@ -1,11 +1,12 @@
 // Tests that a margin stops an exact pattern short, and otherwise leaves it as it is.
 
 import arrangement { Extension }
-import ./beds { Tile, by_hand, checkers, right_kind }
-import ./checks { extend_and_check }
-import ./margins { has_edge_gap }
-import ./plots { Plot, at, box }
-import ./samples { Thing, things }
+import ./helpers/beds { Tile, checkers, right_kind }
+import ./helpers/checks { extend_and_check }
+import ./helpers/generated { AnyTile }
+import ./helpers/plots { Plot, at, box }
+import ./helpers/results { has_gap_near }
+import ./helpers/samples { Thing, things }
 
 type Clump = List<Thing>
 
@@ -43,7 +44,7 @@ fn expect_cut_short(
       expected.extend(clump)
     } else {
       for object in clump {
-        expect not plot.has(object.position) or has_edge_gap(grown, object.position, 100)
+        expect not plot.has(object.position) or has_gap_near(grown, object.position, 100, :edge)
       }
     }
   }
@@ -95,8 +96,6 @@ test "a lattice of close columns of clumps stops short, wherever the edge is" {
   expect grown.gaps.all(gap => gap.reason is :edge)
 }
 
-type Kind = tulip | fern | pebble
-type Length = Int where 1 <= it <= 3
 type Margin = Int where 0 <= it <= 300
 type Place = Int where -300 <= it <= 1100
 
@@ -115,16 +114,14 @@ fn field(edges: [Place; 4], post: (Place, Place)) -> Plot {
 }
 
 test "any exact grid stops short of any edge, with edge gaps alone" (
-  kinds: [[Kind; 3]; 3],
-  size: (Length, Length),
+  kinds: AnyTile,
   edges: [Place; 4],
   post: (Place, Place),
   margin: Margin,
   seed: u8,
 ) {
   set_time_limit(120s)
-  (width, height) = size
-  tile = kinds[..height].map(row => row[..width].map(kind => "{kind.name}"))
+  (tile, width, height) = (kinds.names(), kinds.width, kinds.height)
   shown = box(0, 0, width * 200, height * 200)
   grown = expect_cut_short(tiling(tile), shown, field(edges, post), margin, 0.75, seed)
   expect grown.gaps.all(gap => gap.reason is :edge)

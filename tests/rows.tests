@@ -2,10 +2,12 @@
 // unfinished.
 
 import arrangement { Extension, Point }
-import ./beds { Tile, Wobble, accents, right_kind }
-import ./checks { extend_and_check, has_gap_near }
-import ./plots { Plot, at, box }
-import ./samples { Thing, things }
+import ./helpers/beds { Tile, Wobble, accents, right_kind }
+import ./helpers/checks { extend_and_check }
+import ./helpers/generated { AnyTile, Kind, names_of }
+import ./helpers/plots { Plot, at, box }
+import ./helpers/results { has_gap_near }
+import ./helpers/samples { Thing, things }
 
 // Column i and row k have their place at (100i, k times `down`).
 fn kind_at(tile: Tile, down: Int, point: Point) -> Text {
@@ -45,19 +47,16 @@ test "a short last row is no clump, and doesn't shuffle the kinds" {
   grown = extend_and_check(sample, plot, each(1..=20), 0.75)
   bare = bare_places(sample, accents, 150, plot, grown)
   expect grown.clumps.size == count and grown.placements.size + bare.size == 513 - count
-  expect bare.all(place => count is 32 | 33 and has_gap_near(grown, place, 150 * 150))
+  expect bare.all(place => count is 32 | 33 and has_gap_near(grown, place, 150))
 }
 
-type Kind = tulip | fern | pebble
-type Length = Int where 1 <= it <= 3
 type Down = Int where 100 <= it <= 300
 type Side = top | bottom | left | right
 
 // The full rows have two whole repeats and the start of a third, and are too long to be clumps.
 // `is_placed` says which objects the unfinished one has, wherever they are along it.
 test "any grid keeps its order and reports its losses, with any unfinished row or column" (
-  kinds: [[Kind; 3]; 3],
-  size: (Length, Length),
+  kinds: AnyTile,
   down: Down,
   wobbles: [[(Wobble, Wobble); 9]; 9]?,
   side: Side,
@@ -65,8 +64,7 @@ test "any grid keeps its order and reports its losses, with any unfinished row o
   seed: u8,
 ) {
   set_time_limit(120s)
-  (width, height) = size
-  tile = kinds[..height].map(row => row[..width].map(kind => "{kind.name}"))
+  (tile, width, height) = (kinds.names(), kinds.width, kinds.height)
   (columns, rows) = (max(2 * width + 1, 5), 2 * height + 1)
   var cells = List.filled_by(columns * rows, n => (n % columns, n / columns))
   for n in 0..if side is :top | :bottom { columns } else { rows } {
@@ -89,7 +87,7 @@ test "any grid keeps its order and reports its losses, with any unfinished row o
   grown = extend_and_check(sample, plot, seed, 0.75)
   expect grown.clumps.size == sample.size
   bare = bare_places(sample, tile, down, plot, grown)
-  expect bare.size <= 20 and bare.all(place => has_gap_near(grown, place, down * down))
+  expect bare.size <= 20 and bare.all(place => has_gap_near(grown, place, down))
 }
 
 fn exact_grid(tile: Tile, down: Int) -> List<Thing> {
@@ -115,11 +113,11 @@ test "any oblong grid keeps its order and reports its losses, beyond any boulder
   seed: u8,
 ) {
   set_time_limit(120s)
-  tile = kinds[..].map(row => row[..].map(kind => "{kind.name}"))
+  tile = kinds[..].map(row => names_of(row))
   sample = exact_grid(tile, down)
   plot = box(-50, -39 * down / 2, 650, 13 * down / 2)
   boulder = things([("boulder", 300, -100 - Int(girth), girth)])
   grown = extend_and_check(sample, plot, seed, each(0.0, 0.75), boulder)
   bare = bare_places(sample, tile, down, plot, grown)
-  expect bare.all(place => has_gap_near(grown, place, down * down))
+  expect bare.all(place => has_gap_near(grown, place, down))
 }

@@ -1,27 +1,18 @@
 // Tests the rules in NOTES.md from outside.
 
 import arrangement { Coordinate, Point }
-import ./checks { extend_and_check, squared_distance }
-import ./plots { Plot, at, box, square }
-import ./samples { Thing, meadow, scatter, things }
-
-type Kind = ant | bee | cat
-type Place = Int where -10 <= it <= 10
-type Girth = u8 where it <= 30
-type Quarters = Int where 0 <= it <= 4
-type Row = (Kind, Place, Place, Girth)
-
-fn things_from(rows: [Row]) -> List<Thing> {
-  things(rows.map(((kind, x, y, radius)) => (kind.name, x * 10, y * 10, u16(radius))))
-}
+import ./helpers/checks { extend_and_check, squared_distance }
+import ./helpers/generated { AnyThing, Kind, Quarters, SmallRadius, Tens, things_from }
+import ./helpers/plots { Plot, at, box, square }
+import ./helpers/samples { Thing, meadow, scatter, things }
 
 test "the rules hold for any sample, region and neighbors" (
-  rows: List<Row>,
-  others: List<Row>,
-  corners: List<(Place, Place)>,
-  hole: List<(Place, Place)>,
+  rows: List<AnyThing>,
+  others: List<AnyThing>,
+  corners: List<(Tens, Tens)>,
+  hole: List<(Tens, Tens)>,
   allowed: Quarters,
-  margin: Girth,
+  margin: SmallRadius,
   seed: u8,
 ) {
   set_time_limit(120s)

@@ -2,10 +2,10 @@
 // there's only one right answer.
 
 import arrangement { Point }
-import ./beds { by_hand, checkers, right_kind }
-import ./checks { extend_and_check }
-import ./plots { Plot, at, box }
-import ./samples { Thing, checkerboard }
+import ./helpers/beds { by_hand, checkers, right_kind }
+import ./helpers/checks { extend_and_check }
+import ./helpers/plots { Plot, at, box }
+import ./helpers/samples { Thing, checkerboard }
 
 // Expects just the objects that a checkerboard through `origin` has in the plot, and no gaps.
 // Returns their positions, in the order that they were placed.

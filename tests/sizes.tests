@@ -1,11 +1,12 @@
 // Tests that a grid or a row keeps the order of radii that repeat exactly.
 
 import arrangement { Extension }
-import ./beds { Tile, Wobble, accents, bed, right_kind }
-import ./checks { extend_and_check }
+import ./helpers/beds { Tile, Wobble, accents, bed, right_kind }
+import ./helpers/checks { extend_and_check }
+import ./helpers/generated { AnyTile, Kind, Length, names_of }
+import ./helpers/plots { at, box }
+import ./helpers/samples { Thing }
 import ./holes { expect_holes_shown }
-import ./plots { at, box }
-import ./samples { Thing }
 
 // Rows of radii, which repeat across and down.
 type Sizes = List<List<u8>>
@@ -82,23 +83,21 @@ test "radii that don't repeat are mixed, and leave the kinds in order" {
   expect Set.of(grown.placements.map(each => each.object.radius)).size == 6
 }
 
-type Kind = tulip | fern | pebble
 type Girth = Int where 1 <= it <= 3
-type Length = Int where 1 <= it <= 3
 type Run = Int where 1 <= it <= 6
 
 // Each sample has two whole repeats of each tile, and the start of a third.
 test "any tile of sizes keeps its order beside any tile of kinds, however the objects wobble" (
-  kinds: [[Kind; 3]; 3],
+  kinds: AnyTile,
   girths: [[Girth; 3]; 3],
-  shapes: [(Length, Length); 2],
+  shape: (Length, Length),
   wobbles: [(Wobble, Wobble); 49]?,
   margin: u8?,
   seed: u8,
 ) {
   set_time_limit(120s)
-  [(width, height), (across, down)] = shapes
-  tile = kinds[..height].map(row => row[..width].map(kind => "{kind.name}"))
+  (across, down) = shape
+  (tile, width, height) = (kinds.names(), kinds.width, kinds.height)
   sizes = girths[..down].map(row => row[..across].map(girth => u8(girth * 10)))
   (columns, rows) = (2 * max(width, across) + 1, 2 * max(height, down) + 1)
   sample = sized(tile, sizes, columns, rows, n => wobbles.map(all => all[n]) else (0, 0))
@@ -107,7 +106,7 @@ test "any tile of sizes keeps its order beside any tile of kinds, however the ob
   expect_in_order(tile, sizes, grown)
   lacking = expect_holes_shown(sample, tile, plot, grown)
   expect lacking.size <= grown.placements.size
-  if wobbles is none and margin is none and shapes[0] == shapes[1] { expect lacking.is_empty() }
+  if wobbles is none and margin is none and shape == (width, height) { expect lacking.is_empty() }
 }
 
 test "any run of sizes keeps its order beside any run of kinds, however the objects wobble" (
@@ -118,7 +117,7 @@ test "any run of sizes keeps its order beside any run of kinds, however the obje
   seed: u8,
 ) {
   set_time_limit(120s)
-  tile: Tile = [kinds[..lengths.0].map(kind => "{kind.name}")]
+  tile: Tile = [names_of(kinds[..lengths.0])]
   sizes: Sizes = [girths[..lengths.1].map(girth => u8(girth * 10))]
   count = 2 * max(lengths.0, lengths.1) + 1
   sample = sized(tile, sizes, count, 1, n => wobbles.map(all => all[n]) else (0, 0))

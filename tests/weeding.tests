@@ -1,9 +1,9 @@
 // Tests that a margin does better by a meadow than weeding it would.
 
 import arrangement { Extension }
-import ./checks { extend_and_check }
-import ./plots { Plot, at, box }
-import ./samples { Thing, meadow }
+import ./helpers/checks { extend_and_check }
+import ./helpers/plots { Plot, at, box }
+import ./helpers/samples { Thing, meadow }
 
 // This is where the demo has it.
 fn sample() -> List<Thing> {

@@ -1,24 +1,13 @@
 // Checks a result against the rules in NOTES.md, by slow searches that share nothing with the
 // package.
 
-import arrangement { Extension, Placement, Point, extend }
+import arrangement { Extension, Placement, extend }
 import random
 import ./plots { Plot, is_among }
 import ./samples { Thing }
 
 pub fn squared_distance(a: Thing, b: Thing) -> Int {
   (a.position.x - b.position.x).pow(2) + (a.position.y - b.position.y).pow(2)
-}
-
-pub fn objects_of(grown: Extension<Int>) -> Set<Thing> {
-  Set.of(grown.placements.map(each => each.object))
-}
-
-pub fn has_gap_near(grown: Extension<Int>, place: Point, squared_reach: Int) -> Bool {
-  grown.gaps.any(gap => {
-    center = gap.area.center()
-    (center.x - place.x).pow(2) + (center.y - place.y).pow(2) <= squared_reach
-  })
 }
 
 fn clearance(a: Thing, b: Thing) -> Int { squared_distance(a, b).isqrt() - a.radius - b.radius }

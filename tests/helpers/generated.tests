@@ -1,0 +1,28 @@
+// Types whose values the tests have generated for them, and what's made from those.
+
+import ./beds { Tile }
+import ./samples { Thing, things }
+
+pub type Kind = tulip | fern | pebble
+
+// A limit on the error, in quarters.
+pub type Quarters = Int where 0 <= it <= 4
+
+pub type Length = Int where 1 <= it <= 3
+
+// A tile of up to three kinds by three.
+pub data AnyTile { kinds: [[Kind; 3]; 3], width: Length, height: Length }
+
+pub fn AnyTile.names(self) -> Tile { @kinds[..@height].map(row => names_of(row[..@width])) }
+
+pub fn names_of(kinds: [Kind]) -> List<Text> { kinds.map(kind => "{kind.name}") }
+
+pub type Tens = Int where -10 <= it <= 10
+pub type SmallRadius = u8 where it <= 30
+
+// An object with its position in tens, so that some overlap or share a center.
+pub type AnyThing = (Kind, Tens, Tens, SmallRadius)
+
+pub fn things_from(rows: [AnyThing]) -> List<Thing> {
+  things(rows.map(((kind, x, y, radius)) => (kind.name, x * 10, y * 10, u16(radius))))
+}
