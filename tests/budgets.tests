@@ -1,13 +1,11 @@
 // Tests that a budget stops the growth short, and reports the ground that's left.
 
 import arrangement { Extension }
-import ./helpers/beds { bed, by_hand, checkers }
 import ./helpers/checks { extend_and_check }
-import ./helpers/plots { at, box }
+import ./helpers/grids { bed, checkerboard, posts }
+import ./helpers/plots { box }
 import ./helpers/results { has_gap_near }
-import ./helpers/samples { Thing, meadow, pairs }
-
-fn board() -> List<Thing> { by_hand(checkers, 5, 4, (_, _) => (0, 0)) }
+import ./helpers/samples { meadow, moved_by, pairs }
 
 // Expects the first objects of the full result, and a budget gap within 100 of each of the rest.
 fn expect_first(count: Size, grown: Extension<Int>, full: Extension<Int>) {
@@ -18,36 +16,31 @@ fn expect_first(count: Size, grown: Extension<Int>, full: Extension<Int>) {
 }
 
 test "a checkerboard gets its first objects, and a budget gap at each other place" {
-  full = extend_and_check(board(), bed(), 1, 0.75)
+  full = extend_and_check(checkerboard.sample(), bed(), 1, 0.75)
   expect full.placements.size == 601 and full.gaps.is_empty()
   budget = each(0, 100, 600)
-  grown = extend_and_check(board(), bed(), 1, 0.75, budget: budget)
+  grown = extend_and_check(checkerboard.sample(), bed(), 1, 0.75, budget: budget)
   expect_first(budget, grown, full)
   expect grown.gaps.all(gap => gap.reason is :budget)
   expect grown.clumps == List<List<Size>>.filled_by(20, i => [i])
 }
 
 test "a budget that's enough for the checkerboard changes nothing" {
-  grown = extend_and_check(board(), bed(), 1, 0.75, budget: each(601, 1_000_000))
-  expect grown == extend_and_check(board(), bed(), 1, 0.75)
+  grown = extend_and_check(checkerboard.sample(), bed(), 1, 0.75, budget: each(601, 1_000_000))
+  expect grown == extend_and_check(checkerboard.sample(), bed(), 1, 0.75)
 }
 
 test "a row spends its budget at both ends" {
-  posts = by_hand([["post"]], 4, 1, (_, _) => (0, 0))
   strip = box(-1050, -15, 1350, 15)
-  full = extend_and_check(posts, strip, 1, 0.75)
-  grown = extend_and_check(posts, strip, 1, 0.75, budget: 5)
+  full = extend_and_check(posts.sample(), strip, 1, 0.75)
+  grown = extend_and_check(posts.sample(), strip, 1, 0.75, budget: 5)
   expect grown.placements.map(each => each.object.position.x) == [400, -100, 500, -200, -300]
   expect full.placements.size == 20
   expect_first(5, grown, full)
 }
 
 test "the demo's meadow keeps its gaps if the budget is just enough, and stops short if it isn't" {
-  sample = meadow().map(object => Thing {
-    ..object,
-    position: at(object.position.x + 4900, object.position.y + 3300),
-  })
-
+  sample = moved_by(meadow(), 4900, 3300)
   field = box(0, 0, 10000, 7000)
   full = extend_and_check(sample, field, 1, 0.75)
   expect full.placements.size == 256 and full.gaps.size == 4
@@ -60,11 +53,15 @@ test "the demo's meadow keeps its gaps if the budget is just enough, and stops s
 
 test "edge gaps stay as they are if the budget is just enough" {
   plot = box(-1020, -1020, 1620, 1220)
-  full = extend_and_check(board(), plot, 1, 0.0, margin: 6)
+  full = extend_and_check(checkerboard.sample(), plot, 1, 0.0, margin: 6)
   expect full.placements.size == 505 and full.gaps.size == 96
   expect full.gaps.all(gap => gap.reason is :edge)
-  expect extend_and_check(board(), plot, 1, 0.0, margin: 6, budget: 505) == full
-  expect_first(504, extend_and_check(board(), plot, 1, 0.0, margin: 6, budget: 504), full)
+  expect extend_and_check(checkerboard.sample(), plot, 1, 0.0, margin: 6, budget: 505) == full
+  expect_first(
+    504,
+    extend_and_check(checkerboard.sample(), plot, 1, 0.0, margin: 6, budget: 504),
+    full,
+  )
 }
 
 test "with no margin a budget cuts a pair, and the half that's held back is in a budget gap" {

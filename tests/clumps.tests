@@ -1,15 +1,15 @@
 // Tests the clumps and plantings that a caller is told.
 
-import ./helpers/beds { by_hand, checkers }
 import ./helpers/checks { extend_and_check }
-import ./helpers/plots { at, box, square }
+import ./helpers/grids { Grid, checkerboard, small_checkerboard }
+import ./helpers/plots { box, square }
 import ./helpers/results { planting_sizes }
-import ./helpers/samples { checkerboard, meadow, pairs, things }
+import ./helpers/samples { meadow, pairs, things }
 
 test "the result lists the sample's clumps, and a lone object is a clump of one" {
   expect extend_and_check(meadow(), square(0), 1, 0.75).clumps
     == [[0, 1, 2, 3], [4, 5, 6], [7, 8, 9, 10], [11, 12, 13], [14, 15], [16], [17, 18], [19]]
-  expect extend_and_check(checkerboard(at(0, 0)), square(0), 1, 0.75).clumps
+  expect extend_and_check(small_checkerboard.sample(), square(0), 1, 0.75).clumps
     == List<List<Size>>.filled_by(20, i => [i])
 }
 
@@ -24,7 +24,7 @@ test "a clump that the edge cuts is one planting, and what finishes it is anothe
 }
 
 test "one far-off object makes all the rest a single clump" {
-  board = by_hand(checkers, 5, 4, (_, _) => (0, 0)).sorted_by(object => object.position.y)
+  board = Grid { ..checkerboard, listing: :by_rows }.sample()
   sample = board + things([("tulip", 3000, 2000, 15)])
   expect extend_and_check(sample, square(0), each(1..=5), 0.75).clumps
     == [List<Size>.filled_by(20, i => i), [20]]

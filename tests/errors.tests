@@ -2,29 +2,29 @@
 
 import arrangement { Placement, extend }
 import random
-import ./helpers/beds { bed, with_one_moved }
 import ./helpers/checks { extend_and_check }
+import ./helpers/grids { bed, checkerboard, posts, small_checkerboard }
 import ./helpers/plots { at, box, square }
-import ./helpers/samples { Thing, checkerboard, distance, meadow, random_scatter, scatter, things }
+import ./helpers/samples { Thing, distance, meadow, random_scatter, scatter, things }
 
-// Four studs surround the place for a tile, and each is smaller than the sample's by the same
+// Four ferns surround the place for a tulip, and each is smaller than the sample's by the same
 // amount. The sample's spots are 77 wide, and a partner is wholly unlike at three quarters of that.
 test "an object and a gap both report an error that can be worked out by hand" {
   radius = each(10, 7, 1)
   expected = F64(10 - radius) / (77.0 * 0.75)
-  studs = things(
+  ferns = things(
     [(-100, 0), (100, 0), (0, -100), (0, 100)].map(
-      ((x, y)) => ("stud"[..], 9000 + x, 9000 + y, u16(radius))
+      ((x, y)) => ("fern"[..], 9000 + x, 9000 + y, u16(radius))
     )
   )
 
   plot = box(9000, 9000, 9000, 9000)
-  filled = extend_and_check(checkerboard(at(0, 0)), plot, 1, 0.2, studs)
-  expect filled.placements is [tile]
-    and tile.error is some(measured)
+  filled = extend_and_check(small_checkerboard.sample(), plot, 1, 0.2, ferns)
+  expect filled.placements is [tulip]
+    and tulip.error is some(measured)
     and (measured - expected).abs() < 1e-9
   if radius == 10 { return }
-  refused = extend_and_check(checkerboard(at(0, 0)), plot, 1, expected - 0.01, studs)
+  refused = extend_and_check(small_checkerboard.sample(), plot, 1, expected - 0.01, ferns)
   expect refused.gaps.all(gap => gap.reason is :no_match)
   expect refused.gaps is [gap] and gap.best_error is some(error) and (error - expected).abs() < 1e-9
 }
@@ -59,24 +59,22 @@ test "the limit is 0.75 unless the caller gives one" {
 }
 
 test "an exact checkerboard's objects each report a measured error of 0" {
-  sample = with_one_moved([["tulip", "fern"], ["fern", "tulip"]], 5, 4, 0)
-  grown = extend_and_check(sample, bed(), 1, 0.0)
+  grown = extend_and_check(checkerboard.sample(), bed(), 1, 0.0)
   expect grown.placements.size == 601 and grown.gaps.is_empty()
   expect grown.placements.all(each => each.error == 0.0)
 }
 
 test "the first post of a distant fence reports no error, and the rest a measured one" {
-  row = things(List.filled_by(4, i => ("post"[..], i * 100, 0, u16(15))))
-  posts = extend_and_check(row, box(5000, 5000, 6999, 5000), 1, 0.75).placements
-  across = posts.map(each => each.object.position.x).sorted()
+  fence = extend_and_check(posts.sample(), box(5000, 5000, 6999, 5000), 1, 0.75).placements
+  across = fence.map(each => each.object.position.x).sorted()
   expect across == List.filled_by(20, i => across[0] + i * 100)
-  expect posts[0].error is none and posts[1..].all(each => each.error is not none)
+  expect fence[0].error is none and fence[1..].all(each => each.error is not none)
 }
 
 // The region is out of a match's sight, but the sample can be laid over both.
 test "an object that's lined up from afar reports no error" {
-  grown = extend_and_check(checkerboard(at(0, 0)), box(690, 90, 710, 110), each(1, 2), 0.75)
-  expect grown.placements is [stud] and stud.object.position == at(700, 100) and stud.error is none
+  grown = extend_and_check(small_checkerboard.sample(), box(690, 90, 710, 110), each(1, 2), 0.75)
+  expect grown.placements is [fern] and fern.object.position == at(700, 100) and fern.error is none
 }
 
 // Whether the page has an object that's just where the sample has a neighbor of the one copied.

@@ -2,8 +2,9 @@
 
 import arrangement { Extension, Point }
 import ./helpers/checks { extend_and_check, squared_distance }
+import ./helpers/grids { Grid, posts, small_checkerboard }
 import ./helpers/plots { Plot, at, box, square }
-import ./helpers/samples { Thing, checkerboard, meadow, scatter, things }
+import ./helpers/samples { Thing, meadow, scatter, things }
 
 fn is_in_gap(point: Point, grown: Extension<Int>) -> Bool {
   grown.gaps.any(gap => gap.area.has(point))
@@ -45,8 +46,9 @@ fn crescent() -> Plot {
 // as far as a match sees. In a checkerboard, it's the middle of a square.
 test "all the ground is near an object or in a gap, whatever the shape and the limit" {
   set_time_limit(120s)
+  board = Grid { ..small_checkerboard, across: 400, down: 400 }.sample()
   (sample, reach, gap_reach) =
-    each((meadow(), 900, 1650), (scatter(), 800, 1250), (checkerboard(at(0, 0), 400), 300, 300))
+    each((meadow(), 900, 1650), (scatter(), 800, 1250), (board, 300, 300))
   plot = each(square(3500), crescent())
   grown = extend_and_check(sample, plot, each(1..=5), each(0.0, 0.2, 0.75, 1.0))
   expect_no_bare_ground(sample, plot, grown, reach, gap_reach)
@@ -64,7 +66,7 @@ test "all the ground that a margin leaves bare is near an object or in a gap" {
 
 // No error can be measured there, so even the loosest limit doesn't help.
 test "the ground beside a row is reported, with no error" {
-  row = things(List.filled_by(4, i => ("post"[..], i * 100, 0, u16(10))))
+  row = Grid { ..posts, sizes: [[10]] }.sample()
   plot = box(-400, -150, 700, 149)
   grown = extend_and_check(row, plot, each(1, 2), 1.0)
   expect grown.gaps.all(gap => gap.best_error is none and gap.reason is :no_match)
@@ -89,7 +91,7 @@ test "where a boulder takes an object's place, there's a gap" (
   seed: u8,
 ) {
   set_time_limit(120s)
-  sample = checkerboard(at(0, 0))
+  sample = small_checkerboard.sample()
   others = things(boulders.map(((x, y, radius)) => ("boulder"[..], x, y, u16(radius))))
   grown = extend_and_check(sample, box(-500, -500, 900, 900), seed, 0.1, others)
   page = sample + grown.placements.map(placement => placement.object)

@@ -1,24 +1,22 @@
 // Tests that a margin keeps objects and clumps whole, and reports what it leaves out.
 
 import arrangement { Point }
-import ./helpers/beds { bed, by_hand, checkers, right_kind }
 import ./helpers/checks { extend_and_check }
+import ./helpers/grids { bed, checkerboard }
 import ./helpers/plots { Plot, at, box }
 import ./helpers/results { has_gap_near, planting_sizes }
-import ./helpers/samples { Thing, pairs, things }
-
-fn board() -> List<Thing> { by_hand(checkers, 5, 4, (_, _) => (0, 0)) }
+import ./helpers/samples { Thing, moved_by, pairs, things }
 
 test "a checkerboard's outermost objects stay while they just fit, and then give edge gaps" {
   plot = box(-1020, -1020, 1620, 1220)
-  snug = extend_and_check(board(), plot, 1, 0.0, margin: 5)
+  snug = extend_and_check(checkerboard.sample(), plot, 1, 0.0, margin: 5)
   expect snug.placements.size == 601 and snug.gaps.is_empty() and snug.clumps.size == 20
 
-  short = extend_and_check(board(), plot, 1, 0.0, margin: 6)
+  short = extend_and_check(checkerboard.sample(), plot, 1, 0.0, margin: 6)
   expect short.placements.size == 505 and short.gaps.all(gap => gap.reason is :edge)
   for each in short.placements {
     Point { x, y } = each.object.position
-    expect x % 100 == 0 and y % 100 == 0 and each.object.kind == right_kind(checkers, at(x, y))
+    expect x % 100 == 0 and y % 100 == 0 and checkerboard.has_kind_of(each.object)
   }
 
   for x in -1000..=1600 by 100 {
@@ -30,7 +28,7 @@ test "a checkerboard's outermost objects stay while they just fit, and then give
 
 test "an object may touch a hole's slanting side, at any scale" {
   scale = each(1, 500_000)
-  sample = board().map(object => Thing {
+  sample = checkerboard.sample().map(object => Thing {
     ..object,
     position: at(object.position.x * scale, object.position.y * scale),
     radius: object.radius * scale,
@@ -51,8 +49,8 @@ test "an object may touch a hole's slanting side, at any scale" {
 
 test "an object that would cover a whole hole is left out" {
   plot = Plot { ..bed(), holes: [[at(1203, 3), at(1206, 3), at(1203, 6)]] }
-  expect extend_and_check(board(), plot, 1, 0.75).placements.size == 601
-  grown = extend_and_check(board(), plot, 1, 0.75, margin: 0)
+  expect extend_and_check(checkerboard.sample(), plot, 1, 0.75).placements.size == 601
+  grown = extend_and_check(checkerboard.sample(), plot, 1, 0.75, margin: 0)
   expect grown.placements.size == 600 and has_gap_near(grown, at(1200, 0), 100, :edge)
   expect grown.placements.all(each => each.object.position != at(1200, 0))
 }
@@ -86,17 +84,14 @@ test "a pair among the others is finished only if the rest of it fits" {
 
 test "a clump isn't cut by the end of the range of coordinates" {
   far = 1_000_000_000
-  sample = pairs().map(object => Thing {
-    ..object,
-    position: at(far - 1530 + object.position.x, object.position.y),
-  })
-
+  sample = moved_by(pairs(), far - 1530, 0)
   grown = extend_and_check(sample, box(far - 1600, -100, far, 1100), 1, 0.75, margin: 0)
   expect grown.placements.is_empty() and has_gap_near(grown, at(far - 30, 500), 500, :edge)
 }
 
 test "the margin doesn't keep new objects from the others, which needn't fit" {
   boulder = things([("boulder", 700, 230, 115)])
-  grown = extend_and_check(board(), box(-100, -100, 900, 200), 1, 0.75, boulder, margin: 80)
+  grown =
+    extend_and_check(checkerboard.sample(), box(-100, -100, 900, 200), 1, 0.75, boulder, margin: 80)
   expect grown.placements.any(each => each.object.position == at(700, 100))
 }

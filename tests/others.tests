@@ -1,31 +1,20 @@
 // Tests that other objects which agree with a regular pattern don't disturb it.
 
-import arrangement { Point, extend }
+import arrangement { extend }
 import random
-import ./helpers/beds { Wobble, accents, bed, by_hand, right_kind }
 import ./helpers/checks { extend_and_check }
 import ./helpers/generated { AnyTile, Quarters }
+import ./helpers/grids { Grid, Wobble, accents, bed }
 import ./helpers/plots { at, box }
 import ./helpers/results { objects_of }
-import ./helpers/samples { Thing }
-import ./holes { expect_holes_shown }
+import ./helpers/samples { Thing, moved_by, without_payloads }
 
 fn accent_grid() -> List<Thing> {
-  by_hand(accents, 5, 5, (_, _) => (0, 0)).sorted_by(object => object.position.y)
+  without_payloads(Grid { ..accents, listing: :by_rows }.sample())
 }
 
 // Returns the 596 objects that the bed lacks.
-fn rest_of_bed() -> List<Thing> {
-  List
-    .filled_by(27 * 23, n => at(n % 27 * 100 - 1000, n / 27 * 100 - 1000))
-    .filter(place => not (0 <= place.x <= 400 and 0 <= place.y <= 400))
-    .map(position => Thing {
-      kind: right_kind(accents, position),
-      position,
-      radius: 15,
-      payload: 0,
-    })
-}
+fn rest_of_bed() -> List<Thing> { accents.rest_of(bed(), accent_grid()) }
 
 test "a fern that's just where it belongs leaves the kinds in order" {
   set_time_limit(120s)
@@ -63,19 +52,13 @@ test "other objects that agree with any exact pattern leave it the same, at any 
   seed: u8,
 ) {
   set_time_limit(120s)
-  (tile, width, height) = (kinds.names(), kinds.width, kinds.height)
-  rows = if form is :row { 1 } else { 2 * height + 1 }
-  var sample = by_hand(tile, 2 * width + 1, rows, (_, _) => (0, 0))
-  for edit object in sample { object.position.y = object.position.y / 100 * down }
-  if form is :clumps {
-    sample += sample.map(object => Thing {
-      ..object,
-      position: at(object.position.x + 20, object.position.y),
-    })
-  }
+  var grid = Grid { ..kinds.grid(), down }
+  if form is :row { grid.rows = 1 }
+  var sample = without_payloads(grid.sample())
+  if form is :clumps { sample += moved_by(sample, 20, 0) }
 
   beyond = if form is :row { 100 } else { 450 }
-  plot = box(-450, -beyond, 1450, (rows - 1) * down + beyond)
+  plot = box(-450, -beyond, 1450, (grid.rows - 1) * down + beyond)
   inset = margin.map(each => Int(each))
 
   // Part of a clump changes when the rest is planted, and so what a strict limit refuses.
@@ -102,34 +85,29 @@ test "one that's in its place leaves any hand-placed grid or row in order" (
   seed: u8,
 ) {
   set_time_limit(120s)
-  (tile, width, height) = (kinds.names(), kinds.width, kinds.height)
-  sample = by_hand(tile, 7, if is_row { 1 } else { 7 }, (i, k) => wobbles[i][k])
-  position = at(place.0 * 100, if is_row { 0 } else { place.1 * 100 })
-  other = Thing { kind: right_kind(tile, position), position, radius: 15, payload: 0 }
+  grid = Grid { ..kinds.grid(), columns: 7, rows: if is_row { 1 } else { 7 } }
+  sample = grid.by_hand((i, k) => wobbles[i][k])
+  other = grid.object_at(place.0, if is_row { 0 } else { place.1 })
   plot = box(-50, -40, 1550, if is_row { 40 } else { 650 })
   grown = extend_and_check(sample, plot, seed, 0.75, [other])
 
   // The other can't be nudged, so the spacing may cost some objects that the sample alone wouldn't.
-  lacking = expect_holes_shown(sample + [other], tile, plot, grown)
+  lacking = grid.expect_losses_shown(plot, sample + [other], grown)
   expect lacking.size <= grown.placements.size
-  expect grown.placements.all(each => each.object.kind == right_kind(tile, each.object.position))
+  grid.expect_in_order(grown)
 }
 
 // Half of its ferns are where the sample's own pattern has them.
 test "a patch that's a column out of step with the sample keeps its own order" {
-  patch = accent_grid()
-    .map(object => Thing { ..object, position: at(object.position.x + 9100, object.position.y) })
+  patch = moved_by(accent_grid(), 9100, 0)
   grown = extend_and_check(accent_grid(), box(8550, -450, 10050, 850), each(1, 2), 0.75, patch)
   expect grown.placements.size == 15 * 13 - 25
-  for each in grown.placements {
-    Point { x, y } = each.object.position
-    expect each.object.kind == right_kind(accents, at(x - 100, y))
-  }
+  Grid { ..accents, origin: at(100, 0) }.expect_in_order(grown)
 }
 
 test "one fern is enough to keep a distant region in step" {
   fern = Thing { kind: "fern", position: at(9100, 100), radius: 15, payload: 0 }
   grown = extend_and_check(accent_grid(), box(8550, -450, 10050, 850), each(1, 2), 0.75, [fern])
   expect grown.placements.size == 15 * 13 - 1
-  expect grown.placements.all(each => each.object.kind == right_kind(accents, each.object.position))
+  accents.expect_in_order(grown)
 }

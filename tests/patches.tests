@@ -3,22 +3,23 @@
 
 import arrangement { Coordinate }
 import ./helpers/checks { extend_and_check }
+import ./helpers/grids { Grid, posts, small_checkerboard }
 import ./helpers/plots { Plot, at, box }
 import ./helpers/results { has_gap_near }
-import ./helpers/samples { checkerboard, distance, meadow, things }
+import ./helpers/samples { distance, meadow }
 import ./seams { expect_checkerboard }
 
-// The patch may start anywhere, but one tile says where all the rest belong.
+// The patch may start anywhere, but one tulip says where all the rest belong.
 fn expect_whole_patch(plot: Plot, seed: Int) {
-  grown = extend_and_check(checkerboard(at(0, 0)), plot, seed, 0.75)
-  tile =
-    grown.placements.first_where(each => each.object.kind == "tile") else panic("the plot is empty")
-  _ = expect_checkerboard(plot, tile.object.position, seed)
+  grown = extend_and_check(small_checkerboard.sample(), plot, seed, 0.75)
+  tulip = grown.placements.first_where(each => each.object.kind == "tulip")
+    else panic("the plot is empty")
+  _ = expect_checkerboard(plot, tulip.object.position, seed)
 }
 
 // Expects posts 100 apart, with no room for another at either end.
 fn expect_whole_fence(top: Coordinate, width: Int, seed: Int) {
-  row = things(List.filled_by(4, i => ("post"[..], i * 100, 0, u16(10))))
+  row = Grid { ..posts, sizes: [[10]] }.sample()
   grown = extend_and_check(row, box(5000, top, 6999, top + width), seed, 0.75)
   across = grown.placements.map(each => each.object.position.x).sorted()
   expect across.size == 20 and across == List.filled_by(20, i => across[0] + i * 100)
@@ -76,7 +77,7 @@ test "with a margin, a row finds any distant strip that it fits in" (
   seed: u8,
 ) {
   set_time_limit(120s)
-  row = things(List.filled_by(4, i => ("post"[..], i * 100, 0, u16(10))))
+  row = Grid { ..posts, sizes: [[10]] }.sample()
   plot = box(4950, top, 7049, top + 100 + each(0, spare))
   grown = extend_and_check(row, plot, seed, 0.75, margin: 40)
   across = grown.placements.map(each => each.object.position.x).sorted()
@@ -93,7 +94,7 @@ test "with a margin, a distant checkerboard is whole as far as it fits" (
   set_time_limit(120s)
   inset = margin - 190
   plot = box(x - inset, y - inset, x + width + inset, y + 300 + inset)
-  grown = extend_and_check(checkerboard(at(0, 0)), plot, seed, 0.75, margin: inset - 10)
+  grown = extend_and_check(small_checkerboard.sample(), plot, seed, 0.75, margin: inset - 10)
   first = grown.placements[0].object.position
   var fitting = 0
   for column in -20..20 {

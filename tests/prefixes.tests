@@ -1,9 +1,9 @@
 // Tests any budget against the same call with none.
 
 import arrangement { Extension, Gap, Placement, Point, Rectangle }
-import ./helpers/beds { Wobble, by_hand, checkers }
 import ./helpers/checks { extend_and_check }
 import ./helpers/generated { AnyThing, AnyTile, Quarters, SmallRadius, Tens, things_from }
+import ./helpers/grids { Wobble, checkerboard }
 import ./helpers/plots { Plot, at, box, is_among, square }
 import ./helpers/results { has_gap_near }
 import ./helpers/samples { Thing, meadow, scatter, things }
@@ -106,10 +106,11 @@ test "in any grid or row within 2%, each object that's held back has a budget ga
   seed: u8,
 ) {
   set_time_limit(120s)
-  (tile, width, height) = (kinds.names(), kinds.width, kinds.height)
-  rows = if is_row { 1 } else { 2 * height + 1 }
-  sample = by_hand(tile, 2 * width + 1, rows, (i, k) => wobbles.map(all => all[i][k]) else (0, 0))
-  plot = box(-beyond[0], -beyond[1], width * 200 + beyond[2], (rows - 1) * 100 + beyond[3])
+  var grid = kinds.grid()
+  if is_row { grid.rows = 1 }
+  sample = grid.by_hand((i, k) => wobbles.map(all => all[i][k]) else (0, 0))
+  plot =
+    box(-beyond[0], -beyond[1], kinds.width * 200 + beyond[2], (grid.rows - 1) * 100 + beyond[3])
   others = things([("boulder", boulder.0 * 50, boulder.1 * 50, u16(boulder.2))])
   (grown, lost) = extend_and_compare(sample, plot, seed, allowed, others, margin, share)
   for object in lost { expect has_gap_near(grown, object.position, 100, :budget) }
@@ -134,7 +135,7 @@ test "in an exact lattice of clumps, each object that's held back is in a budget
 
 // The boulder takes one place beside the sample, and the margin takes the top and bottom rows.
 test "the gaps that were found before the budget ran out keep their sorts" {
-  sample = by_hand(checkers, 5, 4, (_, _) => (0, 0))
+  sample = checkerboard.sample()
   plot = box(-50, -110, 3050, 410)
   boulder = things([("boulder", 600, 100, 30)])
   max_error = each(0.0, 0.75)
@@ -147,7 +148,7 @@ test "the gaps that were found before the budget ran out keep their sorts" {
 }
 
 test "a budget stops a distant patch too" {
-  sample = by_hand(checkers, 5, 4, (_, _) => (0, 0))
+  sample = checkerboard.sample()
   plot = box(9000, 9000, 9999, 9999)
   (grown, lost) = extend_and_compare(sample, plot, 1, 3, [], each(none, some(0)), each(0, 1, 50))
   expect not lost.is_empty()

@@ -2,50 +2,33 @@
 
 import ./helpers/checks { extend_and_check }
 import ./helpers/generated { AnyTile, Kind, names_of }
+import ./helpers/grids { Grid, Tile, accents, stripes }
 import ./helpers/plots { Plot, at, box }
-import ./helpers/samples { Thing }
+import ./helpers/samples { Thing, without_payloads }
 
-// Returns what a tile of kinds, 100 apart and repeated from `origin`, has in the plot.
-fn tiling(tile: [List<Text>], origin: u8, plot: Plot) -> List<Thing> {
-  var objects = List<Thing>()
-  for row in -20..20 {
-    for column in -20..20 {
-      position = at(origin + column * 100, origin + row * 100)
-      kind = tile[row.floor_mod(tile.size)][column.floor_mod(tile[0].size)]
-      if plot.has(position) {
-        objects.push(Thing { kind, position, radius: 10, payload: 0 })
-      }
-    }
-  }
-
-  objects
+// Its objects have a radius of 10, and are listed row by row.
+fn small_grid(tile: Tile, columns: Size, rows: Size, origin: u8 = 0) -> Grid {
+  Grid { tile, columns, rows, sizes: [[10]], origin: at(origin, origin), listing: :by_rows }
 }
 
-// The sample is the part of the tiling that's in `shown`, and the plot has to get all the rest.
-fn expect_tiling(tile: [List<Text>], origin: u8, shown: Plot, plot: Plot, seed: Int) {
-  sample = tiling(tile, origin, shown)
-  grown = extend_and_check(sample, plot, seed, 0.75)
-  expect Set.of(sample + grown.placements.map(each => each.object))
-    == Set.of(tiling(tile, origin, plot))
+fn expect_carried_on(grid: Grid, plot: Plot, seed: Int) {
+  grown = extend_and_check(grid.sample(), plot, seed, 0.75)
+  grid.expect_filled(plot, grid.sample(), grown)
   expect grown.gaps.all(gap => gap.reason is :no_match)
 }
 
 test "a border of two tulips and a fern keeps its order" {
-  tile: List<List<Text>> = [["tulip", "tulip", "fern"]]
-  expect_tiling(tile, 0, box(0, 0, 600, 0), box(-1500, -20, 1900, 20), each(1, 2))
+  expect_carried_on(small_grid(stripes.tile, 7, 1), box(-1500, -20, 1900, 20), each(1, 2))
 }
 
 test "a grid keeps an accent at every other place of every other row" {
-  tile: List<List<Text>> = [["star", "dot"], ["dot", "dot"]]
-  expect_tiling(tile, 0, box(0, 0, 400, 400), box(-600, -600, 1000, 1000), each(1, 2))
+  expect_carried_on(small_grid(accents.tile, 5, 5), box(-600, -600, 1000, 1000), each(1, 2))
 }
 
-// Each sample has two whole repeats, and the start of a third.
 test "any tile that's repeated across and down carries on" (kinds: AnyTile, origin: u8, seed: u8) {
   set_time_limit(120s)
-  (tile, width, height) = (kinds.names(), kinds.width, kinds.height)
-  shown = box(origin, origin, origin + width * 200, origin + height * 200)
-  expect_tiling(tile, origin, shown, box(-300, -300, 1000, 1000), seed)
+  Grid { tile, columns, rows, .. } = kinds.grid()
+  expect_carried_on(small_grid(tile, columns, rows, origin), box(-300, -300, 1000, 1000), seed)
 }
 
 test "any run of kinds that's repeated along a row carries on" (
@@ -55,20 +38,19 @@ test "any run of kinds that's repeated along a row carries on" (
 ) {
   set_time_limit(120s)
   length = each(2..=6)
-  tile: List<List<Text>> = [names_of(kinds[..length])]
-  shown = box(origin, origin, origin + length * 200, origin)
-  expect_tiling(tile, origin, shown, box(-1500, origin, 1900, origin), seed)
+  row = small_grid([names_of(kinds[..length])], 2 * length + 1, 1, origin)
+  expect_carried_on(row, box(-1500, origin, 1900, origin), seed)
 }
 
 // These are nearly plain lattices, but their wobbles are part of the pattern.
 test "an exact pattern whose every other column is a little off carries on exactly" {
   set_time_limit(120s)
   (across, down) = each((1, 0), (0, -1), (3, 3), (4, 4), (0, 5), (6, 6), (8, 8), (-10, -12))
-  tile: List<List<Text>> = [["dot"]]
+  grid = small_grid([["dot"]], each(5, 6), 5)
   plot = box(-450, -450, 850, 850)
-  sample = staggered(tiling(tile, 0, box(0, 0, each(400, 500), 400)), across, down)
+  sample = staggered(without_payloads(grid.sample()), across, down)
   grown = extend_and_check(sample, plot, each(1, 2), 0.75).placements.map(each => each.object)
-  expect Set.of(sample + grown) == Set.of(staggered(tiling(tile, 0, plot), across, down))
+  expect Set.of(sample + grown) == Set.of(staggered(grid.objects_in(plot), across, down))
 }
 
 test "an exact pattern carries on exactly when its repeat is no whole number of steps" {
@@ -96,6 +78,5 @@ fn staggered(objects: [Thing], across: Int, down: Int) -> List<Thing> {
 
 // The corner is almost a whole step from the last column and from the last row.
 test "a lattice gets no stray in the region's corner" {
-  tile: List<List<Text>> = [["dot"]]
-  expect_tiling(tile, 1, box(1, 1, 201, 201), box(-300, -300, 1000, 1000), 28)
+  expect_carried_on(small_grid([["dot"]], 3, 3, origin: 1), box(-300, -300, 1000, 1000), 28)
 }

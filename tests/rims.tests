@@ -1,12 +1,12 @@
 // Tests that a margin stops an exact pattern short, and otherwise leaves it as it is.
 
 import arrangement { Extension }
-import ./helpers/beds { Tile, checkers, right_kind }
 import ./helpers/checks { extend_and_check }
 import ./helpers/generated { AnyTile }
+import ./helpers/grids { Grid, checkerboard, posts, stripes }
 import ./helpers/plots { Plot, at, box }
 import ./helpers/results { has_gap_near }
-import ./helpers/samples { Thing, things }
+import ./helpers/samples { Thing, things, without_payloads }
 
 type Clump = List<Thing>
 
@@ -15,19 +15,18 @@ fn everywhere(clump_at: fn(Int, Int) -> Clump) -> List<Clump> {
   List.filled_by(41 * 41, n => clump_at(n / 41 - 15, n % 41 - 15))
 }
 
-fn tiling(tile: Tile) -> List<Clump> {
-  everywhere((i, k) => [
-    Thing {
-      kind: right_kind(tile, at(i * 100, k * 100)),
-      position: at(i * 100, k * 100),
-      radius: 15,
-      payload: 0,
-    },
-  ])
+fn expect_grid_cut_short(
+  grid: Grid,
+  plot: Plot,
+  margin: Int,
+  max_error: F64,
+  seed: Int,
+) -> Extension<Int> {
+  sample = without_payloads(grid.sample())
+  rest = grid.rest_of(plot, sample).map(object => List.filled(1, object))
+  expect_just_what_fits(sample, rest, plot, margin, max_error, seed)
 }
 
-// The sample is the part of the pattern that's in `shown`. Expects just the other clumps that fit,
-// and an edge gap within a step of each object that's in the plot and was left out.
 fn expect_cut_short(
   pattern: [Clump],
   shown: Plot,
@@ -37,9 +36,23 @@ fn expect_cut_short(
   seed: Int,
 ) -> Extension<Int> {
   sample = pattern.filter(clump => shown.has(clump[0].position)).flat_map(clump => clump)
+  rest = pattern.filter(clump => not shown.has(clump[0].position))
+  expect_just_what_fits(sample, rest, plot, margin, max_error, seed)
+}
+
+// `rest` has the clumps that belong in the plot, apart from the sample's. Expects just those that
+// fit, and an edge gap within a step of each object that's in the plot and was left out.
+fn expect_just_what_fits(
+  sample: [Thing],
+  rest: [Clump],
+  plot: Plot,
+  margin: Int,
+  max_error: F64,
+  seed: Int,
+) -> Extension<Int> {
   grown = extend_and_check(sample, plot, seed, max_error, margin: margin)
   var expected = Set<Thing>()
-  for clump in pattern.filter(clump => not shown.has(clump[0].position)) {
+  for clump in rest {
     if clump.all(object => plot.has_disc(object.position, object.radius + margin)) {
       expected.extend(clump)
     } else {
@@ -54,21 +67,19 @@ fn expect_cut_short(
 }
 
 test "a row fills a strip that's just wide enough, and gives edge gaps in a narrower one" {
-  posts = tiling([["post"]]).filter(clump => clump[0].position.y == 0)
   (half, count) = each((15, 20), (14, 0))
-  grown = expect_cut_short(posts, box(0, 0, 300, 0), box(-1050, -half, 1350, half), 0, 0.75, 1)
+  grown = expect_grid_cut_short(posts, box(-1050, -half, 1350, half), 0, 0.75, 1)
   expect grown.placements.size == count
 }
 
 test "a row keeps its places and its order beyond a long neck that's too narrow for it" {
-  row = tiling([["tulip", "tulip", "fern"]]).filter(clump => clump[0].position.y == 0)
+  row = Grid { ..stripes, rows: 1 }
   plot = Plot { ..box(-50, -40, 2450, 40), holes: [box(750, 5, 1750, 90).outline] }
-  _ = expect_cut_short(row, box(0, 0, 600, 0), plot, 0, each(0.0, 0.75), each(1, 2))
+  _ = expect_grid_cut_short(row, plot, 0, each(0.0, 0.75), each(1, 2))
 }
 
 test "an object that had only what was left out to go by reports no error" {
-  grown =
-    expect_cut_short(tiling(checkers), box(0, 0, 400, 300), box(450, -700, 2450, 900), 700, 0.0, 1)
+  grown = expect_grid_cut_short(checkerboard, box(450, -700, 2450, 900), 700, 0.0, 1)
   expect grown.placements[0].error is none and grown.gaps.all(gap => gap.reason is :edge)
 }
 
@@ -121,9 +132,7 @@ test "any exact grid stops short of any edge, with edge gaps alone" (
   seed: u8,
 ) {
   set_time_limit(120s)
-  (tile, width, height) = (kinds.names(), kinds.width, kinds.height)
-  shown = box(0, 0, width * 200, height * 200)
-  grown = expect_cut_short(tiling(tile), shown, field(edges, post), margin, 0.75, seed)
+  grown = expect_grid_cut_short(kinds.grid(), field(edges, post), margin, 0.75, seed)
   expect grown.gaps.all(gap => gap.reason is :edge)
 }
 
@@ -134,8 +143,7 @@ test "a checkerboard stops short of any edge at a limit of 0, with edge gaps alo
   seed: u8,
 ) {
   set_time_limit(120s)
-  grown =
-    expect_cut_short(tiling(checkers), box(0, 0, 400, 300), field(edges, post), margin, 0.0, seed)
+  grown = expect_grid_cut_short(checkerboard, field(edges, post), margin, 0.0, seed)
   expect grown.gaps.all(gap => gap.reason is :edge)
 }
 

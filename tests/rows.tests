@@ -2,52 +2,30 @@
 // unfinished.
 
 import arrangement { Extension, Point }
-import ./helpers/beds { Tile, Wobble, accents, right_kind }
 import ./helpers/checks { extend_and_check }
 import ./helpers/generated { AnyTile, Kind, names_of }
-import ./helpers/plots { Plot, at, box }
-import ./helpers/results { has_gap_near }
-import ./helpers/samples { Thing, things }
+import ./helpers/grids { Grid, Wobble, accents }
+import ./helpers/plots { Plot, box }
+import ./helpers/samples { Thing, cells, numbered, things }
 
-// Column i and row k have their place at (100i, k times `down`).
-fn kind_at(tile: Tile, down: Int, point: Point) -> Text {
-  right_kind(tile, at(point.x, (point.y * 100).floor_div(down)))
-}
-
-// Expects no object of the wrong kind, and returns the plot's places that have none.
-fn bare_places(
-  sample: [Thing],
-  tile: Tile,
-  down: Int,
-  plot: Plot,
-  grown: Extension<Int>,
-) -> List<Point> {
-  var taken = Set<Point>()
-  for object in sample + grown.placements.map(each => each.object) {
-    Point { x, y } = object.position
-    place = at((x + 50).floor_div(100) * 100, (y + down / 2).floor_div(down) * down)
-    expect object.kind == kind_at(tile, down, place) and not taken.has(place)
-    taken.add(place)
-  }
-
-  List
-    .filled_by(41 * 41, n => at((n / 41 - 20) * 100, (n % 41 - 20) * down))
-    .filter(place => plot.has(place) and not taken.has(place))
+// Expects one object of the right kind at each place, or a gap, and returns the places with none.
+fn expect_kept(grid: Grid, plot: Plot, sample: [Thing], grown: Extension<Int>) -> List<Point> {
+  grid.expect_in_order(grown)
+  grid.expect_one_to_a_place(sample, grown)
+  grid.expect_losses_shown(plot, sample, grown)
 }
 
 test "a short last row is no clump, and doesn't shuffle the kinds" {
   set_time_limit(120s)
   count = each(30..=36)
-  sample = List.filled_by(count, n => {
-    position = at(n % 6 * 100 + n % 5 - 2, n / 6 * 150 + n % 3 - 1)
-    Thing { kind: kind_at(accents, 150, position), position, radius: 15, payload: n }
-  })
-
+  grid = Grid { ..accents, down: 150 }
+  sample =
+    numbered(List.filled_by(count, n => grid.object_at(n % 6, n / 6, (n % 5 - 2, n % 3 - 1))))
   plot = box(-1050, -1100, 1650, 1700)
   grown = extend_and_check(sample, plot, each(1..=20), 0.75)
-  bare = bare_places(sample, accents, 150, plot, grown)
+  bare = expect_kept(grid, plot, sample, grown)
   expect grown.clumps.size == count and grown.placements.size + bare.size == 513 - count
-  expect bare.all(place => count is 32 | 33 and has_gap_near(grown, place, 150))
+  expect bare.is_empty() or count is 32 | 33
 }
 
 type Down = Int where 100 <= it <= 300
@@ -64,12 +42,12 @@ test "any grid keeps its order and reports its losses, with any unfinished row o
   seed: u8,
 ) {
   set_time_limit(120s)
-  (tile, width, height) = (kinds.names(), kinds.width, kinds.height)
-  (columns, rows) = (max(2 * width + 1, 5), 2 * height + 1)
-  var cells = List.filled_by(columns * rows, n => (n % columns, n / columns))
+  grid = Grid { ..kinds.grid(), down }
+  (columns, rows) = (max(grid.columns, 5), grid.rows)
+  var placed = cells(columns, rows, :by_rows)
   for n in 0..if side is :top | :bottom { columns } else { rows } {
     if not is_placed[n] { continue }
-    cells.push(match side {
+    placed.push(match side {
       :top => (n, -1)
       :bottom => (n, rows)
       :left => (-1, n)
@@ -77,31 +55,20 @@ test "any grid keeps its order and reports its losses, with any unfinished row o
     })
   }
 
-  sample = cells.map(((i, k)) => {
-    (x, y) = wobbles.map(all => all[i + 1][k + 1]) else (0, 0)
-    kind = kind_at(tile, down, at(i * 100, k * down))
-    Thing { kind, position: at(i * 100 + x, k * down + y), radius: 15, payload: 0 }
-  })
-
+  sample =
+    placed.map(((i, k)) => grid.object_at(i, k, wobbles.map(all => all[i + 1][k + 1]) else (0, 0)))
   plot = box(-450, -7 * down / 2, 1050, 19 * down / 2)
   grown = extend_and_check(sample, plot, seed, 0.75)
   expect grown.clumps.size == sample.size
-  bare = bare_places(sample, tile, down, plot, grown)
-  expect bare.size <= 20 and bare.all(place => has_gap_near(grown, place, down))
-}
-
-fn exact_grid(tile: Tile, down: Int) -> List<Thing> {
-  List.filled_by(49, n => {
-    position = at(n % 7 * 100, n / 7 * down)
-    Thing { kind: kind_at(tile, down, position), position, radius: 15, payload: 0 }
-  })
+  expect expect_kept(grid, plot, sample, grown).size <= 20
 }
 
 test "an oblong grid keeps its order beyond a boulder that blocks the whole bed" {
-  sample = exact_grid(accents, 300)
+  grid = Grid { ..accents, columns: 7, rows: 7, down: 300, listing: :by_rows }
+  sample = grid.sample()
   plot = box(-50, -3750, 650, 1950)
   grown = extend_and_check(sample, plot, each(1..=5), 0.75, things([("boulder", 300, -1500, 1200)]))
-  expect bare_places(sample, accents, 300, plot, grown).all(place => -2700 <= place.y <= -300)
+  expect expect_kept(grid, plot, sample, grown).all(place => -2700 <= place.y <= -300)
 }
 
 type Girth = u16 where it <= 1200
@@ -114,10 +81,10 @@ test "any oblong grid keeps its order and reports its losses, beyond any boulder
 ) {
   set_time_limit(120s)
   tile = kinds[..].map(row => names_of(row))
-  sample = exact_grid(tile, down)
+  grid = Grid { tile, columns: 7, rows: 7, down, listing: :by_rows }
+  sample = grid.sample()
   plot = box(-50, -39 * down / 2, 650, 13 * down / 2)
   boulder = things([("boulder", 300, -100 - Int(girth), girth)])
   grown = extend_and_check(sample, plot, seed, each(0.0, 0.75), boulder)
-  bare = bare_places(sample, tile, down, plot, grown)
-  expect bare.all(place => has_gap_near(grown, place, down))
+  _ = expect_kept(grid, plot, sample, grown)
 }

@@ -2,10 +2,11 @@
 // there's only one right answer.
 
 import arrangement { Point }
-import ./helpers/beds { by_hand, checkers, right_kind }
 import ./helpers/checks { extend_and_check }
+import ./helpers/grids { Grid, checkerboard, small_checkerboard }
 import ./helpers/plots { Plot, at, box }
-import ./helpers/samples { Thing, checkerboard }
+import ./helpers/results { new_objects }
+import ./helpers/samples { Thing, without_payloads }
 
 // Expects just the objects that a checkerboard through `origin` has in the plot, and no gaps.
 // Returns their positions, in the order that they were placed.
@@ -15,21 +16,9 @@ pub fn expect_checkerboard(
   seed: Int,
   others: [Thing] = [],
 ) -> List<Point> {
-  sample = checkerboard(at(0, 0))
+  sample = small_checkerboard.sample()
   grown = extend_and_check(sample, plot, seed, 0.75, others)
-  var expected = Set<(Text, Point)>()
-  for column in -30..30 {
-    for row in -30..30 {
-      point = at(origin.x + column * 100, origin.y + row * 100)
-      if not plot.has(point) or (sample + others).any(old_one => old_one.position == point) {
-        continue
-      }
-
-      expected.add((if (column + row) % 2 == 0 { "tile" } else { "stud" }, point))
-    }
-  }
-
-  expect Set.of(grown.placements.map(each => (each.object.kind, each.object.position))) == expected
+  Grid { ..small_checkerboard, origin }.expect_filled(plot, sample + others, grown)
   expect grown.gaps.is_empty()
   grown.placements.map(each => each.object.position)
 }
@@ -37,8 +26,8 @@ pub fn expect_checkerboard(
 // The others are out of step with the sample, and at the far end from the region's first corner.
 test "growth starts beside the others, and keeps in step with them" {
   origin = at(9037, 9061)
-  placed =
-    expect_checkerboard(box(8000, 9000, 9036, 9400), origin, each(1, 2), checkerboard(origin))
+  others = Grid { ..small_checkerboard, origin }.sample()
+  placed = expect_checkerboard(box(8000, 9000, 9036, 9400), origin, each(1, 2), others)
   expect placed[..4].all(point => point.x == 8937)
 }
 
@@ -99,25 +88,17 @@ test "a checkerboard keeps in step in any region that's under two steps away" (
   _ = expect_checkerboard(box(-900, -beyond[0], -width, 300 + beyond[1]), at(0, 0), seed)
 }
 
-fn board() -> List<Thing> {
-  by_hand(checkers, 5, 4, (_, _) => (0, 0)).sorted_by(object => object.position.y)
-}
-
-fn is_on_board(object: Thing) -> Bool {
-  Point { x, y } = object.position
-  x % 100 == 0 and y % 100 == 0 and object.kind == right_kind(checkers, object.position)
-}
-
 test "a checkerboard keeps in step to the tip of a long triangle" {
   plot = Plot { outline: [at(-2000, -100), at(3600, -200), at(-1650, 650)] }
-  seed = each(1..=5)
-  grown = extend_and_check(board(), plot, seed, 0.75)
+  (sample, seed) = (Grid { ..checkerboard, listing: :by_rows }.sample(), each(1..=5))
+  grown = extend_and_check(sample, plot, seed, 0.75)
   expect grown.placements.size == 194 and grown.gaps.is_empty()
-  expect grown.placements.all(each => is_on_board(each.object))
+  checkerboard.expect_filled(plot, sample, grown)
 
-  fitted = extend_and_check(board(), plot, seed, 0.75, margin: 0)
+  fitted = extend_and_check(sample, plot, seed, 0.75, margin: 0)
   expect fitted.placements.size == 175 and fitted.gaps.all(gap => gap.reason is :edge)
-  expect fitted.placements.all(each => is_on_board(each.object))
+  expect Set.of(checkerboard.objects_in(plot))
+    .has_all(Set.of(without_payloads(new_objects(fitted))))
 }
 
 test "a checkerboard keeps in step through a passage that has no place in it" {
@@ -139,7 +120,8 @@ test "a checkerboard keeps in step through a passage that has no place in it" {
     ],
   }
 
-  grown = extend_and_check(board(), plot, each(1..=5), 0.75)
+  sample = Grid { ..checkerboard, listing: :by_rows }.sample()
+  grown = extend_and_check(sample, plot, each(1..=5), 0.75)
   expect grown.placements.size == 624 and grown.gaps.is_empty()
-  expect grown.placements.all(each => is_on_board(each.object))
+  checkerboard.expect_filled(plot, sample, grown)
 }

@@ -3,15 +3,11 @@
 import arrangement { Extension }
 import ./helpers/checks { extend_and_check }
 import ./helpers/plots { Plot, at, box }
-import ./helpers/samples { Thing, meadow }
+import ./helpers/results { new_objects }
+import ./helpers/samples { Thing, meadow, moved_by }
 
 // This is where the demo has it.
-fn sample() -> List<Thing> {
-  meadow().map(object => Thing {
-    ..object,
-    position: at(object.position.x + 4900, object.position.y + 3300),
-  })
-}
+fn sample() -> List<Thing> { moved_by(meadow(), 4900, 3300) }
 
 // Returns what twenty seeds give in all.
 fn harvest(plot: Plot, margin: Int?, kept: fn(Extension<Int>) -> List<Thing>) -> List<Thing> {
@@ -22,8 +18,6 @@ fn harvest(plot: Plot, margin: Int?, kept: fn(Extension<Int>) -> List<Thing>) ->
 
   objects
 }
-
-fn everything(grown: Extension<Int>) -> List<Thing> { grown.placements.map(each => each.object) }
 
 // Deletes each planting that's cut, or has a member that doesn't fit.
 fn weed(grown: Extension<Int>, plot: Plot, margin: Int) -> List<Thing> {
@@ -49,14 +43,14 @@ fn frame() -> Plot {
 
 test "with no margin, a frame gets what it always has" {
   set_time_limit(120s)
-  expect harvest(frame(), none, everything).size == 3339
+  expect harvest(frame(), none, new_objects).size == 3339
   weeded = harvest(frame(), none, grown => weed(grown, frame(), 0))
   expect weeded.size == 2236 and (share_of_pebbles(weeded) * 100.0).round() == 47.0
 }
 
 test "with a margin, a frame is still well planted" {
   set_time_limit(120s)
-  planted = harvest(frame(), 0, everything)
+  planted = harvest(frame(), 0, new_objects)
   expect planted.size >= 2550 and share_of_pebbles(planted) <= 0.43
 }
 
@@ -74,7 +68,7 @@ test "a meadow is fuller with a margin than weeded, and nearer the sample's mix"
   plot =
     each(Plot { ..box(150, 150, 9850, 6450), holes: [pond] }, frame(), box(0, 5000, 20000, 5700))
   margin = each(0, 100)
-  planted = harvest(plot, margin, everything)
+  planted = harvest(plot, margin, new_objects)
   weeded = harvest(plot, none, grown => weed(grown, plot, margin))
   expect planted.size > weeded.size
   expect (share_of_pebbles(planted) - 0.3).abs() < (share_of_pebbles(weeded) - 0.3).abs()

@@ -1,6 +1,6 @@
 // Types whose values the tests have generated for them, and what's made from those.
 
-import ./beds { Tile }
+import ./grids { Grid }
 import ./samples { Thing, things }
 
 pub type Kind = tulip | fern | pebble
@@ -13,7 +13,11 @@ pub type Length = Int where 1 <= it <= 3
 // A tile of up to three kinds by three.
 pub data AnyTile { kinds: [[Kind; 3]; 3], width: Length, height: Length }
 
-pub fn AnyTile.names(self) -> Tile { @kinds[..@height].map(row => names_of(row[..@width])) }
+// Its sample has two whole repeats each way, and the start of a third.
+pub fn AnyTile.grid(self) -> Grid {
+  tile = @kinds[..@height].map(row => names_of(row[..@width]))
+  Grid { tile, columns: 2 * @width + 1, rows: 2 * @height + 1 }
+}
 
 pub fn names_of(kinds: [Kind]) -> List<Text> { kinds.map(kind => "{kind.name}") }
 

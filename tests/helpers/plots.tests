@@ -18,6 +18,12 @@ pub fn Plot.region(self) -> Region {
   region
 }
 
+// The lowest and the highest corner of a box around it.
+pub fn Plot.bounds(self) -> (Point, Point) {
+  (across, down) = (@outline.map(each => each.x).sorted(), @outline.map(each => each.y).sorted())
+  (at(across[0], down[0]), at(across[across.size - 1], down[down.size - 1]))
+}
+
 pub fn Plot.has(self, point: Point) -> Bool {
   is_in_polygon(point, @outline) and not @holes.any(hole => is_in_polygon(point, hole))
 }

@@ -3,9 +3,11 @@
 import arrangement { Extension, Gap, GapReason, Point }
 import ./samples { Thing }
 
-pub fn objects_of(grown: Extension<Int>) -> Set<Thing> {
-  Set.of(grown.placements.map(each => each.object))
+pub fn new_objects(grown: Extension<Int>) -> List<Thing> {
+  grown.placements.map(each => each.object)
 }
+
+pub fn objects_of(grown: Extension<Int>) -> Set<Thing> { Set.of(new_objects(grown)) }
 
 // Returns how many objects each planting has.
 pub fn planting_sizes(grown: Extension<Int>) -> List<Int> {

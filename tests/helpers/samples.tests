@@ -2,6 +2,8 @@
 
 import arrangement { Coordinate, Object, Point }
 import random
+import ./grids { Grid, small_checkerboard }
+import ./plots { at }
 
 pub type Thing = Object<Int>
 
@@ -13,6 +15,34 @@ pub fn things(rows: [(Str, Coordinate, Coordinate, u16)]) -> List<Thing> {
   }
 
   objects
+}
+
+// Makes each object's payload its index.
+pub fn numbered(objects: [Thing]) -> List<Thing> {
+  List.filled_by(objects.size, i => Thing { ..objects[i], payload: i })
+}
+
+// Objects that are alike then compare as equal, whichever of them was copied.
+pub fn without_payloads(objects: [Thing]) -> List<Thing> {
+  objects.map(object => Thing { ..object, payload: 0 })
+}
+
+pub fn moved_by(objects: [Thing], across: Int, down: Int) -> List<Thing> {
+  objects.map(object => Thing {
+    ..object,
+    position: at(object.position.x + across, object.position.y + down),
+  })
+}
+
+// The order that a sample is listed in, which changes the order of growth.
+pub type Listing = by_columns | by_rows
+
+// Returns each column and row of a sample.
+pub fn cells(columns: Size, rows: Size, listing: Listing) -> List<(Int, Int)> {
+  List.filled_by(columns * rows, n => match listing {
+    :by_columns => (n / rows, n % rows)
+    :by_rows => (n % columns, n / columns)
+  })
 }
 
 pub fn distance(a: Thing, b: Thing) -> F64 {
@@ -71,16 +101,6 @@ pub fn scatter() -> List<Thing> {
   ])
 }
 
-// Five columns and four rows, `step` apart, with a tile at `corner`.
-pub fn checkerboard(corner: Point, step: Int = 100) -> List<Thing> {
-  List.filled_by(20, i => Object {
-    kind: if i % 2 == 0 { "tile" } else { "stud" },
-    position: Point { x: corner.x + i % 5 * step, y: corner.y + i / 5 * step },
-    radius: 10,
-    payload: i,
-  })
-}
-
 // Twenty objects at least 350 apart in a square 2,000 wide, with the kinds dealt out evenly.
 pub fn random_scatter(kinds: Int, seed: Int) -> List<Thing> {
   var rng = random.new(seed), objects = List<Thing>()
@@ -101,13 +121,14 @@ pub fn random_scatter(kinds: Int, seed: Int) -> List<Thing> {
 // A checkerboard 400 apart, with each object up to 15 off.
 pub fn checkerboard_by_eye(seed: Int) -> List<Thing> {
   var rng = random.new(seed)
-  checkerboard(Point { x: -800, y: -600 }, 400).map(object => Thing {
-    ..object,
-    position: Point {
-      x: object.position.x + rng.between(-15, 15),
-      y: object.position.y + rng.between(-15, 15),
-    },
-  })
+  Grid { ..small_checkerboard, origin: at(-800, -600), across: 400, down: 400 }.sample()
+    .map(object => Thing {
+      ..object,
+      position: Point {
+        x: object.position.x + rng.between(-15, 15),
+        y: object.position.y + rng.between(-15, 15),
+      },
+    })
 }
 
 // Nine poppies 500 apart, from (0, 0), each followed by a daisy that's 60 to its right.
