@@ -1,10 +1,9 @@
 import ./tests/helpers/checks { extend_and_check }
+import ./tests/helpers/clump_lattices { ClumpLattice }
 import ./tests/helpers/grids { Grid, Tile, posts, small_checkerboard }
 import ./tests/helpers/plots { at, box }
-
-fn thing(kind: Str, x: Coordinate, y: Coordinate) -> Object<Int> {
-  Object { kind, position: at(x, y), radius: 10, payload: x + y }
-}
+import ./tests/helpers/results { objects_of }
+import ./tests/helpers/samples { things }
 
 test "a checkerboard carries on in every direction, without a flaw" {
   plot = box(-700, -700, 1200, 1200)
@@ -22,23 +21,17 @@ test "a lattice of any proportions and slant carries on without a hole" (
   slant: Slant,
   seed: u8,
 ) {
-  var rng = random.new(seed)
-  lattice = List.filled_by(25, i => thing("dot", i % 5 * across + i / 5 * slant, i / 5 * down))
-  region = Region.rectangle(at(-200, -200), at(700, 700))
-  var found = Set.of(lattice.map(object => object.position))
-  for placement in extend(lattice, region, edit rng).placements {
-    found.add(placement.object.position)
+  clump = things([("dot", 0, 0, 10)])
+  lattice = ClumpLattice {
+    clump,
+    across: at(across, 0),
+    down: at(slant, down),
+    columns: 5,
+    rows: 5,
   }
 
-  var expected = Set<Point>()
-  for row in -5..15 {
-    for column in -15..20 {
-      point = at(column * across + row * slant, row * down)
-      if region.has(point) or (0 <= row < 5 and 0 <= column < 5) { expected.add(point) }
-    }
-  }
-
-  expect found == expected
+  plot = box(-200, -200, 700, 700)
+  expect objects_of(extend_and_check(lattice.sample(), plot, seed, 0.75)) == lattice.rest_of(plot)
 }
 
 test "rows that are far apart stay straight and in step" {
@@ -74,7 +67,11 @@ test "a sample with no scale, or an error that isn't from 0 to 1, is refused" {
   var rng = random.new(1)
   region = Region.rectangle(at(0, 0), at(500, 500))
   expect extend(List<Object<Int>>(), region, edit rng) fails :sample_too_small
-  expect extend([thing("a", 1, 1), thing("b", 1, 1)], region, edit rng) fails :sample_too_small
+  expect extend(
+    things([("a", 1, 1, 10), ("b", 1, 1, 10)]),
+    region,
+    edit rng,
+  ) fails :sample_too_small
   max_error = each(-0.1, 1.1, 0.0 / 0.0)
   expect extend(
     small_checkerboard.sample(),

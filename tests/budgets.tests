@@ -2,10 +2,11 @@
 
 import arrangement { Extension }
 import ./helpers/checks { extend_and_check }
+import ./helpers/clump_lattices { pairs }
 import ./helpers/grids { bed, checkerboard, posts }
 import ./helpers/plots { box }
 import ./helpers/results { has_gap_near }
-import ./helpers/samples { meadow, moved_by, pairs }
+import ./helpers/samples { meadow, moved_by }
 
 // Expects the first objects of the full result, and a budget gap within 100 of each of the rest.
 fn expect_first(count: Size, grown: Extension<Int>, full: Extension<Int>) {

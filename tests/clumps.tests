@@ -1,10 +1,11 @@
 // Tests the clumps and plantings that a caller is told.
 
 import ./helpers/checks { extend_and_check }
+import ./helpers/clump_lattices { pairs }
 import ./helpers/grids { Grid, checkerboard, small_checkerboard }
 import ./helpers/plots { box, square }
 import ./helpers/results { planting_sizes }
-import ./helpers/samples { meadow, pairs, things }
+import ./helpers/samples { meadow, things }
 
 test "the result lists the sample's clumps, and a lone object is a clump of one" {
   expect extend_and_check(meadow(), square(0), 1, 0.75).clumps

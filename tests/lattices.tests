@@ -2,66 +2,30 @@
 
 import arrangement { Extension, Point }
 import ./helpers/checks { extend_and_check }
+import ./helpers/clump_lattices { ClumpLattice, bolts, poppies }
 import ./helpers/plots { Plot, at, box }
 import ./helpers/results { has_gap_near, objects_of }
-import ./helpers/samples { Thing, things }
-
-// A clump at (0, 0), and the steps from it to the next column and the next row.
-data Layout { clump: List<Thing>, across: Point, down: Point, columns: Size, rows: Size }
-
-fn Layout.clump_at(self, i: Int, k: Int) -> List<Thing> {
-  @clump.map(object => Thing {
-    ..object,
-    position: at(
-      object.position.x + i * @across.x + k * @down.x,
-      object.position.y + i * @across.y + k * @down.y,
-    ),
-  })
-}
-
-fn Layout.sample(self) -> List<Thing> {
-  List.filled_by(@columns * @rows, n => @clump_at(n % @columns, n / @columns)).flat_map(all => all)
-}
-
-// Returns each clump that reaches into the plot, apart from the sample's own.
-fn Layout.clumps_in(self, plot: Plot) -> List<List<Thing>> {
-  var clumps = List<List<Thing>>()
-  for i in -30..=30 {
-    for k in -30..=30 {
-      if 0 <= i < @columns and 0 <= k < @rows { continue }
-      clump = @clump_at(i, k)
-      if clump.any(object => plot.has(object.position)) { clumps.push(clump) }
-    }
-  }
-
-  clumps
-}
-
-fn Layout.objects_in(self, plot: Plot) -> Set<Thing> {
-  Set.of(@clumps_in(plot).flat_map(clump => clump).filter(object => plot.has(object.position)))
-}
+import ./helpers/samples { Thing, cells, moved_by, things }
 
 test "bolts and nuts get the row that's just inside the edge" {
   set_time_limit(120s)
-  clump = things([("bolt", 0, 0, 10), ("nut", 30, 0, 5)])
-  layout = Layout { clump, across: at(500, 0), down: at(0, 200), columns: 5, rows: 4 }
+  lattice = bolts()
   plot = box(-1050, -1250, 2850, 950)
-  grown = extend_and_check(layout.sample(), plot, each(1..=20), 0.75, margin: each(none, some(0)))
-  expect grown.placements.size == 136 and objects_of(grown) == layout.objects_in(plot)
+  grown = extend_and_check(lattice.sample(), plot, each(1..=20), 0.75, margin: each(none, some(0)))
+  expect grown.placements.size == 136 and objects_of(grown) == lattice.rest_of(plot)
 }
 
 test "a boulder takes just the clumps that it blocks, and leaves a gap for each" {
   set_time_limit(120s)
-  clump = things([("poppy", 0, 0, 20), ("daisy", 40, 40, 10), ("daisy", -40, 40, 10)])
-  layout = Layout { clump, across: at(300, 0), down: at(0, 300), columns: 5, rows: 4 }
+  lattice = poppies()
   plot = box(-1050, -1350, 2250, 1950)
   blocked = each(0, 1, 2)
   boulders = things([("boulder", 0, -350, 50), ("boulder", -50, -450, 150)])
   grown =
-    extend_and_check(layout.sample(), plot, each(1..=20), 0.75, boulders[..blocked].last_items(1))
-  var expected = layout.objects_in(plot)
+    extend_and_check(lattice.sample(), plot, each(1..=20), 0.75, boulders[..blocked].last_items(1))
+  var expected = lattice.rest_of(plot)
   for k in 1..=blocked {
-    expected = expected.difference(Set.of(layout.clump_at(0, -k)))
+    expected = expected.difference(Set.of(lattice.clump_at(0, -k)))
     expect has_gap_near(grown, at(0, -300 * k), 300)
   }
 
@@ -72,11 +36,11 @@ test "a boulder takes just the clumps that it blocks, and leaves a gap for each"
 test "a pair of posts doesn't slip by one post at the margin" {
   set_time_limit(120s)
   clump = things([("post", 0, 0, 10), ("post", 0, 40, 10)])
-  layout = Layout { clump, across: at(500, 0), down: at(0, 200), columns: 4, rows: 4 }
+  lattice = ClumpLattice { clump, across: at(500, 0), down: at(0, 200), columns: 4, rows: 4 }
   plot = box(-850, -1250, 2350, 1450)
-  grown = extend_and_check(layout.sample(), plot, each(1..=20), 0.75, margin: 0)
+  grown = extend_and_check(lattice.sample(), plot, each(1..=20), 0.75, margin: 0)
   expect grown.placements.size == 136
-  expect layout.objects_in(plot).has_all(objects_of(grown))
+  expect lattice.rest_of(plot).has_all(objects_of(grown))
 }
 
 type Step = Int where 100 <= it <= 160
@@ -101,11 +65,11 @@ data Design {
   third: (Part, Offset, Offset)?,
 }
 
-fn Design.layout(self) -> Layout {
+fn Design.lattice(self) -> ClumpLattice {
   var clump = things([("bolt", 0, 0, 6), (@mate.0.name, @mate.1, @mate.2, 4)])
   if @third is some((kind, x, y)) { clump += things([(kind.name, x, y, 3)]) }
   long = @step * @stretch / 100
-  Layout {
+  ClumpLattice {
     clump,
     across: if @is_wide { at(long, @slant) } else { at(@step, 0) },
     down: if @is_wide { at(0, @step) } else { at(@slant, long) },
@@ -114,15 +78,16 @@ fn Design.layout(self) -> Layout {
   }
 }
 
-fn Layout.plot(self, beyond: [Beyond; 4]) -> Plot {
-  box(-beyond[0], -beyond[1], 2 * @across.x + beyond[2], 2 * @down.y + beyond[3])
+fn plot_around(lattice: ClumpLattice, beyond: [Beyond; 4]) -> Plot {
+  box(-beyond[0], -beyond[1], 2 * lattice.across.x + beyond[2], 2 * lattice.down.y + beyond[3])
 }
 
 // Expects nothing off the lattice, and a gap within the longer step of each object that's lacking.
-fn Layout.expect_on_places(self, plot: Plot, grown: Extension<Int>) {
-  (placed, wanted) = (objects_of(grown), @objects_in(plot))
+fn expect_on_places(lattice: ClumpLattice, plot: Plot, grown: Extension<Int>) {
+  (placed, wanted) = (objects_of(grown), lattice.rest_of(plot))
   expect wanted.has_all(placed)
-  longer = max(@across.x.pow(2) + @across.y.pow(2), @down.x.pow(2) + @down.y.pow(2)).isqrt()
+  ClumpLattice { across, down, .. } = lattice
+  longer = max(across.x.pow(2) + across.y.pow(2), down.x.pow(2) + down.y.pow(2)).isqrt()
   for lost in wanted.difference(placed) { expect has_gap_near(grown, lost.position, longer) }
 }
 
@@ -133,17 +98,18 @@ test "any exact lattice of clumps gets just the clumps that fit" (
   seed: u8,
 ) {
   set_time_limit(120s)
-  layout = design.layout()
-  plot = layout.plot(beyond)
-  grown = extend_and_check(layout.sample(), plot, seed, 0.75, margin: margin.map(each => Int(each)))
-  layout.expect_on_places(plot, grown)
+  lattice = design.lattice()
+  plot = plot_around(lattice, beyond)
+  grown =
+    extend_and_check(lattice.sample(), plot, seed, 0.75, margin: margin.map(each => Int(each)))
+  expect_on_places(lattice, plot, grown)
   expect grown.gaps.all(gap => gap.reason is :edge)
   width = margin else {
-    expect objects_of(grown) == layout.objects_in(plot)
+    expect objects_of(grown) == lattice.rest_of(plot)
     return
   }
 
-  fitting = layout.clumps_in(plot)
+  fitting = lattice.clumps_in(plot)
     .filter(clump => clump.all(object => plot.has_disc(object.position, object.radius + width)))
   expect objects_of(grown) == Set.of(fitting.flat_map(clump => clump))
 }
@@ -157,13 +123,13 @@ test "any exact lattice of clumps has its clump or a gap at each place, whatever
   seed: u8,
 ) {
   set_time_limit(120s)
-  layout = design.layout()
-  plot = Plot { ..layout.plot(beyond), holes: [pond[..].map(((x, y)) => at(x, y))] }
+  lattice = design.lattice()
+  plot = Plot { ..plot_around(lattice, beyond), holes: [pond[..].map(((x, y)) => at(x, y))] }
   others = things(boulders.map(((x, y, radius)) => ("boulder"[..], x, y, radius)))
   max_error = each(0.0, 0.3, 0.75, 1.0)
   grown =
-    extend_and_check(layout.sample(), plot, seed, max_error, others, margin.map(each => Int(each)))
-  layout.expect_on_places(plot, grown)
+    extend_and_check(lattice.sample(), plot, seed, max_error, others, margin.map(each => Int(each)))
+  expect_on_places(lattice, plot, grown)
 }
 
 test "the clumps that the edge cuts make no gap in the region's corner" {
@@ -175,42 +141,39 @@ test "the clumps that the edge cuts make no gap in the region's corner" {
     ("bolt", 0, 0, 5),
   ])
 
-  layout = Layout { clump, across: at(93, 0), down: at(38, 93), columns: 6, rows: 4 }
+  lattice = ClumpLattice { clump, across: at(93, 0), down: at(38, 93), columns: 6, rows: 4 }
   plot = box(-50, -50, each(0..10) * 10 + 650, 465)
-  grown = extend_and_check(layout.sample(), plot, 1, 0.1)
-  expect objects_of(grown) == layout.objects_in(plot) and grown.gaps.is_empty()
+  grown = extend_and_check(lattice.sample(), plot, 1, 0.1)
+  expect objects_of(grown) == lattice.rest_of(plot) and grown.gaps.is_empty()
 }
 
 test "a clump isn't lost in silence to a stray of its own kind" {
-  clump = things([("bolt", 0, 0, 10), ("nut", 30, 0, 5)])
-  layout = Layout { clump, across: at(200, 0), down: at(0, 200), columns: 3, rows: 3 }
+  lattice = ClumpLattice { ..bolts(), across: at(200, 0), columns: 3, rows: 3 }
   plot = box(-50, -50, 650, 450)
-  grown = extend_and_check(layout.sample(), plot, 1, 0.75, things([("bolt", 660, 200, 10)]))
-  layout.expect_on_places(plot, grown)
+  grown = extend_and_check(lattice.sample(), plot, 1, 0.75, things([("bolt", 660, 200, 10)]))
+  expect_on_places(lattice, plot, grown)
 }
 
 test "a clump is finished even if the member that it lacks shares a center with another" {
   clump = things([("pot", 0, 0, 20), ("fern", 0, 0, 10)])
-  layout = Layout { clump, across: at(200, 0), down: at(0, 200), columns: 3, rows: 3 }
+  lattice = ClumpLattice { clump, across: at(200, 0), down: at(0, 200), columns: 3, rows: 3 }
   plot = box(-50, -50, 650, 450)
-  pot = layout.clump_at(3, 1)[0]
-  grown = extend_and_check(layout.sample(), plot, 1, 0.75, [pot])
-  expect objects_of(grown) == layout.objects_in(plot).difference(Set.of([pot]))
+  pot = lattice.clump_at(3, 1)[0]
+  grown = extend_and_check(lattice.sample(), plot, 1, 0.75, [pot])
+  expect objects_of(grown) == lattice.rest_of(plot).difference(Set.of([pot]))
 }
 
 test "each clump of the sample gets copied, even those at its edge" {
-  clump = things([("bolt", 0, 0, 10), ("nut", 30, 0, 5)])
-  layout = Layout { clump, across: at(500, 0), down: at(0, 200), columns: 5, rows: 4 }
-  grown = extend_and_check(layout.sample(), box(-2050, -1250, 4050, 1850), 1, 0.75)
+  lattice = bolts()
+  grown = extend_and_check(lattice.sample(), box(-2050, -1250, 4050, 1850), 1, 0.75)
   expect Set.of(grown.placements.map(each => each.source)).size == 40
 }
 
 // The clumps are too near each other to be told apart, and each row is short enough to be one.
 test "short rows of crowded clumps carry on as a lattice" {
-  clump = things([("poppy", 0, 0, 20), ("daisy", 40, 40, 10), ("daisy", -40, 40, 10)])
-  layout = Layout { clump, across: at(150, 0), down: at(0, 450), columns: 3, rows: 3 }
+  lattice = ClumpLattice { ..poppies(), across: at(150, 0), down: at(0, 450), columns: 3, rows: 3 }
   plot = box(-700, -1000, 1000, 1900)
-  expect objects_of(extend_and_check(layout.sample(), plot, 1, 0.75)) == layout.objects_in(plot)
+  expect objects_of(extend_and_check(lattice.sample(), plot, 1, 0.75)) == lattice.rest_of(plot)
 }
 
 // The kinds take turns from column to column, and the nuts' radii either do from row to row or
@@ -238,16 +201,9 @@ test "clumps of one shape keep the order of their kinds and of their repeating s
   }
 }
 
-fn bolts() -> Layout {
-  clump = things([("bolt", 0, 0, 10), ("nut", 30, 0, 5)])
-  Layout { clump, across: at(500, 0), down: at(0, 200), columns: 5, rows: 4 }
-}
-
 // Returns a square of clumps, from column 40 and row 100.
-fn distant_clumps(layout: Layout, count: Size) -> List<Thing> {
-  List
-    .filled_by(count * count, n => layout.clump_at(40 + n % count, 100 + n / count))
-    .flat_map(clump => clump)
+fn distant_clumps(lattice: ClumpLattice, count: Size) -> List<Thing> {
+  cells(count, count, :by_rows).flat_map(((i, k)) => lattice.clump_at(40 + i, 100 + k))
 }
 
 test "a distant region gets its clumps on the sample's own places" {
@@ -262,8 +218,7 @@ test "a distant region that lies between the places gets nothing, and no gap" {
 }
 
 test "a distant region carries on from others that are off the sample's places" {
-  clump = things([("bolt", 70, 50, 10), ("nut", 100, 50, 5)])
-  moved = Layout { ..bolts(), clump }
+  moved = ClumpLattice { ..bolts(), clump: moved_by(bolts().clump, 70, 50) }
   others = distant_clumps(moved, 3)
   plot = box(19750, 19900, 22250, 20900)
   grown = extend_and_check(bolts().sample(), plot, each(1..=5), 0.75, others)
@@ -273,8 +228,7 @@ test "a distant region carries on from others that are off the sample's places" 
 
 test "a second call adds just what a budget held back, and reports the boulder" {
   set_time_limit(120s)
-  clump = things([("poppy", 0, 0, 20), ("daisy", 40, 40, 10), ("daisy", -40, 40, 10)])
-  sample = Layout { clump, across: at(300, 0), down: at(0, 300), columns: 5, rows: 4 }.sample()
+  sample = poppies().sample()
   plot = box(-1050, -1350, 2250, 1950)
   boulder = things([("boulder", 0, -350, 50)])
   seed = each(1..=5)

@@ -2,10 +2,11 @@
 
 import arrangement { Point }
 import ./helpers/checks { extend_and_check }
+import ./helpers/clump_lattices { pairs }
 import ./helpers/grids { bed, checkerboard }
 import ./helpers/plots { Plot, at, box }
 import ./helpers/results { has_gap_near, planting_sizes }
-import ./helpers/samples { Thing, moved_by, pairs, things }
+import ./helpers/samples { Thing, moved_by, things }
 
 test "a checkerboard's outermost objects stay while they just fit, and then give edge gaps" {
   plot = box(-1020, -1020, 1620, 1220)

@@ -2,11 +2,12 @@
 
 import arrangement { Extension, Gap, Placement, Point, Rectangle }
 import ./helpers/checks { extend_and_check }
+import ./helpers/clump_lattices { close_columns }
 import ./helpers/generated { AnyThing, AnyTile, Quarters, SmallRadius, Tens, things_from }
 import ./helpers/grids { Wobble, checkerboard }
 import ./helpers/plots { Plot, at, box, is_among, square }
 import ./helpers/results { has_gap_near }
-import ./helpers/samples { Thing, meadow, scatter, things }
+import ./helpers/samples { Thing, meadow, moved_by, scatter, things }
 
 type Percent = Int where 0 <= it <= 110
 type Margin = u8 where it <= 60
@@ -123,9 +124,7 @@ test "in an exact lattice of clumps, each object that's held back is in a budget
   seed: u8,
 ) {
   set_time_limit(120s)
-  sample = List
-    .filled_by(30, n => (n / 5 * 80, n % 5 * 150))
-    .flat_map(((x, y)) => things([("bolt", x, y, 4), ("nut", x, y + 12, 2)]))
+  sample = close_columns(nut: at(0, 12)).sample()
   plot = box(-50, -50, 450 + beyond[0], 650 + beyond[1] / 2)
   (grown, lost) = extend_and_compare(sample, plot, seed, 3, [], margin, share)
   for object in lost {
@@ -169,9 +168,7 @@ test "no budget gap is wholly outside the region, or among the sample's own obje
 // Without its first bolt the sample is no lattice, and its spots are wide. Then at a budget of 4,
 // one that hasn't had its turn has one pair's nut, and lacks another's.
 test "an edge gap isn't laid over a budget gap" {
-  sample = List
-    .filled_by(30, n => (n / 5 * 80, 60 + n % 5 * 150))
-    .flat_map(((x, y)) => things([("bolt", x, y, 4), ("nut", x, y + 30, 2)]))
+  sample = moved_by(close_columns(nut: at(0, 30)).sample(), 0, 60)
   grown = extend_and_check(
     sample[each(0, 1)..],
     box(-30, -50, 470, 900),

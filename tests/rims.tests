@@ -2,18 +2,12 @@
 
 import arrangement { Extension }
 import ./helpers/checks { extend_and_check }
+import ./helpers/clump_lattices { ClumpLattice, close_columns, square_of }
 import ./helpers/generated { AnyTile }
 import ./helpers/grids { Grid, checkerboard, posts, stripes }
 import ./helpers/plots { Plot, at, box }
 import ./helpers/results { has_gap_near }
 import ./helpers/samples { Thing, things, without_payloads }
-
-type Clump = List<Thing>
-
-// Returns a clump for each column and row from -15 to 25.
-fn everywhere(clump_at: fn(Int, Int) -> Clump) -> List<Clump> {
-  List.filled_by(41 * 41, n => clump_at(n / 41 - 15, n % 41 - 15))
-}
 
 fn expect_grid_cut_short(
   grid: Grid,
@@ -27,24 +21,21 @@ fn expect_grid_cut_short(
   expect_just_what_fits(sample, rest, plot, margin, max_error, seed)
 }
 
-fn expect_cut_short(
-  pattern: [Clump],
-  shown: Plot,
+fn expect_clumps_cut_short(
+  lattice: ClumpLattice,
   plot: Plot,
   margin: Int,
   max_error: F64,
   seed: Int,
 ) -> Extension<Int> {
-  sample = pattern.filter(clump => shown.has(clump[0].position)).flat_map(clump => clump)
-  rest = pattern.filter(clump => not shown.has(clump[0].position))
-  expect_just_what_fits(sample, rest, plot, margin, max_error, seed)
+  expect_just_what_fits(lattice.sample(), lattice.clumps_in(plot), plot, margin, max_error, seed)
 }
 
 // `rest` has the clumps that belong in the plot, apart from the sample's. Expects just those that
 // fit, and an edge gap within a step of each object that's in the plot and was left out.
 fn expect_just_what_fits(
   sample: [Thing],
-  rest: [Clump],
+  rest: [List<Thing>],
   plot: Plot,
   margin: Int,
   max_error: F64,
@@ -85,12 +76,9 @@ test "an object that had only what was left out to go by reports no error" {
 
 // A row of clumps isn't grown by its places, so a spot may have a share in two.
 test "a place that loses its object has an edge gap, even if its spot has another object" {
-  pattern = everywhere((i, k) => things([
-    ("bolt", i * 80, k * 150, 4),
-    ("nut", i * 80 + 30, k * 150, 2),
-  ])).filter(clump => clump[0].position.y == 0)
+  row = ClumpLattice { ..close_columns(nut: at(30, 0)), rows: 1 }
   plot = box(-50, -20, 500 + 10 * each(0..50), 20)
-  grown = expect_cut_short(pattern, box(0, 0, 400, 0), plot, 5, 0.75, 1)
+  grown = expect_clumps_cut_short(row, plot, 5, 0.75, 1)
   for i in 6..13 {
     if plot.has(at(i * 80, 0)) and not plot.has(at(i * 80 + 37, 0)) {
       expect grown.gaps.any(gap => gap.reason is :edge and gap.area.has(at(i * 80, 0)))
@@ -100,10 +88,8 @@ test "a place that loses its object has an edge gap, even if its spot has anothe
 
 test "a lattice of close columns of clumps stops short, wherever the edge is" {
   set_time_limit(120s)
-  pattern =
-    everywhere((i, k) => things([("bolt", i * 80, k * 150, 4), ("nut", i * 80, k * 150 + 12, 2)]))
   plot = box(-50, -50, 600 + 20 * each(0..20), 650)
-  grown = expect_cut_short(pattern, box(0, 0, 400, 610), plot, 15, 0.75, 1)
+  grown = expect_clumps_cut_short(close_columns(nut: at(0, 12)), plot, 15, 0.75, 1)
   expect grown.gaps.all(gap => gap.reason is :edge)
 }
 
@@ -158,14 +144,10 @@ test "any exact lattice of clumps stops short of any edge, with edge gaps alone"
   seed: u8,
 ) {
   set_time_limit(120s)
-  pattern = everywhere((i, k) => things([
-    ("bolt", i * 140, k * 140, 4),
-    ("nut", i * 140 + offsets[0], k * 140, 2),
-    ("nut", i * 140 - offsets[1], k * 140 + offsets[2], 2),
-  ]))
-
-  (last, max_error) = each((280, 0.75), (560, 0.0))
-  grown =
-    expect_cut_short(pattern, box(0, 0, last, last), field(edges, post), margin, max_error, seed)
+  clump =
+    things([("bolt", 0, 0, 4), ("nut", offsets[0], 0, 2), ("nut", -offsets[1], offsets[2], 2)])
+  (count, max_error) = each((3, 0.75), (5, 0.0))
+  lattice = square_of(clump, 140, count)
+  grown = expect_clumps_cut_short(lattice, field(edges, post), margin, max_error, seed)
   expect grown.gaps.all(gap => gap.reason is :edge)
 }

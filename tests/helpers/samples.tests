@@ -130,13 +130,3 @@ pub fn checkerboard_by_eye(seed: Int) -> List<Thing> {
       },
     })
 }
-
-// Nine poppies 500 apart, from (0, 0), each followed by a daisy that's 60 to its right.
-pub fn pairs() -> List<Thing> {
-  List.filled_by(18, i => Object {
-    kind: if i % 2 == 0 { "poppy" } else { "daisy" },
-    position: Point { x: i / 6 * 500 + i % 2 * 60, y: i / 2 % 3 * 500 },
-    radius: if i % 2 == 0 { 20 } else { 10 },
-    payload: i,
-  })
-}
