@@ -2,6 +2,7 @@
 // sample and the right answer.
 
 import arrangement { Extension, Point }
+import ./checks { extend_and_check }
 import ./plots { Plot, at, box }
 import ./results { has_gap_near, new_objects }
 import ./samples { Listing, Thing, cells, numbered, without_payloads }
@@ -119,4 +120,19 @@ pub fn Grid.expect_losses_shown(
     @rest_of(plot, page.map(object => @object_near(object.position))).map(each => each.position)
   for place in lost { expect has_gap_near(grown, place, max(@across, @down)) }
   lost
+}
+
+// Grows the small checkerboard, and expects just the objects that one through `origin` has in the
+// plot, and no gaps. Returns their positions, in the order that they were placed.
+pub fn expect_checkerboard(
+  plot: Plot,
+  origin: Point,
+  seed: Int,
+  others: [Thing] = [],
+) -> List<Point> {
+  sample = small_checkerboard.sample()
+  grown = extend_and_check(sample, plot, seed, 0.75, others)
+  Grid { ..small_checkerboard, origin }.expect_filled(plot, sample + others, grown)
+  expect grown.gaps.is_empty()
+  grown.placements.map(each => each.object.position)
 }

@@ -3,11 +3,10 @@
 
 import arrangement { Coordinate }
 import ./helpers/checks { extend_and_check }
-import ./helpers/grids { Grid, posts, small_checkerboard }
+import ./helpers/grids { Grid, expect_checkerboard, posts, small_checkerboard }
 import ./helpers/plots { Plot, at, box }
 import ./helpers/results { has_gap_near }
 import ./helpers/samples { distance, meadow }
-import ./seams { expect_checkerboard }
 
 // The patch may start anywhere, but one tulip says where all the rest belong.
 fn expect_whole_patch(plot: Plot, seed: Int) {

@@ -54,7 +54,7 @@ test "all the ground is near an object or in a gap, whatever the shape and the l
   expect_no_bare_ground(sample, plot, grown, reach, gap_reach)
 }
 
-// Nothing belongs between a grid's places, so rims.tests goes by those instead.
+// Nothing belongs between a grid's places, so margin_exact_patterns.tests goes by those instead.
 test "all the ground that a margin leaves bare is near an object or in a gap" {
   set_time_limit(120s)
   (sample, reach, gap_reach) = each((meadow(), 900, 1650), (scatter(), 800, 1250))

@@ -3,25 +3,10 @@
 
 import arrangement { Point }
 import ./helpers/checks { extend_and_check }
-import ./helpers/grids { Grid, checkerboard, small_checkerboard }
+import ./helpers/grids { Grid, checkerboard, expect_checkerboard, small_checkerboard }
 import ./helpers/plots { Plot, at, box }
 import ./helpers/results { new_objects }
-import ./helpers/samples { Thing, without_payloads }
-
-// Expects just the objects that a checkerboard through `origin` has in the plot, and no gaps.
-// Returns their positions, in the order that they were placed.
-pub fn expect_checkerboard(
-  plot: Plot,
-  origin: Point,
-  seed: Int,
-  others: [Thing] = [],
-) -> List<Point> {
-  sample = small_checkerboard.sample()
-  grown = extend_and_check(sample, plot, seed, 0.75, others)
-  Grid { ..small_checkerboard, origin }.expect_filled(plot, sample + others, grown)
-  expect grown.gaps.is_empty()
-  grown.placements.map(each => each.object.position)
-}
+import ./helpers/samples { without_payloads }
 
 // The others are out of step with the sample, and at the far end from the region's first corner.
 test "growth starts beside the others, and keeps in step with them" {
