@@ -4,7 +4,7 @@ import ./helpers/checks { extend_and_check }
 import ./helpers/clump_lattices { pairs }
 import ./helpers/grids { Grid, checkerboard, small_checkerboard }
 import ./helpers/plots { box, square }
-import ./helpers/results { planting_sizes }
+import ./helpers/results { new_objects, planting_sizes }
 import ./helpers/samples { meadow, things }
 
 test "the result lists the sample's clumps, and a lone object is a clump of one" {
@@ -16,7 +16,7 @@ test "the result lists the sample's clumps, and a lone object is a clump of one"
 
 test "a clump that the edge cuts is one planting, and what finishes it is another" {
   cut = extend_and_check(pairs(), box(-1100, -1100, 2030, 2100), 1, 0.75)
-  others = cut.placements.map(each => each.object)
+  others = new_objects(cut)
   expect others.size == 73 and others.count(object => object.kind == "poppy") == 40
   expect planting_sizes(cut).sorted() == List.filled(7, 1) + List.filled(33, 2)
 

@@ -3,6 +3,7 @@
 import arrangement { extend }
 import random
 import ./helpers/plots { at, square }
+import ./helpers/results { new_objects }
 import ./helpers/samples { Thing, checkerboard_by_eye, distance, meadow, random_scatter, scatter }
 
 test "every daisy has its poppy, and every poppy its daisies" {
@@ -91,7 +92,7 @@ test "such a checkerboard loses no object, even with a limit of 0.3" {
   var rng = random.new(seed)
   sample = checkerboard_by_eye(seed)
   grown = extend(sample, square(5000).region(), edit rng, 0.3)
-  page = sample + grown.placements.map(placement => placement.object)
+  page = sample + new_objects(grown)
   for object in page {
     for (across, down) in [(400, 0), (-400, 0), (0, 400), (0, -400)] {
       (x, y) = (object.position.x + across, object.position.y + down)

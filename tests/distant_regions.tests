@@ -1,12 +1,13 @@
-// Tests regions that are too far from the sample to carry on from it, and start a patch of their
-// own.
+// Tests regions that are too far from the sample to carry on from it. They start a patch of their
+// own, unless the sample is a lattice of clumps.
 
 import arrangement { Coordinate }
 import ./helpers/checks { extend_and_check }
+import ./helpers/clump_lattices { ClumpLattice, bolts }
 import ./helpers/grids { Grid, expect_checkerboard, posts, small_checkerboard }
 import ./helpers/plots { Plot, at, box }
-import ./helpers/results { has_gap_near }
-import ./helpers/samples { distance, meadow }
+import ./helpers/results { has_gap_near, objects_of }
+import ./helpers/samples { Thing, cells, distance, meadow, moved_by }
 
 // The patch may start anywhere, but one tulip says where all the rest belong.
 fn expect_whole_patch(plot: Plot, seed: Int) {
@@ -118,4 +119,34 @@ test "a distant strip gets a meadow's smallest clumps if they fit, and edge gaps
   narrow = extend_and_check(meadow(), box(9000, 9000, 19000, 9099), seed, 0.75, margin: 0)
   expect narrow.placements.is_empty() and narrow.gaps.all(gap => gap.reason is :edge)
   for x in 9000..=19000 by 100 { expect narrow.gaps.any(gap => gap.area.has(at(x, 9050))) }
+}
+
+test "a region far from the sample starts a patch of its own" {
+  grown = extend_and_check(small_checkerboard.sample(), box(9000, 9000, 9999, 9999), 1, 0.75)
+  expect grown.gaps.is_empty() and grown.placements.size == 100
+}
+
+// Returns a square of clumps, from column 40 and row 100.
+fn distant_clumps(lattice: ClumpLattice, count: Size) -> List<Thing> {
+  cells(count, count, :by_rows).flat_map(((i, k)) => lattice.clump_at(40 + i, 100 + k))
+}
+
+test "a distant lattice of clumps stands on the sample's own places" {
+  grown = extend_and_check(bolts().sample(), box(19750, 19900, 22250, 20900), each(1..=5), 0.75)
+  expect grown.placements.size == 50 and grown.gaps.is_empty()
+  expect objects_of(grown) == Set.of(distant_clumps(bolts(), 5))
+}
+
+test "a distant region between the places of clumps gets nothing, and no gap" {
+  grown = extend_and_check(bolts().sample(), box(20100, 20020, 20400, 20180), each(1..=5), 0.75)
+  expect grown.placements.is_empty() and grown.gaps.is_empty()
+}
+
+test "a distant lattice of clumps carries on from others that are off the sample's places" {
+  moved = ClumpLattice { ..bolts(), clump: moved_by(bolts().clump, 70, 50) }
+  others = distant_clumps(moved, 3)
+  plot = box(19750, 19900, 22250, 20900)
+  grown = extend_and_check(bolts().sample(), plot, each(1..=5), 0.75, others)
+  expect grown.placements.size == 32 and grown.gaps.is_empty()
+  expect objects_of(grown) == Set.of(distant_clumps(moved, 5)).difference(Set.of(others))
 }

@@ -1,10 +1,12 @@
-// Tests that an exact pattern carries on as it began, however long its repeat is.
+// Tests that an exact grid or row carries on as it began, however long its repeat is.
 
 import ./helpers/checks { extend_and_check }
+import ./helpers/clump_lattices { ClumpLattice }
 import ./helpers/generated { AnyTile, Kind, names_of }
-import ./helpers/grids { Grid, Tile, accents, stripes }
+import ./helpers/grids { Grid, Tile, accents, posts, small_checkerboard, stripes }
 import ./helpers/plots { Plot, at, box }
-import ./helpers/samples { Thing, without_payloads }
+import ./helpers/results { objects_of }
+import ./helpers/samples { Thing, things, without_payloads }
 
 // Its objects have a radius of 10, and are listed row by row.
 fn small_grid(tile: Tile, columns: Size, rows: Size, origin: u8 = 0) -> Grid {
@@ -79,4 +81,39 @@ fn staggered(objects: [Thing], across: Int, down: Int) -> List<Thing> {
 // The corner is almost a whole step from the last column and from the last row.
 test "a lattice gets no stray in the region's corner" {
   expect_carried_on(small_grid([["dot"]], 3, 3, origin: 1), box(-300, -300, 1000, 1000), 28)
+}
+
+test "a checkerboard carries on in every direction, without a flaw" {
+  plot = box(-700, -700, 1200, 1200)
+  grown = extend_and_check(small_checkerboard.sample(), plot, each(1, 2, 3), 0.75)
+  expect grown.gaps.is_empty() and grown.placements.size == 20 * 20 - 20
+  small_checkerboard.expect_filled(plot, small_checkerboard.sample(), grown)
+}
+
+test "a row carries on along a strip" {
+  grown = extend_and_check(Grid { ..posts, sizes: [[10]] }.sample(), box(0, -10, 900, 10), 1, 0.75)
+  expect grown.placements.map(placement => placement.object.position)
+    == List.filled_by(6, i => at(400 + i * 100, 0))
+}
+
+type Step = Int where 60 <= it <= 140
+type Slant = Int where -30 <= it <= 30
+
+test "a lattice of any proportions and slant carries on without a hole" (
+  across: Step,
+  down: Step,
+  slant: Slant,
+  seed: u8,
+) {
+  clump = things([("dot", 0, 0, 10)])
+  lattice = ClumpLattice {
+    clump,
+    across: at(across, 0),
+    down: at(slant, down),
+    columns: 5,
+    rows: 5,
+  }
+
+  plot = box(-200, -200, 700, 700)
+  expect objects_of(extend_and_check(lattice.sample(), plot, seed, 0.75)) == lattice.rest_of(plot)
 }

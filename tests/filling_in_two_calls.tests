@@ -1,11 +1,11 @@
-// Tests that a region which is filled in two calls has no seam where they meet.
+// Tests that a second call carries on from the first, and leaves no seam where they meet.
 
 import arrangement { Coordinate }
 import ./helpers/checks { extend_and_check }
-import ./helpers/clump_lattices { ClumpLattice, square_of }
-import ./helpers/plots { Plot, at, box }
-import ./helpers/results { new_objects, objects_of }
-import ./helpers/samples { Thing, things, without_payloads }
+import ./helpers/clump_lattices { ClumpLattice, poppies, square_of }
+import ./helpers/plots { Plot, at, box, square }
+import ./helpers/results { has_gap_near, new_objects, objects_of }
+import ./helpers/samples { meadow, things, without_payloads }
 
 // Three clumps each way, 400 apart. Each has a bolt and some nuts.
 fn bolts_with(nuts: [(Coordinate, Coordinate)]) -> ClumpLattice {
@@ -32,13 +32,6 @@ test "a bolt at the edge of one region gets its nut from the next" {
   )
 }
 
-test "a gap shows where a clump has no room" {
-  sample = bolts_with([(80, 0)]).sample()
-  boulder = Thing { kind: "boulder", position: at(1600, 400), radius: 30, payload: 0 }
-  grown = extend_and_check(sample, whole, each(1..=5), each(0.1, 0.3, 0.75, 1.0), [boulder])
-  expect grown.gaps.any(gap => gap.reason is :no_room and gap.area.has(boulder.position))
-}
-
 type Offset = Int where 20 <= it <= 70
 type Border = Int where 1130 <= it <= 1270
 type Lean = Int where -150 <= it <= 150
@@ -58,4 +51,26 @@ test "any lattice of clumps is the same in two calls as in one" (
 
   second = each(Plot { ..whole, holes: [first.outline] }, whole)
   expect_no_seam(bolts_with(nuts.first_items(each(1, 2))), first, second, seed)
+}
+
+test "a second region carries on from the first" {
+  first = extend_and_check(meadow(), square(2500), 1, 0.75).placements.map(each => each.object)
+  beside = box(2501, -2500, 7500, 2500)
+  expect extend_and_check(meadow(), beside, 2, 0.75, first).placements.size > 70
+}
+
+test "a second call adds just what a budget held back, and reports the boulder" {
+  set_time_limit(120s)
+  sample = poppies().sample()
+  plot = box(-1050, -1350, 2250, 1950)
+  boulder = things([("boulder", 0, -350, 50)])
+  seed = each(1..=5)
+  (margin, count) = each((none, 100), (some(0), 99))
+  first = extend_and_check(sample, plot, seed, 0.75, boulder, margin, budget: 100)
+  second = extend_and_check(sample, plot, seed, 0.75, boulder + objects_of(first).keys(), margin)
+  expect first.placements.size == count and second.placements.size == 300 - count
+  expect objects_of(first).union(objects_of(second))
+    == objects_of(extend_and_check(sample, plot, seed, 0.75, boulder, margin))
+  expect second.gaps.all(gap => gap.reason is :no_room)
+  expect has_gap_near(second, at(0, -300), 300)
 }

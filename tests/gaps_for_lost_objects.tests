@@ -1,11 +1,12 @@
-// Tests that a grid never loses an object without a gap to say where.
+// Tests that a regular pattern never loses an object without a gap to say where.
 
 import ./helpers/checks { extend_and_check }
+import ./helpers/clump_lattices { square_of }
 import ./helpers/generated { AnyTile }
-import ./helpers/grids { Grid, Wobble, accents, bed, checkerboard, posts, stripes }
-import ./helpers/plots { Plot, at, box }
-import ./helpers/results { has_gap_near, is_near }
-import ./helpers/samples { things }
+import ./helpers/grids { Grid, Wobble, accents, bed, checkerboard, small_checkerboard, stripes }
+import ./helpers/plots { at, box }
+import ./helpers/results { is_in_gap, is_near, new_objects }
+import ./helpers/samples { Thing, things }
 
 test "a checkerboard with one tulip moved has an object or a gap at each place" {
   set_time_limit(120s)
@@ -68,30 +69,6 @@ test "a small grid keeps in step to the region's far corner at a limit of 0" {
   _ = grid.expect_losses_shown(plot, sample, extend_and_check(sample, plot, 89, 0.0))
 }
 
-// The last column is 14 from the edge and needs 15, and the sample's spacing lets it move by 1.
-test "a hand-placed grid is nudged to fit a margin" {
-  sample = checkerboard.with_one_moved(1)
-  plot = box(-50, -50, 914, 350)
-  grown = extend_and_check(sample, plot, each(1, 2), 0.75, margin: 0)
-  expect checkerboard.expect_losses_shown(plot, sample, grown)
-    .all(place => place.x == 900 and has_gap_near(grown, place, 100, :edge))
-  expect grown.placements.any(each => each.object.position.x == 899)
-}
-
-test "an exact grid isn't nudged to fit a margin, even if every other column is a little off" {
-  sample = Grid { tile: [["dot"]], columns: 5, rows: 5 }.by_hand((i, _) => (i % 2 * 3, 0))
-  grown = extend_and_check(sample, box(-50, -50, 917, 450), each(1, 2), 0.75, margin: 0)
-  expect grown.placements.size == 20 and has_gap_near(grown, at(903, 200), 100, :edge)
-}
-
-test "a hand-placed row doesn't bend to follow a slanting edge" {
-  sample = Grid { ..posts, columns: 5 }.by_hand((i, _) => (0, [0, 1, 0, -1, 0][i]))
-  plot = Plot { outline: [at(-50, -60), at(3450, 10), at(3450, 100), at(-50, 100)] }
-  grown = extend_and_check(sample, plot, each(1, 2), 0.75, margin: 0)
-  expect grown.placements.size >= 18
-  expect grown.placements.all(each => each.object.position.y <= 12)
-}
-
 type Beyond = Int where 0 <= it <= 300
 type Place = Int where -300 <= it <= 900
 type Girth = u8 where it <= 120
@@ -115,23 +92,29 @@ test "any square grid within 2% has an object or a gap at each place, at any lim
   _ = grid.expect_losses_shown(plot, sample, grown)
 }
 
-test "any square grid within 2% keeps its order under a margin, with an edge gap at each place that's too near the edge" (
-  kinds: AnyTile,
-  wobbles: [[(Wobble, Wobble); 7]; 7],
-  beyond: [Beyond; 4],
-  margin: Girth,
+type InPlot = Int where -500 <= it <= 900
+type Small = u8 where it <= 60
+
+test "where a boulder takes an object's place, there's a gap" (
+  boulders: [(InPlot, InPlot, Small); 3],
   seed: u8,
 ) {
   set_time_limit(120s)
-  grid = kinds.grid()
-  sample = grid.by_hand((i, k) => if i + k == 0 { (0, 0) } else { wobbles[i][k] })
-  plot = box(-beyond[0], -beyond[1], kinds.width * 200 + beyond[2], kinds.height * 200 + beyond[3])
-  grown = extend_and_check(sample, plot, seed, each(0.0, 0.3, 0.75), margin: Int(margin))
-  grid.expect_in_order(grown)
-
-  // A nudge and the error in the step can each bring a place in by up to 12.
-  for place in grid.expect_losses_shown(plot, sample, grown) {
-    expect plot.has_disc(place, max(15 + Int(margin) - 24, 0))
-      or has_gap_near(grown, place, 100, :edge)
+  sample = small_checkerboard.sample()
+  others = things(boulders.map(((x, y, radius)) => ("boulder"[..], x, y, u16(radius))))
+  grown = extend_and_check(sample, box(-500, -500, 900, 900), seed, 0.1, others)
+  page = sample + new_objects(grown)
+  for x in -500..=900 by 100 {
+    for y in -500..=900 by 100 {
+      expect page.any(object => object.position == at(x, y)) or is_in_gap(at(x, y), grown)
+    }
   }
+}
+
+test "a gap shows where a clump has no room" {
+  sample = square_of(things([("bolt", 0, 0, 10), ("nut", 80, 0, 5)]), 400, 3).sample()
+  plot = box(-100, -100, 2100, 1300)
+  boulder = Thing { kind: "boulder", position: at(1600, 400), radius: 30, payload: 0 }
+  grown = extend_and_check(sample, plot, each(1..=5), each(0.1, 0.3, 0.75, 1.0), [boulder])
+  expect grown.gaps.any(gap => gap.reason is :no_room and gap.area.has(boulder.position))
 }

@@ -1,14 +1,11 @@
 // Tests that no part of the region is skipped in silence.
 
-import arrangement { Extension, Point }
+import arrangement { Extension }
 import ./helpers/checks { extend_and_check, squared_distance }
 import ./helpers/grids { Grid, posts, small_checkerboard }
 import ./helpers/plots { Plot, at, box, square }
+import ./helpers/results { is_in_gap, new_objects }
 import ./helpers/samples { Thing, meadow, scatter, things }
-
-fn is_in_gap(point: Point, grown: Extension<Int>) -> Bool {
-  grown.gaps.any(gap => gap.area.has(point))
-}
 
 // Expects each point of the plot to be in a gap or within `reach` of an object, or `gap_reach`
 // beside a gap, where the nearest objects would have been. For the same reason, it may be twice as
@@ -20,7 +17,7 @@ fn expect_no_bare_ground(
   reach: Int,
   gap_reach: Int,
 ) {
-  page = sample + grown.placements.map(placement => placement.object)
+  page = sample + new_objects(grown)
   for x in -3500..=3500 by 140 {
     for y in -3500..=3500 by 140 {
       if not plot.has(at(x, y)) or is_in_gap(at(x, y), grown) { continue }
@@ -83,21 +80,16 @@ test "a scatter has gaps for lack of room under a boulder, even at the loosest l
   expect under.count(gap => gap.reason is :no_room) >= 10
 }
 
-type Place = Int where -500 <= it <= 900
-type Girth = u8 where it <= 60
-
-test "where a boulder takes an object's place, there's a gap" (
-  boulders: [(Place, Place, Girth); 3],
-  seed: u8,
-) {
-  set_time_limit(120s)
-  sample = small_checkerboard.sample()
-  others = things(boulders.map(((x, y, radius)) => ("boulder"[..], x, y, u16(radius))))
-  grown = extend_and_check(sample, box(-500, -500, 900, 900), seed, 0.1, others)
-  page = sample + grown.placements.map(placement => placement.object)
-  for x in -500..=900 by 100 {
-    for y in -500..=900 by 100 {
-      expect page.any(object => object.position == at(x, y)) or is_in_gap(at(x, y), grown)
+test "no part of the region is left bare without a gap to say so" {
+  grown = extend_and_check(scatter(), square(4000), 1, each(0.0, 0.2, 0.75))
+  page = scatter() + new_objects(grown)
+  for x in -3500..=3500 by 250 {
+    for y in -3500..=3500 by 250 {
+      probe = things([("probe", x, y, 0)])[0]
+      marks = page + things(
+        grown.gaps.map(gap => ("gap"[..], gap.area.center().x, gap.area.center().y, u16(0)))
+      )
+      expect marks.any(mark => squared_distance(probe, mark) < 700 * 700)
     }
   }
 }

@@ -5,7 +5,7 @@ import ./helpers/checks { extend_and_check }
 import ./helpers/clump_lattices { ClumpLattice, bolts, poppies }
 import ./helpers/plots { Plot, at, box }
 import ./helpers/results { has_gap_near, objects_of }
-import ./helpers/samples { Thing, cells, moved_by, things }
+import ./helpers/samples { things }
 
 test "bolts and nuts get the row that's just inside the edge" {
   set_time_limit(120s)
@@ -199,45 +199,4 @@ test "clumps of one shape keep the order of their kinds and of their repeating s
       expect object.kind == if x % 400 == 0 { "bolt" } else { "pin" }
     }
   }
-}
-
-// Returns a square of clumps, from column 40 and row 100.
-fn distant_clumps(lattice: ClumpLattice, count: Size) -> List<Thing> {
-  cells(count, count, :by_rows).flat_map(((i, k)) => lattice.clump_at(40 + i, 100 + k))
-}
-
-test "a distant region gets its clumps on the sample's own places" {
-  grown = extend_and_check(bolts().sample(), box(19750, 19900, 22250, 20900), each(1..=5), 0.75)
-  expect grown.placements.size == 50 and grown.gaps.is_empty()
-  expect objects_of(grown) == Set.of(distant_clumps(bolts(), 5))
-}
-
-test "a distant region that lies between the places gets nothing, and no gap" {
-  grown = extend_and_check(bolts().sample(), box(20100, 20020, 20400, 20180), each(1..=5), 0.75)
-  expect grown.placements.is_empty() and grown.gaps.is_empty()
-}
-
-test "a distant region carries on from others that are off the sample's places" {
-  moved = ClumpLattice { ..bolts(), clump: moved_by(bolts().clump, 70, 50) }
-  others = distant_clumps(moved, 3)
-  plot = box(19750, 19900, 22250, 20900)
-  grown = extend_and_check(bolts().sample(), plot, each(1..=5), 0.75, others)
-  expect grown.placements.size == 32 and grown.gaps.is_empty()
-  expect objects_of(grown) == Set.of(distant_clumps(moved, 5)).difference(Set.of(others))
-}
-
-test "a second call adds just what a budget held back, and reports the boulder" {
-  set_time_limit(120s)
-  sample = poppies().sample()
-  plot = box(-1050, -1350, 2250, 1950)
-  boulder = things([("boulder", 0, -350, 50)])
-  seed = each(1..=5)
-  (margin, count) = each((none, 100), (some(0), 99))
-  first = extend_and_check(sample, plot, seed, 0.75, boulder, margin, budget: 100)
-  second = extend_and_check(sample, plot, seed, 0.75, boulder + objects_of(first).keys(), margin)
-  expect first.placements.size == count and second.placements.size == 300 - count
-  expect objects_of(first).union(objects_of(second))
-    == objects_of(extend_and_check(sample, plot, seed, 0.75, boulder, margin))
-  expect second.gaps.all(gap => gap.reason is :no_room)
-  expect has_gap_near(second, at(0, -300), 300)
 }

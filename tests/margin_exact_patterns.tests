@@ -6,7 +6,7 @@ import ./helpers/clump_lattices { ClumpLattice, close_columns, square_of }
 import ./helpers/generated { AnyTile }
 import ./helpers/grids { Grid, checkerboard, posts, stripes }
 import ./helpers/plots { Plot, at, box }
-import ./helpers/results { has_gap_near }
+import ./helpers/results { has_gap_near, objects_of }
 import ./helpers/samples { Thing, things, without_payloads }
 
 fn expect_grid_cut_short(
@@ -53,7 +53,7 @@ fn expect_just_what_fits(
     }
   }
 
-  expect Set.of(grown.placements.map(each => each.object)) == expected
+  expect objects_of(grown) == expected
   grown
 }
 
@@ -150,4 +150,10 @@ test "any exact lattice of clumps stops short of any edge, with edge gaps alone"
   lattice = square_of(clump, 140, count)
   grown = expect_clumps_cut_short(lattice, field(edges, post), margin, max_error, seed)
   expect grown.gaps.all(gap => gap.reason is :edge)
+}
+
+test "an exact grid isn't nudged to fit a margin, even if every other column is a little off" {
+  sample = Grid { tile: [["dot"]], columns: 5, rows: 5 }.by_hand((i, _) => (i % 2 * 3, 0))
+  grown = extend_and_check(sample, box(-50, -50, 917, 450), each(1, 2), 0.75, margin: 0)
+  expect grown.placements.size == 20 and has_gap_near(grown, at(903, 200), 100, :edge)
 }

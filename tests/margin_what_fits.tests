@@ -5,7 +5,7 @@ import ./helpers/checks { extend_and_check }
 import ./helpers/clump_lattices { pairs }
 import ./helpers/grids { bed, checkerboard }
 import ./helpers/plots { Plot, at, box }
-import ./helpers/results { has_gap_near, planting_sizes }
+import ./helpers/results { has_gap_near, new_objects, planting_sizes }
 import ./helpers/samples { Thing, moved_by, things }
 
 test "a checkerboard's outermost objects stay while they just fit, and then give edge gaps" {
@@ -72,7 +72,7 @@ test "a pair that's left out is no mismatch for the ones beside it" {
 
 test "a pair among the others is finished only if the rest of it fits" {
   cut = extend_and_check(pairs(), box(-1100, -1100, 2030, 2100), 1, 0.75)
-  others = cut.placements.map(each => each.object)
+  others = new_objects(cut)
   plot = box(2031, -1100, 3100, 2100)
   finished = extend_and_check(pairs(), plot, 1, 0.75, others, margin: 0)
   expect planting_sizes(finished).sorted() == List.filled(7, 1) + List.filled(14, 2)

@@ -1,4 +1,4 @@
-// Tests the errors that a caller is told.
+// Tests the errors that a caller is told, and the limit on them.
 
 import arrangement { Placement, extend }
 import random
@@ -111,4 +111,11 @@ test "an object reports an error just when it had something to be compared with"
 
     page.push(object)
   }
+}
+
+test "a stricter limit leaves more gaps and fewer objects" {
+  strict = extend_and_check(meadow(), square(4000), 1, 0.1)
+  loose = extend_and_check(meadow(), square(4000), 1, 1.0)
+  expect strict.gaps.size > 100 and strict.placements.size < loose.placements.size
+  expect loose.gaps.all(gap => gap.best_error is none)
 }

@@ -4,6 +4,7 @@ import ./helpers/checks { extend_and_check }
 import ./helpers/generated { AnyTile, Kind, names_of }
 import ./helpers/grids { Grid, Wobble, accents, bed, stripes }
 import ./helpers/plots { Plot, box }
+import ./helpers/results { new_objects }
 import ./helpers/samples { Thing, things }
 
 const border = Grid { ..stripes, rows: 1 }
@@ -20,7 +21,7 @@ fn share_of_wrong_kinds(sample: [Thing], grid: Grid) -> F64 {
 // Whether a row reads as the run over and over, from one end of the strip to the other.
 fn is_in_order(sample: [Thing], run: [Text], seed: Int) -> Bool {
   grown = extend_and_check(sample, box(-1550, -40, 1950, 40), seed, 0.75)
-  row = (sample + grown.placements.map(each => each.object)).sorted_by(object => object.position.x)
+  row = (sample + new_objects(grown)).sorted_by(object => object.position.x)
   kinds = row.map(object => object.kind)
   row[0].position.x < -1430
     and row[row.size - 1].position.x > 1830
@@ -89,7 +90,7 @@ test "the order carries on from an earlier call's objects, and across a path" {
   seed = each(1, 2)
   first = extend_and_check(sample, box(-50, -250, 1450, 450), seed, 0.75)
   later = Plot { ..box(1451, -250, 3050, 450), holes: [box(2050, -900, 2250, 900).outline] }
-  grown = extend_and_check(sample, later, seed, 0.75, first.placements.map(each => each.object))
+  grown = extend_and_check(sample, later, seed, 0.75, new_objects(first))
   expect grown.placements.size == 14 * 7
   stripes.expect_in_order(grown)
 }

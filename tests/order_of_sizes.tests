@@ -5,6 +5,7 @@ import ./helpers/checks { extend_and_check }
 import ./helpers/generated { AnyTile, Kind, Length, names_of }
 import ./helpers/grids { Grid, Sizes, Tile, Wobble, accents, bed }
 import ./helpers/plots { at, box }
+import ./helpers/results { new_objects }
 import ./helpers/samples { Thing, moved_by }
 
 const beads = Grid {
@@ -122,7 +123,7 @@ test "any radii leave the kinds in order, and the sizes of another kind that do 
 
   grown = extend_and_check(sample, box(-450, -450, 1250, 850), seed, 0.75)
   expect grown.placements.size >= 88
-  for object in grown.placements.map(each => each.object) {
+  for object in new_objects(grown) {
     expect grid.has_kind_of(object)
     expect object.kind == "fern" or object.radius == grid.object_near(object.position).radius
   }

@@ -1,13 +1,14 @@
-// Tests that other objects which agree with a regular pattern don't disturb it.
+// Tests that other objects are kept clear of, and don't disturb a regular pattern if they agree
+// with it.
 
 import arrangement { extend }
 import random
 import ./helpers/checks { extend_and_check }
 import ./helpers/generated { AnyTile, Quarters }
 import ./helpers/grids { Grid, Wobble, accents, bed }
-import ./helpers/plots { at, box }
+import ./helpers/plots { at, box, square }
 import ./helpers/results { objects_of }
-import ./helpers/samples { Thing, moved_by, without_payloads }
+import ./helpers/samples { Thing, moved_by, scatter, things, without_payloads }
 
 fn accent_grid() -> List<Thing> {
   without_payloads(Grid { ..accents, listing: :by_rows }.sample())
@@ -110,4 +111,9 @@ test "one fern is enough to keep a distant region in step" {
   grown = extend_and_check(accent_grid(), box(8550, -450, 10050, 850), each(1, 2), 0.75, [fern])
   expect grown.placements.size == 15 * 13 - 1
   accents.expect_in_order(grown)
+}
+
+test "new objects keep off a boulder of a kind that the sample lacks" {
+  grown = extend_and_check(scatter(), square(4000), 1, 0.75, things([("boulder", 2500, 0, 1200)]))
+  expect grown.placements.size > 150
 }

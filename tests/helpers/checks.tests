@@ -1,5 +1,5 @@
-// Checks a result against the rules in NOTES.md, by slow searches that share nothing with the
-// package.
+// Checks a result against the rules that must always hold, by slow searches that share nothing with
+// the package.
 
 import arrangement { Extension, Placement, extend }
 import random

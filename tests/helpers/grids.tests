@@ -102,11 +102,6 @@ pub fn Grid.expect_in_order(self, grown: Extension<Int>) {
   }
 }
 
-pub fn Grid.expect_one_to_a_place(self, standing: [Thing], grown: Extension<Int>) {
-  page = standing + new_objects(grown)
-  expect Set.of(page.map(object => @nearest_cell(object.position))).size == page.size
-}
-
 // Expects a gap within the longer step of each place in the plot that has no object of the right
 // kind, and returns those places.
 pub fn Grid.expect_losses_shown(
@@ -135,4 +130,12 @@ pub fn expect_checkerboard(
   Grid { ..small_checkerboard, origin }.expect_filled(plot, sample + others, grown)
   expect grown.gaps.is_empty()
   grown.placements.map(each => each.object.position)
+}
+
+// Expects one object of the right kind at each place, or a gap, and returns the places with none.
+pub fn Grid.expect_kept(self, plot: Plot, sample: [Thing], grown: Extension<Int>) -> List<Point> {
+  @expect_in_order(grown)
+  page = sample + new_objects(grown)
+  expect Set.of(page.map(object => @nearest_cell(object.position))).size == page.size
+  @expect_losses_shown(plot, sample, grown)
 }

@@ -28,3 +28,7 @@ pub fn has_gap_near(
 ) -> Bool {
   grown.gaps.any(gap => (reason is none or reason == gap.reason) and is_near(gap, place, reach))
 }
+
+pub fn is_in_gap(point: Point, grown: Extension<Int>) -> Bool {
+  grown.gaps.any(gap => gap.area.has(point))
+}
