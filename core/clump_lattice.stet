@@ -7,7 +7,7 @@ internal fn Lattice.of_clumps(discs: [Disc], clumps: [List<Size>]) -> Lattice? {
   shapes = clump_marks(discs, clumps, _ => 0)
   steps = try tiling_of(shapes)
 
-  // Clumps of one shape can stand in for each other, unless their kinds or sizes have an order.
+  // Clumps of one shape are interchangeable, unless their kinds or sizes have an order.
   repeats = tiling_of(clump_marks(discs, clumps, disc => (disc.kind, disc.radius)))
     else tiling_of(clump_marks(discs, clumps, disc => disc.kind))
     else steps

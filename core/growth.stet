@@ -37,7 +37,7 @@ type Growth {
   // In a lattice, the phase of each spot that has an object, is a gap or is between places.
   phases: Map<Spot, Shift>,
 }
-  claim @page.side == @pattern.pitch and @page.outline == @pattern.outline
+  claim @page.pitch == @pattern.pitch and @page.outline == @pattern.outline
 
 // `pattern` is that of the request's sample.
 pub fn grow(request: Request, pattern: Pattern, edit rng: random.Rng) -> Page {
@@ -99,7 +99,7 @@ fn Growth.area_of(self, spot: Spot) -> Rectangle {
 fn Growth.visit(edit self, spot: Spot, edit rng: random.Rng) {
   claim @page.follows(old @page) and @page.is_done(spot)
 
-  claim before Growth.choose(_, around, _, _) { spot.area(old @page.side) == around.area }
+  claim before Growth.choose(_, around, _, _) { spot.area(old @page.pitch) == around.area }
 
   // The page records just what was chosen, with its error, as far as the budget goes.
   claim if last Growth.choose returned :matched(found, _) {
@@ -129,7 +129,7 @@ fn Growth.visit(edit self, spot: Spot, edit rng: random.Rng) {
   claim if last Growth.choose returned :unmatched(best_error) {
     identical(@page.additions, old @page.additions)
       and ((old @page).is_occupied(spot)
-        or spot.area(@page.side) is some(area) and any reason: GapReason {
+        or spot.area(@page.pitch) is some(area) and any reason: GapReason {
           identical(
             @page.gaps,
             old @page.gaps

@@ -13,8 +13,8 @@ import ./steps { Steps }
 
 pub type Lattice {
   internal readonly steps: Steps,
-  // The steps between objects that can stand in for each other. If the kinds have no order that the
-  // sample shows, any object can.
+  // The steps between objects that are interchangeable. If the kinds have no order that the sample
+  // shows, they all are.
   repeats: Steps,
   // For each sample object whose radius has an order, the steps by which that repeats.
   size_repeats: Map<Size, Steps> = Map(),

@@ -166,7 +166,7 @@ internal fn Match.drop_crowded(edit self, has_room: fn(Disc) -> Bool) {
 // Returns how much of the spot the sample says nothing about, from 0 to 1.
 internal fn unseen_share(pattern: Pattern, area: Rectangle, shift: Shift) -> F64 {
   seen = area.corners()
-    .count(corner => corner.shifted(shift.reversed()) is some(place) and pattern.sees(place))
+    .count(corner => corner.shifted(shift.reversed()) is some(point) and pattern.sees(point))
   1.0 - F64(seen) / 4.0
 }
 

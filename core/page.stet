@@ -49,7 +49,7 @@ pub type Page {
   pub readonly has_run_out: Bool = false,
   internal readonly canvas: Canvas,
   internal readonly outline: Polygon,
-  internal readonly side: Pitch,
+  internal readonly pitch: Pitch,
   clump_of: List<Size>,
   planting_count: Size = 0,
   occupied_spots: Set<Spot>,
@@ -89,13 +89,15 @@ pub type Page {
       if @canvas.spacing.allows(a, b) { keeps_spacing(@request.sample, a, b) }
     }
   }
-  claim every addition in @additions { @occupied_spots.has(Spot.at(addition.disc.position, @side)) }
+  claim every addition in @additions {
+    @occupied_spots.has(Spot.at(addition.disc.position, @pitch))
+  }
   claim every spot in @occupied_spots {
-    any addition in @additions { Spot.at(addition.disc.position, @side) == spot }
+    any addition in @additions { Spot.at(addition.disc.position, @pitch) == spot }
   }
   claim every gap in @gaps {
     every point: Point {
-      if gap.area.has(point) { @gap_spots.has(Spot.at(point, @side)) }
+      if gap.area.has(point) { @gap_spots.has(Spot.at(point, @pitch)) }
     }
   }
 
@@ -105,24 +107,24 @@ pub spec fn Page.accounts_for(self, point: Point) -> Bool {
   opaque
 
   (any gap in @gaps { gap.area.has(point) })
-    or @matched_spots.has(Spot.at(point, @side))
-    or @pending_gaps.has(Spot.at(point, @side))
+    or @matched_spots.has(Spot.at(point, @pitch))
+    or @pending_gaps.has(Spot.at(point, @pitch))
     or (any addition in @additions {
-      Spot.at(addition.disc.position, @side) == Spot.at(point, @side)
+      Spot.at(addition.disc.position, @pitch) == Spot.at(point, @pitch)
     })
     or is_in_polygon(point, @outline.corners)
 }
 
 internal spec fn Page.is_done(self, spot: Spot) -> Bool {
   every point: Point {
-    if Spot.at(point, @side) == spot { @accounts_for(point) }
+    if Spot.at(point, @pitch) == spot { @accounts_for(point) }
   }
 }
 
 // Whether this is the same page, with nothing that was accounted for forgotten.
 internal spec fn Page.follows(self, earlier: Page) -> Bool {
   identical(@request, earlier.request)
-    and @side == earlier.side
+    and @pitch == earlier.pitch
     and @outline == earlier.outline
     and every point: Point {
       if earlier.accounts_for(point) { @accounts_for(point) }
@@ -172,7 +174,7 @@ internal fn Page.new(take request: Request, pattern: Pattern) -> Page {
     gaps: [],
     canvas,
     outline: pattern.outline,
-    side: pattern.pitch,
+    pitch: pattern.pitch,
     clump_of: pattern.clump_of,
     occupied_spots: Set(),
     gap_spots: Set(),
@@ -188,7 +190,7 @@ fn cell_side(pattern: Pattern) -> Radius {
 
 // Nothing is added in a gap, or among the sample's own objects.
 internal fn Page.has_room(self, disc: Disc) -> Bool {
-  not @gap_spots.has(Spot.at(disc.position, @side))
+  not @gap_spots.has(Spot.at(disc.position, @pitch))
     and clears_outline(disc.position, @request.sample, @outline)
     and @canvas.has_room(disc)
 }
@@ -315,7 +317,7 @@ fn Page.add(edit self, source: Size, position: Point, error: F64?, planting: Siz
   claim @follows(old self)
 
   disc = Disc { ..@request.sample[source], position }
-  spot = Spot.at(position, @side)
+  spot = Spot.at(position, @pitch)
   if @gap_spots.has(spot) or not @canvas.place(disc) { panic("the search only adds what has room") }
   @occupied_spots.add(spot)
   @additions.push(Addition { source, disc, error, planting })
@@ -344,7 +346,7 @@ internal fn Page.leave_unplanted(edit self, spot: Spot) {
 
   // All of the spot that could still be planted is reported.
   claim every point: Point {
-    if Spot.at(point, @side) == spot and @request.region.contains(point) {
+    if Spot.at(point, @pitch) == spot and @request.region.contains(point) {
       (any gap in @gaps { gap.reason is :budget and gap.area.has(point) })
         or (any disc in @canvas.discs { disc.position == point })
         or is_in_polygon(point, @outline.corners)
@@ -356,7 +358,7 @@ internal fn Page.leave_unplanted(edit self, spot: Spot) {
     return
   }
 
-  whole = spot.area(@side) else panic("a region's spots are in range")
+  whole = spot.area(@pitch) else panic("a region's spots are in range")
   @gap_spots.add(spot)
   parts = @canvas.split_around_centers(whole)
   for i, area in parts {
@@ -381,7 +383,7 @@ fn Page.add_gap(edit self, spot: Spot, best_error: F64?, reason: GapReason) {
 
   claim @is_done(spot) and @follows(old self)
 
-  area = spot.area(@side) else panic("a region's spots are in range")
+  area = spot.area(@pitch) else panic("a region's spots are in range")
   @gap_spots.add(spot)
   @gaps.push(Gap { area, best_error, reason })
 }
@@ -400,7 +402,7 @@ internal fn Page.report_pending(edit self) {
     invariant @follows(old self) and identical(@pending_gaps, old @pending_gaps)
     invariant every done, _ in pending {
       _rest.has(done) or @is_occupied(done) or every point: Point {
-        if Spot.at(point, @side) == done {
+        if Spot.at(point, @pitch) == done {
           any gap in @gaps { gap.area.has(point) }
         }
       }
@@ -421,10 +423,10 @@ internal fn Page.report_omitted(edit self, points: [Point]) {
   claim identical(@pending_gaps, old @pending_gaps)
 
   // The budget may have made gaps of the whole spot.
-  unreported = points.filter(point => not @gap_spots.has(Spot.at(point, @side)))
+  unreported = points.filter(point => not @gap_spots.has(Spot.at(point, @pitch)))
   var reported = Set<Rectangle>()
   for point in unreported {
-    spot = Spot.at(point, @side)
+    spot = Spot.at(point, @pitch)
     if not @is_occupied(spot) or not @request.region.has(point) { continue }
     area = @empty_part_at(spot, point) else continue
     if reported.has(area) { continue }
@@ -438,11 +440,11 @@ internal fn Page.report_omitted(edit self, points: [Point]) {
 fn Page.empty_part_at(self, spot: Spot, point: Point) -> Rectangle? {
   claim if result is some(area) {
     (every disc in @canvas.discs { not area.has(disc.position) }) and every inside: Point {
-      if area.has(inside) { Spot.at(inside, @side) == spot }
+      if area.has(inside) { Spot.at(inside, @pitch) == spot }
     }
   }
 
-  var part = spot.area(@side) else panic("a region's spots are in range")
+  var part = spot.area(@pitch) else panic("a region's spots are in range")
   while not @canvas.is_clear(part) {
     if part.low == part.high { return none }
     [first, second] = part.halves()

@@ -1,8 +1,8 @@
 // What's learned from the sample before anything grows: its sort, the ground that it covers, and
 // its scale.
 
-import ./geometry { Point, Polygon, Rectangle, max_coordinate, turn }
 import ./clumps { Link, shortest_links }
+import ./geometry { Point, Polygon, Rectangle, max_coordinate, turn }
 import ./hull { convex_hull }
 import ./lattice { Lattice }
 import ./object { Disc, Radius }
@@ -93,18 +93,18 @@ internal fn Pattern.largest_radius(self) -> Radius {
   @discs.map(disc => disc.radius).max() else panic("no discs")
 }
 
-// Whether the sample shows what belongs at a place. Just beyond its outline, that's still known
+// Whether the sample shows what belongs at a point. Just beyond its outline, that's still known
 // where there's no room for another object.
-internal fn Pattern.sees(self, place: Point) -> Bool {
-  @outline.has(place) or @discs.any(disc => disc.position.distance(place) < @closest)
+internal fn Pattern.sees(self, point: Point) -> Bool {
+  @outline.has(point) or @discs.any(disc => disc.position.distance(point) < @closest)
 }
 
-fn pitch_of(hull: Polygon, count: Size) -> Pitch {
-  first = hull.corners[0]
+fn pitch_of(outline: Polygon, count: Size) -> Pitch {
+  first = outline.corners[0]
   var area = 0.0, length = 0.0
-  for i in 1..hull.corners.size {
-    area += F64(turn(first, hull.corners[i - 1], hull.corners[i])) / 2.0
-    length = max(length, first.distance(hull.corners[i]))
+  for i in 1..outline.corners.size {
+    area += F64(turn(first, outline.corners[i - 1], outline.corners[i])) / 2.0
+    length = max(length, first.distance(outline.corners[i]))
   }
 
   // A row of objects has no area, so it goes by its length.
@@ -113,21 +113,24 @@ fn pitch_of(hull: Polygon, count: Size) -> Pitch {
 
 // A spot has to see the objects around the sample's widest clearing from its middle, and one row or
 // clump from the next. Otherwise it would find nothing to match, and start a patch of its own.
-fn reach_of(points: [Point], longest: Link, hull: Polygon, pitch: Pitch) -> Int {
+fn reach_of(points: [Point], longest: Link, outline: Polygon, pitch: Pitch) -> Int {
   longest_way = points[longest.from].squared_distance(points[longest.to]).isqrt()
-  max(pitch * 5 / 2, max(longest_way + pitch, widest_clearing(points, hull, pitch) + pitch * 3 / 2))
+  max(
+    pitch * 5 / 2,
+    max(longest_way + pitch, widest_clearing(points, outline, pitch) + pitch * 3 / 2),
+  )
 }
 
-// Estimates how far a place inside the hull can be from every point, by trying places a pitch
+// Estimates how far ground inside the outline can be from every point, by probing it a pitch
 // apart.
-fn widest_clearing(points: [Point], hull: Polygon, pitch: Pitch) -> Int {
-  bounds = Rectangle.around(hull.corners)
+fn widest_clearing(points: [Point], outline: Polygon, pitch: Pitch) -> Int {
+  bounds = Rectangle.around(outline.corners)
   var widest = 0
   for row in 0..=(bounds.high.y - bounds.low.y) / pitch {
     for column in 0..=(bounds.high.x - bounds.low.x) / pitch {
-      place = Point { x: bounds.low.x + column * pitch, y: bounds.low.y + row * pitch }
-      if not hull.has(place) { continue }
-      nearest = points.map(point => point.squared_distance(place)).min() else panic("no points")
+      probe = Point { x: bounds.low.x + column * pitch, y: bounds.low.y + row * pitch }
+      if not outline.has(probe) { continue }
+      nearest = points.map(point => point.squared_distance(probe)).min() else panic("no points")
       widest = max(widest, nearest.isqrt())
     }
   }

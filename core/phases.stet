@@ -33,7 +33,7 @@ fn Growth.pass_on(edit self, spot: Spot, plan: Plan, found: Match, has_filled_pl
 fn Growth.phase_of(self, image: Image, plan: Plan) -> Shift {
   position = image.disc.position
   if plan.phase is some(known) and plan.place is some(place) {
-    is_stretched = @pattern.sort.step is :stretches and @stretches(image, known)
+    is_stretched = @pattern.sort.hold is :stretches and @stretches(image, known)
     return if is_stretched { known.plus(place.shift_to(position)) } else { known }
   }
 
@@ -73,7 +73,7 @@ fn Growth.phases_near(self, around: Surroundings, shifts: [Shift]) -> List<Shift
 // A grid keeps in step through its own gaps, though beyond those beside a row, another may start.
 // This looks two spots away, since the one between may still be waiting.
 fn Growth.phase_beside(self, spot: Spot) -> Shift? {
-  if @pattern.sort.step is not :rigid { return none }
+  if @pattern.sort.hold is not :rigid { return none }
   beside = spot.neighbors()
   for near in beside[..] + beside.flat_map(next => copy next.neighbors()[..]) {
     if @phases.get(near) is some(phase) and not @unreached.has(near) { return phase }

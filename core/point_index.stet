@@ -1,4 +1,4 @@
-// Finds the points near a place. Only occupied cells take memory.
+// Finds the points near another. Only occupied cells take memory.
 
 import ./geometry { Point }
 
@@ -17,8 +17,8 @@ internal spec fn PointIndex.holds(self, id: Int, point: Point) -> Bool {
 internal fn PointIndex.add(edit self, id: Size, point: Point) {
   claim @holds(id, point)
   claim every other: Size {
-    every place: Point {
-      if (old self).holds(other, place) { @holds(other, place) }
+    every its_point: Point {
+      if (old self).holds(other, its_point) { @holds(other, its_point) }
     }
   }
 

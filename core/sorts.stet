@@ -12,7 +12,7 @@ import ./lattice { Lattice }
 import ./object { Disc }
 import ./repeats { apparent_repeat, marks_of }
 
-pub table Sort      | method: Method | at_margin: AtMargin | step: Step {
+pub table Sort      | method: Method | at_margin: AtMargin | hold: Hold {
   irregular         | :matching      | :stands_in          | :by_sight
   repeating         | :matching      | :stops_short        | :by_sight
   exact_row         | :object_places | :stops_short        | :stretches
@@ -43,8 +43,8 @@ pub type AtMargin =
   // It's nudged until it fits, and failing that the pattern stops short.
   | nudges
 
-// How the pattern keeps in step as it grows.
-pub type Step =
+// How firmly the pattern is held in step as it grows.
+pub type Hold =
   // Each spot goes by the objects that it can see.
   | by_sight
   // The places pass from object to object, and follow one that was nudged for room.
