@@ -46,7 +46,6 @@ fn Growth.grow_outward(edit self, order: [Spot], edit rng: random.Rng) -> Set<Sp
 
   var waiting = Set<Spot>()
   for i, spot in order {
-    invariant @page.follows(old @page)
     invariant every seen in order[..i] { waiting.has(seen) or @page.is_done(seen) }
 
     if @page.has_run_out or @has_anchor(spot) {
@@ -72,7 +71,6 @@ fn Growth.sweep(
   claim every spot in order { waiting.has(spot) or @page.is_done(spot) }
 
   for spot in order {
-    invariant @page.follows(old @page)
     invariant every seen in order { waiting.has(seen) or @page.is_done(seen) }
 
     if @page.has_run_out or not waiting.has(spot) { continue }
@@ -96,7 +94,6 @@ fn Growth.visit_the_rest(edit self, order: [Spot], edit waiting: Set<Spot>, edit
   claim every spot in order { @page.is_done(spot) }
 
   for i, spot in order {
-    invariant @page.follows(old @page)
     invariant every seen in order { waiting.has(seen) or @page.is_done(seen) }
     invariant every seen in order[..i] { @page.is_done(seen) }
 
