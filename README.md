@@ -166,7 +166,7 @@ These are exceptions to what's said above about keeping in step, density and gap
 
 ### Time and memory
 - Both grow with the area of the region's outline, holes included, and nothing limits them, so check your units.
-- A sample of twenty objects of three kinds gives about 20,000 objects a second on one core, and a million take a minute and 220 MB. A sample of 200 gives about 1,000 a second. bench/main.stet measures this.
+- A sample of twenty objects of three kinds gives about 20,000 objects a second on one core, and a million take a minute and 250 MB. A sample of 200 gives about 1,000 a second. bench/main.stet measures this.
 - It's slower if a match has to look far. A ring of 200 objects gives about 20 a second, and a grid that repeats every six steps about 3,000.
 - A region with 10,000 corners or 500 holes is ten to fifteen times slower than a plain one. A margin adds about a tenth to the time, or a quarter in a region with thousands of corners.
 
