@@ -27,7 +27,7 @@ type Ranking {
   // The best that could stand in for that one if it doesn't fit the margin.
   stand_in: Entry? = none,
   lowest_error: F64? = none,
-  // The lowest error, but for room, of those that say something belongs here which has none.
+  // The lowest error of an obstructed match, as it was before that looked for room.
   obstructed_error: F64 = F64.infinity(),
 }
 

@@ -7,7 +7,7 @@ import ./helpers/clump_lattices { ClumpLattice, bolts }
 import ./helpers/grids { Grid, expect_checkerboard, posts, small_checkerboard }
 import ./helpers/plots { Plot, at, box }
 import ./helpers/results { has_gap_near, objects_of }
-import ./helpers/samples { Thing, cells, distance, meadow, moved_by }
+import ./helpers/samples { Thing, cells, meadow, moved_by }
 
 // The patch may start anywhere, but one tulip says where all the rest belong.
 fn expect_whole_patch(plot: Plot, seed: Int) {
